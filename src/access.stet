@@ -1,0 +1,66 @@
+// Who is calling, and which tables they may reach. A statement takes each table from one of these
+// functions, and each function takes the kind of caller who may use it.
+
+import json { Json }
+import keys
+import sql { Row }
+import server/auth
+import server/http { SignedIn, Staff }
+import server/row_ids
+import server/tables
+
+// ## Callers
+
+// The library knows a role by its position, and the last is its "staff".
+pub type Role = facilities | clerk | manager
+pub Role is Json
+pub Role is Row
+
+pub type Manager = Staff<Text>
+
+// The first migration adds this account, which is a manager's.
+const admin_id: Str = "1"
+
+data TokenOwner is Row { id: Int, role: Role }
+
+// The admin's token is a setting. Every other is stored, as its hash.
+pub fn sign_in(request: http.SignInRequest, admin_token: keys.Key) -> auth.SignIn<Text> {
+  proof = auth.verify_key("ADMIN_TOKEN", request.bearer(), admin_token) catch e {
+    return auth.key_unavailable(e)
+  }
+
+  if proof is not none {
+    return auth.by_proof_lookup(proof, _ => :found(copy admin_id, Int(Role.manager)))
+  }
+
+  auth.by_hash(request.bearer(), hash => {
+    owner = Accounts.whole().find_by_token<TokenOwner>("token_hash", hash) else return :unknown
+    :found("{owner.id}", Int(owner.role))
+  })
+}
+
+// ## Tables
+// The whole team shares every row, so a caller's role alone decides what they reach.
+
+pub type Table<T> = sql.Writable<T, sql.Everyone>
+
+pub type Accounts {}
+
+Accounts is tables.OfMember {
+  name = "account"
+  member_column = "id"
+}
+
+pub fn accounts(manager: Manager) -> Table<Accounts> { Accounts.whole().for_staff(manager) }
+
+pub type Buildings {}
+Buildings is tables.Shared { name = "building" }
+
+// A change that replies with a row's text needs that row's Id, which such a line allows.
+pub Buildings is row_ids.Table {
+  Key = Int
+  fn column() -> row_ids.Column { Buildings.whole().ids_in("id") }
+}
+
+pub fn buildings() -> sql.Rows<Buildings> { Buildings.rows().read_only() }
+pub fn editable_buildings(_: Manager) -> Table<Buildings> { Buildings.rows() }
