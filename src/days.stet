@@ -1,0 +1,27 @@
+// Runs of whole days, which readings and bills are both about.
+import time { Date, DayNumber }
+
+// Both ends are included.
+pub data Span { first: DayNumber, last: DayNumber } where first <= last
+
+pub fn span(first: Date, last: Date) -> Span {
+  require first.day_number() <= last.day_number()
+  Span { first: first.day_number(), last: last.day_number() }
+}
+
+pub spec fn includes(days: Span, day: Int) -> Bool { days.first <= day <= days.last }
+
+pub fn Span.size(self) -> Int { @last - @first + 1 }
+
+pub fn Span.overlaps(self, other: Span) -> Bool {
+  claim result == any day: Int { includes(self, day) and includes(other, day) }
+
+  spec start = max(@first, other.first)
+  prove if @first <= other.last and other.first <= @last {
+    includes(self, start) and includes(other, start)
+  }
+
+  @first <= other.last and other.first <= @last
+}
+
+pub fn Span.is_within(self, outer: Span) -> Bool { outer.first <= @first and @last <= outer.last }
