@@ -1,6 +1,7 @@
 // Who is calling, and which tables they may reach. A statement takes each table from one of these
 // functions, and each function takes the kind of caller who may use it.
 
+import error
 import json { Json }
 import keys
 import sql { Row }
@@ -8,6 +9,7 @@ import server/auth
 import server/http { SignedIn, Staff }
 import server/row_ids
 import server/tables
+import server/verbs
 
 // ## Callers
 
@@ -17,6 +19,25 @@ pub Role is Json
 pub Role is Row
 
 pub type Manager = Staff<Text>
+
+// One of the facilities staff, or a manager.
+pub check Facilities { pub readonly account_id: Int }
+
+pub Facilities is verbs.Caller<Text> {
+  checks = ["not a clerk"]
+  fn admit(take by: SignedIn<Text>, _given: (), edit _tx: verbs.NoDatabase) -> Facilities {
+    require_role(by, :facilities)
+    Facilities { account_id: account_id(by.id) }
+  }
+}
+
+fn require_role(caller: SignedIn<Text>, role: Role) {
+  if caller.role != Int(role) and caller.role != Int(Role.manager) { fail error.forbidden() }
+}
+
+pub fn account_id(caller_id: Str) -> Int {
+  caller_id.to_int() else panic("sign_in names a caller by their account's id")
+}
 
 // The first migration adds this account, which is a manager's.
 const admin_id: Str = "1"
@@ -64,3 +85,18 @@ pub Buildings is row_ids.Table {
 
 pub fn buildings() -> sql.Rows<Buildings> { Buildings.rows().read_only() }
 pub fn editable_buildings(_: Manager) -> Table<Buildings> { Buildings.rows() }
+
+pub type Meters {}
+
+Meters is tables.Shared {
+  name = "meter"
+  fixed = ["building_id"]
+}
+
+pub Meters is row_ids.Table {
+  Key = Int
+  fn column() -> row_ids.Column { Meters.whole().ids_in("id") }
+}
+
+pub fn meters() -> sql.Rows<Meters> { Meters.rows().read_only() }
+pub fn editable_meters(_: Facilities) -> Table<Meters> { Meters.rows() }

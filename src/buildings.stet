@@ -29,3 +29,7 @@ fn add(manager: Manager, edit tx: Tx, new: NewBuilding) -> Created<Building> {
     """)
   Created(added else fail error.conflict("a building has that name", code: "name_taken"))
 }
+
+pub fn find(edit tx: Tx, id: Int) -> Building {
+  error.found(tx.find<Building>(access.buildings(), id))
+}

@@ -27,5 +27,23 @@ pub Migrations is db.Schema {
       "create_building",
       "create table building (id bigserial primary key, name text not null unique)",
     ),
+    db.step(
+      "create_meter",
+      """
+        create table meter (
+          id bigserial primary key,
+          building_id bigint not null references building,
+          name text not null,
+          unit text not null,
+          charges text[] not null,
+          first_day date not null,
+          last_day date check (last_day >= first_day),
+          serial text not null,
+          digits integer not null,
+          multiplier integer not null,
+          start integer not null,
+          unique (building_id, name))
+        """,
+    ),
   ]
 }

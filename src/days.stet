@@ -6,6 +6,7 @@ pub data Span { first: DayNumber, last: DayNumber } where first <= last
 
 pub fn span(first: Date, last: Date) -> Span {
   require first.day_number() <= last.day_number()
+
   Span { first: first.day_number(), last: last.day_number() }
 }
 

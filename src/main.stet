@@ -13,10 +13,12 @@ import ./access { Role }
 import ./accounts
 import ./buildings
 import ./database
+import ./meters
 
 fn add_routes(edit router: http.Router<Text>) {
   accounts.add_routes(edit router)
   buildings.add_routes(edit router)
+  meters.add_routes(edit router)
   router.health("/healthz", () => true)
 }
 

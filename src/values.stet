@@ -1,4 +1,7 @@
 // The values that requests share, each with the range that's checked as it comes in.
+import json { Json }
+import sql { Row }
+import time { Date }
 import server/owned
 
 pub type Name = Text
@@ -7,3 +10,12 @@ pub type Name = Text
 
 // A list's `after` and `limit`, from the query string.
 pub type Paging = owned.Wanted<100>
+
+// A date outside these years is a slip of the finger.
+pub type Day = Date where 1990 <= it.year <= 2099, "must be in the years 1990 to 2099"
+
+// The kinds of charge. They're a fixed list so that a second spelling can't hide a day billed
+// twice.
+pub type Kind = supply | delivery | demand | sewer | service | tax | credit | other
+pub Kind is Json
+pub Kind is Row
