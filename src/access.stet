@@ -100,3 +100,13 @@ pub Meters is row_ids.Table {
 
 pub fn meters() -> sql.Rows<Meters> { Meters.rows().read_only() }
 pub fn editable_meters(_: Facilities) -> Table<Meters> { Meters.rows() }
+
+pub type Readings {}
+
+Readings is tables.Shared {
+  name = "reading"
+  fixed = ["meter_id", "day"]
+}
+
+pub fn readings() -> sql.Rows<Readings> { Readings.rows().read_only() }
+pub fn editable_readings(_: Facilities) -> Table<Readings> { Readings.rows() }

@@ -45,5 +45,17 @@ pub Migrations is db.Schema {
           unique (building_id, name))
         """,
     ),
+    db.step(
+      "create_reading",
+      """
+        create table reading (
+          meter_id bigint not null references meter,
+          day date not null,
+          value integer not null,
+          new_device jsonb,
+          entered_by bigint not null references account,
+          primary key (meter_id, day))
+        """,
+    ),
   ]
 }

@@ -14,11 +14,13 @@ import ./accounts
 import ./buildings
 import ./database
 import ./meters
+import ./readings
 
 fn add_routes(edit router: http.Router<Text>) {
   accounts.add_routes(edit router)
   buildings.add_routes(edit router)
   meters.add_routes(edit router)
+  readings.add_routes(edit router)
   router.health("/healthz", () => true)
 }
 

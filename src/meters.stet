@@ -10,12 +10,14 @@ import server/verbs { Verbs }
 import ./access { Facilities, Meters }
 import ./buildings
 import ./dials { Dial, Digits, Multiplier, Position }
+import ./readings { Confirmed }
 import ./values { Day, Kind, Name, Paging }
 
 pub fn add_routes(edit router: http.Router<Text>) {
   router.query("GET /buildings/:id/meters", list)
   router.change("POST /buildings/:id/meters", add)
   router.query("GET /meters/:id", show)
+  router.change("PUT /meters/:id", correct)
 }
 
 pub data Device is Json, Row {
@@ -43,6 +45,11 @@ pub data Meter is Json, Row {
 pub Meter is row_ids.Searchable { skip device }
 
 pub fn find(edit tx: Tx, id: Int) -> Meter { error.found(tx.find<Meter>(access.meters(), id)) }
+
+// Changes to one meter and its readings take turns, since each is checked against the rest.
+pub fn lock(staff: Facilities, edit tx: Tx, id: Int) -> Meter {
+  error.found(tx.find_for_update<Meter>(access.editable_meters(staff), id))
+}
 
 fn show(_: SignedIn<Text>, edit tx: Tx, id: Int) -> Meter { find(edit tx, id) }
 
@@ -85,4 +92,15 @@ fn add(staff: Facilities, edit tx: Tx, id: Int, new: Details) -> Created<Meter> 
     on conflict (building_id, name) do nothing returning *
     """)
   Created(added else fail error.conflict("a meter there has that name", code: "name_taken"))
+}
+
+// This is also how a meter is retired, by giving it a last day.
+fn correct(staff: Facilities, edit tx: Tx, id: Int, new: Details, confirmed: Confirmed) -> Meter {
+  before = lock(staff, edit tx, id)
+  new.validate()
+  Details { name, unit, charges, first_day, last_day, device } = new
+  after = Meter { ..copy before, name, unit, charges, first_day, last_day, device }
+  readings.check_against(edit tx, before, after, confirmed)
+  tx.save(access.editable_meters(staff), before, after)
+  after
 }

@@ -19,3 +19,8 @@ pub type Day = Date where 1990 <= it.year <= 2099, "must be in the years 1990 to
 pub type Kind = supply | delivery | demand | sewer | service | tax | credit | other
 pub Kind is Json
 pub Kind is Row
+
+pub fn today() -> Date { time.date(Clock.now()) }
+
+// The server goes by UTC, where a building's day may not have begun yet.
+pub fn is_future(day: Day) -> Bool { time.days_between(today(), day) > 1 }
