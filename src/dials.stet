@@ -94,8 +94,9 @@ pub fn steps(first: Dial, first_day: DayNumber, readings: [Reading]) -> List<Ste
 }
 
 // A mistyped reading, or a replacement that nobody entered, looks like a rollover after a very long
-// run. This says whether a change to the reading on `day` has brought in one of those.
-pub fn adds_doubtful_rollover(before: [Step], after: [Step], day: DayNumber) -> Bool {
-  after.count(step => step.rolls_over) > before.count(step => step.rolls_over)
-    and after.any(step => step.is_long and step.days.first <= day <= step.days.last + 1)
+// run. This says whether a change to a meter's history has brought in one of those.
+pub fn adds_doubtful_rollover(before: [Step], after: [Step]) -> Bool {
+  known = Set.of(before)
+  adds_turn = after.count(step => step.rolls_over) > before.count(step => step.rolls_over)
+  after.any(step => step.is_long and (step.rolls_over or adds_turn) and not known.has(step))
 }

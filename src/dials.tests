@@ -54,14 +54,22 @@ test "the steps add up to what a real meter used" (moves: List<Move>) {
   expect used(small, readings).sum() == total
 }
 
-fn is_doubtful(before: [Position], after: [Position], day: DayNumber) -> Bool {
-  adds_doubtful_rollover(steps(small, 0, read_as(before)), steps(small, 0, read_as(after)), day)
+fn is_doubtful(before: [Position], after: [Position]) -> Bool {
+  adds_doubtful_rollover(steps(small, 0, read_as(before)), steps(small, 0, read_as(after)))
 }
 
 test "a rollover is doubted if it takes half a turn or more" {
-  expect not is_doubtful([], [399], 10)
-  expect is_doubtful([], [400], 10) and is_doubtful([], [899], 10)
-  expect not is_doubtful([10], [10, 800], 20)     // It's long, but doesn't roll over.
-  expect is_doubtful([910, 920], [930, 920], 10)  // It's higher than the next reading.
-  expect not is_doubtful([899], [899, 5], 20)     // The long step was there before.
+  expect not is_doubtful([], [399])
+  expect is_doubtful([], [400]) and is_doubtful([], [899])
+  expect not is_doubtful([10], [10, 800])  // It's long, but doesn't roll over.
+  expect is_doubtful([910, 920], [930, 920])  // It's higher than the next reading.
+  expect is_doubtful([10, 20, 30], [10, 900, 30])  // The long run comes before the rollover.
+  expect not is_doubtful([899], [899, 5])  // The long step was there before.
+  expect is_doubtful([5], [899])  // A true rollover is miscorrected into a false one.
+}
+
+test "giving a dial another digit puts its rollovers in doubt" {
+  readings = read_as([950, 10])
+  wider = Dial { ..small, digits: 4 }
+  expect adds_doubtful_rollover(steps(small, 0, readings), steps(wider, 0, readings))
 }

@@ -48,9 +48,8 @@ fn measure(meter: Meter, readings: [Reading]) -> List<Step> {
 
 pub data Confirmed is http.Query { confirm_rollover: Bool = false }
 
-fn check_rollover(before: [Step], after: [Step], day: Day, confirmed: Confirmed) {
-  if dials.adds_doubtful_rollover(before, after, day.day_number())
-      and not confirmed.confirm_rollover {
+fn check_rollover(before: [Step], after: [Step], confirmed: Confirmed) {
+  if dials.adds_doubtful_rollover(before, after) and not confirmed.confirm_rollover {
     fail error.conflict(
       "the dial would have gone back or nearly all the way round: check the readings, enter a replacement, or send confirm_rollover=true",
       code: "doubtful_rollover",
@@ -61,7 +60,7 @@ fn check_rollover(before: [Step], after: [Step], day: Day, confirmed: Confirmed)
 // Fails unless a meter's readings still make sense once its details are corrected.
 pub fn check_against(edit tx: Tx, before: Meter, after: Meter, confirmed: Confirmed) {
   readings = load(edit tx, before)
-  check_rollover(measure(before, readings), measure(after, readings), after.first_day, confirmed)
+  check_rollover(measure(before, readings), measure(after, readings), confirmed)
 }
 
 data Shown is Json {
@@ -131,7 +130,7 @@ fn put(staff: Facilities, edit tx: Tx, id: Int, new: Reading, confirmed: Confirm
   }
 
   after = before.filter(it => it.day < new.day) + [copy new] + before.filter(it => it.day > new.day)
-  check_rollover(measure(meter, before), measure(meter, after), new.day, confirmed)
+  check_rollover(measure(meter, before), measure(meter, after), confirmed)
   tx.execute("""
     insert into {access.editable_readings(staff)} (meter_id, day, value, new_device, entered_by)
     values ({id}, {new.day}, {new.value}, {new.new_device}, {new.entered_by})
@@ -144,7 +143,7 @@ fn remove(staff: Facilities, edit tx: Tx, id: Int, day: Day, confirmed: Confirme
   meter = meters.lock(staff, edit tx, id)
   before = load(edit tx, meter)
   after = before.filter(reading => reading.day != day)
-  check_rollover(measure(meter, before), measure(meter, after), day, confirmed)
+  check_rollover(measure(meter, before), measure(meter, after), confirmed)
   tx.must_change(
     "delete from {access.editable_readings(staff)} where meter_id = {id} and day = {day}"
   )
