@@ -26,3 +26,23 @@ pub fn Span.overlaps(self, other: Span) -> Bool {
 }
 
 pub fn Span.is_within(self, outer: Span) -> Bool { outer.first <= @first and @last <= outer.last }
+
+// Whether the spans, between them, include every day of `wanted`.
+pub fn cover(spans: [Span], wanted: Span) -> Bool {
+  claim result == every day in wanted.first..=wanted.last {
+    any each in spans { includes(each, day) }
+  }
+
+  var next: Int = wanted.first
+  while next <= wanted.last {
+    invariant next >= wanted.first
+    invariant every day in wanted.first..next {
+      any each in spans { includes(each, day) }
+    }
+
+    found = spans.first_where(each => each.first <= next <= each.last) else return false
+    next = found.last + 1
+  }
+
+  true
+}
