@@ -31,11 +31,24 @@ pub Facilities is verbs.Caller<Text> {
   }
 }
 
+// A clerk, or a manager.
+pub check Clerk { pub readonly account_id: Int }
+
+pub Clerk is verbs.Caller<Text> {
+  checks = ["not facilities staff"]
+  fn admit(take by: SignedIn<Text>, _given: (), edit _tx: verbs.NoDatabase) -> Clerk {
+    require_role(by, :clerk)
+    Clerk { account_id: account_id(by.id) }
+  }
+}
+
+pub fn as_clerk(manager: Manager) -> Clerk { Clerk { account_id: account_id(manager.id) } }
+
 fn require_role(caller: SignedIn<Text>, role: Role) {
   if caller.role != Int(role) and caller.role != Int(Role.manager) { fail error.forbidden() }
 }
 
-pub fn account_id(caller_id: Str) -> Int {
+fn account_id(caller_id: Str) -> Int {
   caller_id.to_int() else panic("sign_in names a caller by their account's id")
 }
 
@@ -85,6 +98,7 @@ pub Buildings is row_ids.Table {
 
 pub fn buildings() -> sql.Rows<Buildings> { Buildings.rows().read_only() }
 pub fn editable_buildings(_: Manager) -> Table<Buildings> { Buildings.rows() }
+pub fn lockable_buildings(_: Clerk) -> Table<Buildings> { Buildings.rows() }
 
 pub type Meters {}
 
@@ -110,3 +124,36 @@ Readings is tables.Shared {
 
 pub fn readings() -> sql.Rows<Readings> { Readings.rows().read_only() }
 pub fn editable_readings(_: Facilities) -> Table<Readings> { Readings.rows() }
+
+pub type Utilities {}
+Utilities is tables.Shared { name = "utility" }
+
+pub Utilities is row_ids.Table {
+  Key = Int
+  fn column() -> row_ids.Column { Utilities.whole().ids_in("id") }
+}
+
+pub fn utilities(_: Clerk) -> Table<Utilities> { Utilities.rows() }
+
+pub type Bills {}
+
+Bills is tables.Shared {
+  name = "bill"
+  fixed = ["building_id", "utility_id", "issued_on", "cancels", "total"]
+}
+
+pub Bills is row_ids.Table {
+  Key = Int
+  fn column() -> row_ids.Column { Bills.whole().ids_in("id") }
+}
+
+pub fn bills(_: Clerk) -> Table<Bills> { Bills.rows() }
+
+pub type Lines {}
+
+Lines is tables.Shared {
+  name = "line"
+  fixed = ["bill_id", "meter_id", "kind", "first_day", "last_day", "amount"]
+}
+
+pub fn lines(_: Clerk) -> Table<Lines> { Lines.rows() }

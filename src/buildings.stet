@@ -6,7 +6,7 @@ import server/db { Page, Tx }
 import server/http { Created, SignedIn }
 import server/row_ids { Id }
 import server/verbs { Verbs }
-import ./access { Buildings, Manager }
+import ./access { Buildings, Clerk, Manager }
 import ./values { Name, Paging }
 
 pub fn add_routes(edit router: http.Router<Text>) {
@@ -28,6 +28,11 @@ fn add(manager: Manager, edit tx: Tx, new: NewBuilding) -> Created<Building> {
     on conflict (name) do nothing returning *
     """)
   Created(added else fail error.conflict("a building has that name", code: "name_taken"))
+}
+
+// Changes to one building's bills take turns, since each is checked against the rest.
+pub fn lock(clerk: Clerk, edit tx: Tx, id: Int) {
+  _ = error.found(tx.find_for_update<Building>(access.lockable_buildings(clerk), id))
 }
 
 pub fn find(edit tx: Tx, id: Int) -> Building {

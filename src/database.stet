@@ -57,5 +57,42 @@ pub Migrations is db.Schema {
           primary key (meter_id, day))
         """,
     ),
+    db.step(
+      "create_utility",
+      """
+        create table utility (id bigserial primary key, name text not null unique)
+        """,
+    ),
+    db.step(
+      "create_bill",
+      """
+        create table bill (
+          id bigserial primary key,
+          building_id bigint not null references building,
+          utility_id bigint not null references utility,
+          number text not null,
+          issued_on date not null,
+          is_correction boolean not null,
+          cancels bigint[] not null,
+          total numeric(15, 2) not null,
+          status text not null default 'pending',
+          entered_by bigint not null references account,
+          decided_by bigint references account);
+        create index bill_by_building on bill (building_id, id);
+        create table line (
+          id bigserial primary key,
+          bill_id bigint not null references bill,
+          meter_id bigint not null references meter,
+          kind text not null,
+          first_day date not null,
+          last_day date not null check (last_day >= first_day),
+          is_estimated boolean not null,
+          quantity numeric(15, 3),
+          rate numeric(15, 6),
+          amount numeric(15, 2) not null);
+        create index line_by_bill on line (bill_id);
+        create index line_by_meter on line (meter_id, last_day)
+        """,
+    ),
   ]
 }

@@ -11,16 +11,20 @@ import server/db { Db, Tx }
 import server/http
 import ./access { Role }
 import ./accounts
+import ./bills
 import ./buildings
 import ./database
 import ./meters
 import ./readings
+import ./utilities
 
 fn add_routes(edit router: http.Router<Text>) {
   accounts.add_routes(edit router)
   buildings.add_routes(edit router)
   meters.add_routes(edit router)
   readings.add_routes(edit router)
+  utilities.add_routes(edit router)
+  bills.add_routes(edit router)
   router.health("/healthz", () => true)
 }
 

@@ -20,6 +20,14 @@ pub type Kind = supply | delivery | demand | sewer | service | tax | credit | ot
 pub Kind is Json
 pub Kind is Row
 
+// All money is in one currency. A negative amount is a credit or a refund.
+pub type Money = Decimal(2)
+pub type Amount = Money where -1_000_000_000 <= it <= 1_000_000_000
+
+// In the meter's unit, and the price of one of those.
+pub type Quantity = Decimal(3) where 0 <= it <= 1_000_000_000
+pub type Rate = Decimal(6) where -1_000_000 <= it <= 1_000_000
+
 pub fn today() -> Date { time.date(Clock.now()) }
 
 // The server goes by UTC, where a building's day may not have begun yet.

@@ -1,0 +1,179 @@
+// Bills as clerks enter them. What a bill says never changes: a wrong one is rejected while it's
+// pending, or else canceled by another.
+import error
+import json { Json }
+import sql { Row }
+import server/db { Page, Tx }
+import server/http { Created }
+import server/row
+import server/row_ids { Id }
+import server/verbs { Verbs }
+import ./access { Bills, Clerk }
+import ./buildings
+import ./days { Span }
+import ./utilities { Utility }
+import ./values { Amount, Day, Kind, Name, Paging, Quantity, Rate }
+
+pub fn add_routes(edit router: http.Router<Text>) {
+  router.read("GET /bills", list)
+  router.query("GET /bills/:id", show)
+  router.with(http.Options { max_body: 256 << 10 }, group => group.change("POST /bills", enter))
+}
+
+pub type Status = pending | approved | rejected
+pub Status is Json
+pub Status is Row
+
+pub data Bill is Json, Row {
+  id: Id<Bills>,
+  building_id: Int,
+  utility_id: Int,
+  number: Text,
+  issued_on: Day,
+  is_correction: Bool,
+  cancels: List<Int>,
+  total: Amount,
+  status: Status,
+  entered_by: Int,
+  decided_by: Int?,
+}
+
+// What a line of a bill says.
+pub data Charge is Json, Row {
+  meter_id: Int,
+  kind: Kind,
+  first_day: Day,
+  last_day: Day,
+  is_estimated: Bool = false,
+  quantity: Quantity? = none,
+  rate: Rate? = none,
+  amount: Amount,
+}
+
+pub fn Charge.days(self) -> Span { days.span(@first_day, @last_day) }
+
+pub data Line is Json, Row { id: Int, bill_id: Int, charge: Charge }
+
+pub fn find(clerk: Clerk, edit tx: Tx, id: Int) -> Bill {
+  error.found(tx.find<Bill>(access.bills(clerk), id))
+}
+
+pub fn lines_of(clerk: Clerk, edit tx: Tx, id: Int) -> List<Line> {
+  tx.all<Line>("select * from {access.lines(clerk)} where bill_id = {id} order by id")
+}
+
+data Filter is http.Query { building_id: Int? = none, status: Status? = none }
+
+fn list(clerk: Clerk, filter: Filter, paging: Paging) -> Page<Bill> {
+  var rows = access.bills(clerk)
+  if filter.building_id is some(id) { rows = rows.where("building_id = {id}") }
+  if filter.status is some(status) { rows = rows.where("status = {status}") }
+  db.page<Bill>(rows, "id", paging.page())
+}
+
+data WholeBill is Json { bill: Bill, lines: List<Line> }
+
+fn show(clerk: Clerk, edit tx: Tx, id: Int) -> WholeBill {
+  WholeBill { bill: find(clerk, edit tx, id), lines: lines_of(clerk, edit tx, id) }
+}
+
+type Charges = List<Charge> where it.size <= 500
+type Canceled = List<Int> where it.size <= 500
+
+data NewBill is Json {
+  building_id: Int,
+  utility_id: Int,
+  number: Name,
+  issued_on: Day,
+  is_correction: Bool = false,
+  cancels: Canceled = [],
+  total: Amount,  // As printed, to catch a line that's mistyped or left out.
+  lines: Charges,
+}
+
+fn Charge.meets(self, other: Charge) -> Bool {
+  @meter_id == other.meter_id and @days().overlaps(other.days())
+}
+
+fn NewBill.validate(self) {
+  error.check(not values.is_future(@issued_on), "issued_on hasn't come yet")
+  error.check(
+    not (@lines.is_empty() and @cancels.is_empty()),
+    "a bill needs a line or a cancellation",
+  )
+  for at, line in @lines {
+    error.check(line.first_day <= line.last_day, "lines[{at}] ends before it begins")
+    error.check(
+      line.rate is none or line.quantity is not none,
+      "lines[{at}] has a rate but no quantity",
+    )
+    if @lines[..at].find_where(it => it.kind == line.kind and it.meets(line)) is some(other) {
+      fail error.bad_request(
+        "lines[{other}] and lines[{at}] charge for the same day",
+        code: "lines_overlap",
+      )
+    }
+  }
+
+  sum = @lines.sum(line => line.amount)
+  error.check(sum == @total, "the lines don't add up to the total", code: "wrong_total")
+}
+
+fn NewBill.check_references(self, clerk: Clerk, edit tx: Tx) {
+  _ = error.found(tx.find<Utility>(access.utilities(clerk), @utility_id))
+
+  meter_ids = tx.all<Int>("select id from {access.meters()} where building_id = {@building_id}")
+  if @lines.find_where(line => not meter_ids.has(line.meter_id)) is some(at) {
+    fail error.bad_request("lines[{at}] isn't for a meter of this building", code: "wrong_meter")
+  }
+
+  siblings =
+    access.bills(clerk).where("building_id = {@building_id} and utility_id = {@utility_id}")
+  canceled = tx.all<Int>(
+    "select id from {siblings} where id = any({@cancels}) and issued_on <= {@issued_on}"
+  )
+  if canceled.size != @cancels.size {
+    fail error.bad_request(
+      "cancels has to list, once each, this utility's earlier bills for this building",
+      code: "cannot_cancel",
+    )
+  }
+
+  // A bill that was mistyped and then approved is put right by a copy that cancels it.
+  twin = tx.one<Int>("""
+    select id from {siblings}
+    where number = {@number} and issued_on = {@issued_on} and status <> 'rejected'
+    order by id desc limit 1
+    """)
+  if twin is some(id) and not @cancels.has(id) {
+    fail error.conflict("that bill was entered as bill {id}", code: "already_entered")
+  }
+}
+
+data NewLine is Row { bill_id: Int, charge: Charge }
+
+fn enter(clerk: Clerk, edit tx: Tx, new: NewBill) -> Created<Bill> {
+  new.validate()
+  buildings.lock(clerk, edit tx, new.building_id)
+  new.check_references(clerk, edit tx)
+
+  bill = row.required(tx.execute_one<Bill>("""
+    insert into {access.bills(clerk)}
+      (building_id, utility_id, number, issued_on, is_correction, cancels, total, entered_by)
+    values (
+      {new.building_id}, {new.utility_id}, {new.number}, {new.issued_on}, {new.is_correction},
+      {new.cancels}::bigint[], {new.total}, {clerk.account_id})
+    returning *
+    """))
+
+  // The tax and the fees that go with an estimate are as provisional as it is.
+  _ = tx.insert_all(
+    access.lines(clerk),
+    new.lines.map(line => {
+      is_estimated = new.lines.any(other => other.is_estimated and other.meets(line))
+      NewLine { bill_id: bill.id.value, charge: Charge { ..line, is_estimated } }
+    }),
+  )
+
+  Created(bill)
+}

@@ -1,0 +1,126 @@
+import keys
+import tasks
+import time
+import server/scenarios { Reply }
+import ./main { fake_keys, hire, manager, with_server }
+import ./meters { add_headquarters, main_meter }
+
+with scenarios
+with Keys, keys.KeyChecks = fake_keys()
+
+// Runs a scene with building 1, its meter 1, and utilities 1 and 2.
+pub fn at_headquarters(scene: fn()) {
+  with_server(() => {
+    add_headquarters()
+    for name in [`{"name":"Power"}`, `{"name":"Rival"}`] {
+      expect manager().post("/utilities", name).status() == 201
+    }
+
+    scene()
+  })
+}
+
+pub fn in_2026(day: Str) -> Day {
+  Day.of(time.Date.read("2026-{day}") else panic("a date")) else panic("a day")
+}
+
+pub fn actual(first: Str, last: Str, amount: Amount) -> Charge {
+  Charge { meter_id: 1, kind: :supply, first_day: in_2026(first), last_day: in_2026(last), amount }
+}
+
+pub fn estimate(first: Str, last: Str, amount: Amount) -> Charge {
+  Charge { ..actual(first, last, amount), is_estimated: true }
+}
+
+pub data Draft is Json {
+  building_id: Int = 1,
+  utility_id: Int = 1,
+  number: Text,
+  issued_on: Day,
+  is_correction: Bool = false,
+  cancels: List<Int> = [],
+  total: values.Money,
+  lines: List<Charge>,
+}
+
+pub fn draft(issued: Str, lines: [Charge]) -> Draft {
+  Draft {
+    number: "No. {issued}",
+    issued_on: in_2026(issued),
+    total: lines.sum(it => it.amount),
+    lines,
+  }
+}
+
+pub fn Draft.send(self) -> Reply { manager().post("/bills", json.encode(self)) }
+pub fn Draft.enter(self) -> Int { @send().int_at("id") }
+
+fn january() -> Draft { draft("02-03", [estimate("01-01", "01-31", 100.10)]) }
+
+test "a clerk enters a bill, which facilities staff can't see" {
+  at_headquarters(() => {
+    (fay, cal) = (hire("fay", "facilities"), hire("cal", "clerk"))
+    expect fay.post("/bills", json.encode(january())).status() == 403
+    expect cal.post("/bills", json.encode(january())).text_at("status") == "pending"
+    expect cal.get("/bills/1").json_at("lines.0.charge.amount") == "100.10"
+    expect cal.get("/bills?status=pending&building_id=1").int_at("items.size") == 1
+    expect cal.get("/bills?status=approved").int_at("items.size") == 0
+    expect fay.get("/bills/1").status() == 403 and fay.get("/bills").status() == 403
+  })
+}
+
+test "the tax on an estimate is an estimate, but another month's line isn't" {
+  at_headquarters(() => {
+    tax = Charge { ..actual("01-01", "01-31", 5), kind: :tax }
+    _ = draft("03-03", [estimate("01-01", "01-31", 100), tax, actual("02-01", "02-28", 90)]).enter()
+    shown = manager().get("/bills/1")
+    expect [0, 1, 2].map(i => shown.json_at("lines.{i}.charge.is_estimated"))
+      == ["true", "true", "false"]
+  })
+}
+
+test "a bill that makes no sense is refused" {
+  at_headquarters(() => {
+    expect Draft { ..january(), total: 100.11 }.send().text_at("code") == "wrong_total"
+    overlapping = [actual("01-01", "01-15", 1), actual("01-15", "01-31", 1)]
+    expect draft("02-03", overlapping).send().text_at("code") == "lines_overlap"
+    expect draft("02-03", []).send().status() == 400
+    expect draft("02-03", [actual("01-31", "01-01", 1)]).send().status() == 400
+    expect draft("02-03", [Charge { ..actual("01-01", "01-31", 1), rate: 1 }]).send().status()
+      == 400
+    for (good, bad) in [("100.10", "100.101"), ("2026-02-03", "2027-03-03")] {
+      expect manager().post("/bills", json.encode(january()).replace(good, bad)).status() == 400
+    }
+
+    expect Draft { ..january(), utility_id: 9 }.send().status() == 404
+    expect Draft { ..january(), building_id: 2 }.send().status() == 404
+    _ = manager().post("/buildings", `{"name":"Depot"}`)
+    expect Draft { ..january(), building_id: 2 }.send().text_at("code") == "wrong_meter"
+  })
+}
+
+test "a bill only cancels its own utility's earlier bills for its building" {
+  at_headquarters(() => {
+    _ = manager().post("/buildings", `{"name":"Depot"}`)
+    notice = Draft { ..draft("02-10", []), cancels: [january().enter()] }
+    for wrong in [
+      Draft { ..notice, utility_id: 2 },
+      Draft { ..notice, building_id: 2 },
+      Draft { ..notice, issued_on: in_2026("02-02") },
+      Draft { ..notice, cancels: [1, 1] },
+      Draft { ..notice, cancels: [2] },
+    ] {
+      expect wrong.send().text_at("code") == "cannot_cancel"
+    }
+
+    expect notice.send().status() == 201
+  })
+}
+
+test "a bill is entered once, even by two clerks at once, unless the copy cancels it" {
+  at_headquarters(() => {
+    expect tasks.map_index(2, _ => january().send().status()).sorted() == [201, 409]
+    expect Draft { ..january(), cancels: [1] }.send().status() == 201
+    expect Draft { ..january(), cancels: [1] }.send().text_at("code") == "already_entered"
+  })
+}
