@@ -11,6 +11,7 @@ import server/verbs { Verbs }
 import ./access { Bills, Clerk }
 import ./buildings
 import ./days { Span }
+import ./history
 import ./utilities { Utility }
 import ./values { Amount, Day, Kind, Name, Paging, Quantity, Rate }
 
@@ -52,7 +53,35 @@ pub data Charge is Json, Row {
 
 pub fn Charge.days(self) -> Span { days.span(@first_day, @last_day) }
 
-pub data Line is Json, Row { id: Int, bill_id: Int, charge: Charge }
+// A line stands from its bill's approval until another bill supersedes it.
+pub data Line is Json, Row {
+  id: Int,
+  bill_id: Int,
+  charge: Charge,
+  stands: Bool,
+  superseded_by: Int?,
+  reason: history.Reason?,
+}
+
+// Pairs each bill with those of the lines that are its own, and haven't been superseded.
+pub fn as_history(bills: [Bill], lines: [Line]) -> List<history.Bill> {
+  var by_bill = Map<Int, List<history.Line>>()
+  for line in lines {
+    if line.superseded_by is not none { continue }
+    Charge { meter_id, kind, is_estimated, .. } = line.charge
+    by_bill.get_or_insert(line.bill_id, [])
+      .push(history.Line { id: line.id, meter_id, kind, days: line.charge.days(), is_estimated })
+  }
+
+  bills.map(bill => history.Bill {
+    id: bill.id.value,
+    utility_id: bill.utility_id,
+    issued: bill.issued_on.day_number(),
+    is_correction: bill.is_correction,
+    cancels: bill.cancels,
+    lines: by_bill.swap_remove(bill.id.value) else [],
+  })
+}
 
 pub fn find(clerk: Clerk, edit tx: Tx, id: Int) -> Bill {
   error.found(tx.find<Bill>(access.bills(clerk), id))

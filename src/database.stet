@@ -1,5 +1,6 @@
 // The tables. The tests check every statement in the program against them.
 import server/db
+import server/db_rules
 import server/idempotency_sql
 
 pub type Migrations {}
@@ -94,5 +95,28 @@ pub Migrations is db.Schema {
         create index line_by_meter on line (meter_id, last_day)
         """,
     ),
+    db.step(
+      "add_supersession",
+      """
+        create extension if not exists btree_gist;
+        alter table line
+          add stands boolean not null default false,
+          add superseded_by bigint references bill,
+          add reason text,
+          add constraint superseded_for_a_reason check ((superseded_by is null) = (reason is null)),
+          add constraint no_day_approved_twice exclude using gist (
+            meter_id with =, kind with =, daterange(first_day, last_day, '[]') with &&
+          ) where (stands)
+        """,
+    ),
+    db_rules.always(
+      "approved_lines_stand",
+      "line",
+      """
+        stands = (superseded_by is null and exists (
+          select 1 from bill where bill.id = line.bill_id and bill.status = 'approved'))
+        """,
+    ),
+    db_rules.on_update("decision_is_final", "bill", "old.status = 'pending'"),
   ]
 }

@@ -1,4 +1,5 @@
 // Runs of whole days, which readings and bills are both about.
+import json { Json }
 import time { Date, DayNumber }
 
 // Both ends are included.
@@ -8,6 +9,17 @@ pub fn span(first: Date, last: Date) -> Span {
   require first.day_number() <= last.day_number()
 
   Span { first: first.day_number(), last: last.day_number() }
+}
+
+// A span as a reply shows it.
+pub data Period is Json { first_day: Date, last_day: Date, days: Int }
+
+pub fn Span.period(self) -> Period {
+  Period {
+    first_day: Date.from_day_number(@first),
+    last_day: Date.from_day_number(@last),
+    days: @size(),
+  }
 }
 
 pub spec fn includes(days: Span, day: Int) -> Bool { days.first <= day <= days.last }

@@ -11,6 +11,7 @@ import server/db { Db, Tx }
 import server/http
 import ./access { Role }
 import ./accounts
+import ./approvals
 import ./bills
 import ./buildings
 import ./database
@@ -25,6 +26,7 @@ fn add_routes(edit router: http.Router<Text>) {
   readings.add_routes(edit router)
   utilities.add_routes(edit router)
   bills.add_routes(edit router)
+  approvals.add_routes(edit router)
   router.health("/healthz", () => true)
 }
 

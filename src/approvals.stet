@@ -1,0 +1,108 @@
+// Approving a bill fits it into its building's history. history.stet decides what that does.
+import error
+import json { Json }
+import server/db { Tx }
+import server/http
+import server/verbs { Verbs }
+import ./access { Clerk, Manager }
+import ./bills { Bill, Line, Status }
+import ./buildings
+import ./days { Period }
+import ./history { Outcome, Superseded }
+
+pub fn add_routes(edit router: http.Router<Text>) {
+  router.query("GET /bills/:id/preview", preview)
+  router.change("POST /bills/:id/approve", approve)
+  router.change("POST /bills/:id/reject", reject)
+}
+
+// Only the approved bills that share a day or a cancellation with this one can affect it, or be
+// affected by it, so the rest aren't loaded.
+fn try_approving(clerk: Clerk, edit tx: Tx, bill: Bill) -> Outcome {
+  lines = access.lines(clerk)
+  related = tx.all<Bill>("""
+    select * from {access.bills(clerk)}
+    where building_id = {bill.building_id} and status = 'approved' and (
+      id = any({bill.cancels}) or {bill.id} = any(cancels) or id in (
+        select other.bill_id from {lines} own join {lines} other
+          on other.meter_id = own.meter_id and other.kind = own.kind and other.stands
+          and daterange(other.first_day, other.last_day, '[]')
+            && daterange(own.first_day, own.last_day, '[]')
+        where own.bill_id = {bill.id}))
+    order by issued_on, id
+    """)
+
+  ids = related.map(it => it.id.value) + [bill.id.value]
+  their_lines = tx.all<Line>("select * from {lines} where bill_id = any({ids}) order by id")
+  var approved = bills.as_history(related + [copy bill], their_lines)
+  new = approved.pop() else panic("the bill was put last")
+  history.approve(edit approved, new)
+}
+
+fn find_pending(clerk: Clerk, edit tx: Tx, id: Int) -> Bill {
+  bill = bills.find(clerk, edit tx, id)
+  if bill.status != :pending {
+    fail error.conflict("that bill is already {bill.status}", code: "decided")
+  }
+
+  bill
+}
+
+// The bill is read again under the lock, since it may have been decided during the wait.
+fn lock_pending(clerk: Clerk, edit tx: Tx, id: Int) -> Bill {
+  buildings.lock(clerk, edit tx, bills.find(clerk, edit tx, id).building_id)
+  find_pending(clerk, edit tx, id)
+}
+
+fn decide(clerk: Clerk, edit tx: Tx, id: Int, status: Status) {
+  tx.must_change(
+    "update {access.bills(clerk)} set status = {status}, decided_by = {clerk.account_id} where id = {id}"
+  )
+}
+
+data Clash is Json { line_id: Int, other_bill_id: Int, other_line_id: Int, period: Period }
+data Preview is Json { can_approve: Bool, superseded: List<Superseded>, billed_twice: List<Clash> }
+
+fn preview(clerk: Clerk, edit tx: Tx, id: Int) -> Preview {
+  Outcome { superseded, clashes } = try_approving(clerk, edit tx, find_pending(clerk, edit tx, id))
+  billed_twice = clashes.map(clash => Clash {
+    line_id: clash.line_id,
+    other_bill_id: clash.other_bill_id,
+    other_line_id: clash.other_line_id,
+    period: clash.days.period(),
+  })
+
+  Preview { can_approve: clashes.is_empty(), superseded, billed_twice }
+}
+
+data Approved is Json { superseded: List<Superseded> }
+
+fn approve(manager: Manager, edit tx: Tx, id: Int) -> Approved {
+  clerk = access.as_clerk(manager)
+  Outcome { superseded, clashes } = try_approving(clerk, edit tx, lock_pending(clerk, edit tx, id))
+  if clashes.first() is some(clash) {
+    fail error.conflict(
+      "line {clash.line_id} charges for days that are approved on bill {clash.other_bill_id}",
+      code: "billed_twice",
+    )
+  }
+
+  // The old lines have to go first, since the database never lets two stand on one day.
+  lines = access.lines(clerk)
+  for (by_bill_id, reason), group in superseded.group_by(it => (it.by_bill_id, it.reason)) {
+    tx.must_change("""
+      update {lines} set stands = false, superseded_by = {by_bill_id}, reason = {reason}
+      where id = any({group.map(it => it.line_id)})
+      """)
+  }
+
+  tx.execute("update {lines} set stands = true where bill_id = {id} and superseded_by is null")
+  decide(clerk, edit tx, id, :approved)
+  Approved { superseded }
+}
+
+// A clerk may do this too, to take back a bill that they mistyped.
+fn reject(clerk: Clerk, edit tx: Tx, id: Int) {
+  _ = lock_pending(clerk, edit tx, id)
+  decide(clerk, edit tx, id, :rejected)
+}

@@ -1,0 +1,117 @@
+import keys
+import sql
+import tasks
+import server/scenarios { Reply }
+import server/test_db
+import ./bills { Charge, Draft, actual, at_headquarters, draft, estimate }
+import ./main { fake_keys, hire, manager }
+
+with scenarios
+with Keys, keys.KeyChecks = fake_keys()
+
+pub fn approve_bill(id: Int) -> Reply { manager().post("/bills/{id}/approve", "") }
+
+// Enters a bill and approves it, and returns its id.
+pub fn approved(bill: Draft) -> Int {
+  id = bill.enter()
+  expect approve_bill(id).status() == 200
+  id
+}
+
+pub fn january() -> Draft { draft("02-03", [estimate("01-01", "01-31", 100)]) }
+pub fn february() -> Draft { draft("03-03", [estimate("02-01", "02-28", 100)]) }
+pub fn quarter() -> Draft { draft("04-03", [actual("01-01", "03-31", 270)]) }
+
+fn bills_that_stand() -> List<Text> {
+  test_db.rows("select distinct bill_id from line where stands order by 1")
+    .filter_map(row => row[0])
+}
+
+test "one actual bill takes the place of several estimates" {
+  at_headquarters(() => {
+    _ = (approved(january()), approved(february()))
+    id = quarter().enter()
+    previewed = manager().get("/bills/{id}/preview")
+    expect previewed.json_at("can_approve") == "true" and bills_that_stand() == ["1", "2"]
+
+    expect approve_bill(id).json_at("superseded") == previewed.json_at("superseded")
+    expect previewed.json_at("superseded.1")
+      == `{"line_id":2,"by_bill_id":3,"reason":"estimate_replaced"}`
+    expect bills_that_stand() == ["3"]
+    expect manager().get("/bills/1").int_at("lines.0.superseded_by") == 3
+  })
+}
+
+test "a bill that's approved after its replacement is superseded at once" {
+  at_headquarters(() => {
+    old_bill = draft("01-03", [actual("01-01", "01-02", 5)]).enter()
+    _ = approved(Draft { ..february(), cancels: [old_bill] })
+    expect approve_bill(old_bill).text_at("superseded.0.reason") == "canceled"
+
+    _ = (approved(quarter()), approved(january()))
+    expect bills_that_stand() == ["3"]
+  })
+}
+
+test "a day isn't approved twice, even from another utility" {
+  at_headquarters(() => {
+    _ = approved(january())
+    for utility_id in [1, 2] {
+      id = Draft { ..draft("03-03", [actual("01-31", "02-28", 90)]), utility_id }.enter()
+      expect approve_bill(id).text_at("code") == "billed_twice"
+      expect manager().get("/bills/{id}/preview").json_at("billed_twice.0.period")
+        == `{"first_day":"2026-01-31","last_day":"2026-01-31","days":1}`
+    }
+
+    _ = approved(draft("02-04", [Charge { ..actual("01-01", "01-31", 30), kind: :delivery }]))
+    expect bills_that_stand() == ["1", "4"]
+  })
+}
+
+test "only the manager approves, and a decision is final" {
+  at_headquarters(() => {
+    (cal, id) = (hire("cal", "clerk"), january().enter())
+    expect cal.post("/bills/{id}/approve", "").status() == 403
+    expect cal.post("/bills/{id}/reject", "").status() == 204
+    expect approve_bill(id).text_at("code") == "decided"
+
+    again = approved(january())
+    expect approve_bill(again).text_at("code") == "decided"
+    expect cal.post("/bills/{again}/reject", "").text_at("code") == "decided"
+  })
+}
+
+test "approvals at the same time take turns" {
+  at_headquarters(() => {
+    ids = [january().enter(), quarter().enter(), Draft { ..quarter(), number: "copy" }.enter()]
+    statuses = tasks.map_index(3, i => approve_bill(ids[i]).status())
+    expect statuses == [200, 200, 409] or statuses == [200, 409, 200]
+    expect bills_that_stand() == if statuses[1] == 200 { ["2"] } else { ["3"] }
+  })
+}
+
+// Sends statements straight to the database, as a faulty route might.
+pub fn is_refused(statements: [Sql]) -> Bool {
+  with db.Pool = db.new_pool(), db.Db = test_db.of_scene() {
+    db.transaction(tx => for text in statements { tx.execute(db.unchecked(copy text)) }) catch _ {
+      return true
+    }
+  }
+
+  false
+}
+
+test "the database itself refuses a day that's approved twice" {
+  at_headquarters(() => {
+    _ = (approved(january()), quarter().enter(), february().enter())
+    expect is_refused(["update bill set status = 'approved' where id = 2"])
+    expect is_refused(["update bill set status = 'approved' where id = 1"])
+    for id in [2, 3] {
+      refused = is_refused([
+        "update bill set status = 'approved' where id = {id}",
+        "update line set stands = true where bill_id = {id}",
+      ])
+      expect refused == (id == 2)
+    }
+  })
+}
