@@ -157,3 +157,13 @@ Lines is tables.Shared {
 }
 
 pub fn lines(_: Clerk) -> Table<Lines> { Lines.rows() }
+
+pub type Payments {}
+Payments is tables.Shared { name = "payment" }
+
+pub Payments is row_ids.Table {
+  Key = Int
+  fn column() -> row_ids.Column { Payments.whole().ids_in("id") }
+}
+
+pub fn payments(_: Clerk) -> Table<Payments> { Payments.rows() }

@@ -118,5 +118,27 @@ pub Migrations is db.Schema {
         """,
     ),
     db_rules.on_update("decision_is_final", "bill", "old.status = 'pending'"),
+    db.step(
+      "create_payment",
+      """
+        create table payment (
+          id bigserial primary key,
+          bill_id bigint not null references bill,
+          amount numeric(15, 2) not null check (amount <> 0),
+          paid_on date not null,
+          reference text not null,
+          entered_by bigint not null references account,
+          unique (bill_id, reference))
+        """,
+    ),
+    db_rules.on_insert(
+      "only_approved_are_paid",
+      "payment",
+      """
+        exists (select 1 from bill where bill.id = new.bill_id and bill.status = 'approved')
+        """,
+    ),
+    db_rules.on_update("payment_is_never_changed", "payment", "false"),
+    db_rules.on_delete("payment_is_never_deleted", "payment", "false"),
   ]
 }

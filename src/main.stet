@@ -16,6 +16,7 @@ import ./bills
 import ./buildings
 import ./database
 import ./meters
+import ./payments
 import ./readings
 import ./utilities
 
@@ -27,6 +28,7 @@ fn add_routes(edit router: http.Router<Text>) {
   utilities.add_routes(edit router)
   bills.add_routes(edit router)
   approvals.add_routes(edit router)
+  payments.add_routes(edit router)
   router.health("/healthz", () => true)
 }
 

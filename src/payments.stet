@@ -1,0 +1,70 @@
+// Payments that have been made. One is never changed or deleted: a refund, or the reversal of a
+// mistake, is another with a negative amount.
+import error
+import json { Json }
+import sql { Row }
+import server/db { Page, Tx }
+import server/http { Created }
+import server/row_ids { Id }
+import server/verbs { Verbs }
+import ./access { Clerk, Payments }
+import ./bills { Bill }
+import ./ledger { Balance }
+import ./values { Amount, Day, Name, Paging }
+
+pub fn add_routes(edit router: http.Router<Text>) {
+  router.query("GET /bills/:id/payments", list)
+  router.change("POST /bills/:id/payments", record)
+  router.query("GET /bills/:id/balance", balance)
+}
+
+data Payment is Json, Row {
+  id: Id<Payments>,
+  bill_id: Int,
+  amount: Amount,
+  paid_on: Day,
+  reference: Text,
+  entered_by: Int,
+}
+
+// An approval is final, so this stays true without a lock.
+fn find_approved(clerk: Clerk, edit tx: Tx, id: Int) -> Bill {
+  bill = bills.find(clerk, edit tx, id)
+  if bill.status != :approved {
+    fail error.conflict("that bill is {bill.status}", code: "not_approved")
+  }
+
+  bill
+}
+
+fn list(clerk: Clerk, edit tx: Tx, id: Int, paging: Paging) -> Page<Payment> {
+  _ = bills.find(clerk, edit tx, id)
+  tx.page<Payment>(access.payments(clerk).where("bill_id = {id}"), "id", paging.page())
+}
+
+data NewPayment is Json { amount: Amount, paid_on: Day, reference: Name }
+
+// The bill may have been superseded by now, since a check can cross a rebill in the mail.
+fn record(clerk: Clerk, edit tx: Tx, id: Int, new: NewPayment) -> Created<Payment> {
+  error.check(new.amount != 0, "amount can't be zero")
+  error.check(not values.is_future(new.paid_on), "paid_on hasn't come yet")
+  _ = find_approved(clerk, edit tx, id)
+
+  added = tx.execute_one<Payment>("""
+    insert into {access.payments(clerk)} (bill_id, amount, paid_on, reference, entered_by)
+    values ({id}, {new.amount}, {new.paid_on}, {new.reference}, {clerk.account_id})
+    on conflict (bill_id, reference) do nothing returning *
+    """)
+  Created(
+    added else fail error.conflict(
+      "this bill has a payment with that reference",
+      code: "already_entered",
+    )
+  )
+}
+
+fn balance(clerk: Clerk, edit tx: Tx, id: Int) -> Balance {
+  bill = find_approved(clerk, edit tx, id)
+  ledger.balances(clerk, edit tx, bill.building_id).first_where(it => it.bill_id == id)
+    else panic("the ledger has every approved bill")
+}
