@@ -16,7 +16,18 @@ pub type Day = Date where 1990 <= it.year <= 2099, "must be in the years 1990 to
 
 // The kinds of charge. They're a fixed list so that a second spelling can't hide a day billed
 // twice.
-pub type Kind = supply | delivery | demand | sewer | service | tax | credit | other
+// If a kind is metered, a line's quantity is what went through the meter.
+pub table Kind | is_metered: Bool {
+  supply       | true
+  delivery     | true
+  sewer        | true
+  demand       | false
+  service      | false
+  tax          | false
+  credit       | false
+  other        | false
+}
+
 pub Kind is Json
 pub Kind is Row
 
@@ -25,7 +36,8 @@ pub type Money = Decimal(2)
 pub type Amount = Money where -1_000_000_000 <= it <= 1_000_000_000
 
 // In the meter's unit, and the price of one of those.
-pub type Quantity = Decimal(3) where 0 <= it <= 1_000_000_000
+pub type Units = Decimal(3)
+pub type Quantity = Units where 0 <= it <= 1_000_000_000
 pub type Rate = Decimal(6) where -1_000_000 <= it <= 1_000_000
 
 pub fn today() -> Date { time.date(Clock.now()) }

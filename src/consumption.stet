@@ -1,0 +1,130 @@
+// Compares what a bill says was used with the facilities team's own readings.
+import json { Json }
+import ./days { Span }
+import ./dials { Step }
+import ./values { Amount, Kind, Quantity, Rate, Units }
+
+// Readings seldom fall on a bill's dates, but a meter only counts up, so those inside the days and
+// those around them still bound what was used. With no reading on one side there's no upper bound.
+pub data Metered is Json { at_least: Int, at_most: Int? }
+
+pub fn metered(steps: [Step], wanted: Span) -> Metered {
+  require every step in steps { step.used >= 0 }
+  claim result.at_least >= 0
+  claim if result.at_most is some(most) { result.at_least <= most }
+
+  touching = steps.filter(step => step.days.overlaps(wanted))
+  is_enclosed = touching.any(step => step.days.first <= wanted.first)
+    and touching.any(step => step.days.last >= wanted.last)
+  Metered {
+    at_least: touching.sum(step => if step.days.is_within(wanted) { step.used } else { 0 }),
+    at_most: if is_enclosed { touching.sum(step => step.used) } else { none },
+  }
+}
+
+// The utility reads at another hour than we do, so 2% and one unit are allowed either way. These
+// are in thousandths of a unit.
+fn is_well_over(amount: i128, reference: i128) -> Bool { (amount - 1000) * 100 > reference * 102 }
+fn is_well_under(amount: i128, reference: i128) -> Bool { (amount + 1000) * 100 < reference * 98 }
+
+fn thousandths(whole: Int) -> i128 { i128(whole) * 1000 }
+
+pub type Verdict = matches | within_bounds | too_high | too_low | unknown
+
+fn Metered.judge(self, billed: Units) -> Verdict {
+  if is_well_under(billed.units, thousandths(@at_least)) { return :too_low }
+  most = @at_most else return :unknown
+  if is_well_over(billed.units, thousandths(most)) { return :too_high }
+  if most == @at_least { :matches } else { :within_bounds }
+}
+
+// A line that charges for consumption.
+pub data Usage { line_id: Int, kind: Kind, days: Span, quantity: Quantity, rate: Rate? }
+
+pub data Part is Json {
+  line_id: Int,
+  billed: Units,
+  metered: Metered,
+  verdict: Verdict,
+  share_by_days: Units,  // What it would have if the run's consumption were spread evenly.
+  // It's at a dearer rate, and has more than its share with no reading to show why.
+  is_loaded: Bool,
+}
+
+// A utility splits a period where the rate changes, usually with no reading on that day. So lines
+// that follow on from each other are checked together, as well as one by one.
+pub data Run is Json {
+  kind: Kind,
+  period: days.Period,
+  billed: Units,
+  metered: Metered,
+  verdict: Verdict,
+  parts: List<Part>,
+}
+
+pub fn Run.is_doubtful(self) -> Bool {
+  @verdict is :too_high | :too_low
+    or @parts.any(part => part.is_loaded or part.verdict is :too_high | :too_low)
+}
+
+fn check_run(steps: [Step], lines: [Usage]) -> Run {
+  require not lines.is_empty()
+
+  whole = Span { first: lines[0].days.first, last: lines[lines.size - 1].days.last }
+  billed: Units = lines.sum(line => line.quantity)
+  shares =
+    billed.split_by_weights(lines.map(line => line.days.size())) else panic("a line has days")
+  cheapest = lines.filter_map(line => line.rate).min()
+
+  var parts = List<Part>()
+  for at, line in lines {
+    own = metered(steps, line.days)
+    is_dearer = line.rate is some(rate) and cheapest is some(least) and rate > least
+    parts.push(Part {
+      line_id: line.line_id,
+      billed: line.quantity,
+      metered: own,
+      verdict: own.judge(line.quantity),
+      share_by_days: shares[at],
+      is_loaded: is_dearer
+        and is_well_over(
+          line.quantity.units,
+          max(i128(shares[at].units), thousandths(own.at_least)),
+        ),
+    })
+  }
+
+  all = metered(steps, whole)
+  Run {
+    kind: lines[0].kind,
+    period: whole.period(),
+    billed,
+    metered: all,
+    verdict: all.judge(billed),
+    parts,
+  }
+}
+
+// Checks one bill's lines for one meter.
+pub fn check(steps: [Step], lines: [Usage]) -> List<Run> {
+  sorted = lines.sorted_by(line => (Int(line.kind), line.days.first))
+  var runs = List<Run>(), start = 0
+  for at, line in sorted {
+    goes_on = sorted.get(at + 1) is some(next)
+      and next.kind == line.kind
+      and next.days.first == line.days.last + 1
+    if not goes_on {
+      runs.push(check_run(steps, sorted[start..at + 1]))
+      start = at + 1
+    }
+  }
+
+  runs
+}
+
+// Whether the amount is the quantity times the rate, rounded up or down to a cent.
+pub fn is_priced_right(quantity: Quantity, rate: Rate, amount: Amount) -> Bool {
+  cent: i128 = 10_000_000  // The product has nine places.
+  difference = i128(quantity.units) * rate.units - i128(amount.units) * cent
+  -cent < difference < cent
+}
