@@ -14,6 +14,7 @@ import ./accounts
 import ./approvals
 import ./bills
 import ./buildings
+import ./checks
 import ./database
 import ./meters
 import ./payments
@@ -29,6 +30,7 @@ fn add_routes(edit router: http.Router<Text>) {
   bills.add_routes(edit router)
   approvals.add_routes(edit router)
   payments.add_routes(edit router)
+  checks.add_routes(edit router)
   router.health("/healthz", () => true)
 }
 

@@ -44,6 +44,10 @@ pub data Meter is Json, Row {
 
 pub Meter is row_ids.Searchable { skip device }
 
+pub fn Meter.serves(self, first: Day, last: Day) -> Bool {
+  @first_day <= first and last <= (@last_day else last)
+}
+
 pub fn find(edit tx: Tx, id: Int) -> Meter { error.found(tx.find<Meter>(access.meters(), id)) }
 
 // Changes to one meter and its readings take turns, since each is checked against the rest.

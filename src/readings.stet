@@ -46,6 +46,8 @@ fn measure(meter: Meter, readings: [Reading]) -> List<Step> {
   }
 }
 
+pub fn steps_of(edit tx: Tx, meter: Meter) -> List<Step> { measure(meter, load(edit tx, meter)) }
+
 pub data Confirmed is http.Query { confirm_rollover: Bool = false }
 
 fn check_rollover(before: [Step], after: [Step], confirmed: Confirmed) {
