@@ -19,6 +19,7 @@ import ./database
 import ./meters
 import ./payments
 import ./readings
+import ./reports
 import ./utilities
 
 fn add_routes(edit router: http.Router<Text>) {
@@ -31,6 +32,7 @@ fn add_routes(edit router: http.Router<Text>) {
   approvals.add_routes(edit router)
   payments.add_routes(edit router)
   checks.add_routes(edit router)
+  reports.add_routes(edit router)
   router.health("/healthz", () => true)
 }
 

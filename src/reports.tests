@@ -1,0 +1,92 @@
+import keys
+import server/scenarios { Reply }
+import ./approvals { approved, february, january, quarter }
+import ./bills { Charge, Draft, actual, at_headquarters, draft }
+import ./main { fake_keys, hire, manager }
+import ./meters { main_meter }
+import ./payments { pay }
+
+with scenarios
+with Keys, keys.KeyChecks = fake_keys()
+
+fn first_quarter() -> Reply { manager().get("/buildings/1/report?through=2026-03-31") }
+
+fn periods(shown: Reply, list: Str) -> List<Text> {
+  List.filled_by(Size(shown.int_at("{list}.size")), i => {
+    ["kind", "period.first_day", "period.last_day"]
+      .map(field => shown.text_at("{list}.{i}.{field}"))
+      .join(" ")
+  })
+}
+
+test "unbilled days are found for each kind that a meter should have, while it's in service" {
+  at_headquarters(() => {
+    expect periods(manager().get("/buildings/1/report"), "unbilled")
+      == ["supply 2026-01-01 2027-02-28"]
+    expect periods(manager().get("/buildings/1/report?through=2025-12-31"), "unbilled") == []
+
+    _ = approved(february())
+    changes = `"charges":["supply","delivery"],"last_day":"2026-03-10","unit"`
+    _ = manager().put("/meters/1", main_meter.replace(`"unit"`, changes))
+    expect periods(first_quarter(), "unbilled") == [
+      "supply 2026-01-01 2026-01-31",
+      "supply 2026-03-01 2026-03-10",
+      "delivery 2026-01-01 2026-03-10",
+    ]
+  })
+}
+
+test "a pending bill can bill a day twice, but a pending rebill doesn't" {
+  at_headquarters(() => {
+    _ = (approved(january()), february().enter(), quarter().enter())
+    expect periods(first_quarter(), "billed_twice") == []
+      and periods(first_quarter(), "unbilled") == []
+
+    april = draft("05-03", [actual("03-30", "04-30", 90)]).enter()
+    expect periods(first_quarter(), "billed_twice") == ["supply 2026-03-30 2026-03-31"]
+    expect first_quarter().json_at("billed_twice.0.bill_ids") == "[3,4]"
+    expect first_quarter().json_at("pending_bills") == "[2,3,4]"
+
+    _ = manager().post("/bills/{april}/reject", "")
+    expect periods(first_quarter(), "billed_twice") == []
+  })
+}
+
+test "the days that a cancellation doesn't bill again are unbilled" {
+  at_headquarters(() => {
+    _ = manager().post("/buildings/1/meters", main_meter.replace("Main", "Annex"))
+    annex = Charge { ..actual("01-01", "03-31", 5), meter_id: 2 }
+    _ = Draft { ..draft("05-01", [annex]), cancels: [approved(quarter())] }.enter()
+    expect periods(first_quarter(), "unbilled") == ["supply 2026-01-01 2026-03-31"]
+    expect first_quarter().int_at("unbilled.0.meter_id") == 1
+  })
+}
+
+test "the balance counts what stands and all that was paid, for one building" {
+  at_headquarters(() => {
+    _ = (pay(approved(january()), 150), pay(approved(february()), 150), approved(quarter()))
+    _ = approved(Draft { ..draft("05-03", [actual("04-01", "04-30", 80.25)]), utility_id: 2 })
+    _ = draft("06-03", [actual("05-01", "05-31", 999)]).enter()
+
+    shown = first_quarter()
+    expect shown.json_at("balance") == `{"owed":350.25,"paid":300.00,"left_to_pay":50.25}`
+    expect [0, 1].map(i => shown.json_at("by_utility.{i}.balance.left_to_pay"))
+      == ["-30.00", "80.25"]
+    expect shown.int_at("open_bills.size") == 2 and shown.int_at("open_bills.0.bill_id") == 3
+
+    _ = manager().post("/buildings", `{"name":"Depot"}`)
+    expect manager().get("/buildings/2/report").json_at("balance.owed") == "0.00"
+    expect hire("cal", "clerk").get("/buildings/1/report").status() == 403
+  })
+}
+
+test "a meter's history has its lines in order of day, with what became of each" {
+  at_headquarters(() => {
+    _ = (approved(february()), approved(quarter()))
+    _ = manager().post("/bills/{january().enter()}/reject", "")
+    shown = manager().get("/meters/1/history")
+    expect shown.int_at("items.size") == 2 and shown.json_at("items.0.stands") == "true"
+    expect shown.int_at("items.1.superseded_by") == 2
+    expect shown.text_at("items.1.reason") == "estimate_replaced"
+  })
+}
