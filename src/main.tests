@@ -40,3 +40,12 @@ test "only the manager hands out tokens, and a new token ends the last one" {
     expect ann.get("/buildings").status() == 401
   })
 }
+
+test "the manager shuts out someone who has left" {
+  with_server(() => {
+    ann = hire("ann", "clerk")
+    expect manager().get("/accounts").json_at("items.1") == `{"id":2,"name":"ann","role":"clerk"}`
+    expect manager().delete("/accounts/2/token").status() == 204
+    expect ann.get("/buildings").status() == 401
+  })
+}
