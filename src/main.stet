@@ -29,10 +29,15 @@ fn add_routes(edit router: http.Router<Text>) {
   readings.add_routes(edit router)
   utilities.add_routes(edit router)
   bills.add_routes(edit router)
-  approvals.add_routes(edit router)
   payments.add_routes(edit router)
-  checks.add_routes(edit router)
-  reports.add_routes(edit router)
+
+  // These may work through years of a building's lines at once.
+  router.with(http.Options { cpu: 5s }, group => {
+    approvals.add_routes(edit group)
+    checks.add_routes(edit group)
+    reports.add_routes(edit group)
+  })
+
   router.health("/healthz", () => true)
 }
 

@@ -1,0 +1,124 @@
+#!/usr/bin/env python3
+"""Runs the built server at the largest sizes that it's meant for, and prints how long each takes."""
+import datetime, http.client, json, os, subprocess, time
+from concurrent.futures import ThreadPoolExecutor
+from decimal import Decimal
+
+TOKEN = "a token for this script alone"
+KINDS = ["supply", "delivery", "demand", "service", "tax"]
+METERS, MONTHS = 100, 120  # Each month's bill has the most lines allowed.
+
+
+def call(method, path, body=None, expect=(200, 201, 204)):
+    connection = http.client.HTTPConnection("127.0.0.1", int(os.environ["PORT"]), timeout=60)
+    headers = {"authorization": f"Bearer {TOKEN}", "content-type": "application/json"}
+    connection.request(method, path, None if body is None else json.dumps(body, default=str), headers)
+    reply = connection.getresponse()
+    text = reply.read()
+    connection.close()
+    assert reply.status in expect, (method, path, reply.status, text[:300])
+    return json.loads(text, parse_float=Decimal) if text else None
+
+
+def timed(label, *request, **options):
+    began = time.monotonic()
+    reply = call(*request, **options)
+    print(f"{time.monotonic() - began:6.2f} s  {label}", flush=True)
+    return reply
+
+
+def month(n):
+    return datetime.date(2010 + n // 12, n % 12 + 1, 1)
+
+
+def bill(number, first, months, is_estimated, **more):
+    last_day = month(first + months) - datetime.timedelta(1)
+    lines = [
+        dict(meter_id=meter, kind=kind, first_day=month(first), last_day=last_day,
+             is_estimated=is_estimated, quantity=100 * months, rate=0.1, amount=10 * months)
+        for meter in range(1, METERS + 1) for kind in KINDS
+    ]
+    return dict(building_id=1, utility_id=1, number=number, issued_on=month(first + months),
+                total=sum(line["amount"] for line in lines), lines=lines, **more)
+
+
+def add_meter(name, first_day, **device):
+    details = dict(name=name, unit="kWh", charges=KINDS, first_day=first_day, device=dict(serial="s", **device))
+    return call("POST", "/buildings/1/meters", details)["id"]
+
+
+def ten_years_of_estimates_and_one_rebill():
+    for n in range(METERS):
+        add_meter(f"meter {n}", month(0), digits=5, start=0)
+    ids = [call("POST", "/bills", bill(f"E{n}", n, 1, True))["id"] for n in range(MONTHS)]
+
+    report = f"/buildings/1/report?through={month(MONTHS) - datetime.timedelta(1)}"
+    shown = timed("report with every bill pending", "GET", report)
+    assert shown["unbilled"] == [] and shown["billed_twice"] == []
+
+    def approve_and_pay(id):
+        call("POST", f"/bills/{id}/approve")
+        call("POST", f"/bills/{id}/payments", dict(amount=4999.99, paid_on="2020-01-01", reference="r"))
+
+    with ThreadPoolExecutor(4) as pool:
+        list(pool.map(approve_and_pay, ids))
+
+    twice = dict(bill("rival", 0, MONTHS, False), utility_id=2)
+    rival = timed("enter the largest bill", "POST", "/bills", twice)["id"]
+    assert len(timed("preview 60,000 clashes", "GET", f"/bills/{rival}/preview")["billed_twice"]) == 60_000
+    assert len(timed("report with every day billed twice", "GET", report)["billed_twice"]) == 500
+    timed("refuse it", "POST", f"/bills/{rival}/approve", expect=(409,))
+    call("POST", f"/bills/{rival}/reject")
+
+    rebill = call("POST", "/bills", bill("R", 0, MONTHS, False, cancels=ids[:10]))["id"]
+    timed("check it", "GET", f"/bills/{rebill}/checks")
+    assert len(timed("supersede 60,000 lines", "POST", f"/bills/{rebill}/approve")["superseded"]) == 60_000
+    assert timed("its balance", "GET", f"/bills/{rebill}/balance")["left_to_pay"] == Decimal("1.20")
+    assert [it["bill_id"] for it in timed("report", "GET", report)["open_bills"]] == [rebill]
+    timed("a meter's history", "GET", "/meters/1/history")
+
+
+def a_reading_every_day_on_the_largest_dial():
+    meter = add_meter("daily", "1990-01-01", digits=9, multiplier=100_000, start=0)
+    days, daily = 13_000, 400_000_000
+    subprocess.run(["psql", "-q", os.environ["DATABASE_URL"], "-c", f"""
+        insert into reading (meter_id, day, value, entered_by)
+        select {meter}, date '1990-01-01' + n, n::bigint * {daily} % 1000000000, 1
+        from generate_series(1, {days}) n"""], check=True)
+
+    timed("correct one of 13,000 readings", "PUT", f"/meters/{meter}/readings/1990-01-02", dict(value=daily + 1))
+    listed = timed("list them", "GET", f"/meters/{meter}/readings")["items"]
+    assert sum(it["used"] for it in listed) == days * daily * 100_000
+
+    lines = [
+        dict(meter_id=meter, kind="supply", first_day=month(n - 240), last_day=month(n - 239) - datetime.timedelta(1),
+             quantity=10**9, rate=10**6 - n, amount=10**9 * (-1) ** n)
+        for n in range(500)
+    ]
+    extreme = dict(building_id=1, utility_id=1, number="X", issued_on="2020-01-01", total=0, lines=lines)
+    id = call("POST", "/bills", extreme)["id"]
+    assert timed("check 500 rate changes", "GET", f"/bills/{id}/checks")["needs_a_look"]
+    timed("report to the last day", "GET", "/buildings/1/report?through=2099-12-31")
+
+
+with open("server.log", "w") as log:
+    server = subprocess.Popen([os.environ["PROGRAM"]], env=dict(os.environ, ADMIN_TOKEN=TOKEN), stderr=log)
+try:
+    for _ in range(600):
+        try:
+            call("GET", "/buildings")
+            break
+        except OSError:
+            time.sleep(0.1)
+
+    call("POST", "/buildings", dict(name="HQ"))
+    for name in ["Power", "Rival"]:
+        call("POST", "/utilities", dict(name=name))
+    ten_years_of_estimates_and_one_rebill()
+    a_reading_every_day_on_the_largest_dial()
+except BaseException:
+    print(open("server.log").read()[-3000:])
+    raise
+finally:
+    server.terminate()
+    server.wait()
