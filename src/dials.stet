@@ -46,6 +46,8 @@ spec fn dial_after(first: Dial, readings: [Reading]) -> Dial {
   last.new_dial else Dial { ..dial_after(first, readings[..readings.size - 1]), start: last.value }
 }
 
+spec fn can_show(dial: Dial, value: Int) -> Bool { value < full_turn(dial.digits) }
+
 spec fn used_since(dial: Dial, value: Int) -> Int {
   turn = full_turn(dial.digits)
   dial.multiplier * if value < dial.start { turn - dial.start + value } else { value - dial.start }
@@ -64,6 +66,14 @@ pub fn steps(first: Dial, first_day: DayNumber, readings: [Reading]) -> List<Ste
   claim if succeeds {
     result.size == readings.size and every i, step in result {
       step.used == used_since(dial_after(first, readings[..i]), readings[i].value)
+    }
+  }
+
+  // Readings are only refused for a value that its dial can't show.
+  claim if fails {
+    not can_show(first, first.start) or any i, reading in readings {
+      not can_show(dial_after(first, readings[..i]), reading.value)
+        or (reading.new_dial is some(dial) and not can_show(dial, dial.start))
     }
   }
 
