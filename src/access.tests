@@ -8,6 +8,7 @@ import server/test_db
 import ./bills { Charge, Draft, actual, draft, estimate }
 import ./main { fake_keys, hire, manager, with_server }
 import ./meters { main_meter }
+import ./values { Kind }
 
 with scenarios
 with Keys, keys.KeyChecks = fake_keys()
@@ -20,9 +21,12 @@ fn set_up_team(name: Str) -> Customer {
   building_id = boss.post("/buildings", named).int_at("id")
   utility_id = cal.post("/utilities", named).int_at("id")
 
-  meter_id = fay.post("/buildings/{building_id}/meters", main_meter).int_at("id")
+  details = main_meter
+    .replace(`"unit"`, "\"charges\":{json.encode(Kind.all)},\"unit\"")
+    .replace(`"start"`, `"multiplier":2,"start"`)
+  meter_id = fay.post("/buildings/{building_id}/meters", details).int_at("id")
   meter = "/meters/{meter_id}"
-  _ = fay.put(meter, main_meter)
+  _ = fay.put(meter, details)
   for day in ["01-20", "02-01"] { _ = fay.put("{meter}/readings/2026-{day}", `{"value":5}`) }
   _ = fay.delete("{meter}/readings/2026-01-20")
   replacement = `{"final_value":9,"new_device":{"serial":"B","digits":2,"start":0}}`
@@ -39,6 +43,7 @@ fn set_up_team(name: Str) -> Customer {
       ..draft("05-0{at + 1}", [Charge { ..line, meter_id, quantity: 100, rate: 0.1 }]),
       building_id,
       utility_id,
+      cancels: if at == 3 { copy ids[..2] } else { [] },
     }
 
     ids.push(cal.post("/bills", json.encode(bill)).int_at("id"))
