@@ -17,3 +17,34 @@ SPEC.md is a short brief. These were decided without the owner, each on the side
 5. The manager is shown every unbilled day and every day that's billed twice, and no other.
 6. A building's balance is the approved charges that still stand, less all that was paid.
 7. Only the manager approves a bill, and only clerks and the manager see or enter money.
+
+## Other rules
+### Bills
+- A line's `first_day` and `last_day` are both charged for. A bill that runs from one reading to the next ends on the day before the second.
+- On approval, a bill supersedes a line of an earlier bill from the same utility if it **cancels** that bill; or if it charges the same meter and kind for all of the line's days, and either it's a **correction**, or the line is an **estimate** and the new ones aren't.
+- Of two bills issued on one day, the one entered second is the later. A bill that's approved after its replacement is superseded at once, and can still be paid.
+- A superseded line never comes back, even if its replacement is canceled.
+- A correction's line gives the whole new amount. An adjustment that gives only the difference is entered as `credit` or `other`.
+- A line that shares a day and a meter with an estimated line of its bill is an estimate too.
+- A bill's lines must add up to its `total`, which leaves out any balance brought forward, and can't charge one meter's day twice for one kind. Tiers, or several taxes, go in one line with no `rate`. Peak and off-peak registers are separate meters.
+- A bill is never edited. A pending one is rejected and entered again, and an approved one is canceled by another. A cancellation may have no lines.
+- A utility's bill for a building is refused if one with its number and date is already there and not rejected, unless it cancels that one.
+
+### Payments
+- Only an approved bill is paid, and a `reference` is used once on each. A refund or a reversal is a payment with a negative amount.
+- A partly superseded bill pays its remaining lines first, and passes on the rest. Several replacements are paid in order of issue, each up to its total, and the last takes what's left.
+- An overpayment stays on its bill as a credit, and lowers the building's balance with that utility.
+
+### Readings and checks
+- A meter has at most one reading a day, taken as that day begins. They run from the day after its first to the day after its last.
+- A lower reading is a rollover. If a change would bring in a rollover with half a turn or more between two readings, it's refused unless it's sent with `?confirm_rollover=true`. More than one turn between readings can't be seen.
+- `supply`, `delivery` and `sewer` lines that have a `quantity` are compared with the readings, singly and in unbroken runs, allowing 2% and one unit. Where no reading falls on their dates, those nearby give a least and a most.
+- At a rate change, a dearer line `is_loaded` if it has more than its share by days, and the readings don't show that much use.
+- An amount may be its quantity times its rate, rounded either way to a cent.
+
+### The report, accounts and limits
+- The balance counts only approved bills. Unbilled days and days billed twice are as they'd be if every pending bill were approved.
+- Unbilled days are looked for up to yesterday, or the `through` that's given. Days billed twice are looked for on any date.
+- Days go by UTC. A reading, a bill or a payment can't be dated after tomorrow, and every date is in 1990 to 2099.
+- There's one currency. An amount or a quantity is at most a billion, a rate a million, a dial 9 digits and a multiplier 100,000. A bill has up to 500 lines and 500 cancellations.
+- `ADMIN_TOKEN` is only revoked by changing that setting.

@@ -1,3 +1,76 @@
 # Utility Bills and Rebills
 
-An HTTP service on Postgres that fits estimated, corrected and reissued utility bills into one history per meter. SPEC.md is the brief, and NOTES.md has the rules.
+An HTTP service on Postgres that fits estimated, corrected and reissued utility bills into one history per meter. It decides which lines supersede which, checks them against your own readings, carries payments onto replacements, and shows each building's unbilled days, days billed twice and true balance. SPEC.md is the brief, and NOTES.md has the open questions and the finer rules.
+
+## Running it
+It needs Postgres 14 or later, with the `btree_gist` extension that comes with it.
+
+    stet build
+    export ADMIN_TOKEN=$(openssl rand -hex 16)
+    kit/bin/with-database tmp/main
+
+That serves http://127.0.0.1:8080 on a development database. In production, run the program with `DATABASE_URL`, and set `HOST`, `PORT` and `HOSTS` (the names that it answers to) as needed. It creates its own tables. `ADMIN_TOKEN` signs in the first manager.
+
+In another shell with the same token, pay an estimate and then replace it:
+
+    api() { curl -s "127.0.0.1:8080$2" -X "$1" -H "Authorization: Bearer $ADMIN_TOKEN" ${3:+--json "$3"}; echo; }
+    api POST /buildings '{"name":"HQ"}'
+    api POST /utilities '{"name":"City Power"}'
+    api POST /buildings/1/meters '{"name":"Main","unit":"kWh","first_day":"2026-01-01",
+      "device":{"serial":"A1","digits":5,"start":99000}}'
+    api PUT /meters/1/readings/2026-03-01 '{"value":1500}'
+    api POST /bills '{"building_id":1,"utility_id":1,"number":"100","issued_on":"2026-02-03","total":100,"lines":[
+      {"meter_id":1,"kind":"supply","first_day":"2026-01-01","last_day":"2026-01-31","is_estimated":true,"amount":100}]}'
+    api POST /bills/1/approve
+    api POST /bills/1/payments '{"amount":100,"paid_on":"2026-02-10","reference":"check 7"}'
+    api POST /bills '{"building_id":1,"utility_id":1,"number":"101","issued_on":"2026-03-03","cancels":[1],"total":274,"lines":[
+      {"meter_id":1,"kind":"supply","first_day":"2026-01-01","last_day":"2026-01-31","quantity":1300,"rate":0.10,"amount":130},
+      {"meter_id":1,"kind":"supply","first_day":"2026-02-01","last_day":"2026-02-28","quantity":1200,"rate":0.12,"amount":144}]}'
+    api GET /bills/2/checks
+    api POST /bills/2/approve
+    api GET '/buildings/1/report?through=2026-03-31'
+
+The dial rolled over after 1,000 kWh, and the rebill's 2,500 match it. The report has 174.00 left to pay, and March unbilled.
+
+## Routes
+Send `Authorization: Bearer TOKEN`. A manager may use every route. Lists other than readings take `limit`, and the last page's `next` as `after`. A write that's repeated with the same `Idempotency-Key` header gets the first reply. A refusal is `{"error": …}`, and many have a `code`.
+
+| Route | Who | What it takes or gives |
+|-|-|-|
+| `GET, POST /accounts` | manager | `name`, and a `role` of `facilities`, `clerk` or `manager` |
+| `POST, DELETE /accounts/:id/token` | manager | Issues a token in place of the last, or revokes it |
+| `GET, POST /buildings` | all read, manager adds | `name` |
+| `GET, POST /buildings/:id/meters` | all read, facilities add | `name`, `unit`, `first_day`, `device`, and optionally `last_day` and `charges` |
+| `GET, PUT /meters/:id` | all read, facilities correct | The same. A `last_day` retires it |
+| `GET /meters/:id/readings` | all | Each reading, with what was used since the one before |
+| `PUT, DELETE /meters/:id/readings/:day` | facilities | `value`. DELETE also removes a replacement |
+| `PUT /meters/:id/replacements/:day` | facilities | The old dial's `final_value`, and the `new_device` |
+| `GET, POST /utilities` | clerk | `name` |
+| `POST /bills` | clerk | As above, and optionally `is_correction` |
+| `GET /bills`, `GET /bills/:id` | clerk | The list filters by `building_id` and `status` |
+| `GET /bills/:id/checks` | clerk | Consumption and prices that look wrong |
+| `GET /bills/:id/preview` | clerk | What approving it would supersede, and any days that stop it |
+| `POST /bills/:id/approve` | manager | The lines that it superseded, or 409 `billed_twice` |
+| `POST /bills/:id/reject` | clerk | Sets a pending bill aside |
+| `GET, POST /bills/:id/payments` | clerk | `amount`, `paid_on`, `reference` |
+| `GET /bills/:id/balance` | clerk | What's owed, paid, carried in and out, and left to pay |
+| `GET /meters/:id/history` | clerk | Its lines in order of day, and what superseded each |
+| `GET /buildings/:id/report` | manager | Balances, open and pending bills, unbilled days and days billed twice |
+| `GET /healthz` | anyone | Whether it's ready |
+
+A device has a `serial`, its dial's `digits`, its `start` and optionally a `multiplier`. A line's `kind` is `supply`, `delivery`, `sewer`, `demand`, `service`, `tax`, `credit` or `other`. A meter's `charges` are the kinds that it should be billed for every day, by default just `supply`.
+
+## What's proved
+These are about the functions that decide. Loading their inputs from the database, and saving and showing their answers, is only tested.
+
+- **Days approved twice** (src/history.stet). Given a history that bills no day twice, a bill is reported to clash exactly when adding it would make a meter's day billed twice for one kind. Postgres also refuses such a write, by an exclusion constraint.
+- **Superseding** (src/history.stet). An approved line is dropped exactly when the rule in NOTES.md says so, which is never unless a later bill of its own utility cancels it or charges for each of its days. That a late-approved bill's own lines give way, and the list of dropped lines that's saved, are only tested.
+- **Payments** (src/carry.stet). What counts as paid adds up to what was paid, to the cent. Money moves only from a bill to one of its replacements, and the moves that are listed account for all of it. A bill that's wholly replaced keeps nothing, and one that's partly replaced keeps no more than it still charges. That it keeps that much, how money is shared among several replacements, and finding the replacements are only tested.
+- **Consumption** (src/dials.stet). It's never negative. Each reading is measured on the dial that was in place, as the distance forward from its last position, and the measuring fails only on a value that its dial can't show.
+- **Unbilled days and days billed twice** (src/coverage.stet). Of the days looked at, those listed are exactly the ones with no line, or with two or more. Choosing those days and lines is only tested.
+
+## What's only tested or checked at run time
+- The consumption and price checks, doubtful rollovers, and a building's balance are tested by examples. Generated runs also compare the whole server with a day-by-day model (src/model.tests).
+- Every route is tried as each role (src/access.tests). Approvals, payments, bills and readings that race are tested, and so is a payment whose reply is lost.
+- Postgres checks at each commit that only an approved bill's lines stand, that a decision is final, and that a payment is never changed or deleted.
+- test/largest.py runs the built server on 60,000 lines in one building, and 13,000 readings of one meter. A report takes under a second, and a rebill that supersedes all of those lines about five.
