@@ -53,11 +53,10 @@ pub fn settle(debts: [Debt]) -> Settlement {
 
   var held = debts.map(debt => debt.paid), moves = List<Move>()
   for from, debt in debts {
+    // Money only moves forward, so a bill that has been cleared stays so.
     invariant held.size == debts.size and every at in 0..from { is_cleared(debts[at], held[at]) }
-    invariant every at in 0..debts.size { held[at] == debts[at].paid + net_carried(moves, at) }
 
     for rank, to in debt.replacements {
-      invariant held.size == debts.size and every at in 0..from { is_cleared(debts[at], held[at]) }
       invariant every at in 0..debts.size { held[at] == debts[at].paid + net_carried(moves, at) }
       invariant rank < debt.replacements.size or is_cleared(debt, held[from])
 

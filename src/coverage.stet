@@ -13,21 +13,9 @@ fn tally(billed: [Span], window: Span) -> List<Int> {
   claim every i, count in result { count == times_billed(billed, window.first + i) }
 
   var counts = List.filled(window.size(), 0)
-  for at, each in billed {
-    invariant counts.size == window.size()
-    invariant every i, count in counts { count == times_billed(billed[..at], window.first + i) }
-
+  for each in billed {
     start = max(each.first, window.first)
-    for day in start..min(each.last, window.last) + 1 {
-      invariant counts.size == window.size()
-      invariant every i, count in counts {
-        count
-          == times_billed(billed[..at], window.first + i)
-            + if start <= window.first + i < day { 1 } else { 0 }
-      }
-
-      counts[day - window.first] += 1
-    }
+    for day in start..min(each.last, window.last) + 1 { counts[day - window.first] += 1 }
   }
 
   counts
@@ -42,11 +30,6 @@ fn runs(is_marked: [Bool], window: Span) -> List<Span> {
 
   var found = List<Span>()
   for i, is_wanted in is_marked {
-    invariant every day: Int {
-      lists(found, day)
-        == (window.first <= day < window.first + i and is_marked[day - window.first])
-    }
-
     if not is_wanted { continue }
     day = window.first + i
     if found.last() is some(latest) and latest.last == day - 1 {

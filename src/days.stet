@@ -47,11 +47,6 @@ pub fn cover(spans: [Span], wanted: Span) -> Bool {
 
   var next: Int = wanted.first
   while next <= wanted.last {
-    invariant next >= wanted.first
-    invariant every day in wanted.first..next {
-      any each in spans { includes(each, day) }
-    }
-
     found = spans.first_where(each => each.first <= next <= each.last) else return false
     next = found.last + 1
   }

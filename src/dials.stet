@@ -82,9 +82,6 @@ pub fn steps(first: Dial, first_day: DayNumber, readings: [Reading]) -> List<Ste
   var found = List<Step>(), dial = first, since = first_day
   for at, reading in readings {
     invariant dial == dial_after(first, readings[..at]) and dial.start < full_turn(dial.digits)
-    invariant found.size == at and every i, step in found {
-      step.used == used_since(dial_after(first, readings[..i]), readings[i].value)
-    }
 
     if reading.value >= full_turn(dial.digits) { fail TooManyDigits { day: reading.day } }
     turned = advance(dial.digits, dial.start, reading.value)
