@@ -1,13 +1,7 @@
 # Notes
 
 ## Open questions
-SPEC.md is a short brief. These were decided without the owner, each on the side that never pays twice.
-
-- **What if a bill covers only some days of an earlier line?** The service doesn't invent a share of the earlier charge. The common days count as billed twice, and the bill can't be approved. If the utility did withdraw the earlier bill, the clerk enters the new one as canceling it.
-- **May a later bill replace an actual reading without saying so?** No. Only an estimate gives way by itself. Anything else takes a bill that's entered as a correction, or as canceling the first.
-- **Who approves?** The manager, who may also do all that clerks and facilities staff do, and so can approve a bill that they entered.
-- **Should a failed consumption check stop an approval?** It doesn't, since an estimate is usually off and still has to be paid.
-- **Can one bill cover several buildings?** No. A summary bill is entered once for each building, with that building's lines.
+None.
 
 ## What must always hold
 1. No day on a meter is approved twice for the same kind of charge.
@@ -20,8 +14,11 @@ SPEC.md is a short brief. These were decided without the owner, each on the side
 
 ## Other rules
 ### Bills
+- A bill belongs to one building. A summary bill is entered once for each, with that building's lines.
 - A line's `first_day` and `last_day` are both charged for. A bill that runs from one reading to the next ends on the day before the second.
 - On approval, a bill supersedes a line of an earlier bill from the same utility if it **cancels** that bill; or if it charges the same meter and kind for all of the line's days, and either it's a **correction**, or the line is an **estimate** and the new ones aren't.
+- Only an estimate gives way by itself. An actual line takes a bill that's entered as a correction, or as canceling the first.
+- A line is never prorated. If a bill covers only some days of an earlier line, the common days count as billed twice, and it can't be approved. If the utility did withdraw the earlier bill, the clerk enters the new one as canceling it.
 - Of two bills issued on one day, the one entered second is the later. A bill that's approved after its replacement is superseded at once, and can still be paid.
 - A superseded line never comes back, even if its replacement is canceled.
 - A correction's line gives the whole new amount. An adjustment that gives only the difference is entered as `credit` or `other`.
@@ -41,10 +38,12 @@ SPEC.md is a short brief. These were decided without the owner, each on the side
 - `supply`, `delivery` and `sewer` lines that have a `quantity` are compared with the readings, singly and in unbroken runs, allowing 2% and one unit. Where no reading falls on their dates, those nearby give a least and a most.
 - At a rate change, a dearer line `is_loaded` if it has more than its share by days, and the readings don't show that much use.
 - An amount may be its quantity times its rate, rounded either way to a cent.
+- A failed check doesn't stop an approval, since an estimate is usually off and still has to be paid.
 
 ### The report, accounts and limits
 - The balance counts only approved bills. Unbilled days and days billed twice are as they'd be if every pending bill were approved.
 - Unbilled days are looked for up to yesterday, or the `through` that's given. Days billed twice are looked for on any date.
 - Days go by UTC. A reading, a bill or a payment can't be dated after tomorrow, and every date is in 1990 to 2099.
 - There's one currency. An amount or a quantity is at most a billion, a rate a million, a dial 9 digits and a multiplier 100,000. A bill has up to 500 lines and 500 cancellations.
+- The manager may also do all that clerks and facilities staff do, and so can approve a bill that they entered.
 - `ADMIN_TOKEN` is only revoked by changing that setting.
