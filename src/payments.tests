@@ -17,7 +17,7 @@ pub fn pay(bill_id: Int, amount: Money, reference: Str = "check 1") -> Reply {
   manager().post("/bills/{bill_id}/payments", payment(amount, reference))
 }
 
-fn left_to_pay(ids: [Int]) -> List<Text> {
+pub fn left_to_pay(ids: [Int]) -> List<Text> {
   ids.map(id => manager().get("/bills/{id}/balance").json_at("left_to_pay"))
 }
 

@@ -1,0 +1,154 @@
+// Where the money counts when a cancellation and its rebill come on different papers.
+import keys
+import tasks
+import server/scenarios
+import ./approvals { approve_bill, approved }
+import ./bills { Charge, Draft, actual, at_headquarters, draft, estimate }
+import ./main { fake_keys, manager }
+import ./meters { main_meter }
+import ./payments { left_to_pay, pay }
+import ./values { Amount }
+
+with scenarios
+with Keys, keys.KeyChecks = fake_keys()
+
+fn paid(bill: Draft) -> Int {
+  id = approved(bill)
+  expect pay(id, bill.total).status() == 201
+  id
+}
+
+fn notice(issued: Str, cancels: [Int]) -> Draft { Draft { ..draft(issued, []), cancels } }
+
+fn both_months(issued: Str, amount: Amount) -> Draft {
+  draft(issued, [actual("01-01", "02-28", amount)])
+}
+
+// These are bills 1 and 2.
+fn pay_two_estimates() {
+  _ = paid(draft("02-03", [estimate("01-01", "01-31", 500)]))
+  _ = paid(draft("03-03", [estimate("02-01", "02-28", 500)]))
+}
+
+// The notice is bill 3.
+fn with_canceled_estimates(scene: fn()) {
+  at_headquarters(() => {
+    pay_two_estimates()
+    _ = approved(notice("03-10", [1, 2]))
+    scene()
+  })
+}
+
+fn carried(id: Int, way: Str) -> Text {
+  manager().get("/bills/{id}/balance").json_at("carried_{way}")
+}
+
+test "payments reach a rebill that comes after the cancellation, once it's approved" {
+  with_canceled_estimates(() => {
+    rebill = both_months("03-11", 1040.01).enter()
+    expect left_to_pay([1, 2, 3]) == ["0.00", "0.00", "-1000.00"]
+
+    _ = approve_bill(rebill)
+    expect left_to_pay([1, 2, 3, 4]) == ["0.00", "0.00", "0.00", "40.01"]
+    expect carried(4, "in") == `[{"bill_id":1,"amount":500.00},{"bill_id":2,"amount":500.00}]`
+    expect carried(1, "out") == `[{"bill_id":4,"amount":500.00}]`
+
+    report = manager().get("/buildings/1/report")
+    expect report.int_at("open_bills.size") == 1
+    expect report.json_at("open_bills.0") == manager().get("/bills/4/balance").body
+    expect report.json_at("balance") == `{"owed":1040.01,"paid":1000.00,"left_to_pay":40.01}`
+  })
+}
+
+test "the rebill may be issued or approved before the cancellation, or at the same time" {
+  at_headquarters(() => {
+    pay_two_estimates()
+    _ = (notice("03-10", [1, 2]).enter(), both_months(each("03-09", "03-11"), 1040.01).enter())
+    for ids in each([[3], [4]], [[4], [3]], [[3, 4]]) {
+      expect tasks.map(ids, id => approve_bill(id).status()).all(status => status == 200)
+    }
+
+    expect left_to_pay([1, 2, 3, 4]) == ["0.00", "0.00", "0.00", "40.01"]
+  })
+}
+
+test "each canceled month's payment goes to that month's rebill" {
+  with_canceled_estimates(() => {
+    _ = approved(draft("03-11", [actual("01-01", "01-31", 450)]))
+    expect left_to_pay([3, 4]) == ["-500.00", "-50.00"]
+    _ = approved(Draft { ..draft("03-11", [actual("02-01", "02-28", 520)]), number: "T" })
+    expect left_to_pay([3, 4, 5]) == ["0.00", "-50.00", "20.00"]
+  })
+}
+
+test "the days that a cancellation leaves out take their money to the bill that has them" {
+  at_headquarters(() => {
+    _ = paid(both_months("03-03", 200))
+    _ = approved(Draft { ..draft("03-10", [actual("01-01", "01-31", 90)]), cancels: [1] })
+    expect left_to_pay([2]) == ["-110.00"]
+    _ = approved(draft("03-11", [actual("02-01", "02-28", 125)]))
+    expect left_to_pay([1, 2, 3]) == ["0.00", "0.00", "15.00"]
+  })
+}
+
+test "a refund on the notice isn't carried to the rebill as well" {
+  with_canceled_estimates(() => {
+    _ = (pay(3, -300), approved(both_months("03-11", 1040.01)))
+    expect left_to_pay([3, 4]) == ["0.00", "340.01"]
+  })
+}
+
+test "a bill for other days, or from another utility, gets nothing" {
+  with_canceled_estimates(() => {
+    _ = approved(draft("04-03", [actual("03-01", "03-31", 400)]))
+    _ = approved(Draft { ..both_months("04-03", 900), utility_id: 2 })
+    expect left_to_pay([3, 4, 5]) == ["-1000.00", "400.00", "900.00"]
+  })
+}
+
+test "a bill for another meter or kind, or one that's rejected, gets nothing" {
+  with_canceled_estimates(() => {
+    _ = manager().post("/buildings/1/meters", main_meter.replace("Main", "Annex"))
+    line = actual("01-01", "02-28", 70)
+    _ = approved(draft("03-11", [Charge { ..line, meter_id: 2 }, Charge { ..line, kind: :tax }]))
+    _ = manager().post("/bills/{both_months("03-12", 900).enter()}/reject", "")
+    expect left_to_pay([3, 4]) == ["-1000.00", "140.00"]
+  })
+}
+
+test "the money moves on when the rebill is canceled and billed again in turn" {
+  with_canceled_estimates(() => {
+    _ = pay(approved(both_months("03-11", 1040.01)), 40.01)
+    _ = approved(notice("03-20", [4]))
+    expect left_to_pay([1, 2, 3, 4, 5]) == ["0.00", "0.00", "0.00", "0.00", "-1040.01"]
+    _ = approved(both_months("03-21", 1100))
+    expect left_to_pay([1, 2, 3, 4, 5, 6]) == ["0.00", "0.00", "0.00", "0.00", "0.00", "59.99"]
+    expect carried(6, "in") == `[{"bill_id":4,"amount":1040.01}]`
+  })
+}
+
+// If bill 4 is approved first, it's on record as what superseded the estimate.
+test "a second rebill gets the money through the first, whichever is approved first" {
+  at_headquarters(() => {
+    _ = paid(draft("02-03", [estimate("01-01", "01-31", 500)]))
+    _ = notice("03-10", [1]).enter()
+    _ = draft("03-11", [estimate("01-01", "01-31", 450)]).enter()
+    _ = draft("03-20", [actual("01-01", "01-31", 520)]).enter()
+    for id in each([2, 3, 4], [4, 3, 2]) { expect approve_bill(id).status() == 200 }
+
+    expect left_to_pay([1, 2, 3, 4]) == ["0.00", "0.00", "0.00", "20.00"]
+    expect carried(4, "in") == `[{"bill_id":3,"amount":500.00}]`
+  })
+}
+
+test "a bill that replaced an estimate before its cancellation keeps its share, in either order" {
+  at_headquarters(() => {
+    _ = paid(draft("02-03", [estimate("01-01", "01-31", 500)]))
+    _ = draft("03-03", [actual("01-01", "01-31", 450), actual("02-01", "02-28", 400)]).enter()
+    again = draft("03-10", [actual("01-01", "01-31", 470)])
+    _ = Draft { ..again, cancels: [1], is_correction: true }.enter()
+    for id in each([2, 3], [3, 2]) { expect approve_bill(id).status() == 200 }
+
+    expect left_to_pay([1, 2, 3]) == ["0.00", "0.00", "370.00"]
+  })
+}
