@@ -1,5 +1,6 @@
 // Where the money counts when a cancellation and its rebill come on different papers.
 import keys
+import random
 import tasks
 import server/scenarios
 import ./approvals { approve_bill, approved }
@@ -7,7 +8,7 @@ import ./bills { Charge, Draft, actual, at_headquarters, draft, estimate }
 import ./main { fake_keys, manager }
 import ./meters { main_meter }
 import ./payments { left_to_pay, pay }
-import ./values { Amount }
+import ./values { Amount, Money }
 
 with scenarios
 with Keys, keys.KeyChecks = fake_keys()
@@ -150,5 +151,48 @@ test "a bill that replaced an estimate before its cancellation keeps its share, 
     for id in each([2, 3], [3, 2]) { expect approve_bill(id).status() == 200 }
 
     expect left_to_pay([1, 2, 3]) == ["0.00", "0.00", "370.00"]
+  })
+}
+
+type JanuaryDay = Int where 1 <= it <= 9
+type Cents = Int where 1 <= it <= 100_000
+
+// A bill of one line, for the days between `first` and `last`, which may be in either order.
+data Sketch { first: JanuaryDay, last: JanuaryDay, is_estimated: Bool, cents: Cents }
+
+fn Sketch.issued(self, day: Str) -> Draft {
+  line = actual("01-0{min(@first, @last)}", "01-0{max(@first, @last)}", Money.units(@cents))
+  draft(day, [Charge { ..line, is_estimated: @is_estimated }])
+}
+
+// This is the harm, whatever the rule is. However many notices cancel a paid bill, and however the
+// papers are dated, entered and approved, its rebill never asks for the money that we've paid.
+test "a canceled bill's days aren't paid for twice" (
+  was: Sketch,
+  again: Sketch,
+  is_sent_twice: Bool,
+  seed: u16,
+) {
+  at_headquarters(() => {
+    id = paid(was.issued("02-01"))
+    var rng = random.new(seed)
+    rebill = Sketch { ..again, first: was.first }.issued("02-0{1 + rng.below(3)}")
+    var papers: List<Draft> = [Draft { ..rebill, number: "rebill" }]
+    for n in 0..if is_sent_twice { 2 } else { 1 } {
+      papers.push(Draft { ..notice("02-0{1 + rng.below(3)}", [id]), number: "notice {n}" })
+    }
+
+    rng.shuffle(edit papers)
+    var ids = papers.map(paper => paper.enter())
+    rebill_id = ids[papers.find_where(paper => paper.number == "rebill") else panic("it's there")]
+    rng.shuffle(edit ids)
+
+    // Until the cancellation is approved, the rebill may be refused as billed twice.
+    for refused in ids.filter(each_id => approve_bill(each_id).status() != 200) {
+      expect refused == rebill_id and approve_bill(refused).status() == 200
+    }
+
+    left = Money.read(left_to_pay([rebill_id])[0]) else panic("an amount")
+    expect max(left.units, 0) == max(again.cents - was.cents, 0)
   })
 }

@@ -1,6 +1,7 @@
 // The whole server against a plain model that goes day by day. It's written from NOTES.md, and
 // calls none of the server's rules. The world is small, so that bills often meet.
 import keys
+import random
 import server/scenarios { Reply, kill, start }
 import ./approvals { approve_bill }
 import ./bills { Charge, Draft, at_headquarters, in_2026 }
@@ -36,7 +37,14 @@ type Actions = List<Action> where it.size <= 14
 type State = pending | approved | rejected
 
 // `live` has the parts that haven't been superseded. A bill's id is its position plus one.
-data Known { paper: Paper, cancels: Int?, live: [Part?; 2], state: State = :pending, paid: Int = 0 }
+data Known {
+  paper: Paper,
+  cancels: Int?,
+  live: [Part?; 2],
+  superseded_by: [Int?; 2] = [none, none],
+  state: State = :pending,
+  paid: Int = 0,
+}
 
 fn takes_place(model: [Known], newer: Int, older: Int, meter: Int) -> Bool {
   (new, was) = (model[newer], model[older])
@@ -50,17 +58,28 @@ fn takes_place(model: [Known], newer: Int, older: Int, meter: Int) -> Bool {
     and [1, 2, 3, 4].all(day => again.has(day) or not part.has(day))
 }
 
+fn approved_in_order(model: [Known]) -> List<Int> {
+  var found = List<Int>()
+  for at, bill in model {
+    if bill.state == :approved { found.push(at) }
+  }
+
+  found.sorted_by(at => (model[at].paper.issued, at))
+}
+
 fn force_approval(edit model: List<Known>, at: Int) {
   for meter in 0..2 {
-    for other in 0..model.size {
-      if model[other].state == :approved and takes_place(model, other, at, meter) {
+    for other in approved_in_order(model) {
+      if takes_place(model, other, at, meter) {
         model[at].live[meter] = none
+        model[at].superseded_by[meter] = other
       }
     }
 
-    for other in 0..model.size {
-      if model[other].state == :approved and takes_place(model, at, other, meter) {
+    for other in approved_in_order(model) {
+      if takes_place(model, at, other, meter) {
         model[other].live[meter] = none
+        model[other].superseded_by[meter] = at
       }
     }
   }
@@ -139,8 +158,71 @@ fn owed(bill: Known) -> Int {
   if bill.state == :approved { bill.live.sum(part => Int(part?.cents else 0)) } else { 0 }
 }
 
+fn Known.charges(self, meter: Int, day: Int) -> Bool {
+  @paper.parts[meter] is some(part) and part.has(day)
+}
+
+// In order of issue. Those of a canceled bill depend only on what the approved papers say.
+fn replacements(model: [Known], at: Int) -> List<Int> {
+  was = model[at]
+  later = approved_in_order(model).filter(other => {
+    model[other].paper.is_rival == was.paper.is_rival
+      and (model[other].paper.issued, other) > (was.paper.issued, at)
+  })
+
+  cancelers = later.filter(other => model[other].cancels == at)
+  if cancelers.is_empty() {
+    return later.filter(other => was.superseded_by.any(by => by == other))
+  }
+
+  as_entered = model.map(bill => Known { ..bill, live: bill.paper.parts })
+  var found = copy cancelers
+  for meter in 0..2 {
+    if later.first_where(other => takes_place(as_entered, other, at, meter)) is some(first) {
+      found.push(first)
+    }
+
+    for day in 1..=4 {
+      again = later.filter(other => model[other].charges(meter, day))
+      if was.charges(meter, day) and not again.any(other => cancelers.has(other)) {
+        found.extend(again.first_items(1))
+      }
+    }
+  }
+
+  later.filter(other => found.has(other))
+}
+
+// Every approved bill has the right amount left to pay, and carries the right amounts to others.
+fn compare_balances(model: [Known], report: Reply) {
+  var held = model.map(bill => bill.paid), open = List<Text>()
+  for at in approved_in_order(model) {
+    (bill, heirs) = (model[at], replacements(model, at))
+    stands = bill.live.any(part => part is not none)
+    var carried = List<Text>()
+    for heir in heirs {
+      spare = if stands { max(held[at] - max(owed(bill), 0), 0) } else { held[at] }
+      room = model[heir].paper.parts.sum(part => Int(part?.cents else 0)) - held[heir]
+      cents = if heir == heirs[heirs.size - 1] { spare } else { max(min(spare, room), 0) }
+      held[at] -= cents
+      held[heir] += cents
+      if cents != 0 {
+        carried.push("\{\"bill_id\":{heir + 1},\"amount\":{Money.units(cents)}}")
+      }
+    }
+
+    shown = manager().get("/bills/{at + 1}/balance")
+    expect shown.json_at("left_to_pay") == "{Money.units(owed(bill) - held[at])}"
+    expect shown.json_at("carried_out") == "[{carried.join(",")}]"
+    if owed(bill) != held[at] { open.push(shown.body) }
+  }
+
+  expect report.json_at("open_bills") == "[{open.join(",")}]"
+}
+
 fn compare(model: [Known]) {
   report = manager().get("/buildings/1/report?through=2026-01-04")
+  compare_balances(model, report)
   expect report.json_at("balance.paid") == "{Money.units(model.sum(bill => bill.paid))}"
   expect report.json_at("balance.left_to_pay")
     == "{Money.units(model.sum(bill => owed(bill) - bill.paid))}"
@@ -206,5 +288,37 @@ test "the server agrees with a plain model" (papers: [Paper; 4], actions: Action
 
       compare(model)
     }
+  })
+}
+
+// The test above seldom pays a bill that's then canceled, so here every bill is paid. Most are from
+// one utility, and they're approved in any order.
+test "money is carried as in the model" (papers: [Paper; 8], seed: u16) {
+  set_time_limit(5m)
+  at_headquarters(() => {
+    _ = manager().post("/buildings/1/meters", main_meter.replace("Main", "Annex"))
+    var model = List<Known>()
+    for at, paper in papers.sorted_by(paper => paper.issued) {
+      enter(edit model, Paper {
+        ..paper,
+        is_rival: paper.is_rival and at % 3 == 1,
+        approves_at_once: false,
+      })
+    }
+
+    var order = List.filled_by(model.size, at => at), rng = random.new(seed)
+    rng.shuffle(edit order)
+
+    // A bill that clashed the first time may not once another has been canceled.
+    for at in order + order {
+      if model[at].state == :approved { continue }
+      approve(edit model, at)
+      if model[at].state == :approved {
+        model[at].paid = 150 + at
+        expect pay(at + 1, Money.units(model[at].paid)).status() == 201
+      }
+    }
+
+    compare(model)
   })
 }
