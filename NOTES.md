@@ -1,16 +1,17 @@
 # Notes
 
 ## Open questions
-None.
+- **Should a credit that's left on a notice follow a later rebill?** It doesn't. If a rebill was issued before the notice, it's paid up to its total and the notice takes what's left. That stays on the notice even if the rebill is then replaced by a dearer one. The building's balance is right either way.
 
 ## What must always hold
 1. No day on a meter is approved twice for the same kind of charge.
-2. Payments on a canceled bill move to its replacement without losing a cent.
+2. Payments on a canceled bill move to its replacement without losing a cent, whether the cancellation and the rebill come on one paper or on two.
 3. A meter replacement or a dial rolling over never produces negative consumption.
 4. A charge is only dropped if its own utility has since canceled it, or billed all of its days again.
 5. The manager is shown every unbilled day and every day that's billed twice, and no other.
 6. A building's balance is the approved charges that still stand, less all that was paid.
 7. Only the manager approves a bill, and only clerks and the manager see or enter money.
+8. Money never moves to another utility's bill, and carrying it never changes a building's balance.
 
 ## Other rules
 ### Bills
@@ -29,6 +30,9 @@ None.
 
 ### Payments
 - Only an approved bill is paid, and a `reference` is used once on each. A refund or a reversal is a payment with a negative amount.
+- A bill's replacements are the approved bills that cancel it or superseded one of its lines. A pending or rejected bill gets nothing.
+- Take each meter, kind and day of a canceled bill. If no approved bill that cancels it charges for that day again, then the earliest later approved bill of the same utility that does is also a replacement. It stays one if it's superseded in turn, and the money then moves on.
+- The order of approval makes no difference to a canceled bill's replacements. If several bills would supersede one of its lines, the first that was issued counts, whichever the meter's history names.
 - A partly superseded bill pays its remaining lines first, and passes on the rest. Several replacements are paid in order of issue, each up to its total, and the last takes what's left.
 - An overpayment stays on its bill as a credit, and lowers the building's balance with that utility.
 

@@ -65,9 +65,13 @@ pub data Line is Json, Row {
 
 // Pairs each bill with those of the lines that are its own, and haven't been superseded.
 pub fn as_history(bills: [Bill], lines: [Line]) -> List<history.Bill> {
+  as_entered(bills, lines.filter(line => line.superseded_by is none))
+}
+
+// The same, with the superseded lines too.
+pub fn as_entered(bills: [Bill], lines: [Line]) -> List<history.Bill> {
   var by_bill = Map<Int, List<history.Line>>()
   for line in lines {
-    if line.superseded_by is not none { continue }
     Charge { meter_id, kind, is_estimated, .. } = line.charge
     by_bill.get_or_insert(line.bill_id, [])
       .push(history.Line { id: line.id, meter_id, kind, days: line.charge.days(), is_estimated })

@@ -53,3 +53,19 @@ pub fn cover(spans: [Span], wanted: Span) -> Bool {
 
   true
 }
+
+// The days of the spans that aren't in `gone`.
+pub fn without(spans: [Span], gone: Span) -> List<Span> {
+  var left = List<Span>()
+  for each in spans {
+    if each.first < gone.first {
+      left.push(Span { first: each.first, last: min(each.last, gone.first - 1) })
+    }
+
+    if gone.last < each.last {
+      left.push(Span { first: max(each.first, gone.last + 1), last: each.last })
+    }
+  }
+
+  left
+}

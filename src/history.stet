@@ -26,7 +26,7 @@ fn Bill.is_later_than(self, other: Bill) -> Bool {
   @issued > other.issued or (@issued == other.issued and @id > other.id)
 }
 
-fn Line.is_same_charge(self, other: Line) -> Bool {
+pub fn Line.is_same_charge(self, other: Line) -> Bool {
   @meter_id == other.meter_id and @kind == other.kind
 }
 
@@ -44,7 +44,7 @@ spec fn bills_again(newer: Bill, line: Line) -> Bool {
 }
 
 // Why `newer` supersedes this line of `older`, if it does.
-fn Bill.supersedes(self, older: Bill, line: Line) -> Reason? {
+pub fn Bill.supersedes(self, older: Bill, line: Line) -> Reason? {
   claim (result is not none)
     == (@utility_id == older.utility_id
       and (@issued, @id) > (older.issued, older.id)

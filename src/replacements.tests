@@ -1,0 +1,29 @@
+import time { DayNumber }
+
+fn line(first: DayNumber, last: DayNumber) -> Line {
+  Line { id: 0, meter_id: 1, kind: :supply, days: Span { first, last }, is_estimated: false }
+}
+
+// They're all issued on one day, and a bill's id is its position.
+fn bill(id: Int, take lines: List<Line>, take cancels: List<Int> = []) -> Bill {
+  Bill { id, utility_id: 1, issued: 100, is_correction: false, cancels, lines }
+}
+
+fn replacing(papers: [Bill], at: Size) -> List<Size> {
+  Set.of(of_canceled(papers, at)).keys().sorted()
+}
+
+test "one day that the cancellations leave out is enough, and only its first rebill counts" {
+  (was, first_part) = (bill(0, [line(1, 31)]), bill(1, [line(1, 14)], [0]))
+  rebills = [bill(3, [line(15, 15)]), bill(4, [line(1, 31)])]
+  expect replacing([was, first_part, bill(2, [line(16, 31)], [0]), rebills[0], rebills[1]], 0)
+    == [1, 3]
+  expect replacing([was, first_part, bill(2, [line(15, 31)], [0]), rebills[0], rebills[1]], 0)
+    == [1]
+}
+
+test "an earlier bill for the same days, or a later one for the days around them, isn't a rebill" {
+  around = bill(3, [line(1, 9), line(21, 31)])
+  expect replacing([bill(0, [line(10, 20)]), bill(1, [line(10, 20)]), bill(2, [], [1]), around], 1)
+    == [2]
+}
