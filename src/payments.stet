@@ -15,7 +15,9 @@ import ./values { Amount, Day, Name, Paging }
 pub fn add_routes(edit router: http.Router<Text>) {
   router.query("GET /bills/:id/payments", list)
   router.change("POST /bills/:id/payments", record)
-  router.query("GET /bills/:id/balance", balance)
+
+  // This may work through years of canceled lines at once.
+  router.with(http.Options { cpu: 5s }, group => group.query("GET /bills/:id/balance", balance))
 }
 
 data Payment is Json, Row {

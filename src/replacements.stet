@@ -6,34 +6,50 @@
 import ./days { Span }
 import ./history { Bill, Line }
 
-// Those of a line's `open` days that this bill doesn't charge for again.
-fn leaves_open(bill: Bill, line: Line, take open: List<Span>) -> List<Span> {
-  for again in bill.lines {
-    if line.is_same_charge(again) and line.days.overlaps(again.days) {
-      open = days.without(open, again.days)
+// The later bills of the same utility, without those that plainly have nothing to do with this one.
+fn candidates(papers: [Bill], at: Size) -> List<Size> {
+  require at < papers.size
+
+  was = papers[at]
+  first = was.lines.map(line => line.days.first).min() else return []
+  last = was.lines.map(line => line.days.last).max() else return []
+
+  var found = List<Size>()
+  for to in at + 1..papers.size {
+    other = papers[to]
+    is_near = other.lines.any(line => line.days.first <= last and first <= line.days.last)
+    if other.utility_id == was.utility_id and (is_near or other.cancels.has(was.id)) {
+      found.push(to)
     }
   }
 
-  open
+  found
 }
 
 fn charges_any(bill: Bill, line: Line, open: [Span]) -> Bool {
   bill.lines.any(again => line.is_same_charge(again) and open.any(it => it.overlaps(again.days)))
 }
 
-// For each of the line's days that no cancellation charges for, the earliest later bill that does.
-fn rebills(papers: [Bill], at: Size, line: Line) -> List<Size> {
-  require at < papers.size
+// Those of a line's `open` days that this bill doesn't charge for again.
+fn leaves_open(bill: Bill, line: Line, take open: List<Span>) -> List<Span> {
+  for again in bill.lines {
+    if line.clashes_with(again) { open = days.without(open, again.days) }
+  }
 
+  open
+}
+
+// For each of the line's days that no cancellation charges for, the first of `later` that does.
+fn rebills(papers: [Bill], later: [Size], was: Bill, line: Line) -> List<Size> {
   var open: List<Span> = [line.days]
-  for other in papers {
-    if other.cancels.has(papers[at].id) { open = leaves_open(other, line, open) }
+  for to in later {
+    if papers[to].cancels.has(was.id) { open = leaves_open(papers[to], line, open) }
   }
 
   var found = List<Size>()
-  for to in at + 1..papers.size {
+  for to in later {
     if open.is_empty() { break }
-    if papers[to].utility_id == papers[at].utility_id and charges_any(papers[to], line, open) {
+    if charges_any(papers[to], line, open) {
       found.push(to)
       open = leaves_open(papers[to], line, open)
     }
@@ -42,26 +58,21 @@ fn rebills(papers: [Bill], at: Size, line: Line) -> List<Size> {
   found
 }
 
-// A line may have been superseded before its bill was canceled. The bill that's on record as doing
-// so is just the first that was approved, so this looks for the first that was issued.
-fn first_to_supersede(papers: [Bill], at: Size, line: Line) -> Size? {
-  require at < papers.size
-
-  for to in at + 1..papers.size {
-    if papers[to].supersedes(papers[at], line) is not none { return to }
-  }
-
-  none
-}
-
 // A bill may be listed more than once.
 pub fn of_canceled(papers: [Bill], at: Size) -> List<Size> {
   require at < papers.size
 
+  was = papers[at]
+  later = candidates(papers, at)
   var found = List<Size>()
-  for line in papers[at].lines {
-    if first_to_supersede(papers, at, line) is some(to) { found.push(to) }
-    found.append(rebills(papers, at, line))
+  for line in was.lines {
+    // The line may have been superseded before it was canceled. The bill that's on record as doing
+    // so is just the first that was approved, so this looks for the first that was issued.
+    if later.first_where(to => papers[to].supersedes(was, line) is not none) is some(first) {
+      found.push(first)
+    }
+
+    found.append(rebills(papers, later, was, line))
   }
 
   found

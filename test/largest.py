@@ -47,6 +47,14 @@ def add_meter(name, first_day, **device):
     return call("POST", "/buildings/1/meters", details)["id"]
 
 
+def approve(number, lines, **more):
+    total = sum(line["amount"] for line in lines)
+    body = dict(building_id=1, utility_id=1, number=number, issued_on="2026-01-01", total=total, lines=lines, **more)
+    id = call("POST", "/bills", body)["id"]
+    call("POST", f"/bills/{id}/approve")
+    return id
+
+
 def ten_years_of_estimates_and_one_rebill():
     for n in range(METERS):
         add_meter(f"meter {n}", month(0), digits=5, start=0)
@@ -77,6 +85,12 @@ def ten_years_of_estimates_and_one_rebill():
     assert [it["bill_id"] for it in timed("report", "GET", report)["open_bills"]] == [rebill]
     timed("a meter's history", "GET", "/meters/1/history")
 
+    approve("N", [], cancels=ids + [rebill])
+    again = approve("R2", bill("R2", 0, MONTHS, False)["lines"])
+    shown = timed("a balance, with 60,000 lines canceled and billed again", "GET", f"/bills/{again}/balance")
+    assert shown["left_to_pay"] == Decimal("1.20")
+    assert timed("report", "GET", report)["open_bills"] == [shown]
+
 
 def a_reading_every_day_on_the_largest_dial():
     meter = add_meter("daily", "1990-01-01", digits=9, multiplier=100_000, start=0)
@@ -101,6 +115,23 @@ def a_reading_every_day_on_the_largest_dial():
     timed("report to the last day", "GET", "/buildings/1/report?through=2099-12-31")
 
 
+def a_line_every_day_canceled_and_billed_again():
+    meter = add_meter("billed daily", "1990-01-01", digits=5, start=0)
+    days = [datetime.date(1990, 1, 1) + datetime.timedelta(n) for n in range(13_000)]
+    lines = [dict(meter_id=meter, kind="supply", first_day=day, last_day=day, is_estimated=True, amount=10) for day in days]
+    papers = [lines[n:n + 500] for n in range(0, len(lines), 500)]
+
+    ids = [approve(f"D{n}", lines) for n, lines in enumerate(papers)]
+    for id in ids:
+        call("POST", f"/bills/{id}/payments", dict(amount=4999, paid_on="2026-01-01", reference="r"))
+    approve("ND", [], cancels=ids)
+    rebills = [approve(f"RD{n}", lines) for n, lines in enumerate(papers)]
+
+    shown = timed("a balance, with 13,000 more on one meter", "GET", f"/bills/{rebills[-1]}/balance")
+    assert shown["left_to_pay"] == 1 and shown["carried_in"] == [dict(bill_id=ids[-1], amount=4999)]
+    assert timed("report", "GET", "/buildings/1/report")["open_bills"][-1] == shown
+
+
 with open("server.log", "w") as log:
     server = subprocess.Popen([os.environ["PROGRAM"]], env=dict(os.environ, ADMIN_TOKEN=TOKEN), stderr=log)
 try:
@@ -116,6 +147,7 @@ try:
         call("POST", "/utilities", dict(name=name))
     ten_years_of_estimates_and_one_rebill()
     a_reading_every_day_on_the_largest_dial()
+    a_line_every_day_canceled_and_billed_again()
 except BaseException:
     print(open("server.log").read()[-3000:])
     raise
