@@ -30,7 +30,7 @@ In another shell with the same token, pay an estimate and then replace it:
     api POST /bills/2/approve
     api GET '/buildings/1/report?through=2026-03-31'
 
-The dial rolled over after 1,000 kWh, and the rebill's 2,500 match it. The report has 174.00 left to pay, and March unbilled.
+The dial rolled over after 1,000 kWh, and the rebill's 2,500 match it. The report has 174.00 left to pay, and March unbilled. The payment would also have reached the rebill if the cancellation had come on a paper of its own, with no lines.
 
 ## Routes
 Send `Authorization: Bearer TOKEN`. A manager may use every route. Lists other than readings take `limit`, and the last page's `next` as `after`. A write that's repeated with the same `Idempotency-Key` header gets the first reply. A refusal is `{"error": …}`, and many have a `code`.
@@ -65,12 +65,13 @@ These are about the functions that decide. Loading their inputs from the databas
 
 - **Days approved twice** (src/history.stet). Given a history that bills no day twice, a bill is reported to clash exactly when adding it would make a meter's day billed twice for one kind. Postgres also refuses such a write, by an exclusion constraint.
 - **Superseding** (src/history.stet). An approved line is dropped exactly when the rule in NOTES.md says so, which is never unless a later bill of its own utility cancels it or charges for each of its days. That a late-approved bill's own lines give way, and the list of dropped lines that's saved, are only tested.
-- **Payments** (src/carry.stet). What counts as paid adds up to what was paid, to the cent. Money moves only from a bill to one of its replacements, and the moves that are listed account for all of it. A bill that's wholly replaced keeps nothing, and one that's partly replaced keeps no more than it still charges. That it keeps that much, how money is shared among several replacements, and finding the replacements are only tested.
+- **Payments** (src/carry.stet). What counts as paid adds up to what was paid, to the cent. Money moves only from a bill to one of its replacements, and the moves that are listed account for all of it. A bill that's wholly replaced keeps nothing, and one that's partly replaced keeps no more than it still charges. That it keeps that much, and how money is shared among several replacements, are only tested.
+- **Rebills of a canceled bill** (src/replacements.stet). Given approved bills in order of issue, those found are exactly the first to supersede each of its lines, and the first later one to charge for each day that no cancellation charges for. Each is a later bill of the same utility. If that utility charges for a canceled day again, so does a cancellation or one of those found. Picking the bills and lines to look at, and finding the other replacements (a bill's cancellations, and what superseded one that isn't canceled), are only tested.
 - **Consumption** (src/dials.stet). It's never negative. Each reading is measured on the dial that was in place, as the distance forward from its last position, and the measuring fails only on a value that its dial can't show.
 - **Unbilled days and days billed twice** (src/coverage.stet). Of the days looked at, those listed are exactly the ones with no line, or with two or more. Choosing those days and lines is only tested.
 
 ## What's only tested or checked at run time
-- The consumption and price checks, doubtful rollovers, and a building's balance are tested by examples. Generated runs also compare the whole server with a day-by-day model (src/model.tests).
+- The consumption and price checks, doubtful rollovers, and a building's balance are tested by examples. Generated runs also compare the whole server with a day-by-day model, including each bill's balance (src/model.tests). That money stays with its utility from end to end is tested there.
 - Every route is tried as each role (src/access.tests). Approvals, payments, bills and readings that race are tested, and so is a payment whose reply is lost.
 - Postgres checks at each commit that only an approved bill's lines stand, that a decision is final, and that a payment is never changed or deleted.
-- test/largest.py runs the built server on 60,000 lines in one building, and 13,000 readings of one meter. A report takes under a second, and a rebill that supersedes all of those lines about five.
+- test/largest.py runs the built server on 60,000 lines in one building, and 13,000 readings of one meter. A report takes under a second, and a rebill that supersedes all of those lines about five. Once they're all canceled and billed again, a bill's balance takes about a second, and a report one or two.

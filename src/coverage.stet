@@ -1,11 +1,7 @@
 // Finds the days that no line charges for, and the days that several do.
-import ./days { Span, includes }
+import ./days { Span, includes, lists }
 
 spec fn times_billed(billed: [Span], day: Int) -> Int { billed.count(each => includes(each, day)) }
-
-spec fn lists(spans: [Span], day: Int) -> Bool {
-  any each in spans { includes(each, day) }
-}
 
 // How many of the spans include each day of the window.
 fn tally(billed: [Span], window: Span) -> List<Int> {

@@ -24,6 +24,10 @@ pub fn Span.period(self) -> Period {
 
 pub spec fn includes(days: Span, day: Int) -> Bool { days.first <= day <= days.last }
 
+pub spec fn lists(spans: [Span], day: Int) -> Bool {
+  any each in spans { includes(each, day) }
+}
+
 pub fn Span.size(self) -> Int { @last - @first + 1 }
 
 pub fn Span.overlaps(self, other: Span) -> Bool {
@@ -56,6 +60,10 @@ pub fn cover(spans: [Span], wanted: Span) -> Bool {
 
 // The days of the spans that aren't in `gone`.
 pub fn without(spans: [Span], gone: Span) -> List<Span> {
+  claim every day: Int {
+    lists(result, day) == (lists(spans, day) and not includes(gone, day))
+  }
+
   var left = List<Span>()
   for each in spans {
     if each.first < gone.first {

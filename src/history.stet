@@ -30,7 +30,7 @@ pub fn Line.is_same_charge(self, other: Line) -> Bool {
   @meter_id == other.meter_id and @kind == other.kind
 }
 
-spec fn bills_for(line: Line, meter_id: Int, kind: Kind, day: Int) -> Bool {
+pub spec fn bills_for(line: Line, meter_id: Int, kind: Kind, day: Int) -> Bool {
   line.meter_id == meter_id and line.kind == kind and includes(line.days, day)
 }
 

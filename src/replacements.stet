@@ -3,12 +3,74 @@
 //
 // `papers` has approved bills in order of issue, each with the lines that it was entered with,
 // whether or not they still stand. A bill is named by its position there.
-import ./days { Span }
-import ./history { Bill, Line }
+import ./days { Span, includes, lists }
+import ./history { Bill, Line, bills_for }
+
+// Whether the bill charges for this day of the line's meter and kind.
+spec fn charges(bill: Bill, line: Line, day: Int) -> Bool {
+  any again in bill.lines { bills_for(again, line.meter_id, line.kind, day) }
+}
+
+// Whether `to` is a later bill than `at`, from the same utility.
+spec fn follows(papers: [Bill], at: Int, to: Int) -> Bool {
+  0 <= at < to < papers.size and papers[to].utility_id == papers[at].utility_id
+}
+
+// Whether it's one of the line's days that no cancellation charges for, nor any bill before `end`.
+spec fn is_open(papers: [Bill], at: Int, end: Int, line: Line, day: Int) -> Bool {
+  includes(line.days, day) and every other in 0..papers.size {
+    if follows(papers, at, other) and (other < end or papers[other].cancels.has(papers[at].id)) {
+      not charges(papers[other], line, day)
+    }
+  }
+}
+
+spec fn is_rebill(papers: [Bill], at: Int, to: Int, line: Line) -> Bool {
+  follows(papers, at, to) and any day: Int {
+    is_open(papers, at, to, line, day) and charges(papers[to], line, day)
+  }
+}
+
+// If the utility charges for one of the line's days again, so does a cancellation or one of
+// `found`.
+spec fn misses_no_day(papers: [Bill], at: Int, line: Line, found: [Size]) -> Bool {
+  every day in line.days.first..=line.days.last {
+    every again in 0..papers.size {
+      if follows(papers, at, again) and charges(papers[again], line, day) {
+        any to in 0..papers.size {
+          charges(papers[to], line, day)
+            and (found.has(to) or papers[to].cancels.has(papers[at].id))
+        }
+      }
+    }
+  }
+}
+
+spec fn is_first_to_supersede(papers: [Bill], at: Int, to: Int, line: Line) -> Bool {
+  follows(papers, at, to)
+    and papers[to].supersedes(papers[at], line) is not none
+    and every other in at + 1..to { papers[other].supersedes(papers[at], line) is none }
+}
+
+// `later` is in order, and has every bill that could matter to this line.
+spec fn has_all(papers: [Bill], later: [Size], at: Int, line: Line) -> Bool {
+  (every to in later { follows(papers, at, to) })
+    and (every j in 0..later.size {
+      every i in 0..j { later[i] < later[j] }
+    })
+    and every to in 0..papers.size {
+      if follows(papers, at, to) and not later.has(to) {
+        not papers[to].cancels.has(papers[at].id) and every day: Int {
+          not (includes(line.days, day) and charges(papers[to], line, day))
+        }
+      }
+    }
+}
 
 // The later bills of the same utility, without those that plainly have nothing to do with this one.
 fn candidates(papers: [Bill], at: Size) -> List<Size> {
   require at < papers.size
+  claim every line in papers[at].lines { has_all(papers, result, at, line) }
 
   was = papers[at]
   first = was.lines.map(line => line.days.first).min() else return []
@@ -27,11 +89,21 @@ fn candidates(papers: [Bill], at: Size) -> List<Size> {
 }
 
 fn charges_any(bill: Bill, line: Line, open: [Span]) -> Bool {
+  claim result == any day: Int { lists(open, day) and charges(bill, line, day) }
+
   bill.lines.any(again => line.is_same_charge(again) and open.any(it => it.overlaps(again.days)))
 }
 
 // Those of a line's `open` days that this bill doesn't charge for again.
 fn leaves_open(bill: Bill, line: Line, take open: List<Span>) -> List<Span> {
+  proved require every day: Int {
+    if lists(open, day) { includes(line.days, day) }
+  }
+
+  claim every day: Int {
+    lists(result, day) == (lists(old open, day) and not charges(bill, line, day))
+  }
+
   for again in bill.lines {
     if line.clashes_with(again) { open = days.without(open, again.days) }
   }
@@ -39,15 +111,49 @@ fn leaves_open(bill: Bill, line: Line, take open: List<Span>) -> List<Span> {
   open
 }
 
-// For each of the line's days that no cancellation charges for, the first of `later` that does.
-fn rebills(papers: [Bill], later: [Size], was: Bill, line: Line) -> List<Size> {
+// The days of a line that none of the bills that cancel it charge for.
+fn left_out(papers: [Bill], later: [Size], at: Size, line: Line) -> List<Span> {
+  proved require at < papers.size and has_all(papers, later, at, line)
+  claim every day: Int { lists(result, day) == is_open(papers, at, 0, line, day) }
+
   var open: List<Span> = [line.days]
-  for to in later {
-    if papers[to].cancels.has(was.id) { open = leaves_open(papers[to], line, open) }
+  for rank, to in later {
+    invariant every day: Int {
+      lists(open, day)
+        == (includes(line.days, day) and every i in 0..rank {
+          not (papers[later[i]].cancels.has(papers[at].id) and charges(papers[later[i]], line, day))
+        })
+    }
+
+    if papers[to].cancels.has(papers[at].id) { open = leaves_open(papers[to], line, open) }
   }
 
-  var found = List<Size>()
-  for to in later {
+  open
+}
+
+// For each day that the cancellations leave out, the first of `later` that charges for it.
+fn rebills(papers: [Bill], later: [Size], at: Size, line: Line) -> List<Size> {
+  proved require at < papers.size and has_all(papers, later, at, line)
+  claim every to: Size { result.has(to) == is_rebill(papers, at, to, line) }
+  claim misses_no_day(papers, at, line, result)
+
+  var open = left_out(papers, later, at, line), found = List<Size>()
+  for rank, to in later {
+    invariant every day: Int {
+      lists(open, day) == is_open(papers, at, later.get(rank) else papers.size, line, day)
+    }
+
+    invariant every other: Size {
+      found.has(other)
+        == (other < (later.get(rank) else papers.size) and is_rebill(papers, at, other, line))
+    }
+
+    invariant every day: Int {
+      not is_open(papers, at, 0, line, day)
+        or lists(open, day)
+        or any other in found { charges(papers[other], line, day) }
+    }
+
     if open.is_empty() { break }
     if charges_any(papers[to], line, open) {
       found.push(to)
@@ -58,21 +164,53 @@ fn rebills(papers: [Bill], later: [Size], was: Bill, line: Line) -> List<Size> {
   found
 }
 
+// A line may have been superseded before it was canceled. The bill that's on record as doing so is
+// just the first that was approved, so this looks for the first that was issued.
+fn first_to_supersede(papers: [Bill], later: [Size], at: Size, line: Line) -> Size? {
+  proved require at < papers.size and has_all(papers, later, at, line)
+  claim every to: Size {
+    (result == to) == is_first_to_supersede(papers, at, to, line)
+  }
+
+  prove every to in at + 1..papers.size {
+    if papers[to].supersedes(papers[at], line) is not none {
+      follows(papers, at, to)
+        and includes(line.days, line.days.first)
+        and (papers[to].cancels.has(papers[at].id) or charges(papers[to], line, line.days.first))
+        and later.has(to)
+    }
+  }
+
+  later.first_where(to => papers[to].supersedes(papers[at], line) is not none)
+}
+
 // A bill may be listed more than once.
 pub fn of_canceled(papers: [Bill], at: Size) -> List<Size> {
   require at < papers.size
+  claim every to: Size {
+    result.has(to) == any line in papers[at].lines {
+      is_first_to_supersede(papers, at, to, line) or is_rebill(papers, at, to, line)
+    }
+  }
 
-  was = papers[at]
+  // Money never goes back in time or to another utility, and it can reach each day's new charge.
+  claim every to in result { follows(papers, at, to) }
+  claim every line in papers[at].lines { misses_no_day(papers, at, line, result) }
+
   later = candidates(papers, at)
   var found = List<Size>()
-  for line in was.lines {
-    // The line may have been superseded before it was canceled. The bill that's on record as doing
-    // so is just the first that was approved, so this looks for the first that was issued.
-    if later.first_where(to => papers[to].supersedes(was, line) is not none) is some(first) {
-      found.push(first)
+  for done, line in papers[at].lines {
+    invariant every to: Size {
+      found.has(to) == any i in 0..done {
+        is_first_to_supersede(papers, at, to, papers[at].lines[i])
+          or is_rebill(papers, at, to, papers[at].lines[i])
+      }
     }
 
-    found.append(rebills(papers, later, was, line))
+    invariant every i in 0..done { misses_no_day(papers, at, papers[at].lines[i], found) }
+
+    if first_to_supersede(papers, later, at, line) is some(first) { found.push(first) }
+    found.append(rebills(papers, later, at, line))
   }
 
   found
