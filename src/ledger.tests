@@ -92,6 +92,24 @@ test "the days that a cancellation leaves out take their money to the bill that 
   })
 }
 
+test "a rebill may run on past the canceled days" {
+  with_canceled_estimates(() => {
+    _ = approved(draft("04-03", [actual("02-28", "03-31", 600)]))
+    expect left_to_pay([3, 4]) == ["-500.00", "100.00"]
+  })
+}
+
+test "a bill keeps its overpayment while its cancellation is only pending" {
+  at_headquarters(() => {
+    _ = pay(approved(both_months("03-03", 200)), 250)
+    _ = notice("03-10", [1]).enter()
+    duplicate = both_months("03-11", 200).enter()
+    _ = approved(notice("03-12", [duplicate]))
+    expect approve_bill(duplicate).status() == 200
+    expect left_to_pay([1, 3, 4]) == ["-50.00", "0.00", "0.00"]
+  })
+}
+
 test "a refund on the notice isn't carried to the rebill as well" {
   with_canceled_estimates(() => {
     _ = (pay(3, -300), approved(both_months("03-11", 1040.01)))
