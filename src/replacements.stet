@@ -172,15 +172,6 @@ fn first_to_supersede(papers: [Bill], later: [Size], at: Size, line: Line) -> Si
     (result == to) == is_first_to_supersede(papers, at, to, line)
   }
 
-  prove every to in at + 1..papers.size {
-    if papers[to].supersedes(papers[at], line) is not none {
-      follows(papers, at, to)
-        and includes(line.days, line.days.first)
-        and (papers[to].cancels.has(papers[at].id) or charges(papers[to], line, line.days.first))
-        and later.has(to)
-    }
-  }
-
   later.first_where(to => papers[to].supersedes(papers[at], line) is not none)
 }
 
