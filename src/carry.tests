@@ -29,6 +29,12 @@ test "a bill that's split in two pays the first part, and then the second" {
     == [0, 90, 100]
 }
 
+test "a replacement only takes what an earlier bill hasn't already carried to it" {
+  canceled_bills: List<Debt> = [canceled(60, 60, [2]), canceled(200, 200, [2, 3, 4])]
+  expect settle(canceled_bills + [standing(100, 10), standing(-5, 0), standing(50, 0)]).held
+    == [0, 0, 100, 0, 170]
+}
+
 test "a bill that's partly superseded pays its other lines first" {
   for (paid, kept) in [(Money(150), Money(50)), (60, 50), (30, 30), (-5, -5)] {
     part = Debt { total: 150, owed: 50, paid, replacements: [1] }

@@ -98,7 +98,11 @@ fn as_debts(approved: [Sums], lines: [Line]) -> List<Debt> {
     }
   }
 
-  for edit debt in debts { debt.replacements.sort() }
+  for edit debt in debts {
+    debt.replacements.sort()
+    debt.replacements.dedup()
+  }
+
   debts
 }
 
