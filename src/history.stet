@@ -43,13 +43,23 @@ spec fn bills_again(newer: Bill, line: Line) -> Bool {
   }
 }
 
-// Why `newer` supersedes this line of `older`, if it does.
+// The rule in NOTES.md: whether `newer` supersedes this line of `older`.
+pub spec fn takes_over(newer: Bill, older: Bill, line: Line) -> Bool {
+  newer.utility_id == older.utility_id
+    and (newer.issued, newer.id) > (older.issued, older.id)
+    and (newer.cancels.has(older.id)
+      or ((newer.is_correction or line.is_estimated) and bills_again(newer, line)))
+}
+
+spec fn reason_for(newer: Bill, older: Bill) -> Reason {
+  if newer.cancels.has(older.id) { return :canceled }
+  if newer.is_correction { :corrected } else { :estimate_replaced }
+}
+
+// Why this bill supersedes a line of `older`, if it does.
 pub fn Bill.supersedes(self, older: Bill, line: Line) -> Reason? {
-  claim (result is not none)
-    == (@utility_id == older.utility_id
-      and (@issued, @id) > (older.issued, older.id)
-      and (@cancels.has(older.id)
-        or ((@is_correction or line.is_estimated) and bills_again(self, line))))
+  claim (result is not none) == takes_over(self, older, line)
+  claim if result is some(reason) { reason == reason_for(self, older) }
 
   // No day's charge is dropped unless the utility has withdrawn it or charged for it again.
   claim if result is not none and not @cancels.has(older.id) {
@@ -69,12 +79,35 @@ pub fn Bill.supersedes(self, older: Bill, line: Line) -> Reason? {
 
 pub data Superseded is Json { line_id: Int, by_bill_id: Int, reason: Reason }
 
+spec fn records(entry: Superseded, newer: Bill, older: Bill, line: Line) -> Bool {
+  entry.line_id == line.id
+    and entry.by_bill_id == newer.id
+    and entry.reason == reason_for(newer, older)
+}
+
+// Whether they're the same bill, apart from its lines.
+pub spec fn is_same_paper(a: Bill, b: Bill) -> Bool {
+  a.id == b.id
+    and a.utility_id == b.utility_id
+    and a.issued == b.issued
+    and a.is_correction == b.is_correction
+    and a.cancels == b.cancels
+}
+
 // Drops the lines of this bill that `newer` supersedes, and returns them.
 fn Bill.give_way_to(edit self, newer: Bill) -> List<Superseded> {
-  claim every line in @lines { (old @lines).has(line) }
-  claim every line in old @lines {
-    @lines.has(line) == (newer.supersedes(old self, line) is none)
+  claim is_same_paper(self, old self)
+  claim every line: Line {
+    @lines.has(line) == ((old @lines).has(line) and not takes_over(newer, old self, line))
   }
+
+  claim every entry: Superseded {
+    result.has(entry) == any line in old @lines {
+      takes_over(newer, old self, line) and records(entry, newer, old self, line)
+    }
+  }
+
+  claim result.size + @lines.size == (old @lines).size
 
   dropped = @lines.filter_map(line => {
     newer.supersedes(self, line)
@@ -88,25 +121,139 @@ fn Bill.give_way_to(edit self, newer: Bill) -> List<Superseded> {
   dropped
 }
 
-// Adds a bill to a history, and returns the lines that this supersedes. They may be its own, if it
-// comes after its replacement. The history may then bill a day twice.
-pub fn fit(edit history: List<Bill>, take bill: Bill) -> List<Superseded> {
-  // No line is changed or brought back.
-  claim history.size == (old history).size + 1
-  claim every at, was in old history {
-    every line in history[at].lines { was.lines.has(line) }
+// Whether a bill that's approved now keeps this line, or comes after its replacement.
+pub spec fn survives(history: [Bill], bill: Bill, line: Line) -> Bool {
+  every other in history { not takes_over(other, bill, line) }
+}
+
+// Whether `after` is `before` with `bill` at its end, less exactly the lines that are superseded:
+// its own by any bill that was there, and theirs by what then stands of it.
+pub spec fn is_fitted(before: [Bill], bill: Bill, after: [Bill]) -> Bool {
+  after.size == before.size + 1
+    and is_same_paper(after[before.size], bill)
+    and (every line: Line {
+      after[before.size].lines.has(line) == (bill.lines.has(line) and survives(before, bill, line))
+    })
+    and every at, was in before {
+      is_same_paper(after[at], was) and every line: Line {
+        after[at].lines.has(line)
+          == (was.lines.has(line) and not takes_over(after[before.size], was, line))
+      }
+    }
+}
+
+// Whether the entry is for one of the bill's own lines, and names the first to supersede it.
+spec fn records_own(entry: Superseded, history: [Bill], bill: Bill) -> Bool {
+  any at, other in history {
+    any line in bill.lines {
+      takes_over(other, bill, line)
+        and records(entry, other, bill, line)
+        and every i in 0..at { not takes_over(history[i], bill, line) }
+    }
+  }
+}
+
+// Whether the entry is for a line of the history that this bill supersedes.
+spec fn records_earlier(entry: Superseded, history: [Bill], bill: Bill) -> Bool {
+  any was in history {
+    any line in was.lines {
+      takes_over(bill, was, line) and records(entry, bill, was, line)
+    }
+  }
+}
+
+spec fn count_lines(history: [Bill]) -> Int { history.sum(bill => bill.lines.size) }
+
+// Whether the list has an entry for each line that fitting the bill dropped, and no other.
+pub spec fn lists_dropped(
+  dropped: [Superseded],
+  before: [Bill],
+  bill: Bill,
+  after: [Bill],
+) -> Bool {
+  after.size == before.size + 1
+    and dropped.size == count_lines(before) + bill.lines.size - count_lines(after)
+    and every entry: Superseded {
+      dropped.has(entry)
+        == (records_own(entry, before, bill) or records_earlier(entry, before, after[before.size]))
+    }
+}
+
+// Drops the lines of this bill that came after their replacements, and returns them.
+fn Bill.give_way_to_any(edit self, history: [Bill]) -> List<Superseded> {
+  claim is_same_paper(self, old self)
+  claim every line: Line {
+    @lines.has(line) == ((old @lines).has(line) and survives(history, old self, line))
   }
 
-  // An earlier line goes exactly if what stands of the new bill supersedes it.
+  claim every entry: Superseded { result.has(entry) == records_own(entry, history, old self) }
+  claim result.size + @lines.size == (old @lines).size
+
+  var dropped = List<Superseded>()
+  for at, other in history {
+    invariant is_same_paper(self, old self)
+    invariant every line: Line {
+      @lines.has(line) == ((old @lines).has(line) and survives(history[..at], old self, line))
+    }
+
+    invariant every entry: Superseded {
+      dropped.has(entry) == records_own(entry, history[..at], old self)
+    }
+
+    invariant dropped.size + @lines.size == (old @lines).size
+
+    dropped.append(@give_way_to(other))
+  }
+
+  dropped
+}
+
+// Drops the lines of the history that this bill supersedes, and returns them.
+fn Bill.take_over_from(self, edit history: List<Bill>) -> List<Superseded> {
+  claim history.size == (old history).size
   claim every at, was in old history {
-    every line in was.lines {
-      history[at].lines.has(line) == (history[history.size - 1].supersedes(was, line) is none)
+    is_same_paper(history[at], was) and every line: Line {
+      history[at].lines.has(line) == (was.lines.has(line) and not takes_over(self, was, line))
     }
   }
 
+  claim every entry: Superseded {
+    result.has(entry) == records_earlier(entry, old history, self)
+  }
+
+  claim result.size + count_lines(history) == count_lines(old history)
+
   var dropped = List<Superseded>()
-  for other in history { dropped.append(bill.give_way_to(other)) }
-  for edit other in history { dropped.append(other.give_way_to(bill)) }
+  for at in 0..history.size {
+    invariant history.size == (old history).size
+    invariant every i in at..history.size { identical(history[i], (old history)[i]) }
+    invariant every i in 0..at {
+      is_same_paper(history[i], (old history)[i]) and every line: Line {
+        history[i].lines.has(line)
+          == ((old history)[i].lines.has(line) and not takes_over(self, (old history)[i], line))
+      }
+    }
+
+    invariant every entry: Superseded {
+      dropped.has(entry) == records_earlier(entry, (old history)[..at], self)
+    }
+
+    invariant dropped.size + count_lines(history) == count_lines(old history)
+
+    dropped.append(history[at].give_way_to(self))
+  }
+
+  dropped
+}
+
+// Adds a bill to a history, and returns the lines that this supersedes. They may be its own, if it
+// comes after its replacement. The history may then bill a day twice.
+pub fn fit(edit history: List<Bill>, take bill: Bill) -> List<Superseded> {
+  claim is_fitted(old history, old bill, history)
+  claim lists_dropped(result, old history, old bill, history)
+
+  var dropped = bill.give_way_to_any(history)
+  dropped.append(bill.take_over_from(edit history))
   history.push(bill)
   dropped
 }
@@ -160,12 +307,35 @@ spec fn bills_no_day_twice(history: [Bill]) -> Bool {
   }
 }
 
+// Whether `other` is the line's own utility withdrawing it, or charging for each of its days.
+spec fn accounts_for(other: Bill, bill: Bill, line: Line) -> Bool {
+  other.utility_id == bill.utility_id
+    and (other.cancels.has(bill.id) or every day in line.days.first..=line.days.last {
+      any again in other.lines { bills_for(again, line.meter_id, line.kind, day) }
+    })
+}
+
 // A bill may be approved if it has no clashes.
 pub data Outcome { superseded: List<Superseded>, clashes: List<Clash> }
 
 pub fn approve(edit history: List<Bill>, take bill: Bill) -> Outcome {
   claim if bills_no_day_twice(old history) {
     result.clashes.is_empty() == bills_no_day_twice(history)
+  }
+
+  claim is_fitted(old history, old bill, history)
+  claim lists_dropped(result.superseded, old history, old bill, history)
+
+  // Whatever the rule is, a charge never just vanishes from the books.
+  claim every at, was in old history {
+    every line in was.lines {
+      history[at].lines.has(line) or accounts_for(history[history.size - 1], was, line)
+    }
+  }
+
+  claim every line in (old bill).lines {
+    history[history.size - 1].lines.has(line)
+      or any other in old history { accounts_for(other, old bill, line) }
   }
 
   superseded = fit(edit history, bill)

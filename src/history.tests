@@ -35,6 +35,19 @@ test "an actual bill supersedes the estimates that it covers, in whatever order 
     == [Superseded { line_id: 10, by_bill_id: 3, reason: :estimate_replaced }]
 }
 
+test "a late bill's line is listed once, under the first bill that supersedes it" {
+  var history: List<Bill> = [bill(2, [actual(20, 1, 31)]), Bill { ..bill(3, []), cancels: [1] }]
+  expect approve(edit history, bill(1, [estimate(10, 1, 31), estimate(11, 32, 59)])).superseded == [
+    Superseded { line_id: 10, by_bill_id: 2, reason: :estimate_replaced },
+    Superseded { line_id: 11, by_bill_id: 3, reason: :canceled },
+  ]
+}
+
+test "a late bill's line that gives way at once doesn't supersede an earlier one" {
+  notice = Bill { ..bill(3, []), cancels: [2] }
+  expect standing([january, notice, bill(2, [actual(20, 1, 31)])]) == [10]
+}
+
 test "a line that's only partly covered is billed twice" {
   expect standing([january, bill(3, [actual(30, 1, 14), actual(31, 16, 59)])]) is none
 
