@@ -13,6 +13,9 @@ import ./values { Kind }
 with scenarios
 with Keys, keys.KeyChecks = fake_keys()
 
+// For a test that calls a module's queries itself.
+pub fn test_clerk() -> Clerk { Clerk { account_id: 1 } }
+
 // A building with some of everything, and its own people in each role.
 fn set_up_team(name: Str) -> Customer {
   boss = hire("{name} boss", "manager")

@@ -17,10 +17,10 @@ pub fn add_routes(edit router: http.Router<Text>) {
 }
 
 // Only the approved bills that share a day or a cancellation with this one can affect it, or be
-// affected by it, so the rest aren't loaded.
-fn try_approving(clerk: Clerk, edit tx: Tx, bill: Bill) -> Outcome {
+// affected by it (history.related_bills_are_enough), so the rest aren't loaded.
+fn related_bills(clerk: Clerk, edit tx: Tx, bill: Bill) -> List<Bill> {
   lines = access.lines(clerk)
-  related = tx.all<Bill>("""
+  tx.all<Bill>("""
     select * from {access.bills(clerk)}
     where building_id = {bill.building_id} and status = 'approved' and (
       id = any({bill.cancels}) or {bill.id} = any(cancels) or id in (
@@ -31,9 +31,13 @@ fn try_approving(clerk: Clerk, edit tx: Tx, bill: Bill) -> Outcome {
         where own.bill_id = {bill.id}))
     order by issued_on, id
     """)
+}
 
+fn try_approving(clerk: Clerk, edit tx: Tx, bill: Bill) -> Outcome {
+  related = related_bills(clerk, edit tx, bill)
   ids = related.map(it => it.id.value) + [bill.id.value]
-  their_lines = tx.all<Line>("select * from {lines} where bill_id = any({ids}) order by id")
+  their_lines =
+    tx.all<Line>("select * from {access.lines(clerk)} where bill_id = any({ids}) order by id")
   var approved = bills.as_history(related + [copy bill], their_lines)
   new = approved.pop() else panic("the bill was put last")
   history.approve(edit approved, new)

@@ -3,8 +3,10 @@ import sql
 import tasks
 import server/scenarios { Reply }
 import server/test_db
+import ./access { test_clerk }
 import ./bills { Charge, Draft, actual, at_headquarters, draft, estimate }
 import ./main { fake_keys, hire, manager }
+import ./meters { main_meter }
 
 with scenarios
 with Keys, keys.KeyChecks = fake_keys()
@@ -87,6 +89,55 @@ test "approvals at the same time take turns" {
     statuses = tasks.map_index(3, i => approve_bill(ids[i]).status())
     expect statuses == [200, 200, 409] or statuses == [200, 409, 200]
     expect bills_that_stand() == if statuses[1] == 200 { ["2"] } else { ["3"] }
+  })
+}
+
+// Every run of days from the first to the sixth of January.
+pub fn every_short_line() -> List<Charge> {
+  var lines = List<Charge>()
+  for first in 1..=6 {
+    for last in first..=6 { lines.push(actual("01-0{first}", "01-0{last}", 1)) }
+  }
+
+  lines
+}
+
+fn check_related(clerk: Clerk, edit tx: Tx, id: Int) {
+  lines = tx.all<Line>("select * from {access.lines(clerk)}")
+  all = tx.all<Bill>("select * from {access.bills(clerk)}")
+    .filter(bill => bill.status == :approved)
+    .sorted_by(bill => (bill.issued_on, bill.id.value))
+  bill = bills.find(clerk, edit tx, id)
+  new = bills.as_history([copy bill], lines)[0]
+  expect related_bills(clerk, edit tx, bill).map(it => it.id.value)
+    == bills.as_history(all, lines).filter(it => it.is_related_to(new)).map(it => it.id)
+}
+
+// proofs/history.stet shows that the related bills are enough. This is the other half.
+test "an approval loads exactly the related bills, in order of issue" {
+  at_headquarters(() => {
+    _ = manager().post("/buildings/1/meters", main_meter.replace("Main", "Annex"))
+    (annex, tax) = (
+      Charge { ..actual("01-03", "01-04", 1), meter_id: 2 },
+      Charge { ..actual("01-03", "01-04", 1), kind: :tax },
+    )
+    _ = approved(draft("02-01", [estimate("01-04", "01-04", 1)]))
+    _ = approved(draft("02-05", [actual("01-04", "01-05", 1)]))
+    _ = approved(Draft { ..draft("02-03", [actual("01-02", "01-02", 1)]), utility_id: 2 })
+    _ = (approved(draft("02-04", [annex])), approved(draft("02-02", [tax])))
+    _ = manager().post("/bills/{draft("02-06", [actual("01-01", "01-06", 1)]).enter()}/reject", "")
+
+    var pending = every_short_line().map(line => {
+      Draft { ..draft("03-01", [line]), number: "{line.first_day} {line.last_day}" }.enter()
+    })
+
+    pending.push(draft("03-02", [actual("01-02", "01-05", 1), annex, tax]).enter())
+    pending.push(Draft { ..draft("03-03", []), cancels: [4, 1, 6] }.enter())
+    _ = approved(Draft { ..draft("03-04", []), cancels: pending[..2] })
+
+    with db.Pool = db.new_pool(), db.Db = test_db.of_scene() {
+      db.transaction(tx => for id in pending { check_related(test_clerk(), edit tx, id) })
+    }
   })
 }
 

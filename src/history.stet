@@ -1,5 +1,7 @@
 // Decides which lines supersede which. A history is a building's approved bills, each with the
 // lines that still stand. A line that has been superseded never comes back.
+part proofs/history
+
 import json { Json }
 import sql { Row }
 import time { DayNumber }
@@ -273,14 +275,19 @@ pub fn Line.clashes_with(self, other: Line) -> Bool {
   @is_same_charge(other) and @days.overlaps(other.days)
 }
 
-// Where the last bill of a history charges for a day that another line does.
-fn clashes_of_last(history: [Bill]) -> List<Clash> {
-  require not history.is_empty()
-  claim result.is_empty() == every line in history[history.size - 1].lines {
+spec fn last_is_clear(history: [Bill]) -> Bool {
+  last = history.last() else return true
+  every line in last.lines {
     every other in history {
       every rival in other.lines { rival.id == line.id or not share_a_day(line, rival) }
     }
   }
+}
+
+// Where the last bill of a history charges for a day that another line does.
+fn clashes_of_last(history: [Bill]) -> List<Clash> {
+  require not history.is_empty()
+  claim result.is_empty() == last_is_clear(history)
 
   history[history.size - 1].lines.flat_map(line => history.flat_map(other => {
     other.lines
@@ -323,6 +330,7 @@ pub fn approve(edit history: List<Bill>, take bill: Bill) -> Outcome {
     result.clashes.is_empty() == bills_no_day_twice(history)
   }
 
+  claim result.clashes.is_empty() == last_is_clear(history)
   claim is_fitted(old history, old bill, history)
   claim lists_dropped(result.superseded, old history, old bill, history)
 
