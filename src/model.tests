@@ -3,12 +3,13 @@
 import keys
 import random
 import server/scenarios { Reply, kill, start }
+import server/test_db
 import ./approvals { approve_bill }
 import ./bills { Charge, Draft, at_headquarters, in_2026 }
 import ./main { fake_keys, manager }
 import ./meters { main_meter }
 import ./payments { pay }
-import ./values { Money }
+import ./values { Kind, Money }
 
 with scenarios
 with Keys, keys.KeyChecks = fake_keys()
@@ -16,18 +17,35 @@ with Keys, keys.KeyChecks = fake_keys()
 type JanuaryDay = Int where 1 <= it <= 4
 type Pick = Int where 0 <= it <= 5
 
+const all_days = [1, 2, 3, 4]
+
+// What a line charges for. Only the main meter should be taxed for every day.
+table Item     | meter_id: Int | kind: Kind | is_expected: Bool {
+  main_supply  | 1             | :supply    | true
+  main_tax     | 1             | :tax       | true
+  annex_supply | 2             | :supply    | true
+  annex_tax    | 2             | :tax       | false
+}
+
 // A line for the days between `first` and `last`, which may be in either order.
-data Part { first: JanuaryDay, last: JanuaryDay, is_estimated: Bool, cents: i8 }
+data Part { item: Item, first: JanuaryDay, last: JanuaryDay, is_estimated: Bool, cents: i8 }
 
 fn Part.has(self, day: Int) -> Bool { min(@first, @last) <= day <= max(@first, @last) }
+fn Part.meets(self, other: Part) -> Bool { all_days.any(day => @has(day) and other.has(day)) }
 
-// It has up to one line for each of two meters.
+fn charges(parts: [Part], item: Item, day: Int) -> Bool {
+  parts.any(part => part.item == item and part.has(day))
+}
+
+type Parts = List<Part> where it.size <= 6
+type Picks = List<Pick> where it.size <= 4
+
 data Paper {
-  parts: [Part?; 2],
+  parts: Parts,
   issued: JanuaryDay,
   is_rival: Bool,
   is_correction: Bool,
-  cancels: Pick?,
+  cancels: Picks,
   approves_at_once: Bool,
 }
 
@@ -36,118 +54,140 @@ type Actions = List<Action> where it.size <= 14
 
 type State = pending | approved | rejected
 
-// `live` has the parts that haven't been superseded. A bill's id is its position plus one.
+// A bill's id is its position plus one. `superseded_by` has an entry for each of its parts.
 data Known {
   paper: Paper,
-  cancels: Int?,
-  live: [Part?; 2],
-  superseded_by: [Int?; 2] = [none, none],
+  cancels: List<Int>,
+  superseded_by: List<Int?>,
   state: State = :pending,
   paid: Int = 0,
 }
 
-fn takes_place(model: [Known], newer: Int, older: Int, meter: Int) -> Bool {
-  (new, was) = (model[newer], model[older])
-  part = was.live[meter] else return false
-  if new.cancels == older { return true }
+fn Known.live(self) -> List<Part> {
+  var found = List<Part>()
+  for at, part in @paper.parts {
+    if @superseded_by[at] is none { found.push(part) }
+  }
 
-  again = new.live[meter] else return false
-  new.paper.is_rival == was.paper.is_rival
-    and (new.paper.issued, newer) > (was.paper.issued, older)
-    and (new.paper.is_correction or (part.is_estimated and not again.is_estimated))
-    and [1, 2, 3, 4].all(day => again.has(day) or not part.has(day))
+  found
 }
 
-fn approved_in_order(model: [Known]) -> List<Int> {
+fn takes_place(model: [Known], newer: Int, older: Int, part: Part) -> Bool {
+  (new, was) = (model[newer], model[older])
+  if new.cancels.has(older) { return true }
+
+  again =
+    new.live().filter(it => new.paper.is_correction or (part.is_estimated and not it.is_estimated))
+  new.paper.is_rival == was.paper.is_rival
+    and (new.paper.issued, newer) > (was.paper.issued, older)
+    and all_days.all(day => charges(again, part.item, day) or not part.has(day))
+}
+
+fn in_order(model: [Known], state: State) -> List<Int> {
   var found = List<Int>()
   for at, bill in model {
-    if bill.state == :approved { found.push(at) }
+    if bill.state == state { found.push(at) }
   }
 
   found.sorted_by(at => (model[at].paper.issued, at))
 }
 
-fn force_approval(edit model: List<Known>, at: Int) {
-  for meter in 0..2 {
-    for other in approved_in_order(model) {
-      if takes_place(model, other, at, meter) {
-        model[at].live[meter] = none
-        model[at].superseded_by[meter] = other
-      }
-    }
-
-    for other in approved_in_order(model) {
-      if takes_place(model, at, other, meter) {
-        model[other].live[meter] = none
-        model[other].superseded_by[meter] = at
-      }
+fn supersede(edit model: List<Known>, newer: Int, older: Int) {
+  for at, part in copy model[older].paper.parts {
+    if model[older].superseded_by[at] is none and takes_place(model, newer, older, part) {
+      model[older].superseded_by[at] = newer
     }
   }
+}
 
+fn force_approval(edit model: List<Known>, at: Int) {
+  approved = in_order(model, :approved)
+  for other in approved { supersede(edit model, other, at) }
+  for other in approved { supersede(edit model, at, other) }
   model[at].state = :approved
 }
 
-fn times_approved(model: [Known], meter: Int, day: Int) -> Int {
-  model.count(bill => bill.state == :approved and bill.live[meter] is some(part) and part.has(day))
+fn times_approved(model: [Known], item: Item, day: Int) -> Int {
+  model.count(bill => bill.state == :approved and charges(bill.live(), item, day))
 }
 
 fn approve(edit model: List<Known>, at: Int) {
   var tried = copy model
   force_approval(edit tried, at)
   is_allowed = model[at].state == :pending
-    and [0, 1].all(meter => [1, 2, 3, 4].all(day => times_approved(tried, meter, day) <= 1))
+    and Item.all.all(item => all_days.all(day => times_approved(tried, item, day) <= 1))
 
   expect approve_bill(at + 1).status() == if is_allowed { 200 } else { 409 }
   if is_allowed { model = tried }
 }
 
+// The parts that a clerk could enter, which leaves out any that would charge for a day again.
+fn without_overlaps(parts: [Part]) -> List<Part> {
+  var kept = List<Part>()
+  for part in parts {
+    if not kept.any(other => other.item == part.item and other.meets(part)) { kept.push(part) }
+  }
+
+  kept
+}
+
+fn can_cancel(paper: Paper, was: Known) -> Bool {
+  was.paper.is_rival == paper.is_rival and was.paper.issued <= paper.issued
+}
+
 fn enter(edit model: List<Known>, paper: Paper) {
-  var lines = List<Charge>()
-  for meter, part in paper.parts {
-    if part is some(it) {
-      lines.push(Charge {
-        meter_id: meter + 1,
-        kind: :supply,
-        first_day: in_2026("01-0{min(it.first, it.last)}"),
-        last_day: in_2026("01-0{max(it.first, it.last)}"),
-        is_estimated: it.is_estimated,
-        amount: Money.units(it.cents),
-      })
-    }
+  parts = without_overlaps(paper.parts)
+  lines = parts.map(part => Charge {
+    meter_id: part.item.meter_id,
+    kind: part.item.kind,
+    first_day: in_2026("01-0{min(part.first, part.last)}"),
+    last_day: in_2026("01-0{max(part.first, part.last)}"),
+    is_estimated: part.is_estimated,
+    amount: Money.units(part.cents),
+  })
+
+  var cancels = List<Int>()
+  if not model.is_empty() {
+    for pick in paper.cancels { cancels.push_unique(pick % model.size) }
   }
 
-  cancels: Int? = if paper.cancels is some(pick) and not model.is_empty() {
-    pick % model.size
-  } else {
-    none
-  }
-
-  is_allowed = match cancels {
-    none => not lines.is_empty()
-    some(at) =>
-      model[at].paper.is_rival == paper.is_rival and model[at].paper.issued <= paper.issued
-  }
+  is_allowed = not (lines.is_empty() and cancels.is_empty())
+    and cancels.all(at => can_cancel(paper, model[at]))
 
   sent = Draft {
     utility_id: if paper.is_rival { 2 } else { 1 },
     number: "{model.size}",
     issued_on: in_2026("02-0{paper.issued}"),
     is_correction: paper.is_correction,
-    cancels: if cancels is some(at) { [at + 1] } else { [] },
+    cancels: cancels.map(at => at + 1),
     total: lines.sum(line => line.amount),
     lines,
   }.send()
 
   expect sent.status() == if is_allowed { 201 } else { 400 }
   if not is_allowed { return }
-  model.push(Known { paper, cancels, live: paper.parts })
+
+  marked = parts.map(part => Part {
+    ..part,
+    is_estimated: parts.any(other => {
+      other.is_estimated and other.item.meter_id == part.item.meter_id and other.meets(part)
+    }),
+  })
+
+  model.push(Known {
+    paper: Paper { ..paper, parts: Parts(marked) },
+    cancels,
+    superseded_by: parts.map(_ => none),
+  })
+
   if paper.approves_at_once { approve(edit model, model.size - 1) }
 }
 
-fn lists_day(report: Reply, list: Str, meter: Int, day: Int) -> Bool {
+fn lists_day(report: Reply, list: Str, item: Item, day: Int) -> Bool {
   date = "2026-01-0{day}"
   any i in 0..report.int_at("{list}.size") {
-    report.int_at("{list}.{i}.meter_id") == meter + 1
+    report.int_at("{list}.{i}.meter_id") == item.meter_id
+      and report.text_at("{list}.{i}.kind") == item.kind.name
       and report.text_at("{list}.{i}.period.first_day")
         <= date
         <= report.text_at("{list}.{i}.period.last_day")
@@ -155,38 +195,32 @@ fn lists_day(report: Reply, list: Str, meter: Int, day: Int) -> Bool {
 }
 
 fn owed(bill: Known) -> Int {
-  if bill.state == :approved { bill.live.sum(part => Int(part?.cents else 0)) } else { 0 }
-}
-
-fn Known.charges(self, meter: Int, day: Int) -> Bool {
-  @paper.parts[meter] is some(part) and part.has(day)
+  if bill.state == :approved { bill.live().sum(part => Int(part.cents)) } else { 0 }
 }
 
 // In order of issue. Those of a canceled bill depend only on what the approved papers say.
 fn replacements(model: [Known], at: Int) -> List<Int> {
   was = model[at]
-  later = approved_in_order(model).filter(other => {
+  later = in_order(model, :approved).filter(other => {
     model[other].paper.is_rival == was.paper.is_rival
       and (model[other].paper.issued, other) > (was.paper.issued, at)
   })
 
-  cancelers = later.filter(other => model[other].cancels == at)
+  cancelers = later.filter(other => model[other].cancels.has(at))
   if cancelers.is_empty() {
     return later.filter(other => was.superseded_by.any(by => by == other))
   }
 
-  as_entered = model.map(bill => Known { ..bill, live: bill.paper.parts })
+  as_entered = model.map(bill => Known { ..bill, superseded_by: bill.paper.parts.map(_ => none) })
   var found = copy cancelers
-  for meter in 0..2 {
-    if later.first_where(other => takes_place(as_entered, other, at, meter)) is some(first) {
+  for part in was.paper.parts {
+    if later.first_where(other => takes_place(as_entered, other, at, part)) is some(first) {
       found.push(first)
     }
 
-    for day in 1..=4 {
-      again = later.filter(other => model[other].charges(meter, day))
-      if was.charges(meter, day) and not again.any(other => cancelers.has(other)) {
-        found.extend(again.first_items(1))
-      }
+    for day in all_days.filter(day => part.has(day)) {
+      again = later.filter(other => charges(model[other].paper.parts, part.item, day))
+      if not again.any(other => cancelers.has(other)) { found.extend(again.first_items(1)) }
     }
   }
 
@@ -196,31 +230,47 @@ fn replacements(model: [Known], at: Int) -> List<Int> {
 // Every approved bill has the right amount left to pay, and carries the right amounts to others.
 fn compare_balances(model: [Known], report: Reply) {
   var held = model.map(bill => bill.paid), open = List<Text>()
-  for at in approved_in_order(model) {
+  var carried_in = model.map(_ => List<Text>())
+  for at in in_order(model, :approved) {
     (bill, heirs) = (model[at], replacements(model, at))
-    stands = bill.live.any(part => part is not none)
-    var carried = List<Text>()
+    var carried_out = List<Text>()
     for heir in heirs {
-      spare = if stands { max(held[at] - max(owed(bill), 0), 0) } else { held[at] }
-      room = model[heir].paper.parts.sum(part => Int(part?.cents else 0)) - held[heir]
+      spare = if bill.live().is_empty() { held[at] } else { max(held[at] - max(owed(bill), 0), 0) }
+      room = model[heir].paper.parts.sum(part => Int(part.cents)) - held[heir]
       cents = if heir == heirs[heirs.size - 1] { spare } else { max(min(spare, room), 0) }
       held[at] -= cents
       held[heir] += cents
       if cents != 0 {
-        carried.push("\{\"bill_id\":{heir + 1},\"amount\":{Money.units(cents)}}")
+        carried_out.push("\{\"bill_id\":{heir + 1},\"amount\":{Money.units(cents)}}")
+        carried_in[heir].push("\{\"bill_id\":{at + 1},\"amount\":{Money.units(cents)}}")
       }
     }
 
     shown = manager().get("/bills/{at + 1}/balance")
     expect shown.json_at("left_to_pay") == "{Money.units(owed(bill) - held[at])}"
-    expect shown.json_at("carried_out") == "[{carried.join(",")}]"
+    expect shown.json_at("carried_out") == "[{carried_out.join(",")}]"
+    expect shown.json_at("carried_in") == "[{carried_in[at].join(",")}]"
     if owed(bill) != held[at] { open.push(shown.body) }
   }
 
   expect report.json_at("open_bills") == "[{open.join(",")}]"
 }
 
+// Each saved line stands, or names the bill that superseded it.
+fn compare_lines(model: [Known]) {
+  saved = test_db.rows("select stands::text, superseded_by - 1 from line order by id")
+  var expected = List<List<Text?>>()
+  for bill in model {
+    for by in bill.superseded_by {
+      expected.push([some("{bill.state == :approved and by is none}"), by.map(at => "{at}")])
+    }
+  }
+
+  expect saved == expected
+}
+
 fn compare(model: [Known]) {
+  compare_lines(model)
   report = manager().get("/buildings/1/report?through=2026-01-04")
   compare_balances(model, report)
   expect report.json_at("balance.paid") == "{Money.units(model.sum(bill => bill.paid))}"
@@ -231,7 +281,7 @@ fn compare(model: [Known]) {
   var rivals_left = Money(0)
   for i in 0..report.int_at("open_bills.size") {
     bill = model[report.int_at("open_bills.{i}.bill_id") - 1]
-    expect bill.live.any(part => part is not none) or bill.paper.parts.all(part => part is none)
+    expect not bill.live().is_empty() or bill.paper.parts.is_empty()
     left = Money.read(report.json_at("open_bills.{i}.left_to_pay")) else panic("an amount")
     if bill.paper.is_rival { rivals_left += left }
   }
@@ -240,28 +290,29 @@ fn compare(model: [Known]) {
     == model.filter(bill => bill.paper.is_rival).sum(bill => owed(bill) - bill.paid)
 
   var projected = copy model
-  for issued in 1..=4 {
-    for at, bill in model {
-      if bill.state == :pending and bill.paper.issued == issued {
-        force_approval(edit projected, at)
-      }
-    }
-  }
-
-  for meter in 0..2 {
-    for day in 1..=4 {
-      expect lists_day(report, "unbilled", meter, day)
-        == (times_approved(projected, meter, day) == 0)
-      expect lists_day(report, "billed_twice", meter, day)
-        == (times_approved(projected, meter, day) > 1)
+  for at in in_order(model, :pending) { force_approval(edit projected, at) }
+  for item in Item.all {
+    for day in all_days {
+      times = times_approved(projected, item, day)
+      expect lists_day(report, "unbilled", item, day) == (item.is_expected and times == 0)
+      expect lists_day(report, "billed_twice", item, day) == (times > 1)
     }
   }
 }
 
+fn with_two_meters(scene: fn()) {
+  at_headquarters(() => {
+    taxed = main_meter.replace(`"unit"`, `"charges":["supply","tax"],"unit"`)
+    expect manager().put("/meters/1", taxed).status() == 200
+    expect manager().post("/buildings/1/meters", main_meter.replace("Main", "Annex")).status()
+      == 201
+    scene()
+  })
+}
+
 test "the server agrees with a plain model" (papers: [Paper; 4], actions: Actions) {
   set_time_limit(5m)
-  at_headquarters(() => {
-    _ = manager().post("/buildings/1/meters", main_meter.replace("Main", "Annex"))
+  with_two_meters(() => {
     var model = List<Known>()
     for paper in papers { enter(edit model, paper) }
     compare(model)
@@ -291,13 +342,28 @@ test "the server agrees with a plain model" (papers: [Paper; 4], actions: Action
   })
 }
 
+// Approves what it can, in any order, and pays each bill that it approves.
+fn approve_and_pay_all(edit model: List<Known>, edit rng: random.Rng) {
+  var order = List.filled_by(model.size, at => at)
+  rng.shuffle(edit order)
+
+  // A bill that clashed the first time may not once another has been canceled.
+  for at in order + order {
+    if model[at].state == :approved { continue }
+    approve(edit model, at)
+    if model[at].state == :approved {
+      model[at].paid = 150 + at
+      expect pay(at + 1, Money.units(model[at].paid)).status() == 201
+    }
+  }
+}
+
 // The test above seldom pays a bill that's then canceled, so here every bill is paid. Most are from
 // one utility, and they're approved in any order.
 test "money is carried as in the model" (papers: [Paper; 8], seed: u16) {
   set_time_limit(5m)
-  at_headquarters(() => {
-    _ = manager().post("/buildings/1/meters", main_meter.replace("Main", "Annex"))
-    var model = List<Known>()
+  with_two_meters(() => {
+    var model = List<Known>(), rng = random.new(seed)
     for at, paper in papers.sorted_by(paper => paper.issued) {
       enter(edit model, Paper {
         ..paper,
@@ -306,19 +372,67 @@ test "money is carried as in the model" (papers: [Paper; 8], seed: u16) {
       })
     }
 
-    var order = List.filled_by(model.size, at => at), rng = random.new(seed)
-    rng.shuffle(edit order)
+    approve_and_pay_all(edit model, edit rng)
+    compare(model)
+  })
+}
 
-    // A bill that clashed the first time may not once another has been canceled.
-    for at in order + order {
-      if model[at].state == :approved { continue }
-      approve(edit model, at)
-      if model[at].state == :approved {
-        model[at].paid = 150 + at
-        expect pay(at + 1, Money.units(model[at].paid)).status() == 201
+// Lines for most of the items, which between them run from `first` to `last`.
+fn split_lines(
+  edit rng: random.Rng,
+  first: JanuaryDay,
+  last: JanuaryDay,
+  is_estimated: Bool,
+) -> Parts {
+  var parts = List<Part>()
+  for item in Item.all {
+    if rng.below(4) == 0 { continue }
+    var from: Int = first
+    while from <= last and parts.size < 6 {
+      to = from + rng.below(last - from + 1)
+      parts.push(Part { item, first: from, last: to, is_estimated, cents: i8(rng.below(90) - 10) })
+      from = to + 1
+    }
+  }
+
+  Parts(parts)
+}
+
+// Generated papers seldom look like a real run of bills. Here each day stands for a month, which is
+// billed first. Then come rebills, corrections and notices, each for a run of those months. One
+// that cancels takes most of the bills for its months.
+test "rebills for several months, meters and kinds agree with the model" (seed: u16) {
+  set_time_limit(5m)
+  with_two_meters(() => {
+    var model = List<Known>(), rng = random.new(seed)
+    for round in 0..10 {
+      is_monthly = round < 4
+      first = if is_monthly { round + 1 } else { 1 + rng.below(3) }
+      last = if is_monthly { first } else { first + 1 + rng.below(4 - first) }
+      is_estimated = rng.below(4) < if is_monthly { 3 } else { 1 }
+      parts = split_lines(edit rng, first, last, is_estimated)
+
+      var cancels = List<Pick>()
+      if not is_monthly and rng.below(3) > 0 {
+        for at, bill in model.first_items(6) {
+          is_near = bill.paper.parts.any(part => part.first <= last and first <= part.last)
+          if is_near and cancels.size < 4 and rng.below(4) > 0 { cancels.push(at) }
+        }
       }
+
+      is_notice = not cancels.is_empty() and rng.below(3) == 0
+      enter(edit model, Paper {
+        parts: if is_notice { [] } else { parts },
+        issued: 1 + round / 3,
+        is_rival: false,
+        is_correction: rng.below(3) == 0,
+        cancels: Picks(cancels),
+        approves_at_once: false,
+      })
     }
 
+    compare(model)
+    approve_and_pay_all(edit model, edit rng)
     compare(model)
   })
 }
