@@ -63,6 +63,24 @@ pub data Line is Json, Row {
   reason: history.Reason?,
 }
 
+spec fn is_paper_of(paper: history.Bill, bill: Bill) -> Bool {
+  paper.id == bill.id.value
+    and paper.utility_id == bill.utility_id
+    and paper.issued == bill.issued_on.day_number()
+    and paper.is_correction == bill.is_correction
+    and paper.cancels == bill.cancels
+}
+
+fn Line.as_entry(self) -> history.Line {
+  claim result.id == @id and result.meter_id == @charge.meter_id and result.kind == @charge.kind
+  claim result.days.first == @charge.first_day.day_number()
+    and result.days.last == @charge.last_day.day_number()
+  claim result.is_estimated == @charge.is_estimated
+
+  Charge { meter_id, kind, is_estimated, .. } = @charge
+  history.Line { id: @id, meter_id, kind, days: @charge.days(), is_estimated }
+}
+
 // Pairs each bill with those of the lines that are its own, and haven't been superseded.
 pub fn as_history(bills: [Bill], lines: [Line]) -> List<history.Bill> {
   as_entered(bills, lines.filter(line => line.superseded_by is none))
@@ -70,11 +88,24 @@ pub fn as_history(bills: [Bill], lines: [Line]) -> List<history.Bill> {
 
 // The same, with the superseded lines too.
 pub fn as_entered(bills: [Bill], lines: [Line]) -> List<history.Bill> {
+  claim result.size == bills.size and every at, bill in bills { is_paper_of(result[at], bill) }
+  claim every at, bill in bills {
+    every entry: history.Line {
+      result[at].lines.has(entry)
+        == any line in lines { line.bill_id == bill.id.value and line.as_entry() == entry }
+    }
+  }
+
   var by_bill = Map<Int, List<history.Line>>()
-  for line in lines {
-    Charge { meter_id, kind, is_estimated, .. } = line.charge
-    by_bill.get_or_insert(line.bill_id, [])
-      .push(history.Line { id: line.id, meter_id, kind, days: line.charge.days(), is_estimated })
+  for done, line in lines {
+    invariant every id: Int {
+      every entry: history.Line {
+        (by_bill.get(id) is some(own) and own.has(entry))
+          == any i in 0..done { lines[i].bill_id == id and lines[i].as_entry() == entry }
+      }
+    }
+
+    by_bill.get_or_insert(line.bill_id, []).push(line.as_entry())
   }
 
   bills.map(bill => history.Bill {
@@ -83,7 +114,7 @@ pub fn as_entered(bills: [Bill], lines: [Line]) -> List<history.Bill> {
     issued: bill.issued_on.day_number(),
     is_correction: bill.is_correction,
     cancels: bill.cancels,
-    lines: by_bill.swap_remove(bill.id.value) else [],
+    lines: by_bill.get(bill.id.value) else [],
   })
 }
 

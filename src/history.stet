@@ -24,7 +24,7 @@ pub Reason is Json
 pub Reason is Row
 
 // Of two bills issued on the same day, the one that was entered second is the later.
-fn Bill.is_later_than(self, other: Bill) -> Bool {
+pub fn Bill.is_later_than(self, other: Bill) -> Bool {
   @issued > other.issued or (@issued == other.issued and @id > other.id)
 }
 
@@ -263,7 +263,7 @@ pub fn fit(edit history: List<Bill>, take bill: Bill) -> List<Superseded> {
 // Two lines that both charge for these days.
 pub data Clash { line_id: Int, other_bill_id: Int, other_line_id: Int, days: Span }
 
-spec fn share_a_day(a: Line, b: Line) -> Bool {
+pub spec fn share_a_day(a: Line, b: Line) -> Bool {
   any day: Int {
     includes(a.days, day) and bills_for(b, a.meter_id, a.kind, day)
   }

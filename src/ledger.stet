@@ -5,6 +5,7 @@ import server/db { Tx }
 import ./access { Clerk }
 import ./bills { Bill, Line }
 import ./carry { Debt }
+import ./history
 import ./replacements
 import ./values { Money }
 
@@ -54,56 +55,58 @@ fn lines_on_canceled_days(clerk: Clerk, edit tx: Tx, approved: [Sums]) -> List<L
     """)
 }
 
-// A bill's replacements are those that superseded one of its lines. If it's canceled, they're those
-// that cancel it, and those that replacements.stet finds.
+fn as_papers(approved: [Sums], lines: [Line]) -> List<history.Bill> {
+  bills.as_entered(approved.map(it => it.bill), lines)
+}
+
+spec fn is_later_from_its_utility(approved: [Sums], at: Int, to: Int) -> Bool {
+  0 <= at < to < approved.size and approved[to].bill.utility_id == approved[at].bill.utility_id
+}
+
+spec fn is_canceled_by(approved: [Sums], at: Int, to: Int) -> Bool {
+  is_later_from_its_utility(approved, at, to)
+    and approved[to].bill.cancels.has(approved[at].bill.id.value)
+}
+
 fn as_debts(approved: [Sums], lines: [Line]) -> List<Debt> {
-  var positions = Map<Int, Size>()
-  for at, it in approved { positions[it.bill.id.value] = at }
+  claim result.size == approved.size and every at, it in approved {
+    result[at].total == it.bill.total and result[at].owed == it.owed and result[at].paid == it.paid
+  }
 
-  var cancelers = List.filled(approved.size, List<Size>())
-  for at, it in approved {
-    for id in it.bill.cancels {
-      if positions.get(id) is some(canceled) { cancelers[canceled].push(at) }
+  claim every at, debt in result {
+    carry.is_ascending(debt.replacements) and every to: Size {
+      debt.replacements.has(to)
+        == replacements.replaces(as_papers(approved, lines), approved[at].superseded_by, at, to)
     }
   }
 
-  var debts = List<Debt>()
-  for at, it in approved {
-    known = if cancelers[at].is_empty() {
-      it.superseded_by.map(id => positions.get(id) else panic("only an approved bill supersedes"))
-    } else {
-      cancelers[at]
-    }
-
-    debts.push(Debt { total: it.bill.total, owed: it.owed, paid: it.paid, replacements: known })
+  // Money never goes to another utility.
+  claim every at, debt in result {
+    every to in debt.replacements { is_later_from_its_utility(approved, at, to) }
   }
 
-  // Each meter and kind can be worked out alone, from the bills that charge for it and those that
-  // cancel them. That saves comparing every line with every other.
-  for _, own in lines.group_by(line => (line.charge.meter_id, line.charge.kind)) {
-    var involved = Set<Size>()
-    for line in own {
-      at = positions.get(line.bill_id) else panic("these are the lines of approved bills")
-      involved.add(at)
-      involved.extend(cancelers[at])
+  // No cancellation is passed over, and unless there is one, nor is a bill that superseded a line.
+  claim every at, debt in result {
+    every to in 0..approved.size {
+      if is_canceled_by(approved, at, to) { debt.replacements.has(to) }
     }
+  }
 
-    places = involved.keys().sorted()
-    papers = bills.as_entered(places.map(at => approved[at].bill), own)
-    for rank, at in places {
-      if cancelers[at].is_empty() { continue }
-      for to in replacements.of_canceled(papers, rank) {
-        debts[at].replacements.push_unique(places[to])
+  claim every at, debt in result {
+    (any by in 0..approved.size { is_canceled_by(approved, at, by) })
+      or every to, other in approved {
+        debt.replacements.has(to)
+          == (is_later_from_its_utility(approved, at, to)
+            and approved[at].superseded_by.has(other.bill.id.value))
       }
-    }
   }
 
-  for edit debt in debts {
-    debt.replacements.sort()
-    debt.replacements.dedup()
-  }
-
-  debts
+  papers = as_papers(approved, lines)
+  found = replacements.of_all(papers, approved.map(it => it.superseded_by))
+  List.filled_by(approved.size, at => {
+    it = approved[at]
+    Debt { total: it.bill.total, owed: it.owed, paid: it.paid, replacements: found[at] }
+  })
 }
 
 pub fn balances(clerk: Clerk, edit tx: Tx, building_id: Int) -> List<Balance> {

@@ -1,10 +1,14 @@
-// Finds the bills that a canceled bill's payments go to, besides those that cancel it. It goes only
-// by what the papers say, so the order in which they were approved makes no difference.
+// Finds the bills that each bill's payments go to. For a canceled bill it goes only by what the
+// papers say, so the order in which they were approved makes no difference.
 //
 // `papers` has approved bills in order of issue, each with the lines that it was entered with,
 // whether or not they still stand. A bill is named by its position there.
+part excerpts, proofs/replacements
+
+import ./carry
 import ./days { Span, includes, lists }
-import ./history { Bill, Line, bills_for }
+import ./history { Bill, Line, bills_for, is_same_paper, share_a_day, takes_over }
+import ./values { Kind }
 
 // Whether the bill charges for this day of the line's meter and kind.
 spec fn charges(bill: Bill, line: Line, day: Int) -> Bool {
@@ -48,8 +52,21 @@ spec fn misses_no_day(papers: [Bill], at: Int, line: Line, found: [Size]) -> Boo
 
 spec fn is_first_to_supersede(papers: [Bill], at: Int, to: Int, line: Line) -> Bool {
   follows(papers, at, to)
-    and papers[to].supersedes(papers[at], line) is not none
-    and every other in at + 1..to { papers[other].supersedes(papers[at], line) is none }
+    and takes_over(papers[to], papers[at], line)
+    and every other in at + 1..to { not takes_over(papers[other], papers[at], line) }
+}
+
+// Whether a canceled bill's money goes to `to` on account of this line.
+spec fn is_heir(papers: [Bill], at: Int, to: Int, line: Line) -> Bool {
+  is_first_to_supersede(papers, at, to, line) or is_rebill(papers, at, to, line)
+}
+
+spec fn cancels(papers: [Bill], at: Int, to: Int) -> Bool {
+  follows(papers, at, to) and papers[to].cancels.has(papers[at].id)
+}
+
+spec fn is_canceled(papers: [Bill], at: Int) -> Bool {
+  any to in 0..papers.size { cancels(papers, at, to) }
 }
 
 // `later` is in order, and has every bill that could matter to this line.
@@ -175,13 +192,11 @@ fn first_to_supersede(papers: [Bill], later: [Size], at: Size, line: Line) -> Si
   later.first_where(to => papers[to].supersedes(papers[at], line) is not none)
 }
 
-// A bill may be listed more than once.
-pub fn of_canceled(papers: [Bill], at: Size) -> List<Size> {
+// The heirs of a canceled bill's lines. A bill may be listed more than once.
+fn of_canceled(papers: [Bill], at: Size) -> List<Size> {
   require at < papers.size
   claim every to: Size {
-    result.has(to) == any line in papers[at].lines {
-      is_first_to_supersede(papers, at, to, line) or is_rebill(papers, at, to, line)
-    }
+    result.has(to) == any line in papers[at].lines { is_heir(papers, at, to, line) }
   }
 
   // Money never goes back in time or to another utility, and it can reach each day's new charge.
@@ -192,16 +207,131 @@ pub fn of_canceled(papers: [Bill], at: Size) -> List<Size> {
   var found = List<Size>()
   for done, line in papers[at].lines {
     invariant every to: Size {
-      found.has(to) == any i in 0..done {
-        is_first_to_supersede(papers, at, to, papers[at].lines[i])
-          or is_rebill(papers, at, to, papers[at].lines[i])
-      }
+      found.has(to) == any i in 0..done { is_heir(papers, at, to, papers[at].lines[i]) }
     }
 
     invariant every i in 0..done { misses_no_day(papers, at, papers[at].lines[i], found) }
 
     if first_to_supersede(papers, later, at, line) is some(first) { found.push(first) }
     found.append(rebills(papers, later, at, line))
+  }
+
+  found
+}
+
+// ## All of a building's bills
+
+// Whether `cancelers` has, for each bill, the positions of those that cancel it.
+spec fn are_cancelers(papers: [Bill], cancelers: [List<Size>]) -> Bool {
+  cancelers.size == papers.size and every at, own in cancelers {
+    every to: Size { own.has(to) == cancels(papers, at, to) }
+  }
+}
+
+fn positions_by_id(papers: [Bill]) -> Map<Int, Size> {
+  claim every at, bill in papers { result.get(bill.id) == at }
+  claim every id, at in result { at < papers.size and papers[at].id == id }
+
+  var positions = Map<Int, Size>()
+  for at, bill in papers {
+    if positions.has(bill.id) { panic("each bill is listed once") }
+    positions[bill.id] = at
+  }
+
+  positions
+}
+
+// As in a history, only a later bill from the same utility can take another's place.
+fn can_replace(papers: [Bill], at: Size, to: Size) -> Bool {
+  claim result == follows(papers, at, to)
+
+  at < to < papers.size and papers[to].utility_id == papers[at].utility_id
+}
+
+fn find_cancelers(papers: [Bill]) -> List<List<Size>> {
+  claim are_cancelers(papers, result)
+
+  positions = positions_by_id(papers)
+  var cancelers = List.filled(papers.size, List<Size>())
+  for to, bill in papers {
+    invariant cancelers.size == papers.size and every at, own in cancelers {
+      every other: Size {
+        own.has(other) == (other < to and cancels(papers, at, other))
+      }
+    }
+
+    for done, id in bill.cancels {
+      invariant cancelers.size == papers.size and every at, own in cancelers {
+        every other: Size {
+          own.has(other)
+            == ((other < to and cancels(papers, at, other))
+              or (other == to
+                and follows(papers, at, to)
+                and bill.cancels[..done].has(papers[at].id)))
+        }
+      }
+
+      // The canceled bill may not have been approved.
+      if positions.get(id) is some(at) and can_replace(papers, at, to) { cancelers[at].push(to) }
+    }
+  }
+
+  cancelers
+}
+
+fn in_order(take positions: List<Size>) -> List<Size> {
+  claim carry.is_ascending(result)
+  claim every at: Size { result.has(at) == (old positions).has(at) }
+
+  positions.sort()
+  positions.dedup()
+  positions
+}
+
+// The rule in NOTES.md. `superseded_by` has the ids that the bill's saved lines name.
+pub spec fn replaces(papers: [Bill], superseded_by: [Int], at: Int, to: Int) -> Bool {
+  if is_canceled(papers, at) {
+    cancels(papers, at, to) or any line in papers[at].lines { is_heir(papers, at, to, line) }
+  } else {
+    follows(papers, at, to) and superseded_by.has(papers[to].id)
+  }
+}
+
+// Each bill's replacements, earliest first.
+pub fn of_all(papers: [Bill], superseded_by: [List<Int>]) -> List<List<Size>> {
+  require superseded_by.size == papers.size
+  require every at in 1..papers.size { papers[at].is_later_than(papers[at - 1]) }
+  claim result.size == papers.size
+  claim every at, own in result {
+    carry.is_ascending(own)
+      and every to: Size { own.has(to) == replaces(papers, superseded_by[at], at, to) }
+  }
+
+  // Money never goes back in time or to another utility.
+  claim every at, own in result {
+    every to in own { follows(papers, at, to) }
+  }
+
+  (positions, cancelers) = (positions_by_id(papers), find_cancelers(papers))
+  heirs = find_heirs(papers, cancelers)
+  var found = List<List<Size>>()
+  for at, ids in superseded_by {
+    invariant found.size == at and every i, own in found {
+      carry.is_ascending(own)
+        and every to: Size { own.has(to) == replaces(papers, superseded_by[i], i, to) }
+    }
+
+    own = if cancelers[at].is_empty() {
+      ids
+        .map(id => positions.get(id) else panic("only an approved bill supersedes"))
+        .filter(to => can_replace(papers, at, to))
+    } else {
+      cancelers[at] + heirs[at]
+    }
+
+    prove cancelers[at].is_empty() == not is_canceled(papers, at)
+    prove every to: Size { own.has(to) == replaces(papers, ids, at, to) }
+    found.push(in_order(own))
   }
 
   found

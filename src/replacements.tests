@@ -27,3 +27,20 @@ test "an earlier bill for the same days, or a later one for the days around them
   expect replacing([bill(0, [line(10, 20)]), bill(1, [line(10, 20)]), bill(2, [], [1]), around], 1)
     == [2]
 }
+
+test "each meter and kind is worked out alone, and a bill's replacements are listed once" {
+  (tax, annex) = (Line { ..line(1, 31), kind: :tax }, Line { ..line(1, 31), meter_id: 2 })
+  papers = [
+    bill(0, [line(1, 15), line(16, 31), tax, annex]),
+    bill(1, [annex]),
+    bill(2, [line(1, 31)], [0]),
+    bill(3, [line(1, 31)]),
+    bill(4, [tax, annex]),
+  ]
+  expect of_all(papers, [[], [4, 3], [], [], []]) == [[1, 2, 4], [3, 4], [], [], []]
+}
+
+test "a bill that names an earlier one of another utility, or a later one, doesn't replace it" {
+  rival = Bill { ..bill(1, [line(1, 31)], [0]), utility_id: 2 }
+  expect of_all([bill(0, [line(1, 31)], [2]), rival, bill(2, [])], [[1], [], [0]]) == [[], [], []]
+}
