@@ -21,7 +21,7 @@ fn Debt.surplus(self, held: Money) -> Money {
   max(held - max(owed, 0), 0)
 }
 
-spec fn net_carried(moves: [Move], at: Int) -> Money {
+pub spec fn net_carried(moves: [Move], at: Int) -> Money {
   moves.sum(move => if move.to == at { move.amount } else { 0 })
     - moves.sum(move => if move.from == at { move.amount } else { 0 })
 }

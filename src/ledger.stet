@@ -109,27 +109,89 @@ fn as_debts(approved: [Sums], lines: [Line]) -> List<Debt> {
   })
 }
 
-pub fn balances(clerk: Clerk, edit tx: Tx, building_id: Int) -> List<Balance> {
-  approved = load(clerk, edit tx, building_id)
-  settled = carry.settle(as_debts(approved, lines_on_canceled_days(clerk, edit tx, approved)))
+spec fn unpaid(it: Sums) -> Money { (it.owed else 0) - it.paid }
 
-  var found = List<Balance>()
-  for at, it in approved {
-    owed = it.owed else 0
-    found.push(Balance {
-      bill_id: it.bill.id.value,
-      utility_id: it.bill.utility_id,
-      owed,
-      paid_directly: it.paid,
-      left_to_pay: owed - settled.held[at],
-    })
+fn work_out(approved: [Sums], lines: [Line]) -> List<Balance> {
+  claim result.size == approved.size and every at, it in approved {
+    result[at].bill_id == it.bill.id.value
+      and result[at].utility_id == it.bill.utility_id
+      and result[at].owed == (it.owed else 0)
+      and result[at].paid_directly == it.paid
   }
 
-  for move in settled.moves {
+  // What a bill shows as carried explains what's left to pay on it.
+  claim every it in result {
+    it.left_to_pay
+      == it.owed
+        - it.paid_directly
+        - it.carried_in.sum(each => each.amount)
+        + it.carried_out.sum(each => each.amount)
+  }
+
+  claim every at, it in result {
+    it.left_to_pay == it.owed - carry.settle(as_debts(approved, lines)).held[at]
+  }
+
+  // Carrying changes neither the building's balance, nor its balance with any one utility.
+  claim result.sum(it => it.left_to_pay) == approved.sum(it => unpaid(it))
+  claim every utility_id: Int {
+    result.sum(it => if it.utility_id == utility_id { it.left_to_pay } else { 0 })
+      == approved.sum(it => if it.bill.utility_id == utility_id { unpaid(it) } else { 0 })
+  }
+
+  // Nothing is left on a canceled bill, once none of its lines stand.
+  claim every at, it in approved {
+    every to in 0..approved.size {
+      if it.owed is none and is_canceled_by(approved, at, to) { result[at].left_to_pay == 0 }
+    }
+  }
+
+  debts = as_debts(approved, lines)
+  settled = carry.settle(debts)
+  var found = approved.map(it => Balance {
+    bill_id: it.bill.id.value,
+    utility_id: it.bill.utility_id,
+    owed: it.owed else 0,
+    paid_directly: it.paid,
+    left_to_pay: (it.owed else 0) - it.paid,
+  })
+
+  for done, move in settled.moves {
+    invariant found.size == approved.size and every at, it in approved {
+      found[at].bill_id == it.bill.id.value
+        and found[at].utility_id == it.bill.utility_id
+        and found[at].owed == (it.owed else 0)
+        and found[at].paid_directly == it.paid
+        and found[at].left_to_pay == unpaid(it) - carry.net_carried(settled.moves[..done], at)
+    }
+
+    invariant every it in found {
+      it.left_to_pay
+        == it.owed
+          - it.paid_directly
+          - it.carried_in.sum(each => each.amount)
+          + it.carried_out.sum(each => each.amount)
+    }
+
+    invariant found.sum(it => it.left_to_pay) == approved.sum(it => unpaid(it))
+    invariant every utility_id: Int {
+      found.sum(it => if it.utility_id == utility_id { it.left_to_pay } else { 0 })
+        == approved.sum(it => if it.bill.utility_id == utility_id { unpaid(it) } else { 0 })
+    }
+
+    prove is_later_from_its_utility(approved, move.from, move.to)
     (from, to) = (found[move.from].bill_id, found[move.to].bill_id)
     found[move.from].carried_out.push(Carried { bill_id: to, amount: move.amount })
+    found[move.from].left_to_pay += move.amount
     found[move.to].carried_in.push(Carried { bill_id: from, amount: move.amount })
+    found[move.to].left_to_pay -= move.amount
   }
 
+  prove every at, it in approved { found[at].left_to_pay == (it.owed else 0) - settled.held[at] }
   found
+}
+
+pub fn balances(clerk: Clerk, edit tx: Tx, building_id: Int) -> List<Balance> {
+  approved = load(clerk, edit tx, building_id)
+  work_out(approved, lines_on_canceled_days(clerk, edit tx, approved))
 }
