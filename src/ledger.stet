@@ -39,7 +39,8 @@ fn load(clerk: Clerk, edit tx: Tx, building_id: Int) -> List<Sums> {
     """)
 }
 
-// The lines of these bills, standing or not, that have a meter, kind and day of a canceled one.
+// The lines of these bills, standing or not, that have a meter, kind and day of a canceled one. No
+// other can matter (replacements.lines_on_canceled_days_are_enough).
 fn lines_on_canceled_days(clerk: Clerk, edit tx: Tx, approved: [Sums]) -> List<Line> {
   canceled = approved.flat_map(it => it.bill.cancels)
   if canceled.is_empty() { return [] }

@@ -2,8 +2,11 @@
 import keys
 import random
 import tasks
+import server/db
 import server/scenarios
-import ./approvals { approve_bill, approved }
+import server/test_db
+import ./access { test_clerk }
+import ./approvals { approve_bill, approved, every_short_line }
 import ./bills { Charge, Draft, actual, at_headquarters, draft, estimate }
 import ./main { fake_keys, manager }
 import ./meters { main_meter }
@@ -169,6 +172,45 @@ test "a bill that replaced an estimate before its cancellation keeps its share, 
     for id in each([2, 3], [3, 2]) { expect approve_bill(id).status() == 200 }
 
     expect left_to_pay([1, 2, 3]) == ["0.00", "0.00", "370.00"]
+  })
+}
+
+// Enters and approves a bill that's superseded at once, so that it can share days with any other.
+fn corrected_away(number: Int, line: Charge) {
+  _ = approved(Draft { ..draft("02-01", [line]), number: "{number}" })
+}
+
+fn check_loaded_lines(clerk: Clerk, edit tx: Tx) {
+  sums = load(clerk, edit tx, 1)
+  all = tx.all<Line>("select * from {access.lines(clerk)}")
+  papers = as_papers(sums, all)
+  needed = papers.flat_map(
+    paper => paper.lines.filter(line => replacements.is_on_canceled_day(papers, line))
+  )
+  expect lines_on_canceled_days(clerk, edit tx, sums).map(line => line.id).sorted()
+    == needed.map(line => line.id).sorted()
+}
+
+// proofs/replacements.stet shows that those lines are enough. This is the other half.
+test "a balance loads exactly the approved lines on canceled days, standing or not" {
+  at_headquarters(() => {
+    _ = manager().post("/buildings/1/meters", main_meter.replace("Main", "Annex"))
+    whole = actual("01-01", "01-06", 1)
+    (annex, tax) = (Charge { ..whole, meter_id: 2 }, Charge { ..whole, kind: :tax })
+    _ = approved(Draft { ..draft("03-01", [whole, annex, tax]), is_correction: true })
+    lines = every_short_line() + [annex, tax]
+    for at, line in lines { corrected_away(at, line) }
+    _ = draft("03-02", [whole]).enter()
+    _ = notice("03-03", [1]).enter()
+
+    // These leave a gap between them, and the last is for another meter.
+    for at, canceled in [actual("01-02", "01-02", 1), actual("01-04", "01-05", 1), annex] {
+      id = 2 + (lines.find(canceled) else panic("it's there"))
+      _ = approved(notice("03-1{at}", [id]))
+      with db.Pool = db.new_pool(), db.Db = test_db.of_scene() {
+        db.transaction(tx => check_loaded_lines(test_clerk(), edit tx))
+      }
+    }
   })
 }
 

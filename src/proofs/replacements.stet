@@ -2,6 +2,57 @@
 // same as in the whole.
 part of replacements
 
+// Whether the line has a meter, kind and day of a canceled bill. ledger.tests checks that a balance
+// loads every such line.
+pub fn is_on_canceled_day(papers: [Bill], line: Line) -> Bool {
+  claim every at, was in papers {
+    every canceled in was.lines {
+      if is_canceled(papers, at) and share_a_day(canceled, line) { result }
+    }
+  }
+
+  papers.any(
+    was => papers.any(it => it.cancels.has(was.id)) and was.lines.any(it => it.clashes_with(line))
+  )
+}
+
+// Leaving out any of the other lines changes no bill's replacements.
+pub proof fn lines_on_canceled_days_are_enough(
+  few: [Bill],
+  papers: [Bill],
+  superseded_by: [Int],
+  at: Int,
+) {
+  require few.size == papers.size, 0 <= at < papers.size
+  require every i, bill in papers {
+    is_same_paper(few[i], bill)
+      and (every line in few[i].lines { bill.lines.has(line) })
+      and every line in bill.lines {
+        few[i].lines.has(line) or not is_on_canceled_day(papers, line)
+      }
+  }
+
+  claim every to in 0..papers.size {
+    replaces(few, superseded_by, at, to) == replaces(papers, superseded_by, at, to)
+  }
+
+  prove every to in 0..papers.size { cancels(few, at, to) == cancels(papers, at, to) }
+
+  if is_canceled(papers, at) {
+    places = range_list(0, papers.size)
+    prove every i in 0..papers.size { places[i] == i and places.has(i) }
+    prove every line in papers[at].lines {
+      includes(line.days, line.days.first) and share_a_day(line, line) and few[at].lines.has(line)
+    }
+
+    prove every line in papers[at].lines {
+      every i, to in places { is_heir(few, at, i, line) == is_heir(papers, at, to, line) }
+    } by {
+      same_heirs(few, places, papers, at, line)
+    }
+  }
+}
+
 // `few` has the bills at these `places`, in order, each with some of its lines.
 spec fn is_excerpt(few: [Bill], places: [Size], papers: [Bill]) -> Bool {
   few.size == places.size and carry.is_ascending(places) and every rank, at in places {
