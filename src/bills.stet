@@ -83,6 +83,15 @@ fn Line.as_entry(self) -> history.Line {
 
 // Pairs each bill with those of the lines that are its own, and haven't been superseded.
 pub fn as_history(bills: [Bill], lines: [Line]) -> List<history.Bill> {
+  claim result.size == bills.size and every at, bill in bills { is_paper_of(result[at], bill) }
+  claim every at, bill in bills {
+    every entry: history.Line {
+      result[at].lines.has(entry) == any line in lines {
+        line.bill_id == bill.id.value and line.superseded_by is none and line.as_entry() == entry
+      }
+    }
+  }
+
   as_entered(bills, lines.filter(line => line.superseded_by is none))
 }
 

@@ -1,7 +1,9 @@
 // Finds the days that no line charges for, and the days that several do.
 import ./days { Span, includes, lists }
 
-spec fn times_billed(billed: [Span], day: Int) -> Int { billed.count(each => includes(each, day)) }
+pub spec fn times_billed(billed: [Span], day: Int) -> Int {
+  billed.count(each => includes(each, day))
+}
 
 // How many of the spans include each day of the window.
 fn tally(billed: [Span], window: Span) -> List<Int> {

@@ -8,11 +8,11 @@ import server/verbs { Verbs }
 import ./access { Clerk, Manager }
 import ./bills { Bill, Line }
 import ./buildings { Building }
-import ./coverage
-import ./days { Period, Span }
+import ./days { Period }
 import ./history
 import ./ledger { Balance }
 import ./meters { Meter }
+import ./outlook
 import ./values { Day, Kind, Money, Paging }
 
 pub fn add_routes(edit router: http.Router<Text>) {
@@ -46,56 +46,26 @@ fn list_history(clerk: Clerk, edit tx: Tx, id: Int, paging: Paging) -> Page<Entr
   tx.page<Entry>(entries, "first_day, id", paging.page())
 }
 
-// A day has been billed even if its bill is pending, and a pending rebill doesn't bill it twice. So
-// the report looks at the meter's history as it would be if every pending bill were approved.
-fn as_if_approved(approved: [Bill], pending: [Bill], lines: [Line]) -> List<history.Bill> {
-  var fitted = bills.as_history(approved, lines).filter(matters)
-  for bill in bills.as_history(pending, lines).filter(matters) {
-    _ = history.fit(edit fitted, bill)
-  }
-
-  fitted
-}
-
-fn matters(bill: history.Bill) -> Bool { not bill.lines.is_empty() or not bill.cancels.is_empty() }
-
 data Gap is Json { meter_id: Int, kind: Kind, period: Period }
 data Overlap is Json { meter_id: Int, kind: Kind, period: Period, bill_ids: List<Int> }
 
-data Billed { bill_id: Int, days: Span }
-
-fn billed_for(fitted: [history.Bill], kind: Kind) -> List<Billed> {
-  fitted.flat_map(bill => {
-    bill.lines
-      .filter(line => line.kind == kind)
-      .map(line => Billed { bill_id: bill.id, days: line.days })
-  })
-}
-
 fn gaps(meter: Meter, fitted: [history.Bill], through: DayNumber) -> List<Gap> {
-  first = meter.first_day.day_number()
-  last = min(through, meter.last_day.map(day => day.day_number()) else through)
-  if last < first { return [] }
-
+  (first, last) = (meter.first_day.day_number(), meter.last_day.map(day => day.day_number()))
   meter.charges.flat_map(kind => {
-    coverage.unbilled(billed_for(fitted, kind).map(it => it.days), Span { first, last })
+    outlook.unbilled(fitted, kind, first, last, through)
       .map(gap => Gap { meter_id: meter.id.value, kind, period: gap.period() })
   })
 }
 
-// These are looked for on any day and in any kind, whether or not the meter should have it.
-fn overlaps(meter: Meter, fitted: [history.Bill], kind: Kind) -> List<Overlap> {
-  billed = billed_for(fitted, kind)
-  first = billed.map(it => it.days.first).min() else return []
-  last = billed.map(it => it.days.last).max() else return []
-
-  coverage.billed_twice(billed.map(it => it.days), Span { first, last }).map(twice => Overlap {
-    meter_id: meter.id.value,
-    kind,
-    period: twice.period(),
-    bill_ids: Set.of(billed.filter(it => it.days.overlaps(twice)).map(it => it.bill_id))
-      .keys()
-      .sorted(),
+// These are looked for in any kind, whether or not the meter should have it.
+fn overlaps(meter: Meter, fitted: [history.Bill]) -> List<Overlap> {
+  Kind.all.flat_map(kind => {
+    outlook.billed_twice(fitted, kind).map(twice => Overlap {
+      meter_id: meter.id.value,
+      kind,
+      period: twice.period(),
+      bill_ids: outlook.bills_for(fitted, kind, twice),
+    })
   })
 }
 
@@ -136,16 +106,16 @@ fn report(manager: Manager, edit tx: Tx, id: Int, asked: Asked) -> Report {
   approved = all.filter(bill => bill.status == :approved)
   pending = all.filter(bill => bill.status == :pending)
 
-  // A line is only ever superseded by a cancellation or by its own meter's lines, so each meter
-  // can be worked out alone.
+  // outlook.stet proves that each meter can be worked out alone.
   var unbilled = List<Gap>(), billed_twice = List<Overlap>()
   for meter in tx.all<Meter>(
     "select * from {access.meters()} where building_id = {id} order by id"
   ) {
     lines = tx.all<Line>("select * from {access.lines(clerk)} where meter_id = {meter.id}")
-    fitted = as_if_approved(approved, pending, lines)
+    fitted =
+      outlook.as_if_approved(bills.as_history(approved, lines), bills.as_history(pending, lines))
     unbilled.append(gaps(meter, fitted, through))
-    billed_twice.append(Kind.all.flat_map(kind => overlaps(meter, fitted, kind)))
+    billed_twice.append(overlaps(meter, fitted))
   }
 
   balances = ledger.balances(clerk, edit tx, id)

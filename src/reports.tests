@@ -80,6 +80,26 @@ test "the balance counts what stands and all that was paid, for one building" {
   })
 }
 
+test "a report has all of its own building's bills and meters, and none of another's" {
+  at_headquarters(() => {
+    _ = (pay(approved(january()), 60), february().enter())
+    before = first_quarter().body
+
+    _ = manager().post("/buildings", `{"name":"Depot"}`)
+    _ = manager().post("/buildings/2/meters", main_meter)
+    march = Charge { ..actual("03-01", "03-31", 7), meter_id: 2 }
+    _ = pay(approved(Draft { ..draft("04-03", [march]), building_id: 2 }), 2)
+    _ = Draft { ..draft("04-04", [march]), building_id: 2 }.enter()
+    expect first_quarter().body == before
+
+    depot = manager().get("/buildings/2/report?through=2026-03-31")
+    expect depot.json_at("balance") == `{"owed":7.00,"paid":2.00,"left_to_pay":5.00}`
+    expect depot.json_at("pending_bills") == "[4]"
+    expect periods(depot, "unbilled") == ["supply 2026-01-01 2026-02-28"]
+    expect periods(depot, "billed_twice") == ["supply 2026-03-01 2026-03-31"]
+  })
+}
+
 test "a meter's history has its lines in order of day, with what became of each" {
   at_headquarters(() => {
     _ = (approved(february()), approved(quarter()))
