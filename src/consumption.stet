@@ -1,6 +1,8 @@
 // Compares what a bill says was used with the facilities team's own readings.
+part proofs/consumption
+
 import json { Json }
-import ./days { Span }
+import ./days { Span, includes }
 import ./dials { Step }
 import ./values { Amount, Kind, Quantity, Rate, Units }
 
@@ -8,10 +10,36 @@ import ./values { Amount, Kind, Quantity, Rate, Units }
 // those around them still bound what was used. With no reading on one side there's no upper bound.
 pub data Metered is Json { at_least: Int, at_most: Int? }
 
+spec fn used_inside(steps: [Step], wanted: Span) -> Int {
+  steps.sum(step => if wanted.first <= step.days.first and step.days.last <= wanted.last {
+    step.used
+  } else {
+    0
+  })
+}
+
+spec fn used_around(steps: [Step], wanted: Span) -> Int {
+  steps.sum(step => if wanted.first <= step.days.last and step.days.first <= wanted.last {
+    step.used
+  } else {
+    0
+  })
+}
+
+spec fn are_bounds(bounds: Metered, steps: [Step], wanted: Span) -> Bool {
+  is_enclosed = (any step in steps { includes(step.days, wanted.first) })
+    and any step in steps { includes(step.days, wanted.last) }
+  bounds.at_least == used_inside(steps, wanted) and match bounds.at_most {
+    none => not is_enclosed
+    some(most) => is_enclosed and most == used_around(steps, wanted)
+  }
+}
+
 pub fn metered(steps: [Step], wanted: Span) -> Metered {
   require every step in steps { step.used >= 0 }
   claim result.at_least >= 0
   claim if result.at_most is some(most) { result.at_least <= most }
+  claim are_bounds(result, steps, wanted)
 
   touching = steps.filter(step => step.days.overlaps(wanted))
   is_enclosed = touching.any(step => step.days.first <= wanted.first)
@@ -31,7 +59,26 @@ fn thousandths(whole: Int) -> i128 { i128(whole) * 1000 }
 
 pub type Verdict = matches | within_bounds | too_high | too_low | unknown
 
+// The allowance in NOTES.md, for a quantity in thousandths and what was used in whole units.
+spec fn is_too_much(billed: Int, used: Int) -> Bool { billed > used * 1020 + 1000 }
+spec fn is_too_little(billed: Int, used: Int) -> Bool { billed < used * 980 - 1000 }
+
+spec fn is_verdict(verdict: Verdict, bounds: Metered, billed: Int) -> Bool {
+  is_low = is_too_little(billed, bounds.at_least)
+  is_high = bounds.at_most is some(most) and is_too_much(billed, most)
+  match verdict {
+    :too_low => is_low
+    :too_high => is_high and not is_low
+    :unknown => not is_low and bounds.at_most is none
+    :matches => not is_low and not is_high and bounds.at_most == bounds.at_least
+    :within_bounds =>
+      not is_low and not is_high and bounds.at_most is some(most) and most != bounds.at_least
+  }
+}
+
 fn Metered.judge(self, billed: Units) -> Verdict {
+  claim is_verdict(result, self, billed.units)
+
   if is_well_under(billed.units, thousandths(@at_least)) { return :too_low }
   most = @at_most else return :unknown
   if is_well_over(billed.units, thousandths(most)) { return :too_high }

@@ -53,6 +53,10 @@ spec fn used_since(dial: Dial, value: Int) -> Int {
   dial.multiplier * if value < dial.start { turn - dial.start + value } else { value - dial.start }
 }
 
+pub spec fn follow_on(taken: [Step]) -> Bool {
+  every i in 1..taken.size { taken[i].days.first == taken[i - 1].days.last + 1 }
+}
+
 // Returns the step that leads to each reading, for a meter that began with `first` on `first_day`.
 pub fn steps(first: Dial, first_day: DayNumber, readings: [Reading]) -> List<Step> {
   require every reading in readings { reading.day > first_day }
@@ -66,6 +70,14 @@ pub fn steps(first: Dial, first_day: DayNumber, readings: [Reading]) -> List<Ste
   claim if succeeds {
     result.size == readings.size and every i, step in result {
       step.used == used_since(dial_after(first, readings[..i]), readings[i].value)
+    }
+  }
+
+  // The steps leave out no day between the first and the last reading, and count none twice.
+  claim if succeeds {
+    follow_on(result) and every i, step in result {
+      step.days.first == (if i == 0 { first_day } else { readings[i - 1].day })
+        and step.days.last == readings[i].day - 1
     }
   }
 
