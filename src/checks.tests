@@ -1,9 +1,10 @@
 import keys
 import server/scenarios { Reply }
-import ./bills { actual, at_headquarters, draft }
+import ./bills { Draft, actual, at_headquarters, draft }
 import ./main { fake_keys, manager }
 import ./meters { main_meter }
 import ./readings { enter_reading }
+import ./values { Kind }
 
 with scenarios
 with Keys, keys.KeyChecks = fake_keys()
@@ -41,5 +42,25 @@ test "a wrong price is pointed out, and so is a charge for a retired meter" {
     late = draft("03-03", [actual("01-01", "01-31", 1), actual("02-01", "02-01", 1)]).enter()
     expect checks_of(late).json_at("meters.0.lines_outside_service") == "[3]"
     expect [mispriced, late].all(id => checks_of(id).json_at("needs_a_look") == "true")
+  })
+}
+
+test "a loaded line needs a look, in each kind that's metered and no other" {
+  at_headquarters(() => {
+    _ = enter_reading("2026-01-31", 2000)
+    for kind in Kind.all {
+      lines = [
+        Charge { ..actual("01-01", "01-15", 100), kind, quantity: 1000, rate: 0.10 },
+        Charge { ..actual("01-16", "01-30", 400), kind, quantity: 2000, rate: 0.20 },
+      ]
+      shown = checks_of(Draft { ..draft("02-03", lines), number: kind.name }.enter())
+      is_checked = kind is :supply | :delivery | :sewer
+      expect shown.json_at("needs_a_look") == "{is_checked}"
+      if is_checked {
+        expect shown.text_at("meters.0.runs.0.verdict") == "matches"
+        expect [0, 1].map(i => shown.json_at("meters.0.runs.0.parts.{i}.is_loaded"))
+          == ["false", "true"]
+      }
+    }
   })
 }
