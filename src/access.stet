@@ -139,7 +139,7 @@ pub type Bills {}
 
 Bills is tables.Shared {
   name = "bill"
-  fixed = ["building_id", "utility_id", "issued_on", "cancels", "total"]
+  fixed = ["building_id", "utility_id", "number", "issued_on", "is_correction", "cancels", "total"]
 }
 
 pub Bills is row_ids.Table {
@@ -153,7 +153,10 @@ pub type Lines {}
 
 Lines is tables.Shared {
   name = "line"
-  fixed = ["bill_id", "meter_id", "kind", "first_day", "last_day", "amount"]
+  fixed = [
+    "bill_id", "meter_id", "kind", "first_day", "last_day", "is_estimated", "quantity", "rate",
+    "amount",
+  ]
 }
 
 pub fn lines(_: Clerk) -> Table<Lines> { Lines.rows() }

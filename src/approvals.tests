@@ -144,7 +144,8 @@ test "an approval loads exactly the related bills, in order of issue" {
 // Sends statements straight to the database, as a faulty route might.
 pub fn is_refused(statements: [Sql]) -> Bool {
   with db.Pool = db.new_pool(), db.Db = test_db.of_scene() {
-    db.transaction(tx => for text in statements { tx.execute(db.unchecked(copy text)) }) catch _ {
+    db.transaction(tx => for text in statements { tx.execute(db.unchecked(copy text)) }) catch e {
+      expect e.code.starts_with("23")  // It broke a rule, and wasn't just mistyped.
       return true
     }
   }
@@ -155,11 +156,11 @@ pub fn is_refused(statements: [Sql]) -> Bool {
 test "the database itself refuses a day that's approved twice" {
   at_headquarters(() => {
     _ = (approved(january()), quarter().enter(), february().enter())
-    expect is_refused(["update bill set status = 'approved' where id = 2"])
-    expect is_refused(["update bill set status = 'approved' where id = 1"])
+    expect is_refused(["update bill set status = 'approved', decided_by = 1 where id = 2"])
+    expect is_refused(["update bill set status = 'approved', decided_by = 1 where id = 1"])
     for id in [2, 3] {
       refused = is_refused([
-        "update bill set status = 'approved' where id = {id}",
+        "update bill set status = 'approved', decided_by = 1 where id = {id}",
         "update line set stands = true where bill_id = {id}",
       ])
       expect refused == (id == 2)

@@ -140,5 +140,46 @@ pub Migrations is db.Schema {
     ),
     db_rules.on_update("payment_is_never_changed", "payment", "false"),
     db_rules.on_delete("payment_is_never_deleted", "payment", "false"),
+
+    // The queries that pick bills and lines take it that a bill only names its own building's
+    // meters and its own utility's bills. access.stet fixes the columns that say so.
+    db_rules.on_insert(
+      "bill_is_entered_whole",
+      "bill",
+      """
+        new.status = 'pending'
+        and new.total = (select coalesce(sum(amount), 0) from line where line.bill_id = new.id)
+        """,
+    ),
+    db_rules.on_insert(
+      "cancels_its_own_earlier_bills",
+      "bill",
+      """
+        cardinality(new.cancels) = (
+          select count(*) from bill was
+          where was.building_id = new.building_id and was.utility_id = new.utility_id
+            and was.id = any(new.cancels) and (was.issued_on, was.id) < (new.issued_on, new.id))
+        """,
+    ),
+    db_rules.on_insert(
+      "line_is_for_its_building",
+      "line",
+      """
+        exists (
+          select 1 from bill, meter
+          where bill.id = new.bill_id and meter.id = new.meter_id
+            and bill.building_id = meter.building_id and bill.status = 'pending')
+        """,
+    ),
+    db_rules.on_delete("bill_is_never_deleted", "bill", "false"),
+    db_rules.on_delete("line_is_never_deleted", "line", "false"),
+    db_rules.on_update(
+      "only_a_manager_approves",
+      "bill",
+      """
+        new.status <> 'approved' or exists (
+          select 1 from account where account.id = new.decided_by and account.role = 'manager')
+        """,
+    ),
   ]
 }

@@ -1,0 +1,84 @@
+// The rules that Postgres checks at each commit. approvals.tests and payments.tests have the rest.
+import keys
+import server/scenarios
+import ./approvals { february, is_refused, january }
+import ./bills { Draft, at_headquarters, draft }
+import ./main { fake_keys, hire, manager }
+import ./meters { main_meter }
+
+with scenarios
+with Keys, keys.KeyChecks = fake_keys()
+
+data Written {
+  building_id: Int = 1,
+  utility_id: Int = 1,
+  issued_day: Int = 3,
+  cancels: Int = 1,
+  status: bills.Status = :pending,
+  total: Int = 0,
+}
+
+fn Written.is_refused(self) -> Bool {
+  is_refused([
+    """
+      insert into bill (
+        building_id, utility_id, number, issued_on, is_correction, cancels, total, status, entered_by)
+      values (
+        {@building_id}, {@utility_id}, 'x', date '2026-01-31' + {@issued_day}::integer, false,
+        array[{@cancels}::bigint], {@total}, {@status}, 1)
+      """,
+  ])
+}
+
+test "a bill is entered as pending, adds up, and cancels only its own utility's earlier bills" {
+  at_headquarters(() => {
+    _ = (january().enter(), manager().post("/buildings", `{"name":"Depot"}`))
+    for wrong in [
+      Written { building_id: 2 },
+      Written { utility_id: 2 },
+      Written { issued_day: 2 },
+      Written { cancels: 99 },
+      Written { status: :approved },
+      Written { total: 1 },
+    ] {
+      expect wrong.is_refused()
+    }
+
+    expect not Written {}.is_refused()
+  })
+}
+
+test "a line is only added to a pending bill of its meter's building" {
+  at_headquarters(() => {
+    _ = (january().enter(), february().enter(), manager().post("/bills/2/reject", ""))
+    _ = manager().post("/buildings", `{"name":"Depot"}`)
+    _ = manager().post("/buildings/2/meters", main_meter)
+    for (bill_id, meter_id, is_wrong) in [(1, 2, true), (2, 1, true), (1, 1, false)] {
+      expect is_wrong == is_refused([
+        """
+          insert into line (bill_id, meter_id, kind, first_day, last_day, is_estimated, amount)
+          values ({bill_id}, {meter_id}, 'tax', '2026-01-01', '2026-01-01', false, 0)
+          """,
+      ])
+    }
+  })
+}
+
+test "neither a bill nor a line is ever deleted" {
+  at_headquarters(() => {
+    _ = Draft { ..draft("05-01", []), cancels: [january().enter()] }.enter()
+    expect is_refused(["delete from line"]) and is_refused(["delete from bill where id = 2"])
+  })
+}
+
+test "an approval is a manager's" {
+  at_headquarters(() => {
+    _ = (january().enter(), hire("cal", "clerk"))
+    for (account_id, is_wrong) in [(2, true), (1, false)] {
+      expect is_wrong == is_refused([
+        "update bill set status = 'approved', decided_by = {account_id}",
+        "update line set stands = true",
+      ])
+    }
+  })
+}
