@@ -3,11 +3,14 @@ import json
 import keys
 import server/access_test { Customer }
 import server/request_search
-import server/scenarios
+import server/scenarios { anonymous }
 import server/test_db
+import server/two_worlds
+import ./approvals { approve_bill }
 import ./bills { Charge, Draft, actual, draft, estimate }
 import ./main { fake_keys, hire, manager, with_server }
-import ./meters { main_meter }
+import ./meters { add_headquarters, main_meter }
+import ./payments { pay }
 import ./values { Kind }
 
 with scenarios
@@ -92,4 +95,25 @@ test "each role keeps to its own routes" {
 test "no request breaks a rule of the database, or gets a 500" (seed: request_search.Seed) {
   set_time_limit(5m)
   request_search.run(with_server, seed, set_up_team)
+}
+
+// Facilities staff share the meters with clerks, so a refusal about one could give away its bills.
+test "nothing that facilities staff are sent depends on a bill or a payment" {
+  set_time_limit(5m)
+  two_worlds.run(with_server, worlds => {
+    add_headquarters()
+    _ = manager().post("/utilities", `{"name":"Power"}`)
+    (fay, cal) = (hire("fay", "facilities"), hire("cal", "clerk"))
+    _ = fay.put("/meters/1/readings/2026-02-01", `{"value":99500}`)
+    _ = worlds.secretly(owner: cal, outsiders: [fay, anonymous()], () => {
+      id = draft("02-03", [Charge { ..actual("01-01", "01-31", 123.45), quantity: 700 }]).enter()
+      _ = approve_bill(id)
+      pay(id, 67.89)
+    })
+
+    // These all touch the billed days.
+    _ = fay.put("/meters/1/readings/2026-01-15", `{"value":99200}`)
+    _ = fay.delete("/meters/1/readings/2026-02-01")
+    _ = fay.put("/meters/1", main_meter.replace(`"unit"`, `"last_day":"2026-01-20","unit"`))
+  })
 }
