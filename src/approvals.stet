@@ -54,6 +54,8 @@ fn find_pending(clerk: Clerk, edit tx: Tx, id: Int) -> Bill {
 
 // The bill is read again under the lock, since it may have been decided during the wait.
 fn lock_pending(clerk: Clerk, edit tx: Tx, id: Int) -> Bill {
+  claim before find_pending(_, _, _) { buildings.lock returned _ }
+
   buildings.lock(clerk, edit tx, bills.find(clerk, edit tx, id).building_id)
   find_pending(clerk, edit tx, id)
 }
@@ -82,6 +84,12 @@ fn preview(clerk: Clerk, edit tx: Tx, id: Int) -> Preview {
 data Approved is Json { superseded: List<Superseded> }
 
 fn approve(manager: Manager, edit tx: Tx, id: Int) -> Approved {
+  // A bill is only approved if it had no clashes, once its building was locked.
+  claim before try_approving(_, _, _) { lock_pending(id: id) returned _ }
+  claim before decide(_, _, _, _) {
+    any try_approving(_, _, _) returned outcome { outcome.clashes.is_empty() }
+  }
+
   clerk = access.as_clerk(manager)
   Outcome { superseded, clashes } = try_approving(clerk, edit tx, lock_pending(clerk, edit tx, id))
   if clashes.first() is some(clash) {

@@ -92,6 +92,18 @@ test "approvals at the same time take turns" {
   })
 }
 
+test "a bill that's approved and rejected at once gets one decision" {
+  at_headquarters(() => {
+    id = january().enter()
+    statuses = simulate(only: [], () => {
+      tasks.map_index(2, i => manager().post("/bills/{id}/{["approve", "reject"][i]}", "").status())
+    })
+
+    expect statuses == [200, 409] or statuses == [409, 204]
+    expect bills_that_stand().is_empty() == (statuses[0] == 409)
+  })
+}
+
 // Every run of days from the first to the sixth of January.
 pub fn every_short_line() -> List<Charge> {
   var lines = List<Charge>()

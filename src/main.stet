@@ -22,6 +22,10 @@ import ./readings
 import ./reports
 import ./utilities
 
+// Transactions are read committed, so in every route these writes have to follow a lock.
+claim before access.editable_readings(_) inside db.change { meters.lock returned _ }
+claim before approvals.decide(_, _, _, _) inside db.change { buildings.lock returned _ }
+
 fn add_routes(edit router: http.Router<Text>) {
   accounts.add_routes(edit router)
   buildings.add_routes(edit router)

@@ -100,6 +100,10 @@ fn add(staff: Facilities, edit tx: Tx, id: Int, new: Details) -> Created<Meter> 
 
 // This is also how a meter is retired, by giving it a last day.
 fn correct(staff: Facilities, edit tx: Tx, id: Int, new: Details, confirmed: Confirmed) -> Meter {
+  claim before readings.check_against(_, was, _, _) {
+    any lock(_, _, _) returned locked { locked.id == was.id }
+  }
+
   before = lock(staff, edit tx, id)
   new.validate()
   Details { name, unit, charges, first_day, last_day, device } = new

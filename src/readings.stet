@@ -123,6 +123,11 @@ fn put_replacement(
 
 // Enters a day's reading, or corrects it.
 fn put(staff: Facilities, edit tx: Tx, id: Int, new: Reading, confirmed: Confirmed) {
+  // The readings that it's checked against are read under their meter's lock.
+  claim before load(_, loaded) {
+    any meters.lock(_, _, _) returned locked { locked.id == loaded.id }
+  }
+
   meter = meters.lock(staff, edit tx, id)
   if values.is_future(new.day) { fail error.bad_request("that day hasn't come yet") }
 
@@ -142,6 +147,11 @@ fn put(staff: Facilities, edit tx: Tx, id: Int, new: Reading, confirmed: Confirm
 }
 
 fn remove(staff: Facilities, edit tx: Tx, id: Int, day: Day, confirmed: Confirmed) {
+  // The readings that it's checked against are read under their meter's lock.
+  claim before load(_, loaded) {
+    any meters.lock(_, _, _) returned locked { locked.id == loaded.id }
+  }
+
   meter = meters.lock(staff, edit tx, id)
   before = load(edit tx, meter)
   after = before.filter(reading => reading.day != day)

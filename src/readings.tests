@@ -103,8 +103,14 @@ test "a meter is corrected or retired only if its readings still fit" {
 test "of two readings at once that contradict each other, one is refused" {
   with_server(() => {
     add_headquarters()
+
+    // Otherwise one would finish while the other was still connecting to the database.
+    _ = tasks.map_index(4, _ => manager().get("/meters/1/readings"))
     sent = [("2026-02-01", 99_600), ("2026-03-01", 99_300)]
-    statuses = tasks.map_index(2, i => enter_reading(sent[i].0, sent[i].1).status())
+    statuses = simulate(
+      only: [],
+      () => tasks.map_index(2, i => enter_reading(sent[i].0, sent[i].1).status()),
+    )
     expect statuses.sorted() == [204, 409]
   })
 }
