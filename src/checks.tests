@@ -32,6 +32,18 @@ test "a bill with a rate change is checked across a rollover, as readings come i
   })
 }
 
+test "each line is checked against its own meter's readings" {
+  at_headquarters(() => {
+    _ = manager().post("/buildings/1/meters", main_meter.replace("Main", "Annex"))
+    _ = enter_reading("2026-02-01", 99_100)
+    _ = manager().put("/meters/2/readings/2026-02-01", `{"value":99700}`)
+    line = Charge { ..actual("01-01", "01-31", 10), quantity: 100 }
+    shown = checks_of(draft("02-03", [line, Charge { ..line, meter_id: 2 }]).enter())
+    expect [0, 1].map(i => shown.text_at("meters.{i}.runs.0.verdict")) == ["matches", "too_low"]
+    expect shown.json_at("needs_a_look") == "true"
+  })
+}
+
 test "a wrong price is pointed out, and so is a charge for a retired meter" {
   at_headquarters(() => {
     dear = Charge { ..actual("01-01", "01-31", 101), quantity: 1000, rate: 0.10 }

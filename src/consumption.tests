@@ -71,6 +71,15 @@ test "units that are shifted to the dearer rate are noticed, unless readings bea
   expect not check(steps, [line(0, 14, 200), line(15, 29, 800)])[0].is_doubtful()
 }
 
+test "a run is doubtful if it's too low as a whole, or in one of its lines" {
+  as_a_whole = check(steps, [line(0, 14, 150), line(15, 29, 750)])[0]
+  expect as_a_whole.verdict == :too_low and as_a_whole.is_doubtful()
+
+  in_one_line = check(steps, [line(0, 9, 90), line(10, 29, 910)])[0]
+  expect in_one_line.verdict == :matches and in_one_line.is_doubtful()
+  expect in_one_line.parts.map(part => part.verdict) == [:too_low, :matches]
+}
+
 test "an amount may be rounded either way" {
   expect is_priced_right(333, 0.1234, 41.09) and is_priced_right(333, 0.1234, 41.10)
   expect not is_priced_right(333, 0.1234, 41.08) and not is_priced_right(100, 0.1, 10.01)

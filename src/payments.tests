@@ -2,7 +2,7 @@ import keys
 import tasks
 import server/scenarios { Reply }
 import ./approvals { approve_bill, approved, february, is_refused, january, quarter }
-import ./bills { Charge, Draft, actual, at_headquarters, draft }
+import ./bills { Charge, Draft, actual, at_headquarters, draft, estimate }
 import ./main { fake_keys, hire, manager }
 import ./values { Money }
 
@@ -58,6 +58,25 @@ test "a correction of one line carries only what the other lines don't need" {
     })
 
     expect left_to_pay([1, 2]) == ["0.00", "12.50"]
+  })
+}
+
+test "an estimate's payment is shared among the bills that supersede its lines" {
+  at_headquarters(() => {
+    months = [estimate("01-01", "01-31", 100), estimate("02-01", "02-28", 100)]
+    _ = pay(approved(draft("03-03", months)), 200)
+    _ = approved(draft("03-20", [actual("02-01", "02-28", 130)]))
+    _ = approved(draft("03-10", [actual("01-01", "01-31", 90)]))
+    expect left_to_pay([1, 2, 3]) == ["0.00", "20.00", "0.00"]
+  })
+}
+
+test "a refund stays on a bill that has a line standing, even one for nothing" {
+  at_headquarters(() => {
+    lines = [estimate("01-01", "01-31", 100), actual("02-01", "02-28", 0)]
+    _ = pay(approved(draft("03-03", lines)), -5)
+    _ = approved(draft("03-10", [actual("01-01", "01-31", 90)]))
+    expect left_to_pay([1, 2]) == ["5.00", "90.00"]
   })
 }
 

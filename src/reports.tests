@@ -52,6 +52,15 @@ test "a pending bill can bill a day twice, but a pending rebill doesn't" {
   })
 }
 
+test "pending bills are taken in order of issue, and not of entry" {
+  at_headquarters(() => {
+    rebill = quarter().enter()
+    _ = (Draft { ..draft("05-01", []), cancels: [rebill] }.enter(), january().enter())
+    expect first_quarter().json_at("pending_bills") == "[3,1,2]"
+    expect periods(first_quarter(), "unbilled") == ["supply 2026-01-01 2026-03-31"]
+  })
+}
+
 test "the days that a cancellation doesn't bill again are unbilled" {
   at_headquarters(() => {
     _ = manager().post("/buildings/1/meters", main_meter.replace("Main", "Annex"))
@@ -72,6 +81,8 @@ test "the balance counts what stands and all that was paid, for one building" {
     expect shown.json_at("balance") == `{"owed":350.25,"paid":300.00,"left_to_pay":50.25}`
     expect [0, 1].map(i => shown.json_at("by_utility.{i}.balance.left_to_pay"))
       == ["-30.00", "80.25"]
+    expect shown.json_at("by_utility.1")
+      == `{"utility_id":2,"balance":{"owed":80.25,"paid":0.00,"left_to_pay":80.25}}`
     expect shown.int_at("open_bills.size") == 2 and shown.int_at("open_bills.0.bill_id") == 3
 
     _ = manager().post("/buildings", `{"name":"Depot"}`)
