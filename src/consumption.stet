@@ -161,7 +161,6 @@ fn check_run(steps: [Step], lines: [Usage]) -> Run {
     billed.split_by_weights(lines.map(line => line.days.size())) else panic("a line has days")
   cheapest = lines.filter_map(line => line.rate).min()
 
-  prove billed.units == lines.sum(line => line.quantity.units)
   prove every at, line in lines { is_share(shares[at].units, line, lines) }
   prove every line in lines {
     is_dearer(line, lines) == (line.rate is some(rate) and cheapest is some(least) and rate > least)

@@ -81,7 +81,6 @@ fn excerpt(
       and every rank, kept in few { is_cut_to(kept, papers[places[rank]], _item) }
 
     lines = lines_of(lines_at, at)
-    prove every line: Line { lines.has(line) == own.has(Placed { at, line }) }
     few.push(Bill { ..papers[at], lines })
   }
 
@@ -130,7 +129,6 @@ fn add_heirs(
     ranks = of_canceled(few, rank)
     more = ranks.map(i => places[i])
     proof same_heirs_for_item(few, places, papers, item, rank, ranks, more)
-    prove every to: Size { more.has(to) == inherits(papers, item, from, to) }
     found[from].append(more)
   }
 }

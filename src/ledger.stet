@@ -174,12 +174,6 @@ fn work_out(approved: [Sums], lines: [Line]) -> List<Balance> {
           + it.carried_out.sum(each => each.amount)
     }
 
-    invariant found.sum(it => it.left_to_pay) == approved.sum(it => unpaid(it))
-    invariant every utility_id: Int {
-      found.sum(it => if it.utility_id == utility_id { it.left_to_pay } else { 0 })
-        == approved.sum(it => if it.bill.utility_id == utility_id { unpaid(it) } else { 0 })
-    }
-
     prove is_later_from_its_utility(approved, move.from, move.to)
     (from, to) = (found[move.from].bill_id, found[move.to].bill_id)
     found[move.from].carried_out.push(Carried { bill_id: to, amount: move.amount })

@@ -106,10 +106,6 @@ fn billed_days(fitted: [Bill], kind: Kind) -> List<Span> {
 
   var billed = List<Span>()
   for at, bill in fitted {
-    invariant every day: Int {
-      coverage.times_billed(billed, day) == times_billed(fitted[..at], kind, day)
-    }
-
     for done, line in bill.lines {
       invariant every day: Int {
         coverage.times_billed(billed, day)

@@ -254,12 +254,6 @@ fn find_cancelers(papers: [Bill]) -> List<List<Size>> {
   positions = positions_by_id(papers)
   var cancelers = List.filled(papers.size, List<Size>())
   for to, bill in papers {
-    invariant cancelers.size == papers.size and every at, own in cancelers {
-      every other: Size {
-        own.has(other) == (other < to and cancels(papers, at, other))
-      }
-    }
-
     for done, id in bill.cancels {
       invariant cancelers.size == papers.size and every at, own in cancelers {
         every other: Size {

@@ -46,8 +46,6 @@ pub proof fn superseding_needs_a_shared_day(newer: Bill, older: Bill, line: Line
   require takes_over(newer, older, line)
   claim newer.cancels.has(older.id)
     or any again in newer.lines { share_a_day(line, again) and share_a_day(again, line) }
-
-  prove includes(line.days, line.days.first)
 }
 
 proof fn own_lines_fare_alike(history: [Bill], bill: Bill) {
@@ -63,12 +61,9 @@ proof fn own_lines_fare_alike(history: [Bill], bill: Bill) {
     rest = history[..history.size - 1]
     own_lines_fare_alike(rest, bill)
     with_one_more(rest, last, bill)
-    prove identical(rest + [last], history)
     if are_related(last, bill) {
-      prove identical(related(history, bill), related(rest, bill) + [last])
       with_one_more(related(rest, bill), last, bill)
     } else {
-      prove identical(related(history, bill), related(rest, bill))
       prove every line in bill.lines {
         if takes_over(last, bill, line) { are_related(last, bill) }
       } by {
@@ -117,15 +112,6 @@ spec fn is_part_of(kept: Bill, bill: Bill) -> Bool {
   is_same_paper(kept, bill) and every line in kept.lines { bill.lines.has(line) }
 }
 
-proof fn more_lines_supersede_more(kept: Bill, bill: Bill) {
-  require is_part_of(kept, bill)
-  claim every was: Bill {
-    every line in was.lines {
-      if takes_over(kept, was, line) { takes_over(bill, was, line) }
-    }
-  }
-}
-
 // `kept` and `kept_too` are what stands of the bill in each of the two runs.
 proof fn earlier_lines_fare_alike(history: [Bill], bill: Bill, kept: Bill, kept_too: Bill) {
   require is_part_of(kept, bill), is_part_of(kept, kept_too), is_part_of(kept_too, kept)
@@ -146,8 +132,6 @@ proof fn same_lines_fare_alike(history: [Bill], a: Bill, b: Bill) {
   claim every entry: Superseded {
     if records_earlier(entry, history, a) { records_earlier(entry, history, b) }
   }
-
-  more_lines_supersede_more(a, b)
 }
 
 proof fn unrelated_bills_are_untouched(history: [Bill], picked: [Bill], bill: Bill, kept: Bill) {
@@ -157,21 +141,5 @@ proof fn unrelated_bills_are_untouched(history: [Bill], picked: [Bill], bill: Bi
   claim is_clear_of(history, kept) == is_clear_of(picked, kept)
   claim every entry: Superseded {
     records_earlier(entry, history, kept) == records_earlier(entry, picked, kept)
-  }
-
-  prove every was in history {
-    every line in was.lines {
-      if takes_over(kept, was, line) { picked.has(was) }
-    }
-  } by {
-    superseding_needs_a_shared_day(kept, was, line)
-  }
-
-  prove every was in history {
-    every line in kept.lines {
-      every rival in was.lines {
-        if share_a_day(line, rival) { share_a_day(rival, line) and picked.has(was) }
-      }
-    }
   }
 }

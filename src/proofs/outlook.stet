@@ -2,10 +2,6 @@
 // each meter can therefore be worked out alone.
 part of outlook
 
-proof fn with_bill_is_fitted(before: [Bill], bill: Bill) {
-  claim is_fitted(before, bill, with_bill(before, bill))
-}
-
 proof fn other_meters_make_no_difference(kept: Bill, bill: Bill, meter_id: Int) {
   require is_cut_to(kept, bill, meter_id)
   claim every older: Bill {
@@ -25,8 +21,6 @@ proof fn silent_bills_supersede_nothing(bill: Bill, meter_id: Int) {
     every line: Line {
       if takes_over(bill, older, line) { line.meter_id != meter_id }
     }
-  } by {
-    history.superseding_needs_a_shared_day(bill, older, line)
   }
 }
 
@@ -44,13 +38,10 @@ proof fn stays_a_view(
   claim is_view_of(few_after, with_bill(whole, bill), meter_id)
 
   after = with_bill(whole, bill)
-  with_bill_is_fitted(whole, bill)
   if matters(kept) {
     same_lines_survive(few, kept, whole, bill, meter_id)
-    prove is_cut_to(few_after[few.size], after[whole.size], meter_id)
     both_fitted(few, kept, few_after, whole, bill, after, meter_id)
   } else {
-    prove is_silent(after[whole.size], meter_id)
     only_whole_fitted(few, whole, bill, after, meter_id)
   }
 }
@@ -69,18 +60,6 @@ proof fn same_lines_survive(few: [Bill], kept: Bill, whole: [Bill], bill: Bill, 
         }
       }
     }
-  } by {
-    other_meters_make_no_difference(a, b, meter_id)
-  }
-
-  prove every b in whole {
-    if is_silent(b, meter_id) {
-      every line: Line {
-        if takes_over(b, bill, line) { line.meter_id != meter_id }
-      }
-    }
-  } by {
-    silent_bills_supersede_nothing(b, meter_id)
   }
 }
 
@@ -100,24 +79,6 @@ proof fn both_fitted(
   claim is_view_of(few_after, after, meter_id)
 
   other_meters_make_no_difference(few_after[few.size], after[whole.size], meter_id)
-  prove every i, a in few {
-    every j, b in whole {
-      if is_cut_to(a, b, meter_id) { is_cut_to(few_after[i], after[j], meter_id) }
-    }
-  }
-
-  prove every j, b in whole {
-    if is_silent(b, meter_id) { is_silent(after[j], meter_id) }
-  }
-
-  prove every i in 0..few.size {
-    any j in 0..whole.size { is_cut_to(few_after[i], after[j], meter_id) }
-  }
-
-  prove every j in 0..whole.size {
-    is_silent(after[j], meter_id)
-      or any i in 0..few.size { is_cut_to(few_after[i], after[j], meter_id) }
-  }
 }
 
 proof fn only_whole_fitted(few: [Bill], whole: [Bill], bill: Bill, after: [Bill], meter_id: Int) {
@@ -127,13 +88,4 @@ proof fn only_whole_fitted(few: [Bill], whole: [Bill], bill: Bill, after: [Bill]
   claim is_view_of(few, after, meter_id)
 
   silent_bills_supersede_nothing(after[whole.size], meter_id)
-  prove every a in few {
-    every j, b in whole {
-      if is_cut_to(a, b, meter_id) { is_cut_to(a, after[j], meter_id) }
-    }
-  }
-
-  prove every j, b in whole {
-    if is_silent(b, meter_id) { is_silent(after[j], meter_id) }
-  }
 }

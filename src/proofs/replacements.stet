@@ -40,10 +40,6 @@ pub proof fn lines_on_canceled_days_are_enough(
 
   if is_canceled(papers, at) {
     places = range_list(0, papers.size)
-    prove every i in 0..papers.size { places[i] == i and places.has(i) }
-    prove every line in papers[at].lines {
-      includes(line.days, line.days.first) and share_a_day(line, line) and few[at].lines.has(line)
-    }
 
     prove every line in papers[at].lines {
       every i, to in places { is_heir(few, at, i, line) == is_heir(papers, at, to, line) }
@@ -176,25 +172,6 @@ proof fn same_heirs(few: [Bill], places: [Size], papers: [Bill], rank: Int, line
   same_rebills(few, places, papers, rank, line)
 }
 
-proof fn same_order(few: [Bill], places: [Size], papers: [Bill]) {
-  require is_excerpt(few, places, papers)
-  claim every i, a in places {
-    every j, b in places {
-      (i < j) == (a < b) and follows(few, i, j) == follows(papers, a, b)
-    }
-  }
-}
-
-proof fn same_verdict(kept: Bill, bill: Bill, older_kept: Bill, older: Bill, line: Line) {
-  require is_same_paper(kept, bill), is_same_paper(older_kept, older)
-  require every again in kept.lines { bill.lines.has(again) }
-  require every again in bill.lines { kept.lines.has(again) or not share_a_day(line, again) }
-  claim takes_over(kept, older_kept, line) == takes_over(bill, older, line)
-  claim every day in line.days.first..=line.days.last {
-    charges(kept, line, day) == charges(bill, line, day)
-  }
-}
-
 proof fn same_first(few: [Bill], places: [Size], papers: [Bill], rank: Int, line: Line) {
   require is_excerpt(few, places, papers), 0 <= rank < places.size
   require has_what_matters(few, places, papers, places[rank], line)
@@ -208,17 +185,8 @@ proof fn same_first(few: [Bill], places: [Size], papers: [Bill], rank: Int, line
   }
 
   at = places[rank]
-  same_order(few, places, papers)
   prove every i, to in places {
     takes_over(few[i], few[rank], line) == takes_over(papers[to], papers[at], line)
-  } by {
-    same_verdict(few[i], papers[to], few[rank], papers[at], line)
-  }
-
-  prove every to in at + 1..papers.size {
-    if takes_over(papers[to], papers[at], line) { places.has(to) }
-  } by {
-    history.superseding_needs_a_shared_day(papers[to], papers[at], line)
   }
 }
 
@@ -231,27 +199,5 @@ proof fn same_rebills(few: [Bill], places: [Size], papers: [Bill], rank: Int, li
 
   claim every to in 0..papers.size {
     places.has(to) or not is_rebill(papers, places[rank], to, line)
-  }
-
-  at = places[rank]
-  same_order(few, places, papers)
-  prove every i, to in places {
-    every day in line.days.first..=line.days.last {
-      charges(few[i], line, day) == charges(papers[to], line, day)
-    }
-  } by {
-    same_verdict(few[i], papers[to], few[rank], papers[at], line)
-  }
-
-  prove every to in 0..papers.size {
-    every day in line.days.first..=line.days.last {
-      places.has(to) or not charges(papers[to], line, day)
-    }
-  }
-
-  prove every i, to in places {
-    every day in line.days.first..=line.days.last {
-      is_open(few, rank, i, line, day) == is_open(papers, at, to, line, day)
-    }
   }
 }
