@@ -56,7 +56,7 @@ spec fn is_first_to_supersede(papers: [Bill], at: Int, to: Int, line: Line) -> B
     and every other in at + 1..to { not takes_over(papers[other], papers[at], line) }
 }
 
-// Whether a canceled bill's money goes to `to` on account of this line.
+// Whether `to` is an heir of this line, which means that a canceled bill's money goes there.
 spec fn is_heir(papers: [Bill], at: Int, to: Int, line: Line) -> Bool {
   is_first_to_supersede(papers, at, to, line) or is_rebill(papers, at, to, line)
 }

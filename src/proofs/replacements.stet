@@ -5,10 +5,9 @@ part of replacements
 // Whether the line has a meter, kind and day of a canceled bill. ledger.tests checks that a balance
 // loads every such line.
 pub fn is_on_canceled_day(papers: [Bill], line: Line) -> Bool {
-  claim every at, was in papers {
-    every canceled in was.lines {
-      if is_canceled(papers, at) and share_a_day(canceled, line) { result }
-    }
+  claim result == any was in papers {
+    (any other in papers { other.cancels.has(was.id) })
+      and any canceled in was.lines { share_a_day(canceled, line) }
   }
 
   papers.any(
