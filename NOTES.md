@@ -20,7 +20,7 @@
 - On approval, a bill supersedes a line of an earlier bill from the same utility if it **cancels** that bill; or if it charges the same meter and kind for all of the line's days, and either it's a **correction**, or the line is an **estimate** and the new ones aren't.
 - Only an estimate gives way by itself. An actual line takes a bill that's entered as a correction, or as canceling the first.
 - A line is never prorated. If a bill covers only some days of an earlier line, the common days count as billed twice, and it can't be approved. If the utility did withdraw the earlier bill, the clerk enters the new one as canceling it.
-- Of two bills issued on one day, the one entered second is the later. A bill that's approved after its replacement is superseded at once, and can still be paid.
+- Of two bills issued on one day, the one entered second is the later. A bill that's approved after its replacement is superseded at once, and can still be paid. That takes a cancellation, or lines of the replacement that still stand.
 - A superseded line never comes back, even if its replacement is canceled.
 - A correction's line gives the whole new amount. An adjustment that gives only the difference is entered as `credit` or `other`.
 - A line that shares a day and a meter with an estimated line of its bill is an estimate too.
@@ -40,7 +40,7 @@
 - A meter has at most one reading a day, taken as that day begins. They run from the day after its first to the day after its last.
 - A lower reading is a rollover. If a change would bring in a rollover with half a turn or more between two readings, it's refused unless it's sent with `?confirm_rollover=true`. More than one turn between readings can't be seen.
 - `supply`, `delivery` and `sewer` lines that have a `quantity` are compared with the readings, singly and in unbroken runs, allowing 2% and one unit. Where no reading falls on their dates, those nearby give a least and a most.
-- At a rate change, a dearer line `is_loaded` if it has more than its share by days, and the readings don't show that much use.
+- At a rate change, a line that's dearer than another in its run `is_loaded` if it has more than its share by days, and more than the readings show, each by over 2% and one unit.
 - An amount may be its quantity times its rate, rounded either way to a cent.
 - A failed check doesn't stop an approval, since an estimate is usually off and still has to be paid.
 
