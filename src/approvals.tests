@@ -55,6 +55,41 @@ test "a bill that's approved after its replacement is superseded at once" {
   })
 }
 
+test "an estimate stays superseded by a canceled bill, whichever is approved first" {
+  at_headquarters(() => {
+    _ = (january().enter(), quarter().enter())
+    _ = Draft { ..draft("04-10", []), cancels: [2] }.enter()
+    for id in each([1, 2, 3], [1, 3, 2], [2, 1, 3], [2, 3, 1], [3, 1, 2], [3, 2, 1]) {
+      expect approve_bill(id).status() == 200
+    }
+
+    report = manager().get("/buildings/1/report?through=2026-03-31")
+    expect report.json_at("balance.left_to_pay") == "0.00"
+    expect report.int_at("unbilled.0.period.days") == 90
+  })
+}
+
+test "a late estimate is superseded by a bill that has since been partly corrected" {
+  at_headquarters(() => {
+    _ = approved(draft("03-03", [actual("01-01", "01-15", 40), actual("01-16", "01-31", 50)]))
+    _ = approved(Draft { ..draft("03-10", [actual("01-16", "01-31", 55)]), is_correction: true })
+    late = january().enter()
+    expect manager().get("/buildings/1/report").json_at("billed_twice") == "[]"
+    expect approve_bill(late).json_at("superseded")
+      == `[{"line_id":4,"by_bill_id":1,"reason":"estimate_replaced"}]`
+  })
+}
+
+test "an estimate that a mistyped bill superseded can be entered again, once that's put right" {
+  at_headquarters(() => {
+    _ = (approved(january()), approved(draft("03-03", [actual("01-01", "02-28", 90)])))
+    _ = approved(Draft { ..draft("03-03", [actual("02-01", "02-28", 90)]), cancels: [2] })
+    again = Draft { ..january(), cancels: [1] }.enter()
+    expect manager().get("/buildings/1/report?through=2026-02-28").json_at("unbilled") == "[]"
+    expect approve_bill(again).status() == 200 and bills_that_stand() == ["3", "4"]
+  })
+}
+
 test "a day isn't approved twice, even from another utility" {
   at_headquarters(() => {
     _ = approved(january())
