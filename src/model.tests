@@ -342,8 +342,15 @@ test "the server agrees with a plain model" (papers: [Paper; 4], actions: Action
   })
 }
 
-// Approves what it can, in any order, and pays each bill that it approves.
+fn reported_days() -> List<Text> {
+  report = manager().get("/buildings/1/report?through=2026-01-04")
+  ["unbilled", "billed_twice"].map(list => report.json_at(list))
+}
+
+// Approves what it can, in any order, and pays each bill that it approves. Whatever the rule is,
+// the report has already counted each pending bill, so approving one can't change its days.
 fn approve_and_pay_all(edit model: List<Known>, edit rng: random.Rng) {
+  foreseen = reported_days()
   var order = List.filled_by(model.size, at => at)
   rng.shuffle(edit order)
 
@@ -351,6 +358,7 @@ fn approve_and_pay_all(edit model: List<Known>, edit rng: random.Rng) {
   for at in order + order {
     if model[at].state == :approved { continue }
     approve(edit model, at)
+    expect reported_days() == foreseen
     if model[at].state == :approved {
       model[at].paid = 150 + at
       expect pay(at + 1, Money.units(model[at].paid)).status() == 201

@@ -1,6 +1,29 @@
-// An approval is decided on a few of a building's bills. This shows that the rest don't matter, and
-// approvals.tests checks that the query picks those few.
+// What makes no difference to a history: the order of approval, and the bills that an approval
+// doesn't load.
 part of history
+
+// Any two approvals can change places and leave the same lines standing, so every order of the same
+// bills gives one history. This is only here to be proved.
+pub fn order_makes_no_difference(history: [Bill], a: Bill, b: Bill) -> ProofOnly<Bool> {
+  claim result
+
+  var a_first = copy history, b_first = copy history
+  _ = (fit(edit a_first, a), fit(edit b_first, b))
+  _ = (fit(edit a_first, b), fit(edit b_first, a))
+  end = history.size
+  proof_only(
+    (every at in 0..end { have_same_lines(a_first[at], b_first[at]) })
+      and have_same_lines(a_first[end], b_first[end + 1])
+      and have_same_lines(a_first[end + 1], b_first[end])
+  )
+}
+
+spec fn have_same_lines(a: Bill, b: Bill) -> Bool {
+  every line: Line { a.lines.has(line) == b.lines.has(line) }
+}
+
+// ## The bills that an approval loads
+// approvals.tests checks that the query picks these.
 
 // Whether one cancels the other, or they charge for a day in common.
 pub fn Bill.is_related_to(self, other: Bill) -> Bool {
