@@ -20,8 +20,9 @@
 - On approval, a bill supersedes a line of an earlier bill from the same utility if it **cancels** that bill; or if it charges the same meter and kind for all of the line's days, and either it's a **correction**, or the line is an **estimate** and the new ones aren't.
 - Only an estimate gives way by itself. An actual line takes a bill that's entered as a correction, or as canceling the first.
 - A line is never prorated. If a bill covers only some days of an earlier line, the common days count as billed twice, and it can't be approved. If the utility did withdraw the earlier bill, the clerk enters the new one as canceling it.
-- Of two bills issued on one day, the one entered second is the later. A bill that's approved after its replacement is superseded at once, and can still be paid. That takes a cancellation, or lines of the replacement that still stand.
-- A superseded line never comes back, even if its replacement is canceled.
+- Of two bills issued on one day, the one entered second is the later. A bill that's approved after its replacement is superseded at once, and can still be paid.
+- A superseded line never comes back, even if its replacement is canceled. A bill supersedes by all of its lines, whether or not they still stand, so the same bills leave the same lines standing in any order of approval.
+- The exception is a mistyped bill: one that's canceled by a copy with its number and date. Once both are approved, its lines supersede nothing more, so a bill that they superseded can be entered again.
 - A correction's line gives the whole new amount. An adjustment that gives only the difference is entered as `credit` or `other`.
 - A line that shares a day and a meter with an estimated line of its bill is an estimate too.
 - A bill's lines must add up to its `total`, which leaves out any balance brought forward, and can't charge one meter's day twice for one kind. Tiers, or several taxes, go in one line with no `rate`. Peak and off-peak registers are separate meters.
@@ -45,7 +46,7 @@
 - A failed check doesn't stop an approval, since an estimate is usually off and still has to be paid.
 
 ### The report, accounts and limits
-- The balance counts only approved bills. Unbilled days and days billed twice are as they'd be if every pending bill were approved.
+- The balance counts only approved bills. Unbilled days and days billed twice are as they'd be if every pending bill were approved, in order of issue.
 - Unbilled days are looked for up to yesterday, or the `through` that's given. Days billed twice are looked for on any date.
 - Days go by UTC. A reading, a bill or a payment can't be dated after tomorrow, and every date is in 1990 to 2099.
 - There's one currency. An amount or a quantity is at most a billion, a rate a million, a dial 9 digits and a multiplier 100,000. A bill has up to 500 lines and 500 cancellations.

@@ -64,11 +64,11 @@ A device has a `serial`, its dial's `digits`, its `start` and optionally a `mult
 Apart from the locks, these are about the functions that decide, for any input on which they return. A proof can't see what a SQL statement does, so loading their inputs, and saving and showing their answers, is only tested.
 
 - **Days approved twice** (src/history.stet). Given a history that bills no day twice, a bill is reported to clash exactly when adding it would make a meter's day billed twice for one kind. The clashing days that a preview lists are only tested.
-- **Superseding** (src/history.stet). An approval drops exactly the lines that the rule in NOTES.md says, including those of a bill that comes after its replacement, and adds no others. No line goes unless a later bill of its own utility cancels it or charges for each of its days. The list that's handed over for saving has just the dropped lines, each with the bill that superseded it and the reason.
+- **Superseding** (src/history.stet). An approval drops exactly the lines that the rule in NOTES.md says, including those of a bill that comes after its replacement, and adds no others. No line goes unless a later bill of its own utility cancels it or charges for each of its days. The list that's handed over for saving has just the dropped lines, each with the bill that superseded it and the reason. Fitting the same bills in any order leaves the same lines standing. Finding the mistyped bills, whose lines are left out of a history, is only tested.
 - **A bill's replacements** (src/replacements.stet, src/ledger.stet). Given approved bills in order of issue, each replacement is a later bill of the same utility. Of such bills, a canceled one's are exactly those that cancel it, the first to supersede each of its lines, and the first to charge for each day that no cancellation charges for. Any other bill's are exactly those on record as superseding its lines. If the utility charges for a canceled day again, so does one of the replacements. Working out each meter and kind alone finds the same bills as the whole papers would.
 - **Payments** (src/carry.stet). What counts as paid adds up to what was paid, to the cent. Money moves only from a bill to one of its replacements, and the moves account for all of it. A bill that's wholly replaced keeps nothing, and one that's partly replaced keeps what it still charges, or all that it has if that's less. Several replacements are paid in order, each up to its total, and the last takes the rest.
 - **Balances** (src/ledger.stet). What's left to pay on a bill is what it owes, less what was paid on it and carried in, plus what was carried out. Over a building, and over each utility, that adds up to what's owed less what was paid. Each bill's sums of lines and payments come from SQL. Those, the lists of which bills the money came from and went to, and the report's totals are only tested.
-- **Unbilled days and days billed twice** (src/outlook.stet). With the pending bills fitted in, a meter's unbilled days for a kind are exactly those in service, up to `through`, that have no line. Its days billed twice are exactly those with two or more, on any date. That the report asks about every meter, with its own dates and kinds, is only tested.
+- **Unbilled days and days billed twice** (src/outlook.stet). With the pending bills fitted in, a meter's unbilled days for a kind are exactly those in service, up to `through`, that have no line. Its days billed twice are exactly those with two or more, on any date. The lines that count are those that approving the pending bills would leave. That the report asks about every meter, with its own dates and kinds, is only tested.
 - **What a query may leave out** (src/proofs/). An approval supersedes the same lines, and is refused in the same cases, if it sees only the bills that share a day or a cancellation with the new one. Replacements are the same with only the lines on canceled days. The same lines of a meter stand if the report looks at that meter alone. That the queries return those rows is only tested.
 - **Consumption** (src/dials.stet). It's never negative. Each reading is measured on the dial that was in place, as the distance forward from its last position, and no day is skipped or counted twice. The measuring fails only on a value that its dial can't show.
 - **Checks on a bill** (src/consumption.stet). Each line and each unbroken run gets the verdict that NOTES.md gives, and `is_loaded` and the check of a price follow their rules. Whatever was really used between the readings, a quantity within 2% and one unit of it is never called too high or too low. With a reading at each end of its days, any other is. Which lines are checked, and `needs_a_look`, are only tested.

@@ -28,19 +28,28 @@ fn related_bills(clerk: Clerk, edit tx: Tx, bill: Bill) -> List<Bill> {
           on other.meter_id = own.meter_id and other.kind = own.kind and other.stands
           and daterange(other.first_day, other.last_day, '[]')
             && daterange(own.first_day, own.last_day, '[]')
-        where own.bill_id = {bill.id}))
+        where own.bill_id = {bill.id})
+      or (issued_on, id) > ({bill.issued_on}, {bill.id}) and id in (
+        select bill_id from {lines} join (
+          select meter_id, kind, range_agg(daterange(first_day, last_day, '[]')) as days
+          from {lines} where bill_id = {bill.id} group by meter_id, kind
+        ) own using (meter_id, kind)
+        where own.days && daterange(first_day, last_day, '[]')))
     order by issued_on, id
     """)
 }
 
 fn try_approving(clerk: Clerk, edit tx: Tx, bill: Bill) -> Outcome {
   related = related_bills(clerk, edit tx, bill)
+  mistyped = bills.mistyped(clerk, edit tx, bill.building_id)
   ids = related.map(it => it.id.value) + [bill.id.value]
-  their_lines =
-    tx.all<Line>("select * from {access.lines(clerk)} where bill_id = any({ids}) order by id")
+  their_lines = tx.all<Line>("""
+    select * from {access.lines(clerk)}
+    where bill_id = any({ids}) and bill_id <> all({mistyped}) order by id
+    """)
   var approved = bills.as_history(related + [copy bill], their_lines)
   new = approved.pop() else panic("the bill was put last")
-  history.approve(edit approved, new)
+  history.approve(edit approved, new.paper)
 }
 
 fn find_pending(clerk: Clerk, edit tx: Tx, id: Int) -> Bill {

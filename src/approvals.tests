@@ -4,7 +4,7 @@ import tasks
 import server/scenarios { Reply }
 import server/test_db
 import ./access { test_clerk }
-import ./bills { Charge, Draft, actual, at_headquarters, draft, estimate }
+import ./bills { Charge, Draft, actual, at_headquarters, draft, estimate, in_2026 }
 import ./main { fake_keys, hire, manager }
 import ./meters { main_meter }
 
@@ -90,6 +90,25 @@ test "an estimate that a mistyped bill superseded can be entered again, once tha
   })
 }
 
+test "a bill only counts as mistyped once it and its copy are both approved" {
+  at_headquarters(() => {
+    _ = (january().enter(), quarter().enter())
+    notice = Draft { ..quarter(), lines: [], total: 0, cancels: [2] }
+    (canceling, order, is_mistyped) = each(
+      (notice, [2, 3, 1], true),
+      (notice, [3, 2, 1], true),
+      (notice, [3, 1, 2], false),
+      (notice, [2, 1, 3], false),
+      (Draft { ..notice, number: "other" }, [2, 3, 1], false),
+      (Draft { ..notice, issued_on: in_2026("04-04") }, [2, 3, 1], false),
+    )
+
+    _ = canceling.enter()
+    for id in order { expect approve_bill(id).status() == 200 }
+    expect bills_that_stand() == if is_mistyped { ["1"] } else { [] }
+  })
+}
+
 test "a day isn't approved twice, even from another utility" {
   at_headquarters(() => {
     _ = approved(january())
@@ -155,9 +174,9 @@ fn check_related(clerk: Clerk, edit tx: Tx, id: Int) {
     .filter(bill => bill.status == :approved)
     .sorted_by(bill => (bill.issued_on, bill.id.value))
   bill = bills.find(clerk, edit tx, id)
-  new = bills.as_history([copy bill], lines)[0]
+  new = bills.as_history([copy bill], lines)[0].paper
   expect related_bills(clerk, edit tx, bill).map(it => it.id.value)
-    == bills.as_history(all, lines).filter(it => it.is_related_to(new)).map(it => it.id)
+    == bills.as_history(all, lines).filter(it => it.is_related_to(new)).map(it => it.paper.id)
 }
 
 // proofs/history.stet shows that the related bills are enough. This is the other half.
@@ -181,6 +200,15 @@ test "an approval loads exactly the related bills, in order of issue" {
     pending.push(draft("03-02", [actual("01-02", "01-05", 1), annex, tax]).enter())
     pending.push(Draft { ..draft("03-03", []), cancels: [4, 1, 6] }.enter())
     _ = approved(Draft { ..draft("03-04", []), cancels: pending[..2] })
+
+    // These no longer stand, and only some were issued after the pending bills.
+    for at, line in [actual("01-03", "01-03", 1), annex, tax] {
+      for issued in ["02-28", "03-01", "03-02"] {
+        gone = Draft { ..draft(issued, [line]), number: "gone {at}" }.enter()
+        _ = approved(Draft { ..draft("03-05", []), number: "{gone}", cancels: [gone] })
+        expect approve_bill(gone).status() == 200
+      }
+    }
 
     with db.Pool = db.new_pool(), db.Db = test_db.of_scene() {
       db.transaction(tx => for id in pending { check_related(test_clerk(), edit tx, id) })

@@ -81,21 +81,24 @@ fn Line.as_entry(self) -> history.Line {
   history.Line { id: @id, meter_id, kind, days: @charge.days(), is_estimated }
 }
 
-// Pairs each bill with those of the lines that are its own, and haven't been superseded.
-pub fn as_history(bills: [Bill], lines: [Line]) -> List<history.Bill> {
-  claim result.size == bills.size and every at, bill in bills { is_paper_of(result[at], bill) }
+// Each bill as it was entered, with those of its lines that haven't been superseded.
+pub fn as_history(bills: [Bill], lines: [Line]) -> List<history.Filed> {
+  claim result.size == bills.size
+    and every at, paper in as_entered(bills, lines) { result[at].paper == paper }
   claim every at, bill in bills {
     every entry: history.Line {
-      result[at].lines.has(entry) == any line in lines {
+      result[at].standing.has(entry) == any line in lines {
         line.bill_id == bill.id.value and line.superseded_by is none and line.as_entry() == entry
       }
     }
   }
 
-  as_entered(bills, lines.filter(line => line.superseded_by is none))
+  papers = as_entered(bills, lines)
+  kept = as_entered(bills, lines.filter(line => line.superseded_by is none))
+  List.filled_by(bills.size, at => history.Filed { paper: papers[at], standing: kept[at].lines })
 }
 
-// The same, with the superseded lines too.
+// Pairs each bill with those of the lines that are its own.
 pub fn as_entered(bills: [Bill], lines: [Line]) -> List<history.Bill> {
   claim result.size == bills.size and every at, bill in bills { is_paper_of(result[at], bill) }
   claim every at, bill in bills {
@@ -133,6 +136,21 @@ pub fn find(clerk: Clerk, edit tx: Tx, id: Int) -> Bill {
 
 pub fn lines_of(clerk: Clerk, edit tx: Tx, id: Int) -> List<Line> {
   tx.all<Line>("select * from {access.lines(clerk)} where bill_id = {id} order by id")
+}
+
+// The approved bills that an approved copy has put right. The utility never sent what their lines
+// say, so a history leaves those out, and a bill that they superseded can be entered again.
+pub fn mistyped(clerk: Clerk, edit tx: Tx, building_id: Int) -> List<Int> {
+  bills = access.bills(clerk)
+  tx.all<Int>("""
+    select unnest(array(
+      select was.id from {bills} was
+      where was.id = any(again.cancels) and was.status = 'approved'
+        and was.number = again.number and was.issued_on = again.issued_on))
+    from {bills} again
+    where again.building_id = {building_id} and again.status = 'approved'
+      and cardinality(again.cancels) > 0
+    """)
 }
 
 data Filter is http.Query { building_id: Int? = none, status: Status? = none }

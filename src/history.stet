@@ -1,5 +1,6 @@
 // Decides which lines supersede which. A history is a building's approved bills, each with the
-// lines that still stand. A line that has been superseded never comes back.
+// lines that still stand. A bill supersedes by all that it says, whether or not that still stands,
+// so the order of approval makes no difference, and a superseded line never comes back.
 part proofs/history
 
 import json { Json }
@@ -18,6 +19,9 @@ pub data Bill {
   cancels: List<Int>,
   lines: List<Line>,
 }
+
+// A bill in a history: what it says, and those of its lines that haven't been superseded.
+pub data Filed { paper: Bill, standing: List<Line> }
 
 pub type Reason = canceled | corrected | estimate_replaced
 pub Reason is Json
@@ -97,112 +101,114 @@ pub spec fn is_same_paper(a: Bill, b: Bill) -> Bool {
 }
 
 // Drops the lines of this bill that `newer` supersedes, and returns them.
-fn Bill.give_way_to(edit self, newer: Bill) -> List<Superseded> {
-  claim is_same_paper(self, old self)
+fn Filed.give_way_to(edit self, newer: Bill) -> List<Superseded> {
+  claim identical(@paper, old @paper)
   claim every line: Line {
-    @lines.has(line) == ((old @lines).has(line) and not takes_over(newer, old self, line))
+    @standing.has(line) == ((old @standing).has(line) and not takes_over(newer, @paper, line))
   }
 
   claim every entry: Superseded {
-    result.has(entry) == any line in old @lines {
-      takes_over(newer, old self, line) and records(entry, newer, old self, line)
+    result.has(entry) == any line in old @standing {
+      takes_over(newer, @paper, line) and records(entry, newer, @paper, line)
     }
   }
 
-  claim result.size + @lines.size == (old @lines).size
+  claim result.size + @standing.size == (old @standing).size
 
-  dropped = @lines.filter_map(line => {
-    newer.supersedes(self, line)
+  dropped = @standing.filter_map(line => {
+    newer.supersedes(@paper, line)
       .map(reason => Superseded { line_id: line.id, by_bill_id: newer.id, reason })
   })
 
   if not dropped.is_empty() {
-    @lines = @lines.filter(line => newer.supersedes(self, line) is none)
+    @standing = @standing.filter(line => newer.supersedes(@paper, line) is none)
   }
 
   dropped
 }
 
 // Whether a bill that's approved now keeps this line, or comes after its replacement.
-pub spec fn survives(history: [Bill], bill: Bill, line: Line) -> Bool {
-  every other in history { not takes_over(other, bill, line) }
+pub spec fn survives(history: [Filed], bill: Bill, line: Line) -> Bool {
+  every other in history { not takes_over(other.paper, bill, line) }
 }
 
 // Whether `after` is `before` with `bill` at its end, less exactly the lines that are superseded:
-// its own by any bill that was there, and theirs by what then stands of it.
-pub spec fn is_fitted(before: [Bill], bill: Bill, after: [Bill]) -> Bool {
+// its own by any bill that was there, and theirs by it.
+pub spec fn is_fitted(before: [Filed], bill: Bill, after: [Filed]) -> Bool {
   after.size == before.size + 1
-    and is_same_paper(after[before.size], bill)
+    and identical(after[before.size].paper, bill)
     and (every line: Line {
-      after[before.size].lines.has(line) == (bill.lines.has(line) and survives(before, bill, line))
+      after[before.size].standing.has(line)
+        == (bill.lines.has(line) and survives(before, bill, line))
     })
     and every at, was in before {
-      is_same_paper(after[at], was) and every line: Line {
-        after[at].lines.has(line)
-          == (was.lines.has(line) and not takes_over(after[before.size], was, line))
+      identical(after[at].paper, was.paper) and every line: Line {
+        after[at].standing.has(line)
+          == (was.standing.has(line) and not takes_over(bill, was.paper, line))
       }
     }
 }
 
 // Whether the entry is for one of the bill's own lines, and names the first to supersede it.
-spec fn records_own(entry: Superseded, history: [Bill], bill: Bill) -> Bool {
+spec fn records_own(entry: Superseded, history: [Filed], bill: Bill) -> Bool {
   any at, other in history {
     any line in bill.lines {
-      takes_over(other, bill, line)
-        and records(entry, other, bill, line)
-        and every i in 0..at { not takes_over(history[i], bill, line) }
+      takes_over(other.paper, bill, line)
+        and records(entry, other.paper, bill, line)
+        and every i in 0..at { not takes_over(history[i].paper, bill, line) }
     }
   }
 }
 
 // Whether the entry is for a line of the history that this bill supersedes.
-spec fn records_earlier(entry: Superseded, history: [Bill], bill: Bill) -> Bool {
+spec fn records_earlier(entry: Superseded, history: [Filed], bill: Bill) -> Bool {
   any was in history {
-    any line in was.lines {
-      takes_over(bill, was, line) and records(entry, bill, was, line)
+    any line in was.standing {
+      takes_over(bill, was.paper, line) and records(entry, bill, was.paper, line)
     }
   }
 }
 
-spec fn count_lines(history: [Bill]) -> Int { history.sum(bill => bill.lines.size) }
+spec fn count_lines(history: [Filed]) -> Int { history.sum(it => it.standing.size) }
 
 // Whether the list has an entry for each line that fitting the bill dropped, and no other.
 pub spec fn lists_dropped(
   dropped: [Superseded],
-  before: [Bill],
+  before: [Filed],
   bill: Bill,
-  after: [Bill],
+  after: [Filed],
 ) -> Bool {
-  after.size == before.size + 1
-    and dropped.size == count_lines(before) + bill.lines.size - count_lines(after)
+  dropped.size == count_lines(before) + bill.lines.size - count_lines(after)
     and every entry: Superseded {
       dropped.has(entry)
-        == (records_own(entry, before, bill) or records_earlier(entry, before, after[before.size]))
+        == (records_own(entry, before, bill) or records_earlier(entry, before, bill))
     }
 }
 
-// Drops the lines of this bill that came after their replacements, and returns them.
-fn Bill.give_way_to_any(edit self, history: [Bill]) -> List<Superseded> {
-  claim is_same_paper(self, old self)
+// Drops the lines of this new bill that came after their replacements, and returns them.
+fn Filed.give_way_to_any(edit self, history: [Filed]) -> List<Superseded> {
+  proved require @standing == @paper.lines
+  claim identical(@paper, old @paper)
   claim every line: Line {
-    @lines.has(line) == ((old @lines).has(line) and survives(history, old self, line))
+    @standing.has(line) == (@paper.lines.has(line) and survives(history, @paper, line))
   }
 
-  claim every entry: Superseded { result.has(entry) == records_own(entry, history, old self) }
-  claim result.size + @lines.size == (old @lines).size
+  claim every entry: Superseded { result.has(entry) == records_own(entry, history, @paper) }
+  claim result.size + @standing.size == @paper.lines.size
 
   var dropped = List<Superseded>()
-  for other in history { dropped.append(@give_way_to(other)) }
+  for other in history { dropped.append(@give_way_to(other.paper)) }
 
   dropped
 }
 
 // Drops the lines of the history that this bill supersedes, and returns them.
-fn Bill.take_over_from(self, edit history: List<Bill>) -> List<Superseded> {
+fn Bill.take_over_from(self, edit history: List<Filed>) -> List<Superseded> {
   claim history.size == (old history).size
   claim every at, was in old history {
-    is_same_paper(history[at], was) and every line: Line {
-      history[at].lines.has(line) == (was.lines.has(line) and not takes_over(self, was, line))
+    identical(history[at].paper, was.paper) and every line: Line {
+      history[at].standing.has(line)
+        == (was.standing.has(line) and not takes_over(self, was.paper, line))
     }
   }
 
@@ -226,13 +232,14 @@ fn Bill.take_over_from(self, edit history: List<Bill>) -> List<Superseded> {
 
 // Adds a bill to a history, and returns the lines that this supersedes. They may be its own, if it
 // comes after its replacement. The history may then bill a day twice.
-pub fn fit(edit history: List<Bill>, take bill: Bill) -> List<Superseded> {
-  claim is_fitted(old history, old bill, history)
-  claim lists_dropped(result, old history, old bill, history)
+pub fn fit(edit history: List<Filed>, bill: Bill) -> List<Superseded> {
+  claim is_fitted(old history, bill, history)
+  claim lists_dropped(result, old history, bill, history)
 
-  var dropped = bill.give_way_to_any(history)
+  var new = Filed { paper: bill, standing: bill.lines }
+  var dropped = new.give_way_to_any(history)
   dropped.append(bill.take_over_from(edit history))
-  history.push(bill)
+  history.push(new)
   dropped
 }
 
@@ -251,26 +258,26 @@ pub fn Line.clashes_with(self, other: Line) -> Bool {
   @is_same_charge(other) and @days.overlaps(other.days)
 }
 
-spec fn last_is_clear(history: [Bill]) -> Bool {
+spec fn last_is_clear(history: [Filed]) -> Bool {
   last = history.last() else return true
-  every line in last.lines {
+  every line in last.standing {
     every other in history {
-      every rival in other.lines { rival.id == line.id or not share_a_day(line, rival) }
+      every rival in other.standing { rival.id == line.id or not share_a_day(line, rival) }
     }
   }
 }
 
 // Where the last bill of a history charges for a day that another line does.
-fn clashes_of_last(history: [Bill]) -> List<Clash> {
+fn clashes_of_last(history: [Filed]) -> List<Clash> {
   require not history.is_empty()
   claim result.is_empty() == last_is_clear(history)
 
-  history[history.size - 1].lines.flat_map(line => history.flat_map(other => {
-    other.lines
+  history[history.size - 1].standing.flat_map(line => history.flat_map(other => {
+    other.standing
       .filter(rival => rival.id != line.id and line.clashes_with(rival))
       .map(rival => Clash {
         line_id: line.id,
-        other_bill_id: other.id,
+        other_bill_id: other.paper.id,
         other_line_id: rival.id,
         days: Span {
           first: max(line.days.first, rival.days.first),
@@ -280,11 +287,11 @@ fn clashes_of_last(history: [Bill]) -> List<Clash> {
   }))
 }
 
-spec fn bills_no_day_twice(history: [Bill]) -> Bool {
+spec fn bills_no_day_twice(history: [Filed]) -> Bool {
   every a in history {
     every b in history {
-      every x in a.lines {
-        every y in b.lines { x.id == y.id or not share_a_day(x, y) }
+      every x in a.standing {
+        every y in b.standing { x.id == y.id or not share_a_day(x, y) }
       }
     }
   }
@@ -301,25 +308,25 @@ spec fn accounts_for(other: Bill, bill: Bill, line: Line) -> Bool {
 // A bill may be approved if it has no clashes.
 pub data Outcome { superseded: List<Superseded>, clashes: List<Clash> }
 
-pub fn approve(edit history: List<Bill>, take bill: Bill) -> Outcome {
+pub fn approve(edit history: List<Filed>, bill: Bill) -> Outcome {
   claim if bills_no_day_twice(old history) {
     result.clashes.is_empty() == bills_no_day_twice(history)
   }
 
   claim result.clashes.is_empty() == last_is_clear(history)
-  claim is_fitted(old history, old bill, history)
-  claim lists_dropped(result.superseded, old history, old bill, history)
+  claim is_fitted(old history, bill, history)
+  claim lists_dropped(result.superseded, old history, bill, history)
 
   // Whatever the rule is, a charge never just vanishes from the books.
   claim every at, was in old history {
-    every line in was.lines {
-      history[at].lines.has(line) or accounts_for(history[history.size - 1], was, line)
+    every line in was.standing {
+      history[at].standing.has(line) or accounts_for(bill, was.paper, line)
     }
   }
 
-  claim every line in (old bill).lines {
-    history[history.size - 1].lines.has(line)
-      or any other in old history { accounts_for(other, old bill, line) }
+  claim every line in bill.lines {
+    history[history.size - 1].standing.has(line)
+      or any other in old history { accounts_for(other.paper, bill, line) }
   }
 
   superseded = fit(edit history, bill)

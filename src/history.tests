@@ -11,14 +11,18 @@ fn bill(id: DayNumber, take lines: List<Line>) -> Bill {
   Bill { id, utility_id: 1, issued: id, is_correction: false, cancels: [], lines }
 }
 
+fn filed(bills: [Bill]) -> List<Filed> {
+  bills.map(paper => Filed { paper, standing: paper.lines })
+}
+
 // Approves each in turn, and returns the ids of the lines that stand, or none at the first clash.
 fn standing(bills: [Bill]) -> List<Int>? {
-  var history = List<Bill>()
+  var history = List<Filed>()
   for each in bills {
     if not approve(edit history, each).clashes.is_empty() { return none }
   }
 
-  history.flat_map(each => each.lines.map(line => line.id)).sorted()
+  history.flat_map(each => each.standing.map(line => line.id)).sorted()
 }
 
 const january = bill(1, [estimate(10, 1, 31)])
@@ -30,28 +34,28 @@ test "an actual bill supersedes the estimates that it covers, in whatever order 
   expect standing([january, february, both]) == [30, 31]
   expect standing([both, february, january]) == [30, 31]
 
-  var history: List<Bill> = [january]
+  var history = filed([january])
   expect fit(edit history, both)
     == [Superseded { line_id: 10, by_bill_id: 3, reason: :estimate_replaced }]
 }
 
 test "a late bill's line is listed once, under the first bill that supersedes it" {
-  var history: List<Bill> = [bill(2, [actual(20, 1, 31)]), Bill { ..bill(3, []), cancels: [1] }]
+  var history = filed([bill(2, [actual(20, 1, 31)]), Bill { ..bill(3, []), cancels: [1] }])
   expect approve(edit history, bill(1, [estimate(10, 1, 31), estimate(11, 32, 59)])).superseded == [
     Superseded { line_id: 10, by_bill_id: 2, reason: :estimate_replaced },
     Superseded { line_id: 11, by_bill_id: 3, reason: :canceled },
   ]
 }
 
-test "a late bill's line that gives way at once doesn't supersede an earlier one" {
+test "a late bill's line that gives way at once still supersedes an earlier one" {
   notice = Bill { ..bill(3, []), cancels: [2] }
-  expect standing([january, notice, bill(2, [actual(20, 1, 31)])]) == [10]
+  expect standing([january, notice, bill(2, [actual(20, 1, 31)])]) == []
 }
 
 test "a line that's only partly covered is billed twice" {
   expect standing([january, bill(3, [actual(30, 1, 14), actual(31, 16, 59)])]) is none
 
-  var history: List<Bill> = [january]
+  var history = filed([january])
   expect approve(edit history, bill(3, [actual(30, 31, 59)])).clashes == [
     Clash { line_id: 30, other_bill_id: 1, other_line_id: 10, days: Span { first: 31, last: 31 } },
   ]

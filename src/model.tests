@@ -76,8 +76,9 @@ fn takes_place(model: [Known], newer: Int, older: Int, part: Part) -> Bool {
   (new, was) = (model[newer], model[older])
   if new.cancels.has(older) { return true }
 
-  again =
-    new.live().filter(it => new.paper.is_correction or (part.is_estimated and not it.is_estimated))
+  again = new.paper.parts.filter(
+    it => new.paper.is_correction or (part.is_estimated and not it.is_estimated)
+  )
   new.paper.is_rival == was.paper.is_rival
     and (new.paper.issued, newer) > (was.paper.issued, older)
     and all_days.all(day => charges(again, part.item, day) or not part.has(day))
@@ -211,10 +212,9 @@ fn replacements(model: [Known], at: Int) -> List<Int> {
     return later.filter(other => was.superseded_by.any(by => by == other))
   }
 
-  as_entered = model.map(bill => Known { ..bill, superseded_by: bill.paper.parts.map(_ => none) })
   var found = copy cancelers
   for part in was.paper.parts {
-    if later.first_where(other => takes_place(as_entered, other, at, part)) is some(first) {
+    if later.first_where(other => takes_place(model, other, at, part)) is some(first) {
       found.push(first)
     }
 

@@ -49,7 +49,7 @@ fn list_history(clerk: Clerk, edit tx: Tx, id: Int, paging: Paging) -> Page<Entr
 data Gap is Json { meter_id: Int, kind: Kind, period: Period }
 data Overlap is Json { meter_id: Int, kind: Kind, period: Period, bill_ids: List<Int> }
 
-fn gaps(meter: Meter, fitted: [history.Bill], through: DayNumber) -> List<Gap> {
+fn gaps(meter: Meter, fitted: [history.Filed], through: DayNumber) -> List<Gap> {
   (first, last) = (meter.first_day.day_number(), meter.last_day.map(day => day.day_number()))
   meter.charges.flat_map(kind => {
     outlook.unbilled(fitted, kind, first, last, through)
@@ -58,7 +58,7 @@ fn gaps(meter: Meter, fitted: [history.Bill], through: DayNumber) -> List<Gap> {
 }
 
 // These are looked for in any kind, whether or not the meter should have it.
-fn overlaps(meter: Meter, fitted: [history.Bill]) -> List<Overlap> {
+fn overlaps(meter: Meter, fitted: [history.Filed]) -> List<Overlap> {
   Kind.all.flat_map(kind => {
     outlook.billed_twice(fitted, kind).map(twice => Overlap {
       meter_id: meter.id.value,
@@ -105,15 +105,18 @@ fn report(manager: Manager, edit tx: Tx, id: Int, asked: Asked) -> Report {
   )
   approved = all.filter(bill => bill.status == :approved)
   pending = all.filter(bill => bill.status == :pending)
+  mistyped = bills.mistyped(clerk, edit tx, id)
 
   // outlook.stet proves that each meter can be worked out alone.
   var unbilled = List<Gap>(), billed_twice = List<Overlap>()
   for meter in tx.all<Meter>(
     "select * from {access.meters()} where building_id = {id} order by id"
   ) {
-    lines = tx.all<Line>("select * from {access.lines(clerk)} where meter_id = {meter.id}")
+    lines = tx.all<Line>(
+      "select * from {access.lines(clerk)} where meter_id = {meter.id} and bill_id <> all({mistyped})"
+    )
     fitted =
-      outlook.as_if_approved(bills.as_history(approved, lines), bills.as_history(pending, lines))
+      outlook.as_if_approved(bills.as_history(approved, lines), bills.as_entered(pending, lines))
     unbilled.append(gaps(meter, fitted, through))
     billed_twice.append(overlaps(meter, fitted))
   }

@@ -131,6 +131,11 @@ def a_line_every_day_canceled_and_billed_again():
     assert shown["left_to_pay"] == 1 and shown["carried_in"] == [dict(bill_id=ids[-1], amount=4999)]
     assert timed("report", "GET", "/buildings/1/report")["open_bills"][-1] == shown
 
+    late = dict(building_id=1, utility_id=1, number="L", issued_on="2025-01-01", total=5000, lines=papers[0])
+    id = call("POST", "/bills", late)["id"]
+    assert len(timed("look for a late bill's replacements", "GET", f"/bills/{id}/preview")["billed_twice"]) == 500
+    call("POST", f"/bills/{id}/reject")
+
 
 with open("server.log", "w") as log:
     server = subprocess.Popen([os.environ["PROGRAM"]], env=dict(os.environ, ADMIN_TOKEN=TOKEN), stderr=log)

@@ -1,7 +1,32 @@
-// A line is only ever superseded by a cancellation or by its own meter's lines. This shows that
-// each meter can therefore be worked out alone.
+// The outlook is what approving the pending bills would really leave, and each meter's can be
+// worked out alone.
 part of outlook
 
+// Approving the next pending bill leaves the outlook as it was. So once all of them are approved,
+// the history is the one that was foreseen.
+pub proof fn approving_keeps_the_outlook(
+  fitted: [Filed],
+  approved: [Filed],
+  pending: [Bill],
+  after: [Filed],
+) {
+  require not pending.is_empty(), is_fitted(approved, pending[0], after)
+  require is_outlook(fitted, approved, pending)
+  claim is_outlook(fitted, after, pending[1..])
+}
+
+// Whether `kept` has just those of the lines that are for one meter.
+spec fn are_cut_to(kept: [Line], lines: [Line], meter_id: Int) -> Bool {
+  every line: Line {
+    kept.has(line) == (lines.has(line) and line.meter_id == meter_id)
+  }
+}
+
+spec fn is_cut_to(kept: Bill, bill: Bill, meter_id: Int) -> Bool {
+  is_same_paper(kept, bill) and are_cut_to(kept.lines, bill.lines, meter_id)
+}
+
+// A line is only ever superseded by a cancellation or by its own meter's lines.
 proof fn other_meters_make_no_difference(kept: Bill, bill: Bill, meter_id: Int) {
   require is_cut_to(kept, bill, meter_id)
   claim every older: Bill {
@@ -15,77 +40,67 @@ proof fn other_meters_make_no_difference(kept: Bill, bill: Bill, meter_id: Int) 
   }
 }
 
-proof fn silent_bills_supersede_nothing(bill: Bill, meter_id: Int) {
-  require is_silent(bill, meter_id)
-  claim every older: Bill {
-    every line: Line {
-      if takes_over(bill, older, line) { line.meter_id != meter_id }
-    }
-  }
+// A building's bills, and their outlook.
+pub spec data View { approved: List<Filed>, pending: List<Bill>, fitted: List<Filed> }
+
+spec fn is_view_of(few: View, whole: View, meter_id: Int) -> Bool {
+  few.approved.size == whole.approved.size
+    and few.pending.size == whole.pending.size
+    and (every at, it in whole.approved {
+      is_cut_to(few.approved[at].paper, it.paper, meter_id)
+        and are_cut_to(few.approved[at].standing, it.standing, meter_id)
+    })
+    and every at, bill in whole.pending { is_cut_to(few.pending[at], bill, meter_id) }
 }
 
-// `kept` is what the meter sees of `bill`. It's added to the view only if it matters.
-proof fn stays_a_view(
-  few: [Bill],
-  kept: Bill,
-  few_after: [Bill],
-  whole: [Bill],
-  bill: Bill,
-  meter_id: Int,
-) {
-  require is_view_of(few, whole, meter_id), is_cut_to(kept, bill, meter_id)
-  require if matters(kept) { is_fitted(few, kept, few_after) } else { identical(few_after, few) }
-  claim is_view_of(few_after, with_bill(whole, bill), meter_id)
-
-  after = with_bill(whole, bill)
-  if matters(kept) {
-    same_lines_survive(few, kept, whole, bill, meter_id)
-    both_fitted(few, kept, few_after, whole, bill, after, meter_id)
-  } else {
-    only_whole_fitted(few, whole, bill, after, meter_id)
-  }
-}
-
-proof fn same_lines_survive(few: [Bill], kept: Bill, whole: [Bill], bill: Bill, meter_id: Int) {
+proof fn lines_fare_alike(few: View, whole: View, meter_id: Int, kept: Bill, bill: Bill) {
   require is_view_of(few, whole, meter_id), is_same_paper(kept, bill)
   claim every line: Line {
-    if line.meter_id == meter_id { survives(few, kept, line) == survives(whole, bill, line) }
-  }
-
-  prove every a in few {
-    every b in whole {
-      if is_cut_to(a, b, meter_id) {
-        every line: Line {
-          if line.meter_id == meter_id { takes_over(a, kept, line) == takes_over(b, bill, line) }
-        }
-      }
+    if line.meter_id == meter_id {
+      outlasts(few.pending, kept, line) == outlasts(whole.pending, bill, line)
+        and history.survives(few.approved, kept, line)
+          == history.survives(whole.approved, bill, line)
     }
   }
+
+  prove every at, other in whole.pending {
+    every line: Line {
+      if line.meter_id == meter_id {
+        takes_over(few.pending[at], kept, line) == takes_over(other, bill, line)
+      }
+    }
+  } by {
+    other_meters_make_no_difference(few.pending[at], other, meter_id)
+  }
+
+  prove every at, other in whole.approved {
+    every line: Line {
+      if line.meter_id == meter_id {
+        takes_over(few.approved[at].paper, kept, line) == takes_over(other.paper, bill, line)
+      }
+    }
+  } by {
+    other_meters_make_no_difference(few.approved[at].paper, other.paper, meter_id)
+  }
 }
 
-proof fn both_fitted(
-  few: [Bill],
-  kept: Bill,
-  few_after: [Bill],
-  whole: [Bill],
-  bill: Bill,
-  after: [Bill],
-  meter_id: Int,
-) {
-  require is_view_of(few, whole, meter_id),
-    is_fitted(few, kept, few_after),
-    is_fitted(whole, bill, after)
-  require is_cut_to(few_after[few.size], after[whole.size], meter_id)
-  claim is_view_of(few_after, after, meter_id)
+// The same lines of a meter stand if the outlook is worked out from that meter's lines alone.
+pub proof fn one_meter_is_enough(few: View, whole: View, meter_id: Int) {
+  require is_view_of(few, whole, meter_id)
+  require is_outlook(few.fitted, few.approved, few.pending)
+  require is_outlook(whole.fitted, whole.approved, whole.pending)
+  claim every at, it in whole.fitted { are_cut_to(few.fitted[at].standing, it.standing, meter_id) }
 
-  other_meters_make_no_difference(few_after[few.size], after[whole.size], meter_id)
-}
+  prove every at, it in whole.approved {
+    are_cut_to(few.fitted[at].standing, whole.fitted[at].standing, meter_id)
+  } by {
+    lines_fare_alike(few, whole, meter_id, few.approved[at].paper, it.paper)
+  }
 
-proof fn only_whole_fitted(few: [Bill], whole: [Bill], bill: Bill, after: [Bill], meter_id: Int) {
-  require is_view_of(few, whole, meter_id),
-    is_fitted(whole, bill, after),
-    is_silent(after[whole.size], meter_id)
-  claim is_view_of(few, after, meter_id)
-
-  silent_bills_supersede_nothing(after[whole.size], meter_id)
+  end = whole.approved.size
+  prove every at in end..whole.fitted.size {
+    are_cut_to(few.fitted[at].standing, whole.fitted[at].standing, meter_id)
+  } by {
+    lines_fare_alike(few, whole, meter_id, few.pending[at - end], whole.pending[at - end])
+  }
 }
