@@ -93,6 +93,11 @@ pub fn as_history(bills: [Bill], lines: [Line]) -> List<history.Filed> {
     }
   }
 
+  claim every at, bill in bills {
+    result[at].standing.size
+      == lines.count(line => line.bill_id == bill.id.value and line.superseded_by is none)
+  }
+
   papers = as_entered(bills, lines)
   kept = as_entered(bills, lines.filter(line => line.superseded_by is none))
   List.filled_by(bills.size, at => history.Filed { paper: papers[at], standing: kept[at].lines })
@@ -108,6 +113,11 @@ pub fn as_entered(bills: [Bill], lines: [Line]) -> List<history.Bill> {
     }
   }
 
+  // A line that was listed twice would look like a day billed twice.
+  claim every at, bill in bills {
+    result[at].lines.size == lines.count(line => line.bill_id == bill.id.value)
+  }
+
   var by_bill = Map<Int, List<history.Line>>()
   for done, line in lines {
     invariant every id: Int {
@@ -115,6 +125,10 @@ pub fn as_entered(bills: [Bill], lines: [Line]) -> List<history.Bill> {
         (by_bill.get(id) is some(own) and own.has(entry))
           == any i in 0..done { lines[i].bill_id == id and lines[i].as_entry() == entry }
       }
+    }
+
+    invariant every id: Int {
+      (by_bill.get(id)?.size else 0) == lines[..done].count(it => it.bill_id == id)
     }
 
     by_bill.get_or_insert(line.bill_id, []).push(line.as_entry())

@@ -32,12 +32,20 @@ spec fn is_outlook(fitted: [Filed], approved: [Filed], pending: [Bill]) -> Bool 
     }
 }
 
+spec fn repeats_none(kept: [Line], lines: [Line]) -> Bool {
+  every line: Line {
+    kept.count(it => it == line) <= lines.count(it => it == line)
+  }
+}
+
 // The bill, with those of the lines that none of the others supersedes.
 fn beside(others: [Bill], paper: Bill, lines: [Line]) -> Filed {
   claim identical(result.paper, paper)
   claim every line: Line {
     result.standing.has(line) == (lines.has(line) and outlasts(others, paper, line))
   }
+
+  claim repeats_none(result.standing, lines)
 
   standing = lines.filter(line => others.all(other => other.supersedes(paper, line) is none))
   Filed { paper, standing }
@@ -55,6 +63,12 @@ fn that_matter(bills: [Bill]) -> List<Bill> {
 // The bills have just one meter's lines.
 pub fn as_if_approved(approved: [Filed], pending: [Bill]) -> List<Filed> {
   claim is_outlook(result, approved, pending)
+
+  // A line that was listed twice would look like a day billed twice.
+  claim every at, was in approved { repeats_none(result[at].standing, was.standing) }
+  claim every at, bill in pending {
+    repeats_none(result[approved.size + at].standing, bill.lines)
+  }
 
   waiting = that_matter(pending)
   all = that_matter(approved.map(it => it.paper)) + waiting
