@@ -17,7 +17,8 @@ pub fn add_routes(edit router: http.Router<Text>) {
 }
 
 // Only the approved bills that share a day or a cancellation with this one can affect it, or be
-// affected by it (history.related_bills_are_enough), so the rest aren't loaded.
+// affected by it (history.related_bills_are_enough), so the rest aren't loaded. A line that no
+// longer stands isn't in the index of days, and only counts on a later bill.
 fn related_bills(clerk: Clerk, edit tx: Tx, bill: Bill) -> List<Bill> {
   lines = access.lines(clerk)
   tx.all<Bill>("""

@@ -175,6 +175,28 @@ test "a bill that replaced an estimate before its cancellation keeps its share, 
   })
 }
 
+// The next two pin where the money goes today. NOTES.md asks the owner whether it should.
+test "a replacement's share doesn't grow when it's replaced by a dearer bill" {
+  at_headquarters(() => {
+    _ = approved(notice("03-10", [paid(draft("02-03", [estimate("01-01", "01-31", 500)]))]))
+    (issued, left) = each(("03-09", "-455.00 475.00"), ("03-11", "0.00 20.00"))
+    _ = approved(draft(issued, [actual("01-01", "01-31", 45)]))
+    _ = approved(Draft { ..draft("03-20", [actual("01-01", "01-31", 520)]), is_correction: true })
+    expect left_to_pay([2, 4]).join(" ") == left
+  })
+}
+
+test "the money on a bill that isn't canceled goes to the replacement that's approved first" {
+  at_headquarters(() => {
+    _ = paid(draft("02-03", [estimate("01-01", "01-31", 500)]))
+    _ = draft("03-03", [actual("01-01", "01-31", 450), actual("02-01", "02-28", 400)]).enter()
+    _ = Draft { ..draft("03-10", [actual("01-01", "01-31", 470)]), is_correction: true }.enter()
+    (order, left) = each(([2, 3], "0.00 370.00"), ([3, 2], "400.00 -30.00"))
+    for id in order { expect approve_bill(id).status() == 200 }
+    expect left_to_pay([2, 3]).join(" ") == left
+  })
+}
+
 // Enters and approves a bill that's superseded at once, so that it can share days with any other.
 fn corrected_away(number: Int, line: Charge) {
   _ = approved(Draft { ..draft("02-01", [line]), number: "{number}" })

@@ -3,7 +3,7 @@
 import json
 import keys { FakeKeys }
 import server/db { Schema }
-import server/scenarios { TestClient, anonymous, as_user }
+import server/scenarios { TestClient, anonymous, as_user, becomes_true, set_peer }
 import server/test_db
 
 const admin_token: Str = "the admin's token for tests"
@@ -47,5 +47,17 @@ test "the manager shuts out someone who has left" {
     expect manager().get("/accounts").json_at("items.1") == `{"id":2,"name":"ann","role":"clerk"}`
     expect manager().delete("/accounts/2/token").status() == 204
     expect ann.get("/buildings").status() == 401
+  })
+}
+
+test "without its database the server lets nobody in, and then carries on" {
+  with_server(() => {
+    ann = hire("ann", "clerk")
+    set_peer("sql", :down)
+    expect ann.get("/buildings").status() == 503 and manager().get("/buildings").status() == 503
+    expect anonymous().get("/healthz").status() == 200
+
+    set_peer("sql", :ok)
+    expect becomes_true(1m, () => ann.get("/buildings").status() == 200)
   })
 }
