@@ -1,6 +1,6 @@
 #!/usr/bin/env python3
 """Runs the built server at the largest sizes that it's meant for, and prints how long each takes."""
-import datetime, http.client, json, os, subprocess, time
+import datetime, http.client, json, os, subprocess, time, timeit
 from concurrent.futures import ThreadPoolExecutor
 from decimal import Decimal
 
@@ -25,6 +25,14 @@ def timed(label, *request, **options):
     reply = call(*request, **options)
     print(f"{time.monotonic() - began:6.2f} s  {label}", flush=True)
     return reply
+
+
+def best_time(*request):
+    return min(timeit.repeat(lambda: call(*request), number=1, repeat=3))
+
+
+def sql(statement):
+    subprocess.run(["psql", "-q", os.environ["DATABASE_URL"], "-c", statement], check=True)
 
 
 def month(n):
@@ -71,6 +79,14 @@ def ten_years_of_estimates_and_one_rebill():
     with ThreadPoolExecutor(4) as pool:
         list(pool.map(approve_and_pay, ids))
 
+    # A backlog of cancellations mustn't be compared with every line.
+    usual = best_time("GET", report)
+    sql("""insert into bill (building_id, utility_id, number, issued_on, is_correction, cancels, total, entered_by)
+           select 1, 1, 'notice ' || n, '2026-01-01', false, '{1}', 0, 1 from generate_series(1, 4000) n""")
+    assert len(timed("report with 4,000 pending cancellations", "GET", report)["unbilled"]) == 500
+    assert best_time("GET", report) < 8 * usual
+    sql("update bill set status = 'rejected', decided_by = 1 where status = 'pending'")
+
     twice = dict(bill("rival", 0, MONTHS, False), utility_id=2)
     rival = timed("enter the largest bill", "POST", "/bills", twice)["id"]
     assert len(timed("preview 60,000 clashes", "GET", f"/bills/{rival}/preview")["billed_twice"]) == 60_000
@@ -95,10 +111,10 @@ def ten_years_of_estimates_and_one_rebill():
 def a_reading_every_day_on_the_largest_dial():
     meter = add_meter("daily", "1990-01-01", digits=9, multiplier=100_000, start=0)
     days, daily = 13_000, 400_000_000
-    subprocess.run(["psql", "-q", os.environ["DATABASE_URL"], "-c", f"""
+    sql(f"""
         insert into reading (meter_id, day, value, entered_by)
         select {meter}, date '1990-01-01' + n, n::bigint * {daily} % 1000000000, 1
-        from generate_series(1, {days}) n"""], check=True)
+        from generate_series(1, {days}) n""")
 
     timed("correct one of 13,000 readings", "PUT", f"/meters/{meter}/readings/1990-01-02", dict(value=daily + 1))
     listed = timed("list them", "GET", f"/meters/{meter}/readings")["items"]
