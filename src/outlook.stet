@@ -47,7 +47,21 @@ fn beside(others: [Bill], paper: Bill, lines: [Line]) -> Filed {
 
   claim repeats_none(result.standing, lines)
 
-  standing = lines.filter(line => others.all(other => other.supersedes(paper, line) is none))
+  var standing = copy lines
+  for done, other in others {
+    invariant every line: Line {
+      standing.has(line) == (lines.has(line) and outlasts(others[..done], paper, line))
+    }
+
+    invariant repeats_none(standing, lines)
+
+    if standing.is_empty() { break }
+
+    // Most cancellations are of other bills, so they aren't tried against each line.
+    if other.lines.is_empty() and not other.cancels.has(paper.id) { continue }
+    standing.retain(line => other.supersedes(paper, line) is none)
+  }
+
   Filed { paper, standing }
 }
 
