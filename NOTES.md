@@ -1,7 +1,9 @@
 # Notes
 
 ## Open questions
-- **Should a credit that's left on a notice follow a later rebill?** It doesn't. If a rebill was issued before the notice, it's paid up to its total and the notice takes what's left. That stays on the notice even if the rebill is then replaced by a dearer one. The building's balance is right either way.
+- **Should a replacement's share grow when it's replaced by a dearer bill?** It doesn't, since the owner's rule pays each "up to its total", and so a clerk can be asked for money that's already paid. We pay 500.00 on an estimate. A rebill of 45.00 is dated the day before the notice that cancels the estimate, and is then corrected to 520.00. The correction has 475.00 left to pay, while 455.00 sits on the notice. Dated the day after, it would have 20.00. The same happens to the first of two rebills that split a bill. The building's balance is right either way. The alternative is to pay each replacement up to what its own replacements now charge, and a notice last.
+- **Should a cancellation follow a bill that's entered again?** It doesn't, since it names one entry. If a canceled bill is rejected as mistyped and entered again, the new entry stands and is owed until a clerk cancels it too. And a bill may cancel a rejected entry, which does nothing to the right one. The alternative is to go by number and date, but then a bill that was canceled by mistake couldn't be entered again.
+- **Should the money on a bill that isn't canceled go to the replacement that was issued first?** It goes to the one that's approved first. We pay 500.00 on January's estimate. One bill charges 450.00 for January and 400.00 for February, and a later one corrects January to 470.00. Approved in that order, they have 0.00 and 370.00 left to pay, and in the other, 400.00 and -30.00. The alternative is the rule for canceled bills, which would move money on saved bills too.
 
 ## What must always hold
 1. No day on a meter is approved twice for the same kind of charge.
@@ -22,7 +24,7 @@
 - A line is never prorated. If a bill covers only some days of an earlier line, the common days count as billed twice, and it can't be approved. If the utility did withdraw the earlier bill, the clerk enters the new one as canceling it.
 - Of two bills issued on one day, the one entered second is the later. A bill that's approved after its replacement is superseded at once, and can still be paid.
 - A superseded line never comes back, even if its replacement is canceled. A bill supersedes by all of its lines, whether or not they still stand, so the same bills leave the same lines standing in any order of approval.
-- The exception is a mistyped bill: one that's canceled by a copy with its number and date. Once both are approved, its lines supersede nothing more, so a bill that they superseded can be entered again.
+- The exception is a mistyped bill: one that's canceled by a copy with its number and date. Once both are approved, its lines supersede nothing more, so a bill that they superseded can be entered again. If the slip was in the number or the date, that bill has to be given a date no earlier than the mistyped one's.
 - A correction's line gives the whole new amount. An adjustment that gives only the difference is entered as `credit` or `other`.
 - A line that shares a day and a meter with an estimated line of its bill is an estimate too.
 - A bill's lines must add up to its `total`, which leaves out any balance brought forward, and can't charge one meter's day twice for one kind. Tiers, or several taxes, go in one line with no `rate`. Peak and off-peak registers are separate meters.
@@ -51,4 +53,4 @@
 - Days go by UTC. A reading, a bill or a payment can't be dated after tomorrow, and every date is in 1990 to 2099.
 - There's one currency. An amount or a quantity is at most a billion, a rate a million, a dial 9 digits and a multiplier 100,000. A bill has up to 500 lines and 500 cancellations.
 - The manager may also do all that clerks and facilities staff do, and so can approve a bill that they entered.
-- `ADMIN_TOKEN` is only revoked by changing that setting.
+- `ADMIN_TOKEN` is only revoked by changing that setting. A token that's issued for account 1 works beside it, and is revoked like any other.

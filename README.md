@@ -33,7 +33,7 @@ In another shell with the same token, pay an estimate and then replace it:
 The dial rolled over after 1,000 kWh, and the rebill's 2,500 match it. The report has 174.00 left to pay, and March unbilled. The payment would also have reached the rebill if the cancellation had come on a paper of its own, with no lines.
 
 ## Routes
-Send `Authorization: Bearer TOKEN`. A manager may use every route. Lists other than readings take `limit`, and the last page's `next` as `after`. A write that's repeated with the same `Idempotency-Key` header gets the first reply. A refusal is `{"error": …}`, and many have a `code`.
+Send `Authorization: Bearer TOKEN`. A manager may use every route. Lists other than readings take `limit`, and the last page's `next` as `after`. A write that's repeated with the same `Idempotency-Key` header within a day gets the first reply, or 409 `already_done` if that was over 1 MiB. Issuing a token ignores that header. A refusal is `{"error": …}`, and many have a `code`.
 
 | Route | Who | What it takes or gives |
 |-|-|-|
@@ -56,7 +56,7 @@ Send `Authorization: Bearer TOKEN`. A manager may use every route. Lists other t
 | `GET /bills/:id/balance` | clerk | What's owed, paid, carried in and out, and left to pay |
 | `GET /meters/:id/history` | clerk | Its lines in order of day, and what superseded each |
 | `GET /buildings/:id/report` | manager | Balances, open and pending bills, unbilled days and days billed twice |
-| `GET /healthz` | anyone | Whether it's ready |
+| `GET /healthz` | anyone | Whether the server is up. It doesn't ask the database |
 
 A device has a `serial`, its dial's `digits`, its `start` and optionally a `multiplier`. A line's `kind` is `supply`, `delivery`, `sewer`, `demand`, `service`, `tax`, `credit` or `other`. A meter's `charges` are the kinds that it should be billed for every day, by default just `supply`.
 
@@ -66,18 +66,18 @@ Apart from the locks, these are about the functions that decide, for any input o
 - **Days approved twice** (src/history.stet). Given a history that bills no day twice, a bill is reported to clash exactly when adding it would make a meter's day billed twice for one kind. The clashing days that a preview lists are only tested.
 - **Superseding** (src/history.stet). An approval drops exactly the lines that the rule in NOTES.md says, including those of a bill that comes after its replacement, and adds no others. No line goes unless a later bill of its own utility cancels it or charges for each of its days. The list that's handed over for saving has just the dropped lines, each with the bill that superseded it and the reason. Fitting the same bills in any order leaves the same lines standing. Finding the mistyped bills, whose lines are left out of a history, is only tested.
 - **A bill's replacements** (src/replacements.stet, src/ledger.stet). Given approved bills in order of issue, each replacement is a later bill of the same utility. Of such bills, a canceled one's are exactly those that cancel it, the first to supersede each of its lines, and the first to charge for each day that no cancellation charges for. Any other bill's are exactly those on record as superseding its lines. If the utility charges for a canceled day again, so does one of the replacements. Working out each meter and kind alone finds the same bills as the whole papers would.
-- **Payments** (src/carry.stet). What counts as paid adds up to what was paid, to the cent. Money moves only from a bill to one of its replacements, and the moves account for all of it. A bill that's wholly replaced keeps nothing, and one that's partly replaced keeps what it still charges, or all that it has if that's less. Several replacements are paid in order, each up to its total, and the last takes the rest.
+- **Payments** (src/carry.stet). What counts as paid adds up to what was paid, to the cent. Money moves only from a bill to one of its replacements, and the moves account for all of it. A bill that's wholly replaced keeps nothing, and one that's partly replaced keeps what it still charges, or all that it has if that's less. Several replacements are paid in order, each up to its total, and the last takes the rest. That doesn't rule out one of them holding a credit while another asks for money (the first question in NOTES.md).
 - **Balances** (src/ledger.stet). What's left to pay on a bill is what it owes, less what was paid on it and carried in, plus what was carried out. Over a building, and over each utility, that adds up to what's owed less what was paid. Each bill's sums of lines and payments come from SQL. Those, the lists of which bills the money came from and went to, and the report's totals are only tested.
 - **Unbilled days and days billed twice** (src/outlook.stet). With the pending bills fitted in, a meter's unbilled days for a kind are exactly those in service, up to `through`, that have no line. Its days billed twice are exactly those with two or more, on any date. The lines that count are those that approving the pending bills would leave. That the report asks about every meter, with its own dates and kinds, is only tested.
 - **What a query may leave out** (src/proofs/). An approval supersedes the same lines, and is refused in the same cases, if it sees only the bills that share a day or a cancellation with the new one. Replacements are the same with only the lines on canceled days. The same lines of a meter stand if the report looks at that meter alone. That the queries return those rows is only tested.
 - **Consumption** (src/dials.stet). It's never negative. Each reading is measured on the dial that was in place, as the distance forward from its last position, and no day is skipped or counted twice. The measuring fails only on a value that its dial can't show.
 - **Checks on a bill** (src/consumption.stet). Each line and each unbroken run gets the verdict that NOTES.md gives, and `is_loaded` and the check of a price follow their rules. Whatever was really used between the readings, a quantity within 2% and one unit of it is never called too high or too low. With a reading at each end of its days, any other is. Which lines are checked, and `needs_a_look`, are only tested.
-- **Locks** (src/main.stet). In every route, a decision on a bill is recorded only after a building has been locked in that transaction, and readings are written only after a meter has. The route that approves goes on only if it found no clash. That a lock is on the right row and makes others wait is only tested.
+- **Locks** (src/main.stet). In every route, the function that records a decision on a bill is called only after a building has been locked in that transaction, and readings are written only after a meter has. Nothing proves that a route doesn't set a bill's status by a statement of its own. The route that approves goes on only if it found no clash. That a lock is on the right row and makes others wait is only tested.
 
 ## What's only tested or checked at run time
-- Postgres checks at each commit that no two lines stand on one meter's day for one kind, that only an approved bill's lines stand, that a decision is final and an approval is a manager's, and that a payment is on an approved bill and is never changed or deleted. A new bill has to be pending, add up, have only its building's meters, and cancel only its own utility's earlier bills for that building. No bill or line can be deleted.
+- Postgres checks at each commit that no two lines stand on one meter's day for one kind, that only an approved bill's lines stand, that a decision is final and an approval is a manager's, and that a payment is on an approved bill and is never changed or deleted. A new bill has to be pending, add up, have only its building's meters, and cancel only its own utility's earlier bills for that building. No bill or line can be deleted. It doesn't check that a superseded line had a reason to go.
 - Each balance checks that its bills came in order of issue.
-- Generated runs compare the whole server with a day-by-day model: each saved line, each bill's balance, and the report's days (src/model.tests). Their bills have several meters, kinds, lines and cancellations.
+- Generated runs compare the whole server with a day-by-day model: each saved line, each bill's balance, and the report's days (src/model.tests). Their bills have several meters, kinds, lines and cancellations, and no approval may change the days that the report foresaw.
 - The queries for an approval and for a balance are compared with the definitions that the proofs use, on every run of days in a short window. The report's queries are tested by the model and by examples, and doubtful rollovers by examples.
-- Every route is tried as each role, and facilities staff get the same replies with or without a bill and its payment (src/access.tests). Approvals, rejections, payments, bills and readings that race are tested, and so is a payment whose reply is lost.
+- Every route is tried as each role, and facilities staff get the same replies with or without a bill and its payment (src/access.tests). Approvals, rejections, payments, bills and readings that race are tested, and so are a payment whose reply is lost and an outage of the database.
 - test/largest.py runs the built server on 60,000 lines in one building, and 13,000 readings of one meter. A report takes under a second, even with 4,000 cancellations pending, and a rebill that supersedes all of those lines about five. Once they're all canceled and billed again, a bill's balance takes about a second, and a report one or two.
