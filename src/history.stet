@@ -219,13 +219,7 @@ fn Bill.take_over_from(self, edit history: List<Filed>) -> List<Superseded> {
   claim result.size + count_lines(history) == count_lines(old history)
 
   var dropped = List<Superseded>()
-  for at in 0..history.size {
-    invariant every entry: Superseded {
-      dropped.has(entry) == records_earlier(entry, (old history)[..at], self)
-    }
-
-    dropped.append(history[at].give_way_to(self))
-  }
+  for at in 0..history.size { dropped.append(history[at].give_way_to(self)) }
 
   dropped
 }

@@ -48,13 +48,7 @@ fn beside(others: [Bill], paper: Bill, lines: [Line]) -> Filed {
   claim repeats_none(result.standing, lines)
 
   var standing = copy lines
-  for done, other in others {
-    invariant every line: Line {
-      standing.has(line) == (lines.has(line) and outlasts(others[..done], paper, line))
-    }
-
-    invariant repeats_none(standing, lines)
-
+  for other in others {
     if standing.is_empty() { break }
 
     // Most cancellations are of other bills, so they aren't tried against each line.
@@ -86,12 +80,6 @@ pub fn as_if_approved(approved: [Filed], pending: [Bill]) -> List<Filed> {
 
   waiting = that_matter(pending)
   all = that_matter(approved.map(it => it.paper)) + waiting
-  prove every bill: Bill {
-    every line: Line {
-      outlasts(all, bill, line)
-        == (outlasts(pending, bill, line) and history.survives(approved, bill, line))
-    }
-  }
 
   approved.map(it => beside(waiting, it.paper, it.standing))
     + pending.map(bill => beside(all, bill, bill.lines))
@@ -108,14 +96,8 @@ fn billed_days(fitted: [Filed], kind: Kind) -> List<Span> {
   }
 
   var billed = List<Span>()
-  for at, bill in fitted {
-    for done, line in bill.standing {
-      invariant every day: Int {
-        coverage.times_billed(billed, day)
-          == times_billed(fitted[..at], kind, day)
-            + bill.standing[..done].count(it => it.kind == kind and includes(it.days, day))
-      }
-
+  for bill in fitted {
+    for line in bill.standing {
       if line.kind == kind { billed.push(line.days) }
     }
   }

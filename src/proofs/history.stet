@@ -54,6 +54,8 @@ pub fn related_bills_are_enough(history: [Filed], bill: Bill) -> ProofOnly<Bool>
 
   proof own_lines_fare_alike(history, bill)
   proof earlier_lines_fare_alike(history, picked, bill)
+
+  // In both runs, the clashes follow from the bills alone.
   proof clashes_follow(history, bill, all)
   proof clashes_follow(picked, bill, few)
   proof_only(
@@ -102,6 +104,7 @@ proof fn own_lines_fare_alike(history: [Filed], bill: Bill) {
     if are_related(last, bill) {
       with_one_more(related(rest, bill), last, bill)
     } else {
+      // An unrelated bill supersedes none of its lines.
       prove every line in bill.lines {
         if takes_over(last.paper, bill, line) { are_related(last, bill) }
       } by {

@@ -26,20 +26,6 @@ spec fn is_cut_to(kept: Bill, bill: Bill, meter_id: Int) -> Bool {
   is_same_paper(kept, bill) and are_cut_to(kept.lines, bill.lines, meter_id)
 }
 
-// A line is only ever superseded by a cancellation or by its own meter's lines.
-proof fn other_meters_make_no_difference(kept: Bill, bill: Bill, meter_id: Int) {
-  require is_cut_to(kept, bill, meter_id)
-  claim every older: Bill {
-    every older_kept: Bill {
-      every line: Line {
-        if is_same_paper(older_kept, older) and line.meter_id == meter_id {
-          takes_over(kept, older_kept, line) == takes_over(bill, older, line)
-        }
-      }
-    }
-  }
-}
-
 // A building's bills, and their outlook.
 pub spec data View { approved: List<Filed>, pending: List<Bill>, fitted: List<Filed> }
 
@@ -53,6 +39,7 @@ spec fn is_view_of(few: View, whole: View, meter_id: Int) -> Bool {
     and every at, bill in whole.pending { is_cut_to(few.pending[at], bill, meter_id) }
 }
 
+// A line is only ever superseded by a cancellation or by its own meter's lines.
 proof fn lines_fare_alike(few: View, whole: View, meter_id: Int, kept: Bill, bill: Bill) {
   require is_view_of(few, whole, meter_id), is_same_paper(kept, bill)
   claim every line: Line {
@@ -61,26 +48,6 @@ proof fn lines_fare_alike(few: View, whole: View, meter_id: Int, kept: Bill, bil
         and history.survives(few.approved, kept, line)
           == history.survives(whole.approved, bill, line)
     }
-  }
-
-  prove every at, other in whole.pending {
-    every line: Line {
-      if line.meter_id == meter_id {
-        takes_over(few.pending[at], kept, line) == takes_over(other, bill, line)
-      }
-    }
-  } by {
-    other_meters_make_no_difference(few.pending[at], other, meter_id)
-  }
-
-  prove every at, other in whole.approved {
-    every line: Line {
-      if line.meter_id == meter_id {
-        takes_over(few.approved[at].paper, kept, line) == takes_over(other.paper, bill, line)
-      }
-    }
-  } by {
-    other_meters_make_no_difference(few.approved[at].paper, other.paper, meter_id)
   }
 }
 
