@@ -175,25 +175,107 @@ test "a bill that replaced an estimate before its cancellation keeps its share, 
   })
 }
 
-// The next two pin where the money goes today. NOTES.md asks the owner whether it should.
-test "a replacement's share doesn't grow when it's replaced by a dearer bill" {
-  at_headquarters(() => {
-    _ = approved(notice("03-10", [paid(draft("02-03", [estimate("01-01", "01-31", 500)]))]))
-    (issued, left) = each(("03-09", "-455.00 475.00"), ("03-11", "0.00 20.00"))
-    _ = approved(draft(issued, [actual("01-01", "01-31", 45)]))
-    _ = approved(Draft { ..draft("03-20", [actual("01-01", "01-31", 520)]), is_correction: true })
-    expect left_to_pay([2, 4]).join(" ") == left
+fn correction(issued: Str, line: Charge) -> Draft {
+  Draft { ..draft(issued, [line]), is_correction: true }
+}
+
+// The report's open bills, as "id: left to pay". Each has to match that bill's own balance.
+fn open_bills() -> List<Text> {
+  report = manager().get("/buildings/1/report")
+  List.filled_by(report.int_at("open_bills.size"), i => {
+    id = report.int_at("open_bills.{i}.bill_id")
+    expect report.json_at("open_bills.{i}") == manager().get("/bills/{id}/balance").body
+    "{id}: {report.json_at("open_bills.{i}.left_to_pay")}"
   })
 }
 
-test "the money on a bill that isn't canceled goes to the replacement that's approved first" {
+test "a corrected rebill gets the money that sits on the notice" {
+  at_headquarters(() => {
+    _ = paid(draft("02-03", [estimate("01-01", "01-31", 500)]))
+    _ = (approved(draft("02-19", [actual("01-01", "01-31", 45)])), approved(notice("02-20", [1])))
+    expect open_bills() == ["3: -455.00"]
+
+    _ = approved(correction("03-01", actual("01-01", "01-31", 520)))
+    expect open_bills() == ["4: 20.00"]
+    expect carried(4, "in") == `[{"bill_id":2,"amount":45.00},{"bill_id":3,"amount":455.00}]`
+    expect carried(3, "out") == `[{"bill_id":4,"amount":455.00}]`
+  })
+}
+
+test "a corrected rebill gets the money whether it came before the notice or after" {
+  at_headquarters(() => {
+    _ = approved(notice("03-10", [paid(draft("02-03", [estimate("01-01", "01-31", 500)]))]))
+    _ = approved(draft(each("03-09", "03-11"), [actual("01-01", "01-31", 45)]))
+    _ = approved(correction("03-20", actual("01-01", "01-31", 520)))
+    expect left_to_pay([2, 4]) == ["0.00", "20.00"]
+  })
+}
+
+// A paid quarter is canceled and billed again by the month. Bills 6 to 8 then correct each month.
+fn with_corrected_months(scene: fn()) {
+  at_headquarters(() => {
+    _ = approved(notice("04-10", [paid(draft("04-03", [estimate("01-01", "03-31", 900)]))]))
+    months = [
+      actual("01-01", "01-31", 200),
+      actual("02-01", "02-28", 360),
+      actual("03-01", "03-31", 380),
+    ]
+    for at, line in months {
+      _ = approved(Draft { ..draft("04-11", [Charge { ..line, amount: 300 }]), number: "R{at}" })
+    }
+
+    for at, line in months {
+      _ = approved(Draft { ..correction("04-20", line), number: "C{at}" })
+    }
+
+    scene()
+  })
+}
+
+test "one month's credit pays the other months of a bill that was split, in order of issue" {
+  with_corrected_months(() => {
+    expect carried(6, "out") == `[{"bill_id":7,"amount":60.00},{"bill_id":8,"amount":40.00}]`
+    expect open_bills() == ["8: 40.00"]
+  })
+}
+
+test "a later payment or refund changes where a credit goes" {
+  with_corrected_months(() => {
+    expect pay(7, 60).status() == 201
+    expect carried(6, "out") == `[{"bill_id":8,"amount":80.00}]` and open_bills() == ["6: -20.00"]
+    expect manager().get("/bills/7/payments").json_at("items.0.amount") == "60.00"
+
+    expect pay(6, -90, "refund").status() == 201
+    expect carried(6, "out") == `[{"bill_id":8,"amount":10.00}]` and open_bills() == ["8: 70.00"]
+  })
+}
+
+test "the money on a bill that isn't canceled goes first to the replacement that's approved first" {
   at_headquarters(() => {
     _ = paid(draft("02-03", [estimate("01-01", "01-31", 500)]))
     _ = draft("03-03", [actual("01-01", "01-31", 450), actual("02-01", "02-28", 400)]).enter()
-    _ = Draft { ..draft("03-10", [actual("01-01", "01-31", 470)]), is_correction: true }.enter()
-    (order, left) = each(([2, 3], "0.00 370.00"), ([3, 2], "400.00 -30.00"))
+    _ = correction("03-10", actual("01-01", "01-31", 470)).enter()
+    (order, open, passed_back) =
+      each(([2, 3], "3: 370.00", "[]"), ([3, 2], "2: 370.00", `[{"bill_id":2,"amount":30.00}]`))
     for id in order { expect approve_bill(id).status() == 200 }
-    expect left_to_pay([2, 3]).join(" ") == left
+
+    expect carried(1, "out") == "[\{\"bill_id\":{order[0]},\"amount\":500.00}]"
+    expect open_bills().join(" ") == open and carried(3, "out") == passed_back
+  })
+}
+
+test "a credit doesn't pay a bill of another family, even if a pending or rejected bill names both" {
+  at_headquarters(() => {
+    _ = paid(draft("02-03", [estimate("01-01", "01-31", 500)]))
+    _ = approved(Draft { ..draft("02-19", [actual("01-01", "01-31", 200)]), cancels: [1] })
+    _ = approved(draft("03-03", [actual("02-01", "02-28", 420)]))
+    expect open_bills() == ["2: -300.00", "3: 420.00"]
+
+    both = notice("03-10", [2, 3]).enter()
+    expect open_bills() == ["2: -300.00", "3: 420.00"]
+    expect manager().post("/bills/{both}/reject", "").status() == 204
+    _ = approved(notice("03-11", [both]))
+    expect open_bills() == ["2: -300.00", "3: 420.00"]
   })
 }
 
