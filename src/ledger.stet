@@ -5,6 +5,7 @@ import server/db { Tx }
 import ./access { Clerk }
 import ./bills { Bill, Line }
 import ./carry { Debt }
+import ./families
 import ./history
 import ./replacements
 import ./values { Money }
@@ -131,6 +132,15 @@ fn work_out(approved: [Sums], lines: [Line]) -> List<Balance> {
 
   claim every at, it in result {
     it.left_to_pay == it.owed - carry.settle(as_debts(approved, lines)).held[at]
+  }
+
+  // No bill has something left to pay while another in its family holds a credit.
+  claim every a, asking in result {
+    every b, holding in result {
+      if families.are_kin(as_debts(approved, lines), a, b) {
+        not (asking.left_to_pay > 0 and holding.left_to_pay < 0)
+      }
+    }
   }
 
   // Carrying changes neither the building's balance, nor its balance with any one utility.

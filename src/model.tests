@@ -227,33 +227,87 @@ fn replacements(model: [Known], at: Int) -> List<Int> {
   later.filter(other => found.has(other))
 }
 
-// Every approved bill has the right amount left to pay, and carries the right amounts to others.
-fn compare_balances(model: [Known], report: Reply) {
-  var held = model.map(bill => bill.paid), open = List<Text>()
-  var carried_in = model.map(_ => List<Text>())
+// The approved bills that a chain of replacements, followed either way, leads to. In order of
+// issue.
+fn family(model: [Known], at: Int) -> List<Int> {
+  approved = in_order(model, :approved)
+  var found = Set.of([at])
+  for _ in approved {
+    for other in approved {
+      joined = replacements(model, other) + [other]
+      if joined.any(it => found.has(it)) { found.extend(joined) }
+    }
+  }
+
+  approved.filter(other => found.has(other))
+}
+
+// What counts as paid on a bill, and the JSON of what it carried.
+data Purse { held: Int, carried_in: List<Text> = [], carried_out: List<Text> = [] }
+
+fn carry(edit purses: List<Purse>, from: Int, to: Int, cents: Int) {
+  if cents == 0 { return }
+  purses[from].held -= cents
+  purses[to].held += cents
+  purses[from].carried_out.push("\{\"bill_id\":{to + 1},\"amount\":{Money.units(cents)}}")
+  purses[to].carried_in.push("\{\"bill_id\":{from + 1},\"amount\":{Money.units(cents)}}")
+}
+
+fn carry_all(model: [Known]) -> List<Purse> {
+  var purses = model.map(bill => Purse { held: bill.paid })
   for at in in_order(model, :approved) {
     (bill, heirs) = (model[at], replacements(model, at))
-    var carried_out = List<Text>()
     for heir in heirs {
-      spare = if bill.live().is_empty() { held[at] } else { max(held[at] - max(owed(bill), 0), 0) }
-      room = model[heir].paper.parts.sum(part => Int(part.cents)) - held[heir]
+      held = purses[at].held
+      spare = if bill.live().is_empty() { held } else { max(held - max(owed(bill), 0), 0) }
+      room = model[heir].paper.parts.sum(part => Int(part.cents)) - purses[heir].held
       cents = if heir == heirs[heirs.size - 1] { spare } else { max(min(spare, room), 0) }
-      held[at] -= cents
-      held[heir] += cents
-      if cents != 0 {
-        carried_out.push("\{\"bill_id\":{heir + 1},\"amount\":{Money.units(cents)}}")
-        carried_in[heir].push("\{\"bill_id\":{at + 1},\"amount\":{Money.units(cents)}}")
-      }
+      carry(edit purses, at, heir, cents)
     }
+  }
 
+  for at in in_order(model, :approved) {
+    for other in family(model, at) {
+      credit = purses[at].held - owed(model[at])
+      left = owed(model[other]) - purses[other].held
+      if credit > 0 and left > 0 { carry(edit purses, at, other, min(credit, left)) }
+    }
+  }
+
+  purses
+}
+
+// Every approved bill has the right amount left to pay, and carries the right amounts to others.
+fn compare_balances(model: [Known], report: Reply) {
+  purses = carry_all(model)
+  var open = List<Text>()
+  for at in in_order(model, :approved) {
+    Purse { held, carried_in, carried_out } = purses[at]
     shown = manager().get("/bills/{at + 1}/balance")
-    expect shown.json_at("left_to_pay") == "{Money.units(owed(bill) - held[at])}"
+    expect shown.json_at("left_to_pay") == "{Money.units(owed(model[at]) - held)}"
     expect shown.json_at("carried_out") == "[{carried_out.join(",")}]"
-    expect shown.json_at("carried_in") == "[{carried_in[at].join(",")}]"
-    if owed(bill) != held[at] { open.push(shown.body) }
+    expect shown.json_at("carried_in") == "[{carried_in.join(",")}]"
+    if owed(model[at]) != held { open.push(shown.body) }
   }
 
   expect report.json_at("open_bills") == "[{open.join(",")}]"
+}
+
+// This is the harm, whatever the rule is. A family's bills ask for just what it still owes, and
+// show just what it has overpaid.
+fn check_families(model: [Known], report: Reply) {
+  var left = model.map(_ => 0)
+  for i in 0..report.int_at("open_bills.size") {
+    shown = Money.read(report.json_at("open_bills.{i}.left_to_pay")) else panic("an amount")
+    left[report.int_at("open_bills.{i}.bill_id") - 1] = shown.units
+  }
+
+  for at in in_order(model, :approved) {
+    members = family(model, at)
+    due = members.sum(it => owed(model[it]) - model[it].paid)
+    expect members.sum(it => max(left[it], 0)) == max(due, 0)
+    expect members.sum(it => min(left[it], 0)) == min(due, 0)
+  }
 }
 
 // Each saved line stands, or names the bill that superseded it.
@@ -272,6 +326,7 @@ fn compare_lines(model: [Known]) {
 fn compare(model: [Known]) {
   compare_lines(model)
   report = manager().get("/buildings/1/report?through=2026-01-04")
+  check_families(model, report)
   compare_balances(model, report)
   expect report.json_at("balance.paid") == "{Money.units(model.sum(bill => bill.paid))}"
   expect report.json_at("balance.left_to_pay")
@@ -366,7 +421,16 @@ fn approve_and_pay_all(edit model: List<Known>, edit rng: random.Rng) {
   }
 }
 
-// The test above seldom pays a bill that's then canceled, so here every bill is paid. Most are from
+// Takes back enough that a family often has both a credit and something to pay.
+fn refund_some(edit model: List<Known>, edit rng: random.Rng) {
+  for at in in_order(model, :approved) {
+    cents = 1 + rng.below(300)
+    expect pay(at + 1, Money.units(-cents), "refund").status() == 201
+    model[at].paid -= cents
+  }
+}
+
+// The first test seldom pays a bill that's then canceled, so here every bill is paid. Most are from
 // one utility, and they're approved in any order.
 test "money is carried as in the model" (papers: [Paper; 8], seed: u16) {
   set_time_limit(5m)
@@ -381,6 +445,8 @@ test "money is carried as in the model" (papers: [Paper; 8], seed: u16) {
     }
 
     approve_and_pay_all(edit model, edit rng)
+    compare(model)
+    refund_some(edit model, edit rng)
     compare(model)
   })
 }
@@ -441,6 +507,8 @@ test "rebills for several months, meters and kinds agree with the model" (seed: 
 
     compare(model)
     approve_and_pay_all(edit model, edit rng)
+    compare(model)
+    refund_some(edit model, edit rng)
     compare(model)
   })
 }
