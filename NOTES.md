@@ -1,9 +1,7 @@
 # Notes
 
 ## Open questions
-- **Should a replacement's share grow when it's replaced by a dearer bill?** It doesn't, since the owner's rule pays each "up to its total", and so a clerk can be asked for money that's already paid. We pay 500.00 on an estimate. A rebill of 45.00 is dated the day before the notice that cancels the estimate, and is then corrected to 520.00. The correction has 475.00 left to pay, while 455.00 sits on the notice. Dated the day after, it would have 20.00. The same happens to the first of two rebills that split a bill. The building's balance is right either way. The alternative is to pay each replacement up to what its own replacements now charge, and a notice last.
 - **Should a cancellation follow a bill that's entered again?** It doesn't, since it names one entry. If a canceled bill is rejected as mistyped and entered again, the new entry stands and is owed until a clerk cancels it too. And a bill may cancel a rejected entry, which does nothing to the right one. The alternative is to go by number and date, but then a bill that was canceled by mistake couldn't be entered again.
-- **Should the money on a bill that isn't canceled go to the replacement that was issued first?** It goes to the one that's approved first. We pay 500.00 on January's estimate. One bill charges 450.00 for January and 400.00 for February, and a later one corrects January to 470.00. Approved in that order, they have 0.00 and 370.00 left to pay, and in the other, 400.00 and -30.00. The alternative is the rule for canceled bills, which would move money on saved bills too.
 
 ## What must always hold
 1. No day on a meter is approved twice for the same kind of charge.
@@ -13,7 +11,8 @@
 5. The manager is shown every unbilled day and every day that's billed twice, and no other.
 6. A building's balance is the approved charges that still stand, less all that was paid.
 7. Only the manager approves a bill, and only clerks and the manager see or enter money.
-8. Money never moves to another utility's bill, and carrying it never changes a building's balance.
+8. Carrying loses no cent, never takes money out of a family or to another utility's bill, and never changes a building's balance with any utility.
+9. No bill has something left to pay while another in its family holds a credit.
 
 ## Other rules
 ### Bills
@@ -36,8 +35,12 @@
 - A bill's replacements are the approved bills that cancel it or superseded one of its lines. A pending or rejected bill gets nothing.
 - Take each meter, kind and day of a canceled bill. If no approved bill that cancels it charges for that day again, then the earliest later approved bill of the same utility that does is also a replacement. It stays one if it's superseded in turn, and the money then moves on.
 - The order of approval makes no difference to a canceled bill's replacements. If several bills would supersede one of its lines, the first that was issued counts, whichever the meter's history names.
+- The money on a bill that isn't canceled goes first to the replacement that was approved first, since that's the one on record as superseding its line.
 - A partly superseded bill pays its remaining lines first, and passes on the rest. Several replacements are paid in order of issue, each up to its total, and the last takes what's left.
-- An overpayment stays on its bill as a credit, and lowers the building's balance with that utility.
+- An approved bill and its replacements are one **family**, and so are families that share a bill, however long the chain. Pending and rejected bills join nothing.
+- Once payments have been carried, each bill that holds a credit (a negative `left_to_pay`), in order of issue, pays the bills of its family that have something left to pay, in order of issue, each up to what's left. They may be earlier or later than it. Each such move is one more entry in `carried_out` and `carried_in`, after those for replacements, in the order made.
+- What remains of a credit stays on its bill, and lowers the building's balance with that utility.
+- All of this is worked out afresh, so a later payment, refund or approval can change it. Payments stay on record as entered.
 
 ### Readings and checks
 - A meter has at most one reading a day, taken as that day begins. They run from the day after its first to the day after its last.

@@ -66,7 +66,8 @@ Apart from the locks, these are about the functions that decide, for any input o
 - **Days approved twice** (src/history.stet). Given a history that bills no day twice, a bill is reported to clash exactly when adding it would make a meter's day billed twice for one kind. The clashing days that a preview lists are only tested.
 - **Superseding** (src/history.stet). An approval drops exactly the lines that the rule in NOTES.md says, including those of a bill that comes after its replacement, and adds no others. No line goes unless a later bill of its own utility cancels it or charges for each of its days. The list that's handed over for saving has just the dropped lines, each with the bill that superseded it and the reason. Fitting the same bills in any order leaves the same lines standing. Finding the mistyped bills, whose lines are left out of a history, is only tested.
 - **A bill's replacements** (src/replacements.stet, src/ledger.stet). Given approved bills in order of issue, each replacement is a later bill of the same utility. Of such bills, a canceled one's are exactly those that cancel it, the first to supersede each of its lines, and the first to charge for each day that no cancellation charges for. Any other bill's are exactly those on record as superseding its lines. If the utility charges for a canceled day again, so does one of the replacements. Working out each meter and kind alone finds the same bills as the whole papers would.
-- **Payments** (src/carry.stet). What counts as paid adds up to what was paid, to the cent. Money moves only from a bill to one of its replacements, and the moves account for all of it. A bill that's wholly replaced keeps nothing, and one that's partly replaced keeps what it still charges, or all that it has if that's less. Several replacements are paid in order, each up to its total, and the last takes the rest. That doesn't rule out one of them holding a credit while another asks for money (the first question in NOTES.md).
+- **Payments** (src/carry.stet), before credits are shared. What counts as paid adds up to what was paid, to the cent. Money moves only from a bill to one of its replacements, and the moves account for all of it. A bill that's wholly replaced keeps nothing, and one that's partly replaced keeps what it still charges, or all that it has if that's less. Several replacements are paid in order, each up to its total, and the last takes the rest.
+- **Credits** (src/families.stet). Two bills are put in one family exactly when a chain of replacements joins them. Once credits are shared, no bill has something left to pay while another in its family holds a credit. Sharing moves money only from a credit to a bill that has something to pay, with both taken in order of issue, and takes neither past zero. No move leaves a family, and what's left to pay in each adds up to what it owes less what was paid on it.
 - **Balances** (src/ledger.stet). What's left to pay on a bill is what it owes, less what was paid on it and carried in, plus what was carried out. Over a building, and over each utility, that adds up to what's owed less what was paid. Each bill's sums of lines and payments come from SQL. Those, the lists of which bills the money came from and went to, and the report's totals are only tested.
 - **Unbilled days and days billed twice** (src/outlook.stet). With the pending bills fitted in, a meter's unbilled days for a kind are exactly those in service, up to `through`, that have no line. Its days billed twice are exactly those with two or more, on any date. The lines that count are those that approving the pending bills would leave. That the report asks about every meter, with its own dates and kinds, is only tested.
 - **What a query may leave out** (src/proofs/). An approval supersedes the same lines, and is refused in the same cases, if it sees only the bills that share a day or a cancellation with the new one. Replacements are the same with only the lines on canceled days. The same lines of a meter stand if the report looks at that meter alone. That the queries return those rows is only tested.

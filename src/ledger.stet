@@ -131,7 +131,7 @@ fn work_out(approved: [Sums], lines: [Line]) -> List<Balance> {
   }
 
   claim every at, it in result {
-    it.left_to_pay == it.owed - carry.settle(as_debts(approved, lines)).held[at]
+    it.left_to_pay == families.settle(as_debts(approved, lines)).left[at]
   }
 
   // No bill has something left to pay while another in its family holds a credit.
@@ -158,7 +158,9 @@ fn work_out(approved: [Sums], lines: [Line]) -> List<Balance> {
   }
 
   debts = as_debts(approved, lines)
-  settled = carry.settle(debts)
+  settled = families.settle(debts)
+  spec utilities = approved.map(it => it.bill.utility_id)
+  prove families.keeps_together(debts, utilities)
   var found = approved.map(it => Balance {
     bill_id: it.bill.id.value,
     utility_id: it.bill.utility_id,
@@ -184,7 +186,8 @@ fn work_out(approved: [Sums], lines: [Line]) -> List<Balance> {
           + it.carried_out.sum(each => each.amount)
     }
 
-    prove is_later_from_its_utility(approved, move.from, move.to)
+    proof families.kin_stay_together(debts, utilities, move.from, move.to)
+    prove approved[move.from].bill.utility_id == approved[move.to].bill.utility_id
     (from, to) = (found[move.from].bill_id, found[move.to].bill_id)
     found[move.from].carried_out.push(Carried { bill_id: to, amount: move.amount })
     found[move.from].left_to_pay += move.amount
@@ -192,7 +195,7 @@ fn work_out(approved: [Sums], lines: [Line]) -> List<Balance> {
     found[move.to].left_to_pay -= move.amount
   }
 
-  prove every at, it in approved { found[at].left_to_pay == (it.owed else 0) - settled.held[at] }
+  prove every at, it in found { it.left_to_pay == settled.left[at] }
   found
 }
 

@@ -81,7 +81,9 @@ test "each canceled month's payment goes to that month's rebill" {
     _ = approved(draft("03-11", [actual("01-01", "01-31", 450)]))
     expect left_to_pay([3, 4]) == ["-500.00", "-50.00"]
     _ = approved(Draft { ..draft("03-11", [actual("02-01", "02-28", 520)]), number: "T" })
-    expect left_to_pay([3, 4, 5]) == ["0.00", "-50.00", "20.00"]
+    expect left_to_pay([3, 4, 5]) == ["0.00", "-30.00", "0.00"]
+    expect carried(4, "in") == `[{"bill_id":1,"amount":500.00}]`
+    expect carried(5, "in") == `[{"bill_id":2,"amount":500.00},{"bill_id":4,"amount":20.00}]`
   })
 }
 
@@ -98,7 +100,8 @@ test "the days that a cancellation leaves out take their money to the bill that 
 test "a rebill may run on past the canceled days" {
   with_canceled_estimates(() => {
     _ = approved(draft("04-03", [actual("02-28", "03-31", 600)]))
-    expect left_to_pay([3, 4]) == ["-500.00", "100.00"]
+    expect left_to_pay([3, 4]) == ["-400.00", "0.00"]
+    expect carried(4, "in") == `[{"bill_id":2,"amount":500.00},{"bill_id":3,"amount":100.00}]`
   })
 }
 

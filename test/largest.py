@@ -55,9 +55,9 @@ def add_meter(name, first_day, **device):
     return call("POST", "/buildings/1/meters", details)["id"]
 
 
-def approve(number, lines, **more):
+def approve(number, lines, building_id=1, **more):
     total = sum(line["amount"] for line in lines)
-    body = dict(building_id=1, utility_id=1, number=number, issued_on="2026-01-01", total=total, lines=lines, **more)
+    body = dict(building_id=building_id, utility_id=1, number=number, issued_on="2026-01-01", total=total, lines=lines, **more)
     id = call("POST", "/bills", body)["id"]
     call("POST", f"/bills/{id}/approve")
     return id
@@ -153,6 +153,26 @@ def a_line_every_day_canceled_and_billed_again():
     call("POST", f"/bills/{id}/reject")
 
 
+def one_family_of_12_000_bills():
+    building = call("POST", "/buildings", dict(name="Depot"))["id"]
+    details = dict(name="m", unit="kWh", first_day=month(0), device=dict(serial="s", digits=5, start=0))
+    meter = call("POST", f"/buildings/{building}/meters", details)["id"]
+    line = dict(meter_id=meter, kind="supply", first_day=month(0), last_day=month(0), amount=1)
+    first = approve("F", [line], building_id=building)
+
+    # Half of the notices hold a credit of 2.00, and the others have 3.00 left to pay.
+    sql(f"""insert into bill (building_id, utility_id, number, issued_on, is_correction, cancels, total, entered_by)
+            select {building}, 1, n, '2026-01-02', false, '{{{first}}}', 0, 1 from generate_series(1, 12000) n""")
+    sql(f"""update bill set status = 'approved', decided_by = 1 where id > {first};
+            update line set stands = false, superseded_by = {first + 1}, reason = 'canceled' where bill_id = {first};
+            insert into payment (bill_id, amount, paid_on, reference, entered_by)
+            select id, 2 - id % 2 * 5, '2026-01-02', 'r', 1 from bill where id > {first}""")
+
+    shown = timed("report on a family of 12,000 bills", "GET", f"/buildings/{building}/report")["open_bills"]
+    assert [it["left_to_pay"] for it in shown] == [3] * 2000
+    assert timed("a balance there", "GET", f"/bills/{shown[0]['bill_id']}/balance") == shown[0]
+
+
 with open("server.log", "w") as log:
     server = subprocess.Popen([os.environ["PROGRAM"]], env=dict(os.environ, ADMIN_TOKEN=TOKEN), stderr=log)
 try:
@@ -169,6 +189,7 @@ try:
     ten_years_of_estimates_and_one_rebill()
     a_reading_every_day_on_the_largest_dial()
     a_line_every_day_canceled_and_billed_again()
+    one_family_of_12_000_bills()
 except BaseException:
     print(open("server.log").read()[-3000:])
     raise
