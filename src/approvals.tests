@@ -109,16 +109,6 @@ test "a bill only counts as mistyped once it and its copy are both approved" {
   })
 }
 
-// This pins what happens today. NOTES.md asks the owner whether it should.
-test "a cancellation doesn't follow a bill that's rejected and entered again" {
-  at_headquarters(() => {
-    _ = approved(Draft { ..draft("03-01", []), cancels: [january().enter()] })
-    expect manager().post("/bills/1/reject", "").status() == 204
-    _ = approved(january())
-    expect bills_that_stand() == ["3"]
-  })
-}
-
 test "a day isn't approved twice, even from another utility" {
   at_headquarters(() => {
     _ = approved(january())

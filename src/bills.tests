@@ -2,6 +2,8 @@ import keys
 import tasks
 import time
 import server/scenarios { Reply }
+import ./approvals { approve_bill, approved }
+import ./ledger { notice }
 import ./main { fake_keys, hire, manager, with_server }
 import ./meters { add_headquarters, main_meter }
 
@@ -122,5 +124,83 @@ test "a bill is entered once, even by two clerks at once, unless the copy cancel
     expect tasks.map_index(2, _ => january().send().status()).sorted() == [201, 409]
     expect Draft { ..january(), cancels: [1] }.send().status() == 201
     expect Draft { ..january(), cancels: [1] }.send().text_at("code") == "already_entered"
+  })
+}
+
+pub fn Draft.confirm(self) -> Reply {
+  manager().post("/bills?confirm_canceled=true", json.encode(self))
+}
+
+pub fn rejected(id: Int) -> Int {
+  expect manager().post("/bills/{id}/reject", "").status() == 204
+  id
+}
+
+// The status, and for a refusal its code and the ids in its message.
+pub fn summary(reply: Reply) -> Text {
+  if reply.status() == 201 { return "201" }
+  ids = reply.text_at("error").words().filter(word => word.to_int() is not none)
+  "{reply.status()} {reply.text_at("code")} {ids.join(" ")}".trim()
+}
+
+fn number_100(amount: Amount) -> Draft {
+  Draft { ..draft("02-03", [actual("01-01", "01-31", amount)]), number: "100" }
+}
+
+fn building_owes() -> Text {
+  manager().get("/buildings/1/report").json_at("balance.left_to_pay")
+}
+
+test "a canceled bill that was rejected is only entered again if the clerk confirms it" {
+  at_headquarters(() => {
+    canceling = notice("02-20", [number_100(50).enter()]).enter()
+    if each(false, true) { expect approve_bill(canceling).status() == 200 }
+    _ = rejected(1)
+    expect summary(number_100(500).send()) == "409 was_canceled 2"
+    expect manager().get("/bills").int_at("items.size") == 2
+
+    expect approve_bill(number_100(500).confirm().int_at("id")).status() == 200
+    expect building_owes() == "500.00"
+    _ = approved(notice("02-21", [3]))
+    expect building_owes() == "0.00"
+  })
+}
+
+test "a cancellation that was rejected doesn't stop a bill from being entered again" {
+  at_headquarters(() => {
+    _ = (rejected(notice("02-20", [number_100(50).enter()]).enter()), rejected(1))
+    expect number_100(500).send().status() == 201
+  })
+}
+
+test "a cancellation has to name the entry that took the place of a mistyped one" {
+  at_headquarters(() => {
+    if each(false, true) {
+      _ = approved(Draft { ..number_100(500), cancels: [approved(number_100(50))] })
+    } else {
+      _ = (rejected(number_100(50).enter()), approved(number_100(500)))
+    }
+
+    expect summary(notice("02-20", [1]).send()) == "400 cannot_cancel 2"
+    expect summary(notice("02-20", [1]).confirm()) == "400 cannot_cancel 2"
+    _ = approved(notice("02-20", each([2], [1, 2])))
+    expect building_owes() == "0.00"
+    expect summary(Draft { ..number_100(5), cancels: [1] }.send()) == "409 already_entered 2"
+  })
+}
+
+test "a rejected bill that wasn't entered again can still be canceled" {
+  at_headquarters(() => {
+    rebill = Draft { ..draft("02-20", [actual("01-01", "01-31", 500)]), number: "101" }
+    _ = approved(Draft { ..rebill, cancels: [rejected(number_100(900).enter())] })
+    expect building_owes() == "500.00"
+  })
+}
+
+test "of a bill that's entered again and a notice for its old entry, one is refused in any race" {
+  at_headquarters(() => {
+    papers: List<Draft> = [number_100(500), notice("02-20", [rejected(number_100(50).enter())])]
+    got = simulate(only: [], () => tasks.map(papers, paper => summary(paper.send())))
+    expect got == ["201", "400 cannot_cancel 2"] or got == ["409 was_canceled 2", "201"]
   })
 }

@@ -22,7 +22,7 @@ fn paid(bill: Draft) -> Int {
   id
 }
 
-fn notice(issued: Str, cancels: [Int]) -> Draft { Draft { ..draft(issued, []), cancels } }
+pub fn notice(issued: Str, cancels: [Int]) -> Draft { Draft { ..draft(issued, []), cancels } }
 
 fn both_months(issued: Str, amount: Amount) -> Draft {
   draft(issued, [actual("01-01", "02-28", amount)])
