@@ -1,4 +1,5 @@
 import keys
+import random
 import tasks
 import time
 import server/scenarios { Reply }
@@ -202,5 +203,90 @@ test "of a bill that's entered again and a notice for its old entry, one is refu
     papers: List<Draft> = [number_100(500), notice("02-20", [rejected(number_100(50).enter())])]
     got = simulate(only: [], () => tasks.map(papers, paper => summary(paper.send())))
     expect got == ["201", "400 cannot_cancel 2"] or got == ["409 was_canceled 2", "201"]
+  })
+}
+
+// A plain model of entering, written from NOTES.md. A bill's id is its position plus one.
+data Sent { id: Int, paper: Draft, status: Status = :pending }
+
+fn entries_of(model: [Sent], paper: Draft) -> List<Sent> {
+  model.filter(it => {
+    (it.paper.building_id, it.paper.utility_id, it.paper.number, it.paper.issued_on)
+      == (paper.building_id, paper.utility_id, paper.number, paper.issued_on)
+  })
+}
+
+fn current_entry(model: [Sent], paper: Draft) -> Int? {
+  entries_of(model, paper).last_where(it => it.status != :rejected).map(it => it.id)
+}
+
+fn expected_answer(model: [Sent], new: Draft, is_confirmed: Bool) -> Text {
+  if current_entry(model, new) is some(id) and not new.cancels.has(id) {
+    return "409 already_entered {id}"
+  }
+
+  missed = new.cancels.filter_map(id => current_entry(model, model[id - 1].paper))
+  if missed.filter(id => not new.cancels.has(id)).min() is some(id) {
+    return "400 cannot_cancel {id}"
+  }
+
+  earlier = entries_of(model, new)
+  if not is_confirmed and earlier.all(it => it.status == :rejected) {
+    for other in model {
+      if other.status != :rejected and earlier.any(it => other.paper.cancels.has(it.id)) {
+        return "409 was_canceled {other.id}"
+      }
+    }
+  }
+
+  "201"
+}
+
+// There are few numbers and dates, so a bill is often entered again. Its line never meets another.
+fn draw_paper(model: [Sent], edit rng: random.Rng) -> Draft {
+  (building_id, utility_id) = [(1, 1), (1, 1), (1, 1), (1, 1), (1, 2), (2, 1)][rng.below(6)]
+  day = "01-{(model.size + 1).zero_pad(2)}"
+  var paper = Draft {
+    ..draft("02-0{1 + rng.below(2)}", [Charge { ..actual(day, day, 1), meter_id: building_id }]),
+    building_id,
+    utility_id,
+    number: "{rng.below(3)}",
+  }
+
+  for was in model {
+    is_sibling = was.paper.building_id == building_id and was.paper.utility_id == utility_id
+    if is_sibling and was.paper.issued_on <= paper.issued_on and rng.below(4) == 0 {
+      paper.cancels.push(was.id)
+    }
+  }
+
+  rng.shuffle(edit paper.cancels)
+  paper
+}
+
+test "bills that are entered again, canceled and rejected agree with a plain model" (seed: u16) {
+  set_time_limit(5m)
+  at_headquarters(() => {
+    _ = manager().post("/buildings", `{"name":"Depot"}`)
+    _ = manager().post("/buildings/2/meters", main_meter)
+    var model = List<Sent>(), rng = random.new(seed)
+    for _ in 0..30 {
+      (paper, is_confirmed) = (draw_paper(model, edit rng), rng.below(4) == 0)
+      got = summary(if is_confirmed { paper.confirm() } else { paper.send() })
+      expect got == expected_answer(model, paper, is_confirmed)
+      if got == "201" { model.push(Sent { id: model.size + 1, paper }) }
+
+      for edit it in model {
+        if it.status != :pending or rng.below(2) == 0 { continue }
+        it.status = if rng.below(3) == 0 { :approved } else { :rejected }
+        if it.status == :approved {
+          expect approve_bill(it.id).status() == 200
+        } else {
+          _ = rejected(it.id)
+        }
+      }
+    }
+
+    expect manager().get("/bills").int_at("items.size") == model.size
   })
 }
