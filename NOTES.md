@@ -1,7 +1,7 @@
 # Notes
 
 ## Open questions
-- **Should a cancellation follow a bill that's entered again?** It doesn't, since it names one entry. If a canceled bill is rejected as mistyped and entered again, the new entry stands and is owed until a clerk cancels it too. And a bill may cancel a rejected entry, which does nothing to the right one. The alternative is to go by number and date, but then a bill that was canceled by mistake couldn't be entered again.
+None.
 
 ## What must always hold
 1. No day on a meter is approved twice for the same kind of charge.
@@ -13,6 +13,7 @@
 7. Only the manager approves a bill, and only clerks and the manager see or enter money.
 8. Carrying loses no cent, never takes money out of a family or to another utility's bill, and never changes a building's balance with any utility.
 9. No bill has something left to pay while another in its family holds a credit.
+10. A canceled bill whose entries are all rejected is only entered again if the clerk confirms it.
 
 ## Other rules
 ### Bills
@@ -28,7 +29,10 @@
 - A line that shares a day and a meter with an estimated line of its bill is an estimate too.
 - A bill's lines must add up to its `total`, which leaves out any balance brought forward, and can't charge one meter's day twice for one kind. Tiers, or several taxes, go in one line with no `rate`. Peak and off-peak registers are separate meters.
 - A bill is never edited. A pending one is rejected and entered again, and an approved one is canceled by another. A cancellation may have no lines.
-- A utility's bill for a building is refused if one with its number and date is already there and not rejected, unless it cancels that one.
+- The **entries** of one bill are those with the same building, utility, number and date. Its **current** entry is the last that isn't rejected. A new entry is refused unless it cancels the current one, if there is one.
+- Whatever cancels one of a bill's entries must cancel the current one. If several are missed, the clerk is told of the one that was entered first. A rejected bill that wasn't entered again can still be canceled.
+- If every earlier entry of a bill is rejected, and a pending or approved bill cancels any of them, it's only entered again with `?confirm_canceled=true`. The clerk is told of the first such canceling bill that was entered. The new entry then stands until a clerk cancels it too.
+- The flag lifts no other refusal, and the clerk is only asked for it once nothing else is wrong with the bill. `already_entered` comes before a missed entry's `cannot_cancel`.
 
 ### Payments
 - Only an approved bill is paid, and a `reference` is used once on each. A refund or a reversal is a payment with a negative amount.

@@ -1,6 +1,6 @@
 # Utility Bills and Rebills
 
-An HTTP service on Postgres that fits estimated, corrected and reissued utility bills into one history per meter. It decides which lines supersede which, checks them against your own readings, carries payments onto replacements, and shows each building's unbilled days, days billed twice and true balance. SPEC.md is the brief, and NOTES.md has the open questions and the finer rules.
+An HTTP service on Postgres that fits estimated, corrected and reissued utility bills into one history per meter. It decides which lines supersede which, checks them against your own readings, carries payments onto replacements, and shows each building's unbilled days, days billed twice and true balance. SPEC.md is the brief, and NOTES.md has the finer rules.
 
 ## Running it
 It needs Postgres 14 or later, with the `btree_gist` extension that comes with it.
@@ -46,7 +46,7 @@ Send `Authorization: Bearer TOKEN`. A manager may use every route. Lists other t
 | `PUT, DELETE /meters/:id/readings/:day` | facilities | `value`. DELETE also removes a replacement |
 | `PUT /meters/:id/replacements/:day` | facilities | The old dial's `final_value`, and the `new_device` |
 | `GET, POST /utilities` | clerk | `name` |
-| `POST /bills` | clerk | As above, and optionally `is_correction` |
+| `POST /bills` | clerk | As above, and optionally `is_correction`. See below for `?confirm_canceled=true` |
 | `GET /bills`, `GET /bills/:id` | clerk | The list filters by `building_id` and `status` |
 | `GET /bills/:id/checks` | clerk | Consumption and prices that look wrong |
 | `GET /bills/:id/preview` | clerk | What approving it would supersede, and any days that stop it |
@@ -60,17 +60,33 @@ Send `Authorization: Bearer TOKEN`. A manager may use every route. Lists other t
 
 A device has a `serial`, its dial's `digits`, its `start` and optionally a `multiplier`. A line's `kind` is `supply`, `delivery`, `sewer`, `demand`, `service`, `tax`, `credit` or `other`. A meter's `charges` are the kinds that it should be billed for every day, by default just `supply`.
 
+## A canceled bill that's entered again
+A cancellation names one entry, and doesn't follow the bill to another, since the service can't know what the clerk meant. It warns instead. Entries of one bill have the same building, utility, number and date. Each of these refusals gives a bill's id, and saves nothing.
+
+| Refusal | Why | What the clerk does |
+|-|-|-|
+| 409 `was_canceled` | All of this bill's entries are rejected, and the bill in the message cancels one of them | Look at that bill. If the utility did cancel this one, leave it out, since nothing is owed on it. If it's needed on record, or the cancellation was a mistake, send it again with `?confirm_canceled=true`. Once approved it's owed in full, so unless it really is, also enter a notice that cancels the new entry |
+| 400 `cannot_cancel` | `cancels` lists an entry of a bill, but not the last one that isn't rejected, which is in the message | Put that id in `cancels`, beside the other or in its place. The flag doesn't lift this. If the message has no id, `cancels` repeats a bill, or lists one that isn't an earlier bill of this utility and building |
+| 409 `already_entered` | The entry in the message has this number and date, and isn't rejected | If that entry is wrong, reject it while it's pending, or else list it in `cancels` |
+
+In these cases there's no warning, and the entry that stands is owed until a clerk cancels it:
+- The slip was in the number or the date, so the new entry counts as another bill.
+- A canceled bill has an entry that isn't rejected, and is entered again as a copy that cancels that entry.
+- A notice names only a pending copy, which is then rejected while the first entry stands. Naming both avoids this.
+- The bills were saved before these refusals were added.
+
 ## What's proved
 Apart from the locks, these are about the functions that decide, for any input on which they return. A proof can't see what a SQL statement does, so loading their inputs, and saving and showing their answers, is only tested.
 
 - **Days approved twice** (src/history.stet). Given a history that bills no day twice, a bill is reported to clash exactly when adding it would make a meter's day billed twice for one kind. The clashing days that a preview lists are only tested.
 - **Superseding** (src/history.stet). An approval drops exactly the lines that the rule in NOTES.md says, including those of a bill that comes after its replacement, and adds no others. No line goes unless a later bill of its own utility cancels it or charges for each of its days. The list that's handed over for saving has just the dropped lines, each with the bill that superseded it and the reason. Fitting the same bills in any order leaves the same lines standing. Finding the mistyped bills, whose lines are left out of a history, is only tested.
+- **Entering a bill again** (src/entries.stet). Given a utility's bills for a building, a new one gets each of the three refusals above, with the right id, in exactly the cases that NOTES.md gives. So a canceled bill whose entries are all rejected is refused unless the clerk confirms it. The route only succeeds if there was no refusal, with the flag as it was sent, and loads the entries after locking a building. The `cannot_cancel` that has no id, and each refusal's status and message, are only tested.
 - **A bill's replacements** (src/replacements.stet, src/ledger.stet). Given approved bills in order of issue, each replacement is a later bill of the same utility. Of such bills, a canceled one's are exactly those that cancel it, the first to supersede each of its lines, and the first to charge for each day that no cancellation charges for. Any other bill's are exactly those on record as superseding its lines. If the utility charges for a canceled day again, so does one of the replacements. Working out each meter and kind alone finds the same bills as the whole papers would.
 - **Payments** (src/carry.stet), before credits are shared. What counts as paid adds up to what was paid, to the cent. Money moves only from a bill to one of its replacements, and the moves account for all of it. A bill that's wholly replaced keeps nothing, and one that's partly replaced keeps what it still charges, or all that it has if that's less. Several replacements are paid in order, each up to its total, and the last takes the rest.
 - **Credits** (src/families.stet). Two bills are put in one family exactly when a chain of replacements joins them. Once credits are shared, no bill has something left to pay while another in its family holds a credit. Sharing moves money only from a credit to a bill that has something to pay, with both taken in order of issue, and takes neither past zero. No move leaves a family, and what's left to pay in each adds up to what it owes less what was paid on it.
 - **Balances** (src/ledger.stet). What's left to pay on a bill is what it owes, less what was paid on it and carried in, plus what was carried out. Over a building, and over each utility, that adds up to what's owed less what was paid. Each bill's sums of lines and payments come from SQL. Those, the lists of which bills the money came from and went to, and the report's totals are only tested.
 - **Unbilled days and days billed twice** (src/outlook.stet). With the pending bills fitted in, a meter's unbilled days for a kind are exactly those in service, up to `through`, that have no line. Its days billed twice are exactly those with two or more, on any date. The lines that count are those that approving the pending bills would leave. That the report asks about every meter, with its own dates and kinds, is only tested.
-- **What a query may leave out** (src/proofs/). An approval supersedes the same lines, and is refused in the same cases, if it sees only the bills that share a day or a cancellation with the new one. Replacements are the same with only the lines on canceled days. The same lines of a meter stand if the report looks at that meter alone. That the queries return those rows is only tested.
+- **What a query may leave out** (src/proofs/). An approval supersedes the same lines, and is refused in the same cases, if it sees only the bills that share a day or a cancellation with the new one. Replacements are the same with only the lines on canceled days. A new bill gets the same answer from only its own entries, those of the bills that it cancels, and the bills that cancel one of its own. The same lines of a meter stand if the report looks at that meter alone. That the queries return those rows is only tested.
 - **Consumption** (src/dials.stet). It's never negative. Each reading is measured on the dial that was in place, as the distance forward from its last position, and no day is skipped or counted twice. The measuring fails only on a value that its dial can't show.
 - **Checks on a bill** (src/consumption.stet). Each line and each unbroken run gets the verdict that NOTES.md gives, and `is_loaded` and the check of a price follow their rules. Whatever was really used between the readings, a quantity within 2% and one unit of it is never called too high or too low. With a reading at each end of its days, any other is. Which lines are checked, and `needs_a_look`, are only tested.
 - **Locks** (src/main.stet). In every route, the function that records a decision on a bill is called only after a building has been locked in that transaction, and readings are written only after a meter has. Nothing proves that a route doesn't set a bill's status by a statement of its own. The route that approves goes on only if it found no clash. That a lock is on the right row and makes others wait is only tested.
@@ -78,7 +94,7 @@ Apart from the locks, these are about the functions that decide, for any input o
 ## What's only tested or checked at run time
 - Postgres checks at each commit that no two lines stand on one meter's day for one kind, that only an approved bill's lines stand, that a decision is final and an approval is a manager's, and that a payment is on an approved bill and is never changed or deleted. A new bill has to be pending, add up, have only its building's meters, and cancel only its own utility's earlier bills for that building. No bill or line can be deleted. It doesn't check that a superseded line had a reason to go.
 - Each balance checks that its bills came in order of issue.
-- Generated runs compare the whole server with a day-by-day model: each saved line, each bill's balance, and the report's days (src/model.tests). Their bills have several meters, kinds, lines and cancellations, and no approval may change the days that the report foresaw.
+- Generated runs compare the whole server with a day-by-day model: each saved line, each bill's balance, and the report's days (src/model.tests). Their bills have several meters, kinds, lines and cancellations, and no approval may change the days that the report foresaw. Other runs enter, cancel and reject bills that share a number and date, and compare each answer with a model, and the entries that are loaded with the proof's definition (src/bills.tests).
 - The queries for an approval and for a balance are compared with the definitions that the proofs use, on every run of days in a short window. The report's queries are tested by the model and by examples, and doubtful rollovers by examples.
 - Every route is tried as each role, and facilities staff get the same replies with or without a bill and its payment (src/access.tests). Approvals, rejections, payments, bills and readings that race are tested, and so are a payment whose reply is lost and an outage of the database.
-- test/largest.py runs the built server on 60,000 lines in one building, and 13,000 readings of one meter. A report takes under a second, even with 4,000 cancellations pending, and a rebill that supersedes all of those lines about five. Once they're all canceled and billed again, a bill's balance takes about a second, and a report one or two.
+- test/largest.py runs the built server on 60,000 lines in one building, and 13,000 readings of one meter. A report takes under a second, even with 4,000 cancellations pending, and a rebill that supersedes all of those lines about five. Once they're all canceled and billed again, a bill's balance takes about a second, and a report one or two. A report on a family of 12,000 bills takes under a second, and so does a notice for 500 bills that have 24 entries each.

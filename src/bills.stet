@@ -11,6 +11,7 @@ import server/verbs { Verbs }
 import ./access { Bills, Clerk }
 import ./buildings
 import ./days { Span }
+import ./entries { Entry, Heading }
 import ./history
 import ./utilities { Utility }
 import ./values { Amount, Day, Kind, Name, Paging, Quantity, Rate }
@@ -18,7 +19,12 @@ import ./values { Amount, Day, Kind, Name, Paging, Quantity, Rate }
 pub fn add_routes(edit router: http.Router<Text>) {
   router.read("GET /bills", list)
   router.query("GET /bills/:id", show)
-  router.with(http.Options { max_body: 256 << 10 }, group => group.change("POST /bills", enter))
+
+  // This may work through every entry of the 500 bills that it cancels.
+  router.with(
+    http.Options { max_body: 256 << 10, cpu: 5s },
+    group => group.change("POST /bills", enter),
+  )
 }
 
 pub type Status = pending | approved | rejected
@@ -224,6 +230,10 @@ fn NewBill.validate(self) {
   error.check(sum == @total, "the lines don't add up to the total", code: "wrong_total")
 }
 
+fn NewBill.siblings(self, clerk: Clerk) -> access.Table<Bills> {
+  access.bills(clerk).where("building_id = {@building_id} and utility_id = {@utility_id}")
+}
+
 fn NewBill.check_references(self, clerk: Clerk, edit tx: Tx) {
   _ = error.found(tx.find<Utility>(access.utilities(clerk), @utility_id))
 
@@ -232,10 +242,8 @@ fn NewBill.check_references(self, clerk: Clerk, edit tx: Tx) {
     fail error.bad_request("lines[{at}] isn't for a meter of this building", code: "wrong_meter")
   }
 
-  siblings =
-    access.bills(clerk).where("building_id = {@building_id} and utility_id = {@utility_id}")
   canceled = tx.all<Int>(
-    "select id from {siblings} where id = any({@cancels}) and issued_on <= {@issued_on}"
+    "select id from {@siblings(clerk)} where id = any({@cancels}) and issued_on <= {@issued_on}"
   )
   if canceled.size != @cancels.size {
     fail error.bad_request(
@@ -243,24 +251,59 @@ fn NewBill.check_references(self, clerk: Clerk, edit tx: Tx) {
       code: "cannot_cancel",
     )
   }
+}
 
-  // A bill that was mistyped and then approved is put right by a copy that cancels it.
-  twin = tx.one<Int>("""
-    select id from {siblings}
-    where number = {@number} and issued_on = {@issued_on} and status <> 'rejected'
-    order by id desc limit 1
+// The entries of this bill and of those that it cancels, and the bills that cancel one of its own.
+// No other can matter (entries.bearing_entries_are_enough).
+fn NewBill.bearing_entries(self, clerk: Clerk, edit tx: Tx) -> List<Entry> {
+  siblings = @siblings(clerk)
+  tx.all<Entry>("""
+    select id, number, issued_on, cancels, status = 'rejected' as is_rejected from {siblings}
+    where (number = {@number} and issued_on = {@issued_on})
+      or (number, issued_on) in (select number, issued_on from {siblings} where id = any({@cancels}))
+      or cancels && array(
+        select id from {siblings} where number = {@number} and issued_on = {@issued_on})
     """)
-  if twin is some(id) and not @cancels.has(id) {
-    fail error.conflict("that bill was entered as bill {id}", code: "already_entered")
+}
+
+fn NewBill.heading(self) -> Heading {
+  Heading { number: @number, issued_on: @issued_on, cancels: @cancels }
+}
+
+fn as_error(refusal: entries.Refusal) -> error.Error {
+  match refusal {
+    :already_entered(id) =>
+      error.conflict("that bill was entered as bill {id}", code: "already_entered")
+    :misses_entry(id) => error.bad_request(
+      "cancels lists an entry of a bill, so it has to list the current one, which is bill {id}",
+      code: "cannot_cancel",
+    )
+    :was_canceled(id) => error.conflict(
+      "bill {id} cancels an earlier entry of that bill, and won't cancel this one: to enter it anyway, send confirm_canceled=true",
+      code: "was_canceled",
+    )
   }
 }
 
+data Confirmed is http.Query { confirm_canceled: Bool = false }
 data NewLine is Row { bill_id: Int, charge: Charge }
 
-fn enter(clerk: Clerk, edit tx: Tx, new: NewBill) -> Created<Bill> {
+fn enter(clerk: Clerk, edit tx: Tx, new: NewBill, confirmed: Confirmed) -> Created<Bill> {
+  // A bill is only entered if nothing spoke against it, once its building was locked.
+  claim before NewBill.bearing_entries(_, _, _) { buildings.lock returned _ }
+  claim if succeeds {
+    any entries.refusal(_, _, is_confirmed) returned refusal {
+      refusal is none and is_confirmed == confirmed.confirm_canceled
+    }
+  }
+
   new.validate()
   buildings.lock(clerk, edit tx, new.building_id)
   new.check_references(clerk, edit tx)
+  saved = new.bearing_entries(clerk, edit tx)
+  if entries.refusal(saved, new.heading(), confirmed.confirm_canceled) is some(why) {
+    fail as_error(why)
+  }
 
   bill = row.required(tx.execute_one<Bill>("""
     insert into {access.bills(clerk)}

@@ -3,6 +3,8 @@ import random
 import tasks
 import time
 import server/scenarios { Reply }
+import server/test_db
+import ./access { test_clerk }
 import ./approvals { approve_bill, approved }
 import ./ledger { notice }
 import ./main { fake_keys, hire, manager, with_server }
@@ -206,6 +208,26 @@ test "of a bill that's entered again and a notice for its old entry, one is refu
   })
 }
 
+test "a refusal doesn't use up an idempotency key, so the clerk can confirm with it" {
+  at_headquarters(() => {
+    _ = notice("02-20", [rejected(number_100(50).enter())]).enter()
+    (keyed, body) = (manager().with_header("idempotency-key", "k"), json.encode(number_100(500)))
+    expect summary(keyed.post("/bills?confirm_canceled=false", body)) == "409 was_canceled 2"
+    for _ in 0..2 {
+      expect keyed.post("/bills?confirm_canceled=true", body).int_at("id") == 3
+    }
+  })
+}
+
+test "the clerk is told of the cancellation that was entered first, whenever it was issued" {
+  at_headquarters(() => {
+    _ = (rejected(number_100(50).enter()), rejected(number_100(60).enter()))
+    _ = rejected(notice("02-10", [1]).enter())
+    _ = (notice("02-25", [2]).enter(), approved(notice("02-15", [1])))
+    expect summary(number_100(500).send()) == "409 was_canceled 4"
+  })
+}
+
 // A plain model of entering, written from NOTES.md. A bill's id is its position plus one.
 data Sent { id: Int, paper: Draft, status: Status = :pending }
 
@@ -264,6 +286,21 @@ fn draw_paper(model: [Sent], edit rng: random.Rng) -> Draft {
   paper
 }
 
+// proofs/entries.stet shows that those entries are enough. This is the other half.
+fn check_loaded_entries(clerk: Clerk, edit tx: Tx, paper: Draft) {
+  new = json.decode<NewBill>(json.encode(paper))
+  saved = tx.all<Bill>("select * from {access.bills(clerk)} order by id")
+    .filter(it => it.building_id == paper.building_id and it.utility_id == paper.utility_id)
+    .map(it => Entry {
+      id: it.id.value,
+      heading: Heading { number: it.number, issued_on: it.issued_on, cancels: it.cancels },
+      is_rejected: it.status == :rejected,
+    })
+
+  expect new.bearing_entries(clerk, edit tx).sorted_by(it => it.id)
+    == saved.filter(it => it.bears_on(saved, new.heading()))
+}
+
 test "bills that are entered again, canceled and rejected agree with a plain model" (seed: u16) {
   set_time_limit(5m)
   at_headquarters(() => {
@@ -272,6 +309,10 @@ test "bills that are entered again, canceled and rejected agree with a plain mod
     var model = List<Sent>(), rng = random.new(seed)
     for _ in 0..30 {
       (paper, is_confirmed) = (draw_paper(model, edit rng), rng.below(4) == 0)
+      with db.Pool = db.new_pool(), db.Db = test_db.of_scene() {
+        db.transaction(tx => check_loaded_entries(test_clerk(), edit tx, paper))
+      }
+
       got = summary(if is_confirmed { paper.confirm() } else { paper.send() })
       expect got == expected_answer(model, paper, is_confirmed)
       if got == "201" { model.push(Sent { id: model.size + 1, paper }) }

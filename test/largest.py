@@ -173,6 +173,32 @@ def one_family_of_12_000_bills():
     assert timed("a balance there", "GET", f"/bills/{shown[0]['bill_id']}/balance") == shown[0]
 
 
+def five_hundred_bills_entered_again_and_again():
+    building = call("POST", "/buildings", dict(name="Annex"))["id"]
+    first = call("POST", "/bills", bill("before", 0, 1, False))["id"] + 1
+    last = first + 11_999
+
+    # Each has 24 entries, of which only the last isn't rejected.
+    columns = "building_id, utility_id, number, issued_on, is_correction, cancels, total, entered_by"
+    sql(f"""insert into bill ({columns})
+            select {building}, 1, n % 500, '2026-01-01', false, '{{}}', 0, 1 from generate_series(0, 11999) n""")
+    sql(f"update bill set status = 'rejected', decided_by = 1 where id between {first} and {last - 500}")
+
+    notice = dict(building_id=building, utility_id=1, number="N", issued_on="2026-01-02", total=0, lines=[])
+    stale, current = list(range(first, first + 500)), list(range(last - 499, last + 1))
+    refused = timed("cancel 500 old entries", "POST", "/bills", dict(notice, cancels=stale), expect=(400,))
+    assert refused["code"] == "cannot_cancel" and refused["error"].endswith(f"bill {current[0]}")
+    id = timed("cancel the current ones", "POST", "/bills", dict(notice, cancels=current))["id"]
+
+    sql(f"""insert into bill ({columns})
+            select {building}, 1, 'N' || n, '2026-01-02', false, array{current}, 0, 1 from generate_series(1, 1000) n""")
+    call("POST", f"/bills/{current[-1]}/reject")
+    again = dict(notice, number="499", issued_on="2026-01-01", cancels=current[:1])
+    refused = timed("enter a bill that 1,000 others cancel", "POST", "/bills", again, expect=(409,))
+    assert refused["code"] == "was_canceled" and f"bill {id} " in refused["error"]
+    timed("confirm it", "POST", "/bills?confirm_canceled=true", again)
+
+
 with open("server.log", "w") as log:
     server = subprocess.Popen([os.environ["PROGRAM"]], env=dict(os.environ, ADMIN_TOKEN=TOKEN), stderr=log)
 try:
@@ -190,6 +216,7 @@ try:
     a_reading_every_day_on_the_largest_dial()
     a_line_every_day_canceled_and_billed_again()
     one_family_of_12_000_bills()
+    five_hundred_bills_entered_again_and_again()
 except BaseException:
     print(open("server.log").read()[-3000:])
     raise
