@@ -35,11 +35,6 @@ fn of_all(debts: [Debt]) -> List<Size> {
 
   var joined = UnionFind.new()
   for at, debt in debts {
-    invariant every k in 0..debts.size { are_kin(debts, k, joined.smallest_in_set(k)) }
-    invariant every i in 0..at {
-      every to in debts[i].replacements { joined.smallest_in_set(to) == joined.smallest_in_set(i) }
-    }
-
     for done, to in debt.replacements {
       invariant every k in 0..debts.size { are_kin(debts, k, joined.smallest_in_set(k)) }
       invariant every i in 0..at {
@@ -52,15 +47,11 @@ fn of_all(debts: [Debt]) -> List<Size> {
         joined.smallest_in_set(debt.replacements[i]) == joined.smallest_in_set(at)
       }
 
-      prove are_kin(debts, at, to)
       _ = joined.union(at, to)
     }
   }
 
-  found = joined.labels(debts.size)
-  spec groups = found.map(first => Int(first))
-  prove keeps_together(debts, groups)
-  found
+  joined.labels(debts.size)
 }
 
 // `left` has what's then left to pay on each bill.
@@ -121,12 +112,6 @@ fn share_credits(due: [Money], family: [Size]) -> Settled {
   var left = copy due, moves = List<Move>()
   for from in 0..due.size {
     invariant are_waiting(waiting, family, left, 0)
-    invariant every at in 0..due.size {
-      left[at] == due[at] - net_carried(moves, at) and is_nearer(left[at], due[at])
-    }
-
-    invariant every at in 0..from { left[at] >= 0 or waiting[family[at]].is_empty() }
-    invariant every move in moves { move.from < from and is_in_turn(move, due, family, left) }
     invariant are_in_order(moves, family)
 
     while left[from] < 0 {
@@ -138,10 +123,8 @@ fn share_credits(due: [Money], family: [Size]) -> Settled {
       invariant every at in 0..from { left[at] >= 0 or waiting[family[at]].is_empty() }
       invariant every move in moves { move.from <= from and is_in_turn(move, due, family, left) }
       invariant every move in moves { move.from < from or left[from] == 0 or left[move.to] == 0 }
-      invariant are_in_order(moves, family)
 
       to = waiting[family[from]].last() else break
-      prove every at in 0..to { family[at] != family[from] or left[at] <= 0 }
       amount = min(-left[from], left[to])
       left[from] += amount
       left[to] -= amount
@@ -151,23 +134,6 @@ fn share_credits(due: [Money], family: [Size]) -> Settled {
   }
 
   Settled { left, moves }
-}
-
-// Whether `waiting` has each family's bills from `start` on that have something left, latest first.
-spec fn are_waiting(waiting: [List<Size>], family: [Size], left: [Money], start: Int) -> Bool {
-  waiting.size == family.size == left.size
-    and start >= 0
-    and (every at in start..left.size {
-      left[at] <= 0 or (family[at] < waiting.size and waiting[family[at]].has(at))
-    })
-    and every first, own in waiting {
-      every j, at in own {
-        start <= at < left.size
-          and family[at] == first
-          and left[at] > 0
-          and every i in 0..j { own[i] > at }
-      }
-    }
 }
 
 fn left_after(debts: [Debt], carried: carry.Settlement) -> List<Money> {

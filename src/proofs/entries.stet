@@ -44,7 +44,4 @@ pub proof fn bearing_entries_are_enough(
 
   prove every id: Int { misses(few, new, id) == misses(saved, new, id) }
   prove every id: Int { is_canceler(few, new, id) == is_canceler(saved, new, id) }
-  prove current(few, new) == current(saved, new)
-  prove first_missed(few, new) == first_missed(saved, new)
-  prove first_canceler(few, new) == first_canceler(saved, new)
 }

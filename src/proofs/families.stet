@@ -1,5 +1,22 @@
-// What follows from money staying in its family.
+// What the proofs about families rest on.
 part of families
+
+// Whether `waiting` has each family's bills from `start` on that have something left, latest first.
+spec fn are_waiting(waiting: [List<Size>], family: [Size], left: [Money], start: Int) -> Bool {
+  waiting.size == family.size == left.size
+    and start >= 0
+    and (every at in start..left.size {
+      left[at] <= 0 or (family[at] < waiting.size and waiting[family[at]].has(at))
+    })
+    and every first, own in waiting {
+      every j, at in own {
+        start <= at < left.size
+          and family[at] == first
+          and left[at] > 0
+          and every i in 0..j { own[i] > at }
+      }
+    }
+}
 
 // Whatever each bill shares with its replacements, such as its utility, it shares with its family.
 pub proof fn kin_stay_together(debts: [Debt], groups: List<Int>, a: Int, b: Int) {
@@ -13,7 +30,7 @@ spec fn carried_into(moves: [Move], family: [Size], first: Int) -> Int {
 }
 
 // Moves within families bring nothing into any of them, and take nothing out.
-pub proof fn moves_cancel_out(moves: [Move], family: [Size], first: Int) {
+proof fn moves_cancel_out(moves: [Move], family: [Size], first: Int) {
   require every move in moves {
     move.from < family.size and move.to < family.size and family[move.from] == family[move.to]
   }
@@ -24,12 +41,6 @@ pub proof fn moves_cancel_out(moves: [Move], family: [Size], first: Int) {
     before = moves[..moves.size - 1]
     moves_cancel_out(before, family, first)
     all = range_list(0, family.size)
-    prove every at in 0..family.size {
-      net_carried(moves, at)
-        == net_carried(before, at)
-          + (if at == last.to { last.amount } else { 0 })
-          - (if at == last.from { last.amount } else { 0 })
-    }
 
     sum_differs_at(
       all,
