@@ -14,6 +14,9 @@ None.
 8. Carrying loses no cent, never takes money out of a family or to another utility's bill, and never changes a building's balance with any utility.
 9. No bill has something left to pay while another in its family holds a credit.
 10. A canceled bill whose entries are all rejected is only entered again if the clerk confirms it.
+11. A settlement's parts add up to its amount, and it changes no other utility's or building's balance.
+12. A settlement never takes a family past zero, either way, even when clerks act at once.
+13. After a reversal, every balance is as if that settlement's parts had never been paid.
 
 ## Other rules
 ### Bills
@@ -35,7 +38,7 @@ None.
 - The flag lifts no other refusal, and the clerk is only asked for it once nothing else is wrong with the bill. `already_entered` comes before a missed entry's `cannot_cancel`.
 
 ### Payments
-- Only an approved bill is paid, and a `reference` is used once on each. A refund or a reversal is a payment with a negative amount.
+- Only an approved bill is paid, and a `reference` is used once on each, not counting the payments of reversed settlements. A refund, or the reversal of a single payment, is a payment with a negative amount.
 - A bill's replacements are the approved bills that cancel it or superseded one of its lines. A pending or rejected bill gets nothing.
 - Take each meter, kind and day of a canceled bill. If no approved bill that cancels it charges for that day again, then the earliest later approved bill of the same utility that does is also a replacement. It stays one if it's superseded in turn, and the money then moves on.
 - The order of approval makes no difference to a canceled bill's replacements. If several bills would supersede one of its lines, the first that was issued counts, whichever the meter's history names.
@@ -43,8 +46,18 @@ None.
 - A partly superseded bill pays its remaining lines first, and passes on the rest. Several replacements are paid in order of issue, each up to its total, and the last takes what's left.
 - An approved bill and its replacements are one **family**, and so are families that share a bill, however long the chain. Pending and rejected bills join nothing.
 - Once payments have been carried, each bill that holds a credit (a negative `left_to_pay`), in order of issue, pays the bills of its family that have something left to pay, in order of issue, each up to what's left. They may be earlier or later than it. Each such move is one more entry in `carried_out` and `carried_in`, after those for replacements, in the order made.
-- What remains of a credit stays on its bill, and lowers the building's balance with that utility.
+- What remains of a credit stays on its bill until a settlement draws on it, and lowers the building's balance with that utility.
 - All of this is worked out afresh, so a later payment, refund or approval can change it. Payments stay on record as entered.
+
+### Settlements
+- A bill is **open** if it's approved and its `left_to_pay` isn't zero. The payables list open and pending bills in order of issue, and pending ones count for nothing.
+- A utility's open bills in the building **take part** in a settlement, or with `bills`, just those of them that are listed, credits included. A `bills` of null is the same as none. `to_pay` is the sum of what's left to pay on them, and `credit` the sum of their credits.
+- The bills are paid the lesser of `to_pay` and `amount` plus `credit`. That sum, less `amount`, is drawn from the credits. Both go in order of issue, each in full before the next. The amount may be zero, or negative for a refund.
+- A field that's outside a payment's limits gets 400 first. Then the first of these that applies is given: 404 for the building or the utility; `wrong_bill` unless `bills` lists 1 to 500 of that utility's approved bills there, once each; `already_entered` if any of its bills there has a payment with the reference; `too_much` if the amount is over `to_pay` or a refund is over `credit`; and `nothing_to_settle` if there would be no parts.
+- Each part is a payment on its bill, and never changes. It's carried like any other, so what's left in a family may then show on another of its bills, even one that `bills` left out.
+- A settlement's amount is at most a billion either way, but a part is as large as its bill needs.
+- A settlement is reversed at most once. That adds the opposite of each part to the same bill, entered by whoever reversed it, and frees the reference. `reversed_on` may be before `paid_on`. Later settlements stand.
+- A single payment may overpay, and may have a settlement's reference if that has no part on its bill.
 
 ### Readings and checks
 - A meter has at most one reading a day, taken as that day begins. They run from the day after its first to the day after its last.
