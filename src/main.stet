@@ -17,6 +17,7 @@ import ./buildings
 import ./checks
 import ./database
 import ./meters
+import ./payables
 import ./payments
 import ./readings
 import ./reports
@@ -39,6 +40,7 @@ fn add_routes(edit router: http.Router<Text>) {
   router.with(http.Options { cpu: 5s }, group => {
     approvals.add_routes(edit group)
     checks.add_routes(edit group)
+    payables.add_routes(edit group)
     reports.add_routes(edit group)
   })
 
