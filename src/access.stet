@@ -169,4 +169,19 @@ pub Payments is row_ids.Table {
   fn column() -> row_ids.Column { Payments.whole().ids_in("id") }
 }
 
-pub fn payments(_: Clerk) -> Table<Payments> { Payments.rows() }
+pub fn payments(_: Clerk) -> sql.Rows<Payments> { Payments.rows().read_only() }
+pub fn editable_payments(_: Clerk) -> Table<Payments> { Payments.rows() }
+
+pub type Settlements {}
+
+Settlements is tables.Shared {
+  name = "settlement"
+  fixed = ["building_id", "utility_id", "amount", "paid_on", "reference", "entered_by"]
+}
+
+pub Settlements is row_ids.Table {
+  Key = Int
+  fn column() -> row_ids.Column { Settlements.whole().ids_in("id") }
+}
+
+pub fn settlements(_: Clerk) -> Table<Settlements> { Settlements.rows() }

@@ -62,6 +62,13 @@ fn set_up_team(name: Str) -> Customer {
     "/bills/{ids[0]}/payments",
     `{"amount":10,"paid_on":"2026-05-05","reference":"check 1001"}`,
   )
+  settlement = json.object()
+    .put("utility_id", utility_id)
+    .put("amount", 5)
+    .put("paid_on", "2026-05-06")
+    .put("reference", "check 1002")
+    .put("bills", ids[..2])
+  _ = cal.post("/buildings/{building_id}/settlements", settlement.finish())
 
   Customer {
     people: [boss, cal, fay],
@@ -71,7 +78,7 @@ fn set_up_team(name: Str) -> Customer {
         "/* except /buildings /buildings/:id/meters /meters/:id /meters/:id/readings/* /meters/:id/replacements/* /healthz",
       ),
       (fay, "POST /buildings"),
-      (cal, "POST PUT DELETE /buildings/*"),
+      (cal, "POST PUT DELETE /buildings/* except /buildings/:id/settlements"),
       (cal, "POST PUT DELETE /meters/*"),
       (cal, "/accounts/*"),
       (cal, "/bills/:id/approve"),
@@ -82,6 +89,7 @@ fn set_up_team(name: Str) -> Customer {
       ([cal, fay], "select id, role, token_hash::text from account"),
       ([cal], "select * from reading"),
       ([fay], "select * from payment"),
+      ([fay], "select * from settlement"),
     ],
     never_sees: [([fay], "select number from bill union select reference from payment")],
   }

@@ -13,7 +13,7 @@ import ./buildings
 import ./days { Span }
 import ./entries { Entry, Heading }
 import ./history
-import ./utilities { Utility }
+import ./utilities
 import ./values { Amount, Day, Kind, Name, Paging, Quantity, Rate }
 
 pub fn add_routes(edit router: http.Router<Text>) {
@@ -235,7 +235,7 @@ fn NewBill.siblings(self, clerk: Clerk) -> access.Table<Bills> {
 }
 
 fn NewBill.check_references(self, clerk: Clerk, edit tx: Tx) {
-  _ = error.found(tx.find<Utility>(access.utilities(clerk), @utility_id))
+  _ = utilities.find(clerk, edit tx, @utility_id)
 
   meter_ids = tx.all<Int>("select id from {access.meters()} where building_id = {@building_id}")
   if @lines.find_where(line => not meter_ids.has(line.meter_id)) is some(at) {

@@ -30,7 +30,7 @@ fn add(manager: Manager, edit tx: Tx, new: NewBuilding) -> Created<Building> {
   Created(added else fail error.conflict("a building has that name", code: "name_taken"))
 }
 
-// Changes to one building's bills take turns, since each is checked against the rest.
+// Changes to one building's bills and payments take turns, since each is checked against the rest.
 pub fn lock(clerk: Clerk, edit tx: Tx, id: Int) {
   _ = error.found(tx.find_for_update<Building>(access.lockable_buildings(clerk), id))
 }

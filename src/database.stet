@@ -181,5 +181,41 @@ pub Migrations is db.Schema {
           select 1 from account where account.id = new.decided_by and account.role = 'manager')
         """,
     ),
+
+    // A part can be all that a family has left to pay, or holds, so it can be any Money.
+    db.step(
+      "create_settlement",
+      """
+        create table settlement (
+          id bigserial primary key,
+          building_id bigint not null references building,
+          utility_id bigint not null references utility,
+          amount numeric(15, 2) not null,
+          paid_on date not null,
+          reference text not null,
+          entered_by bigint not null references account);
+        create index settlement_by_building on settlement (building_id, id);
+        alter table payment
+          add settlement_id bigint references settlement,
+          alter amount type numeric(19, 2);
+        create index payment_by_settlement on payment (settlement_id)
+        """,
+    ),
+    db_rules.always(
+      "parts_add_up",
+      "settlement",
+      "amount = (select sum(amount) from payment where settlement_id = settlement.id)",
+    ),
+    db_rules.on_insert(
+      "part_is_for_its_settlement",
+      "payment",
+      """
+        new.settlement_id is null or exists (
+          select 1 from settlement, bill
+          where settlement.id = new.settlement_id and bill.id = new.bill_id
+            and bill.building_id = settlement.building_id and bill.utility_id = settlement.utility_id
+            and new.reference = settlement.reference)
+        """,
+    ),
   ]
 }

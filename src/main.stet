@@ -21,10 +21,12 @@ import ./payables
 import ./payments
 import ./readings
 import ./reports
+import ./settlements
 import ./utilities
 
 // Transactions are read committed, so in every route these writes have to follow a lock.
 claim before access.editable_readings(_) inside db.change { meters.lock returned _ }
+claim before access.editable_payments(_) inside db.change { buildings.lock returned _ }
 claim before approvals.decide(_, _, _, _) inside db.change { buildings.lock returned _ }
 
 fn add_routes(edit router: http.Router<Text>) {
@@ -42,6 +44,7 @@ fn add_routes(edit router: http.Router<Text>) {
     checks.add_routes(edit group)
     payables.add_routes(edit group)
     reports.add_routes(edit group)
+    settlements.add_routes(edit group)
   })
 
   router.health("/healthz", () => true)

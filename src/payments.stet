@@ -9,8 +9,9 @@ import server/row_ids { Id }
 import server/verbs { Verbs }
 import ./access { Clerk, Payments }
 import ./bills { Bill }
+import ./buildings
 import ./ledger { Balance }
-import ./values { Amount, Day, Name, Paging }
+import ./values { Amount, Day, Money, Name, Paging }
 
 pub fn add_routes(edit router: http.Router<Text>) {
   router.query("GET /bills/:id/payments", list)
@@ -23,10 +24,11 @@ pub fn add_routes(edit router: http.Router<Text>) {
 data Payment is Json, Row {
   id: Id<Payments>,
   bill_id: Int,
-  amount: Amount,
+  amount: Money,  // A settlement's part can be more than an Amount.
   paid_on: Day,
   reference: Text,
   entered_by: Int,
+  settlement_id: Int?,
 }
 
 // An approval is final, so this stays true without a lock.
@@ -50,10 +52,10 @@ data NewPayment is Json { amount: Amount, paid_on: Day, reference: Name }
 fn record(clerk: Clerk, edit tx: Tx, id: Int, new: NewPayment) -> Created<Payment> {
   error.check(new.amount != 0, "amount can't be zero")
   error.check(not values.is_future(new.paid_on), "paid_on hasn't come yet")
-  _ = find_approved(clerk, edit tx, id)
+  buildings.lock(clerk, edit tx, find_approved(clerk, edit tx, id).building_id)
 
   added = tx.execute_one<Payment>("""
-    insert into {access.payments(clerk)} (bill_id, amount, paid_on, reference, entered_by)
+    insert into {access.editable_payments(clerk)} (bill_id, amount, paid_on, reference, entered_by)
     values ({id}, {new.amount}, {new.paid_on}, {new.reference}, {clerk.account_id})
     on conflict (bill_id, reference) do nothing returning *
     """)

@@ -20,6 +20,10 @@ fn list(clerk: Clerk, paging: Paging) -> Page<Utility> {
   db.page<Utility>(access.utilities(clerk), "id", paging.page())
 }
 
+pub fn find(clerk: Clerk, edit tx: Tx, id: Int) -> Utility {
+  error.found(tx.find<Utility>(access.utilities(clerk), id))
+}
+
 data NewUtility is Json { name: Name }
 
 fn add(clerk: Clerk, edit tx: Tx, new: NewUtility) -> Created<Utility> {
