@@ -1,9 +1,11 @@
 import keys
+import tasks
 import server/scenarios { Reply }
-import ./approvals { approved }
-import ./bills { Draft, actual, at_headquarters, draft, estimate, in_2026 }
+import ./approvals { approve_bill, approved, is_refused }
+import ./bills { Charge, Draft, actual, at_headquarters, draft, estimate, in_2026 }
 import ./ledger { notice }
 import ./main { fake_keys, hire, manager }
+import ./meters { main_meter }
 import ./payables { april, may, open_bills, overpay_rival, payables, with_usual_start }
 import ./payments { pay }
 import ./values { Money }
@@ -159,5 +161,153 @@ test "a pending bill takes no part, and nor does another utility's credit" {
     expect Check { amount: 420, bills: each([pending], [rivals], [owing, owing], []) }.refusal()
       == "400 wrong_bill"
     expect open_bills() == ["1: 420.00", "3: -90.00"]
+  })
+}
+
+// Adds building 2, and returns its bill of 70.00 from utility 1.
+fn bill_the_depot() -> Int {
+  _ = manager().post("/buildings", `{"name":"Depot"}`)
+  meter_id = manager().post("/buildings/2/meters", main_meter).int_at("id")
+  line = Charge { ..actual("01-01", "01-31", 70), meter_id }
+  approved(Draft { ..draft("02-03", [line]), building_id: 2 })
+}
+
+test "the first refusal that applies is given" {
+  with_usual_start(() => {
+    wrong = Check { amount: 999, reference: "check 1", bills: List.filled_by(501, at => at + 1) }
+    expect wrong.send(building_id: 2).status() == 404
+    expect Check { ..wrong, utility_id: 9 }.send().status() == 404
+    expect wrong.refusal() == "400 wrong_bill"
+    expect Check { ..wrong, bills: [bill_the_depot()] }.refusal() == "400 wrong_bill"
+
+    // The bill that has this reference is neither open nor listed.
+    expect Check { ..wrong, bills: [3] }.refusal() == "409 already_entered"
+    expect Check { amount: 0.01, bills: [1] }.refusal() == "409 too_much"
+    expect Check { amount: 0, bills: [1] }.refusal() == "409 nothing_to_settle"
+
+    for path in ["/settlements/1", "/buildings/9/settlements"] {
+      expect manager().get(path).status() == 404
+    }
+  })
+}
+
+test "a settlement has a payment's limits" {
+  with_usual_start(() => {
+    body = json.encode(Check { amount: 120 })
+    for (good, bad) in [
+      ("120.00", "120.001"),
+      ("120.00", "-1000000000.01"),
+      ("2026-12-30", "2027-03-03"),
+      ("2026-12-30", "1989-12-31"),
+      ("check 7", ""),
+    ] {
+      expect manager().post("/buildings/1/settlements", body.replace(good, bad)).status() == 400
+    }
+
+    tomorrows = body.replace("2026-12-30", "2027-03-02").replace("}", `,"bills":null}`)
+    expect manager().post("/buildings/1/settlements", tomorrows).status() == 201
+  })
+}
+
+test "other utilities and buildings keep their own balances, references and settlements" {
+  with_usual_start(() => {
+    _ = (overpay_rival(), bill_the_depot())
+    expect Check { amount: 20 }.parts() == ["2: -300.00", "3: 320.00"]
+    expect open_bills() == ["3: 100.00", "4: -90.00"]
+    expect parts_in(Check { amount: 70 }.send(building_id: 2)) == ["5: 70.00"]
+    expect Check { amount: -40, utility_id: 2 }.parts() == ["4: -40.00"]
+
+    first = manager().get("/buildings/1/settlements?limit=1")
+    expect first.json_at("items") == "[{manager().get("/settlements/1").body}]"
+    rest = manager().get("/buildings/1/settlements?after={first.text_at("next")}")
+    expect rest.json_at("items") == "[{manager().get("/settlements/3").body}]"
+  })
+}
+
+test "a part may be over a billion" {
+  at_headquarters(() => {
+    billion = Money(1_000_000_000)
+    id = approved(draft("02-03", [actual("01-01", "01-31", 0)]))
+    _ = (pay(id, billion, "a"), pay(id, billion, "b"))
+    _ = approved(draft("03-03", [actual("02-01", "02-28", billion)]))
+    expect Check { amount: -billion }.parts() == ["1: -2000000000.00", "2: 1000000000.00"]
+    expect manager().get("/bills/1/payments").json_at("items.2.amount") == "-2000000000.00"
+  })
+}
+
+test "of eight clerks who settle the same bill at once, one does" {
+  at_headquarters(() => {
+    _ = (approved(april()), may().enter(), overpay_rival())
+    replies = tasks.map_index(8, i => Check { amount: 420, reference: "check {i}" }.send())
+    expect replies.count(reply => reply.status() == 201) == 1
+    expect replies.count(reply => reply.status() == 409 and reply.contains("too_much")) == 7
+    expect open_bills() == ["3: -90.00"]
+  })
+}
+
+test "a credit is drawn once, however many ask for it at once" {
+  with_usual_start(() => {
+    statuses = simulate(only: [], () => {
+      tasks.map_index(3, i => Check { amount: -300, reference: "refund {i}" }.send().status())
+    })
+
+    expect statuses.sorted() == [201, 409, 409] and open_bills() == ["3: 420.00"]
+  })
+}
+
+test "a check that's entered both ways at once is recorded once" {
+  with_usual_start(() => {
+    statuses = simulate(only: [], () => {
+      tasks.map_index(2, i => {
+        if i == 0 { Check { amount: 120 }.send().status() } else { pay(3, 120, "check 7").status() }
+      })
+    })
+
+    expect statuses.sorted() == [201, 409]
+    expect open_bills() == if statuses[0] == 201 { [] } else { ["2: -300.00", "3: 300.00"] }
+  })
+}
+
+test "a settlement comes wholly before or after a correction that's approved at once" {
+  with_usual_start(() => {
+    id = Draft { ..draft("05-21", [actual("04-01", "04-30", 250)]), is_correction: true }.enter()
+    replies = simulate(only: [], () => {
+      tasks.map_index(2, i => if i == 0 { Check { amount: 120 }.send() } else { approve_bill(id) })
+    })
+
+    expect (parts_in(replies[0]) + open_bills()).join(", ") is "2: -300.00, 3: 420.00, 4: -170.00"
+      | "2: -130.00, 4: 250.00, 2: -170.00"
+  })
+}
+
+test "a retry doesn't settle twice, even if a reply is lost" {
+  with_usual_start(() => {
+    (keyed, body) =
+      (manager().with_header("idempotency-key", "k"), json.encode(Check { amount: 20 }))
+    _ = simulate(only: [:lost_reply], () => keyed.post("/buildings/1/settlements", body))
+    expect parts_in(keyed.post("/buildings/1/settlements", body)) == ["2: -300.00", "3: 320.00"]
+    expect open_bills() == ["3: 100.00"]
+  })
+}
+
+// Saves a settlement of 5.00 with utility 1 for building 1, with one part, as a faulty route might.
+fn is_part_refused(bill_id: Int, amount: Int, reference: Str) -> Bool {
+  is_refused([
+    """
+      with added as (
+        insert into settlement (building_id, utility_id, amount, paid_on, reference, entered_by)
+        values (1, 1, 5, '2026-12-30', 'x', 1) returning id)
+      insert into payment (settlement_id, bill_id, amount, paid_on, reference, entered_by)
+      select id, {bill_id}, {amount}, '2026-12-30', {reference}, 1 from added
+      """,
+  ])
+}
+
+test "the database itself has parts add up, on their own utility's bills for that building" {
+  with_usual_start(() => {
+    expect is_part_refused(overpay_rival(), 5, "x") and is_part_refused(bill_the_depot(), 5, "x")
+    expect is_part_refused(3, 4, "x") and is_part_refused(3, 5, "y")
+    expect not is_part_refused(3, 5, "x")
+    expect is_refused(["delete from settlement"])
   })
 }
