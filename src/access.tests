@@ -68,7 +68,10 @@ fn set_up_team(name: Str) -> Customer {
     .put("paid_on", "2026-05-06")
     .put("reference", "check 1002")
     .put("bills", ids[..2])
-  _ = cal.post("/buildings/{building_id}/settlements", settlement.finish())
+  body = settlement.finish()
+  bounced = cal.post("/buildings/{building_id}/settlements", body).int_at("id")
+  _ = cal.post("/settlements/{bounced}/reverse", `{"reversed_on":"2026-05-07"}`)
+  _ = cal.post("/buildings/{building_id}/settlements", body)
 
   Customer {
     people: [boss, cal, fay],

@@ -201,10 +201,23 @@ pub Migrations is db.Schema {
         create index payment_by_settlement on payment (settlement_id)
         """,
     ),
+    db.step(
+      "add_reversal",
+      """
+        alter table settlement
+          add reversed_on date,
+          add reversed_by bigint references account,
+          add constraint reversed_by_someone check ((reversed_on is null) = (reversed_by is null));
+        alter table payment add is_reversal boolean not null default false
+        """,
+    ),
     db_rules.always(
       "parts_add_up",
       "settlement",
-      "amount = (select sum(amount) from payment where settlement_id = settlement.id)",
+      """
+        amount = (
+          select sum(amount) from payment where settlement_id = settlement.id and not is_reversal)
+        """,
     ),
     db_rules.on_insert(
       "part_is_for_its_settlement",
@@ -214,8 +227,39 @@ pub Migrations is db.Schema {
           select 1 from settlement, bill
           where settlement.id = new.settlement_id and bill.id = new.bill_id
             and bill.building_id = settlement.building_id and bill.utility_id = settlement.utility_id
-            and new.reference = settlement.reference)
+            and new.reference = settlement.reference
+            and new.is_reversal = (settlement.reversed_on is not null))
         """,
+    ),
+    db_rules.on_update("reversal_is_final", "settlement", "old.reversed_on is null"),
+    db_rules.always(
+      "reversal_undoes_each_part",
+      "settlement",
+      """
+        reversed_on is null or not exists (
+          select 1 from payment where settlement_id = settlement.id
+          group by bill_id having sum(amount) <> 0)
+        """,
+    ),
+
+    // This rule takes over from a unique key, which couldn't leave out reversed settlements.
+    db.step(
+      "index_payment_by_bill",
+      "create index payment_by_bill on payment (bill_id, reference)",
+    ),
+    db_rules.on_insert(
+      "reference_is_used_once",
+      "payment",
+      """
+        not exists (
+          select 1 from payment other left join settlement on settlement.id = other.settlement_id
+          where other.bill_id = new.bill_id and other.reference = new.reference
+            and other.id <> new.id and settlement.reversed_on is null)
+        """,
+    ),
+    db.step(
+      "free_reversed_references",
+      "alter table payment drop constraint payment_bill_id_reference_key",
     ),
   ]
 }

@@ -1,10 +1,15 @@
 // The rules that Postgres checks at each commit. approvals.tests and payments.tests have the rest.
 import keys
+import sql
+import server/db { Schema }
 import server/scenarios
+import server/test_db
 import ./approvals { february, is_refused, january }
 import ./bills { Draft, at_headquarters, draft }
 import ./main { fake_keys, hire, manager }
 import ./meters { main_meter }
+import ./payments { pay }
+import ./settlements { Check, parts_in }
 
 with scenarios
 with Keys, keys.KeyChecks = fake_keys()
@@ -80,5 +85,26 @@ test "an approval is a manager's" {
         "update line set stands = true",
       ])
     }
+  })
+}
+
+test "a payment from before there were settlements keeps its reference, and can be drawn on" {
+  saved: Sql = """
+    insert into building (name) values ('HQ');
+    insert into utility (name) values ('Power');
+    begin;
+    insert into bill (
+      building_id, utility_id, number, issued_on, is_correction, cancels, total, entered_by)
+    values (1, 1, 'x', '2026-01-31', false, array[]::bigint[], 0, 1);
+    commit;
+    update bill set status = 'approved', decided_by = 1;
+    insert into payment (bill_id, amount, paid_on, reference, entered_by)
+    values (1, 30.01, '2026-02-01', 'check 1', 1)
+    """
+  test_db.run(main.main, Migrations.steps[..21], inserts: [saved], () => {
+    expect manager().get("/bills/1/payments").json_at("items")
+      == `[{"id":1,"bill_id":1,"amount":30.01,"paid_on":"2026-02-01","reference":"check 1","entered_by":1}]`
+    expect pay(1, 5, "check 1").text_at("code") == "already_entered"
+    expect parts_in(Check { amount: -30.01 }.send()) == ["1: -30.01"]
   })
 }

@@ -1,10 +1,11 @@
 // Payments that have been made. One is never changed or deleted: a refund, or the reversal of a
-// mistake, is another with a negative amount.
+// mistake, is another with the opposite amount.
 import error
 import json { Json }
 import sql { Row }
 import server/db { Page, Tx }
 import server/http { Created }
+import server/row
 import server/row_ids { Id }
 import server/verbs { Verbs }
 import ./access { Clerk, Payments }
@@ -46,6 +47,15 @@ fn list(clerk: Clerk, edit tx: Tx, id: Int, paging: Paging) -> Page<Payment> {
   tx.page<Payment>(access.payments(clerk).where("bill_id = {id}"), "id", paging.page())
 }
 
+// The payments that keep a reference from being used again. A reversed settlement's don't.
+pub fn holding(clerk: Clerk, reference: Str) -> sql.Rows<Payments> {
+  access.payments(clerk).where("""
+    reference = {reference} and not exists (
+      select 1 from {access.settlements(clerk)}
+      where settlement.id = payment.settlement_id and settlement.reversed_on is not null)
+    """)
+}
+
 data NewPayment is Json { amount: Amount, paid_on: Day, reference: Name }
 
 // The bill may have been superseded by now, since a check can cross a rebill in the mail.
@@ -54,17 +64,15 @@ fn record(clerk: Clerk, edit tx: Tx, id: Int, new: NewPayment) -> Created<Paymen
   error.check(not values.is_future(new.paid_on), "paid_on hasn't come yet")
   buildings.lock(clerk, edit tx, find_approved(clerk, edit tx, id).building_id)
 
-  added = tx.execute_one<Payment>("""
+  if tx.one<Int>("select id from {holding(clerk, new.reference)} where bill_id = {id}")
+      is not none {
+    fail error.conflict("this bill has a payment with that reference", code: "already_entered")
+  }
+
+  Created(row.required(tx.execute_one<Payment>("""
     insert into {access.editable_payments(clerk)} (bill_id, amount, paid_on, reference, entered_by)
-    values ({id}, {new.amount}, {new.paid_on}, {new.reference}, {clerk.account_id})
-    on conflict (bill_id, reference) do nothing returning *
-    """)
-  Created(
-    added else fail error.conflict(
-      "this bill has a payment with that reference",
-      code: "already_entered",
-    )
-  )
+    values ({id}, {new.amount}, {new.paid_on}, {new.reference}, {clerk.account_id}) returning *
+    """)))
 }
 
 fn balance(clerk: Clerk, edit tx: Tx, id: Int) -> Balance {

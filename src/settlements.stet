@@ -13,6 +13,7 @@ import ./access { Clerk, Settlements }
 import ./buildings
 import ./ledger
 import ./parts { Part }
+import ./payments
 import ./utilities
 import ./values { Amount, Day, Name, Paging }
 
@@ -20,6 +21,7 @@ pub fn add_routes(edit router: http.Router<Text>) {
   router.query("GET /buildings/:id/settlements", list)
   router.change("POST /buildings/:id/settlements", settle)
   router.query("GET /settlements/:id", show)
+  router.change("POST /settlements/:id/reverse", undo)
 }
 
 data Settlement is Json, Row {
@@ -30,6 +32,8 @@ data Settlement is Json, Row {
   paid_on: Day,
   reference: Text,
   entered_by: Int,
+  reversed_on: Day?,
+  reversed_by: Int?,
 }
 
 data WholeSettlement is Json { settlement: Flat<Settlement>, parts: List<Part> }
@@ -42,7 +46,7 @@ fn with_parts(clerk: Clerk, edit tx: Tx, settlement: Settlement) -> WholeSettlem
   saved = tx.all<Part>("""
     select bill_id, amount
     from {access.payments(clerk)} join {access.bills(clerk)} on bill.id = payment.bill_id
-    where settlement_id = {settlement.id} order by bill.issued_on, bill.id
+    where settlement_id = {settlement.id} and not is_reversal order by bill.issued_on, bill.id
     """)
   WholeSettlement { settlement: Flat(settlement), parts: saved }
 }
@@ -69,9 +73,8 @@ data NewSettlement is Json {
 fn NewSettlement.is_reference_used(self, clerk: Clerk, edit tx: Tx, building_id: Int) -> Bool {
   found = tx.one<Int>("""
     select payment.id
-    from {access.payments(clerk)} join {access.bills(clerk)} on bill.id = payment.bill_id
-    where building_id = {building_id} and utility_id = {@utility_id} and reference = {@reference}
-    limit 1
+    from {payments.holding(clerk, @reference)} join {access.bills(clerk)} on bill.id = payment.bill_id
+    where building_id = {building_id} and utility_id = {@utility_id} limit 1
     """)
   found is not none
 }
@@ -140,4 +143,27 @@ fn settle(clerk: Clerk, edit tx: Tx, id: Int, new: NewSettlement) -> Created<Who
   )
 
   Created(with_parts(clerk, edit tx, settlement))
+}
+
+data Reversal is Json { reversed_on: Day }
+
+fn undo(clerk: Clerk, edit tx: Tx, id: Int, reversal: Reversal) -> WholeSettlement {
+  error.check(not values.is_future(reversal.reversed_on), "reversed_on hasn't come yet")
+  buildings.lock(clerk, edit tx, find(clerk, edit tx, id).building_id)
+
+  settlement = tx.execute_one<Settlement>("""
+    update {access.settlements(clerk)}
+    set reversed_on = {reversal.reversed_on}, reversed_by = {clerk.account_id}
+    where id = {id} and reversed_on is null returning *
+    """)
+    else fail error.conflict("that settlement is already reversed", code: "already_reversed")
+
+  tx.execute("""
+    insert into {access.editable_payments(clerk)}
+      (settlement_id, bill_id, amount, paid_on, reference, entered_by, is_reversal)
+    select settlement_id, bill_id, -amount, {reversal.reversed_on}::date, reference,
+      {clerk.account_id}, true
+    from {access.payments(clerk)} where settlement_id = {id}
+    """)
+  with_parts(clerk, edit tx, settlement)
 }

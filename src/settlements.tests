@@ -311,3 +311,137 @@ test "the database itself has parts add up, on their own utility's bills for tha
     expect is_refused(["delete from settlement"])
   })
 }
+
+const bounced: Str = `{"reversed_on":"2026-12-31"}`
+
+pub fn bounce(id: Int) -> Reply { manager().post("/settlements/{id}/reverse", bounced) }
+
+test "a reversal opens the bills again, and frees the reference" {
+  with_usual_start(() => {
+    (cal, check) = (hire("cal", "clerk"), Check { amount: 120 })
+    first = check.send()
+    expect check.refusal() == "409 already_entered"
+    expect pay(3, 120, "check 7").text_at("code") == "already_entered"
+
+    reversed = cal.post("/settlements/1/reverse", bounced)
+    expect reversed.status() == 200 and cal.get("/settlements/1").body == reversed.body
+    expect reversed.body
+      == first.body.replace(`"parts"`, `"reversed_on":"2026-12-31","reversed_by":2,"parts"`)
+    expect open_bills() == ["2: -300.00", "3: 420.00"]
+
+    listed = cal.get("/bills/3/payments")
+    for (name, both) in [
+      ("amount", "420.00 -420.00"),
+      ("settlement_id", "1 1"),
+      ("paid_on", `"2026-12-30" "2026-12-31"`),
+      ("reference", `"check 7" "check 7"`),
+      ("entered_by", "1 2"),
+    ] {
+      shown = List.filled_by(listed.int_at("items.size"), at => listed.json_at("items.{at}.{name}"))
+      expect shown.join(" ") == both
+    }
+
+    again = bounce(1)
+    expect again.status() == 409 and again.text_at("code") == "already_reversed"
+    second = check.send()
+    expect second.status() == 201
+    expect cal.get("/buildings/1/settlements").json_at("items") == "[{reversed.body},{second.body}]"
+    expect pay(3, 120, "check 7").text_at("code") == "already_entered"
+  })
+}
+
+test "a single payment may take a reversed settlement's reference, and then holds it" {
+  with_usual_start(() => {
+    _ = (Check { amount: 120 }.send(), bounce(1))
+    expect pay(3, 120, "check 7").status() == 201
+    expect pay(3, 120, "check 7").text_at("code") == "already_entered"
+    expect Check { amount: 0 }.refusal() == "409 already_entered"
+  })
+}
+
+test "a reversal leaves alone a single payment that has its reference on another bill" {
+  with_usual_start(() => {
+    _ = Check { amount: 120 }.send()
+    expect pay(1, 5, "check 7").status() == 201 and bounce(1).status() == 200
+    expect open_bills() == ["2: -305.00", "3: 420.00"]
+    expect Check { amount: 115 }.refusal() == "409 already_entered"
+  })
+}
+
+test "a later settlement stands, though it drew on credit that the reversed one made" {
+  at_headquarters(() => {
+    _ = approved(draft("02-03", [estimate("01-01", "01-31", 500)]))
+    expect Check { amount: 500, reference: "check 6" }.parts() == ["1: 500.00"]
+    _ = approved(Draft { ..draft("02-19", [actual("01-01", "01-31", 200)]), cancels: [1] })
+    _ = approved(draft("03-03", [actual("02-01", "02-28", 420)]))
+    expect Check { amount: 120 }.parts() == ["2: -300.00", "3: 420.00"]
+    expect bounce(1).status() == 200 and open_bills() == ["2: 500.00"]
+  })
+}
+
+test "a reversal needs a settlement, and a date that a payment could have" {
+  with_usual_start(() => {
+    expect bounce(1).status() == 404
+    _ = Check { amount: 120 }.send()
+    for (day, status) in [("2027-03-03", 400), ("1989-12-31", 400), ("1990-01-01", 200)] {
+      body = bounced.replace("2026-12-31", day)
+      expect manager().post("/settlements/1/reverse", body).status() == status
+    }
+  })
+}
+
+test "of two reversals at once one counts, and a new settlement sees all of it or none" {
+  with_usual_start(() => {
+    _ = Check { amount: 120 }.send()
+    statuses = simulate(only: [], () => {
+      tasks.map_index(3, i => {
+        if i == 1 { Check { amount: 120 }.send().status() } else { bounce(1).status() }
+      })
+    })
+
+    expect statuses.sorted() is [200, 201, 409] | [200, 409, 409]
+    expect open_bills() == if statuses[1] == 201 { [] } else { ["2: -300.00", "3: 420.00"] }
+  })
+}
+
+test "facilities staff are refused all five routes" {
+  with_usual_start(() => {
+    (fay, body) = (hire("fay", "facilities"), json.encode(Check { amount: 1, reference: "fay" }))
+    _ = Check { amount: 20 }.send()
+    for path in ["/buildings/1/payables", "/buildings/1/settlements", "/settlements/1"] {
+      expect fay.get(path).status() == 403
+    }
+
+    expect fay.post("/buildings/1/settlements", body).status() == 403
+    expect fay.post("/settlements/1/reverse", bounced).status() == 403
+  })
+}
+
+test "the database itself has a reference used once on a bill, and a reversal undo each part" {
+  with_usual_start(() => {
+    _ = Check { amount: 120 }.send()
+    for (bill_id, reference) in [(1, "check 1"), (3, "check 7")] {
+      expect is_refused([
+        """
+          insert into payment (bill_id, amount, paid_on, reference, entered_by)
+          values ({bill_id}, 1, '2026-12-31', {reference}, 1)
+          """,
+      ])
+    }
+
+    mark: Sql = "update settlement set reversed_on = '2026-12-31', reversed_by = 1"
+    for (last_bill_id, is_wrong) in [(0, true), (2, true), (3, false)] {
+      expect is_wrong == is_refused([
+        mark,
+        """
+          insert into payment
+            (settlement_id, bill_id, amount, paid_on, reference, entered_by, is_reversal)
+          select 1, bill_id, -amount, paid_on, reference, 1, true
+          from payment where settlement_id = 1 and bill_id <= {last_bill_id}
+          """,
+      ])
+    }
+
+    expect is_refused(["update settlement set reversed_on = null, reversed_by = null"])
+  })
+}
