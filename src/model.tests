@@ -1,5 +1,6 @@
 // The whole server against a plain model that goes day by day. It's written from NOTES.md, and
 // calls none of the server's rules. The world is small, so that bills often meet.
+import json
 import keys
 import random
 import server/scenarios { Reply, kill, start }
@@ -9,6 +10,7 @@ import ./bills { Charge, Draft, at_headquarters, in_2026 }
 import ./main { fake_keys, manager }
 import ./meters { main_meter }
 import ./payments { pay }
+import ./settlements { Check, bounce, parts_in }
 import ./values { Kind, Money }
 
 with scenarios
@@ -430,6 +432,135 @@ fn refund_some(edit model: List<Known>, edit rng: random.Rng) {
   }
 }
 
+// What a settlement paid on each bill, in cents.
+data Settled { reference: Text, is_rival: Bool, paid: List<Int>, is_reversed: Bool = false }
+
+// What's left to pay on each of a utility's approved bills, and 0 on any other.
+fn left_with(model: [Known], is_rival: Bool) -> List<Int> {
+  purses = carry_all(model)
+  List.filled_by(model.size, at => {
+    is_own = model[at].state == :approved and model[at].paper.is_rival == is_rival
+    if is_own { owed(model[at]) - purses[at].held } else { 0 }
+  })
+}
+
+// Hands out a cent at a time, to the first bill that can take one. `cent` is -1 to draw on credit.
+fn hand_out(edit paid: List<Int>, model: [Known], left: [Int], cents: Int, cent: Int) {
+  order = in_order(model, :approved)
+  for _ in 0..cents {
+    at = order.first_where(it => (left[it] - paid[it]) * cent > 0) else panic("there's room")
+    paid[at] += cent
+  }
+}
+
+// This is the harm, whatever the rule is. It goes by the parts that the server gave.
+fn check_none_past_zero(model: [Known], reply: Reply) {
+  var paid = model.map(_ => 0)
+  for i in 0..reply.int_at("parts.size") {
+    shown = Money.read(reply.json_at("parts.{i}.amount")) else panic("an amount")
+    paid[reply.int_at("parts.{i}.bill_id") - 1] += shown.units
+  }
+
+  for at in in_order(model, :approved) {
+    members = family(model, at)
+    before = members.sum(it => owed(model[it]) - model[it].paid)
+    expect min(before, 0) <= before - members.sum(it => paid[it]) <= max(before, 0)
+  }
+}
+
+// The amount is often at a limit or just past it, and the reference has often been used.
+fn settle(edit model: List<Known>, edit done: List<Settled>, edit rng: random.Rng) {
+  (is_rival, reference) = (rng.below(8) == 0, "settlement {rng.below(5)}")
+  own = in_order(model, :approved).filter(at => model[at].paper.is_rival == is_rival)
+  is_listed = rng.below(2) == 0
+  var listed = if is_listed { own.filter(_ => rng.below(3) > 0) } else { copy own }
+  rng.shuffle(edit listed)
+
+  all = left_with(model, is_rival)
+  left = List.filled_by(model.size, at => if listed.has(at) { all[at] } else { 0 })
+  (to_pay, credit) = (left.filter(it => it > 0).sum(), -left.filter(it => it < 0).sum())
+  limits = [to_pay, to_pay + 1, -credit, -credit - 1, to_pay - credit, 0]
+  cents = limits.get(rng.below(12)) else (rng.below(to_pay + credit + 1) - credit)
+
+  reply = Check {
+    utility_id: if is_rival { 2 } else { 1 },
+    amount: Money.units(cents),
+    reference,
+    bills: if is_listed { listed.map(at => at + 1) } else { none },
+  }.send()
+
+  code = if reply.status() == 201 { "" } else { reply.text_at("code") }
+  if is_listed and listed.is_empty() {
+    expect code == "wrong_bill"
+  } else if done.any(
+    it => it.reference == reference and it.is_rival == is_rival and not it.is_reversed
+  ) {
+    expect code == "already_entered"
+  } else if cents > to_pay or -cents > credit {
+    expect code == "too_much"
+  } else {
+    var paid = model.map(_ => 0)
+    hand_out(edit paid, model, left, min(to_pay, cents + credit), 1)
+    hand_out(edit paid, model, left, min(to_pay, cents + credit) - cents, -1)
+    expected = own.filter(at => paid[at] != 0).map(at => "{at + 1}: {Money.units(paid[at])}")
+    expect code == if expected.is_empty() { "nothing_to_settle" } else { "" }
+    if expected.is_empty() { return }
+
+    check_none_past_zero(model, reply)
+    expect parts_in(reply) == expected
+    for at, part in paid { model[at].paid += part }
+    done.push(Settled { reference, is_rival, paid })
+  }
+}
+
+// The model forgets that the parts were ever paid.
+fn undo(edit model: List<Known>, edit done: List<Settled>, pick: Int) {
+  expect bounce(pick + 1).status() == if done[pick].is_reversed { 409 } else { 200 }
+  if done[pick].is_reversed { return }
+  for at, part in done[pick].paid { model[at].paid -= part }
+  done[pick].is_reversed = true
+}
+
+fn compare_payables(model: [Known]) {
+  shown = manager().get("/buildings/1/payables")
+  var listed = 0
+  for is_rival in [false, true] {
+    left = left_with(model, is_rival)
+    open = in_order(model, :approved).filter(at => left[at] != 0)
+    pending = in_order(model, :pending).filter(at => model[at].paper.is_rival == is_rival)
+    if open.is_empty() and pending.is_empty() { continue }
+
+    own = "utilities.{listed}"
+    listed += 1
+    expect shown.int_at("{own}.utility_id") == if is_rival { 2 } else { 1 }
+    expect shown.json_at("{own}.pending_bills") == json.encode(pending.map(at => at + 1))
+    expect shown.json_at("{own}.to_pay") == "{Money.units(left.filter(it => it > 0).sum())}"
+    expect shown.json_at("{own}.net") == "{Money.units(left.sum())}"
+    expect shown.int_at("{own}.open_bills.size") == open.size
+    for i, at in open {
+      expect shown.int_at("{own}.open_bills.{i}.bill_id") == at + 1
+      expect shown.json_at("{own}.open_bills.{i}.left_to_pay") == "{Money.units(left[at])}"
+    }
+  }
+
+  expect shown.int_at("utilities.size") == listed
+}
+
+fn settle_and_reverse_some(edit model: List<Known>, edit rng: random.Rng) {
+  var done = List<Settled>()
+  for _ in 0..8 {
+    if done.is_empty() or rng.below(3) > 0 {
+      settle(edit model, edit done, edit rng)
+    } else {
+      undo(edit model, edit done, rng.below(done.size))
+    }
+
+    compare_payables(model)
+  }
+
+  compare(model)
+}
+
 // The first test seldom pays a bill that's then canceled, so here every bill is paid. Most are from
 // one utility, and they're approved in any order.
 test "money is carried as in the model" (papers: [Paper; 8], seed: u16) {
@@ -448,6 +579,7 @@ test "money is carried as in the model" (papers: [Paper; 8], seed: u16) {
     compare(model)
     refund_some(edit model, edit rng)
     compare(model)
+    settle_and_reverse_some(edit model, edit rng)
   })
 }
 
@@ -510,5 +642,6 @@ test "rebills for several months, meters and kinds agree with the model" (seed: 
     compare(model)
     refund_some(edit model, edit rng)
     compare(model)
+    settle_and_reverse_some(edit model, edit rng)
   })
 }
