@@ -107,6 +107,10 @@ def ten_years_of_estimates_and_one_rebill():
     assert shown["left_to_pay"] == Decimal("1.20")
     assert timed("report", "GET", report)["open_bills"] == [shown]
 
+    assert timed("its payables", "GET", "/buildings/1/payables")["utilities"][0]["net"] == Decimal("1.20")
+    check = dict(utility_id=1, amount=1.20, paid_on="2026-01-02", reference="s")
+    assert timed("settle up there", "POST", "/buildings/1/settlements", check)["parts"][0]["bill_id"] == again
+
 
 def a_reading_every_day_on_the_largest_dial():
     meter = add_meter("daily", "1990-01-01", digits=9, multiplier=100_000, start=0)
@@ -173,6 +177,34 @@ def one_family_of_12_000_bills():
     assert timed("a balance there", "GET", f"/bills/{shown[0]['bill_id']}/balance") == shown[0]
 
 
+def one_settlement_of_12_000_bills():
+    building = call("POST", "/buildings", dict(name="Yard"))["id"]
+    own = f"building_id = {building}"
+
+    # Half of the bills hold a credit of 2.00, and the others have 3.00 left to pay.
+    sql(f"""insert into bill (building_id, utility_id, number, issued_on, is_correction, cancels, total, entered_by)
+            select {building}, 1, n, '2026-01-02', false, '{{}}', 0, 1 from generate_series(1, 12000) n""")
+    sql(f"""update bill set status = 'approved', decided_by = 1 where {own};
+            insert into payment (bill_id, amount, paid_on, reference, entered_by)
+            select id, 2 - id % 2 * 5, '2026-01-02', 'r', 1 from bill where {own}""")
+
+    payables, settlements = f"/buildings/{building}/payables", f"/buildings/{building}/settlements"
+    [before] = timed("payables with 12,000 open bills", "GET", payables)["utilities"]
+    assert (before["to_pay"], before["credit"], len(before["open_bills"])) == (18_000, 12_000, 12_000)
+
+    check = dict(utility_id=1, amount=6000, paid_on="2026-01-03", reference="s")
+    settled = timed("settle them all", "POST", settlements, check)
+    assert settled["parts"] == [dict(bill_id=it["bill_id"], amount=it["left_to_pay"]) for it in before["open_bills"]]
+    assert call("GET", payables)["utilities"] == []
+    timed("reverse that", "POST", f"/settlements/{settled['id']}/reverse", dict(reversed_on="2026-01-04"))
+    assert call("GET", payables)["utilities"] == [before]
+
+    last = [it["bill_id"] for it in before["open_bills"][-500:]]
+    assert len(timed("settle 500 listed bills", "POST", settlements, dict(check, amount=250, bills=last))["parts"]) == 500
+    assert [len(it["parts"]) for it in timed("list both", "GET", settlements)["items"]] == [12_000, 500]
+    timed("a single payment", "POST", f"/bills/{last[0]}/payments", dict(amount=1, paid_on="2026-01-05", reference="p"))
+
+
 def five_hundred_bills_entered_again_and_again():
     building = call("POST", "/buildings", dict(name="Annex"))["id"]
     first = call("POST", "/bills", bill("before", 0, 1, False))["id"] + 1
@@ -216,6 +248,7 @@ try:
     a_reading_every_day_on_the_largest_dial()
     a_line_every_day_canceled_and_billed_again()
     one_family_of_12_000_bills()
+    one_settlement_of_12_000_bills()
     five_hundred_bills_entered_again_and_again()
 except BaseException:
     print(open("server.log").read()[-3000:])
