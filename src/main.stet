@@ -24,9 +24,10 @@ import ./reports
 import ./settlements
 import ./utilities
 
-// Transactions are read committed, so in every route these writes have to follow a lock.
+// Transactions are read committed, so in every route these calls have to follow a lock.
 claim before access.editable_readings(_) inside db.change { meters.lock returned _ }
 claim before access.editable_payments(_) inside db.change { buildings.lock returned _ }
+claim before payments.holding(_, _) inside db.change { buildings.lock returned _ }
 claim before approvals.decide(_, _, _, _) inside db.change { buildings.lock returned _ }
 
 fn add_routes(edit router: http.Router<Text>) {
