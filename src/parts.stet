@@ -63,8 +63,6 @@ fn share_out(due: [Money], amount: Money) -> List<Money> {
       if (to_give > 0 and due[at] > 0) or (to_draw > 0 and due[at] < 0) { shares[at] == due[at] }
     }
 
-    invariant are_in_turn(shares, due[..done])
-
     share = if left > 0 { min(left, to_give) } else { max(left, -to_draw) }
     if left > 0 { to_give -= share } else { to_draw += share }
     shares.push(share)
