@@ -1,7 +1,10 @@
 # Notes
 
 ## Open questions
-None.
+The ticket for paying pending bills doesn't cover these.
+- **May a pending bill be rejected once it has been paid?** Not until its payments add up to zero. A rejected bill takes no payment and passes none on, so the money would be stuck there, and the bill that's entered in its place would be paid again (rules 2 and 6). The alternative is to move the payments to another bill, which the clerk would have to name.
+- **Does the report's balance count a payment while its bill is pending?** It does, since rule 6 says all that was paid. So a debit of 420.00 lowers the balance at once, and its bill raises it again on approval. The alternative is to change rule 6 to what was paid on approved bills.
+- **Should a pending bill's payments reach a replacement that's approved first?** They wait until the paid bill is approved too, since that's when the ticket has them carried. Until then the replacement is open in full, and could be paid. The alternative is to let a canceled bill carry while it's pending.
 
 ## What must always hold
 1. No day on a meter is approved twice for the same kind of charge.
@@ -17,6 +20,8 @@ None.
 11. A settlement's parts add up to its amount, and it changes no other utility's or building's balance.
 12. A settlement never takes a family past zero, either way, even when clerks act at once.
 13. After a reversal, every balance is as if that settlement's parts had never been paid.
+14. Recording a payment never approves a bill, and never changes whether it can be approved or which lines stand.
+15. Once a bill is approved, every balance is as if its payments had been recorded just after the approval.
 
 ## Other rules
 ### Bills
@@ -38,7 +43,9 @@ None.
 - The flag lifts no other refusal, and the clerk is only asked for it once nothing else is wrong with the bill. `already_entered` comes before a missed entry's `cannot_cancel`.
 
 ### Payments
-- Only an approved bill is paid, and a `reference` is used once on each, not counting the payments of reversed settlements. A refund, or the reversal of a single payment, is a payment with a negative amount.
+- A pending or approved bill can be paid, and a rejected one gets `not_approved`. A `reference` is used once on each bill, not counting the payments of reversed settlements. A refund, or the reversal of a single payment, is a payment with a negative amount.
+- A pending bill's preview has the sum of its own payments as `paid`. They're only carried, or drawn on by a settlement, once it's approved.
+- A bill is only rejected if its payments add up to zero, and otherwise gets `has_payments`. They stay on record, and their references stay used.
 - A bill's replacements are the approved bills that cancel it or superseded one of its lines. A pending or rejected bill gets nothing.
 - Take each meter, kind and day of a canceled bill. If no approved bill that cancels it charges for that day again, then the earliest later approved bill of the same utility that does is also a replacement. It stays one if it's superseded in turn, and the money then moves on.
 - The order of approval makes no difference to a canceled bill's replacements. If several bills would supersede one of its lines, the first that was issued counts, whichever the meter's history names.
@@ -68,7 +75,8 @@ None.
 - A failed check doesn't stop an approval, since an estimate is usually off and still has to be paid.
 
 ### The report, accounts and limits
-- The balance counts only approved bills. Unbilled days and days billed twice are as they'd be if every pending bill were approved, in order of issue.
+- The balance counts the charges of approved bills, and the payments on all bills. So it's the sum of the open bills, less what was paid on pending ones, and so is each utility's.
+- Unbilled days and days billed twice are as they'd be if every pending bill were approved, in order of issue.
 - Unbilled days are looked for up to yesterday, or the `through` that's given. Days billed twice are looked for on any date.
 - Days go by UTC. A reading, a bill or a payment can't be dated after tomorrow, and every date is in 1990 to 2099.
 - There's one currency. An amount or a quantity is at most a billion, a rate a million, a dial 9 digits and a multiplier 100,000. A bill has up to 500 lines and 500 cancellations.
