@@ -261,5 +261,18 @@ pub Migrations is db.Schema {
       "free_reversed_references",
       "alter table payment drop constraint payment_bill_id_reference_key",
     ),
+
+    // A pending bill can be paid too, though not by a settlement.
+    db_rules.on_insert(
+      "bill_is_payable",
+      "payment",
+      """
+        exists (
+          select 1 from bill
+          where bill.id = new.bill_id
+            and (bill.status = 'approved' or (bill.status = 'pending' and new.settlement_id is null)))
+        """,
+    ),
+    db_rules.drop("only_approved_are_paid"),
   ]
 }

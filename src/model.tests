@@ -343,8 +343,8 @@ fn compare(model: [Known]) {
     if bill.paper.is_rival { rivals_left += left }
   }
 
-  expect rivals_left.units
-    == model.filter(bill => bill.paper.is_rival).sum(bill => owed(bill) - bill.paid)
+  rivals = model.filter(bill => bill.paper.is_rival and bill.state == :approved)
+  expect rivals_left.units == rivals.sum(bill => owed(bill) - bill.paid)
 
   var projected = copy model
   for at in in_order(model, :pending) { force_approval(edit projected, at) }
@@ -385,7 +385,7 @@ test "the server agrees with a plain model" (papers: [Paper; 4], actions: Action
         }
         :pay(pick, cents) => if cents != 0 and edit model.get(pick) is some(bill) {
           status = pay(pick + 1, Money.units(cents), "{step}").status()
-          expect status == if bill.state == :approved { 201 } else { 409 }
+          expect status == if bill.state == :rejected { 409 } else { 201 }
           if status == 201 { bill.paid += cents }
         }
         :restart => {

@@ -32,14 +32,24 @@ data Payment is Json, Row {
   settlement_id: Int?,
 }
 
+fn not_approved(status: bills.Status) -> error.Error {
+  error.conflict("that bill is {status}", code: "not_approved")
+}
+
 // An approval is final, so this stays true without a lock.
 fn find_approved(clerk: Clerk, edit tx: Tx, id: Int) -> Bill {
   bill = bills.find(clerk, edit tx, id)
-  if bill.status != :approved {
-    fail error.conflict("that bill is {bill.status}", code: "not_approved")
-  }
-
+  if bill.status != :approved { fail not_approved(bill.status) }
   bill
+}
+
+// An approval is final, but a pending bill may have been rejected during the wait for the lock.
+fn lock_payable(clerk: Clerk, edit tx: Tx, id: Int) {
+  bill = bills.find(clerk, edit tx, id)
+  buildings.lock(clerk, edit tx, bill.building_id)
+  if bill.status != :approved and bills.find(clerk, edit tx, id).status == :rejected {
+    fail not_approved(:rejected)
+  }
 }
 
 fn list(clerk: Clerk, edit tx: Tx, id: Int, paging: Paging) -> Page<Payment> {
@@ -58,11 +68,12 @@ pub fn holding(clerk: Clerk, reference: Str) -> sql.Rows<Payments> {
 
 data NewPayment is Json { amount: Amount, paid_on: Day, reference: Name }
 
-// The bill may have been superseded by now, since a check can cross a rebill in the mail.
+// The bill may still be pending, since a direct debit doesn't wait for the manager. Or it may have
+// been superseded by now, since a check can cross a rebill in the mail.
 fn record(clerk: Clerk, edit tx: Tx, id: Int, new: NewPayment) -> Created<Payment> {
   error.check(new.amount != 0, "amount can't be zero")
   error.check(not values.is_future(new.paid_on), "paid_on hasn't come yet")
-  buildings.lock(clerk, edit tx, find_approved(clerk, edit tx, id).building_id)
+  lock_payable(clerk, edit tx, id)
 
   if tx.one<Int>("select id from {holding(clerk, new.reference)} where bill_id = {id}")
       is not none {

@@ -2,8 +2,10 @@ import keys
 import tasks
 import server/scenarios { Reply }
 import ./approvals { approve_bill, approved, february, is_refused, january, quarter }
-import ./bills { Charge, Draft, actual, at_headquarters, draft, estimate }
+import ./bills { Charge, Draft, actual, at_headquarters, draft, estimate, rejected }
 import ./main { fake_keys, hire, manager }
+import ./payables { open_bills }
+import ./settlements { Check, parts_in }
 import ./values { Money }
 
 with scenarios
@@ -90,14 +92,14 @@ test "a cancellation with no lines holds the credit until it's replaced in turn"
   })
 }
 
-test "a payment is recorded once, by a clerk, on an approved bill" {
+test "a payment is recorded once, by a clerk, whether or not its bill is approved yet" {
   at_headquarters(() => {
-    id = january().enter()
-    expect pay(id, 100).text_at("code") == "not_approved"
-    _ = approve_bill(id)
+    (id, is_approved) = (january().enter(), each(true, false))
+    if is_approved { _ = approve_bill(id) }
     expect hire("fay", "facilities").post("/bills/1/payments", payment(1, "a")).status() == 403
     expect pay(id, 0).status() == 400 and pay(9, 1).status() == 404
     expect tasks.map_index(2, _ => pay(id, 60).status()).sorted() == [201, 409]
+    if not is_approved { _ = approve_bill(id) }
     expect left_to_pay([id]) == ["40.00"]
   })
 }
@@ -125,12 +127,124 @@ test "a retry doesn't pay twice, even if a reply is lost" {
 
 test "the database itself keeps every payment as it was made" {
   at_headquarters(() => {
-    _ = (pay(approved(january()), 100), february().enter())
+    _ = (pay(approved(january()), 100), rejected(february().enter()), quarter().enter())
     expect is_refused(["update payment set amount = 99"]) and is_refused(["delete from payment"])
-    for id in [1, 2] {
+    for id in [1, 2, 3] {
       expect (id == 2) == is_refused([
         "insert into payment (bill_id, amount, paid_on, reference, entered_by) values ({id}, 1, '2026-12-31', 'x', 1)",
       ])
     }
+  })
+}
+
+// ## Payments on a pending bill
+
+fn bill_a() -> Draft { draft("02-03", [actual("01-01", "01-31", 420)]) }
+fn bill_f() -> Draft { draft("03-03", [actual("02-01", "02-28", 380)]) }
+
+fn status_of(id: Int) -> Text { manager().get("/bills/{id}").text_at("bill.status") }
+fn previewed(id: Int, name: Str) -> Text { manager().get("/bills/{id}/preview").json_at(name) }
+fn reported(name: Str) -> Text { manager().get("/buildings/1/report").json_at(name) }
+
+test "a direct debit is recorded while its bill is pending, and pays it on approval" {
+  at_headquarters(() => {
+    (cal, a) = (hire("cal", "clerk"), bill_a().enter())
+    debit = cal.post("/bills/{a}/payments", payment(420, "debit 1"))
+    expect debit.status() == 201
+    expect debit.body
+      == `{"id":1,"bill_id":1,"amount":420.00,"paid_on":"2026-12-31","reference":"debit 1","entered_by":2}`
+    expect cal.get("/bills/{a}/payments").json_at("items") == "[{debit.body}]"
+    expect status_of(a) == "pending" and previewed(a, "can_approve") == "true"
+    expect cal.get("/bills/{a}/balance").text_at("code") == "not_approved"
+
+    expect approve_bill(a).status() == 200
+    expect cal.get("/bills/{a}/balance").json_at("paid_directly") == "420.00"
+    expect left_to_pay([a]) == ["0.00"] and reported("open_bills") == "[]"
+    expect reported("balance") == `{"owed":420.00,"paid":420.00,"left_to_pay":0.00}`
+  })
+}
+
+test "a pending bill takes several payments and refunds, and their references stay used" {
+  at_headquarters(() => {
+    a = bill_a().enter()
+    for (amount, reference) in [(Money(300), "debit 1"), (150, "debit 2"), (-50, "refund 1")] {
+      expect pay(a, amount, reference).status() == 201
+    }
+
+    expect pay(a, 300, "debit 1").text_at("code") == "already_entered"
+    expect approve_bill(a).status() == 200 and open_bills() == ["1: 20.00"]
+    expect pay(a, 20, "debit 1").text_at("code") == "already_entered"
+  })
+}
+
+test "a pending rebill's payment joins what's carried to it" {
+  at_headquarters(() => {
+    e = approved(draft("02-03", [estimate("01-01", "01-31", 500)]))
+    _ = pay(e, 500)
+    r = Draft { ..draft("02-19", [actual("01-01", "01-31", 620)]), cancels: [e] }.enter()
+    expect pay(r, 120).status() == 201
+
+    expect approve_bill(r).status() == 200 and reported("open_bills") == "[]"
+    shown = manager().get("/bills/{r}/balance")
+    expect shown.json_at("paid_directly") == "120.00"
+    expect shown.json_at("carried_in") == `[{"bill_id":1,"amount":500.00}]`
+  })
+}
+
+test "a debit on a bill that's canceled while pending is carried once that bill is approved" {
+  at_headquarters(() => {
+    _ = (pay(january().enter(), 100), approved(Draft { ..quarter(), cancels: [1] }))
+    expect open_bills() == ["2: 270.00"] and reported("balance.left_to_pay") == "170.00"
+    expect approve_bill(1).status() == 200
+    expect open_bills() == ["2: 170.00"] and reported("balance.left_to_pay") == "170.00"
+  })
+}
+
+test "what's overpaid on a pending bill is a credit once it's approved" {
+  at_headquarters(() => {
+    a = bill_a().enter()
+    expect pay(a, 500).status() == 201
+    expect approve_bill(a).status() == 200 and open_bills() == ["1: -80.00"]
+    _ = approved(bill_f())
+    expect parts_in(Check { amount: 300 }.send()) == ["1: -80.00", "2: 380.00"]
+    expect open_bills().is_empty()
+  })
+}
+
+test "a settlement can't have a pending bill's reference, and still has no part on it" {
+  at_headquarters(() => {
+    (_, p) = (approved(bill_a()), bill_f().enter())
+    expect pay(p, 100, "debit 1").status() == 201
+    expect Check { amount: 420, reference: "debit 1" }.send().text_at("code") == "already_entered"
+    expect Check { amount: 420, bills: [p] }.send().text_at("code") == "wrong_bill"
+    expect parts_in(Check { amount: 420, reference: "check 7" }.send()) == ["1: 420.00"]
+    expect approve_bill(p).status() == 200 and open_bills() == ["2: 280.00"]
+  })
+}
+
+test "a pending bill's payment has the usual limits, and a rejected bill takes none" {
+  at_headquarters(() => {
+    (fay, a) = (hire("fay", "facilities"), bill_a().enter())
+    path = "/bills/{a}/payments"
+    expect pay(a, 0).status() == 400 and pay(a, 1_000_000_000.01).status() == 400
+    expect manager().post(path, payment(1, "a").replace("2026-12-31", "2027-03-08")).status() == 400
+    expect fay.post(path, payment(1, "a")).status() == 403
+    expect manager().get(path).json_at("items") == "[]"
+
+    refused = pay(rejected(a), 420)
+    expect refused.status() == 409 and refused.text_at("code") == "not_approved"
+  })
+}
+
+test "a payment counts whether it comes just before or just after its bill's approval" {
+  at_headquarters(() => {
+    a = bill_a().enter()
+    statuses = simulate(only: [], () => {
+      tasks.map_index(3, i => {
+        if i == 1 { approve_bill(a).status() } else { pay(a, 200, "debit {i}").status() }
+      })
+    })
+
+    expect statuses == [201, 200, 201] and left_to_pay([a]) == ["20.00"]
   })
 }

@@ -69,18 +69,40 @@ fn overlaps(meter: Meter, fitted: [history.Filed]) -> List<Overlap> {
   })
 }
 
+// What a utility was paid on bills that aren't approved, and so aren't in the ledger.
+data Advance is Row { utility_id: Int, paid: Money }
+
+fn load_advances(clerk: Clerk, edit tx: Tx, building_id: Int) -> List<Advance> {
+  tx.all<Advance>("""
+    select utility_id, sum(amount) as paid
+    from {access.payments(clerk)} join {access.bills(clerk)} on bill.id = payment.bill_id
+    where building_id = {building_id} and status <> 'approved'
+    group by utility_id having sum(amount) <> 0 order by utility_id
+    """)
+}
+
 data Totals is Json { owed: Money, paid: Money, left_to_pay: Money }
 
-fn add_up(balances: [Balance]) -> Totals {
+fn add_up(balances: [Balance], advances: [Advance]) -> Totals {
+  advanced = advances.sum(it => it.paid)
   Totals {
     owed: balances.sum(it => it.owed),
-    paid: balances.sum(it => it.paid_directly),
-    left_to_pay: balances.sum(it => it.left_to_pay),
+    paid: balances.sum(it => it.paid_directly) + advanced,
+    left_to_pay: balances.sum(it => it.left_to_pay) - advanced,
   }
 }
 
 // A credit with one utility can't pay another, so each also has its own balance.
 data UtilityTotals is Json { utility_id: Int, balance: Totals }
+
+fn add_up_by_utility(balances: [Balance], advances: [Advance]) -> List<UtilityTotals> {
+  var groups = balances.group_by(it => it.utility_id)
+  for advance in advances { _ = groups.get_or_insert(advance.utility_id, []) }
+  groups.map((utility_id, own) => UtilityTotals {
+    utility_id,
+    balance: add_up(own, advances.filter(it => it.utility_id == utility_id)),
+  })
+}
 
 data Report is Json {
   building: Building,
@@ -122,15 +144,11 @@ fn report(manager: Manager, edit tx: Tx, id: Int, asked: Asked) -> Report {
   }
 
   balances = ledger.balances(clerk, edit tx, id)
-  var by_utility = List<UtilityTotals>()
-  for utility_id, own in balances.group_by(it => it.utility_id) {
-    by_utility.push(UtilityTotals { utility_id, balance: add_up(own) })
-  }
-
+  advances = load_advances(clerk, edit tx, id)
   Report {
     building,
-    balance: add_up(balances),
-    by_utility,
+    balance: add_up(balances, advances),
+    by_utility: add_up_by_utility(balances, advances),
     open_bills: balances.filter(it => it.left_to_pay != 0),
     pending_bills: pending.map(bill => bill.id.value),
     unbilled,

@@ -121,3 +121,21 @@ test "a meter's history has its lines in order of day, with what became of each"
     expect shown.text_at("items.1.reason") == "estimate_replaced"
   })
 }
+
+test "a payment on a pending bill counts at once, for its own building and utility" {
+  at_headquarters(() => {
+    _ = manager().post("/buildings", `{"name":"Depot"}`)
+    _ = (approved(january()), pay(february().enter(), 30))
+    rivals = Draft { ..draft("04-03", [actual("03-01", "03-31", 9)]), utility_id: 2 }.enter()
+    expect first_quarter().int_at("by_utility.size") == 1
+
+    _ = pay(rivals, 7)
+    shown = first_quarter()
+    expect shown.json_at("balance") == `{"owed":100.00,"paid":37.00,"left_to_pay":63.00}`
+    expect shown.json_at("by_utility")
+      == `[{"utility_id":1,"balance":{"owed":100.00,"paid":30.00,"left_to_pay":70.00}},`
+        + `{"utility_id":2,"balance":{"owed":0.00,"paid":7.00,"left_to_pay":-7.00}}]`
+    expect shown.int_at("open_bills.size") == 1 and shown.json_at("pending_bills") == "[2,3]"
+    expect manager().get("/buildings/2/report").json_at("balance.paid") == "0.00"
+  })
+}

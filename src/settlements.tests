@@ -303,10 +303,11 @@ fn is_part_refused(bill_id: Int, amount: Int, reference: Str) -> Bool {
   ])
 }
 
-test "the database itself has parts add up, on their own utility's bills for that building" {
+test "the database itself has parts add up, on their utility's approved bills for that building" {
   with_usual_start(() => {
     expect is_part_refused(overpay_rival(), 5, "x") and is_part_refused(bill_the_depot(), 5, "x")
     expect is_part_refused(3, 4, "x") and is_part_refused(3, 5, "y")
+    expect is_part_refused(may().enter(), 5, "x")
     expect not is_part_refused(3, 5, "x")
     expect is_refused(["delete from settlement"])
   })
