@@ -9,6 +9,7 @@ import ./bills { Bill, Line, Status }
 import ./buildings
 import ./days { Period }
 import ./history { Outcome, Superseded }
+import ./payments
 
 pub fn add_routes(edit router: http.Router<Text>) {
   router.query("GET /bills/:id/preview", preview)
@@ -125,6 +126,20 @@ fn approve(manager: Manager, edit tx: Tx, id: Int) -> Approved {
 
 // A clerk may do this too, to take back a bill that they mistyped.
 fn reject(clerk: Clerk, edit tx: Tx, id: Int) {
+  // A rejected bill passes nothing on, so it's only rejected if it held nothing under the lock.
+  claim before payments.total(_, _, _) { lock_pending(id: id) returned _ }
+  claim before decide(_, _, decided, _) {
+    any payments.total(_, _, bill_id) returned paid { bill_id == decided and paid == 0 }
+  }
+
   _ = lock_pending(clerk, edit tx, id)
+  paid = payments.total(clerk, edit tx, id)
+  if paid != 0 {
+    fail error.conflict(
+      "that bill's payments add up to {paid}: to reject it, first record a payment of {-paid}",
+      code: "has_payments",
+    )
+  }
+
   decide(clerk, edit tx, id, :rejected)
 }

@@ -274,5 +274,13 @@ pub Migrations is db.Schema {
         """,
     ),
     db_rules.drop("only_approved_are_paid"),
+    db_rules.on_update(
+      "rejected_bill_holds_nothing",
+      "bill",
+      """
+        new.status <> 'rejected'
+        or 0 = (select coalesce(sum(amount), 0) from payment where payment.bill_id = new.id)
+        """,
+    ),
   ]
 }

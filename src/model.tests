@@ -380,7 +380,7 @@ test "the server agrees with a plain model" (papers: [Paper; 4], actions: Action
         :approve(pick) => if not model.is_empty() { approve(edit model, pick % model.size) }
         :reject(pick) => if edit model.get(pick) is some(bill) {
           status = manager().post("/bills/{pick + 1}/reject", "").status()
-          expect status == if bill.state == :pending { 204 } else { 409 }
+          expect status == if bill.state == :pending and bill.paid == 0 { 204 } else { 409 }
           if status == 204 { bill.state = :rejected }
         }
         :pay(pick, cents) => if cents != 0 and edit model.get(pick) is some(bill) {

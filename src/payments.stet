@@ -57,6 +57,14 @@ fn list(clerk: Clerk, edit tx: Tx, id: Int, paging: Paging) -> Page<Payment> {
   tx.page<Payment>(access.payments(clerk).where("bill_id = {id}"), "id", paging.page())
 }
 
+pub fn total(clerk: Clerk, edit tx: Tx, bill_id: Int) -> Money {
+  row.required(
+    tx.one<Money>(
+      "select coalesce(sum(amount), 0) from {access.payments(clerk)} where bill_id = {bill_id}"
+    )
+  )
+}
+
 // The payments that keep a reference from being used again. A reversed settlement's don't.
 pub fn holding(clerk: Clerk, reference: Str) -> sql.Rows<Payments> {
   access.payments(clerk).where("""

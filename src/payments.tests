@@ -248,3 +248,60 @@ test "a payment counts whether it comes just before or just after its bill's app
     expect statuses == [201, 200, 201] and left_to_pay([a]) == ["20.00"]
   })
 }
+
+fn reject_bill(id: Int) -> Reply { manager().post("/bills/{id}/reject", "") }
+
+test "a bill is only rejected once its payments have been taken back" {
+  at_headquarters(() => {
+    (a, amount) = (bill_a().enter(), each(Money(420), Money(0.01), Money(-50)))
+    _ = (pay(a, amount, "debit 1"), pay(bill_f().enter(), -amount))
+    refused = reject_bill(a)
+    expect refused.status() == 409 and refused.text_at("code") == "has_payments"
+    expect refused.text_at("error").ends_with("a payment of {-amount}")
+    expect status_of(a) == "pending"
+
+    expect pay(a, -amount, "debit 1, moved").status() == 201 and reject_bill(a).status() == 204
+    expect manager().get("/bills/{a}/payments").int_at("items.size") == 2
+    expect pay(a, amount, "debit 2").text_at("code") == "not_approved"
+  })
+}
+
+test "a debit on a mistyped bill is moved to the right entry, and counts once" {
+  at_headquarters(() => {
+    wrong = draft("02-03", [actual("01-01", "01-31", 42)]).enter()
+    _ = (pay(wrong, 420, "debit 1"), pay(wrong, -420, "debit 1, moved"), rejected(wrong))
+    expect reported("by_utility") == "[]"
+
+    right = bill_a().enter()
+    expect pay(right, 420, "debit 1").status() == 201 and approve_bill(right).status() == 200
+    expect reported("balance") == `{"owed":420.00,"paid":420.00,"left_to_pay":0.00}`
+    expect reject_bill(right).text_at("code") == "decided"
+  })
+}
+
+test "a bill that's paid and rejected at once gets one or the other" {
+  at_headquarters(() => {
+    (a, payer) = (bill_a().enter(), each(0, 1))
+    replies = simulate(only: [], () => {
+      tasks.map_index(2, i => if i == payer { pay(a, 420) } else { reject_bill(a) })
+    })
+
+    (paying, rejecting) = (replies[payer], replies[1 - payer])
+    if paying.status() == 201 {
+      expect rejecting.text_at("code") == "has_payments" and status_of(a) == "pending"
+    } else {
+      expect paying.text_at("code") == "not_approved" and rejecting.status() == 204
+      expect reported("balance.paid") == "0.00"
+    }
+  })
+}
+
+test "the database itself leaves no money on a rejected bill" {
+  at_headquarters(() => {
+    rejection: Sql = "update bill set status = 'rejected', decided_by = 1"
+    _ = pay(bill_a().enter(), 420)
+    expect is_refused([rejection])
+    _ = pay(1, -420, "refund")
+    expect not is_refused([rejection])
+  })
+}
