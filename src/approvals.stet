@@ -10,6 +10,7 @@ import ./buildings
 import ./days { Period }
 import ./history { Outcome, Superseded }
 import ./payments
+import ./values { Money }
 
 pub fn add_routes(edit router: http.Router<Text>) {
   router.query("GET /bills/:id/preview", preview)
@@ -78,7 +79,13 @@ fn decide(clerk: Clerk, edit tx: Tx, id: Int, status: Status) {
 }
 
 data Clash is Json { line_id: Int, other_bill_id: Int, other_line_id: Int, period: Period }
-data Preview is Json { can_approve: Bool, superseded: List<Superseded>, billed_twice: List<Clash> }
+
+data Preview is Json {
+  can_approve: Bool,
+  superseded: List<Superseded>,
+  billed_twice: List<Clash>,
+  paid: Money,  // On this bill itself, and not what approving it would carry in.
+}
 
 fn preview(clerk: Clerk, edit tx: Tx, id: Int) -> Preview {
   Outcome { superseded, clashes } = try_approving(clerk, edit tx, find_pending(clerk, edit tx, id))
@@ -89,7 +96,8 @@ fn preview(clerk: Clerk, edit tx: Tx, id: Int) -> Preview {
     period: clash.days.period(),
   })
 
-  Preview { can_approve: clashes.is_empty(), superseded, billed_twice }
+  paid = payments.total(clerk, edit tx, id)
+  Preview { can_approve: clashes.is_empty(), superseded, billed_twice, paid }
 }
 
 data Approved is Json { superseded: List<Superseded> }

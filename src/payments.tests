@@ -149,12 +149,14 @@ fn reported(name: Str) -> Text { manager().get("/buildings/1/report").json_at(na
 test "a direct debit is recorded while its bill is pending, and pays it on approval" {
   at_headquarters(() => {
     (cal, a) = (hire("cal", "clerk"), bill_a().enter())
+    expect previewed(a, "paid") == "0.00"
     debit = cal.post("/bills/{a}/payments", payment(420, "debit 1"))
     expect debit.status() == 201
     expect debit.body
       == `{"id":1,"bill_id":1,"amount":420.00,"paid_on":"2026-12-31","reference":"debit 1","entered_by":2}`
     expect cal.get("/bills/{a}/payments").json_at("items") == "[{debit.body}]"
     expect status_of(a) == "pending" and previewed(a, "can_approve") == "true"
+    expect previewed(a, "paid") == "420.00"
     expect cal.get("/bills/{a}/balance").text_at("code") == "not_approved"
 
     expect approve_bill(a).status() == 200
@@ -172,6 +174,7 @@ test "a pending bill takes several payments and refunds, and their references st
     }
 
     expect pay(a, 300, "debit 1").text_at("code") == "already_entered"
+    expect previewed(a, "paid") == "400.00"
     expect approve_bill(a).status() == 200 and open_bills() == ["1: 20.00"]
     expect pay(a, 20, "debit 1").text_at("code") == "already_entered"
   })
@@ -182,7 +185,7 @@ test "a pending rebill's payment joins what's carried to it" {
     e = approved(draft("02-03", [estimate("01-01", "01-31", 500)]))
     _ = pay(e, 500)
     r = Draft { ..draft("02-19", [actual("01-01", "01-31", 620)]), cancels: [e] }.enter()
-    expect pay(r, 120).status() == 201
+    expect pay(r, 120).status() == 201 and previewed(r, "paid") == "120.00"
 
     expect approve_bill(r).status() == 200 and reported("open_bills") == "[]"
     shown = manager().get("/bills/{r}/balance")
@@ -303,5 +306,18 @@ test "the database itself leaves no money on a rejected bill" {
     expect is_refused([rejection])
     _ = pay(1, -420, "refund")
     expect not is_refused([rejection])
+  })
+}
+
+test "payments change nothing in a preview but `paid`, which may be over a billion" {
+  at_headquarters(() => {
+    _ = approved(bill_a())
+    clashing = draft("03-03", [actual("01-31", "02-28", 90)]).enter()
+    before = manager().get("/bills/{clashing}/preview").body
+    for reference in ["a", "b"] { _ = pay(clashing, 1_000_000_000, reference) }
+    expect manager().get("/bills/{clashing}/preview").body
+      == before.replace(`"paid":0.00`, `"paid":2000000000.00`)
+    expect previewed(clashing, "paid") == "2000000000.00"
+    expect approve_bill(clashing).text_at("code") == "billed_twice"
   })
 }
