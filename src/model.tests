@@ -325,11 +325,28 @@ fn compare_lines(model: [Known]) {
   expect saved == expected
 }
 
+// All that was paid to a utility counts, whatever has become of the bills that it was paid on.
+fn compare_utilities(model: [Known], report: Reply) {
+  for (utility_id, is_rival) in [(1, false), (2, true)] {
+    var shown: List<Text> = ["0.00", "0.00"]
+    for i in 0..report.int_at("by_utility.size") {
+      if report.int_at("by_utility.{i}.utility_id") == utility_id {
+        shown = ["paid", "left_to_pay"].map(it => report.json_at("by_utility.{i}.balance.{it}"))
+      }
+    }
+
+    own = model.filter(bill => bill.paper.is_rival == is_rival)
+    paid = own.sum(bill => bill.paid)
+    expect shown == [paid, own.sum(bill => owed(bill)) - paid].map(it => "{Money.units(it)}")
+  }
+}
+
 fn compare(model: [Known]) {
   compare_lines(model)
   report = manager().get("/buildings/1/report?through=2026-01-04")
   check_families(model, report)
   compare_balances(model, report)
+  compare_utilities(model, report)
   expect report.json_at("balance.paid") == "{Money.units(model.sum(bill => bill.paid))}"
   expect report.json_at("balance.left_to_pay")
     == "{Money.units(model.sum(bill => owed(bill) - bill.paid))}"
@@ -404,6 +421,34 @@ fn reported_days() -> List<Text> {
   ["unbilled", "billed_twice"].map(list => report.json_at(list))
 }
 
+// Pays about half of the bills while they're pending. The model doesn't know when a bill was paid,
+// so it then expects the balances that paying after approval would give.
+fn debit_some(edit model: List<Known>, edit rng: random.Rng) {
+  for at in in_order(model, :pending) {
+    cents = rng.below(250) - 50
+    if cents == 0 or rng.below(2) == 0 { continue }
+    before = manager().get("/bills/{at + 1}/preview").body
+    expect pay(at + 1, Money.units(cents), "debit").status() == 201
+    model[at].paid += cents
+    expect manager().get("/bills/{at + 1}/preview").body
+      == before.replace(`"paid":0.00`, "\"paid\":{Money.units(cents)}")
+  }
+}
+
+// Rejects the bills that couldn't be approved, each once its debit has been taken back.
+fn reject_the_rest(edit model: List<Known>) {
+  for at in in_order(model, :pending) {
+    if model[at].paid != 0 {
+      expect manager().post("/bills/{at + 1}/reject", "").text_at("code") == "has_payments"
+      expect pay(at + 1, Money.units(-model[at].paid), "taken back").status() == 201
+    }
+
+    expect manager().post("/bills/{at + 1}/reject", "").status() == 204
+    model[at].paid = 0
+    model[at].state = :rejected
+  }
+}
+
 // Approves what it can, in any order, and pays each bill that it approves. Whatever the rule is,
 // the report has already counted each pending bill, so approving one can't change its days.
 fn approve_and_pay_all(edit model: List<Known>, edit rng: random.Rng) {
@@ -417,8 +462,8 @@ fn approve_and_pay_all(edit model: List<Known>, edit rng: random.Rng) {
     approve(edit model, at)
     expect reported_days() == foreseen
     if model[at].state == :approved {
-      model[at].paid = 150 + at
-      expect pay(at + 1, Money.units(model[at].paid)).status() == 201
+      expect pay(at + 1, Money.units(150 + at)).status() == 201
+      model[at].paid += 150 + at
     }
   }
 }
@@ -575,11 +620,14 @@ test "money is carried as in the model" (papers: [Paper; 8], seed: u16) {
       })
     }
 
+    debit_some(edit model, edit rng)
     approve_and_pay_all(edit model, edit rng)
     compare(model)
     refund_some(edit model, edit rng)
     compare(model)
     settle_and_reverse_some(edit model, edit rng)
+    reject_the_rest(edit model)
+    compare(model)
   })
 }
 
@@ -637,6 +685,7 @@ test "rebills for several months, meters and kinds agree with the model" (seed: 
       })
     }
 
+    debit_some(edit model, edit rng)
     compare(model)
     approve_and_pay_all(edit model, edit rng)
     compare(model)
