@@ -89,10 +89,15 @@ def ten_years_of_estimates_and_one_rebill():
 
     twice = dict(bill("rival", 0, MONTHS, False), utility_id=2)
     rival = timed("enter the largest bill", "POST", "/bills", twice)["id"]
-    assert len(timed("preview 60,000 clashes", "GET", f"/bills/{rival}/preview")["billed_twice"]) == 60_000
+    debit = dict(amount=10**9, paid_on="2020-01-01", reference="debit")
+    timed("pay it while it's pending", "POST", f"/bills/{rival}/payments", debit)
+    shown = timed("preview 60,000 clashes", "GET", f"/bills/{rival}/preview")
+    assert len(shown["billed_twice"]) == 60_000 and shown["paid"] == 10**9
     assert len(timed("report with every day billed twice", "GET", report)["billed_twice"]) == 500
     timed("refuse it", "POST", f"/bills/{rival}/approve", expect=(409,))
-    call("POST", f"/bills/{rival}/reject")
+    assert call("POST", f"/bills/{rival}/reject", expect=(409,))["code"] == "has_payments"
+    call("POST", f"/bills/{rival}/payments", dict(debit, amount=-10**9, reference="taken back"))
+    timed("reject it", "POST", f"/bills/{rival}/reject")
 
     rebill = call("POST", "/bills", bill("R", 0, MONTHS, False, cancels=ids[:10]))["id"]
     timed("check it", "GET", f"/bills/{rebill}/checks")
@@ -184,9 +189,11 @@ def one_settlement_of_12_000_bills():
     # Half of the bills hold a credit of 2.00, and the others have 3.00 left to pay.
     sql(f"""insert into bill (building_id, utility_id, number, issued_on, is_correction, cancels, total, entered_by)
             select {building}, 1, n, '2026-01-02', false, '{{}}', 0, 1 from generate_series(1, 12000) n""")
-    sql(f"""update bill set status = 'approved', decided_by = 1 where {own};
-            insert into payment (bill_id, amount, paid_on, reference, entered_by)
+    sql(f"""insert into payment (bill_id, amount, paid_on, reference, entered_by)
             select id, 2 - id % 2 * 5, '2026-01-02', 'r', 1 from bill where {own}""")
+    shown = timed("report with 12,000 pending bills paid", "GET", f"/buildings/{building}/report")
+    assert shown["balance"] == dict(owed=0, paid=-6000, left_to_pay=6000) and shown["open_bills"] == []
+    sql(f"update bill set status = 'approved', decided_by = 1 where {own}")
 
     payables, settlements = f"/buildings/{building}/payables", f"/buildings/{building}/settlements"
     [before] = timed("payables with 12,000 open bills", "GET", payables)["utilities"]
