@@ -49,10 +49,10 @@ Send `Authorization: Bearer TOKEN`. A manager may use every route. Lists other t
 | `POST /bills` | clerk | As above, and optionally `is_correction`. See below for `?confirm_canceled=true` |
 | `GET /bills`, `GET /bills/:id` | clerk | The list filters by `building_id` and `status` |
 | `GET /bills/:id/checks` | clerk | Consumption and prices that look wrong |
-| `GET /bills/:id/preview` | clerk | What approving it would supersede, and any days that stop it |
+| `GET /bills/:id/preview` | clerk | What approving it would supersede, any days that stop it, and what's already `paid` on it |
 | `POST /bills/:id/approve` | manager | The lines that it superseded, or 409 `billed_twice` |
-| `POST /bills/:id/reject` | clerk | Sets a pending bill aside |
-| `GET, POST /bills/:id/payments` | clerk | `amount`, `paid_on`, `reference` |
+| `POST /bills/:id/reject` | clerk | Sets a pending bill aside, or 409 `has_payments` |
+| `GET, POST /bills/:id/payments` | clerk | `amount`, `paid_on`, `reference`. The bill may be pending or approved |
 | `GET /bills/:id/balance` | clerk | What's owed, paid, carried in and out, and left to pay |
 | `GET /buildings/:id/payables` | clerk | Each utility's open and pending bills, and its `to_pay`, `credit` and `net` |
 | `GET, POST /buildings/:id/settlements` | clerk | `utility_id`, `amount`, `paid_on`, `reference`, and optionally `bills` |
@@ -63,6 +63,13 @@ Send `Authorization: Bearer TOKEN`. A manager may use every route. Lists other t
 | `GET /healthz` | anyone | Whether the server is up. It doesn't ask the database |
 
 A device has a `serial`, its dial's `digits`, its `start` and optionally a `multiplier`. A line's `kind` is `supply`, `delivery`, `sewer`, `demand`, `service`, `tax`, `credit` or `other`. A meter's `charges` are the kinds that it should be billed for every day, by default just `supply`.
+
+## Paying before approval
+Record a direct debit on its bill as soon as it's on the bank statement, even if the bill is pending. Its reference is then used, the bill's preview shows it in `paid`, and the report's `balance` and `by_utility` count it. The bill's charges only count once it's approved, so until then the balance is that much lower than the open bills add up to. The payables and settlements leave pending bills out.
+
+On approval the payments are in the bill's `paid_directly`, and are carried like any others. If a bill that was paid is canceled or replaced while it's pending, approve it too. It's superseded at once, and until then its replacement looks unpaid.
+
+A bill can't be rejected until its payments add up to zero, and gets 409 `has_payments`. So if it was mistyped, or the debit was put on the wrong bill, record the opposite amount under a new reference. Then reject it if need be, and record the debit on the right bill, where it can have its own reference again.
 
 ## Settling up
 The payables give each utility's `net`, which is its open bills less its credits. A settlement of that amount leaves nothing open. To go on from the example above:
@@ -103,8 +110,9 @@ Apart from the locks, these are about the functions that decide, for any input o
 - **A bill's replacements** (src/replacements.stet, src/ledger.stet). Given approved bills in order of issue, each replacement is a later bill of the same utility. Of such bills, a canceled one's are exactly those that cancel it, the first to supersede each of its lines, and the first to charge for each day that no cancellation charges for. Any other bill's are exactly those on record as superseding its lines. If the utility charges for a canceled day again, so does one of the replacements. Working out each meter and kind alone finds the same bills as the whole papers would.
 - **Payments** (src/carry.stet), before credits are shared. What counts as paid adds up to what was paid, to the cent. Money moves only from a bill to one of its replacements, and the moves account for all of it. A bill that's wholly replaced keeps nothing, and one that's partly replaced keeps what it still charges, or all that it has if that's less. Several replacements are paid in order, each up to its total, and the last takes the rest.
 - **Credits** (src/families.stet). Two bills are put in one family exactly when a chain of replacements joins them. Once credits are shared, no bill has something left to pay while another in its family holds a credit. Sharing moves money only from a credit to a bill that has something to pay, with both taken in order of issue, and takes neither past zero. No move leaves a family, and what's left to pay in each adds up to what it owes less what was paid on it.
-- **Balances** (src/ledger.stet). What's left to pay on a bill is what it owes, less what was paid on it and carried in, plus what was carried out. Over a building, and over each utility, that adds up to what's owed less what was paid. Each bill's sums of lines and payments come from SQL. Those, the lists of which bills the money came from and went to, and the report's totals are only tested.
+- **Balances** (src/ledger.stet). What's left to pay on a bill is what it owes, less what was paid on it and carried in, plus what was carried out. Over a building, and over each utility, that adds up to what's owed less what was paid on approved bills. Each bill's sums of lines and payments come from SQL. Those, the lists of which bills the money came from and went to, and the report's totals, which add what was paid on pending bills, are only tested.
 - **Settlements** (src/parts.stet). Given a building's balances, and whether the reference is used, a settlement gets each of the four refusals above, with the right limit, in exactly the cases that NOTES.md gives. Otherwise it has parts, and they add up to its amount. Each is on an open bill of that utility that wasn't left out, and is no more than that bill has left to pay or holds. The money goes first, and each bill is paid or drawn on in full before the next. No group of bills gets more than is left to pay on it, or gives more than its credit. Since a family never has both, none is taken past zero. The route only succeeds if there was no refusal, and loads the balances after locking its building. `to_pay` and `credit` are the right sums of the bills that they're given. Which bills the payables list, finding a used reference, and all of a reversal are only tested.
+- **Rejecting** (src/approvals.stet). The route only rejects a bill if the sum of its payments, asked for after locking a building, was zero. That sum comes from SQL, and is only tested. So is all of paying a pending bill, apart from taking the lock.
 - **Unbilled days and days billed twice** (src/outlook.stet). With the pending bills fitted in, a meter's unbilled days for a kind are exactly those in service, up to `through`, that have no line. Its days billed twice are exactly those with two or more, on any date. The lines that count are those that approving the pending bills would leave. That the report asks about every meter, with its own dates and kinds, is only tested.
 - **What a query may leave out** (src/proofs/). An approval supersedes the same lines, and is refused in the same cases, if it sees only the bills that share a day or a cancellation with the new one. Replacements are the same with only the lines on canceled days. A new bill gets the same answer from only its own entries, those of the bills that it cancels, and the bills that cancel one of its own. The same lines of a meter stand if the report looks at that meter alone. That the queries return those rows is only tested.
 - **Consumption** (src/dials.stet). It's never negative. Each reading is measured on the dial that was in place, as the distance forward from its last position, and no day is skipped or counted twice. The measuring fails only on a value that its dial can't show.
@@ -112,10 +120,10 @@ Apart from the locks, these are about the functions that decide, for any input o
 - **Locks** (src/main.stet). In every route, the function that records a decision on a bill is called only after a building has been locked in that transaction. The same goes for writing a payment and looking up its reference. Readings are written only after a meter has. Nothing proves that a route doesn't set a bill's status by a statement of its own. The route that approves goes on only if it found no clash. That a lock is on the right row and makes others wait is only tested.
 
 ## What's only tested or checked at run time
-- Postgres checks at each commit that no two lines stand on one meter's day for one kind, that only an approved bill's lines stand, that a decision is final and an approval is a manager's, and that a payment is on an approved bill and is never changed or deleted. A new bill has to be pending, add up, have only its building's meters, and cancel only its own utility's earlier bills for that building. No bill or line can be deleted. It doesn't check that a superseded line had a reason to go.
-- Postgres also checks that a reference is used once on a bill, not counting reversed settlements, and that a settlement's parts add up to its amount and are on its own utility's bills for its building. A reversal has to undo each part, and is final.
+- Postgres checks at each commit that no two lines stand on one meter's day for one kind, that only an approved bill's lines stand, that a decision is final and an approval is a manager's, that a payment is made on a pending or approved bill and is never changed or deleted, and that a bill is only rejected if its payments add up to zero. A new bill has to be pending, add up, have only its building's meters, and cancel only its own utility's earlier bills for that building. No bill or line can be deleted. It doesn't check that a superseded line had a reason to go.
+- Postgres also checks that a reference is used once on a bill, not counting reversed settlements, and that a settlement's parts add up to its amount and are on its own utility's approved bills for its building. A reversal has to undo each part, and is final.
 - Each balance checks that its bills came in order of issue.
-- Generated runs compare the whole server with a day-by-day model: each saved line, each bill's balance, and the report's days (src/model.tests). Their bills have several meters, kinds, lines and cancellations, and no approval may change the days that the report foresaw. Many end with settlements and reversals, whose parts, refusals and payables are compared too. Other runs enter, cancel and reject bills that share a number and date, and compare each answer with a model, and the entries that are loaded with the proof's definition (src/bills.tests).
+- Generated runs compare the whole server with a day-by-day model: each saved line, each bill's balance, and the report's days (src/model.tests). Their bills have several meters, kinds, lines and cancellations, and no approval may change the days that the report foresaw. Many pay bills while they're pending, which may change nothing in a preview but `paid`, and has to give the balances that paying after approval would. Many end with settlements and reversals, whose parts, refusals and payables are compared too. Other runs enter, cancel and reject bills that share a number and date, and compare each answer with a model, and the entries that are loaded with the proof's definition (src/bills.tests).
 - The queries for an approval and for a balance are compared with the definitions that the proofs use, on every run of days in a short window. The report's queries are tested by the model and by examples, and doubtful rollovers by examples.
 - Every route is tried as each role, and facilities staff get the same replies with or without a bill and its payment (src/access.tests). Approvals, rejections, payments, settlements, reversals, bills and readings that race are tested. So are a payment and a settlement whose replies are lost, an outage of the database, and an upgrade from the tables before settlements.
 - test/largest.py runs the built server on 60,000 lines in one building, and 13,000 readings of one meter. A report takes under a second, even with 4,000 cancellations pending, and a rebill that supersedes all of those lines about five. Once they're all canceled and billed again, a bill's balance takes about a second, and a report one or two. A report on a family of 12,000 bills takes under a second, and so does a notice for 500 bills that have 24 entries each. A settlement of 12,000 bills takes about two seconds, and so does reversing it.
