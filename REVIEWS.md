@@ -22,7 +22,7 @@ Below, each case has a fresh building, one utility and one meter. Lines are `sup
 
 It can also leave no trace in the unbilled days. Let E charge 500.00 `supply` and 90.00 `demand` for January, both actual. M is a correction with 20.00 `demand` for January, and C has that as `other`. With E and C approved, 610.00 is owed. Approving M makes it 520.00, and no day is unbilled.
 
-NOTES.md makes mistyped bills an exception to "any order", and says that the dropped bill can be entered again, which did mend the first case. But the preview and the approval list the line as an ordinary replacement, and nothing tells anyone to enter it again.
+NOTES.md makes mistyped bills an exception to "any order", and says that the dropped bill can be entered again, which did mend the first case. But the preview and the approval list the line as an ordinary replacement, and nothing tells anyone to enter it again. The test "a bill only counts as mistyped once it and its copy are both approved" expects today's answer, so it looks deliberate. I count it as a bug because following README.md leads to a wrong balance.
 
 ### Gaps for the owner to decide
 Each follows README.md or NOTES.md, and each could cost money. I saw them all.
@@ -31,6 +31,6 @@ Each follows README.md or NOTES.md, and each could cost money. I saw them all.
 3. **A canceled bill can be owed again with no warning.** A (500.00) is approved, and a notice cancels it. A copy that cancels A is then entered and approved, and 500.00 is owed. So it is if the notice names only a pending copy that's then rejected, or if it names an entry whose number was mistyped.
 4. **A credit on an estimated bill gives way to an unrelated one.** E estimates January at 100.00, with a `credit` of -50.00 for those days. R charges 120.00, with a `credit` of -5.00. The first credit counts as an estimate and is dropped, so 115.00 is owed and not 65.00. A fee entered as `other` goes the same way.
 5. **A payment doesn't follow a rebill to another meter, if the cancellation has its own paper.** A (420.00) is paid, a notice cancels it, and R charges 500.00 for the same days on a second meter. R is open at 500.00 and the notice at -420.00, though the `net` is right. Rule 2 promises that the payment moves, whether there's one paper or two.
-6. **An estimate that's replaced by two bills blocks both.** With one estimated line for January and February, and an actual bill for each month, all 59 days show as billed twice. The clerk has to enter one of them as canceling the estimate.
+6. **An estimate doesn't give way to two bills that share its days between them.** With one estimated line for January and February, and an actual bill for each month, all 59 days show as billed twice. The clerk has to enter one of them as canceling the estimate.
 7. **A replaced device that nobody entered can pass as a rollover.** On five digits, 60000 and then 300 is taken without a question, as 40,300 used.
 8. **More than one turn of a dial makes an honest bill look wrong.** On four digits, 12,000 used between two readings counts as 2,000, and the bill is `too_high`.
