@@ -102,22 +102,32 @@ In these cases there's no warning, and the entry that stands is owed until a cle
 - The bills were saved before these refusals were added.
 
 ## What's proved
-Apart from the locks, these are about the functions that decide, for any input on which they return. A proof can't see what a SQL statement does, so loading their inputs, and saving and showing their answers, is only tested.
+The proofs are about the functions that decide, for any input on which they return, and about the order of a route's steps. Three gaps run through them:
+- **SQL is only tested.** That covers loading what a decision needs, and saving and showing its answer.
+- **Mistyped bills are only tested.** These are bills that were canceled by a copy with the same number and date. Until both are approved, the proofs take the mistyped lines as the utility's word. So those lines can supersede a real charge, which stays dropped until it's entered again, and the order of approval can change the balance and the unbilled days.
+- **Payments on pending bills are outside the proofs about money,** which see only approved bills. So a settlement can still pay what a debit on a pending bill has already paid.
 
-- **Days approved twice** (src/history.stet). Given a history that bills no day twice, a bill is reported to clash exactly when adding it would make a meter's day billed twice for one kind. The clashing days that a preview lists are only tested.
-- **Superseding** (src/history.stet). An approval drops exactly the lines that the rule in NOTES.md says, including those of a bill that comes after its replacement, and adds no others. No line goes unless a later bill of its own utility cancels it or charges for each of its days. The list that's handed over for saving has just the dropped lines, each with the bill that superseded it and the reason. Fitting the same bills in any order leaves the same lines standing. Finding the mistyped bills, whose lines are left out of a history, is only tested.
-- **Entering a bill again** (src/entries.stet). Given a utility's bills for a building, a new one gets each of the three refusals above, with the right id, in exactly the cases that NOTES.md gives. So a canceled bill whose entries are all rejected is refused unless the clerk confirms it. The route only succeeds if there was no refusal, with the flag as it was sent, and loads the entries after locking a building. The `cannot_cancel` that has no id, and each refusal's status and message, are only tested.
-- **A bill's replacements** (src/replacements.stet, src/ledger.stet). Given approved bills in order of issue, each replacement is a later bill of the same utility. Of such bills, a canceled one's are exactly those that cancel it, the first to supersede each of its lines, and the first to charge for each day that no cancellation charges for. Any other bill's are exactly those on record as superseding its lines. If the utility charges for a canceled day again, so does one of the replacements. Working out each meter and kind alone finds the same bills as the whole papers would.
-- **Payments** (src/carry.stet), before credits are shared. What counts as paid adds up to what was paid, to the cent. Money moves only from a bill to one of its replacements, and the moves account for all of it. A bill that's wholly replaced keeps nothing, and one that's partly replaced keeps what it still charges, or all that it has if that's less. Several replacements are paid in order, each up to its total, and the last takes the rest.
-- **Credits** (src/families.stet). Two bills are put in one family exactly when a chain of replacements joins them. Once credits are shared, no bill has something left to pay while another in its family holds a credit. Sharing moves money only from a credit to a bill that has something to pay, with both taken in order of issue, and takes neither past zero. No move leaves a family, and what's left to pay in each adds up to what it owes less what was paid on it.
-- **Balances** (src/ledger.stet). What's left to pay on a bill is what it owes, less what was paid on it and carried in, plus what was carried out. Over a building, and over each utility, that adds up to what's owed less what was paid on approved bills. Each bill's sums of lines and payments come from SQL. Those, the lists of which bills the money came from and went to, and the report's totals, which add what was paid on pending bills, are only tested.
-- **Settlements** (src/parts.stet). Given a building's balances, and whether the reference is used, a settlement gets each of the four refusals above, with the right limit, in exactly the cases that NOTES.md gives. Otherwise it has parts, and they add up to its amount. Each is on an open bill of that utility that wasn't left out, and is no more than that bill has left to pay or holds. The money goes first, and each bill is paid or drawn on in full before the next. No group of bills gets more than is left to pay on it, or gives more than its credit. Since a family never has both, none is taken past zero. The route only succeeds if there was no refusal, and loads the balances after locking its building. `to_pay` and `credit` are the right sums of the bills that they're given. Which bills the payables list, finding a used reference, and all of a reversal are only tested.
-- **Rejecting** (src/approvals.stet). The route only rejects a bill if the sum of its payments, asked for after locking a building, was zero. That sum comes from SQL, and is only tested. So is all of paying a pending bill, apart from taking the lock.
-- **Unbilled days and days billed twice** (src/outlook.stet). With the pending bills fitted in, a meter's unbilled days for a kind are exactly those in service, up to `through`, that have no line. Its days billed twice are exactly those with two or more, on any date. The lines that count are those that approving the pending bills would leave. That the report asks about every meter, with its own dates and kinds, is only tested.
-- **What a query may leave out** (src/proofs/). An approval supersedes the same lines, and is refused in the same cases, if it sees only the bills that share a day or a cancellation with the new one. Replacements are the same with only the lines on canceled days. A new bill gets the same answer from only its own entries, those of the bills that it cancels, and the bills that cancel one of its own. The same lines of a meter stand if the report looks at that meter alone. That the queries return those rows is only tested.
-- **Consumption** (src/dials.stet). It's never negative. Each reading is measured on the dial that was in place, as the distance forward from its last position, and no day is skipped or counted twice. The measuring fails only on a value that its dial can't show.
-- **Checks on a bill** (src/consumption.stet). Each line and each unbroken run gets the verdict that NOTES.md gives, and `is_loaded` and the check of a price follow their rules. Whatever was really used between the readings, a quantity within 2% and one unit of it is never called too high or too low. With a reading at each end of its days, any other is. Which lines are checked, and `needs_a_look`, are only tested.
-- **Locks** (src/main.stet). In every route, the function that records a decision on a bill is called only after a building has been locked in that transaction. The same goes for writing a payment and looking up its reference. Readings are written only after a meter has. Nothing proves that a route doesn't set a bill's status by a statement of its own. The route that approves goes on only if it found no clash. That a lock is on the right row and makes others wait is only tested.
+### Bills
+- **Days approved twice** (src/history.stet). If no day is billed twice so far, a bill clashes exactly when it would bill a meter's day twice for one kind. The route only approves a bill that has no clash. The clashing days that a preview lists are only tested.
+- **Superseding** (src/history.stet). An approval drops exactly the lines that NOTES.md says, and lists each with the bill that superseded it and the reason. A line only goes if a later bill of its own utility cancels it or charges for all of its days. Mistyped bills aside, the same bills leave the same lines standing in any order of approval.
+- **Entering a bill again** (src/entries.stet). A new bill gets `was_canceled`, `cannot_cancel` or `already_entered`, with the right id, in exactly the cases that NOTES.md gives, and the route then fails. So a canceled bill whose entries are all rejected is refused unless the clerk confirms it. The `cannot_cancel` that has no id, and each refusal's status and message, are only tested.
+- **Rejecting** (src/approvals.stet). The route only rejects a bill if it asked for the sum of its payments, and got zero.
+- **Unbilled days and days billed twice** (src/outlook.stet). Both go by the lines that would stand if every pending bill were approved. A meter's unbilled days for a kind are exactly its days in service, up to `through`, that have no line. Its days billed twice are exactly those with two or more, on any date. That the report asks about every meter, with its own dates and kinds, is only tested.
+
+### Money
+- **A bill's replacements** (src/replacements.stet, src/ledger.stet). They're exactly the bills that NOTES.md says, and each is a later bill of the same utility. If the utility charges for a canceled day again, on the same meter and for the same kind, so does one of the replacements.
+- **Carrying payments** (src/carry.stet). No cent is lost or made up, and money moves only from a bill to its replacements. A bill that's wholly replaced keeps nothing. One that's partly replaced keeps up to what it still charges. Several replacements are paid in order of issue, each up to its total, and the last takes the rest.
+- **Sharing credits** (src/families.stet), which comes after carrying. Two bills are in one family exactly when a chain of replacements joins them. A credit pays the bills of its own family in order of issue, and neither goes past zero. Afterward no bill has something left to pay while another in its family holds a credit, and each family's balance is unchanged.
+- **Balances** (src/ledger.stet). What's left to pay on a bill is what it owes, less what was paid on it and carried in, plus what was carried out. For a building, and for each utility there, that adds up to what's owed less what was paid. Which bills are named in `carried_in` and `carried_out` is only tested, and so are the report's totals.
+- **Settlements** (src/parts.stet). A settlement gets each of its four refusals, with the right limit, in exactly the cases that NOTES.md gives, and the route then fails. Otherwise its parts add up to its amount. Each is on an open bill of that utility that wasn't left out, and is no more than that bill has left to pay or holds in credit, so no family is taken past zero. The money goes before any credit, and each bill is paid or drawn on in full before the next. `to_pay` and `credit` are added up correctly. Which bills the payables list, finding a used reference, and all of a reversal are only tested.
+
+### Readings
+- **Consumption** (src/dials.stet). It's never negative. Each reading is measured on the dial that was in place, as the distance forward from its last position, and no day up to the last reading is skipped or counted twice. The measuring fails only on a value that its dial can't show. The size of a dial's full turn, and the warning about a doubtful rollover, are only tested.
+- **Checks on a bill** (src/consumption.stet). Each line, and each unbroken run of lines, gets the verdict that NOTES.md gives, and `is_loaded` and the check of a price follow their rules. Suppose that the readings are right, and the dial made less than a full turn between each and the next. Then a quantity within 2% and one unit of what was really used is never called too high or too low. Any other quantity is, if there's a reading at each end of its days. Which lines are checked, and `needs_a_look`, are only tested.
+
+### Locks and queries
+- **Locks** (src/main.stet, and the routes). A building is locked before a bill is approved or rejected, and before a payment is written or its reference is looked up. It's also locked before a new bill's entries or a settlement's balances are loaded. A meter is locked before its readings are written. That a lock is on the right row and makes others wait is only tested. Nothing proves that a route doesn't set a bill's status by SQL of its own.
+- **Loading only some rows** (src/proofs/). Approving a bill, entering one, finding replacements and reporting on a meter each look at just a part of the building's bills or lines. That part is proved to give the same answer as the whole. That the queries return it is only tested.
 
 ## What's only tested or checked at run time
 - Postgres checks at each commit that no two lines stand on one meter's day for one kind, that only an approved bill's lines stand, that a decision is final and an approval is a manager's, that a payment is made on a pending or approved bill and is never changed or deleted, and that a bill is only rejected if its payments add up to zero. A new bill has to be pending, add up, have only its building's meters, and cancel only its own utility's earlier bills for that building. No bill or line can be deleted. It doesn't check that a superseded line had a reason to go.
