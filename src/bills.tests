@@ -331,3 +331,53 @@ test "bills that are entered again, canceled and rejected agree with a plain mod
     expect manager().get("/bills").int_at("items.size") == model.size
   })
 }
+
+// ## Credit notes
+
+fn reversal(amount: Amount) -> Charge {
+  Charge { ..actual("01-01", "01-31", amount), kind: :credit }
+}
+
+fn credit_note(lines: [Charge]) -> Draft { Draft { ..draft("02-20", lines), cancels: [1] } }
+
+fn Draft.send_with(self, flags: Str) -> Reply {
+  manager().post("/bills?{flags}", json.encode(self))
+}
+
+test "a credit note that cancels a bill and also reverses it is refused" {
+  at_headquarters(() => {
+    _ = approved(number_100(500))
+    also = each(List<Charge>(), [actual("01-01", "01-31", 520)])
+    refused = credit_note(also + [reversal(-500)]).send()
+    expect summary(refused) == "409 credited_twice"
+    expect refused.text_at("error").contains("leave the reversal out")
+    expect manager().get("/bills").int_at("items.size") == 1
+  })
+}
+
+test "a credit note may have a smaller credit or no lines, or be confirmed" {
+  at_headquarters(() => {
+    _ = approved(number_100(500))
+    (note, flags, owed) = each(
+      (credit_note([reversal(-499.99)]), "", "-499.99"),
+      (credit_note([]), "", "0.00"),
+      (credit_note([reversal(-500)]), "confirm_credit=true", "-500.00"),
+    )
+
+    expect summary(note.send_with(flags)) == "201" and approve_bill(2).status() == 200
+    expect manager().get("/buildings/1/report").json_at("balance.owed") == owed
+  })
+}
+
+test "a credit is the last thing to be refused, and each flag lifts only its own refusal" {
+  at_headquarters(() => {
+    _ = approved(number_100(500))
+    _ = notice("02-21", [rejected(credit_note([]).enter())]).enter()
+    note = credit_note([reversal(-500)])
+    expect summary(note.send()) == "409 was_canceled 3"
+    expect summary(note.send_with("confirm_credit=true")) == "409 was_canceled 3"
+    expect summary(note.confirm()) == "409 credited_twice"
+    expect summary(note.send_with("confirm_canceled=true&confirm_credit=true")) == "201"
+    expect summary(note.send_with("confirm_credit=true")) == "409 already_entered 4"
+  })
+}
