@@ -381,3 +381,30 @@ test "a credit is the last thing to be refused, and each flag lifts only its own
     expect summary(note.send_with("confirm_credit=true")) == "409 already_entered 4"
   })
 }
+
+// Amounts are so small that a credit is often just what's canceled, or a cent to either side.
+test "no bill takes off what it cancels a second time, unless the clerk confirms it" (seed: u16) {
+  at_headquarters(() => {
+    var totals = List<Int>(), rng = random.new(seed)
+    for number in 0..12 {
+      cents = List.filled_by(1 + rng.below(3), _ => rng.below(9) - 3)
+      lines = List.filled_by(cents.size, at => Charge {
+        ..actual("01-0{at + 1}", "01-0{at + 1}", values.Money.units(cents[at])),
+        kind: Kind.all[rng.below(Kind.all.size)],
+      })
+
+      cancels = List.filled_by(totals.size, at => at + 1).filter(_ => rng.below(totals.size) < 2)
+      paper = Draft { ..draft("02-03", lines), number: "{number}", cancels }
+      canceled = cancels.sum(id => totals[id - 1])
+      if canceled > 0 and canceled + cents.filter(it => it < 0).sum() <= 0 {
+        expect summary(paper.send()) == "409 credited_twice"
+        expect summary(paper.send_with("confirm_credit=true")) == "201"
+      } else {
+        expect summary(paper.send()) == "201"
+      }
+
+      totals.push(cents.sum())
+      if rng.below(4) == 0 { _ = rejected(totals.size) }
+    }
+  })
+}
