@@ -40,7 +40,8 @@ The ticket for paying pending bills doesn't cover these.
 - The **entries** of one bill are those with the same building, utility, number and date. Its **current** entry is the last that isn't rejected. A new entry is refused unless it cancels the current one, if there is one.
 - Whatever cancels one of a bill's entries must cancel the current one. If several are missed, the clerk is told of the one that was entered first. A rejected bill that wasn't entered again can still be canceled.
 - If every earlier entry of a bill is rejected, and a pending or approved bill cancels any of them, it's only entered again with `?confirm_canceled=true`. The clerk is told of the first such canceling bill that was entered. The new entry then stands until a clerk cancels it too.
-- The flag lifts no other refusal, and the clerk is only asked for it once nothing else is wrong with the bill. `already_entered` comes before a missed entry's `cannot_cancel`.
+- If the totals of the bills in `cancels` add up to more than zero, and the new bill's negative lines take off that much or more, it's only entered with `?confirm_credit=true`. Those bills may be pending or rejected, and the lines of any kind.
+- Each flag lifts only its own refusal. Those two come last, `was_canceled` and then `credited_twice`. `already_entered` comes before a missed entry's `cannot_cancel`.
 
 ### Payments
 - A pending or approved bill can be paid, and a rejected one gets `not_approved`. A `reference` is used once on each bill, not counting the payments of reversed settlements. A refund, or the reversal of a single payment, is a payment with a negative amount.

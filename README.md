@@ -46,7 +46,7 @@ Send `Authorization: Bearer TOKEN`. A manager may use every route. Lists other t
 | `PUT, DELETE /meters/:id/readings/:day` | facilities | `value`. DELETE also removes a replacement |
 | `PUT /meters/:id/replacements/:day` | facilities | The old dial's `final_value`, and the `new_device` |
 | `GET, POST /utilities` | clerk | `name` |
-| `POST /bills` | clerk | As above, and optionally `is_correction`. See below for `?confirm_canceled=true` |
+| `POST /bills` | clerk | As above, and optionally `is_correction`. See below for `?confirm_canceled=true` and `?confirm_credit=true` |
 | `GET /bills`, `GET /bills/:id` | clerk | The list filters by `building_id` and `status` |
 | `GET /bills/:id/checks` | clerk | Consumption and prices that look wrong |
 | `GET /bills/:id/preview` | clerk | What approving it would supersede, any days that stop it, and what's already `paid` on it |
@@ -85,6 +85,11 @@ The money goes first, and credit covers what it can of the rest, both in order o
 | 409 `already_entered` | One of that utility's bills there has a payment with this reference |
 | 409 `too_much` | The amount is over what's left to pay, or a refund is over the credit. The message has the limit. To overpay, record a single payment |
 | 409 `nothing_to_settle` | The amount is 0, and there's no credit or nothing to use it on |
+
+## Entering a credit note
+If the note withdraws a bill, list that bill in `cancels`, and leave out the printed line that reverses it, since canceling already removes the charge. Enter any other lines, with their sum as the `total`. A note with no others has `"lines":[]` and `"total":0`. If it only takes something off a bill that still stands, enter it as a `credit` line, and cancel nothing.
+
+A bill whose negative lines take off all that it cancels, or more, gets 409 `credited_twice` and isn't saved. If that really is a further credit, send it again with `?confirm_credit=true`. A smaller reversal isn't noticed, and comes off on top of the cancellation.
 
 ## A canceled bill that's entered again
 A cancellation names one entry, and doesn't follow the bill to another, since the service can't know what the clerk meant. It warns instead. Entries of one bill have the same building, utility, number and date. Each of these refusals gives a bill's id, and saves nothing.

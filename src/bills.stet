@@ -253,6 +253,18 @@ fn NewBill.check_references(self, clerk: Clerk, edit tx: Tx) {
   }
 }
 
+fn NewBill.check_credit(self, clerk: Clerk, edit tx: Tx) {
+  claim if succeeds { entries.is_credited_twice returned false }
+
+  canceled = tx.all<Amount>("select total from {@siblings(clerk)} where id = any({@cancels})")
+  if entries.is_credited_twice(canceled, @lines.map(line => line.amount)) {
+    fail error.conflict(
+      "canceling already removes the charge, so leave the reversal out: to enter it anyway, send confirm_credit=true",
+      code: "credited_twice",
+    )
+  }
+}
+
 // The entries of this bill and of those that it cancels, and the bills that cancel one of its own.
 // No other can matter (entries.bearing_entries_are_enough).
 fn NewBill.bearing_entries(self, clerk: Clerk, edit tx: Tx) -> List<Entry> {
@@ -285,7 +297,7 @@ fn as_error(refusal: entries.Refusal) -> error.Error {
   }
 }
 
-data Confirmed is http.Query { confirm_canceled: Bool = false }
+data Confirmed is http.Query { confirm_canceled: Bool = false, confirm_credit: Bool = false }
 data NewLine is Row { bill_id: Int, charge: Charge }
 
 fn enter(clerk: Clerk, edit tx: Tx, new: NewBill, confirmed: Confirmed) -> Created<Bill> {
@@ -297,6 +309,8 @@ fn enter(clerk: Clerk, edit tx: Tx, new: NewBill, confirmed: Confirmed) -> Creat
     }
   }
 
+  claim if succeeds { confirmed.confirm_credit or NewBill.check_credit returned _ }
+
   new.validate()
   buildings.lock(clerk, edit tx, new.building_id)
   new.check_references(clerk, edit tx)
@@ -304,6 +318,8 @@ fn enter(clerk: Clerk, edit tx: Tx, new: NewBill, confirmed: Confirmed) -> Creat
   if entries.refusal(saved, new.heading(), confirmed.confirm_canceled) is some(why) {
     fail as_error(why)
   }
+
+  if not confirmed.confirm_credit { new.check_credit(clerk, edit tx) }
 
   bill = row.required(tx.execute_one<Bill>("""
     insert into {access.bills(clerk)}

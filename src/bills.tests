@@ -340,7 +340,7 @@ fn reversal(amount: Amount) -> Charge {
 
 fn credit_note(lines: [Charge]) -> Draft { Draft { ..draft("02-20", lines), cancels: [1] } }
 
-fn Draft.send_with(self, flags: Str) -> Reply {
+pub fn Draft.send_with(self, flags: Str) -> Reply {
   manager().post("/bills?{flags}", json.encode(self))
 }
 

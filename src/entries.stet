@@ -5,7 +5,7 @@
 part proofs/entries
 
 import sql { Row }
-import ./values { Day }
+import ./values { Amount, Day }
 
 pub data Heading is Row { number: Text, issued_on: Day, cancels: List<Int> }
 pub data Entry is Row { id: Int, heading: Heading, is_rejected: Bool }
@@ -99,4 +99,16 @@ pub fn refusal(saved: [Entry], new: Heading, is_confirmed: Bool) -> Refusal? {
   if first_missed(saved, new) is some(id) { return :misses_entry(id) }
   if twin is not none or is_confirmed { return none }
   :was_canceled(try first_canceler(saved, new))
+}
+
+// Whether a bill's negative lines take off all that its cancellations already do. `canceled` has
+// the totals of the bills that it cancels, and `amounts` those of its own lines.
+pub fn is_credited_twice(canceled: [Amount], amounts: [Amount]) -> Bool {
+  // A line that reverses the canceled bills is noticed, whatever else is on the paper.
+  claim if canceled.sum() > 0 and any it in amounts { it <= -canceled.sum() } { result }
+
+  // A bill that only charges is never refused, and nor is a credit that cancels nothing.
+  claim if canceled.is_empty() or every it in amounts { it >= 0 } { not result }
+
+  0 < canceled.sum() <= -amounts.sum(it => min(it, 0))
 }

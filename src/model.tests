@@ -157,7 +157,7 @@ fn enter(edit model: List<Known>, paper: Paper) {
   is_allowed = not (lines.is_empty() and cancels.is_empty())
     and cancels.all(at => can_cancel(paper, model[at]))
 
-  sent = Draft {
+  typed = Draft {
     utility_id: if paper.is_rival { 2 } else { 1 },
     number: "{model.size}",
     issued_on: in_2026("02-0{paper.issued}"),
@@ -165,7 +165,14 @@ fn enter(edit model: List<Known>, paper: Paper) {
     cancels: cancels.map(at => at + 1),
     total: lines.sum(line => line.amount),
     lines,
-  }.send()
+  }
+
+  var sent = typed.send()
+  canceled = cancels.sum(at => model[at].paper.parts.sum(part => Int(part.cents)))
+  if is_allowed and 0 < canceled <= parts.sum(part => max(-Int(part.cents), 0)) {
+    expect sent.text_at("code") == "credited_twice"
+    sent = typed.send_with("confirm_credit=true")
+  }
 
   expect sent.status() == if is_allowed { 201 } else { 400 }
   if not is_allowed { return }
