@@ -1,38 +1,12 @@
 #!/usr/bin/env python3
 """Runs the built server at the largest sizes that it's meant for, and prints how long each takes."""
-import datetime, http.client, json, os, subprocess, time, timeit
+import datetime
 from concurrent.futures import ThreadPoolExecutor
 from decimal import Decimal
+from harness import best_time, call, running_server, sql, timed
 
-TOKEN = "a token for this script alone"
 KINDS = ["supply", "delivery", "demand", "service", "tax"]
 METERS, MONTHS = 100, 120  # Each month's bill has the most lines allowed.
-
-
-def call(method, path, body=None, expect=(200, 201, 204)):
-    connection = http.client.HTTPConnection("127.0.0.1", int(os.environ["PORT"]), timeout=60)
-    headers = {"authorization": f"Bearer {TOKEN}", "content-type": "application/json"}
-    connection.request(method, path, None if body is None else json.dumps(body, default=str), headers)
-    reply = connection.getresponse()
-    text = reply.read()
-    connection.close()
-    assert reply.status in expect, (method, path, reply.status, text[:300])
-    return json.loads(text, parse_float=Decimal) if text else None
-
-
-def timed(label, *request, **options):
-    began = time.monotonic()
-    reply = call(*request, **options)
-    print(f"{time.monotonic() - began:6.2f} s  {label}", flush=True)
-    return reply
-
-
-def best_time(*request):
-    return min(timeit.repeat(lambda: call(*request), number=1, repeat=3))
-
-
-def sql(statement):
-    subprocess.run(["psql", "-q", os.environ["DATABASE_URL"], "-c", statement], check=True)
 
 
 def month(n):
@@ -238,28 +212,11 @@ def five_hundred_bills_entered_again_and_again():
     timed("confirm it", "POST", "/bills?confirm_canceled=true", again)
 
 
-with open("server.log", "w") as log:
-    server = subprocess.Popen([os.environ["PROGRAM"]], env=dict(os.environ, ADMIN_TOKEN=TOKEN), stderr=log)
-try:
-    for _ in range(600):
-        try:
-            call("GET", "/buildings")
-            break
-        except OSError:
-            time.sleep(0.1)
-
+with running_server():
     call("POST", "/buildings", dict(name="HQ"))
-    for name in ["Power", "Rival"]:
-        call("POST", "/utilities", dict(name=name))
     ten_years_of_estimates_and_one_rebill()
     a_reading_every_day_on_the_largest_dial()
     a_line_every_day_canceled_and_billed_again()
     one_family_of_12_000_bills()
     one_settlement_of_12_000_bills()
     five_hundred_bills_entered_again_and_again()
-except BaseException:
-    print(open("server.log").read()[-3000:])
-    raise
-finally:
-    server.terminate()
-    server.wait()
