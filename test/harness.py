@@ -31,6 +31,33 @@ def sql(statement):
     subprocess.run(["psql", "-q", os.environ["DATABASE_URL"], "-c", statement], check=True)
 
 
+def add_billed_meters(meters, months):
+    """Adds a building where each meter has its own bill every month through 2025, approved and paid."""
+    building = call("POST", "/buildings", dict(name=f"{meters} meters"))["id"]
+    first_day, own = f"date '2026-01-01' - interval '{months} months'", f"building_id = {building}"
+    sql(f"""
+        insert into meter (building_id, name, unit, charges, first_day, serial, digits, multiplier, start)
+        select {building}, n, 'kWh', '{{supply,delivery,tax}}', {first_day}, 's', 5, 1, 0
+        from generate_series(1, {meters}) n;
+
+        insert into bill (building_id, utility_id, number, issued_on, is_correction, cancels, total, entered_by)
+        select {building}, 1, meter.id, {first_day} + n * interval '1 month', false, '{{}}', 30, 1
+        from generate_series(1, {months}) n, meter where {own} order by n, meter.id;
+
+        insert into line (bill_id, meter_id, kind, first_day, last_day, is_estimated, amount)
+        select id, number::bigint, kind, issued_on - interval '1 month', issued_on - 1, false, 10
+        from bill, unnest(array['supply', 'delivery', 'tax']) kind where {own};
+
+        insert into payment (bill_id, amount, paid_on, reference, entered_by)
+        select id, 30, issued_on, 'r', 1 from bill where {own};
+        analyze bill, line, payment""")
+    sql(f"""
+        update bill set status = 'approved', decided_by = 1 where {own};
+        update line set stands = true from bill where bill.id = bill_id and {own};
+        analyze bill, line, payment""")
+    return building
+
+
 @contextlib.contextmanager
 def running_server():
     with open("server.log", "w") as log:
