@@ -71,6 +71,15 @@ pub spec fn is_ascending(positions: [Size]) -> Bool {
   }
 }
 
+pub fn in_order(take positions: List<Size>) -> List<Size> {
+  claim is_ascending(result)
+  claim every at: Size { result.has(at) == (old positions).has(at) }
+
+  positions.sort()
+  positions.dedup()
+  positions
+}
+
 pub fn settle(debts: [Debt]) -> Settlement {
   require every at, debt in debts {
     every to in debt.replacements { at < to < debts.size }

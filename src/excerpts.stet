@@ -43,7 +43,7 @@ fn involved(cancelers: [List<Size>], lines_at: Map<Size, List<Placed>>) -> List<
   }
 
   holders = lines_at.keys()
-  in_order(holders.flat_map(at => cancelers[at]) + holders)
+  carry.in_order(holders.flat_map(at => cancelers[at]) + holders)
 }
 
 fn lines_of(lines_at: Map<Size, List<Placed>>, at: Size) -> List<Line> {

@@ -273,15 +273,6 @@ fn find_cancelers(papers: [Bill]) -> List<List<Size>> {
   cancelers
 }
 
-fn in_order(take positions: List<Size>) -> List<Size> {
-  claim carry.is_ascending(result)
-  claim every at: Size { result.has(at) == (old positions).has(at) }
-
-  positions.sort()
-  positions.dedup()
-  positions
-}
-
 // The rule in NOTES.md. `superseded_by` has the ids that the bill's saved lines name.
 pub spec fn replaces(papers: [Bill], superseded_by: [Int], at: Int, to: Int) -> Bool {
   if is_canceled(papers, at) {
@@ -325,7 +316,7 @@ pub fn of_all(papers: [Bill], superseded_by: [List<Int>]) -> List<List<Size>> {
 
     prove cancelers[at].is_empty() == not is_canceled(papers, at)
     prove every to: Size { own.has(to) == replaces(papers, ids, at, to) }
-    found.push(in_order(own))
+    found.push(carry.in_order(own))
   }
 
   found

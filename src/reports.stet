@@ -13,6 +13,7 @@ import ./history
 import ./ledger { Balance }
 import ./meters { Meter }
 import ./outlook
+import ./shelves { Shelf }
 import ./values { Day, Kind, Money, Paging }
 
 pub fn add_routes(edit router: http.Router<Text>) {
@@ -122,21 +123,22 @@ fn report(manager: Manager, edit tx: Tx, id: Int, asked: Asked) -> Report {
   building = buildings.find(edit tx, id)
   through = asked.through.map(day => day.day_number()) else (values.today().day_number() - 1)
 
-  all = tx.all<Bill>(
-    "select * from {access.bills(clerk)} where building_id = {id} order by issued_on, id"
-  )
-  approved = all.filter(bill => bill.status == :approved)
-  pending = all.filter(bill => bill.status == :pending)
-  mistyped = bills.mistyped(clerk, edit tx, id)
+  shelf = Shelf(tx.all<Bill>("""
+    select * from {access.bills(clerk)}
+    where building_id = {id} and status <> 'rejected' order by issued_on, id
+    """))
+  mistyped = Set.of(bills.mistyped(clerk, edit tx, id))
 
   // outlook.stet proves that each meter can be worked out alone.
   var unbilled = List<Gap>(), billed_twice = List<Overlap>()
   for meter in tx.all<Meter>(
     "select * from {access.meters()} where building_id = {id} order by id"
   ) {
-    lines = tx.all<Line>(
-      "select * from {access.lines(clerk)} where meter_id = {meter.id} and bill_id <> all({mistyped})"
-    )
+    lines = tx.all<Line>("select * from {access.lines(clerk)} where meter_id = {meter.id}")
+      .filter(line => not mistyped.has(line.bill_id))
+    own = shelf.pick(lines)
+    approved = own.filter(bill => bill.status == :approved)
+    pending = own.filter(bill => bill.status == :pending)
     fitted =
       outlook.as_if_approved(bills.as_history(approved, lines), bills.as_entered(pending, lines))
     unbilled.append(gaps(meter, fitted, through))
@@ -150,7 +152,7 @@ fn report(manager: Manager, edit tx: Tx, id: Int, asked: Asked) -> Report {
     balance: add_up(balances, advances),
     by_utility: add_up_by_utility(balances, advances),
     open_bills: balances.filter(it => it.left_to_pay != 0),
-    pending_bills: pending.map(bill => bill.id.value),
+    pending_bills: shelf.bills.filter(it => it.status == :pending).map(it => it.id.value),
     unbilled,
     billed_twice,
   }

@@ -29,45 +29,79 @@ spec fn is_cut_to(kept: Bill, bill: Bill, meter_id: Int) -> Bool {
 // A building's bills, and their outlook.
 pub spec data View { approved: List<Filed>, pending: List<Bill>, fitted: List<Filed> }
 
-spec fn is_view_of(few: View, whole: View, meter_id: Int) -> Bool {
-  few.approved.size == whole.approved.size
-    and few.pending.size == whole.pending.size
-    and (every at, it in whole.approved {
-      is_cut_to(few.approved[at].paper, it.paper, meter_id)
-        and are_cut_to(few.approved[at].standing, it.standing, meter_id)
+spec fn has_none_for(lines: [Line], meter_id: Int) -> Bool {
+  every line in lines { line.meter_id != meter_id }
+}
+
+// Whether the bill charges for the meter, or cancels one of the view's bills that does.
+spec fn bears_on(bill: Bill, whole: View, meter_id: Int) -> Bool {
+  not has_none_for(bill.lines, meter_id) or any was in whole.fitted {
+    bill.cancels.has(was.paper.id) and not has_none_for(was.paper.lines, meter_id)
+  }
+}
+
+// Some of a view's bills, and their positions in its lists.
+pub spec data Excerpt { view: View, approved_at: List<Int>, pending_at: List<Int> }
+
+// Whether it has every bill that bears on the meter, and each with just that meter's lines.
+spec fn is_excerpt(few: Excerpt, whole: View, meter_id: Int) -> Bool {
+  few.view.approved.size == few.approved_at.size
+    and few.view.pending.size == few.pending_at.size
+    and (every i, at in few.approved_at {
+      0 <= at < whole.approved.size
+        and is_cut_to(few.view.approved[i].paper, whole.approved[at].paper, meter_id)
+        and are_cut_to(few.view.approved[i].standing, whole.approved[at].standing, meter_id)
     })
-    and every at, bill in whole.pending { is_cut_to(few.pending[at], bill, meter_id) }
+    and (every i, at in few.pending_at {
+      0 <= at < whole.pending.size and is_cut_to(few.view.pending[i], whole.pending[at], meter_id)
+    })
+    and (every at, it in whole.approved {
+      few.approved_at.has(at) or not bears_on(it.paper, whole, meter_id)
+    })
+    and every at, bill in whole.pending {
+      few.pending_at.has(at) or not bears_on(bill, whole, meter_id)
+    }
 }
 
 // A line is only ever superseded by a cancellation or by its own meter's lines.
-proof fn lines_fare_alike(few: View, whole: View, meter_id: Int, kept: Bill, bill: Bill) {
-  require is_view_of(few, whole, meter_id), is_same_paper(kept, bill)
-  claim every line: Line {
+proof fn lines_fare_alike(few: Excerpt, whole: View, meter_id: Int, kept: Bill, at: Int) {
+  require is_excerpt(few, whole, meter_id)
+  require 0 <= at < whole.fitted.size and is_same_paper(kept, whole.fitted[at].paper)
+
+  spec bill = whole.fitted[at].paper
+  claim every line in bill.lines {
     if line.meter_id == meter_id {
-      outlasts(few.pending, kept, line) == outlasts(whole.pending, bill, line)
-        and history.survives(few.approved, kept, line)
+      outlasts(few.view.pending, kept, line) == outlasts(whole.pending, bill, line)
+        and history.survives(few.view.approved, kept, line)
           == history.survives(whole.approved, bill, line)
     }
   }
 }
 
-// The same lines of a meter stand if the outlook is worked out from that meter's lines alone.
-pub proof fn one_meter_is_enough(few: View, whole: View, meter_id: Int) {
-  require is_view_of(few, whole, meter_id)
-  require is_outlook(few.fitted, few.approved, few.pending)
+// The same lines of a meter stand if the outlook is worked out from such an excerpt.
+pub proof fn one_meter_is_enough(few: Excerpt, whole: View, meter_id: Int) {
+  require is_excerpt(few, whole, meter_id)
+  require is_outlook(few.view.fitted, few.view.approved, few.view.pending)
   require is_outlook(whole.fitted, whole.approved, whole.pending)
-  claim every at, it in whole.fitted { are_cut_to(few.fitted[at].standing, it.standing, meter_id) }
-
-  prove every at, it in whole.approved {
-    are_cut_to(few.fitted[at].standing, whole.fitted[at].standing, meter_id)
-  } by {
-    lines_fare_alike(few, whole, meter_id, few.approved[at].paper, it.paper)
+  require every it in whole.approved {
+    every line in it.standing { it.paper.lines.has(line) }
   }
 
-  end = whole.approved.size
-  prove every at in end..whole.fitted.size {
-    are_cut_to(few.fitted[at].standing, whole.fitted[at].standing, meter_id)
+  spec (fitted, end) = (few.view.fitted, whole.approved.size)
+  claim every i, at in few.approved_at {
+    are_cut_to(fitted[i].standing, whole.fitted[at].standing, meter_id)
   } by {
-    lines_fare_alike(few, whole, meter_id, few.pending[at - end], whole.pending[at - end])
+    lines_fare_alike(few, whole, meter_id, few.view.approved[i].paper, at)
+  }
+
+  claim every i, at in few.pending_at {
+    are_cut_to(fitted[few.approved_at.size + i].standing, whole.fitted[end + at].standing, meter_id)
+  } by {
+    lines_fare_alike(few, whole, meter_id, few.view.pending[i], end + at)
+  }
+
+  claim every at, it in whole.fitted {
+    has_none_for(it.standing, meter_id)
+      or if at < end { few.approved_at.has(at) } else { few.pending_at.has(at - end) }
   }
 }

@@ -1,0 +1,72 @@
+// Keeps a building's bills so that one meter's can be picked without going through the rest.
+import ./bills { Bill, Line }
+import ./carry
+
+// Whether it's the bill with that id, or cancels it.
+spec fn bears_on(bill: Bill, id: Int) -> Bool { bill.id.value == id or bill.cancels.has(id) }
+
+spec fn lists(bearing: Map<Int, List<Size>>, id: Int, at: Size) -> Bool {
+  bearing.get(id) is some(own) and own.has(at)
+}
+
+// `bearing` has, for a bill's id, the positions of the bills that bear on it.
+pub type Shelf { pub readonly bills: List<Bill>, bearing: Map<Int, List<Size>> }
+  claim every id: Int {
+    every at: Size {
+      lists(@bearing, id, at) == (at < @bills.size and bears_on(@bills[at], id))
+    }
+  }
+
+pub fn Shelf.new(take bills: List<Bill>) -> Shelf {
+  claim result.bills == old bills
+
+  var bearing = Map<Int, List<Size>>()
+  for at, bill in bills {
+    ids = bill.cancels + [bill.id.value]
+    for done, id in ids {
+      invariant every other: Int {
+        every i: Size {
+          lists(bearing, other, i)
+            == ((i < at and bears_on(bills[i], other)) or (i == at and ids[..done].has(other)))
+        }
+      }
+
+      bearing.get_or_insert(id, []).push(at)
+    }
+  }
+
+  Shelf { bills, bearing }
+}
+
+fn Shelf.places(self, lines: [Line]) -> List<Size> {
+  claim carry.is_ascending(result)
+  claim every at: Size {
+    result.has(at) == any line in lines { lists(@bearing, line.bill_id, at) }
+  }
+
+  ids = Set.of(lines.map(line => line.bill_id)).keys()
+  prove every id: Int {
+    ids.has(id) == any line in lines { line.bill_id == id }
+  }
+
+  var places = List<Size>()
+  for done, id in ids {
+    invariant every at: Size {
+      places.has(at) == any i in 0..done { lists(@bearing, ids[i], at) }
+    }
+
+    if @bearing.get(id) is some(own) { places.extend(own) }
+  }
+
+  carry.in_order(places)
+}
+
+// The bills that have these lines, and those that cancel them, in the shelf's order. No other can
+// matter to a meter that has just these lines (outlook.one_meter_is_enough).
+pub fn Shelf.pick(self, lines: [Line]) -> List<Bill> {
+  claim every bill: Bill {
+    result.has(bill) == (@bills.has(bill) and any line in lines { bears_on(bill, line.bill_id) })
+  }
+
+  @places(lines).map(at => @bills[at])
+}
