@@ -90,15 +90,15 @@ test "an estimate that a mistyped bill superseded can be entered again, once tha
   })
 }
 
-test "a bill only counts as mistyped once it and its copy are both approved" {
+test "a bill is only mistyped if what cancels it has its number and date" {
   at_headquarters(() => {
     _ = (january().enter(), quarter().enter())
     notice = Draft { ..quarter(), lines: [], total: 0, cancels: [2] }
     (canceling, order, is_mistyped) = each(
       (notice, [2, 3, 1], true),
       (notice, [3, 2, 1], true),
-      (notice, [3, 1, 2], false),
-      (notice, [2, 1, 3], false),
+      (notice, [3, 1, 2], true),
+      (notice, [2, 1, 3], true),
       (Draft { ..notice, number: "other" }, [2, 3, 1], false),
       (Draft { ..notice, issued_on: in_2026("04-04") }, [2, 3, 1], false),
     )

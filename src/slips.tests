@@ -1,0 +1,111 @@
+// Bills that were mistyped, and then put right by a copy with the same number and date.
+import keys
+import server/scenarios { Reply }
+import ./approvals { approve_bill, approved }
+import ./bills { Charge, Draft, actual, at_headquarters, draft, estimate, rejected }
+import ./ledger { notice }
+import ./main { fake_keys, manager }
+import ./payments { pay }
+
+with scenarios
+with Keys, keys.KeyChecks = fake_keys()
+
+fn report() -> Reply { manager().get("/buildings/1/report?through=2026-02-28") }
+fn preview(id: Int) -> Reply { manager().get("/bills/{id}/preview") }
+
+fn january_estimate() -> Draft { draft("02-03", [estimate("01-01", "01-31", 500)]) }
+
+// February's bill, with January's days.
+fn mistyped() -> Draft { draft("03-03", [actual("01-01", "01-31", 380)]) }
+
+fn copy_of(id: Int) -> Draft {
+  Draft { ..draft("03-03", [actual("02-01", "02-28", 380)]), cancels: [id] }
+}
+
+fn correction(issued: Str, lines: [Charge]) -> Draft {
+  Draft { ..draft(issued, lines), is_correction: true }
+}
+
+// Approves a bill, and returns the lines that this restored, which its preview has to foresee.
+fn restored_by(id: Int) -> Text {
+  foreseen = preview(id).json_at("restored")
+  expect approve_bill(id).json_at("restored") == foreseen
+  foreseen
+}
+
+// What became of a bill's first line.
+fn fate(id: Int) -> Text {
+  shown = manager().get("/bills/{id}")
+  if shown.json_at("lines.0.stands") == "true" { return "stands" }
+  "{shown.text_at("lines.0.reason")} by {shown.int_at("lines.0.superseded_by")}"
+}
+
+test "an estimate that a mistyped bill superseded stands once that's put right, in any order" {
+  at_headquarters(() => {
+    _ = (pay(january_estimate().enter(), 500), pay(mistyped().enter(), 380), copy_of(2).enter())
+    order = each([1, 2, 3], [1, 3, 2], [2, 1, 3], [2, 3, 1], [3, 1, 2], [3, 2, 1])
+    for id in order {
+      expect report().json_at("unbilled") == "[]" and report().json_at("billed_twice") == "[]"
+      expect restored_by(id) == if id == 3 and order[2] == 3 { "[1]" } else { "[]" }
+    }
+
+    expect [1, 2, 3].map(id => fate(id)) == ["stands", "canceled by 3", "stands"]
+    expect report().json_at("balance") == `{"owed":880.00,"paid":880.00,"left_to_pay":0.00}`
+    expect ["open_bills", "unbilled", "billed_twice"].all(list => report().json_at(list) == "[]")
+  })
+}
+
+test "a copy is refused if a line that it brings back would bill a day twice" {
+  at_headquarters(() => {
+    _ = approved(draft("02-03", [actual("01-01", "01-31", 500)]))
+    _ = approved(correction("02-10", [actual("01-01", "01-31", 405)]))
+    again = Draft { ..draft("02-10", [actual("01-01", "01-31", 450)]), cancels: [2] }
+    january = `"period":{"first_day":"2026-01-01","last_day":"2026-01-31","days":31}`
+    id = again.enter()
+    expect report().json_at("billed_twice")
+      == `[{"meter_id":1,"kind":"supply",` + january + `,"bill_ids":[1,3]}]`
+    expect preview(id).json_at("can_approve") == "false"
+    expect preview(id).json_at("billed_twice")
+      == `[{"line_id":3,"other_bill_id":1,"other_line_id":1,` + january + "}]"
+    expect approve_bill(id).text_at("code") == "billed_twice"
+    expect report().json_at("balance.owed") == "405.00" and fate(1) == "corrected by 2"
+
+    _ = rejected(id)
+    expect restored_by(Draft { ..again, is_correction: true }.enter()) == "[]"
+    expect report().json_at("balance.owed") == "450.00" and fate(1) == "corrected by 4"
+  })
+}
+
+test "two lines that come back for one day stop the copy, until one of them is canceled" {
+  at_headquarters(() => {
+    _ = (approved(january_estimate()), approved(mistyped()))
+    _ = approved(Draft { ..january_estimate(), number: "again" })
+    id = copy_of(2).enter()
+    expect preview(id).int_at("billed_twice.size") == 1
+      and preview(id).json_at("restored") == "[1,3]"
+    expect approve_bill(id).text_at("code") == "billed_twice"
+
+    _ = approved(notice("03-10", [3]))
+    expect restored_by(id) == "[1]" and fate(3) == "canceled by 5"
+  })
+}
+
+test "a line doesn't come back if another approved bill supersedes it" {
+  at_headquarters(() => {
+    _ = (approved(january_estimate()), approved(mistyped()))
+    _ = approved(correction("03-10", [actual("01-01", "01-31", 520)]))
+    expect restored_by(copy_of(2).enter()) == "[]" and fate(1) == "corrected by 3"
+  })
+}
+
+test "what a mistyped bill cancels stays canceled" {
+  at_headquarters(() => {
+    _ = (
+      january_estimate().enter(),
+      Draft { ..mistyped(), cancels: [1] }.enter(),
+      copy_of(2).enter(),
+    )
+    for id in each([1, 2, 3], [1, 3, 2], [3, 2, 1]) { expect restored_by(id) == "[]" }
+    expect fate(1) == "canceled by 2" and report().json_at("balance.owed") == "380.00"
+  })
+}
