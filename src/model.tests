@@ -59,6 +59,7 @@ type State = pending | approved | rejected
 // A bill's id is its position plus one. `superseded_by` has an entry for each of its parts.
 data Known {
   paper: Paper,
+  number: Int,
   cancels: List<Int>,
   superseded_by: List<Int?>,
   state: State = :pending,
@@ -74,9 +75,15 @@ fn Known.live(self) -> List<Part> {
   found
 }
 
+// Whether an approved copy has put this bill right. Only entries of one bill share a number.
+fn is_mistyped(model: [Known], at: Int) -> Bool {
+  model.any(it => it.state == :approved and it.cancels.has(at) and it.number == model[at].number)
+}
+
 fn takes_place(model: [Known], newer: Int, older: Int, part: Part) -> Bool {
   (new, was) = (model[newer], model[older])
   if new.cancels.has(older) { return true }
+  if is_mistyped(model, newer) { return false }
 
   again = new.paper.parts.filter(
     it => new.paper.is_correction or (part.is_estimated and not it.is_estimated)
@@ -105,9 +112,26 @@ fn supersede(edit model: List<Known>, newer: Int, older: Int) {
 
 fn force_approval(edit model: List<Known>, at: Int) {
   approved = in_order(model, :approved)
-  for other in approved { supersede(edit model, other, at) }
-  for other in approved { supersede(edit model, at, other) }
   model[at].state = :approved
+  for older in approved {
+    for i, part in copy model[older].paper.parts {
+      if model[older].superseded_by[i] is some(by) and not takes_place(model, by, older, part) {
+        model[older].superseded_by[i] = none
+      }
+    }
+  }
+
+  for newer in approved + [at] {
+    for older in approved + [at] { supersede(edit model, newer, older) }
+  }
+}
+
+// The ids of the lines that are superseded in the first, and not in the second.
+fn only_superseded_in(first: [Known], second: [Known]) -> List<Int> {
+  (was, now) = (first.flat_map(it => it.superseded_by), second.flat_map(it => it.superseded_by))
+  List
+    .filled_by(was.size, at => at + 1)
+    .filter(id => was[id - 1] is not none and now[id - 1] is none)
 }
 
 fn times_approved(model: [Known], item: Item, day: Int) -> Int {
@@ -120,8 +144,20 @@ fn approve(edit model: List<Known>, at: Int) {
   is_allowed = model[at].state == :pending
     and Item.all.all(item => all_days.all(day => times_approved(tried, item, day) <= 1))
 
-  expect approve_bill(at + 1).status() == if is_allowed { 200 } else { 409 }
-  if is_allowed { model = tried }
+  preview = manager().get("/bills/{at + 1}/preview")
+  if model[at].state == :pending { expect preview.json_at("can_approve") == "{is_allowed}" }
+  reply = approve_bill(at + 1)
+  expect reply.status() == if is_allowed { 200 } else { 409 }
+  if not is_allowed { return }
+
+  for shown in [preview, reply] {
+    dropped =
+      List.filled_by(shown.int_at("superseded.size"), i => shown.int_at("superseded.{i}.line_id"))
+    expect dropped.sorted() == only_superseded_in(tried, model)
+    expect shown.json_at("restored") == json.encode(only_superseded_in(model, tried))
+  }
+
+  model = tried
 }
 
 // The parts that a clerk could enter, which leaves out any that would charge for a day again.
@@ -138,7 +174,18 @@ fn can_cancel(paper: Paper, was: Known) -> Bool {
   was.paper.is_rival == paper.is_rival and was.paper.issued <= paper.issued
 }
 
-fn enter(edit model: List<Known>, paper: Paper) {
+// The last entry of the same bill that isn't rejected, if there is one.
+fn current_entry(model: [Known], at: Int) -> Int {
+  model.find_last_where(it => it.number == model[at].number and it.state != :rejected) else at
+}
+
+// Enters a paper with that bill's utility, number and date, which cancels it.
+fn enter_copy(edit model: List<Known>, paper: Paper, at: Int) {
+  Paper { issued, is_rival, .. } = model[at].paper
+  enter(edit model, Paper { ..paper, issued, is_rival }, at)
+}
+
+fn enter(edit model: List<Known>, paper: Paper, copy_of: Int? = none) {
   parts = without_overlaps(paper.parts)
   lines = parts.map(part => Charge {
     meter_id: part.item.meter_id,
@@ -154,12 +201,16 @@ fn enter(edit model: List<Known>, paper: Paper) {
     for pick in paper.cancels { cancels.push_unique(pick % model.size) }
   }
 
+  if copy_of is some(at) { cancels.push_unique(at) }
+  for at in copy cancels { cancels.push_unique(current_entry(model, at)) }
+  number = copy_of.map(at => model[at].number) else model.size
+
   is_allowed = not (lines.is_empty() and cancels.is_empty())
     and cancels.all(at => can_cancel(paper, model[at]))
 
   typed = Draft {
     utility_id: if paper.is_rival { 2 } else { 1 },
-    number: "{model.size}",
+    number: "{number}",
     issued_on: in_2026("02-0{paper.issued}"),
     is_correction: paper.is_correction,
     cancels: cancels.map(at => at + 1),
@@ -167,11 +218,11 @@ fn enter(edit model: List<Known>, paper: Paper) {
     lines,
   }
 
-  var sent = typed.send()
+  var sent = if copy_of is none { typed.send() } else { typed.confirm() }
   canceled = cancels.sum(at => model[at].paper.parts.sum(part => Int(part.cents)))
   if is_allowed and 0 < canceled <= parts.sum(part => max(-Int(part.cents), 0)) {
     expect sent.text_at("code") == "credited_twice"
-    sent = typed.send_with("confirm_credit=true")
+    sent = typed.send_with("confirm_canceled=true&confirm_credit=true")
   }
 
   expect sent.status() == if is_allowed { 201 } else { 400 }
@@ -186,6 +237,7 @@ fn enter(edit model: List<Known>, paper: Paper) {
 
   model.push(Known {
     paper: Paper { ..paper, parts: Parts(marked) },
+    number,
     cancels,
     superseded_by: parts.map(_ => none),
   })
@@ -330,6 +382,14 @@ fn compare_lines(model: [Known]) {
   }
 
   expect saved == expected
+
+  // This is the harm, whatever order the bills were approved in. The papers alone say what stands.
+  approved = in_order(model, :approved)
+  for at in approved {
+    expect model[at].live() == model[at].paper.parts.filter(part => {
+      not approved.any(newer => takes_place(model, newer, at, part))
+    })
+  }
 }
 
 // All that was paid to a utility counts, whatever has become of the bills that it was paid on.
@@ -369,7 +429,10 @@ fn compare(model: [Known]) {
 
   rivals = model.filter(bill => bill.paper.is_rival and bill.state == :approved)
   expect rivals_left.units == rivals.sum(bill => owed(bill) - bill.paid)
+  compare_days(model, report)
+}
 
+fn compare_days(model: [Known], report: Reply) {
   var projected = copy model
   for at in in_order(model, :pending) { force_approval(edit projected, at) }
   for item in Item.all {
@@ -699,5 +762,49 @@ test "rebills for several months, meters and kinds agree with the model" (seed: 
     refund_some(edit model, edit rng)
     compare(model)
     settle_and_reverse_some(edit model, edit rng)
+  })
+}
+
+// Many of these papers are copies of earlier ones, or of copies. Their lines are few and short, so
+// that a mistyped one often supersedes another bill's, and its copy often doesn't.
+fn enter_with_slips(edit model: List<Known>, edit rng: random.Rng) {
+  for round in 0..10 {
+    parts = List.filled_by(1 + rng.below(2), _ => {
+      first = 1 + rng.below(3)
+      Part {
+        item: [Item.main_supply, :main_supply, :annex_supply][rng.below(3)],
+        first,
+        last: first + rng.below(4) / 3,
+        is_estimated: rng.below(10) >= round,
+        cents: i8(rng.below(90) - 10),
+      }
+    })
+
+    paper = Paper {
+      parts: Parts(parts),
+      issued: 1 + round / 3,
+      is_rival: false,
+      is_correction: rng.below(3) == 0,
+      cancels: if round > 0 and rng.below(4) == 0 { [rng.below(6)] } else { [] },
+      approves_at_once: rng.below(2) == 0,
+    }
+
+    if round > 2 and rng.below(2) == 0 {
+      enter_copy(edit model, paper, model.size - 1 - rng.below(3))
+    } else {
+      enter(edit model, paper)
+    }
+  }
+}
+
+test "mistyped bills and their copies agree with the model" (seed: u16) {
+  set_time_limit(5m)
+  with_two_meters(() => {
+    var model = List<Known>(), rng = random.new(seed)
+    enter_with_slips(edit model, edit rng)
+    compare_lines(model)
+    compare_days(model, manager().get("/buildings/1/report?through=2026-01-04"))
+    approve_and_pay_all(edit model, edit rng)
+    compare_lines(model)
   })
 }
