@@ -22,6 +22,7 @@ The ticket for paying pending bills doesn't cover these.
 13. After a reversal, every balance is as if that settlement's parts had never been paid.
 14. Recording a payment never approves a bill, and never changes whether it can be approved or which lines stand.
 15. Once a bill is approved, every balance is as if its payments had been recorded just after the approval.
+16. The same approved bills leave the same lines standing in any order of approval, mistyped ones included.
 
 ## Other rules
 ### Bills
@@ -31,8 +32,12 @@ The ticket for paying pending bills doesn't cover these.
 - Only an estimate gives way by itself. An actual line takes a bill that's entered as a correction, or as canceling the first.
 - A line is never prorated. If a bill covers only some days of an earlier line, the common days count as billed twice, and it can't be approved. If the utility did withdraw the earlier bill, the clerk enters the new one as canceling it.
 - Of two bills issued on one day, the one entered second is the later. A bill that's approved after its replacement is superseded at once, and can still be paid.
-- A superseded line never comes back, even if its replacement is canceled. A bill supersedes by all of its lines, whether or not they still stand, so the same bills leave the same lines standing in any order of approval.
-- The exception is a mistyped bill: one that's canceled by a copy with its number and date. Once both are approved, its lines supersede nothing more, so a bill that they superseded can be entered again. If the slip was in the number or the date, that bill has to be given a date no earlier than the mistyped one's.
+- A bill supersedes by all of its lines, whether or not they still stand. So a line doesn't come back when the utility cancels its replacement.
+- A bill is **mistyped** once it and a **copy** are both approved: a bill with its number and date that cancels it. Its lines then count for nothing, and supersede no line. What it cancels stays canceled.
+- Approving the copy brings back each line that the mistyped lines superseded, and lists it in `restored`. If that would bill a day twice, the approval gets `billed_twice`. The preview then has the restored line as `other_line_id`, and the line that it meets, on whichever bill, as `line_id`.
+- Such a line stays superseded if another approved bill supersedes it, and is in neither `restored` nor `superseded`. The meter's history then names the first of those bills that was issued, or the copy if there's no other.
+- A line that was dropped by a pair approved before lines came back stays dropped, and its bill's money still goes to the mistyped bill.
+- If the slip was in the number or the date, the bill isn't mistyped. A bill that it superseded has to be entered again, with a date no earlier than its own.
 - A correction's line gives the whole new amount. An adjustment that gives only the difference is entered as `credit` or `other`.
 - A line that shares a day and a meter with an estimated line of its bill is an estimate too.
 - A bill's lines must add up to its `total`, which leaves out any balance brought forward, and can't charge one meter's day twice for one kind. Tiers, or several taxes, go in one line with no `rate`. Peak and off-peak registers are separate meters.

@@ -49,8 +49,8 @@ Send `Authorization: Bearer TOKEN`. A manager may use every route. Lists other t
 | `POST /bills` | clerk | As above, and optionally `is_correction`. See below for `?confirm_canceled=true` and `?confirm_credit=true` |
 | `GET /bills`, `GET /bills/:id` | clerk | The list filters by `building_id` and `status` |
 | `GET /bills/:id/checks` | clerk | Consumption and prices that look wrong |
-| `GET /bills/:id/preview` | clerk | What approving it would supersede, any days that stop it, and what's already `paid` on it |
-| `POST /bills/:id/approve` | manager | The lines that it superseded, or 409 `billed_twice` |
+| `GET /bills/:id/preview` | clerk | What approving it would supersede and restore, any days that stop it, and what's already `paid` on it |
+| `POST /bills/:id/approve` | manager | The lines that it `superseded` and `restored`, or 409 `billed_twice` |
 | `POST /bills/:id/reject` | clerk | Sets a pending bill aside, or 409 `has_payments` |
 | `GET, POST /bills/:id/payments` | clerk | `amount`, `paid_on`, `reference`. The bill may be pending or approved |
 | `GET /bills/:id/balance` | clerk | What's owed, paid, carried in and out, and left to pay |
@@ -85,6 +85,13 @@ The money goes first, and credit covers what it can of the rest, both in order o
 | 409 `already_entered` | One of that utility's bills there has a payment with this reference |
 | 409 `too_much` | The amount is over what's left to pay, or a refund is over the credit. The message has the limit. To overpay, record a single payment |
 | 409 `nothing_to_settle` | The amount is 0, and there's no credit or nothing to use it on |
+
+## Putting a mistyped bill right
+Reject it if it's pending, and enter it again. If it's approved, enter a copy with the same number and date that cancels it. Once both are approved, in either order, the mistyped lines count for nothing. A line that they superseded stands again, unless another approved bill supersedes it, and the copy's preview and approval give its id in `restored`. If that would bill a day twice, the approval gets 409 `billed_twice` and changes nothing. Then reject the copy and enter it as a correction, if it is one, or cancel the other bill.
+
+There are two limits. In both, enter the dropped bill again, as a copy that cancels it.
+- What a mistyped bill cancels stays canceled, even if the slip was in `cancels`.
+- A line stays dropped if the mistyped bill and its copy were both approved before the upgrade that added `restored`.
 
 ## Entering a credit note
 If the note withdraws a bill, list that bill in `cancels`, and leave out the printed line that reverses it, since canceling already removes the charge. Enter any other lines, with their sum as the `total`. A note with no others has `"lines":[]` and `"total":0`. If it only takes something off a bill that still stands, enter it as a `credit` line, and cancel nothing.

@@ -5,11 +5,12 @@ import server/db { Tx }
 import server/http
 import server/verbs { Verbs }
 import ./access { Clerk, Manager }
-import ./bills { Bill, Line, Status }
+import ./bills { Bill, Line, Slips, Status }
 import ./buildings
 import ./days { Period }
-import ./history { Outcome, Superseded }
+import ./history { Release, Superseded }
 import ./payments
+import ./shelves { Shelf }
 import ./values { Money }
 
 pub fn add_routes(edit router: http.Router<Text>) {
@@ -42,17 +43,59 @@ fn related_bills(clerk: Clerk, edit tx: Tx, bill: Bill) -> List<Bill> {
     """)
 }
 
-fn try_approving(clerk: Clerk, edit tx: Tx, bill: Bill) -> Outcome {
-  related = related_bills(clerk, edit tx, bill)
-  mistyped = bills.mistyped(clerk, edit tx, bill.building_id)
-  ids = related.map(it => it.id.value) + [bill.id.value]
-  their_lines = tx.all<Line>("""
-    select * from {access.lines(clerk)}
-    where bill_id = any({ids}) and bill_id <> all({mistyped}) order by id
+// What becomes of the lines that this bill releases, by putting a mistyped one right. They may be
+// all of a building's, so each meter is worked out alone.
+fn try_releasing(clerk: Clerk, edit tx: Tx, bill: Bill, slips: Slips) -> Release {
+  (lines, fresh) = (access.lines(clerk), slips.fresh.keys())
+  meter_ids = tx.all<Int>("""
+    select distinct meter_id from {lines}
+    where superseded_by = any({fresh})
+      and meter_id in (select meter_id from {lines} where bill_id = any({fresh}))
+    order by meter_id
     """)
-  var approved = bills.as_history(related + [copy bill], their_lines)
+  var all = Release {}
+  if meter_ids.is_empty() { return all }
+
+  shelf = Shelf(tx.all<Bill>("""
+    select * from {access.bills(clerk)}
+    where building_id = {bill.building_id} and (status = 'approved' or id = {bill.id})
+    order by issued_on, id
+    """))
+  for meter_id in meter_ids {
+    (fitted, released) = shelf.foresee(clerk, edit tx, meter_id, slips)
+    Release { restored, taken_over, clashes } = history.release(fitted, released)
+    all.restored.extend(restored)
+    all.taken_over.extend(taken_over)
+    all.clashes.extend(clashes)
+  }
+
+  all
+}
+
+// What an approval would do. `taken_over` has the released lines that stay superseded.
+data Trial {
+  superseded: List<Superseded>,
+  restored: List<Int>,
+  taken_over: List<Superseded>,
+  clashes: List<history.Clash>,
+}
+
+fn try_approving(clerk: Clerk, edit tx: Tx, bill: Bill) -> Trial {
+  related = related_bills(clerk, edit tx, bill)
+  slips = bills.foresee_slips(clerk, edit tx, bill.building_id, [copy bill])
+  ids = related.map(it => it.id.value) + [bill.id.value]
+  their_lines =
+    tx.all<Line>("select * from {access.lines(clerk)} where bill_id = any({ids}) order by id")
+  var approved = bills.as_history(related + [copy bill], their_lines, slips.mistyped)
   new = approved.pop() else panic("the bill was put last")
-  history.approve(edit approved, new.paper)
+  outcome = history.approve(edit approved, new.paper)
+  release = try_releasing(clerk, edit tx, bill, slips)
+  Trial {
+    superseded: outcome.superseded,
+    restored: release.restored.sorted(),
+    taken_over: release.taken_over,
+    clashes: outcome.clashes + release.clashes,
+  }
 }
 
 fn find_pending(clerk: Clerk, edit tx: Tx, id: Int) -> Bill {
@@ -83,12 +126,14 @@ data Clash is Json { line_id: Int, other_bill_id: Int, other_line_id: Int, perio
 data Preview is Json {
   can_approve: Bool,
   superseded: List<Superseded>,
+  restored: List<Int>,
   billed_twice: List<Clash>,
   paid: Money,  // On this bill itself, and not what approving it would carry in.
 }
 
 fn preview(clerk: Clerk, edit tx: Tx, id: Int) -> Preview {
-  Outcome { superseded, clashes } = try_approving(clerk, edit tx, find_pending(clerk, edit tx, id))
+  Trial { superseded, restored, clashes, .. } =
+    try_approving(clerk, edit tx, find_pending(clerk, edit tx, id))
   billed_twice = clashes.map(clash => Clash {
     line_id: clash.line_id,
     other_bill_id: clash.other_bill_id,
@@ -97,20 +142,21 @@ fn preview(clerk: Clerk, edit tx: Tx, id: Int) -> Preview {
   })
 
   paid = payments.total(clerk, edit tx, id)
-  Preview { can_approve: clashes.is_empty(), superseded, billed_twice, paid }
+  Preview { can_approve: clashes.is_empty(), superseded, restored, billed_twice, paid }
 }
 
-data Approved is Json { superseded: List<Superseded> }
+data Approved is Json { superseded: List<Superseded>, restored: List<Int> }
 
 fn approve(manager: Manager, edit tx: Tx, id: Int) -> Approved {
   // A bill is only approved if it had no clashes, once its building was locked.
   claim before try_approving(_, _, _) { lock_pending(id: id) returned _ }
   claim before decide(_, _, _, _) {
-    any try_approving(_, _, _) returned outcome { outcome.clashes.is_empty() }
+    any try_approving(_, _, _) returned trial { trial.clashes.is_empty() }
   }
 
   clerk = access.as_clerk(manager)
-  Outcome { superseded, clashes } = try_approving(clerk, edit tx, lock_pending(clerk, edit tx, id))
+  Trial { superseded, restored, taken_over, clashes } =
+    try_approving(clerk, edit tx, lock_pending(clerk, edit tx, id))
   if clashes.first() is some(clash) {
     fail error.conflict(
       "line {clash.line_id} charges for days that are approved on bill {clash.other_bill_id}",
@@ -120,16 +166,21 @@ fn approve(manager: Manager, edit tx: Tx, id: Int) -> Approved {
 
   // The old lines have to go first, since the database never lets two stand on one day.
   lines = access.lines(clerk)
-  for (by_bill_id, reason), group in superseded.group_by(it => (it.by_bill_id, it.reason)) {
+  for (by_bill_id, reason), group in (superseded + taken_over).group_by(
+    it => (it.by_bill_id, it.reason)
+  ) {
     tx.must_change("""
       update {lines} set stands = false, superseded_by = {by_bill_id}, reason = {reason}
       where id = any({group.map(it => it.line_id)})
       """)
   }
 
+  tx.execute(
+    "update {lines} set stands = true, superseded_by = null, reason = null where id = any({restored})"
+  )
   tx.execute("update {lines} set stands = true where bill_id = {id} and superseded_by is null")
   decide(clerk, edit tx, id, :approved)
-  Approved { superseded }
+  Approved { superseded, restored }
 }
 
 // A clerk may do this too, to take back a bill that they mistyped.

@@ -174,9 +174,11 @@ fn check_related(clerk: Clerk, edit tx: Tx, id: Int) {
     .filter(bill => bill.status == :approved)
     .sorted_by(bill => (bill.issued_on, bill.id.value))
   bill = bills.find(clerk, edit tx, id)
-  new = bills.as_history([copy bill], lines)[0].paper
+  new = bills.as_history([copy bill], lines, Set())[0].paper
   expect related_bills(clerk, edit tx, bill).map(it => it.id.value)
-    == bills.as_history(all, lines).filter(it => it.is_related_to(new)).map(it => it.paper.id)
+    == bills.as_history(all, lines, Set())
+      .filter(it => it.is_related_to(new))
+      .map(it => it.paper.id)
 }
 
 // proofs/history.stet shows that the related bills are enough. This is the other half.

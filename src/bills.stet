@@ -88,9 +88,9 @@ fn Line.as_entry(self) -> history.Line {
 }
 
 // Each bill as it was entered, with those of its lines that haven't been superseded.
-pub fn as_history(bills: [Bill], lines: [Line]) -> List<history.Filed> {
+pub fn as_history(bills: [Bill], lines: [Line], mistyped: Set<Int>) -> List<history.Filed> {
   claim result.size == bills.size
-    and every at, paper in as_entered(bills, lines) { result[at].paper == paper }
+    and every at, paper in as_entered(bills, lines, mistyped) { result[at].paper == paper }
   claim every at, bill in bills {
     every entry: history.Line {
       result[at].standing.has(entry) == any line in lines {
@@ -104,14 +104,15 @@ pub fn as_history(bills: [Bill], lines: [Line]) -> List<history.Filed> {
       == lines.count(line => line.bill_id == bill.id.value and line.superseded_by is none)
   }
 
-  papers = as_entered(bills, lines)
-  kept = as_entered(bills, lines.filter(line => line.superseded_by is none))
+  papers = as_entered(bills, lines, mistyped)
+  kept = as_entered(bills, lines.filter(line => line.superseded_by is none), mistyped)
   List.filled_by(bills.size, at => history.Filed { paper: papers[at], standing: kept[at].lines })
 }
 
 // Pairs each bill with those of the lines that are its own.
-pub fn as_entered(bills: [Bill], lines: [Line]) -> List<history.Bill> {
+pub fn as_entered(bills: [Bill], lines: [Line], mistyped: Set<Int>) -> List<history.Bill> {
   claim result.size == bills.size and every at, bill in bills { is_paper_of(result[at], bill) }
+  claim every paper in result { paper.is_mistyped == mistyped.has(paper.id) }
   claim every at, bill in bills {
     every entry: history.Line {
       result[at].lines.has(entry)
@@ -145,6 +146,7 @@ pub fn as_entered(bills: [Bill], lines: [Line]) -> List<history.Bill> {
     utility_id: bill.utility_id,
     issued: bill.issued_on.day_number(),
     is_correction: bill.is_correction,
+    is_mistyped: mistyped.has(bill.id.value),
     cancels: bill.cancels,
     lines: by_bill.get(bill.id.value) else [],
   })
@@ -158,19 +160,37 @@ pub fn lines_of(clerk: Clerk, edit tx: Tx, id: Int) -> List<Line> {
   tx.all<Line>("select * from {access.lines(clerk)} where bill_id = {id} order by id")
 }
 
-// The approved bills that an approved copy has put right. The utility never sent what their lines
-// say, so a history leaves those out, and a bill that they superseded can be entered again.
-pub fn mistyped(clerk: Clerk, edit tx: Tx, building_id: Int) -> List<Int> {
-  bills = access.bills(clerk)
-  tx.all<Int>("""
+// The bills that these cancel, and have the number and date of.
+fn put_right_by(clerk: Clerk, edit tx: Tx, copies: access.Table<Bills>) -> Set<Int> {
+  Set.of(tx.all<Int>("""
     select unnest(array(
-      select was.id from {bills} was
-      where was.id = any(again.cancels) and was.status = 'approved'
+      select was.id from {access.bills(clerk)} was
+      where was.id = any(again.cancels)
         and was.number = again.number and was.issued_on = again.issued_on))
-    from {bills} again
-    where again.building_id = {building_id} and again.status = 'approved'
-      and cardinality(again.cancels) > 0
-    """)
+    from {copies} again where cardinality(again.cancels) > 0
+    """))
+}
+
+// The bills that an approved copy has put right, whether or not they're approved themselves.
+pub fn mistyped(clerk: Clerk, edit tx: Tx, building_id: Int) -> Set<Int> {
+  approved = access.bills(clerk).where("building_id = {building_id} and status = 'approved'")
+  put_right_by(clerk, edit tx, approved)
+}
+
+// The bills that will be mistyped once some pending ones are approved. `fresh` has those that
+// aren't yet.
+pub data Slips { mistyped: Set<Int>, fresh: Set<Int> }
+
+pub fn foresee_slips(clerk: Clerk, edit tx: Tx, building_id: Int, pending: [Bill]) -> Slips {
+  known = mistyped(clerk, edit tx, building_id)
+  ids = pending.filter(bill => not bill.cancels.is_empty()).map(bill => bill.id.value)
+  found = put_right_by(clerk, edit tx, access.bills(clerk).where("id = any({ids})"))
+  Slips { mistyped: known.union(found), fresh: found.difference(known) }
+}
+
+// Whether those approvals take away what superseded this line. A cancellation is never taken away.
+pub fn Slips.releases(self, line: Line) -> Bool {
+  line.superseded_by is some(id) and @fresh.has(id) and line.reason != :canceled
 }
 
 data Filter is http.Query { building_id: Int? = none, status: Status? = none }

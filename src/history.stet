@@ -1,7 +1,8 @@
 // Decides which lines supersede which. A history is a building's approved bills, each with the
 // lines that still stand. A bill supersedes by all that it says, whether or not that still stands,
-// so the order of approval makes no difference, and a superseded line never comes back.
-part proofs/history
+// so the order of approval makes no difference. A superseded line only comes back if the bill that
+// superseded it turns out to be mistyped.
+part restoring, proofs/history
 
 import json { Json }
 import sql { Row }
@@ -16,6 +17,7 @@ pub data Bill {
   utility_id: Int,
   issued: DayNumber,
   is_correction: Bool,
+  is_mistyped: Bool = false,  // The utility never sent what its lines say.
   cancels: List<Int>,
   lines: List<Line>,
 }
@@ -54,7 +56,9 @@ pub spec fn takes_over(newer: Bill, older: Bill, line: Line) -> Bool {
   newer.utility_id == older.utility_id
     and (newer.issued, newer.id) > (older.issued, older.id)
     and (newer.cancels.has(older.id)
-      or ((newer.is_correction or line.is_estimated) and bills_again(newer, line)))
+      or (not newer.is_mistyped
+        and (newer.is_correction or line.is_estimated)
+        and bills_again(newer, line)))
 }
 
 spec fn reason_for(newer: Bill, older: Bill) -> Reason {
@@ -69,14 +73,14 @@ pub fn Bill.supersedes(self, older: Bill, line: Line) -> Reason? {
 
   // No day's charge is dropped unless the utility has withdrawn it or charged for it again.
   claim if result is not none and not @cancels.has(older.id) {
-    every day in line.days.first..=line.days.last {
+    not @is_mistyped and every day in line.days.first..=line.days.last {
       any again in @lines { bills_for(again, line.meter_id, line.kind, day) }
     }
   }
 
   if @utility_id != older.utility_id or not @is_later_than(older) { return none }
   if @cancels.has(older.id) { return :canceled }
-  if not (@is_correction or line.is_estimated) { return none }
+  if @is_mistyped or not (@is_correction or line.is_estimated) { return none }
 
   rivals = @lines.filter(it => it.is_same_charge(line) and (@is_correction or not it.is_estimated))
   if not days.cover(rivals.map(it => it.days), line.days) { return none }
@@ -97,6 +101,7 @@ pub spec fn is_same_paper(a: Bill, b: Bill) -> Bool {
     and a.utility_id == b.utility_id
     and a.issued == b.issued
     and a.is_correction == b.is_correction
+    and a.is_mistyped == b.is_mistyped
     and a.cancels == b.cancels
 }
 
@@ -252,6 +257,18 @@ pub fn Line.clashes_with(self, other: Line) -> Bool {
   @is_same_charge(other) and @days.overlaps(other.days)
 }
 
+fn Line.clash(self, other: Bill, rival: Line) -> Clash {
+  Clash {
+    line_id: @id,
+    other_bill_id: other.id,
+    other_line_id: rival.id,
+    days: Span {
+      first: max(@days.first, rival.days.first),
+      last: min(@days.last, rival.days.last),
+    },
+  }
+}
+
 spec fn last_is_clear(history: [Filed]) -> Bool {
   last = history.last() else return true
   every line in last.standing {
@@ -269,15 +286,7 @@ fn clashes_of_last(history: [Filed]) -> List<Clash> {
   history[history.size - 1].standing.flat_map(line => history.flat_map(other => {
     other.standing
       .filter(rival => rival.id != line.id and line.clashes_with(rival))
-      .map(rival => Clash {
-        line_id: line.id,
-        other_bill_id: other.paper.id,
-        other_line_id: rival.id,
-        days: Span {
-          first: max(line.days.first, rival.days.first),
-          last: min(line.days.last, rival.days.last),
-        },
-      })
+      .map(rival => line.clash(other.paper, rival))
   }))
 }
 
@@ -294,9 +303,10 @@ spec fn bills_no_day_twice(history: [Filed]) -> Bool {
 // Whether `other` is the line's own utility withdrawing it, or charging for each of its days.
 spec fn accounts_for(other: Bill, bill: Bill, line: Line) -> Bool {
   other.utility_id == bill.utility_id
-    and (other.cancels.has(bill.id) or every day in line.days.first..=line.days.last {
-      any again in other.lines { bills_for(again, line.meter_id, line.kind, day) }
-    })
+    and (other.cancels.has(bill.id)
+      or (not other.is_mistyped and every day in line.days.first..=line.days.last {
+        any again in other.lines { bills_for(again, line.meter_id, line.kind, day) }
+      }))
 }
 
 // A bill may be approved if it has no clashes.

@@ -58,7 +58,7 @@ fn lines_on_canceled_days(clerk: Clerk, edit tx: Tx, approved: [Sums]) -> List<L
 }
 
 fn as_papers(approved: [Sums], lines: [Line]) -> List<history.Bill> {
-  bills.as_entered(approved.map(it => it.bill), lines)
+  bills.as_entered(approved.map(it => it.bill), lines, Set())
 }
 
 spec fn is_later_from_its_utility(approved: [Sums], at: Int, to: Int) -> Bool {

@@ -6,7 +6,7 @@ import server/db { Page, Tx }
 import server/http
 import server/verbs { Verbs }
 import ./access { Clerk, Manager }
-import ./bills { Bill, Line }
+import ./bills { Bill }
 import ./buildings { Building }
 import ./days { Period }
 import ./history
@@ -127,20 +127,16 @@ fn report(manager: Manager, edit tx: Tx, id: Int, asked: Asked) -> Report {
     select * from {access.bills(clerk)}
     where building_id = {id} and status <> 'rejected' order by issued_on, id
     """))
-  mistyped = Set.of(bills.mistyped(clerk, edit tx, id))
+  pending = shelf.bills.filter(bill => bill.status == :pending)
+  slips = bills.foresee_slips(clerk, edit tx, id, pending)
 
   // outlook.stet proves that each meter can be worked out alone.
   var unbilled = List<Gap>(), billed_twice = List<Overlap>()
   for meter in tx.all<Meter>(
     "select * from {access.meters()} where building_id = {id} order by id"
   ) {
-    lines = tx.all<Line>("select * from {access.lines(clerk)} where meter_id = {meter.id}")
-      .filter(line => not mistyped.has(line.bill_id))
-    own = shelf.pick(lines)
-    approved = own.filter(bill => bill.status == :approved)
-    pending = own.filter(bill => bill.status == :pending)
-    fitted =
-      outlook.as_if_approved(bills.as_history(approved, lines), bills.as_entered(pending, lines))
+    (foreseen, released) = shelf.foresee(clerk, edit tx, meter.id.value, slips)
+    fitted = history.restore(foreseen, released)
     unbilled.append(gaps(meter, fitted, through))
     billed_twice.append(overlaps(meter, fitted))
   }
@@ -152,7 +148,7 @@ fn report(manager: Manager, edit tx: Tx, id: Int, asked: Asked) -> Report {
     balance: add_up(balances, advances),
     by_utility: add_up_by_utility(balances, advances),
     open_bills: balances.filter(it => it.left_to_pay != 0),
-    pending_bills: shelf.bills.filter(it => it.status == :pending).map(it => it.id.value),
+    pending_bills: pending.map(bill => bill.id.value),
     unbilled,
     billed_twice,
   }

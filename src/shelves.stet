@@ -1,6 +1,10 @@
 // Keeps a building's bills so that one meter's can be picked without going through the rest.
-import ./bills { Bill, Line }
+import server/db { Tx }
+import ./access { Clerk }
+import ./bills { Bill, Line, Slips }
 import ./carry
+import ./history { Filed }
+import ./outlook
 
 // Whether it's the bill with that id, or cancels it.
 spec fn bears_on(bill: Bill, id: Int) -> Bool { bill.id.value == id or bill.cancels.has(id) }
@@ -63,10 +67,29 @@ fn Shelf.places(self, lines: [Line]) -> List<Size> {
 
 // The bills that have these lines, and those that cancel them, in the shelf's order. No other can
 // matter to a meter that has just these lines (outlook.one_meter_is_enough).
-pub fn Shelf.pick(self, lines: [Line]) -> List<Bill> {
+fn Shelf.pick(self, lines: [Line]) -> List<Bill> {
   claim every bill: Bill {
     result.has(bill) == (@bills.has(bill) and any line in lines { bears_on(bill, line.bill_id) })
   }
 
   @places(lines).map(at => @bills[at])
+}
+
+// A meter's history once the shelf's pending bills are fitted in, and the lines that they release.
+pub fn Shelf.foresee(
+  self,
+  clerk: Clerk,
+  edit tx: Tx,
+  meter_id: Int,
+  slips: Slips,
+) -> (List<Filed>, Set<Int>) {
+  lines =
+    tx.all<Line>("select * from {access.lines(clerk)} where meter_id = {meter_id} order by id")
+  own = @pick(lines)
+  fitted = outlook.as_if_approved(
+    bills.as_history(own.filter(bill => bill.status == :approved), lines, slips.mistyped),
+    bills.as_entered(own.filter(bill => bill.status == :pending), lines, slips.mistyped),
+  )
+
+  (fitted, Set.of(lines.filter(line => slips.releases(line)).map(line => line.id)))
 }

@@ -1,11 +1,12 @@
 // Bills that were mistyped, and then put right by a copy with the same number and date.
 import keys
+import tasks
 import server/scenarios { Reply }
-import ./approvals { approve_bill, approved }
+import ./approvals { approve_bill, approved, is_refused }
 import ./bills { Charge, Draft, actual, at_headquarters, draft, estimate, rejected }
 import ./ledger { notice }
 import ./main { fake_keys, manager }
-import ./payments { pay }
+import ./payments { left_to_pay, pay }
 
 with scenarios
 with Keys, keys.KeyChecks = fake_keys()
@@ -107,5 +108,33 @@ test "what a mistyped bill cancels stays canceled" {
     )
     for id in each([1, 2, 3], [1, 3, 2], [3, 2, 1]) { expect restored_by(id) == "[]" }
     expect fate(1) == "canceled by 2" and report().json_at("balance.owed") == "380.00"
+  })
+}
+
+test "a line stays dropped if the copy was approved before lines came back" {
+  at_headquarters(() => {
+    _ = (pay(approved(january_estimate()), 500), approved(mistyped()), copy_of(2).enter())
+    expect not is_refused([
+      "update bill set status = 'approved', decided_by = 1 where id = 3",
+      "update line set stands = false, superseded_by = 3, reason = 'canceled' where bill_id = 2",
+      "update line set stands = true where bill_id = 3",
+    ])
+
+    again = Draft { ..copy_of(3), cancels: [2, 3] }.enter()
+    expect report().int_at("unbilled.0.period.days") == 31
+    expect restored_by(again) == "[]" and fate(1) == "estimate_replaced by 2"
+    expect report().json_at("balance") == `{"owed":380.00,"paid":500.00,"left_to_pay":-120.00}`
+
+    _ = approved(Draft { ..january_estimate(), cancels: [1] })
+    expect report().json_at("unbilled") == "[]" and left_to_pay([4, 5]) == ["380.00", "0.00"]
+  })
+}
+
+test "a mistyped bill, its copy and the estimate leave the same lines if they're approved at once" {
+  at_headquarters(() => {
+    ids = [january_estimate().enter(), mistyped().enter(), copy_of(2).enter()]
+    statuses = simulate(only: [], () => tasks.map(ids, id => approve_bill(id).status()))
+    expect statuses == [200, 200, 200]
+    expect ids.map(id => fate(id)) == ["stands", "canceled by 3", "stands"]
   })
 }

@@ -105,3 +105,45 @@ pub proof fn one_meter_is_enough(few: Excerpt, whole: View, meter_id: Int) {
       or if at < end { few.approved_at.has(at) } else { few.pending_at.has(at - end) }
   }
 }
+
+// ## Mistyped bills
+
+// Whether just those lines stand that no bill of the history supersedes, apart from the released.
+spec fn goes_by_papers(all: [Filed], released: Set<Int>) -> Bool {
+  every it in all {
+    every line: Line {
+      it.standing.has(line)
+        == (it.paper.lines.has(line)
+          and not released.has(line.id)
+          and history.survives(all, it.paper, line))
+    }
+  }
+}
+
+// Suppose that the lines which aren't released were right. Once the pending bills are fitted and
+// the others restored, the papers alone say what stands, so the order of approval has left no
+// trace.
+pub proof fn only_the_papers_count(
+  approved: [Filed],
+  pending: [Bill],
+  released: Set<Int>,
+  fitted: [Filed],
+  after: [Filed],
+) {
+  require goes_by_papers(approved, released)
+  require is_outlook(fitted, approved, pending), history.is_restored(fitted, released, after)
+  claim goes_by_papers(after, Set())
+
+  prove every bill: Bill {
+    every line: Line {
+      history.survives(fitted, bill, line)
+        == (history.survives(approved, bill, line) and outlasts(pending, bill, line))
+    }
+  }
+
+  prove every bill: Bill {
+    every line: Line {
+      history.survives(after, bill, line) == history.survives(fitted, bill, line)
+    }
+  }
+}
