@@ -6,7 +6,10 @@ import ./approvals { approve_bill, approved, is_refused }
 import ./bills { Charge, Draft, actual, at_headquarters, draft, estimate, rejected }
 import ./ledger { notice }
 import ./main { fake_keys, manager }
+import ./meters { main_meter }
+import ./payables { open_bills }
 import ./payments { left_to_pay, pay }
+import ./settlements { Check, parts_in }
 
 with scenarios
 with Keys, keys.KeyChecks = fake_keys()
@@ -136,5 +139,32 @@ test "a mistyped bill, its copy and the estimate leave the same lines if they're
     statuses = simulate(only: [], () => tasks.map(ids, id => approve_bill(id).status()))
     expect statuses == [200, 200, 200]
     expect ids.map(id => fate(id)) == ["stands", "canceled by 3", "stands"]
+  })
+}
+
+// ## Where a mistyped bill's payments go
+
+test "a bill that was entered on the wrong meter doesn't pay that meter's bill" {
+  at_headquarters(() => {
+    _ = manager().post("/buildings/1/meters", main_meter.replace("Main", "Annex"))
+    line = actual("01-01", "01-31", 420)
+    _ = pay(approved(draft("02-03", [Charge { ..line, meter_id: 2 }])), 420)
+    annex = Draft { ..draft("02-03", [Charge { ..line, meter_id: 2, amount: 380 }]), number: "B" }
+    (b, c) = (annex.enter(), Draft { ..draft("02-03", [line]), cancels: [1] }.enter())
+    expect approve_bill(c).status() == 200 and approve_bill(b).status() == 200
+
+    expect manager().get("/bills/{c}/balance").json_at("carried_in")
+      == `[{"bill_id":1,"amount":420.00}]`
+    expect open_bills() == ["2: 380.00"]
+    expect parts_in(Check { amount: 380, bills: [b] }.send()) == ["2: 380.00"]
+  })
+}
+
+test "a bill that was entered with a canceled bill's days doesn't take that bill's payment" {
+  at_headquarters(() => {
+    _ = (pay(approved(january_estimate()), 500), approved(notice("02-20", [1])))
+    _ = approved(copy_of(approved(mistyped())))
+    _ = approved(draft("03-10", [actual("01-01", "01-31", 520)]))
+    expect open_bills() == ["4: 380.00", "5: 20.00"]
   })
 }
