@@ -57,8 +57,8 @@ fn lines_on_canceled_days(clerk: Clerk, edit tx: Tx, approved: [Sums]) -> List<L
     """)
 }
 
-fn as_papers(approved: [Sums], lines: [Line]) -> List<history.Bill> {
-  bills.as_entered(approved.map(it => it.bill), lines, Set())
+fn as_papers(approved: [Sums], lines: [Line], mistyped: Set<Int>) -> List<history.Bill> {
+  bills.as_entered(approved.map(it => it.bill), lines, mistyped)
 }
 
 spec fn is_later_from_its_utility(approved: [Sums], at: Int, to: Int) -> Bool {
@@ -70,7 +70,7 @@ spec fn is_canceled_by(approved: [Sums], at: Int, to: Int) -> Bool {
     and approved[to].bill.cancels.has(approved[at].bill.id.value)
 }
 
-fn as_debts(approved: [Sums], lines: [Line]) -> List<Debt> {
+fn as_debts(approved: [Sums], lines: [Line], mistyped: Set<Int>) -> List<Debt> {
   claim result.size == approved.size and every at, it in approved {
     result[at].total == it.bill.total and result[at].owed == it.owed and result[at].paid == it.paid
   }
@@ -78,7 +78,7 @@ fn as_debts(approved: [Sums], lines: [Line]) -> List<Debt> {
   claim every at, debt in result {
     carry.is_ascending(debt.replacements) and every to: Size {
       debt.replacements.has(to)
-        == replacements.replaces(as_papers(approved, lines), approved[at].superseded_by, at, to)
+        == replacements.replaces(as_papers(approved, lines, mistyped), approved[at].superseded_by, at, to)
     }
   }
 
@@ -103,7 +103,16 @@ fn as_debts(approved: [Sums], lines: [Line]) -> List<Debt> {
       }
   }
 
-  papers = as_papers(approved, lines)
+  // A mistyped bill's lines bring it no canceled bill's money, and send its own nowhere.
+  claim every at, debt in result {
+    (every by in 0..approved.size { not is_canceled_by(approved, at, by) })
+      or every to in debt.replacements {
+        is_canceled_by(approved, at, to)
+          or not (mistyped.has(approved[at].bill.id.value) or mistyped.has(approved[to].bill.id.value))
+      }
+  }
+
+  papers = as_papers(approved, lines, mistyped)
   found = replacements.of_all(papers, approved.map(it => it.superseded_by))
   List.filled_by(approved.size, at => {
     it = approved[at]
@@ -113,7 +122,7 @@ fn as_debts(approved: [Sums], lines: [Line]) -> List<Debt> {
 
 spec fn unpaid(it: Sums) -> Money { (it.owed else 0) - it.paid }
 
-fn work_out(approved: [Sums], lines: [Line]) -> List<Balance> {
+fn work_out(approved: [Sums], lines: [Line], mistyped: Set<Int>) -> List<Balance> {
   claim result.size == approved.size and every at, it in approved {
     result[at].bill_id == it.bill.id.value
       and result[at].utility_id == it.bill.utility_id
@@ -131,13 +140,13 @@ fn work_out(approved: [Sums], lines: [Line]) -> List<Balance> {
   }
 
   claim every at, it in result {
-    it.left_to_pay == families.settle(as_debts(approved, lines)).left[at]
+    it.left_to_pay == families.settle(as_debts(approved, lines, mistyped)).left[at]
   }
 
   // No bill has something left to pay while another in its family holds a credit.
   claim every a, asking in result {
     every b, holding in result {
-      if families.are_kin(as_debts(approved, lines), a, b) {
+      if families.are_kin(as_debts(approved, lines, mistyped), a, b) {
         not (asking.left_to_pay > 0 and holding.left_to_pay < 0)
       }
     }
@@ -157,7 +166,7 @@ fn work_out(approved: [Sums], lines: [Line]) -> List<Balance> {
     }
   }
 
-  debts = as_debts(approved, lines)
+  debts = as_debts(approved, lines, mistyped)
   settled = families.settle(debts)
   spec utilities = approved.map(it => it.bill.utility_id)
   prove families.keeps_together(debts, utilities)
@@ -201,5 +210,6 @@ fn work_out(approved: [Sums], lines: [Line]) -> List<Balance> {
 
 pub fn balances(clerk: Clerk, edit tx: Tx, building_id: Int) -> List<Balance> {
   approved = load(clerk, edit tx, building_id)
-  work_out(approved, lines_on_canceled_days(clerk, edit tx, approved))
+  lines = lines_on_canceled_days(clerk, edit tx, approved)
+  work_out(approved, lines, bills.mistyped(clerk, edit tx, building_id))
 }

@@ -273,6 +273,8 @@ fn replacements(model: [Known], at: Int) -> List<Int> {
     return later.filter(other => was.superseded_by.any(by => by == other))
   }
 
+  if is_mistyped(model, at) { return cancelers }
+
   var found = copy cancelers
   for part in was.paper.parts {
     if later.first_where(other => takes_place(model, other, at, part)) is some(first) {
@@ -280,7 +282,9 @@ fn replacements(model: [Known], at: Int) -> List<Int> {
     }
 
     for day in all_days.filter(day => part.has(day)) {
-      again = later.filter(other => charges(model[other].paper.parts, part.item, day))
+      again = later.filter(
+        other => not is_mistyped(model, other) and charges(model[other].paper.parts, part.item, day)
+      )
       if not again.any(other => cancelers.has(other)) { found.extend(again.first_items(1)) }
     }
   }
@@ -429,10 +433,7 @@ fn compare(model: [Known]) {
 
   rivals = model.filter(bill => bill.paper.is_rival and bill.state == :approved)
   expect rivals_left.units == rivals.sum(bill => owed(bill) - bill.paid)
-  compare_days(model, report)
-}
 
-fn compare_days(model: [Known], report: Reply) {
   var projected = copy model
   for at in in_order(model, :pending) { force_approval(edit projected, at) }
   for item in Item.all {
@@ -802,9 +803,12 @@ test "mistyped bills and their copies agree with the model" (seed: u16) {
   with_two_meters(() => {
     var model = List<Known>(), rng = random.new(seed)
     enter_with_slips(edit model, edit rng)
-    compare_lines(model)
-    compare_days(model, manager().get("/buildings/1/report?through=2026-01-04"))
+    debit_some(edit model, edit rng)
+    compare(model)
     approve_and_pay_all(edit model, edit rng)
-    compare_lines(model)
+    compare(model)
+    refund_some(edit model, edit rng)
+    compare(model)
+    settle_and_reverse_some(edit model, edit rng)
   })
 }
