@@ -54,6 +54,7 @@ The ticket for paying pending bills doesn't cover these.
 - A bill is only rejected if its payments add up to zero, and otherwise gets `has_payments`. They stay on record, and their references stay used.
 - A bill's replacements are the approved bills that cancel it or superseded one of its lines. A pending or rejected bill gets nothing.
 - Take each meter, kind and day of a canceled bill. If no approved bill that cancels it charges for that day again, then the earliest later approved bill of the same utility that does is also a replacement. It stays one if it's superseded in turn, and the money then moves on.
+- A mistyped bill's lines make no bill a replacement, nor make it one. So its payments go to the bills that cancel it, and it only gets those of the bills that it cancels.
 - The order of approval makes no difference to a canceled bill's replacements. If several bills would supersede one of its lines, the first that was issued counts, whichever the meter's history names.
 - The money on a bill that isn't canceled goes first to the replacement that was approved first, since that's the one on record as superseding its line.
 - A partly superseded bill pays its remaining lines first, and passes on the rest. Several replacements are paid in order of issue, each up to its total, and the last takes what's left.

@@ -87,7 +87,7 @@ The money goes first, and credit covers what it can of the rest, both in order o
 | 409 `nothing_to_settle` | The amount is 0, and there's no credit or nothing to use it on |
 
 ## Putting a mistyped bill right
-Reject it if it's pending, and enter it again. If it's approved, enter a copy with the same number and date that cancels it. Once both are approved, in either order, the mistyped lines count for nothing. A line that they superseded stands again, unless another approved bill supersedes it, and the copy's preview and approval give its id in `restored`. If that would bill a day twice, the approval gets 409 `billed_twice` and changes nothing. Then reject the copy and enter it as a correction, if it is one, or cancel the other bill.
+Reject it if it's pending, and enter it again. If it's approved, enter a copy with the same number and date that cancels it. Once both are approved, in either order, the mistyped lines count for nothing, and the bill's payments go to the bills that cancel it. A line that it superseded stands again, unless another approved bill supersedes it, and the copy's preview and approval give its id in `restored`. If that would bill a day twice, the approval gets 409 `billed_twice` and changes nothing. Then reject the copy and enter it as a correction, if it is one, or cancel the other bill.
 
 There are two limits. In both, enter the dropped bill again, as a copy that cancels it.
 - What a mistyped bill cancels stays canceled, even if the slip was in `cancels`.

@@ -57,8 +57,12 @@ fn lines_on_canceled_days(clerk: Clerk, edit tx: Tx, approved: [Sums]) -> List<L
     """)
 }
 
+// A mistyped bill's lines count for nothing.
 fn as_papers(approved: [Sums], lines: [Line], mistyped: Set<Int>) -> List<history.Bill> {
-  bills.as_entered(approved.map(it => it.bill), lines, mistyped)
+  claim every paper in result { paper.lines.is_empty() or not mistyped.has(paper.id) }
+
+  charged = lines.filter(line => not mistyped.has(line.bill_id))
+  bills.as_entered(approved.map(it => it.bill), charged, mistyped)
 }
 
 spec fn is_later_from_its_utility(approved: [Sums], at: Int, to: Int) -> Bool {
@@ -77,8 +81,12 @@ fn as_debts(approved: [Sums], lines: [Line], mistyped: Set<Int>) -> List<Debt> {
 
   claim every at, debt in result {
     carry.is_ascending(debt.replacements) and every to: Size {
-      debt.replacements.has(to)
-        == replacements.replaces(as_papers(approved, lines, mistyped), approved[at].superseded_by, at, to)
+      debt.replacements.has(to) == replacements.replaces(
+        as_papers(approved, lines, mistyped),
+        approved[at].superseded_by,
+        at,
+        to,
+      )
     }
   }
 
@@ -108,12 +116,29 @@ fn as_debts(approved: [Sums], lines: [Line], mistyped: Set<Int>) -> List<Debt> {
     (every by in 0..approved.size { not is_canceled_by(approved, at, by) })
       or every to in debt.replacements {
         is_canceled_by(approved, at, to)
-          or not (mistyped.has(approved[at].bill.id.value) or mistyped.has(approved[to].bill.id.value))
+          or not (mistyped.has(approved[at].bill.id.value)
+            or mistyped.has(approved[to].bill.id.value))
       }
   }
 
   papers = as_papers(approved, lines, mistyped)
   found = replacements.of_all(papers, approved.map(it => it.superseded_by))
+  prove every at in 0..papers.size {
+    every to in 0..papers.size {
+      is_canceled_by(approved, at, to) == replacements.cancels(papers, at, to)
+    }
+  }
+
+  prove every at, own in found {
+    every to in own {
+      if replacements.is_canceled(papers, at) and not replacements.cancels(papers, at, to) {
+        not (mistyped.has(papers[at].id) or mistyped.has(papers[to].id))
+      }
+    }
+  } by {
+    replacements.heirs_have_lines(papers, approved[at].superseded_by, at, to)
+  }
+
   List.filled_by(approved.size, at => {
     it = approved[at]
     Debt { total: it.bill.total, owed: it.owed, paid: it.paid, replacements: found[at] }

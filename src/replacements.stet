@@ -2,7 +2,7 @@
 // papers say, so the order in which they were approved makes no difference.
 //
 // `papers` has approved bills in order of issue, each with the lines that it was entered with,
-// whether or not they still stand. A bill is named by its position there.
+// whether or not they still stand. A mistyped bill has none. A bill is named by its position there.
 part excerpts, proofs/replacements
 
 import ./carry
@@ -61,11 +61,11 @@ spec fn is_heir(papers: [Bill], at: Int, to: Int, line: Line) -> Bool {
   is_first_to_supersede(papers, at, to, line) or is_rebill(papers, at, to, line)
 }
 
-spec fn cancels(papers: [Bill], at: Int, to: Int) -> Bool {
+pub spec fn cancels(papers: [Bill], at: Int, to: Int) -> Bool {
   follows(papers, at, to) and papers[to].cancels.has(papers[at].id)
 }
 
-spec fn is_canceled(papers: [Bill], at: Int) -> Bool {
+pub spec fn is_canceled(papers: [Bill], at: Int) -> Bool {
   any to in 0..papers.size { cancels(papers, at, to) }
 }
 

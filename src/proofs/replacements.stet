@@ -200,3 +200,17 @@ proof fn same_rebills(few: [Bill], places: [Size], papers: [Bill], rank: Int, li
     places.has(to) or not is_rebill(papers, places[rank], to, line)
   }
 }
+
+// A canceled bill is only replaced by one that doesn't cancel it if both have lines.
+pub proof fn heirs_have_lines(papers: [Bill], superseded_by: [Int], at: Int, to: Int) {
+  require is_canceled(papers, at), not cancels(papers, at, to)
+  require replaces(papers, superseded_by, at, to)
+  claim follows(papers, at, to)
+  claim not papers[at].lines.is_empty() and not papers[to].lines.is_empty()
+
+  prove every line in papers[at].lines {
+    if takes_over(papers[to], papers[at], line) { not papers[to].lines.is_empty() }
+  } by {
+    history.superseding_needs_a_shared_day(papers[to], papers[at], line)
+  }
+}
