@@ -194,10 +194,10 @@ test "a pending rebill's payment joins what's carried to it" {
   })
 }
 
-test "a debit on a bill that's canceled while pending is carried once that bill is approved" {
+test "a debit on a bill that's canceled while pending counts the same once that bill is approved" {
   at_headquarters(() => {
     _ = (pay(january().enter(), 100), approved(Draft { ..quarter(), cancels: [1] }))
-    expect open_bills() == ["2: 270.00"] and reported("balance.left_to_pay") == "170.00"
+    expect open_bills() == ["2: 170.00"] and reported("balance.left_to_pay") == "170.00"
     expect approve_bill(1).status() == 200
     expect open_bills() == ["2: 170.00"] and reported("balance.left_to_pay") == "170.00"
   })
