@@ -292,19 +292,28 @@ fn replacements(model: [Known], at: Int) -> List<Int> {
   later.filter(other => found.has(other))
 }
 
-// The approved bills that a chain of replacements, followed either way, leads to. In order of
-// issue.
+// The bills whose payments are carried, in order of issue. A pending one has to be paid and
+// canceled.
+fn carrying(model: [Known]) -> List<Int> {
+  withdrawn = in_order(model, :pending).filter(at => {
+    model[at].paid != 0 and model.any(it => it.state == :approved and it.cancels.has(at))
+  })
+
+  (in_order(model, :approved) + withdrawn).sorted_by(at => (model[at].paper.issued, at))
+}
+
+// Those of them that a chain of replacements, followed either way, leads to.
 fn family(model: [Known], at: Int) -> List<Int> {
-  approved = in_order(model, :approved)
+  all = carrying(model)
   var found = Set.of([at])
-  for _ in approved {
-    for other in approved {
+  for _ in all {
+    for other in all {
       joined = replacements(model, other) + [other]
       if joined.any(it => found.has(it)) { found.extend(joined) }
     }
   }
 
-  approved.filter(other => found.has(other))
+  all.filter(other => found.has(other))
 }
 
 // What counts as paid on a bill, and the JSON of what it carried.
@@ -320,11 +329,12 @@ fn carry(edit purses: List<Purse>, from: Int, to: Int, cents: Int) {
 
 fn carry_all(model: [Known]) -> List<Purse> {
   var purses = model.map(bill => Purse { held: bill.paid })
-  for at in in_order(model, :approved) {
+  for at in carrying(model) {
     (bill, heirs) = (model[at], replacements(model, at))
     for heir in heirs {
       held = purses[at].held
-      spare = if bill.live().is_empty() { held } else { max(held - max(owed(bill), 0), 0) }
+      is_gone = bill.state == :pending or bill.live().is_empty()
+      spare = if is_gone { held } else { max(held - max(owed(bill), 0), 0) }
       room = model[heir].paper.parts.sum(part => Int(part.cents)) - purses[heir].held
       cents = if heir == heirs[heirs.size - 1] { spare } else { max(min(spare, room), 0) }
       carry(edit purses, at, heir, cents)
@@ -431,7 +441,7 @@ fn compare(model: [Known]) {
     if bill.paper.is_rival { rivals_left += left }
   }
 
-  rivals = model.filter(bill => bill.paper.is_rival and bill.state == :approved)
+  rivals = carrying(model).map(at => model[at]).filter(bill => bill.paper.is_rival)
   expect rivals_left.units == rivals.sum(bill => owed(bill) - bill.paid)
 
   var projected = copy model
@@ -699,6 +709,26 @@ test "money is carried as in the model" (papers: [Paper; 8], seed: u16) {
     settle_and_reverse_some(edit model, edit rng)
     reject_the_rest(edit model)
     compare(model)
+  })
+}
+
+// Here many bills stay pending, so their debits are what the settlements have to allow for.
+test "debits on bills that stay pending agree with the model" (papers: [Paper; 8], seed: u16) {
+  set_time_limit(5m)
+  with_two_meters(() => {
+    var model = List<Known>(), rng = random.new(seed)
+    for at, paper in papers.sorted_by(paper => paper.issued) {
+      enter(edit model, Paper {
+        ..paper,
+        is_rival: paper.is_rival and at % 3 == 1,
+        approves_at_once: rng.below(2) == 0,
+      })
+    }
+
+    debit_some(edit model, edit rng)
+    refund_some(edit model, edit rng)
+    compare(model)
+    settle_and_reverse_some(edit model, edit rng)
   })
 }
 
