@@ -1,14 +1,11 @@
 # Notes
 
 ## Open questions
-The ticket for paying pending bills doesn't cover these.
-- **May a pending bill be rejected once it has been paid?** Not until its payments add up to zero. A rejected bill takes no payment and passes none on, so the money would be stuck there, and the bill that's entered in its place would be paid again (rules 2 and 6). The alternative is to move the payments to another bill, which the clerk would have to name.
-- **Does the report's balance count a payment while its bill is pending?** It does, since rule 6 says all that was paid. So a debit of 420.00 lowers the balance at once, and its bill raises it again on approval. The alternative is to change rule 6 to what was paid on approved bills.
-- **Should a pending bill's payments reach a replacement that's approved first?** They wait until the paid bill is approved too, since that's when the ticket has them carried. Until then the replacement is open in full, and could be paid. The alternative is to let a canceled bill carry while it's pending.
+None.
 
 ## What must always hold
 1. No day on a meter is approved twice for the same kind of charge.
-2. Payments on a canceled bill move to its replacement without losing a cent, whether the cancellation and the rebill come on one paper or on two.
+2. Payments on a canceled bill move to its replacement without losing a cent, whether or not it was approved, and whether the cancellation and the rebill come on one paper or on two.
 3. A meter replacement or a dial rolling over never produces negative consumption.
 4. A charge is only dropped if its own utility has since canceled it, or billed all of its days again.
 5. The manager is shown every unbilled day and every day that's billed twice, and no other.
@@ -50,7 +47,8 @@ The ticket for paying pending bills doesn't cover these.
 
 ### Payments
 - A pending or approved bill can be paid, and a rejected one gets `not_approved`. A `reference` is used once on each bill, not counting the payments of reversed settlements. A refund, or the reversal of a single payment, is a payment with a negative amount.
-- A pending bill's preview has the sum of its own payments as `paid`. They're only carried, or drawn on by a settlement, once it's approved.
+- A pending bill's preview has the sum of its own payments as `paid`. It's **paid** if that sum isn't zero.
+- Once an approved bill cancels a paid pending bill, its payments are carried as if it were approved, so it counts as mistyped if that bill is its copy. It stays pending, has no balance of its own, and supersedes and receives nothing. The payments of any other pending bill wait for its approval.
 - A bill is only rejected if its payments add up to zero, and otherwise gets `has_payments`. They stay on record, and their references stay used.
 - A bill's replacements are the approved bills that cancel it or superseded one of its lines. A pending or rejected bill gets nothing.
 - Take each meter, kind and day of a canceled bill. If no approved bill that cancels it charges for that day again, then the earliest later approved bill of the same utility that does is also a replacement. It stays one if it's superseded in turn, and the money then moves on.
@@ -58,7 +56,7 @@ The ticket for paying pending bills doesn't cover these.
 - The order of approval makes no difference to a canceled bill's replacements. If several bills would supersede one of its lines, the first that was issued counts, whichever the meter's history names.
 - The money on a bill that isn't canceled goes first to the replacement that was approved first, since that's the one on record as superseding its line.
 - A partly superseded bill pays its remaining lines first, and passes on the rest. Several replacements are paid in order of issue, each up to its total, and the last takes what's left.
-- An approved bill and its replacements are one **family**, and so are families that share a bill, however long the chain. Pending and rejected bills join nothing.
+- An approved bill and its replacements are one **family**, and so are families that share a bill, however long the chain. A pending bill whose payments are carried joins its replacements in the same way. Other pending bills, and rejected ones, join nothing.
 - Once payments have been carried, each bill that holds a credit (a negative `left_to_pay`), in order of issue, pays the bills of its family that have something left to pay, in order of issue, each up to what's left. They may be earlier or later than it. Each such move is one more entry in `carried_out` and `carried_in`, after those for replacements, in the order made.
 - What remains of a credit stays on its bill until a settlement draws on it, and lowers the building's balance with that utility.
 - All of this is worked out afresh, so a later payment, refund or approval can change it. Payments stay on record as entered.
@@ -82,7 +80,7 @@ The ticket for paying pending bills doesn't cover these.
 - A failed check doesn't stop an approval, since an estimate is usually off and still has to be paid.
 
 ### The report, accounts and limits
-- The balance counts the charges of approved bills, and the payments on all bills. So it's the sum of the open bills, less what was paid on pending ones, and so is each utility's.
+- The balance counts the charges of approved bills, and the payments on all bills. So it's the sum of the open bills, less what was paid on pending ones and isn't carried, and so is each utility's.
 - Unbilled days and days billed twice are as they'd be if every pending bill were approved, in order of issue.
 - Unbilled days are looked for up to yesterday, or the `through` that's given. Days billed twice are looked for on any date.
 - Days go by UTC. A reading, a bill or a payment can't be dated after tomorrow, and every date is in 1990 to 2099.

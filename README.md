@@ -65,9 +65,9 @@ Send `Authorization: Bearer TOKEN`. A manager may use every route. Lists other t
 A device has a `serial`, its dial's `digits`, its `start` and optionally a `multiplier`. A line's `kind` is `supply`, `delivery`, `sewer`, `demand`, `service`, `tax`, `credit` or `other`. A meter's `charges` are the kinds that it should be billed for every day, by default just `supply`.
 
 ## Paying before approval
-Record a direct debit on its bill as soon as it's on the bank statement, even if the bill is pending. Its reference is then used, the bill's preview shows it in `paid`, and the report's `balance` and `by_utility` count it. The bill's charges only count once it's approved, so until then the balance is that much lower than the open bills add up to. The payables and settlements leave pending bills out.
+Record a direct debit on its bill as soon as it's on the bank statement, even if the bill is pending. Its reference is then used, the bill's preview shows it in `paid`, and the report's `balance` and `by_utility` count it. The bill's charges only count once it's approved, so until its payments are carried the balance is that much lower than the open bills add up to. A pending bill is never open, and takes no part in a settlement.
 
-On approval the payments are in the bill's `paid_directly`, and are carried like any others. If a bill that was paid is canceled or replaced while it's pending, approve it too. It's superseded at once, and until then its replacement looks unpaid.
+On approval the payments are in the bill's `paid_directly`, and are carried like any others. They're carried as soon as an approved bill cancels it, too, though it stays pending.
 
 A bill can't be rejected until its payments add up to zero, and gets 409 `has_payments`. So if it was mistyped, or the debit was put on the wrong bill, record the opposite amount under a new reference. Then reject it if need be, and record the debit on the right bill, where it can have its own reference again.
 

@@ -74,6 +74,7 @@ spec fn is_paper_of(paper: history.Bill, bill: Bill) -> Bool {
     and paper.utility_id == bill.utility_id
     and paper.issued == bill.issued_on.day_number()
     and paper.is_correction == bill.is_correction
+    and paper.is_pending == (bill.status != :approved)
     and paper.cancels == bill.cancels
 }
 
@@ -147,6 +148,7 @@ pub fn as_entered(bills: [Bill], lines: [Line], mistyped: Set<Int>) -> List<hist
     issued: bill.issued_on.day_number(),
     is_correction: bill.is_correction,
     is_mistyped: mistyped.has(bill.id.value),
+    is_pending: bill.status != :approved,
     cancels: bill.cancels,
     lines: by_bill.get(bill.id.value) else [],
   })

@@ -25,7 +25,8 @@ pub data Balance is Json {
 
 data Sums is Row { bill: Bill, owed: Money?, paid: Money, superseded_by: List<Int> }
 
-// In order of issue, which puts each bill before any that can replace it.
+// The approved bills, and the pending ones that are paid. They're in order of issue, which puts
+// each before any that can replace it.
 fn load(clerk: Clerk, edit tx: Tx, building_id: Int) -> List<Sums> {
   (lines, payments) = (access.lines(clerk), access.payments(clerk))
   tx.all<Sums>("""
@@ -35,15 +36,45 @@ fn load(clerk: Clerk, edit tx: Tx, building_id: Int) -> List<Sums> {
       array(
         select distinct superseded_by from {lines}
         where bill_id = bill.id and superseded_by is not null) as superseded_by
-    from {access.bills(clerk)} where building_id = {building_id} and status = 'approved'
+    from {access.bills(clerk)}
+    where building_id = {building_id} and (status = 'approved' or status = 'pending'
+      and 0 <> (select sum(amount) from {payments} where bill_id = bill.id))
     order by issued_on, id
     """)
 }
 
+spec fn is_carried(loaded: [Sums], it: Sums) -> Bool {
+  it.bill.status == :approved or any by in loaded {
+    by.bill.status == :approved and by.bill.cancels.has(it.bill.id.value)
+  }
+}
+
+// Keeps the bills whose payments are carried. A pending one's are, once an approved bill cancels
+// it.
+fn carrying(take loaded: List<Sums>) -> List<Sums> {
+  claim every it: Sums {
+    result.has(it) == ((old loaded).has(it) and is_carried(old loaded, it))
+  }
+
+  var canceled = Set<Int>()
+  for done, it in loaded {
+    invariant every id: Int {
+      canceled.has(id) == any i in 0..done {
+        loaded[i].bill.status == :approved and loaded[i].bill.cancels.has(id)
+      }
+    }
+
+    if it.bill.status == :approved { canceled.extend(it.bill.cancels) }
+  }
+
+  loaded.retain(it => it.bill.status == :approved or canceled.has(it.bill.id.value))
+  loaded
+}
+
 // The lines of these bills, standing or not, that have a meter, kind and day of a canceled one. No
 // other can matter (replacements.lines_on_canceled_days_are_enough).
-fn lines_on_canceled_days(clerk: Clerk, edit tx: Tx, approved: [Sums]) -> List<Line> {
-  canceled = approved.flat_map(it => it.bill.cancels)
+fn lines_on_canceled_days(clerk: Clerk, edit tx: Tx, sums: [Sums]) -> List<Line> {
+  canceled = sums.flat_map(it => it.bill.cancels)
   if canceled.is_empty() { return [] }
 
   lines = access.lines(clerk)
@@ -52,80 +83,74 @@ fn lines_on_canceled_days(clerk: Clerk, edit tx: Tx, approved: [Sums]) -> List<L
       select meter_id, kind, range_agg(daterange(first_day, last_day, '[]')) as days
       from {lines} where bill_id = any({canceled}) group by meter_id, kind
     ) canceled using (meter_id, kind)
-    where bill_id = any({approved.map(it => it.bill.id.value)})
+    where bill_id = any({sums.map(it => it.bill.id.value)})
       and canceled.days && daterange(first_day, last_day, '[]')
     """)
 }
 
 // A mistyped bill's lines count for nothing.
-fn as_papers(approved: [Sums], lines: [Line], mistyped: Set<Int>) -> List<history.Bill> {
+fn as_papers(sums: [Sums], lines: [Line], mistyped: Set<Int>) -> List<history.Bill> {
   claim every paper in result { paper.lines.is_empty() or not mistyped.has(paper.id) }
 
   charged = lines.filter(line => not mistyped.has(line.bill_id))
-  bills.as_entered(approved.map(it => it.bill), charged, mistyped)
+  bills.as_entered(sums.map(it => it.bill), charged, mistyped)
 }
 
-spec fn is_later_from_its_utility(approved: [Sums], at: Int, to: Int) -> Bool {
-  0 <= at < to < approved.size and approved[to].bill.utility_id == approved[at].bill.utility_id
+spec fn can_replace(sums: [Sums], at: Int, to: Int) -> Bool {
+  0 <= at < to < sums.size
+    and sums[to].bill.status == :approved
+    and sums[to].bill.utility_id == sums[at].bill.utility_id
 }
 
-spec fn is_canceled_by(approved: [Sums], at: Int, to: Int) -> Bool {
-  is_later_from_its_utility(approved, at, to)
-    and approved[to].bill.cancels.has(approved[at].bill.id.value)
+spec fn is_canceled_by(sums: [Sums], at: Int, to: Int) -> Bool {
+  can_replace(sums, at, to) and sums[to].bill.cancels.has(sums[at].bill.id.value)
 }
 
-fn as_debts(approved: [Sums], lines: [Line], mistyped: Set<Int>) -> List<Debt> {
-  claim result.size == approved.size and every at, it in approved {
+fn as_debts(sums: [Sums], lines: [Line], mistyped: Set<Int>) -> List<Debt> {
+  claim result.size == sums.size and every at, it in sums {
     result[at].total == it.bill.total and result[at].owed == it.owed and result[at].paid == it.paid
   }
 
   claim every at, debt in result {
     carry.is_ascending(debt.replacements) and every to: Size {
-      debt.replacements.has(to) == replacements.replaces(
-        as_papers(approved, lines, mistyped),
-        approved[at].superseded_by,
-        at,
-        to,
-      )
+      debt.replacements.has(to)
+        == replacements.replaces(as_papers(sums, lines, mistyped), sums[at].superseded_by, at, to)
     }
   }
 
-  // Money never goes to another utility.
+  // Money never goes to another utility, or to a pending bill.
   claim every at, debt in result {
-    every to in debt.replacements { is_later_from_its_utility(approved, at, to) }
+    every to in debt.replacements { can_replace(sums, at, to) }
   }
 
   // No cancellation is passed over, and unless there is one, nor is a bill that superseded a line.
   claim every at, debt in result {
-    every to in 0..approved.size {
-      if is_canceled_by(approved, at, to) { debt.replacements.has(to) }
+    every to in 0..sums.size {
+      if is_canceled_by(sums, at, to) { debt.replacements.has(to) }
     }
   }
 
   claim every at, debt in result {
-    (any by in 0..approved.size { is_canceled_by(approved, at, by) })
-      or every to, other in approved {
-        debt.replacements.has(to)
-          == (is_later_from_its_utility(approved, at, to)
-            and approved[at].superseded_by.has(other.bill.id.value))
-      }
+    (any by in 0..sums.size { is_canceled_by(sums, at, by) }) or every to, other in sums {
+      debt.replacements.has(to)
+        == (can_replace(sums, at, to) and sums[at].superseded_by.has(other.bill.id.value))
+    }
   }
 
   // A mistyped bill's lines bring it no canceled bill's money, and send its own nowhere.
   claim every at, debt in result {
-    (every by in 0..approved.size { not is_canceled_by(approved, at, by) })
+    (every by in 0..sums.size { not is_canceled_by(sums, at, by) })
       or every to in debt.replacements {
-        is_canceled_by(approved, at, to)
-          or not (mistyped.has(approved[at].bill.id.value)
-            or mistyped.has(approved[to].bill.id.value))
+        is_canceled_by(sums, at, to)
+          or not (mistyped.has(sums[at].bill.id.value) or mistyped.has(sums[to].bill.id.value))
       }
   }
 
-  papers = as_papers(approved, lines, mistyped)
-  found = replacements.of_all(papers, approved.map(it => it.superseded_by))
+  papers = as_papers(sums, lines, mistyped)
+  found = replacements.of_all(papers, sums.map(it => it.superseded_by))
   prove every at in 0..papers.size {
     every to in 0..papers.size {
-      is_canceled_by(approved, at, to) == replacements.cancels(papers, at, to)
+      is_canceled_by(sums, at, to) == replacements.cancels(papers, at, to)
     }
   }
 
@@ -136,19 +161,19 @@ fn as_debts(approved: [Sums], lines: [Line], mistyped: Set<Int>) -> List<Debt> {
       }
     }
   } by {
-    replacements.heirs_have_lines(papers, approved[at].superseded_by, at, to)
+    replacements.heirs_have_lines(papers, sums[at].superseded_by, at, to)
   }
 
-  List.filled_by(approved.size, at => {
-    it = approved[at]
+  List.filled_by(sums.size, at => {
+    it = sums[at]
     Debt { total: it.bill.total, owed: it.owed, paid: it.paid, replacements: found[at] }
   })
 }
 
 spec fn unpaid(it: Sums) -> Money { (it.owed else 0) - it.paid }
 
-fn work_out(approved: [Sums], lines: [Line], mistyped: Set<Int>) -> List<Balance> {
-  claim result.size == approved.size and every at, it in approved {
+fn work_out(sums: [Sums], lines: [Line], mistyped: Set<Int>) -> List<Balance> {
+  claim result.size == sums.size and every at, it in sums {
     result[at].bill_id == it.bill.id.value
       and result[at].utility_id == it.bill.utility_id
       and result[at].owed == (it.owed else 0)
@@ -165,37 +190,37 @@ fn work_out(approved: [Sums], lines: [Line], mistyped: Set<Int>) -> List<Balance
   }
 
   claim every at, it in result {
-    it.left_to_pay == families.settle(as_debts(approved, lines, mistyped)).left[at]
+    it.left_to_pay == families.settle(as_debts(sums, lines, mistyped)).left[at]
   }
 
   // No bill has something left to pay while another in its family holds a credit.
   claim every a, asking in result {
     every b, holding in result {
-      if families.are_kin(as_debts(approved, lines, mistyped), a, b) {
+      if families.are_kin(as_debts(sums, lines, mistyped), a, b) {
         not (asking.left_to_pay > 0 and holding.left_to_pay < 0)
       }
     }
   }
 
   // Carrying changes neither the building's balance, nor its balance with any one utility.
-  claim result.sum(it => it.left_to_pay) == approved.sum(it => unpaid(it))
+  claim result.sum(it => it.left_to_pay) == sums.sum(it => unpaid(it))
   claim every utility_id: Int {
     result.sum(it => if it.utility_id == utility_id { it.left_to_pay } else { 0 })
-      == approved.sum(it => if it.bill.utility_id == utility_id { unpaid(it) } else { 0 })
+      == sums.sum(it => if it.bill.utility_id == utility_id { unpaid(it) } else { 0 })
   }
 
   // Nothing is left on a canceled bill, once none of its lines stand.
-  claim every at, it in approved {
-    every to in 0..approved.size {
-      if it.owed is none and is_canceled_by(approved, at, to) { result[at].left_to_pay == 0 }
+  claim every at, it in sums {
+    every to in 0..sums.size {
+      if it.owed is none and is_canceled_by(sums, at, to) { result[at].left_to_pay == 0 }
     }
   }
 
-  debts = as_debts(approved, lines, mistyped)
+  debts = as_debts(sums, lines, mistyped)
   settled = families.settle(debts)
-  spec utilities = approved.map(it => it.bill.utility_id)
+  spec utilities = sums.map(it => it.bill.utility_id)
   prove families.keeps_together(debts, utilities)
-  var found = approved.map(it => Balance {
+  var found = sums.map(it => Balance {
     bill_id: it.bill.id.value,
     utility_id: it.bill.utility_id,
     owed: it.owed else 0,
@@ -204,7 +229,7 @@ fn work_out(approved: [Sums], lines: [Line], mistyped: Set<Int>) -> List<Balance
   })
 
   for done, move in settled.moves {
-    invariant found.size == approved.size and every at, it in approved {
+    invariant found.size == sums.size and every at, it in sums {
       found[at].bill_id == it.bill.id.value
         and found[at].utility_id == it.bill.utility_id
         and found[at].owed == (it.owed else 0)
@@ -221,7 +246,7 @@ fn work_out(approved: [Sums], lines: [Line], mistyped: Set<Int>) -> List<Balance
     }
 
     proof families.kin_stay_together(debts, utilities, move.from, move.to)
-    prove approved[move.from].bill.utility_id == approved[move.to].bill.utility_id
+    prove sums[move.from].bill.utility_id == sums[move.to].bill.utility_id
     (from, to) = (found[move.from].bill_id, found[move.to].bill_id)
     found[move.from].carried_out.push(Carried { bill_id: to, amount: move.amount })
     found[move.from].left_to_pay += move.amount
@@ -233,8 +258,12 @@ fn work_out(approved: [Sums], lines: [Line], mistyped: Set<Int>) -> List<Balance
   found
 }
 
+// A pending bill isn't listed. If its payments are carried, nothing is left on it.
 pub fn balances(clerk: Clerk, edit tx: Tx, building_id: Int) -> List<Balance> {
-  approved = load(clerk, edit tx, building_id)
-  lines = lines_on_canceled_days(clerk, edit tx, approved)
-  work_out(approved, lines, bills.mistyped(clerk, edit tx, building_id))
+  sums = carrying(load(clerk, edit tx, building_id))
+  lines = lines_on_canceled_days(clerk, edit tx, sums)
+  pending = Set.of(sums.filter(it => it.bill.status == :pending).map(it => it.bill.id.value))
+  var found = work_out(sums, lines, bills.mistyped(clerk, edit tx, building_id))
+  found.retain(it => not pending.has(it.bill_id))
+  found
 }

@@ -1,8 +1,9 @@
 // Finds the bills that each bill's payments go to. For a canceled bill it goes only by what the
 // papers say, so the order in which they were approved makes no difference.
 //
-// `papers` has approved bills in order of issue, each with the lines that it was entered with,
-// whether or not they still stand. A mistyped bill has none. A bill is named by its position there.
+// `papers` has bills in order of issue, each with the lines that it was entered with, whether or
+// not they still stand. A mistyped bill has none. A pending one can be replaced, but replaces
+// nothing. A bill is named by its position there.
 part excerpts, proofs/replacements
 
 import ./carry
@@ -15,9 +16,11 @@ spec fn charges(bill: Bill, line: Line, day: Int) -> Bool {
   any again in bill.lines { bills_for(again, line.meter_id, line.kind, day) }
 }
 
-// Whether `to` is a later bill than `at`, from the same utility.
+// Whether `to` is an approved bill that's later than `at`, from the same utility.
 spec fn follows(papers: [Bill], at: Int, to: Int) -> Bool {
-  0 <= at < to < papers.size and papers[to].utility_id == papers[at].utility_id
+  0 <= at < to < papers.size
+    and not papers[to].is_pending
+    and papers[to].utility_id == papers[at].utility_id
 }
 
 // Whether it's one of the line's days that no cancellation charges for, nor any bill before `end`.
@@ -42,8 +45,7 @@ spec fn misses_no_day(papers: [Bill], at: Int, line: Line, found: [Size]) -> Boo
     every again in 0..papers.size {
       if follows(papers, at, again) and charges(papers[again], line, day) {
         any to in 0..papers.size {
-          charges(papers[to], line, day)
-            and (found.has(to) or papers[to].cancels.has(papers[at].id))
+          charges(papers[to], line, day) and (found.has(to) or cancels(papers, at, to))
         }
       }
     }
@@ -53,7 +55,9 @@ spec fn misses_no_day(papers: [Bill], at: Int, line: Line, found: [Size]) -> Boo
 spec fn is_first_to_supersede(papers: [Bill], at: Int, to: Int, line: Line) -> Bool {
   follows(papers, at, to)
     and takes_over(papers[to], papers[at], line)
-    and every other in at + 1..to { not takes_over(papers[other], papers[at], line) }
+    and every other in at + 1..to {
+      papers[other].is_pending or not takes_over(papers[other], papers[at], line)
+    }
 }
 
 // Whether `to` is an heir of this line, which means that a canceled bill's money goes there.
@@ -84,7 +88,8 @@ spec fn has_all(papers: [Bill], later: [Size], at: Int, line: Line) -> Bool {
     }
 }
 
-// The later bills of the same utility, without those that plainly have nothing to do with this one.
+// The bills that could replace this one, without those that plainly have nothing to do with this
+// one.
 fn candidates(papers: [Bill], at: Size) -> List<Size> {
   require at < papers.size
   claim every line in papers[at].lines { has_all(papers, result, at, line) }
@@ -97,9 +102,7 @@ fn candidates(papers: [Bill], at: Size) -> List<Size> {
   for to in at + 1..papers.size {
     other = papers[to]
     is_near = other.lines.any(line => line.days.first <= last and first <= line.days.last)
-    if other.utility_id == was.utility_id and (is_near or other.cancels.has(was.id)) {
-      found.push(to)
-    }
+    if can_replace(papers, at, to) and (is_near or other.cancels.has(was.id)) { found.push(to) }
   }
 
   found
@@ -241,11 +244,13 @@ fn positions_by_id(papers: [Bill]) -> Map<Int, Size> {
   positions
 }
 
-// As in a history, only a later bill from the same utility can take another's place.
+// As in a history, only a later approved bill from the same utility can take another's place.
 fn can_replace(papers: [Bill], at: Size, to: Size) -> Bool {
   claim result == follows(papers, at, to)
 
-  at < to < papers.size and papers[to].utility_id == papers[at].utility_id
+  at < to < papers.size
+    and not papers[to].is_pending
+    and papers[to].utility_id == papers[at].utility_id
 }
 
 fn find_cancelers(papers: [Bill]) -> List<List<Size>> {
@@ -265,7 +270,7 @@ fn find_cancelers(papers: [Bill]) -> List<List<Size>> {
         }
       }
 
-      // The canceled bill may not have been approved.
+      // The canceled bill may not be among the papers.
       if positions.get(id) is some(at) and can_replace(papers, at, to) { cancelers[at].push(to) }
     }
   }

@@ -70,7 +70,7 @@ fn overlaps(meter: Meter, fitted: [history.Filed]) -> List<Overlap> {
   })
 }
 
-// What a utility was paid on bills that aren't approved, and so aren't in the ledger.
+// What a utility was paid on bills that aren't approved, and so have no balance of their own.
 data Advance is Row { utility_id: Int, paid: Money }
 
 fn load_advances(clerk: Clerk, edit tx: Tx, building_id: Int) -> List<Advance> {
@@ -85,12 +85,9 @@ fn load_advances(clerk: Clerk, edit tx: Tx, building_id: Int) -> List<Advance> {
 data Totals is Json { owed: Money, paid: Money, left_to_pay: Money }
 
 fn add_up(balances: [Balance], advances: [Advance]) -> Totals {
-  advanced = advances.sum(it => it.paid)
-  Totals {
-    owed: balances.sum(it => it.owed),
-    paid: balances.sum(it => it.paid_directly) + advanced,
-    left_to_pay: balances.sum(it => it.left_to_pay) - advanced,
-  }
+  owed = balances.sum(it => it.owed)
+  paid = balances.sum(it => it.paid_directly) + advances.sum(it => it.paid)
+  Totals { owed, paid, left_to_pay: owed - paid }
 }
 
 // A credit with one utility can't pay another, so each also has its own balance.
