@@ -59,7 +59,7 @@ test "a utility is owed its open bills, less its credits" {
 
     reported = manager().get("/buildings/1/report").json_at("open_bills.0")
     expect payables().json_at("utilities.0.open_bills.0")
-      == reported.trim_suffix("}") + `,"number":"No. 04-10","issued_on":"2026-04-10"}`
+      == reported.trim_suffix("}") + `,"number":"No. 04-10","issued_on":"2026-04-10","held_by":[]}`
   })
 }
 
