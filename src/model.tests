@@ -6,7 +6,7 @@ import random
 import server/scenarios { Reply, kill, start }
 import server/test_db
 import ./approvals { approve_bill }
-import ./bills { Charge, Draft, at_headquarters, in_2026 }
+import ./bills { Charge, Draft, at_headquarters, in_2026, summary }
 import ./main { fake_keys, manager }
 import ./meters { main_meter }
 import ./payments { pay }
@@ -570,6 +570,24 @@ fn left_with(model: [Known], is_rival: Bool) -> List<Int> {
   })
 }
 
+// The pending bills whose payments aren't carried, and may be for this bill.
+fn holders(model: [Known], at: Int) -> List<Int> {
+  (bill, carried) = (model[at], carrying(model))
+  in_order(model, :pending).filter(by => {
+    other = model[by]
+    shares_a_day = Item.all.any(item => {
+      all_days.any(
+        day => charges(other.paper.parts, item, day) and charges(bill.paper.parts, item, day)
+      )
+    })
+
+    other.paid != 0
+      and not carried.has(by)
+      and other.paper.is_rival == bill.paper.is_rival
+      and (other.cancels.has(at) or shares_a_day)
+  })
+}
+
 // Hands out a cent at a time, to the first bill that can take one. `cent` is -1 to draw on credit.
 fn hand_out(edit paid: List<Int>, model: [Known], left: [Int], cents: Int, cent: Int) {
   order = in_order(model, :approved)
@@ -580,9 +598,10 @@ fn hand_out(edit paid: List<Int>, model: [Known], left: [Int], cents: Int, cent:
 }
 
 // This is the harm, whatever the rule is. It goes by the parts that the server gave.
-fn check_none_past_zero(model: [Known], reply: Reply) {
+fn check_parts(model: [Known], reply: Reply) {
   var paid = model.map(_ => 0)
   for i in 0..reply.int_at("parts.size") {
+    expect holders(model, reply.int_at("parts.{i}.bill_id") - 1).is_empty()
     shown = Money.read(reply.json_at("parts.{i}.amount")) else panic("an amount")
     paid[reply.int_at("parts.{i}.bill_id") - 1] += shown.units
   }
@@ -622,6 +641,8 @@ fn settle(edit model: List<Known>, edit done: List<Settled>, edit rng: random.Rn
     it => it.reference == reference and it.is_rival == is_rival and not it.is_reversed
   ) {
     expect code == "already_entered"
+  } else if own.filter(at => left[at] != 0).flat_map(at => holders(model, at)).first() is some(by) {
+    expect summary(reply) == "409 held {by + 1}"
   } else if cents > to_pay or -cents > credit {
     expect code == "too_much"
   } else {
@@ -632,7 +653,7 @@ fn settle(edit model: List<Known>, edit done: List<Settled>, edit rng: random.Rn
     expect code == if expected.is_empty() { "nothing_to_settle" } else { "" }
     if expected.is_empty() { return }
 
-    check_none_past_zero(model, reply)
+    check_parts(model, reply)
     expect parts_in(reply) == expected
     for at, part in paid { model[at].paid += part }
     done.push(Settled { reference, is_rival, paid })
@@ -666,6 +687,8 @@ fn compare_payables(model: [Known]) {
     for i, at in open {
       expect shown.int_at("{own}.open_bills.{i}.bill_id") == at + 1
       expect shown.json_at("{own}.open_bills.{i}.left_to_pay") == "{Money.units(left[at])}"
+      expect shown.json_at("{own}.open_bills.{i}.held_by")
+        == json.encode(holders(model, at).map(by => by + 1))
     }
   }
 
