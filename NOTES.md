@@ -20,6 +20,7 @@ None.
 14. Recording a payment never approves a bill, and never changes whether it can be approved or which lines stand.
 15. Once a bill is approved, every balance is as if its payments had been recorded just after the approval.
 16. The same approved bills leave the same lines standing in any order of approval, mistyped ones included.
+17. A settlement never has a part on a held bill.
 
 ## Other rules
 ### Bills
@@ -63,12 +64,14 @@ None.
 
 ### Settlements
 - A bill is **open** if it's approved and its `left_to_pay` isn't zero. The payables list open and pending bills in order of issue, and pending ones count for nothing.
+- A paid pending bill whose payments aren't carried **holds** each approved bill of its utility that it cancels, or shares a meter, kind and day with. That goes by all of both bills' lines, whether or not they stand.
 - A utility's open bills in the building **take part** in a settlement, or with `bills`, just those of them that are listed, credits included. A `bills` of null is the same as none. `to_pay` is the sum of what's left to pay on them, and `credit` the sum of their credits.
 - The bills are paid the lesser of `to_pay` and `amount` plus `credit`. That sum, less `amount`, is drawn from the credits. Both go in order of issue, each in full before the next. The amount may be zero, or negative for a refund.
-- A field that's outside a payment's limits gets 400 first. Then the first of these that applies is given: 404 for the building or the utility; `wrong_bill` unless `bills` lists 1 to 500 of that utility's approved bills there, once each; `already_entered` if any of its bills there has a payment with the reference; `too_much` if the amount is over `to_pay` or a refund is over `credit`; and `nothing_to_settle` if there would be no parts.
+- A field that's outside a payment's limits gets 400 first. Then the first of these that applies is given: 404 for the building or the utility; `wrong_bill` unless `bills` lists 1 to 500 of that utility's approved bills there, once each; `already_entered` if any of its bills there has a payment with the reference; `held` if a bill that takes part is held, whatever the amount, naming the first holder of the first such bill in order of issue; `too_much` if the amount is over `to_pay` or a refund is over `credit`; and `nothing_to_settle` if there would be no parts.
 - Each part is a payment on its bill, and never changes. It's carried like any other, so what's left in a family may then show on another of its bills, even one that `bills` left out.
 - A settlement's amount is at most a billion either way, but a part is as large as its bill needs.
 - A settlement is reversed at most once. That adds the opposite of each part to the same bill, entered by whoever reversed it, and frees the reference. `reversed_on` may be before `paid_on`. Later settlements stand.
+- A hold stops neither a single payment nor a reversal. A held bill still counts in `to_pay`, `credit` and `net`.
 - A single payment may overpay, and may have a settlement's reference if that has no part on its bill.
 
 ### Readings and checks

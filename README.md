@@ -54,7 +54,7 @@ Send `Authorization: Bearer TOKEN`. A manager may use every route. Lists other t
 | `POST /bills/:id/reject` | clerk | Sets a pending bill aside, or 409 `has_payments` |
 | `GET, POST /bills/:id/payments` | clerk | `amount`, `paid_on`, `reference`. The bill may be pending or approved |
 | `GET /bills/:id/balance` | clerk | What's owed, paid, carried in and out, and left to pay |
-| `GET /buildings/:id/payables` | clerk | Each utility's open and pending bills, and its `to_pay`, `credit` and `net` |
+| `GET /buildings/:id/payables` | clerk | Each utility's open bills with their `held_by`, its pending bills, and its `to_pay`, `credit` and `net` |
 | `GET, POST /buildings/:id/settlements` | clerk | `utility_id`, `amount`, `paid_on`, `reference`, and optionally `bills` |
 | `GET /settlements/:id` | clerk | A settlement and its `parts` |
 | `POST /settlements/:id/reverse` | clerk | `reversed_on`. A second try gets 409 `already_reversed` |
@@ -68,6 +68,8 @@ A device has a `serial`, its dial's `digits`, its `start` and optionally a `mult
 Record a direct debit on its bill as soon as it's on the bank statement, even if the bill is pending. Its reference is then used, the bill's preview shows it in `paid`, and the report's `balance` and `by_utility` count it. The bill's charges only count once it's approved, so until its payments are carried the balance is that much lower than the open bills add up to. A pending bill is never open, and takes no part in a settlement.
 
 On approval the payments are in the bill's `paid_directly`, and are carried like any others. They're carried as soon as an approved bill cancels it, too, though it stays pending.
+
+Until then, a pending bill whose payments don't add up to zero **holds** each approved bill of its utility that it cancels, or shares a meter, kind and day with. The payables list it in those bills' `held_by`, and they can't be settled. The hold ends when it's approved, an approved bill cancels it, or its payments are taken back. A single payment is still taken.
 
 A bill can't be rejected until its payments add up to zero, and gets 409 `has_payments`. So if it was mistyped, or the debit was put on the wrong bill, record the opposite amount under a new reference. Then reject it if need be, and record the debit on the right bill, where it can have its own reference again.
 
@@ -83,6 +85,7 @@ The money goes first, and credit covers what it can of the rest, both in order o
 |-|-|
 | 400 `wrong_bill` | `bills` doesn't list 1 to 500 of that utility's approved bills for that building, once each |
 | 409 `already_entered` | One of that utility's bills there has a payment with this reference |
+| 409 `held` | The pending bill in the message holds one of the open bills. Approve it, or list the bills that aren't held in `bills` |
 | 409 `too_much` | The amount is over what's left to pay, or a refund is over the credit. The message has the limit. To overpay, record a single payment |
 | 409 `nothing_to_settle` | The amount is 0, and there's no credit or nothing to use it on |
 

@@ -2,9 +2,9 @@
 part of replacements
 
 // A line, and the position of its bill.
-data Placed { at: Size, line: Line }
+pub data Placed { at: Size, line: Line }
 
-spec fn is_placed(papers: [Bill], it: Placed) -> Bool {
+pub spec fn is_placed(papers: [Bill], it: Placed) -> Bool {
   it.at < papers.size and papers[it.at].lines.has(it.line)
 }
 
@@ -22,10 +22,14 @@ fn place_lines(papers: [Bill]) -> List<Placed> {
 }
 
 // What a line charges for.
-data Item { meter_id: Int, kind: Kind }
+pub data Item { meter_id: Int, kind: Kind }
 
-spec fn is_for(line: Line, item: Item) -> Bool {
+pub spec fn is_for(line: Line, item: Item) -> Bool {
   line.meter_id == item.meter_id and line.kind == item.kind
+}
+
+pub fn lines_by_item(papers: [Bill]) -> Map<Item, List<Placed>> {
+  place_lines(papers).group_by(it => Item { meter_id: it.line.meter_id, kind: it.line.kind })
 }
 
 spec fn are_lines_for(papers: [Bill], item: Item, own: [Placed]) -> Bool {
@@ -145,8 +149,7 @@ fn find_heirs(papers: [Bill], cancelers: [List<Size>]) -> List<List<Size>> {
     }
   }
 
-  by_item =
-    place_lines(papers).group_by(it => Item { meter_id: it.line.meter_id, kind: it.line.kind })
+  by_item = lines_by_item(papers)
   items = by_item.keys()
   prove every item in items { are_lines_for(papers, item, by_item[item]) }
   prove every at, bill in papers {

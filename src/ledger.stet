@@ -7,6 +7,7 @@ import ./bills { Bill, Line }
 import ./carry { Debt }
 import ./families
 import ./history
+import ./holds
 import ./replacements
 import ./values { Money }
 
@@ -49,11 +50,15 @@ spec fn is_carried(loaded: [Sums], it: Sums) -> Bool {
   }
 }
 
-// Keeps the bills whose payments are carried. A pending one's are, once an approved bill cancels
-// it.
-fn carrying(take loaded: List<Sums>) -> List<Sums> {
+// Keeps the bills whose payments are carried, and returns the others. A pending one's are carried
+// once an approved bill cancels it.
+fn set_aside(edit loaded: List<Sums>) -> List<Sums> {
   claim every it: Sums {
-    result.has(it) == ((old loaded).has(it) and is_carried(old loaded, it))
+    loaded.has(it) == ((old loaded).has(it) and is_carried(old loaded, it))
+  }
+
+  claim every it: Sums {
+    result.has(it) == ((old loaded).has(it) and not loaded.has(it))
   }
 
   var canceled = Set<Int>()
@@ -67,8 +72,9 @@ fn carrying(take loaded: List<Sums>) -> List<Sums> {
     if it.bill.status == :approved { canceled.extend(it.bill.cancels) }
   }
 
+  waiting = loaded.filter(it => it.bill.status != :approved and not canceled.has(it.bill.id.value))
   loaded.retain(it => it.bill.status == :approved or canceled.has(it.bill.id.value))
-  loaded
+  waiting
 }
 
 // The lines of these bills, standing or not, that have a meter, kind and day of a canceled one. No
@@ -259,11 +265,39 @@ fn work_out(sums: [Sums], lines: [Line], mistyped: Set<Int>) -> List<Balance> {
 }
 
 // A pending bill isn't listed. If its payments are carried, nothing is left on it.
-pub fn balances(clerk: Clerk, edit tx: Tx, building_id: Int) -> List<Balance> {
-  sums = carrying(load(clerk, edit tx, building_id))
+fn balances_of(clerk: Clerk, edit tx: Tx, building_id: Int, sums: [Sums]) -> List<Balance> {
   lines = lines_on_canceled_days(clerk, edit tx, sums)
   pending = Set.of(sums.filter(it => it.bill.status == :pending).map(it => it.bill.id.value))
   var found = work_out(sums, lines, bills.mistyped(clerk, edit tx, building_id))
   found.retain(it => not pending.has(it.bill_id))
   found
+}
+
+pub fn balances(clerk: Clerk, edit tx: Tx, building_id: Int) -> List<Balance> {
+  var sums = load(clerk, edit tx, building_id)
+  _ = set_aside(edit sums)
+  balances_of(clerk, edit tx, building_id, sums)
+}
+
+// `held_by` has, for an open bill's id, the pending bills that hold it. One that's missing has
+// none.
+pub data Books { balances: List<Balance>, held_by: Map<Int, List<Int>> }
+
+pub fn with_holds(clerk: Clerk, edit tx: Tx, building_id: Int) -> Books {
+  var sums = load(clerk, edit tx, building_id)
+  waiting = set_aside(edit sums).map(it => it.bill)
+  found = balances_of(clerk, edit tx, building_id, sums)
+  if waiting.is_empty() { return Books { balances: found, held_by: Map() } }
+
+  open_ids = Set.of(found.filter(it => it.left_to_pay != 0).map(it => it.bill_id))
+  open = sums.filter(it => open_ids.has(it.bill.id.value)).map(it => it.bill)
+  ids = open_ids.keys() + waiting.map(it => it.id.value)
+  lines = tx.all<Line>("select * from {access.lines(clerk)} where bill_id = any({ids})")
+
+  // A mistyped bill is never open, and a pending one that's mistyped has its payments carried.
+  holders =
+    holds.of_all(bills.as_entered(open, lines, Set()), bills.as_entered(waiting, lines, Set()))
+  var held_by = Map<Int, List<Int>>()
+  for at, bill in open { held_by[bill.id.value] = holders[at] }
+  Books { balances: found, held_by }
 }

@@ -109,32 +109,71 @@ fn Request.has_wrong_bill(self, balances: [Balance]) -> Bool {
   any at, id in ids { ids[..at].has(id) or not own.has(id) }
 }
 
-// The two that are for too much have the limit.
+// For a bill's id, the pending bills that hold it.
+pub type Holds = Map<Int, List<Int>>
+
+spec fn is_held_by(held_by: Holds, bill_id: Int, by: Int) -> Bool {
+  held_by.get(bill_id) is some(ids) and ids.has(by)
+}
+
+// Whether that pending bill holds one that takes part.
+spec fn is_holder(balances: [Balance], request: Request, held_by: Holds, by: Int) -> Bool {
+  any bill in balances {
+    is_included(bill, request) and bill.left_to_pay != 0 and is_held_by(held_by, bill.bill_id, by)
+  }
+}
+
+fn Request.first_holder(self, balances: [Balance], held_by: Holds) -> Int? {
+  claim if result is some(by) { is_holder(balances, self, held_by, by) }
+  claim if result is none {
+    every by: Int { not is_holder(balances, self, held_by, by) }
+  }
+
+  due = @due(balances)
+  for at, bill in balances {
+    if due[at] != 0 and held_by.get(bill.bill_id) is some(ids) and ids.first() is some(by) {
+      return by
+    }
+  }
+
+  none
+}
+
+// `held` has a pending bill's id, and the two that are for too much have the limit.
 pub type Refusal =
   | wrong_bill
   | already_entered
+  | held(Int)
   | over_to_pay(Money)
   | over_credit(Money)
   | nothing_to_settle
 
-pub fn refusal(balances: [Balance], request: Request, is_reference_used: Bool) -> Refusal? {
+pub fn refusal(
+  balances: [Balance],
+  request: Request,
+  is_reference_used: Bool,
+  held_by: Holds,
+) -> Refusal? {
   claim {
     (amount, due) = (request.amount, due_on(balances, request))
     (least, most) = (sum_below_zero(due), sum_above_zero(due))
     is_new = is_listed_well(request, balances) and not is_reference_used
+    is_free = is_new and every by: Int { not is_holder(balances, request, held_by, by) }
     is_idle = amount == 0 and (least == 0 or most == 0)
     match result {
       some(:wrong_bill) => not is_listed_well(request, balances)
       some(:already_entered) => is_listed_well(request, balances) and is_reference_used
-      some(:over_to_pay(limit)) => is_new and amount > most and limit == most
-      some(:over_credit(limit)) => is_new and amount < least and limit == -least
-      some(:nothing_to_settle) => is_new and is_idle
-      none => is_new and least <= amount <= most and not is_idle
+      some(:held(by)) => is_new and is_holder(balances, request, held_by, by)
+      some(:over_to_pay(limit)) => is_free and amount > most and limit == most
+      some(:over_credit(limit)) => is_free and amount < least and limit == -least
+      some(:nothing_to_settle) => is_free and is_idle
+      none => is_free and least <= amount <= most and not is_idle
     }
   }
 
   if request.has_wrong_bill(balances) { return :wrong_bill }
   if is_reference_used { return :already_entered }
+  if request.first_holder(balances, held_by) is some(by) { return :held(by) }
 
   due = request.due(balances)
   if request.amount > to_pay(due) { return :over_to_pay(to_pay(due)) }
@@ -194,4 +233,12 @@ pub fn split(balances: [Balance], request: Request) -> List<Part> {
   }
 
   found
+}
+
+// A settlement that isn't refused never pays, or draws on, a bill that a debit may have paid.
+pub proof fn no_part_is_held(balances: [Balance], request: Request, is_used: Bool, held_by: Holds) {
+  require refusal(balances, request, is_used, held_by) is none
+  claim every part in split(balances, request) {
+    every by: Int { not is_held_by(held_by, part.bill_id, by) }
+  }
 }

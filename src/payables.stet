@@ -7,7 +7,7 @@ import server/verbs { Verbs }
 import ./access { Clerk }
 import ./bills { Bill }
 import ./buildings
-import ./ledger { Balance }
+import ./ledger { Balance, Books }
 import ./parts
 import ./values { Day, Money }
 
@@ -15,7 +15,7 @@ pub fn add_routes(edit router: http.Router<Text>) {
   router.query("GET /buildings/:id/payables", list)
 }
 
-data OpenBill is Json { balance: Flat<Balance>, number: Text, issued_on: Day }
+data OpenBill is Json { balance: Flat<Balance>, number: Text, issued_on: Day, held_by: List<Int> }
 
 data Payable is Json {
   utility_id: Int,
@@ -29,11 +29,17 @@ data Payable is Json {
 data Payables is Json { utilities: List<Payable> }
 
 // `own` has the utility's bills in order of issue, and `open` the balance of each that's open.
-fn payable(utility_id: Int, own: [Bill], open: Map<Int, Balance>) -> Payable {
+fn payable(
+  utility_id: Int,
+  own: [Bill],
+  open: Map<Int, Balance>,
+  held_by: Map<Int, List<Int>>,
+) -> Payable {
   open_bills = own.filter_map(bill => OpenBill {
     balance: Flat(try open.get(bill.id.value)),
     number: bill.number,
     issued_on: bill.issued_on,
+    held_by: held_by.get(bill.id.value) else [],
   })
 
   due = open_bills.map(it => it.balance.value.left_to_pay)
@@ -50,7 +56,8 @@ fn payable(utility_id: Int, own: [Bill], open: Map<Int, Balance>) -> Payable {
 
 fn list(clerk: Clerk, edit tx: Tx, id: Int) -> Payables {
   _ = buildings.find(edit tx, id)
-  open = ledger.balances(clerk, edit tx, id).filter(it => it.left_to_pay != 0)
+  Books { balances, held_by } = ledger.with_holds(clerk, edit tx, id)
+  open = balances.filter(it => it.left_to_pay != 0)
   listed = tx.all<Bill>("""
     select * from {access.bills(clerk)}
     where building_id = {id} and (status = 'pending' or id = any({open.map(it => it.bill_id)}))
@@ -60,6 +67,6 @@ fn list(clerk: Clerk, edit tx: Tx, id: Int) -> Payables {
   Payables {
     utilities: listed
       .group_by(bill => bill.utility_id)
-      .map((utility_id, own) => payable(utility_id, own, by_id)),
+      .map((utility_id, own) => payable(utility_id, own, by_id, held_by)),
   }
 }

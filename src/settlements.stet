@@ -11,7 +11,7 @@ import server/row_ids { Id }
 import server/verbs { Verbs }
 import ./access { Clerk, Settlements }
 import ./buildings
-import ./ledger
+import ./ledger { Books }
 import ./parts { Part }
 import ./payments
 import ./utilities
@@ -89,6 +89,10 @@ fn as_error(refusal: parts.Refusal) -> error.Error {
       "one of this utility's bills for this building has a payment with that reference",
       code: "already_entered",
     )
+    :held(id) => error.conflict(
+      "pending bill {id} has been paid, and holds one of these bills: list the others in bills, or wait for its approval",
+      code: "held",
+    )
     :over_to_pay(limit) => error.conflict("only {limit} is left to pay", code: "too_much")
     :over_credit(limit) => error.conflict("only {limit} of credit is left", code: "too_much")
     :nothing_to_settle =>
@@ -106,24 +110,23 @@ data NewPart is Row {
 
 fn settle(clerk: Clerk, edit tx: Tx, id: Int, new: NewSettlement) -> Created<WholeSettlement> {
   // It's only saved if nothing spoke against it, once the building was locked.
-  claim before ledger.balances(_, _, building_id) {
+  claim before ledger.with_holds(_, _, building_id) {
     building_id == id and buildings.lock(id: id) returned _
   }
 
   claim before NewSettlement.is_reference_used(_, _, _, _) { buildings.lock(id: id) returned _ }
   claim if succeeds {
-    any parts.refusal(_, _, _) returned refusal { refusal is none }
+    any parts.refusal(_, _, _, _) returned refusal { refusal is none }
   }
 
   error.check(not values.is_future(new.paid_on), "paid_on hasn't come yet")
   buildings.lock(clerk, edit tx, id)
   _ = utilities.find(clerk, edit tx, new.utility_id)
 
-  balances = ledger.balances(clerk, edit tx, id)
+  Books { balances, held_by } = ledger.with_holds(clerk, edit tx, id)
   request = parts.Request { utility_id: new.utility_id, amount: new.amount, bills: new.bills }
-  if parts.refusal(balances, request, new.is_reference_used(clerk, edit tx, id)) is some(why) {
-    fail as_error(why)
-  }
+  is_used = new.is_reference_used(clerk, edit tx, id)
+  if parts.refusal(balances, request, is_used, held_by) is some(why) { fail as_error(why) }
 
   settlement = row.required(tx.execute_one<Settlement>("""
     insert into {access.settlements(clerk)}

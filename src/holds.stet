@@ -1,0 +1,123 @@
+// A debit on a pending bill may be for the same charge as an open bill, so it holds that bill.
+//
+// `paid` has the paid pending bills whose payments aren't carried, in order of issue.
+import ./carry
+import ./history { Bill, Line, share_a_day }
+import ./replacements { Item, Placed }
+
+// The rule in NOTES.md.
+spec fn holds(pending: Bill, bill: Bill) -> Bool {
+  pending.utility_id == bill.utility_id
+    and (pending.cancels.has(bill.id) or any line in bill.lines { charges_on(pending, line) })
+}
+
+spec fn charges_on(pending: Bill, line: Line) -> Bool {
+  any other in pending.lines { share_a_day(line, other) }
+}
+
+// The paid bills' lines by meter and kind, and the positions of those that cancel each bill.
+data Index { lines: Map<Item, List<Placed>>, cancelers: Map<Int, List<Size>> }
+
+spec fn has_line(lines: Map<Item, List<Placed>>, item: Item, it: Placed) -> Bool {
+  lines.get(item) is some(own) and own.has(it)
+}
+
+spec fn has_canceler(cancelers: Map<Int, List<Size>>, id: Int, at: Size) -> Bool {
+  cancelers.get(id) is some(own) and own.has(at)
+}
+
+spec fn is_index_of(index: Index, paid: [Bill]) -> Bool {
+  (every item: Item {
+    every it: Placed {
+      has_line(index.lines, item, it)
+        == (replacements.is_placed(paid, it) and replacements.is_for(it.line, item))
+    }
+  })
+    and every id: Int {
+      every at: Size {
+        has_canceler(index.cancelers, id, at) == (at < paid.size and paid[at].cancels.has(id))
+      }
+    }
+}
+
+fn Index.new(paid: [Bill]) -> Index {
+  claim is_index_of(result, paid)
+
+  var cancelers = Map<Int, List<Size>>()
+  for at, bill in paid {
+    for done, id in bill.cancels {
+      invariant every other: Int {
+        every i: Size {
+          has_canceler(cancelers, other, i)
+            == ((i < at and paid[i].cancels.has(other))
+              or (i == at and bill.cancels[..done].has(other)))
+        }
+      }
+
+      cancelers.get_or_insert(id, []).push(at)
+    }
+  }
+
+  Index { lines: replacements.lines_by_item(paid), cancelers }
+}
+
+fn charging_on(_paid: [Bill], index: Index, line: Line) -> List<Size> {
+  proved require is_index_of(index, _paid)
+  claim every at: Size {
+    result.has(at) == (at < _paid.size and charges_on(_paid[at], line))
+  }
+
+  item = Item { meter_id: line.meter_id, kind: line.kind }
+  prove every at, bill in _paid {
+    every other in bill.lines {
+      if share_a_day(line, other) { has_line(index.lines, item, Placed { at, line: other }) }
+    }
+  }
+
+  own = index.lines.get(item) else return []
+  prove every it in own { has_line(index.lines, item, it) }
+  own.filter(it => line.clashes_with(it.line)).map(it => it.at)
+}
+
+// The positions of the bills that hold this one.
+fn holders(paid: [Bill], index: Index, bill: Bill) -> List<Size> {
+  proved require is_index_of(index, paid)
+  claim carry.is_ascending(result)
+  claim every at: Size { result.has(at) == (at < paid.size and holds(paid[at], bill)) }
+
+  var found: List<Size> = index.cancelers.get(bill.id) else []
+  for done, line in bill.lines {
+    invariant every at: Size {
+      found.has(at)
+        == (has_canceler(index.cancelers, bill.id, at)
+          or (at < paid.size and any i in 0..done { charges_on(paid[at], bill.lines[i]) }))
+    }
+
+    found.append(charging_on(paid, index, line))
+  }
+
+  carry.in_order(found.filter(at => paid[at].utility_id == bill.utility_id))
+}
+
+// For each of the open bills, the ids of those that hold it, in order of issue.
+pub fn of_all(open: [Bill], paid: [Bill]) -> List<List<Int>> {
+  claim result.size == open.size and every at, bill in open {
+    every id: Int {
+      result[at].has(id) == any by in paid { by.id == id and holds(by, bill) }
+    }
+  }
+
+  index = Index(paid)
+  var found = List<List<Int>>()
+  for done, bill in open {
+    invariant found.size == done and every at, ids in found {
+      every id: Int {
+        ids.has(id) == any by in paid { by.id == id and holds(by, open[at]) }
+      }
+    }
+
+    found.push(holders(paid, index, bill).map(at => paid[at].id))
+  }
+
+  found
+}
