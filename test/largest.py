@@ -212,6 +212,49 @@ def five_hundred_bills_entered_again_and_again():
     timed("confirm it", "POST", "/bills?confirm_canceled=true", again)
 
 
+def debits_and_a_slip_on_60_000_lines():
+    building = call("POST", "/buildings", dict(name="Campus"))["id"]
+    details = dict(unit="kWh", charges=KINDS, first_day=month(0), device=dict(serial="s", digits=5, start=0))
+    meters = [call("POST", f"/buildings/{building}/meters", dict(details, name=f"m{n}"))["id"] for n in range(METERS)]
+
+    def enter(paper, flags="", expect=(201,)):
+        lines = [dict(line, meter_id=meters[line["meter_id"] - 1]) for line in paper["lines"]]
+        return call("POST", f"/bills{flags}", dict(paper, building_id=building, lines=lines), expect=expect)
+
+    def debit(id):
+        call("POST", f"/bills/{id}/payments", dict(amount=1, paid_on="2020-01-01", reference="debit"))
+        return id
+
+    ids = [debit(enter(bill(f"E{n}", n, 1, True))["id"]) for n in range(MONTHS)]
+    slip = enter(bill("M", 0, MONTHS, False))["id"]
+    call("POST", f"/bills/{slip}/approve")
+    payables, settlements = f"/buildings/{building}/payables", f"/buildings/{building}/settlements"
+    [shown] = timed("payables with 60,000 pending lines paid", "GET", payables)["utilities"][0]["open_bills"]
+    assert shown["held_by"] == ids
+    check = dict(utility_id=1, amount=1, paid_on="2026-01-02", reference="s")
+    assert timed("refuse to settle there", "POST", settlements, check, expect=(409,))["code"] == "held"
+    for id in ids:
+        call("POST", f"/bills/{id}/approve")
+
+    # The copy is for the next month, so every estimate comes back.
+    again = enter(dict(bill("M", MONTHS, 1, False), issued_on=month(MONTHS), cancels=[slip]))["id"]
+    report = f"/buildings/{building}/report?through={month(MONTHS)}"
+    shown = timed("report that foresees 60,000 lines restored", "GET", report)
+    assert shown["unbilled"] == shown["billed_twice"] == []
+    foreseen = timed("preview that", "GET", f"/bills/{again}/preview")["restored"]
+    assert len(foreseen) == 60_000 and foreseen == sorted(foreseen)
+    assert timed("restore them", "POST", f"/bills/{again}/approve")["restored"] == foreseen
+
+    holder = debit(enter(bill("R", 0, MONTHS, False))["id"])
+    shown = timed("payables with 60,000 open lines held", "GET", payables)["utilities"][0]["open_bills"]
+    assert [it["held_by"] for it in shown] == [[holder]] * MONTHS + [[]]
+
+    note = bill("N", 0, MONTHS, False, cancels=ids)
+    note.update(total=-note["total"], lines=[dict(line, amount=-line["amount"]) for line in note["lines"]])
+    assert enter(note, expect=(409,))["code"] == "credited_twice"
+    enter(note, "?confirm_credit=true")
+
+
 with running_server():
     call("POST", "/buildings", dict(name="HQ"))
     ten_years_of_estimates_and_one_rebill()
@@ -220,3 +263,4 @@ with running_server():
     one_family_of_12_000_bills()
     one_settlement_of_12_000_bills()
     five_hundred_bills_entered_again_and_again()
+    debits_and_a_slip_on_60_000_lines()
