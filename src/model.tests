@@ -819,32 +819,25 @@ test "rebills for several months, meters and kinds agree with the model" (seed: 
   })
 }
 
-// Many of these papers are copies of earlier ones, or of copies. Their lines are few and short, so
-// that a mistyped one often supersedes another bill's, and its copy often doesn't.
+// Each day is billed first. Then come bills for runs of those days, and copies of them or of their
+// copies. A copy has few lines, so that it often leaves out what the mistyped bill superseded.
 fn enter_with_slips(edit model: List<Known>, edit rng: random.Rng) {
-  for round in 0..10 {
-    parts = List.filled_by(1 + rng.below(2), _ => {
-      first = 1 + rng.below(3)
-      Part {
-        item: [Item.main_supply, :main_supply, :annex_supply][rng.below(3)],
-        first,
-        last: first + rng.below(4) / 3,
-        is_estimated: rng.below(10) >= round,
-        cents: i8(rng.below(90) - 10),
-      }
-    })
-
+  for round in 0..11 {
+    (is_monthly, is_copy) = (round < 4, round > 4 and rng.below(5) < 3)
+    first = if is_monthly { round + 1 } else { 1 + rng.below(4) }
+    last = if is_monthly { first } else { first + rng.below(5 - first) }
+    parts = split_lines(edit rng, first, last, rng.below(4) < if is_monthly { 3 } else { 1 })
     paper = Paper {
-      parts: Parts(parts),
+      parts: if is_copy { Parts(parts.filter(_ => rng.below(3) == 0)) } else { parts },
       issued: 1 + round / 3,
       is_rival: false,
-      is_correction: rng.below(3) == 0,
-      cancels: if round > 0 and rng.below(4) == 0 { [rng.below(6)] } else { [] },
-      approves_at_once: rng.below(2) == 0,
+      is_correction: rng.below(2) == 0,
+      cancels: if not is_monthly and rng.below(4) == 0 { [rng.below(6)] } else { [] },
+      approves_at_once: rng.below(4) < if is_copy { 1 } else { 3 },
     }
 
-    if round > 2 and rng.below(2) == 0 {
-      enter_copy(edit model, paper, model.size - 1 - rng.below(3))
+    if is_copy and not model.is_empty() {
+      enter_copy(edit model, paper, max(model.size - 1 - rng.below(2), 0))
     } else {
       enter(edit model, paper)
     }
