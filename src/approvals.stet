@@ -81,6 +81,11 @@ data Trial {
 }
 
 fn try_approving(clerk: Clerk, edit tx: Tx, bill: Bill) -> Trial {
+  claim if succeeds and result.clashes.is_empty() {
+    (any history.approve(_, _) returned outcome { outcome.clashes.is_empty() })
+      and any try_releasing(_, _, _, _) returned release { release.clashes.is_empty() }
+  }
+
   related = related_bills(clerk, edit tx, bill)
   slips = bills.foresee_slips(clerk, edit tx, bill.building_id, [copy bill])
   ids = related.map(it => it.id.value) + [bill.id.value]

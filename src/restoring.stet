@@ -38,6 +38,15 @@ fn first_to_supersede(history: [Filed], bill: Bill, line: Line) -> Superseded? {
 pub fn restore(history: [Filed], released: Set<Int>) -> List<Filed> {
   claim is_restored(history, released, result)
 
+  // A line that was listed twice would look like a day billed twice.
+  claim every at, was in history {
+    every line: Line {
+      result[at].standing.count(it => it == line)
+        <= was.standing.count(it => it == line)
+          + if released.has(line.id) { was.paper.lines.count(it => it == line) } else { 0 }
+    }
+  }
+
   history.map(was => Filed {
     paper: was.paper,
     standing: was.standing + was.paper.lines.filter(line => {
