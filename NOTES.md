@@ -1,7 +1,8 @@
 # Notes
 
 ## Open questions
-None.
+- **Where should the money go on a bill that an older mistyped pair dropped?** The line stays dropped, so its payments still go through the mistyped bill to the copy, and an upgrade changes no balance there. The alternative is to show them as a credit on the dropped bill until it's entered again.
+- **Should `superseded` list a line that passes from a mistyped bill to its copy?** It doesn't, since that line didn't stand before the approval. The meter's history shows the change.
 
 ## What must always hold
 1. No day on a meter is approved twice for the same kind of charge.

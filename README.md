@@ -117,38 +117,41 @@ In these cases there's no warning, and the entry that stands is owed until a cle
 - The bills were saved before these refusals were added.
 
 ## What's proved
-The proofs are about the functions that decide, for any input on which they return, and about the order of a route's steps. Three gaps run through them:
+The proofs are about the functions that decide, for any input on which they return, and about the order of a route's steps. Two gaps run through them:
 - **SQL is only tested.** That covers loading what a decision needs, and saving and showing its answer.
-- **Mistyped bills are only tested.** These are bills that were canceled by a copy with the same number and date. Until both are approved, the proofs take the mistyped lines as the utility's word. So those lines can supersede a real charge, which stays dropped until it's entered again, and the order of approval can change the balance and the unbilled days.
-- **Payments on pending bills are outside the proofs about money,** which see only approved bills. So a settlement can still pay what a debit on a pending bill has already paid.
+- **Which bills are mistyped is only tested,** and so is which lines their own lines had superseded. The proofs start from those two lists. They cover neither of the limits under "Putting a mistyped bill right".
 
 ### Bills
-- **Days approved twice** (src/history.stet). If no day is billed twice so far, a bill clashes exactly when it would bill a meter's day twice for one kind. The route only approves a bill that has no clash. The clashing days that a preview lists are only tested.
-- **Superseding** (src/history.stet). An approval drops exactly the lines that NOTES.md says, and lists each with the bill that superseded it and the reason. A line only goes if a later bill of its own utility cancels it or charges for all of its days. Mistyped bills aside, the same bills leave the same lines standing in any order of approval.
+- **Days approved twice** (src/history.stet). If no day is billed twice so far, a bill clashes exactly when it would bill a meter's day twice for one kind. The same goes for the lines that a copy brings back on a meter. The route only approves a bill if it found no clash of either sort. Gathering the second sort from each meter, and the clashing days that a preview lists, are only tested.
+- **Superseding** (src/history.stet). An approval drops exactly the lines that NOTES.md says, and lists each with the bill that superseded it and the reason. A line only goes if a later bill of its own utility cancels it, or isn't mistyped and charges for all of its days. Unless one of them makes a bill mistyped, two approvals leave the same lines standing in either order.
+- **Bringing lines back** (src/restoring.stet, src/proofs/outlook.stet). A line that a mistyped bill superseded stands again exactly when no other bill supersedes it. If the meter's other lines were right, the papers alone then say which of its lines stand, whatever the order of approval was. The order of `restored`, and the bill that's then on record for a line that stays superseded, are only tested.
 - **Entering a bill again** (src/entries.stet). A new bill gets `was_canceled`, `cannot_cancel` or `already_entered`, with the right id, in exactly the cases that NOTES.md gives, and the route then fails. So a canceled bill whose entries are all rejected is refused unless the clerk confirms it. The `cannot_cancel` that has no id, and each refusal's status and message, are only tested.
+- **Credit notes** (src/entries.stet, src/bills.stet). A line that takes off all that its bill cancels is noticed, and the route then fails unless the clerk confirms it. A bill with no negative line, or no cancellation, never gets this refusal. A reversal that's spread over several lines, and one that's just too small, are only tested.
 - **Rejecting** (src/approvals.stet). The route only rejects a bill if it asked for the sum of its payments, and got zero.
 - **Unbilled days and days billed twice** (src/outlook.stet). Both go by the lines that would stand if every pending bill were approved. A meter's unbilled days for a kind are exactly its days in service, up to `through`, that have no line. Its days billed twice are exactly those with two or more, on any date. That the report asks about every meter, with its own dates and kinds, is only tested.
 
 ### Money
-- **A bill's replacements** (src/replacements.stet, src/ledger.stet). They're exactly the bills that NOTES.md says, and each is a later bill of the same utility. If the utility charges for a canceled day again, on the same meter and for the same kind, so does one of the replacements.
+- **A bill's replacements** (src/replacements.stet, src/ledger.stet). They're exactly the bills that NOTES.md says, and each is a later approved bill of the same utility. If the utility charges for a canceled day again, on the same meter and for the same kind, so does one of the replacements. A paid pending bill is treated in the same way exactly when an approved bill cancels it. A canceled bill's replacement has to cancel it if either of them is mistyped.
 - **Carrying payments** (src/carry.stet). No cent is lost or made up, and money moves only from a bill to its replacements. A bill that's wholly replaced keeps nothing. One that's partly replaced keeps up to what it still charges. Several replacements are paid in order of issue, each up to its total, and the last takes the rest.
 - **Sharing credits** (src/families.stet), which comes after carrying. Two bills are in one family exactly when a chain of replacements joins them. A credit pays the bills of its own family in order of issue, and neither goes past zero. Afterward no bill has something left to pay while another in its family holds a credit, and each family's balance is unchanged.
-- **Balances** (src/ledger.stet). What's left to pay on a bill is what it owes, less what was paid on it and carried in, plus what was carried out. For a building, and for each utility there, that adds up to what's owed less what was paid. Which bills are named in `carried_in` and `carried_out` is only tested, and so are the report's totals.
-- **Settlements** (src/parts.stet). A settlement gets each of its four refusals, with the right limit, in exactly the cases that NOTES.md gives, and the route then fails. Otherwise its parts add up to its amount. Each is on an open bill of that utility that wasn't left out, and is no more than that bill has left to pay or holds in credit, so no family is taken past zero. The money goes before any credit, and each bill is paid or drawn on in full before the next. `to_pay` and `credit` are added up correctly. Which bills the payables list, finding a used reference, and all of a reversal are only tested.
+- **Balances** (src/ledger.stet). What's left to pay on a bill is what it owes, less what was paid on it and carried in, plus what was carried out. For a building, and for each utility there, that adds up to what's owed less what was paid, leaving out the payments on pending bills that aren't carried. Which bills are named in `carried_in` and `carried_out` is only tested, and so are the report's totals.
+- **Holds** (src/holds.stet, src/parts.stet). A bill's holders are exactly the pending bills that NOTES.md says, and a settlement that isn't refused has no part on a bill that has one. Passing them from the one to the other, the order of `held_by`, and which of several holders a refusal names are only tested.
+- **Settlements** (src/parts.stet). A settlement gets each of its five refusals, with the right limit, in exactly the cases that NOTES.md gives, and the route then fails. Otherwise its parts add up to its amount. Each is on an open bill of that utility that wasn't left out, and is no more than that bill has left to pay or holds in credit, so no family is taken past zero. The money goes before any credit, and each bill is paid or drawn on in full before the next. `to_pay` and `credit` are added up correctly. Which bills the payables list, finding a used reference, and all of a reversal are only tested.
 
 ### Readings
 - **Consumption** (src/dials.stet). It's never negative. Each reading is measured on the dial that was in place, as the distance forward from its last position, and no day up to the last reading is skipped or counted twice. The measuring fails only on a value that its dial can't show. The size of a dial's full turn, and the warning about a doubtful rollover, are only tested.
 - **Checks on a bill** (src/consumption.stet). Each line, and each unbroken run of lines, gets the verdict that NOTES.md gives, and `is_loaded` and the check of a price follow their rules. Suppose that the readings are right, and the dial made less than a full turn between each and the next. Then a quantity within 2% and one unit of what was really used is never called too high or too low. Any other quantity is, if there's a reading at each end of its days. Which lines are checked, and `needs_a_look`, are only tested.
 
 ### Locks and queries
-- **Locks** (src/main.stet, and the routes). A building is locked before a bill is approved or rejected, and before a payment is written or its reference is looked up. It's also locked before a new bill's entries or a settlement's balances are loaded. A meter is locked before its readings are written. That a lock is on the right row and makes others wait is only tested. Nothing proves that a route doesn't set a bill's status by SQL of its own.
-- **Loading only some rows** (src/proofs/). Approving a bill, entering one, finding replacements and reporting on a meter each look at just a part of the building's bills or lines. That part is proved to give the same answer as the whole. That the queries return it is only tested.
+- **Locks** (src/main.stet, and the routes). A building is locked before a bill is approved or rejected, and before a payment is written or its reference is looked up. It's also locked before a new bill's entries or a settlement's balances and holds are loaded. A meter is locked before its readings are written. That a lock is on the right row and makes others wait is only tested. Nothing proves that a route doesn't set a bill's status by SQL of its own.
+- **Loading only some rows** (src/proofs/). Approving a bill, entering one, finding replacements and working out one meter each look at just a part of the building's bills or lines. That part is proved to give the same answer as the whole. That the queries return it is only tested.
 
 ## What's only tested or checked at run time
 - Postgres checks at each commit that no two lines stand on one meter's day for one kind, that only an approved bill's lines stand, that a decision is final and an approval is a manager's, that a payment is made on a pending or approved bill and is never changed or deleted, and that a bill is only rejected if its payments add up to zero. A new bill has to be pending, add up, have only its building's meters, and cancel only its own utility's earlier bills for that building. No bill or line can be deleted. It doesn't check that a superseded line had a reason to go.
 - Postgres also checks that a reference is used once on a bill, not counting reversed settlements, and that a settlement's parts add up to its amount and are on its own utility's approved bills for its building. A reversal has to undo each part, and is final.
 - Each balance checks that its bills came in order of issue.
-- Generated runs compare the whole server with a day-by-day model: each saved line, each bill's balance, and the report's days (src/model.tests). Their bills have several meters, kinds, lines and cancellations, and no approval may change the days that the report foresaw. Many pay bills while they're pending, which may change nothing in a preview but `paid`, and has to give the balances that paying after approval would. Many end with settlements and reversals, whose parts, refusals and payables are compared too. Other runs enter, cancel and reject bills that share a number and date, and compare each answer with a model, and the entries that are loaded with the proof's definition (src/bills.tests).
+- Generated runs compare the whole server with a day-by-day model: each saved line, each bill's balance, and the report's days (src/model.tests). Their bills have several meters, kinds, lines and cancellations, and no approval may change the days that the report foresaw. Many pay bills while they're pending, which may change nothing in a preview but `paid`, and has to give the balances that paying after approval would. Some put mistyped bills right, and compare what's restored. Many end with settlements and reversals, often beside paid pending bills, whose parts, refusals, holds and payables are compared too. No settlement may have a part on a held bill. Other runs enter, cancel and reject bills that share a number and date, and compare each answer with a model, and the entries that are loaded with the proof's definition (src/bills.tests).
 - The queries for an approval and for a balance are compared with the definitions that the proofs use, on every run of days in a short window. The report's queries are tested by the model and by examples, and doubtful rollovers by examples.
 - Every route is tried as each role, and facilities staff get the same replies with or without a bill and its payment (src/access.tests). Approvals, rejections, payments, settlements, reversals, bills and readings that race are tested. So are a payment and a settlement whose replies are lost, an outage of the database, and an upgrade from the tables before settlements.
-- test/largest.py runs the built server on 60,000 lines in one building, and 13,000 readings of one meter. A report takes under a second, even with 4,000 cancellations pending, and a rebill that supersedes all of those lines about five. Once they're all canceled and billed again, a bill's balance takes about a second, and a report one or two. A report on a family of 12,000 bills takes under a second, and so does a notice for 500 bills that have 24 entries each. A settlement of 12,000 bills takes about two seconds, and so does reversing it.
+- test/largest.py runs the built server on 60,000 lines in one building, and 13,000 readings of one meter. A report takes under a second, even with 4,000 cancellations pending, and a rebill that supersedes all of those lines about five. Once they're all canceled and billed again, a bill's balance takes about a second, and a report one or two. A report on a family of 12,000 bills takes under a second, and so does a notice for 500 bills that have 24 entries each. A settlement of 12,000 bills takes about two seconds, and so does reversing it. A copy that brings back 60,000 lines takes about five seconds, and the payables under a second with that many held.
+- test/many_meters.py gives each meter bills of its own, and checks that the time of a report, the payables, a balance and a preview grows in step with them. slow/ten_years.py isn't in the gate. It has 1,000 such meters and 120,000 bills, whose report takes two or three seconds.
