@@ -119,14 +119,14 @@ In these cases there's no warning, and the entry that stands is owed until a cle
 ## What's proved
 The proofs are about the functions that decide, for any input on which they return, and about the order of a route's steps. Two gaps run through them:
 - **SQL is only tested.** That covers loading what a decision needs, and saving and showing its answer.
-- **Which bills are mistyped is only tested,** and so is which lines their own lines had superseded. The proofs start from those two lists. They cover neither of the limits under "Putting a mistyped bill right".
+- **Which bills are mistyped is only tested,** and so is which lines their own lines had superseded. The proofs start from those two lists.
 
 ### Bills
 - **Days approved twice** (src/history.stet). If no day is billed twice so far, a bill clashes exactly when it would bill a meter's day twice for one kind. The same goes for the lines that a copy brings back on a meter. The route only approves a bill if it found no clash of either sort. Gathering the second sort from each meter, and the clashing days that a preview lists, are only tested.
 - **Superseding** (src/history.stet). An approval drops exactly the lines that NOTES.md says, and lists each with the bill that superseded it and the reason. A line only goes if a later bill of its own utility cancels it, or isn't mistyped and charges for all of its days. Unless one of them makes a bill mistyped, two approvals leave the same lines standing in either order.
 - **Bringing lines back** (src/restoring.stet, src/proofs/outlook.stet). A line that a mistyped bill superseded stands again exactly when no other bill supersedes it. If the meter's other lines were right, the papers alone then say which of its lines stand, whatever the order of approval was. The order of `restored`, and the bill that's then on record for a line that stays superseded, are only tested.
 - **Entering a bill again** (src/entries.stet). A new bill gets `was_canceled`, `cannot_cancel` or `already_entered`, with the right id, in exactly the cases that NOTES.md gives, and the route then fails. So a canceled bill whose entries are all rejected is refused unless the clerk confirms it. The `cannot_cancel` that has no id, and each refusal's status and message, are only tested.
-- **Credit notes** (src/entries.stet, src/bills.stet). A line that takes off all that its bill cancels is noticed, and the route then fails unless the clerk confirms it. A bill with no negative line, or no cancellation, never gets this refusal. A reversal that's spread over several lines, and one that's just too small, are only tested.
+- **Credit notes** (src/entries.stet, src/bills.stet). If the canceled bills add up to more than zero, a line that takes all of that off is noticed, and the route then fails unless the clerk confirms it. A bill with no negative line, or no cancellation, never gets this refusal. A reversal that's spread over several lines, and one that's just too small, are only tested.
 - **Rejecting** (src/approvals.stet). The route only rejects a bill if it asked for the sum of its payments, and got zero.
 - **Unbilled days and days billed twice** (src/outlook.stet). Both go by the lines that would stand if every pending bill were approved. A meter's unbilled days for a kind are exactly its days in service, up to `through`, that have no line. Its days billed twice are exactly those with two or more, on any date. That the report asks about every meter, with its own dates and kinds, is only tested.
 

@@ -104,6 +104,20 @@ fn clashes_with_released(history: [Filed], released: Set<Int>) -> List<Clash> {
   found
 }
 
+spec fn stands(history: [Filed], id: Int) -> Bool {
+  any it in history {
+    any line in it.standing { line.id == id }
+  }
+}
+
+fn standing_ids(history: [Filed]) -> List<Int> {
+  claim every id: Int { result.has(id) == stands(history, id) }
+
+  var ids = List<Int>()
+  for it in history { ids.append(it.standing.map(line => line.id)) }
+  ids
+}
+
 // `restored` has the lines that stand again, and `taken_over` the others that were released.
 pub data Release {
   restored: List<Int> = [],
@@ -115,10 +129,7 @@ pub fn release(history: [Filed], released: Set<Int>) -> Release {
   spec after = restore(history, released)
   claim if bills_no_day_twice(history) { result.clashes.is_empty() == bills_no_day_twice(after) }
   claim every id: Int {
-    result.restored.has(id)
-      == (released.has(id) and any it in after {
-        any line in it.standing { line.id == id }
-      })
+    result.restored.has(id) == (released.has(id) and stands(after, id))
   }
 
   // A charge only stays dropped if its own utility has withdrawn it, or really charged for it
@@ -134,9 +145,7 @@ pub fn release(history: [Filed], released: Set<Int>) -> Release {
 
   restored = restore(history, released)
   Release {
-    restored: restored.flat_map(
-      it => it.standing.map(line => line.id).filter(id => released.has(id))
-    ),
+    restored: standing_ids(restored).filter(id => released.has(id)),
     taken_over: history.flat_map(was => {
       was.paper.lines
         .filter(line => released.has(line.id))

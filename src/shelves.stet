@@ -49,10 +49,6 @@ fn Shelf.places(self, lines: [Line]) -> List<Size> {
   }
 
   ids = Set.of(lines.map(line => line.bill_id)).keys()
-  prove every id: Int {
-    ids.has(id) == any line in lines { line.bill_id == id }
-  }
-
   var places = List<Size>()
   for done, id in ids {
     invariant every at: Size {

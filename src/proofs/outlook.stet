@@ -133,17 +133,4 @@ pub proof fn only_the_papers_count(
   require goes_by_papers(approved, released)
   require is_outlook(fitted, approved, pending), history.is_restored(fitted, released, after)
   claim goes_by_papers(after, Set())
-
-  prove every bill: Bill {
-    every line: Line {
-      history.survives(fitted, bill, line)
-        == (history.survives(approved, bill, line) and outlasts(pending, bill, line))
-    }
-  }
-
-  prove every bill: Bill {
-    every line: Line {
-      history.survives(after, bill, line) == history.survives(fitted, bill, line)
-    }
-  }
 }

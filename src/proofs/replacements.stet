@@ -207,10 +207,4 @@ pub proof fn heirs_have_lines(papers: [Bill], superseded_by: [Int], at: Int, to:
   require replaces(papers, superseded_by, at, to)
   claim follows(papers, at, to)
   claim not papers[at].lines.is_empty() and not papers[to].lines.is_empty()
-
-  prove every line in papers[at].lines {
-    if takes_over(papers[to], papers[at], line) { not papers[to].lines.is_empty() }
-  } by {
-    history.superseding_needs_a_shared_day(papers[to], papers[at], line)
-  }
 }
