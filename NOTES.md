@@ -1,9 +1,5 @@
 # Notes
 
-## Open questions
-- **Where should the money go on a bill that an older mistyped pair dropped?** The line stays dropped, so its payments still go through the mistyped bill to the copy, and an upgrade changes no balance there. The alternative is to show them as a credit on the dropped bill until it's entered again.
-- **Should `superseded` list a line that passes from a mistyped bill to its copy?** It doesn't, since that line didn't stand before the approval. The meter's history shows the change.
-
 ## What must always hold
 1. No day on a meter is approved twice for the same kind of charge.
 2. Payments on a canceled bill move to its replacement without losing a cent, whether or not it was approved, and whether the cancellation and the rebill come on one paper or on two.
@@ -34,8 +30,8 @@
 - A bill supersedes by all of its lines, whether or not they still stand. So a line doesn't come back when the utility cancels its replacement.
 - A bill is **mistyped** once it and a **copy** are both approved: a bill with its number and date that cancels it. Its lines then count for nothing, and supersede no line. What it cancels stays canceled.
 - Approving the copy brings back each line that the mistyped lines superseded, and lists it in `restored`. If that would bill a day twice, the approval gets `billed_twice`. The preview then has the restored line as `other_line_id`, and the line that it meets, on whichever bill, as `line_id`.
-- Such a line stays superseded if another approved bill supersedes it, and is in neither `restored` nor `superseded`. The meter's history then names the first of those bills that was issued, or the copy if there's no other.
-- A line that was dropped by a pair approved before lines came back stays dropped, and its bill's money still goes to the mistyped bill.
+- Such a line stays superseded if another approved bill supersedes it, and is in neither `restored` nor `superseded`. The meter's history then names the first of those bills that was issued, or the copy if there's no other. So a line that passes from the mistyped bill to its copy is in neither list.
+- A line that was dropped by a pair approved before lines came back stays dropped, and its bill's money still goes through the mistyped bill to the copy.
 - If the slip was in the number or the date, the bill isn't mistyped. A bill that it superseded has to be entered again, with a date no earlier than its own.
 - A correction's line gives the whole new amount. An adjustment that gives only the difference is entered as `credit` or `other`.
 - A line that shares a day and a meter with an estimated line of its bill is an estimate too.
@@ -77,7 +73,7 @@
 
 ### Readings and checks
 - A meter has at most one reading a day, taken as that day begins. They run from the day after its first to the day after its last.
-- A lower reading is a rollover. If a change would bring in a rollover with half a turn or more between two readings, it's refused unless it's sent with `?confirm_rollover=true`. More than one turn between readings can't be seen.
+- A lower reading is a rollover. A change needs `?confirm_rollover=true` if it brings in a long step, which is half a turn or more between two readings, and either that step rolls over or the change adds to the meter's rollovers. So the long step may come before the rollover. More than one turn between readings can't be seen.
 - `supply`, `delivery` and `sewer` lines that have a `quantity` are compared with the readings, singly and in unbroken runs, allowing 2% and one unit. Where no reading falls on their dates, those nearby give a least and a most.
 - At a rate change, a line that's dearer than another in its run `is_loaded` if it has more than its share by days, and more than the readings show, each by over 2% and one unit.
 - An amount may be its quantity times its rate, rounded either way to a cent.
