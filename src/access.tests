@@ -8,9 +8,8 @@ import server/test_db
 import server/two_worlds
 import ./approvals { approve_bill }
 import ./bills { Charge, Draft, actual, draft, estimate }
-import ./main { fake_keys, hire, manager, with_server }
-import ./meters { add_headquarters, main_meter }
 import ./payments { pay }
+import ./testing/server { add_headquarters, fake_keys, hire, main_meter, manager, with_server }
 import ./values { Kind }
 
 with scenarios

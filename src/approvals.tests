@@ -1,12 +1,10 @@
 import keys
-import sql
 import tasks
 import server/scenarios { Reply }
 import server/test_db
 import ./access { test_clerk }
-import ./bills { Charge, Draft, actual, at_headquarters, draft, estimate, in_2026 }
-import ./main { fake_keys, hire, manager }
-import ./meters { main_meter }
+import ./bills { Charge, Draft, actual, draft, estimate, in_2026 }
+import ./testing/server { add_annex, at_headquarters, fake_keys, hire, is_refused, manager }
 
 with scenarios
 with Keys, keys.KeyChecks = fake_keys()
@@ -184,7 +182,7 @@ fn check_related(clerk: Clerk, edit tx: Tx, id: Int) {
 // proofs/history.stet shows that the related bills are enough. This is the other half.
 test "an approval loads exactly the related bills, in order of issue" {
   at_headquarters(() => {
-    _ = manager().post("/buildings/1/meters", main_meter.replace("Main", "Annex"))
+    add_annex()
     (annex, tax) = (
       Charge { ..actual("01-03", "01-04", 1), meter_id: 2 },
       Charge { ..actual("01-03", "01-04", 1), kind: :tax },
@@ -216,18 +214,6 @@ test "an approval loads exactly the related bills, in order of issue" {
       db.transaction(tx => for id in pending { check_related(test_clerk(), edit tx, id) })
     }
   })
-}
-
-// Sends statements straight to the database, as a faulty route might.
-pub fn is_refused(statements: [Sql]) -> Bool {
-  with db.Pool = db.new_pool(), db.Db = test_db.of_scene() {
-    db.transaction(tx => for text in statements { tx.execute(db.unchecked(copy text)) }) catch e {
-      expect e.code.starts_with("23")  // It broke a rule, and wasn't just mistyped.
-      return true
-    }
-  }
-
-  false
 }
 
 test "the database itself refuses a day that's approved twice" {

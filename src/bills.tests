@@ -7,23 +7,10 @@ import server/test_db
 import ./access { test_clerk }
 import ./approvals { approve_bill, approved }
 import ./ledger { notice }
-import ./main { fake_keys, hire, manager, with_server }
-import ./meters { add_headquarters, main_meter }
+import ./testing/server { add_depot, add_metered_depot, at_headquarters, fake_keys, hire, manager }
 
 with scenarios
 with Keys, keys.KeyChecks = fake_keys()
-
-// Runs a scene with building 1, its meter 1, and utilities 1 and 2.
-pub fn at_headquarters(scene: fn()) {
-  with_server(() => {
-    add_headquarters()
-    for name in [`{"name":"Power"}`, `{"name":"Rival"}`] {
-      expect manager().post("/utilities", name).status() == 201
-    }
-
-    scene()
-  })
-}
 
 pub fn in_2026(day: Str) -> Day {
   Day.of(time.Date.read("2026-{day}") else panic("a date")) else panic("a day")
@@ -99,14 +86,14 @@ test "a bill that makes no sense is refused" {
 
     expect Draft { ..january(), utility_id: 9 }.send().status() == 404
     expect Draft { ..january(), building_id: 2 }.send().status() == 404
-    _ = manager().post("/buildings", `{"name":"Depot"}`)
+    add_depot()
     expect Draft { ..january(), building_id: 2 }.send().text_at("code") == "wrong_meter"
   })
 }
 
 test "a bill only cancels its own utility's earlier bills for its building" {
   at_headquarters(() => {
-    _ = manager().post("/buildings", `{"name":"Depot"}`)
+    add_depot()
     notice = Draft { ..draft("02-10", []), cancels: [january().enter()] }
     for wrong in [
       Draft { ..notice, utility_id: 2 },
@@ -304,8 +291,7 @@ fn check_loaded_entries(clerk: Clerk, edit tx: Tx, paper: Draft) {
 test "bills that are entered again, canceled and rejected agree with a plain model" (seed: u16) {
   set_time_limit(5m)
   at_headquarters(() => {
-    _ = manager().post("/buildings", `{"name":"Depot"}`)
-    _ = manager().post("/buildings/2/meters", main_meter)
+    _ = add_metered_depot()
     var model = List<Sent>(), rng = random.new(seed)
     for _ in 0..30 {
       (paper, is_confirmed) = (draw_paper(model, edit rng), rng.below(4) == 0)

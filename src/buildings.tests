@@ -1,6 +1,6 @@
 import keys
 import server/scenarios
-import ./main { fake_keys, hire, manager, with_server }
+import ./testing/server { fake_keys, hire, manager, with_server }
 
 with scenarios
 with Keys, keys.KeyChecks = fake_keys()

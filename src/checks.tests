@@ -1,9 +1,8 @@
 import keys
 import server/scenarios { Reply }
-import ./bills { Draft, actual, at_headquarters, draft }
-import ./main { fake_keys, manager }
-import ./meters { main_meter }
+import ./bills { Draft, actual, draft }
 import ./readings { enter_reading }
+import ./testing/server { add_annex, at_headquarters, fake_keys, main_meter, manager }
 import ./values { Kind }
 
 with scenarios
@@ -34,7 +33,7 @@ test "a bill with a rate change is checked across a rollover, as readings come i
 
 test "each line is checked against its own meter's readings" {
   at_headquarters(() => {
-    _ = manager().post("/buildings/1/meters", main_meter.replace("Main", "Annex"))
+    add_annex()
     _ = enter_reading("2026-02-01", 99_100)
     _ = manager().put("/meters/2/readings/2026-02-01", `{"value":99700}`)
     line = Charge { ..actual("01-01", "01-31", 10), quantity: 100 }

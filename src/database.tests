@@ -1,15 +1,17 @@
 // The rules that Postgres checks at each commit. approvals.tests and payments.tests have the rest.
 import keys
 import sql
-import server/db { Schema }
+import server/db
 import server/scenarios
 import server/test_db
-import ./approvals { february, is_refused, january }
-import ./bills { Draft, at_headquarters, draft }
-import ./main { fake_keys, hire, manager }
-import ./meters { main_meter }
+import ./approvals { february, january }
+import ./bills { Draft, draft }
+import ./main
 import ./payments { pay }
 import ./settlements { Check, parts_in }
+import ./testing/server {
+  add_depot, add_metered_depot, at_headquarters, fake_keys, hire, is_refused, manager,
+}
 
 with scenarios
 with Keys, keys.KeyChecks = fake_keys()
@@ -37,7 +39,8 @@ fn Written.is_refused(self) -> Bool {
 
 test "a bill is entered as pending, adds up, and cancels only its own utility's earlier bills" {
   at_headquarters(() => {
-    _ = (january().enter(), manager().post("/buildings", `{"name":"Depot"}`))
+    _ = january().enter()
+    add_depot()
     for wrong in [
       Written { building_id: 2 },
       Written { utility_id: 2 },
@@ -56,8 +59,7 @@ test "a bill is entered as pending, adds up, and cancels only its own utility's 
 test "a line is only added to a pending bill of its meter's building" {
   at_headquarters(() => {
     _ = (january().enter(), february().enter(), manager().post("/bills/2/reject", ""))
-    _ = manager().post("/buildings", `{"name":"Depot"}`)
-    _ = manager().post("/buildings/2/meters", main_meter)
+    _ = add_metered_depot()
     for (bill_id, meter_id, is_wrong) in [(1, 2, true), (2, 1, true), (1, 1, false)] {
       expect is_wrong == is_refused([
         """

@@ -3,13 +3,12 @@ import keys
 import tasks
 import server/scenarios
 import ./approvals { approve_bill, approved }
-import ./bills { Charge, Draft, actual, at_headquarters, draft, estimate, summary }
+import ./bills { Charge, Draft, actual, draft, estimate, summary }
 import ./ledger { notice }
-import ./main { fake_keys, manager }
-import ./meters { main_meter }
 import ./payables { open_bills, payables }
 import ./payments { pay }
 import ./settlements { Check, bounce, parts_in }
+import ./testing/server { add_annex, at_headquarters, fake_keys, manager }
 import ./values { Money }
 
 with scenarios
@@ -116,7 +115,7 @@ test "a bill isn't settled while a pending bill for the same days has a debit" {
 
 test "a pending bill only holds its own utility's bills, for its own meter, kind and days" {
   at_headquarters(() => {
-    _ = manager().post("/buildings/1/meters", main_meter.replace("Main", "Annex"))
+    add_annex()
     line = actual("01-31", "02-28", 10)
     _ = (approved(bill_r()), debited(bill_f()))
     _ = debited(Draft { ..draft("03-04", [line]), utility_id: 2 })

@@ -7,10 +7,9 @@ import server/scenarios
 import server/test_db
 import ./access { test_clerk }
 import ./approvals { approve_bill, approved, every_short_line }
-import ./bills { Charge, Draft, actual, at_headquarters, draft, estimate }
-import ./main { fake_keys, manager }
-import ./meters { main_meter }
+import ./bills { Charge, Draft, actual, draft, estimate }
 import ./payments { left_to_pay, pay }
+import ./testing/server { add_annex, at_headquarters, fake_keys, manager }
 import ./values { Amount, Money }
 
 with scenarios
@@ -133,7 +132,7 @@ test "a bill for other days, or from another utility, gets nothing" {
 
 test "a bill for another meter or kind, or one that's rejected, gets nothing" {
   with_canceled_estimates(() => {
-    _ = manager().post("/buildings/1/meters", main_meter.replace("Main", "Annex"))
+    add_annex()
     line = actual("01-01", "02-28", 70)
     _ = approved(draft("03-11", [Charge { ..line, meter_id: 2 }, Charge { ..line, kind: :tax }]))
     _ = manager().post("/bills/{both_months("03-12", 900).enter()}/reject", "")
@@ -301,7 +300,7 @@ fn check_loaded_lines(clerk: Clerk, edit tx: Tx) {
 // proofs/replacements.stet shows that those lines are enough. This is the other half.
 test "a balance loads exactly the approved lines on canceled days, standing or not" {
   at_headquarters(() => {
-    _ = manager().post("/buildings/1/meters", main_meter.replace("Main", "Annex"))
+    add_annex()
     whole = actual("01-01", "01-06", 1)
     (annex, tax) = (Charge { ..whole, meter_id: 2 }, Charge { ..whole, kind: :tax })
     _ = approved(Draft { ..draft("03-01", [whole, annex, tax]), is_correction: true })

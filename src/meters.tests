@@ -1,20 +1,9 @@
 import keys
 import server/scenarios
-import ./main { fake_keys, hire, manager, with_server }
+import ./testing/server { add_headquarters, fake_keys, hire, main_meter, manager, with_server }
 
 with scenarios
 with Keys, keys.KeyChecks = fake_keys()
-
-pub const main_meter: Str = """
-  \{"name":"Main","unit":"kWh","first_day":"2026-01-01",
-   "device":\{"serial":"A1","digits":5,"start":99000}}
-  """
-
-// Adds building 1, with meter 1 in it.
-pub fn add_headquarters() {
-  expect manager().post("/buildings", `{"name":"HQ"}`).status() == 201
-  expect manager().post("/buildings/1/meters", main_meter).status() == 201
-}
 
 test "facilities staff add a meter, and a clerk can only look" {
   with_server(() => {

@@ -6,11 +6,10 @@ import random
 import server/scenarios { Reply, kill, start }
 import server/test_db
 import ./approvals { approve_bill }
-import ./bills { Charge, Draft, at_headquarters, in_2026, summary }
-import ./main { fake_keys, manager }
-import ./meters { main_meter }
+import ./bills { Charge, Draft, in_2026, summary }
 import ./payments { pay }
 import ./settlements { Check, bounce, parts_in }
+import ./testing/server { add_annex, at_headquarters, fake_keys, main_meter, manager }
 import ./values { Kind, Money }
 
 with scenarios
@@ -459,8 +458,7 @@ fn with_two_meters(scene: fn()) {
   at_headquarters(() => {
     taxed = main_meter.replace(`"unit"`, `"charges":["supply","tax"],"unit"`)
     expect manager().put("/meters/1", taxed).status() == 200
-    expect manager().post("/buildings/1/meters", main_meter.replace("Main", "Annex")).status()
-      == 201
+    add_annex()
     scene()
   })
 }

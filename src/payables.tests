@@ -1,10 +1,9 @@
 import keys
 import server/scenarios { Reply }
 import ./approvals { approved }
-import ./bills { Charge, Draft, actual, at_headquarters, draft, estimate }
-import ./main { fake_keys, hire, manager }
-import ./meters { main_meter }
+import ./bills { Charge, Draft, actual, draft, estimate }
 import ./payments { pay }
+import ./testing/server { add_annex, add_depot, at_headquarters, fake_keys, hire, manager }
 
 with scenarios
 with Keys, keys.KeyChecks = fake_keys()
@@ -24,7 +23,7 @@ pub fn may() -> Draft { draft("06-03", [actual("05-01", "05-31", 380)]) }
 
 // Gives utility 2 a bill for another meter, which holds a credit of 90.00.
 pub fn overpay_rival() -> Int {
-  _ = manager().post("/buildings/1/meters", main_meter.replace("Main", "Annex"))
+  add_annex()
   line = Charge { ..actual("01-01", "01-31", 10), meter_id: 2 }
   id = approved(Draft { ..draft("02-03", [line]), utility_id: 2 })
   expect pay(id, 100).status() == 201
@@ -84,7 +83,7 @@ test "a utility is only listed while it has an open or a pending bill in that bu
       == `{"utility_id":1,"pending_bills":[2],"open_bills":[],"to_pay":0.00,"credit":0.00,"net":0.00}`
 
     expect manager().get("/buildings/2/payables").status() == 404
-    _ = manager().post("/buildings", `{"name":"Depot"}`)
+    add_depot()
     expect manager().get("/buildings/2/payables").json_at("utilities") == "[]"
 
     _ = manager().post("/bills/2/reject", "")

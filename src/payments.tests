@@ -1,11 +1,11 @@
 import keys
 import tasks
 import server/scenarios { Reply }
-import ./approvals { approve_bill, approved, february, is_refused, january, quarter }
-import ./bills { Charge, Draft, actual, at_headquarters, draft, estimate, rejected }
-import ./main { fake_keys, hire, manager }
+import ./approvals { approve_bill, approved, february, january, quarter }
+import ./bills { Charge, Draft, actual, draft, estimate, rejected }
 import ./payables { open_bills }
 import ./settlements { Check, parts_in }
+import ./testing/server { at_headquarters, fake_keys, hire, is_refused, manager }
 import ./values { Money }
 
 with scenarios

@@ -1,8 +1,9 @@
 import keys
 import tasks
 import server/scenarios { Reply }
-import ./main { fake_keys, hire, manager, with_server }
-import ./meters { add_headquarters, main_meter }
+import ./testing/server {
+  add_annex, add_headquarters, fake_keys, hire, main_meter, manager, with_server,
+}
 
 with scenarios
 with Keys, keys.KeyChecks = fake_keys()
@@ -95,7 +96,7 @@ test "a meter is corrected or retired only if its readings still fit" {
     expect manager().put("/meters/1", retired).text_at("last_day") == "2026-01-31"
     expect used() == [400]
 
-    _ = manager().post("/buildings/1/meters", main_meter.replace("Main", "Annex"))
+    add_annex()
     expect manager().put("/meters/2", main_meter).status() == 409
   })
 }

@@ -1,10 +1,11 @@
 import keys
 import server/scenarios { Reply }
 import ./approvals { approved, february, january, quarter }
-import ./bills { Charge, Draft, actual, at_headquarters, draft }
-import ./main { fake_keys, hire, manager }
-import ./meters { main_meter }
+import ./bills { Charge, Draft, actual, draft }
 import ./payments { pay }
+import ./testing/server {
+  add_annex, add_depot, add_metered_depot, at_headquarters, fake_keys, hire, main_meter, manager,
+}
 
 with scenarios
 with Keys, keys.KeyChecks = fake_keys()
@@ -63,7 +64,7 @@ test "pending bills are taken in order of issue, and not of entry" {
 
 test "the days that a cancellation doesn't bill again are unbilled" {
   at_headquarters(() => {
-    _ = manager().post("/buildings/1/meters", main_meter.replace("Main", "Annex"))
+    add_annex()
     annex = Charge { ..actual("01-01", "03-31", 5), meter_id: 2 }
     _ = Draft { ..draft("05-01", [annex]), cancels: [approved(quarter())] }.enter()
     expect periods(first_quarter(), "unbilled") == ["supply 2026-01-01 2026-03-31"]
@@ -85,7 +86,7 @@ test "the balance counts what stands and all that was paid, for one building" {
       == `{"utility_id":2,"balance":{"owed":80.25,"paid":0.00,"left_to_pay":80.25}}`
     expect shown.int_at("open_bills.size") == 2 and shown.int_at("open_bills.0.bill_id") == 3
 
-    _ = manager().post("/buildings", `{"name":"Depot"}`)
+    add_depot()
     expect manager().get("/buildings/2/report").json_at("balance.owed") == "0.00"
     expect hire("cal", "clerk").get("/buildings/1/report").status() == 403
   })
@@ -96,8 +97,7 @@ test "a report has all of its own building's bills and meters, and none of anoth
     _ = (pay(approved(january()), 60), february().enter())
     before = first_quarter().body
 
-    _ = manager().post("/buildings", `{"name":"Depot"}`)
-    _ = manager().post("/buildings/2/meters", main_meter)
+    _ = add_metered_depot()
     march = Charge { ..actual("03-01", "03-31", 7), meter_id: 2 }
     _ = pay(approved(Draft { ..draft("04-03", [march]), building_id: 2 }), 2)
     _ = Draft { ..draft("04-04", [march]), building_id: 2 }.enter()
@@ -124,7 +124,7 @@ test "a meter's history has its lines in order of day, with what became of each"
 
 test "a payment on a pending bill counts at once, for its own building and utility" {
   at_headquarters(() => {
-    _ = manager().post("/buildings", `{"name":"Depot"}`)
+    add_depot()
     _ = (approved(january()), pay(february().enter(), 30))
     rivals = Draft { ..draft("04-03", [actual("03-01", "03-31", 9)]), utility_id: 2 }.enter()
     expect first_quarter().int_at("by_utility.size") == 1

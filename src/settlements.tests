@@ -1,13 +1,12 @@
 import keys
 import tasks
 import server/scenarios { Reply }
-import ./approvals { approve_bill, approved, is_refused }
-import ./bills { Charge, Draft, actual, at_headquarters, draft, estimate, in_2026 }
+import ./approvals { approve_bill, approved }
+import ./bills { Charge, Draft, actual, draft, estimate, in_2026 }
 import ./ledger { notice }
-import ./main { fake_keys, hire, manager }
-import ./meters { main_meter }
 import ./payables { april, may, open_bills, overpay_rival, payables, with_usual_start }
 import ./payments { pay }
+import ./testing/server { add_metered_depot, at_headquarters, fake_keys, hire, is_refused, manager }
 import ./values { Money }
 
 with scenarios
@@ -166,8 +165,7 @@ test "a pending bill takes no part, and nor does another utility's credit" {
 
 // Adds building 2, and returns its bill of 70.00 from utility 1.
 fn bill_the_depot() -> Int {
-  _ = manager().post("/buildings", `{"name":"Depot"}`)
-  meter_id = manager().post("/buildings/2/meters", main_meter).int_at("id")
+  meter_id = add_metered_depot()
   line = Charge { ..actual("01-01", "01-31", 70), meter_id }
   approved(Draft { ..draft("02-03", [line]), building_id: 2 })
 }

@@ -2,14 +2,13 @@
 import keys
 import tasks
 import server/scenarios { Reply }
-import ./approvals { approve_bill, approved, is_refused }
-import ./bills { Charge, Draft, actual, at_headquarters, draft, estimate, rejected }
+import ./approvals { approve_bill, approved }
+import ./bills { Charge, Draft, actual, draft, estimate, rejected }
 import ./ledger { notice }
-import ./main { fake_keys, manager }
-import ./meters { main_meter }
 import ./payables { open_bills }
 import ./payments { left_to_pay, pay }
 import ./settlements { Check, parts_in }
+import ./testing/server { add_annex, at_headquarters, fake_keys, is_refused, manager }
 
 with scenarios
 with Keys, keys.KeyChecks = fake_keys()
@@ -146,7 +145,7 @@ test "a mistyped bill, its copy and the estimate leave the same lines if they're
 
 test "a bill that was entered on the wrong meter doesn't pay that meter's bill" {
   at_headquarters(() => {
-    _ = manager().post("/buildings/1/meters", main_meter.replace("Main", "Annex"))
+    add_annex()
     line = actual("01-01", "01-31", 420)
     _ = pay(approved(draft("02-03", [Charge { ..line, meter_id: 2 }])), 420)
     annex = Draft { ..draft("02-03", [Charge { ..line, meter_id: 2, amount: 380 }]), number: "B" }
