@@ -7,8 +7,9 @@ import server/scenarios { anonymous }
 import server/test_db
 import server/two_worlds
 import ./approvals { approve_bill }
-import ./bills { Charge, Draft, actual, draft, estimate }
+import ./bills { Charge }
 import ./payments { pay }
+import ./testing/drafts { Draft, actual, draft, estimate }
 import ./testing/server { add_headquarters, fake_keys, hire, main_meter, manager, with_server }
 import ./values { Kind }
 

@@ -3,7 +3,11 @@ import tasks
 import server/scenarios { Reply }
 import server/test_db
 import ./access { test_clerk }
-import ./bills { Charge, Draft, actual, draft, estimate, in_2026 }
+import ./bills { Charge }
+import ./testing/drafts {
+  Draft, actual, correction, draft, estimate, every_short_line, february_estimate, in_2026,
+  january_estimate, notice, quarter,
+}
 import ./testing/server { add_annex, at_headquarters, fake_keys, hire, is_refused, manager }
 
 with scenarios
@@ -18,10 +22,6 @@ pub fn approved(bill: Draft) -> Int {
   id
 }
 
-pub fn january() -> Draft { draft("02-03", [estimate("01-01", "01-31", 100)]) }
-pub fn february() -> Draft { draft("03-03", [estimate("02-01", "02-28", 100)]) }
-pub fn quarter() -> Draft { draft("04-03", [actual("01-01", "03-31", 270)]) }
-
 fn bills_that_stand() -> List<Text> {
   test_db.rows("select distinct bill_id from line where stands order by 1")
     .filter_map(row => row[0])
@@ -29,7 +29,7 @@ fn bills_that_stand() -> List<Text> {
 
 test "one actual bill takes the place of several estimates" {
   at_headquarters(() => {
-    _ = (approved(january()), approved(february()))
+    _ = (approved(january_estimate()), approved(february_estimate()))
     id = quarter().enter()
     previewed = manager().get("/bills/{id}/preview")
     expect previewed.json_at("can_approve") == "true" and bills_that_stand() == ["1", "2"]
@@ -45,18 +45,18 @@ test "one actual bill takes the place of several estimates" {
 test "a bill that's approved after its replacement is superseded at once" {
   at_headquarters(() => {
     old_bill = draft("01-03", [actual("01-01", "01-02", 5)]).enter()
-    _ = approved(Draft { ..february(), cancels: [old_bill] })
+    _ = approved(Draft { ..february_estimate(), cancels: [old_bill] })
     expect approve_bill(old_bill).text_at("superseded.0.reason") == "canceled"
 
-    _ = (approved(quarter()), approved(january()))
+    _ = (approved(quarter()), approved(january_estimate()))
     expect bills_that_stand() == ["3"]
   })
 }
 
 test "an estimate stays superseded by a canceled bill, whichever is approved first" {
   at_headquarters(() => {
-    _ = (january().enter(), quarter().enter())
-    _ = Draft { ..draft("04-10", []), cancels: [2] }.enter()
+    _ = (january_estimate().enter(), quarter().enter())
+    _ = notice("04-10", [2]).enter()
     for id in each([1, 2, 3], [1, 3, 2], [2, 1, 3], [2, 3, 1], [3, 1, 2], [3, 2, 1]) {
       expect approve_bill(id).status() == 200
     }
@@ -70,8 +70,8 @@ test "an estimate stays superseded by a canceled bill, whichever is approved fir
 test "a late estimate is superseded by a bill that has since been partly corrected" {
   at_headquarters(() => {
     _ = approved(draft("03-03", [actual("01-01", "01-15", 40), actual("01-16", "01-31", 50)]))
-    _ = approved(Draft { ..draft("03-10", [actual("01-16", "01-31", 55)]), is_correction: true })
-    late = january().enter()
+    _ = approved(correction("03-10", [actual("01-16", "01-31", 55)]))
+    late = january_estimate().enter()
     expect manager().get("/buildings/1/report").json_at("billed_twice") == "[]"
     expect approve_bill(late).json_at("superseded")
       == `[{"line_id":4,"by_bill_id":1,"reason":"estimate_replaced"}]`
@@ -80,9 +80,9 @@ test "a late estimate is superseded by a bill that has since been partly correct
 
 test "an estimate that a mistyped bill superseded can be entered again, once that's put right" {
   at_headquarters(() => {
-    _ = (approved(january()), approved(draft("03-03", [actual("01-01", "02-28", 90)])))
+    _ = (approved(january_estimate()), approved(draft("03-03", [actual("01-01", "02-28", 90)])))
     _ = approved(Draft { ..draft("03-03", [actual("02-01", "02-28", 90)]), cancels: [2] })
-    again = Draft { ..january(), cancels: [1] }.enter()
+    again = Draft { ..january_estimate(), cancels: [1] }.enter()
     expect manager().get("/buildings/1/report?through=2026-02-28").json_at("unbilled") == "[]"
     expect approve_bill(again).status() == 200 and bills_that_stand() == ["3", "4"]
   })
@@ -90,7 +90,7 @@ test "an estimate that a mistyped bill superseded can be entered again, once tha
 
 test "a bill is only mistyped if what cancels it has its number and date" {
   at_headquarters(() => {
-    _ = (january().enter(), quarter().enter())
+    _ = (january_estimate().enter(), quarter().enter())
     notice = Draft { ..quarter(), lines: [], total: 0, cancels: [2] }
     (canceling, order, is_mistyped) = each(
       (notice, [2, 3, 1], true),
@@ -109,7 +109,7 @@ test "a bill is only mistyped if what cancels it has its number and date" {
 
 test "a day isn't approved twice, even from another utility" {
   at_headquarters(() => {
-    _ = approved(january())
+    _ = approved(january_estimate())
     for utility_id in [1, 2] {
       id = Draft { ..draft("03-03", [actual("01-31", "02-28", 90)]), utility_id }.enter()
       expect approve_bill(id).text_at("code") == "billed_twice"
@@ -124,12 +124,12 @@ test "a day isn't approved twice, even from another utility" {
 
 test "only the manager approves, and a decision is final" {
   at_headquarters(() => {
-    (cal, id) = (hire("cal", "clerk"), january().enter())
+    (cal, id) = (hire("cal", "clerk"), january_estimate().enter())
     expect cal.post("/bills/{id}/approve", "").status() == 403
     expect cal.post("/bills/{id}/reject", "").status() == 204
     expect approve_bill(id).text_at("code") == "decided"
 
-    again = approved(january())
+    again = approved(january_estimate())
     expect approve_bill(again).text_at("code") == "decided"
     expect cal.post("/bills/{again}/reject", "").text_at("code") == "decided"
   })
@@ -137,7 +137,11 @@ test "only the manager approves, and a decision is final" {
 
 test "approvals at the same time take turns" {
   at_headquarters(() => {
-    ids = [january().enter(), quarter().enter(), Draft { ..quarter(), number: "copy" }.enter()]
+    ids = [
+      january_estimate().enter(),
+      quarter().enter(),
+      Draft { ..quarter(), number: "copy" }.enter(),
+    ]
     statuses = tasks.map_index(3, i => approve_bill(ids[i]).status())
     expect statuses == [200, 200, 409] or statuses == [200, 409, 200]
     expect bills_that_stand() == if statuses[1] == 200 { ["2"] } else { ["3"] }
@@ -146,7 +150,7 @@ test "approvals at the same time take turns" {
 
 test "a bill that's approved and rejected at once gets one decision" {
   at_headquarters(() => {
-    id = january().enter()
+    id = january_estimate().enter()
     statuses = simulate(only: [], () => {
       tasks.map_index(2, i => manager().post("/bills/{id}/{["approve", "reject"][i]}", "").status())
     })
@@ -154,16 +158,6 @@ test "a bill that's approved and rejected at once gets one decision" {
     expect statuses == [200, 409] or statuses == [409, 204]
     expect bills_that_stand().is_empty() == (statuses[0] == 409)
   })
-}
-
-// Every run of days from the first to the sixth of January.
-pub fn every_short_line() -> List<Charge> {
-  var lines = List<Charge>()
-  for first in 1..=6 {
-    for last in first..=6 { lines.push(actual("01-0{first}", "01-0{last}", 1)) }
-  }
-
-  lines
 }
 
 fn check_related(clerk: Clerk, edit tx: Tx, id: Int) {
@@ -198,8 +192,8 @@ test "an approval loads exactly the related bills, in order of issue" {
     })
 
     pending.push(draft("03-02", [actual("01-02", "01-05", 1), annex, tax]).enter())
-    pending.push(Draft { ..draft("03-03", []), cancels: [4, 1, 6] }.enter())
-    _ = approved(Draft { ..draft("03-04", []), cancels: pending[..2] })
+    pending.push(notice("03-03", [4, 1, 6]).enter())
+    _ = approved(notice("03-04", pending[..2]))
 
     // These no longer stand, and only some were issued after the pending bills.
     for at, line in [actual("01-03", "01-03", 1), annex, tax] {
@@ -218,7 +212,7 @@ test "an approval loads exactly the related bills, in order of issue" {
 
 test "the database itself refuses a day that's approved twice" {
   at_headquarters(() => {
-    _ = (approved(january()), quarter().enter(), february().enter())
+    _ = (approved(january_estimate()), quarter().enter(), february_estimate().enter())
     expect is_refused(["update bill set status = 'approved', decided_by = 1 where id = 2"])
     expect is_refused(["update bill set status = 'approved', decided_by = 1 where id = 1"])
     for id in [2, 3] {

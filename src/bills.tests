@@ -1,59 +1,22 @@
 import keys
 import random
 import tasks
-import time
 import server/scenarios { Reply }
 import server/test_db
 import ./access { test_clerk }
 import ./approvals { approve_bill, approved }
-import ./ledger { notice }
+import ./testing/drafts { Draft, actual, draft, estimate, in_2026, january_estimate, notice }
 import ./testing/server { add_depot, add_metered_depot, at_headquarters, fake_keys, hire, manager }
 
 with scenarios
 with Keys, keys.KeyChecks = fake_keys()
 
-pub fn in_2026(day: Str) -> Day {
-  Day.of(time.Date.read("2026-{day}") else panic("a date")) else panic("a day")
-}
-
-pub fn actual(first: Str, last: Str, amount: Amount) -> Charge {
-  Charge { meter_id: 1, kind: :supply, first_day: in_2026(first), last_day: in_2026(last), amount }
-}
-
-pub fn estimate(first: Str, last: Str, amount: Amount) -> Charge {
-  Charge { ..actual(first, last, amount), is_estimated: true }
-}
-
-pub data Draft is Json {
-  building_id: Int = 1,
-  utility_id: Int = 1,
-  number: Text,
-  issued_on: Day,
-  is_correction: Bool = false,
-  cancels: List<Int> = [],
-  total: values.Money,
-  lines: List<Charge>,
-}
-
-pub fn draft(issued: Str, lines: [Charge]) -> Draft {
-  Draft {
-    number: "No. {issued}",
-    issued_on: in_2026(issued),
-    total: lines.sum(it => it.amount),
-    lines,
-  }
-}
-
-pub fn Draft.send(self) -> Reply { manager().post("/bills", json.encode(self)) }
-pub fn Draft.enter(self) -> Int { @send().int_at("id") }
-
-fn january() -> Draft { draft("02-03", [estimate("01-01", "01-31", 100.10)]) }
-
 test "a clerk enters a bill, which facilities staff can't see" {
   at_headquarters(() => {
     (fay, cal) = (hire("fay", "facilities"), hire("cal", "clerk"))
-    expect fay.post("/bills", json.encode(january())).status() == 403
-    expect cal.post("/bills", json.encode(january())).text_at("status") == "pending"
+    january = january_estimate(100.10)
+    expect fay.post("/bills", json.encode(january)).status() == 403
+    expect cal.post("/bills", json.encode(january)).text_at("status") == "pending"
     expect cal.get("/bills/1").json_at("lines.0.charge.amount") == "100.10"
     expect cal.get("/bills?status=pending&building_id=1").int_at("items.size") == 1
     expect cal.get("/bills?status=approved").int_at("items.size") == 0
@@ -73,7 +36,8 @@ test "the tax on an estimate is an estimate, but another month's line isn't" {
 
 test "a bill that makes no sense is refused" {
   at_headquarters(() => {
-    expect Draft { ..january(), total: 100.11 }.send().text_at("code") == "wrong_total"
+    january = january_estimate(100.10)
+    expect Draft { ..january, total: 100.11 }.send().text_at("code") == "wrong_total"
     overlapping = [actual("01-01", "01-15", 1), actual("01-15", "01-31", 1)]
     expect draft("02-03", overlapping).send().text_at("code") == "lines_overlap"
     expect draft("02-03", []).send().status() == 400
@@ -81,44 +45,40 @@ test "a bill that makes no sense is refused" {
     expect draft("02-03", [Charge { ..actual("01-01", "01-31", 1), rate: 1 }]).send().status()
       == 400
     for (good, bad) in [("100.10", "100.101"), ("2026-02-03", "2027-03-03")] {
-      expect manager().post("/bills", json.encode(january()).replace(good, bad)).status() == 400
+      expect manager().post("/bills", json.encode(january).replace(good, bad)).status() == 400
     }
 
-    expect Draft { ..january(), utility_id: 9 }.send().status() == 404
-    expect Draft { ..january(), building_id: 2 }.send().status() == 404
+    expect Draft { ..january, utility_id: 9 }.send().status() == 404
+    expect Draft { ..january, building_id: 2 }.send().status() == 404
     add_depot()
-    expect Draft { ..january(), building_id: 2 }.send().text_at("code") == "wrong_meter"
+    expect Draft { ..january, building_id: 2 }.send().text_at("code") == "wrong_meter"
   })
 }
 
 test "a bill only cancels its own utility's earlier bills for its building" {
   at_headquarters(() => {
     add_depot()
-    notice = Draft { ..draft("02-10", []), cancels: [january().enter()] }
+    right = notice("02-10", [january_estimate().enter()])
     for wrong in [
-      Draft { ..notice, utility_id: 2 },
-      Draft { ..notice, building_id: 2 },
-      Draft { ..notice, issued_on: in_2026("02-02") },
-      Draft { ..notice, cancels: [1, 1] },
-      Draft { ..notice, cancels: [2] },
+      Draft { ..right, utility_id: 2 },
+      Draft { ..right, building_id: 2 },
+      Draft { ..right, issued_on: in_2026("02-02") },
+      Draft { ..right, cancels: [1, 1] },
+      Draft { ..right, cancels: [2] },
     ] {
       expect wrong.send().text_at("code") == "cannot_cancel"
     }
 
-    expect notice.send().status() == 201
+    expect right.send().status() == 201
   })
 }
 
 test "a bill is entered once, even by two clerks at once, unless the copy cancels it" {
   at_headquarters(() => {
-    expect tasks.map_index(2, _ => january().send().status()).sorted() == [201, 409]
-    expect Draft { ..january(), cancels: [1] }.send().status() == 201
-    expect Draft { ..january(), cancels: [1] }.send().text_at("code") == "already_entered"
+    expect tasks.map_index(2, _ => january_estimate().send().status()).sorted() == [201, 409]
+    expect Draft { ..january_estimate(), cancels: [1] }.send().status() == 201
+    expect Draft { ..january_estimate(), cancels: [1] }.send().text_at("code") == "already_entered"
   })
-}
-
-pub fn Draft.confirm(self) -> Reply {
-  manager().post("/bills?confirm_canceled=true", json.encode(self))
 }
 
 pub fn rejected(id: Int) -> Int {
@@ -149,7 +109,7 @@ test "a canceled bill that was rejected is only entered again if the clerk confi
     expect summary(number_100(500).send()) == "409 was_canceled 2"
     expect manager().get("/bills").int_at("items.size") == 2
 
-    expect approve_bill(number_100(500).confirm().int_at("id")).status() == 200
+    expect approve_bill(number_100(500).send("confirm_canceled=true").int_at("id")).status() == 200
     expect building_owes() == "500.00"
     _ = approved(notice("02-21", [3]))
     expect building_owes() == "0.00"
@@ -172,7 +132,7 @@ test "a cancellation has to name the entry that took the place of a mistyped one
     }
 
     expect summary(notice("02-20", [1]).send()) == "400 cannot_cancel 2"
-    expect summary(notice("02-20", [1]).confirm()) == "400 cannot_cancel 2"
+    expect summary(notice("02-20", [1]).send("confirm_canceled=true")) == "400 cannot_cancel 2"
     _ = approved(notice("02-20", each([2], [1, 2])))
     expect building_owes() == "0.00"
     expect summary(Draft { ..number_100(5), cancels: [1] }.send()) == "409 already_entered 2"
@@ -299,7 +259,7 @@ test "bills that are entered again, canceled and rejected agree with a plain mod
         db.transaction(tx => check_loaded_entries(test_clerk(), edit tx, paper))
       }
 
-      got = summary(if is_confirmed { paper.confirm() } else { paper.send() })
+      got = summary(if is_confirmed { paper.send("confirm_canceled=true") } else { paper.send() })
       expect got == expected_answer(model, paper, is_confirmed)
       if got == "201" { model.push(Sent { id: model.size + 1, paper }) }
 
@@ -326,10 +286,6 @@ fn reversal(amount: Amount) -> Charge {
 
 fn credit_note(lines: [Charge]) -> Draft { Draft { ..draft("02-20", lines), cancels: [1] } }
 
-pub fn Draft.send_with(self, flags: Str) -> Reply {
-  manager().post("/bills?{flags}", json.encode(self))
-}
-
 test "a credit note that cancels a bill and also reverses it is refused" {
   at_headquarters(() => {
     _ = approved(number_100(500))
@@ -350,7 +306,7 @@ test "a credit note may have a smaller credit or no lines, or be confirmed" {
       (credit_note([reversal(-500)]), "confirm_credit=true", "-500.00"),
     )
 
-    expect summary(note.send_with(flags)) == "201" and approve_bill(2).status() == 200
+    expect summary(note.send(flags)) == "201" and approve_bill(2).status() == 200
     expect manager().get("/buildings/1/report").json_at("balance.owed") == owed
   })
 }
@@ -361,10 +317,10 @@ test "a credit is the last thing to be refused, and each flag lifts only its own
     _ = notice("02-21", [rejected(credit_note([]).enter())]).enter()
     note = credit_note([reversal(-500)])
     expect summary(note.send()) == "409 was_canceled 3"
-    expect summary(note.send_with("confirm_credit=true")) == "409 was_canceled 3"
-    expect summary(note.confirm()) == "409 credited_twice"
-    expect summary(note.send_with("confirm_canceled=true&confirm_credit=true")) == "201"
-    expect summary(note.send_with("confirm_credit=true")) == "409 already_entered 4"
+    expect summary(note.send("confirm_credit=true")) == "409 was_canceled 3"
+    expect summary(note.send("confirm_canceled=true")) == "409 credited_twice"
+    expect summary(note.send("confirm_canceled=true&confirm_credit=true")) == "201"
+    expect summary(note.send("confirm_credit=true")) == "409 already_entered 4"
   })
 }
 
@@ -384,7 +340,7 @@ test "no bill takes off what it cancels a second time, unless the clerk confirms
       canceled = cancels.sum(id => totals[id - 1])
       if canceled > 0 and canceled + cents.filter(it => it < 0).sum() <= 0 {
         expect summary(paper.send()) == "409 credited_twice"
-        expect summary(paper.send_with("confirm_credit=true")) == "201"
+        expect summary(paper.send("confirm_credit=true")) == "201"
       } else {
         expect summary(paper.send()) == "201"
       }

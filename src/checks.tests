@@ -1,7 +1,7 @@
 import keys
 import server/scenarios { Reply }
-import ./bills { Draft, actual, draft }
 import ./readings { enter_reading }
+import ./testing/drafts { Draft, actual, draft }
 import ./testing/server { add_annex, at_headquarters, fake_keys, main_meter, manager }
 import ./values { Kind }
 

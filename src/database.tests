@@ -4,11 +4,11 @@ import sql
 import server/db
 import server/scenarios
 import server/test_db
-import ./approvals { february, january }
-import ./bills { Draft, draft }
+import ./bills
 import ./main
 import ./payments { pay }
 import ./settlements { Check, parts_in }
+import ./testing/drafts { february_estimate, january_estimate, notice }
 import ./testing/server {
   add_depot, add_metered_depot, at_headquarters, fake_keys, hire, is_refused, manager,
 }
@@ -39,7 +39,7 @@ fn Written.is_refused(self) -> Bool {
 
 test "a bill is entered as pending, adds up, and cancels only its own utility's earlier bills" {
   at_headquarters(() => {
-    _ = january().enter()
+    _ = january_estimate().enter()
     add_depot()
     for wrong in [
       Written { building_id: 2 },
@@ -58,7 +58,11 @@ test "a bill is entered as pending, adds up, and cancels only its own utility's 
 
 test "a line is only added to a pending bill of its meter's building" {
   at_headquarters(() => {
-    _ = (january().enter(), february().enter(), manager().post("/bills/2/reject", ""))
+    _ = (
+      january_estimate().enter(),
+      february_estimate().enter(),
+      manager().post("/bills/2/reject", ""),
+    )
     _ = add_metered_depot()
     for (bill_id, meter_id, is_wrong) in [(1, 2, true), (2, 1, true), (1, 1, false)] {
       expect is_wrong == is_refused([
@@ -73,14 +77,14 @@ test "a line is only added to a pending bill of its meter's building" {
 
 test "neither a bill nor a line is ever deleted" {
   at_headquarters(() => {
-    _ = Draft { ..draft("05-01", []), cancels: [january().enter()] }.enter()
+    _ = notice("05-01", [january_estimate().enter()]).enter()
     expect is_refused(["delete from line"]) and is_refused(["delete from bill where id = 2"])
   })
 }
 
 test "an approval is a manager's" {
   at_headquarters(() => {
-    _ = (january().enter(), hire("cal", "clerk"))
+    _ = (january_estimate().enter(), hire("cal", "clerk"))
     for (account_id, is_wrong) in [(2, true), (1, false)] {
       expect is_wrong == is_refused([
         "update bill set status = 'approved', decided_by = {account_id}",

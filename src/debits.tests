@@ -3,18 +3,19 @@ import keys
 import tasks
 import server/scenarios
 import ./approvals { approve_bill, approved }
-import ./bills { Charge, Draft, actual, draft, estimate, summary }
-import ./ledger { notice }
+import ./bills { Charge, summary }
 import ./payables { open_bills, payables }
 import ./payments { pay }
 import ./settlements { Check, bounce, parts_in }
+import ./testing/drafts {
+  Draft, actual, draft, estimate, february_actual, january_estimate, notice,
+}
 import ./testing/server { add_annex, at_headquarters, fake_keys, manager }
 import ./values { Money }
 
 with scenarios
 with Keys, keys.KeyChecks = fake_keys()
 
-fn bill_e() -> Draft { draft("02-03", [estimate("01-01", "01-31", 500)]) }
 fn bill_r() -> Draft { draft("02-19", [actual("01-01", "01-31", 620)]) }
 
 // Enters a bill, and pays it in full while it's pending.
@@ -28,7 +29,7 @@ fn reported(name: Str) -> Text { manager().get("/buildings/1/report").json_at(na
 
 test "a debit on a pending bill reaches its replacement once an approved bill cancels it" {
   at_headquarters(() => {
-    (e, has_notice) = (debited(bill_e()), each(false, true))
+    (e, has_notice) = (debited(january_estimate(500)), each(false, true))
     if has_notice { _ = approved(notice("02-18", [e])) }
     r = approved(Draft { ..bill_r(), cancels: if has_notice { [] } else { [e] } })
     expect manager().get("/bills/{r}/balance").json_at("carried_in")
@@ -48,7 +49,7 @@ test "a debit on a pending bill reaches its replacement once an approved bill ca
 
 test "a pending bill whose debit is carried supersedes nothing, and receives nothing" {
   at_headquarters(() => {
-    _ = pay(approved(bill_e()), 530)
+    _ = pay(approved(january_estimate(500)), 530)
     rebill = debited(Draft { ..bill_r(), cancels: [1] })
     _ = approved(notice("02-20", [rebill]))
     expect open_bills() == ["1: -30.00", "3: -620.00"]
@@ -62,7 +63,7 @@ test "a pending bill whose debit is carried supersedes nothing, and receives not
 
 test "a debit on a pending bill that's mistyped goes to its copy" {
   at_headquarters(() => {
-    (e, _) = (debited(bill_e()), approved(bill_r()))
+    (e, _) = (debited(january_estimate(500)), approved(bill_r()))
     _ = approved(Draft { ..draft("02-03", [estimate("02-01", "02-28", 500)]), cancels: [e] })
     expect open_bills() == ["2: 620.00"]
   })
@@ -70,7 +71,7 @@ test "a debit on a pending bill that's mistyped goes to its copy" {
 
 test "a debit that's taken back is no longer carried, and its bill can be rejected" {
   at_headquarters(() => {
-    _ = approved(Draft { ..bill_r(), cancels: [debited(bill_e())] })
+    _ = approved(Draft { ..bill_r(), cancels: [debited(january_estimate(500))] })
     expect manager().post("/bills/1/reject", "").text_at("code") == "has_payments"
     expect pay(1, -500, "taken back").status() == 201 and open_bills() == ["2: 620.00"]
     expect manager().post("/bills/1/reject", "").status() == 204 and open_bills() == ["2: 620.00"]
@@ -87,11 +88,9 @@ fn holders() -> List<Text> {
   })
 }
 
-fn bill_f() -> Draft { draft("03-03", [actual("02-01", "02-28", 380)]) }
-
 test "a bill isn't settled while its pending replacement has a debit" {
   at_headquarters(() => {
-    (e, f) = (approved(bill_e()), approved(bill_f()))
+    (e, f) = (approved(january_estimate(500)), approved(february_actual()))
     r = Draft { ..bill_r(), cancels: [e] }.enter()
     expect holders() == ["[]", "[]"]
 
@@ -105,7 +104,7 @@ test "a bill isn't settled while its pending replacement has a debit" {
 
 test "a bill isn't settled while a pending bill for the same days has a debit" {
   at_headquarters(() => {
-    (e, _) = (debited(bill_e()), approved(bill_r()))
+    (e, _) = (debited(january_estimate(500)), approved(bill_r()))
     expect open_bills() == ["2: 620.00"] and holders() == ["[1]"]
     expect summary(Check { amount: 620 }.send()) == "409 held 1"
     expect approve_bill(e).status() == 200
@@ -117,7 +116,7 @@ test "a pending bill only holds its own utility's bills, for its own meter, kind
   at_headquarters(() => {
     add_annex()
     line = actual("01-31", "02-28", 10)
-    _ = (approved(bill_r()), debited(bill_f()))
+    _ = (approved(bill_r()), debited(february_actual()))
     _ = debited(Draft { ..draft("03-04", [line]), utility_id: 2 })
     _ = debited(draft("03-05", [Charge { ..line, meter_id: 2 }, Charge { ..line, kind: :tax }]))
     expect holders() == ["[]"]
@@ -132,9 +131,9 @@ test "a pending bill only holds its own utility's bills, for its own meter, kind
 
 test "a hold is refused after a used reference, and stops no single payment or reversal" {
   at_headquarters(() => {
-    (r, _) = (approved(bill_r()), approved(bill_f()))
+    (r, _) = (approved(bill_r()), approved(february_actual()))
     expect parts_in(Check { amount: 20, reference: "first" }.send()) == ["1: 20.00"]
-    _ = debited(bill_e())
+    _ = debited(january_estimate(500))
     expect Check { amount: 1, bills: [r, r] }.send().text_at("code") == "wrong_bill"
     expect Check { amount: 1, reference: "first" }.send().text_at("code") == "already_entered"
     expect Check { amount: 0 }.send().text_at("code") == "held"
@@ -149,7 +148,7 @@ test "a hold is refused after a used reference, and stops no single payment or r
 
 test "a settlement comes wholly before or after a debit that's recorded at once" {
   at_headquarters(() => {
-    (_, e, payer) = (approved(bill_r()), bill_e().enter(), each(0, 1))
+    (_, e, payer) = (approved(bill_r()), january_estimate(500).enter(), each(0, 1))
     replies = simulate(only: [], () => {
       tasks.map_index(2, i => if i == payer { pay(e, 500) } else { Check { amount: 620 }.send() })
     })

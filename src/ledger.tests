@@ -6,9 +6,13 @@ import server/db
 import server/scenarios
 import server/test_db
 import ./access { test_clerk }
-import ./approvals { approve_bill, approved, every_short_line }
-import ./bills { Charge, Draft, actual, draft, estimate }
+import ./approvals { approve_bill, approved }
+import ./bills { Charge }
 import ./payments { left_to_pay, pay }
+import ./testing/drafts {
+  Draft, actual, correction, draft, estimate, every_short_line, february_estimate, january_estimate,
+  notice,
+}
 import ./testing/server { add_annex, at_headquarters, fake_keys, manager }
 import ./values { Amount, Money }
 
@@ -21,16 +25,14 @@ fn paid(bill: Draft) -> Int {
   id
 }
 
-pub fn notice(issued: Str, cancels: [Int]) -> Draft { Draft { ..draft(issued, []), cancels } }
-
 fn both_months(issued: Str, amount: Amount) -> Draft {
   draft(issued, [actual("01-01", "02-28", amount)])
 }
 
 // These are bills 1 and 2.
 fn pay_two_estimates() {
-  _ = paid(draft("02-03", [estimate("01-01", "01-31", 500)]))
-  _ = paid(draft("03-03", [estimate("02-01", "02-28", 500)]))
+  _ = paid(january_estimate(500))
+  _ = paid(february_estimate(500))
 }
 
 // The notice is bill 3.
@@ -154,7 +156,7 @@ test "the money moves on when the rebill is canceled and billed again in turn" {
 // If bill 4 is approved first, it's on record as what superseded the estimate.
 test "a second rebill gets the money through the first, whichever is approved first" {
   at_headquarters(() => {
-    _ = paid(draft("02-03", [estimate("01-01", "01-31", 500)]))
+    _ = paid(january_estimate(500))
     _ = notice("03-10", [1]).enter()
     _ = draft("03-11", [estimate("01-01", "01-31", 450)]).enter()
     _ = draft("03-20", [actual("01-01", "01-31", 520)]).enter()
@@ -167,7 +169,7 @@ test "a second rebill gets the money through the first, whichever is approved fi
 
 test "a bill that replaced an estimate before its cancellation keeps its share, in either order" {
   at_headquarters(() => {
-    _ = paid(draft("02-03", [estimate("01-01", "01-31", 500)]))
+    _ = paid(january_estimate(500))
     _ = draft("03-03", [actual("01-01", "01-31", 450), actual("02-01", "02-28", 400)]).enter()
     again = draft("03-10", [actual("01-01", "01-31", 470)])
     _ = Draft { ..again, cancels: [1], is_correction: true }.enter()
@@ -175,10 +177,6 @@ test "a bill that replaced an estimate before its cancellation keeps its share, 
 
     expect left_to_pay([1, 2, 3]) == ["0.00", "0.00", "370.00"]
   })
-}
-
-fn correction(issued: Str, line: Charge) -> Draft {
-  Draft { ..draft(issued, [line]), is_correction: true }
 }
 
 // The report's open bills, as "id: left to pay". Each has to match that bill's own balance.
@@ -193,11 +191,11 @@ fn open_bills() -> List<Text> {
 
 test "a corrected rebill gets the money that sits on the notice" {
   at_headquarters(() => {
-    _ = paid(draft("02-03", [estimate("01-01", "01-31", 500)]))
+    _ = paid(january_estimate(500))
     _ = (approved(draft("02-19", [actual("01-01", "01-31", 45)])), approved(notice("02-20", [1])))
     expect open_bills() == ["3: -455.00"]
 
-    _ = approved(correction("03-01", actual("01-01", "01-31", 520)))
+    _ = approved(correction("03-01", [actual("01-01", "01-31", 520)]))
     expect open_bills() == ["4: 20.00"]
     expect carried(4, "in") == `[{"bill_id":2,"amount":45.00},{"bill_id":3,"amount":455.00}]`
     expect carried(3, "out") == `[{"bill_id":4,"amount":455.00}]`
@@ -206,9 +204,9 @@ test "a corrected rebill gets the money that sits on the notice" {
 
 test "a corrected rebill gets the money whether it came before the notice or after" {
   at_headquarters(() => {
-    _ = approved(notice("03-10", [paid(draft("02-03", [estimate("01-01", "01-31", 500)]))]))
+    _ = approved(notice("03-10", [paid(january_estimate(500))]))
     _ = approved(draft(each("03-09", "03-11"), [actual("01-01", "01-31", 45)]))
-    _ = approved(correction("03-20", actual("01-01", "01-31", 520)))
+    _ = approved(correction("03-20", [actual("01-01", "01-31", 520)]))
     expect left_to_pay([2, 4]) == ["0.00", "20.00"]
   })
 }
@@ -227,7 +225,7 @@ fn with_corrected_months(scene: fn()) {
     }
 
     for at, line in months {
-      _ = approved(Draft { ..correction("04-20", line), number: "C{at}" })
+      _ = approved(Draft { ..correction("04-20", [line]), number: "C{at}" })
     }
 
     scene()
@@ -254,9 +252,9 @@ test "a later payment or refund changes where a credit goes" {
 
 test "the money on a bill that isn't canceled goes first to the replacement that's approved first" {
   at_headquarters(() => {
-    _ = paid(draft("02-03", [estimate("01-01", "01-31", 500)]))
+    _ = paid(january_estimate(500))
     _ = draft("03-03", [actual("01-01", "01-31", 450), actual("02-01", "02-28", 400)]).enter()
-    _ = correction("03-10", actual("01-01", "01-31", 470)).enter()
+    _ = correction("03-10", [actual("01-01", "01-31", 470)]).enter()
     (order, open, passed_back) =
       each(([2, 3], "3: 370.00", "[]"), ([3, 2], "2: 370.00", `[{"bill_id":2,"amount":30.00}]`))
     for id in order { expect approve_bill(id).status() == 200 }
@@ -268,7 +266,7 @@ test "the money on a bill that isn't canceled goes first to the replacement that
 
 test "a credit doesn't pay a bill of another family, even if a pending or rejected bill names both" {
   at_headquarters(() => {
-    _ = paid(draft("02-03", [estimate("01-01", "01-31", 500)]))
+    _ = paid(january_estimate(500))
     _ = approved(Draft { ..draft("02-19", [actual("01-01", "01-31", 200)]), cancels: [1] })
     _ = approved(draft("03-03", [actual("02-01", "02-28", 420)]))
     expect open_bills() == ["2: -300.00", "3: 420.00"]

@@ -6,9 +6,10 @@ import random
 import server/scenarios { Reply, kill, start }
 import server/test_db
 import ./approvals { approve_bill }
-import ./bills { Charge, Draft, in_2026, summary }
+import ./bills { Charge, summary }
 import ./payments { pay }
 import ./settlements { Check, bounce, parts_in }
+import ./testing/drafts { Draft, in_2026 }
 import ./testing/server { add_annex, at_headquarters, fake_keys, main_meter, manager }
 import ./values { Kind, Money }
 
@@ -217,11 +218,11 @@ fn enter(edit model: List<Known>, paper: Paper, copy_of: Int? = none) {
     lines,
   }
 
-  var sent = if copy_of is none { typed.send() } else { typed.confirm() }
+  var sent = if copy_of is none { typed.send() } else { typed.send("confirm_canceled=true") }
   canceled = cancels.sum(at => model[at].paper.parts.sum(part => Int(part.cents)))
   if is_allowed and 0 < canceled <= parts.sum(part => max(-Int(part.cents), 0)) {
     expect sent.text_at("code") == "credited_twice"
-    sent = typed.send_with("confirm_canceled=true&confirm_credit=true")
+    sent = typed.send("confirm_canceled=true&confirm_credit=true")
   }
 
   expect sent.status() == if is_allowed { 201 } else { 400 }

@@ -1,8 +1,9 @@
 import keys
 import server/scenarios { Reply }
 import ./approvals { approved }
-import ./bills { Charge, Draft, actual, draft, estimate }
+import ./bills { Charge }
 import ./payments { pay }
+import ./testing/drafts { Draft, actual, april, draft, estimate, may }
 import ./testing/server { add_annex, add_depot, at_headquarters, fake_keys, hire, manager }
 
 with scenarios
@@ -17,9 +18,6 @@ pub fn with_usual_start(scene: fn()) {
     scene()
   })
 }
-
-pub fn april() -> Draft { draft("05-03", [actual("04-01", "04-30", 420)]) }
-pub fn may() -> Draft { draft("06-03", [actual("05-01", "05-31", 380)]) }
 
 // Gives utility 2 a bill for another meter, which holds a credit of 90.00.
 pub fn overpay_rival() -> Int {

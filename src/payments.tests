@@ -1,10 +1,14 @@
 import keys
 import tasks
 import server/scenarios { Reply }
-import ./approvals { approve_bill, approved, february, january, quarter }
-import ./bills { Charge, Draft, actual, draft, estimate, rejected }
+import ./approvals { approve_bill, approved }
+import ./bills { Charge, rejected }
 import ./payables { open_bills }
 import ./settlements { Check, parts_in }
+import ./testing/drafts {
+  Draft, actual, correction, draft, estimate, february_actual, february_estimate, january_estimate,
+  notice, quarter,
+}
 import ./testing/server { at_headquarters, fake_keys, hire, is_refused, manager }
 import ./values { Money }
 
@@ -25,7 +29,7 @@ pub fn left_to_pay(ids: [Int]) -> List<Text> {
 
 test "payments on canceled bills move to their replacement, to the cent" {
   at_headquarters(() => {
-    _ = (pay(approved(january()), 100), pay(approved(february()), 33.33))
+    _ = (pay(approved(january_estimate()), 100), pay(approved(february_estimate()), 33.33))
     rebill = Draft { ..quarter(), cancels: [1, 2] }.enter()
     expect left_to_pay([1, 2]) == ["0.00", "66.67"]
 
@@ -41,7 +45,7 @@ test "payments on canceled bills move to their replacement, to the cent" {
 
 test "a late payment or refund on a superseded bill reaches the last replacement" {
   at_headquarters(() => {
-    _ = (approved(quarter()), approved(january()))
+    _ = (approved(quarter()), approved(january_estimate()))
     _ = approved(Draft { ..draft("05-01", [actual("01-01", "03-31", 80)]), cancels: [1] })
     expect pay(2, 100).status() == 201
     expect left_to_pay([1, 2, 3]) == ["0.00", "0.00", "-20.00"]
@@ -54,10 +58,7 @@ test "a correction of one line carries only what the other lines don't need" {
   at_headquarters(() => {
     tax = Charge { ..actual("01-01", "01-31", 8), kind: :tax }
     _ = pay(approved(draft("02-03", [actual("01-01", "01-31", 100), tax])), 108)
-    _ = approved(Draft {
-      ..draft("02-20", [actual("01-01", "01-31", 112.50)]),
-      is_correction: true,
-    })
+    _ = approved(correction("02-20", [actual("01-01", "01-31", 112.50)]))
 
     expect left_to_pay([1, 2]) == ["0.00", "12.50"]
   })
@@ -84,8 +85,8 @@ test "a refund stays on a bill that has a line standing, even one for nothing" {
 
 test "a cancellation with no lines holds the credit until it's replaced in turn" {
   at_headquarters(() => {
-    _ = pay(approved(january()), 100)
-    _ = approved(Draft { ..draft("02-20", []), cancels: [1] })
+    _ = pay(approved(january_estimate()), 100)
+    _ = approved(notice("02-20", [1]))
     expect left_to_pay([1, 2]) == ["0.00", "-100.00"]
     _ = approved(Draft { ..quarter(), cancels: [2] })
     expect left_to_pay([1, 2, 3]) == ["0.00", "0.00", "170.00"]
@@ -94,7 +95,7 @@ test "a cancellation with no lines holds the credit until it's replaced in turn"
 
 test "a payment is recorded once, by a clerk, whether or not its bill is approved yet" {
   at_headquarters(() => {
-    (id, is_approved) = (january().enter(), each(true, false))
+    (id, is_approved) = (january_estimate().enter(), each(true, false))
     if is_approved { _ = approve_bill(id) }
     expect hire("fay", "facilities").post("/bills/1/payments", payment(1, "a")).status() == 403
     expect pay(id, 0).status() == 400 and pay(9, 1).status() == 404
@@ -106,7 +107,7 @@ test "a payment is recorded once, by a clerk, whether or not its bill is approve
 
 test "a payment made during its bill's replacement isn't left behind" {
   at_headquarters(() => {
-    _ = (approved(january()), quarter().enter())
+    _ = (approved(january_estimate()), quarter().enter())
     statuses = tasks.map_index(3, i => {
       if i == 1 { approve_bill(2).status() } else { pay(1, 50, "check {i}").status() }
     })
@@ -117,7 +118,7 @@ test "a payment made during its bill's replacement isn't left behind" {
 
 test "a retry doesn't pay twice, even if a reply is lost" {
   at_headquarters(() => {
-    _ = approved(january())
+    _ = approved(january_estimate())
     keyed = manager().with_header("idempotency-key", "k")
     _ = simulate(only: [:lost_reply], () => keyed.post("/bills/1/payments", payment(60, "a")))
     expect keyed.post("/bills/1/payments", payment(60, "a")).status() == 201
@@ -127,7 +128,11 @@ test "a retry doesn't pay twice, even if a reply is lost" {
 
 test "the database itself keeps every payment as it was made" {
   at_headquarters(() => {
-    _ = (pay(approved(january()), 100), rejected(february().enter()), quarter().enter())
+    _ = (
+      pay(approved(january_estimate()), 100),
+      rejected(february_estimate().enter()),
+      quarter().enter(),
+    )
     expect is_refused(["update payment set amount = 99"]) and is_refused(["delete from payment"])
     for id in [1, 2, 3] {
       expect (id == 2) == is_refused([
@@ -140,7 +145,6 @@ test "the database itself keeps every payment as it was made" {
 // ## Payments on a pending bill
 
 fn bill_a() -> Draft { draft("02-03", [actual("01-01", "01-31", 420)]) }
-fn bill_f() -> Draft { draft("03-03", [actual("02-01", "02-28", 380)]) }
 
 fn status_of(id: Int) -> Text { manager().get("/bills/{id}").text_at("bill.status") }
 fn previewed(id: Int, name: Str) -> Text { manager().get("/bills/{id}/preview").json_at(name) }
@@ -182,7 +186,7 @@ test "a pending bill takes several payments and refunds, and their references st
 
 test "a pending rebill's payment joins what's carried to it" {
   at_headquarters(() => {
-    e = approved(draft("02-03", [estimate("01-01", "01-31", 500)]))
+    e = approved(january_estimate(500))
     _ = pay(e, 500)
     r = Draft { ..draft("02-19", [actual("01-01", "01-31", 620)]), cancels: [e] }.enter()
     expect pay(r, 120).status() == 201 and previewed(r, "paid") == "120.00"
@@ -196,7 +200,7 @@ test "a pending rebill's payment joins what's carried to it" {
 
 test "a debit on a bill that's canceled while pending counts the same once that bill is approved" {
   at_headquarters(() => {
-    _ = (pay(january().enter(), 100), approved(Draft { ..quarter(), cancels: [1] }))
+    _ = (pay(january_estimate().enter(), 100), approved(Draft { ..quarter(), cancels: [1] }))
     expect open_bills() == ["2: 170.00"] and reported("balance.left_to_pay") == "170.00"
     expect approve_bill(1).status() == 200
     expect open_bills() == ["2: 170.00"] and reported("balance.left_to_pay") == "170.00"
@@ -208,7 +212,7 @@ test "what's overpaid on a pending bill is a credit once it's approved" {
     a = bill_a().enter()
     expect pay(a, 500).status() == 201
     expect approve_bill(a).status() == 200 and open_bills() == ["1: -80.00"]
-    _ = approved(bill_f())
+    _ = approved(february_actual())
     expect parts_in(Check { amount: 300 }.send()) == ["1: -80.00", "2: 380.00"]
     expect open_bills().is_empty()
   })
@@ -216,7 +220,7 @@ test "what's overpaid on a pending bill is a credit once it's approved" {
 
 test "a settlement can't have a pending bill's reference, and still has no part on it" {
   at_headquarters(() => {
-    (_, p) = (approved(bill_a()), bill_f().enter())
+    (_, p) = (approved(bill_a()), february_actual().enter())
     expect pay(p, 100, "debit 1").status() == 201
     expect Check { amount: 420, reference: "debit 1" }.send().text_at("code") == "already_entered"
     expect Check { amount: 420, bills: [p] }.send().text_at("code") == "wrong_bill"
@@ -257,7 +261,7 @@ fn reject_bill(id: Int) -> Reply { manager().post("/bills/{id}/reject", "") }
 test "a bill is only rejected once its payments have been taken back" {
   at_headquarters(() => {
     (a, amount) = (bill_a().enter(), each(Money(420), Money(0.01), Money(-50)))
-    _ = (pay(a, amount, "debit 1"), pay(bill_f().enter(), -amount))
+    _ = (pay(a, amount, "debit 1"), pay(february_actual().enter(), -amount))
     refused = reject_bill(a)
     expect refused.status() == 409 and refused.text_at("code") == "has_payments"
     expect refused.text_at("error").ends_with("a payment of {-amount}")

@@ -1,8 +1,11 @@
 import keys
 import server/scenarios { Reply }
-import ./approvals { approved, february, january, quarter }
-import ./bills { Charge, Draft, actual, draft }
+import ./approvals { approved }
+import ./bills { Charge }
 import ./payments { pay }
+import ./testing/drafts {
+  Draft, actual, draft, february_estimate, january_estimate, notice, quarter,
+}
 import ./testing/server {
   add_annex, add_depot, add_metered_depot, at_headquarters, fake_keys, hire, main_meter, manager,
 }
@@ -26,7 +29,7 @@ test "unbilled days are found for each kind that a meter should have, while it's
       == ["supply 2026-01-01 2027-02-28"]
     expect periods(manager().get("/buildings/1/report?through=2025-12-31"), "unbilled") == []
 
-    _ = approved(february())
+    _ = approved(february_estimate())
     changes = `"charges":["supply","delivery"],"last_day":"2026-03-10","unit"`
     _ = manager().put("/meters/1", main_meter.replace(`"unit"`, changes))
     expect periods(first_quarter(), "unbilled") == [
@@ -39,7 +42,7 @@ test "unbilled days are found for each kind that a meter should have, while it's
 
 test "a pending bill can bill a day twice, but a pending rebill doesn't" {
   at_headquarters(() => {
-    _ = (approved(january()), february().enter(), quarter().enter())
+    _ = (approved(january_estimate()), february_estimate().enter(), quarter().enter())
     expect periods(first_quarter(), "billed_twice") == []
       and periods(first_quarter(), "unbilled") == []
 
@@ -56,7 +59,7 @@ test "a pending bill can bill a day twice, but a pending rebill doesn't" {
 test "pending bills are taken in order of issue, and not of entry" {
   at_headquarters(() => {
     rebill = quarter().enter()
-    _ = (Draft { ..draft("05-01", []), cancels: [rebill] }.enter(), january().enter())
+    _ = (notice("05-01", [rebill]).enter(), january_estimate().enter())
     expect first_quarter().json_at("pending_bills") == "[3,1,2]"
     expect periods(first_quarter(), "unbilled") == ["supply 2026-01-01 2026-03-31"]
   })
@@ -74,7 +77,11 @@ test "the days that a cancellation doesn't bill again are unbilled" {
 
 test "the balance counts what stands and all that was paid, for one building" {
   at_headquarters(() => {
-    _ = (pay(approved(january()), 150), pay(approved(february()), 150), approved(quarter()))
+    _ = (
+      pay(approved(january_estimate()), 150),
+      pay(approved(february_estimate()), 150),
+      approved(quarter()),
+    )
     _ = approved(Draft { ..draft("05-03", [actual("04-01", "04-30", 80.25)]), utility_id: 2 })
     _ = draft("06-03", [actual("05-01", "05-31", 999)]).enter()
 
@@ -94,7 +101,7 @@ test "the balance counts what stands and all that was paid, for one building" {
 
 test "a report has all of its own building's bills and meters, and none of another's" {
   at_headquarters(() => {
-    _ = (pay(approved(january()), 60), february().enter())
+    _ = (pay(approved(january_estimate()), 60), february_estimate().enter())
     before = first_quarter().body
 
     _ = add_metered_depot()
@@ -113,8 +120,8 @@ test "a report has all of its own building's bills and meters, and none of anoth
 
 test "a meter's history has its lines in order of day, with what became of each" {
   at_headquarters(() => {
-    _ = (approved(february()), approved(quarter()))
-    _ = manager().post("/bills/{january().enter()}/reject", "")
+    _ = (approved(february_estimate()), approved(quarter()))
+    _ = manager().post("/bills/{january_estimate().enter()}/reject", "")
     shown = manager().get("/meters/1/history")
     expect shown.int_at("items.size") == 2 and shown.json_at("items.0.stands") == "true"
     expect shown.int_at("items.1.superseded_by") == 2
@@ -125,7 +132,7 @@ test "a meter's history has its lines in order of day, with what became of each"
 test "a payment on a pending bill counts at once, for its own building and utility" {
   at_headquarters(() => {
     add_depot()
-    _ = (approved(january()), pay(february().enter(), 30))
+    _ = (approved(january_estimate()), pay(february_estimate().enter(), 30))
     rivals = Draft { ..draft("04-03", [actual("03-01", "03-31", 9)]), utility_id: 2 }.enter()
     expect first_quarter().int_at("by_utility.size") == 1
 

@@ -2,10 +2,12 @@ import keys
 import tasks
 import server/scenarios { Reply }
 import ./approvals { approve_bill, approved }
-import ./bills { Charge, Draft, actual, draft, estimate, in_2026 }
-import ./ledger { notice }
-import ./payables { april, may, open_bills, overpay_rival, payables, with_usual_start }
+import ./bills { Charge }
+import ./payables { open_bills, overpay_rival, payables, with_usual_start }
 import ./payments { pay }
+import ./testing/drafts {
+  Draft, actual, april, correction, draft, in_2026, january_estimate, may, notice,
+}
 import ./testing/server { add_metered_depot, at_headquarters, fake_keys, hire, is_refused, manager }
 import ./values { Money }
 
@@ -130,9 +132,9 @@ test "a bill or a credit can be left out" {
 test "parts are carried to later corrections, and stay as they were" {
   with_usual_start(() => {
     first = Check { amount: 120 }.send()
-    _ = approved(Draft { ..draft("05-20", [actual("01-01", "03-31", 1350)]), is_correction: true })
+    _ = approved(correction("05-20", [actual("01-01", "03-31", 1350)]))
     expect open_bills() == ["4: 150.00"]
-    _ = approved(Draft { ..draft("05-21", [actual("04-01", "04-30", 250)]), is_correction: true })
+    _ = approved(correction("05-21", [actual("04-01", "04-30", 250)]))
     expect open_bills() == ["4: 150.00", "5: -170.00"]
 
     expect manager().get("/settlements/1").body == first.body
@@ -143,7 +145,7 @@ test "parts are carried to later corrections, and stay as they were" {
 
 test "credit that's drawn from a notice doesn't pay the rebill as well" {
   at_headquarters(() => {
-    _ = pay(approved(draft("02-03", [estimate("01-01", "01-31", 500)])), 500)
+    _ = pay(approved(january_estimate(500)), 500)
     _ = (approved(notice("02-20", [1])), approved(draft("03-03", [actual("02-01", "02-28", 420)])))
     expect Check { amount: 0 }.parts() == ["2: -420.00", "3: 420.00"]
     expect open_bills() == ["2: -80.00"]
@@ -268,7 +270,7 @@ test "a check that's entered both ways at once is recorded once" {
 
 test "a settlement comes wholly before or after a correction that's approved at once" {
   with_usual_start(() => {
-    id = Draft { ..draft("05-21", [actual("04-01", "04-30", 250)]), is_correction: true }.enter()
+    id = correction("05-21", [actual("04-01", "04-30", 250)]).enter()
     replies = simulate(only: [], () => {
       tasks.map_index(2, i => if i == 0 { Check { amount: 120 }.send() } else { approve_bill(id) })
     })
@@ -369,7 +371,7 @@ test "a reversal leaves alone a single payment that has its reference on another
 
 test "a later settlement stands, though it drew on credit that the reversed one made" {
   at_headquarters(() => {
-    _ = approved(draft("02-03", [estimate("01-01", "01-31", 500)]))
+    _ = approved(january_estimate(500))
     expect Check { amount: 500, reference: "check 6" }.parts() == ["1: 500.00"]
     _ = approved(Draft { ..draft("02-19", [actual("01-01", "01-31", 200)]), cancels: [1] })
     _ = approved(draft("03-03", [actual("02-01", "02-28", 420)]))

@@ -3,11 +3,13 @@ import keys
 import tasks
 import server/scenarios { Reply }
 import ./approvals { approve_bill, approved }
-import ./bills { Charge, Draft, actual, draft, estimate, rejected }
-import ./ledger { notice }
+import ./bills { Charge, rejected }
 import ./payables { open_bills }
 import ./payments { left_to_pay, pay }
 import ./settlements { Check, parts_in }
+import ./testing/drafts {
+  Draft, actual, correction, draft, february_actual, january_estimate, notice,
+}
 import ./testing/server { add_annex, at_headquarters, fake_keys, is_refused, manager }
 
 with scenarios
@@ -16,18 +18,10 @@ with Keys, keys.KeyChecks = fake_keys()
 fn report() -> Reply { manager().get("/buildings/1/report?through=2026-02-28") }
 fn preview(id: Int) -> Reply { manager().get("/bills/{id}/preview") }
 
-fn january_estimate() -> Draft { draft("02-03", [estimate("01-01", "01-31", 500)]) }
-
 // February's bill, with January's days.
 fn mistyped() -> Draft { draft("03-03", [actual("01-01", "01-31", 380)]) }
 
-fn copy_of(id: Int) -> Draft {
-  Draft { ..draft("03-03", [actual("02-01", "02-28", 380)]), cancels: [id] }
-}
-
-fn correction(issued: Str, lines: [Charge]) -> Draft {
-  Draft { ..draft(issued, lines), is_correction: true }
-}
+fn copy_of(id: Int) -> Draft { Draft { ..february_actual(), cancels: [id] } }
 
 // Approves a bill, and returns the lines that this restored, which its preview has to foresee.
 fn restored_by(id: Int) -> Text {
@@ -45,7 +39,7 @@ fn fate(id: Int) -> Text {
 
 test "an estimate that a mistyped bill superseded stands once that's put right, in any order" {
   at_headquarters(() => {
-    _ = (pay(january_estimate().enter(), 500), pay(mistyped().enter(), 380), copy_of(2).enter())
+    _ = (pay(january_estimate(500).enter(), 500), pay(mistyped().enter(), 380), copy_of(2).enter())
     order = each([1, 2, 3], [1, 3, 2], [2, 1, 3], [2, 3, 1], [3, 1, 2], [3, 2, 1])
     for id in order {
       expect report().json_at("unbilled") == "[]" and report().json_at("billed_twice") == "[]"
@@ -81,8 +75,8 @@ test "a copy is refused if a line that it brings back would bill a day twice" {
 
 test "two lines that come back for one day stop the copy, until one of them is canceled" {
   at_headquarters(() => {
-    _ = (approved(january_estimate()), approved(mistyped()))
-    _ = approved(Draft { ..january_estimate(), number: "again" })
+    _ = (approved(january_estimate(500)), approved(mistyped()))
+    _ = approved(Draft { ..january_estimate(500), number: "again" })
     id = copy_of(2).enter()
     expect preview(id).int_at("billed_twice.size") == 1
       and preview(id).json_at("restored") == "[1,3]"
@@ -95,7 +89,7 @@ test "two lines that come back for one day stop the copy, until one of them is c
 
 test "a line doesn't come back if another approved bill supersedes it" {
   at_headquarters(() => {
-    _ = (approved(january_estimate()), approved(mistyped()))
+    _ = (approved(january_estimate(500)), approved(mistyped()))
     _ = approved(correction("03-10", [actual("01-01", "01-31", 520)]))
     expect restored_by(copy_of(2).enter()) == "[]" and fate(1) == "corrected by 3"
   })
@@ -104,7 +98,7 @@ test "a line doesn't come back if another approved bill supersedes it" {
 test "what a mistyped bill cancels stays canceled" {
   at_headquarters(() => {
     _ = (
-      january_estimate().enter(),
+      january_estimate(500).enter(),
       Draft { ..mistyped(), cancels: [1] }.enter(),
       copy_of(2).enter(),
     )
@@ -115,7 +109,7 @@ test "what a mistyped bill cancels stays canceled" {
 
 test "a line stays dropped if the copy was approved before lines came back" {
   at_headquarters(() => {
-    _ = (pay(approved(january_estimate()), 500), approved(mistyped()), copy_of(2).enter())
+    _ = (pay(approved(january_estimate(500)), 500), approved(mistyped()), copy_of(2).enter())
     expect not is_refused([
       "update bill set status = 'approved', decided_by = 1 where id = 3",
       "update line set stands = false, superseded_by = 3, reason = 'canceled' where bill_id = 2",
@@ -127,14 +121,14 @@ test "a line stays dropped if the copy was approved before lines came back" {
     expect restored_by(again) == "[]" and fate(1) == "estimate_replaced by 2"
     expect report().json_at("balance") == `{"owed":380.00,"paid":500.00,"left_to_pay":-120.00}`
 
-    _ = approved(Draft { ..january_estimate(), cancels: [1] })
+    _ = approved(Draft { ..january_estimate(500), cancels: [1] })
     expect report().json_at("unbilled") == "[]" and left_to_pay([4, 5]) == ["380.00", "0.00"]
   })
 }
 
 test "a mistyped bill, its copy and the estimate leave the same lines if they're approved at once" {
   at_headquarters(() => {
-    ids = [january_estimate().enter(), mistyped().enter(), copy_of(2).enter()]
+    ids = [january_estimate(500).enter(), mistyped().enter(), copy_of(2).enter()]
     statuses = simulate(only: [], () => tasks.map(ids, id => approve_bill(id).status()))
     expect statuses == [200, 200, 200]
     expect ids.map(id => fate(id)) == ["stands", "canceled by 3", "stands"]
@@ -161,7 +155,7 @@ test "a bill that was entered on the wrong meter doesn't pay that meter's bill" 
 
 test "a bill that was entered with a canceled bill's days doesn't take that bill's payment" {
   at_headquarters(() => {
-    _ = (pay(approved(january_estimate()), 500), approved(notice("02-20", [1])))
+    _ = (pay(approved(january_estimate(500)), 500), approved(notice("02-20", [1])))
     _ = approved(copy_of(approved(mistyped())))
     _ = approved(draft("03-10", [actual("01-01", "01-31", 520)]))
     expect open_bills() == ["4: 380.00", "5: 20.00"]
