@@ -6,9 +6,8 @@ import server/request_search
 import server/scenarios { anonymous }
 import server/test_db
 import server/two_worlds
-import ./approvals { approve_bill }
 import ./bills { Charge }
-import ./payments { pay }
+import ./testing/calls { approve_bill, pay }
 import ./testing/drafts { Draft, actual, draft, estimate }
 import ./testing/server { add_headquarters, fake_keys, hire, main_meter, manager, with_server }
 import ./values { Kind }
@@ -16,7 +15,8 @@ import ./values { Kind }
 with scenarios
 with Keys, keys.KeyChecks = fake_keys()
 
-// For a test that calls a module's queries itself.
+// For a test that calls a module's queries itself. It's here since no other module can make a
+// Clerk.
 pub fn test_clerk() -> Clerk { Clerk { account_id: 1 } }
 
 // A building with some of everything, and its own people in each role.

@@ -1,9 +1,10 @@
 import keys
 import tasks
-import server/scenarios { Reply }
+import server/scenarios
 import server/test_db
 import ./access { test_clerk }
 import ./bills { Charge }
+import ./testing/calls { approve_bill, approved, preview_bill, reject_bill, reported }
 import ./testing/drafts {
   Draft, actual, correction, draft, estimate, every_short_line, february_estimate, in_2026,
   january_estimate, notice, quarter,
@@ -12,15 +13,6 @@ import ./testing/server { add_annex, at_headquarters, fake_keys, hire, is_refuse
 
 with scenarios
 with Keys, keys.KeyChecks = fake_keys()
-
-pub fn approve_bill(id: Int) -> Reply { manager().post("/bills/{id}/approve", "") }
-
-// Enters a bill and approves it, and returns its id.
-pub fn approved(bill: Draft) -> Int {
-  id = bill.enter()
-  expect approve_bill(id).status() == 200
-  id
-}
 
 fn bills_that_stand() -> List<Text> {
   test_db.rows("select distinct bill_id from line where stands order by 1")
@@ -31,7 +23,7 @@ test "one actual bill takes the place of several estimates" {
   at_headquarters(() => {
     _ = (approved(january_estimate()), approved(february_estimate()))
     id = quarter().enter()
-    previewed = manager().get("/bills/{id}/preview")
+    previewed = preview_bill(id)
     expect previewed.json_at("can_approve") == "true" and bills_that_stand() == ["1", "2"]
 
     expect approve_bill(id).json_at("superseded") == previewed.json_at("superseded")
@@ -72,7 +64,7 @@ test "a late estimate is superseded by a bill that has since been partly correct
     _ = approved(draft("03-03", [actual("01-01", "01-15", 40), actual("01-16", "01-31", 50)]))
     _ = approved(correction("03-10", [actual("01-16", "01-31", 55)]))
     late = january_estimate().enter()
-    expect manager().get("/buildings/1/report").json_at("billed_twice") == "[]"
+    expect reported("billed_twice") == "[]"
     expect approve_bill(late).json_at("superseded")
       == `[{"line_id":4,"by_bill_id":1,"reason":"estimate_replaced"}]`
   })
@@ -113,7 +105,7 @@ test "a day isn't approved twice, even from another utility" {
     for utility_id in [1, 2] {
       id = Draft { ..draft("03-03", [actual("01-31", "02-28", 90)]), utility_id }.enter()
       expect approve_bill(id).text_at("code") == "billed_twice"
-      expect manager().get("/bills/{id}/preview").json_at("billed_twice.0.period")
+      expect preview_bill(id).json_at("billed_twice.0.period")
         == `{"first_day":"2026-01-31","last_day":"2026-01-31","days":1}`
     }
 
@@ -185,7 +177,7 @@ test "an approval loads exactly the related bills, in order of issue" {
     _ = approved(draft("02-05", [actual("01-04", "01-05", 1)]))
     _ = approved(Draft { ..draft("02-03", [actual("01-02", "01-02", 1)]), utility_id: 2 })
     _ = (approved(draft("02-04", [annex])), approved(draft("02-02", [tax])))
-    _ = manager().post("/bills/{draft("02-06", [actual("01-01", "01-06", 1)]).enter()}/reject", "")
+    _ = reject_bill(draft("02-06", [actual("01-01", "01-06", 1)]).enter())
 
     var pending = every_short_line().map(line => {
       Draft { ..draft("03-01", [line]), number: "{line.first_day} {line.last_day}" }.enter()

@@ -1,10 +1,10 @@
 import keys
 import random
 import tasks
-import server/scenarios { Reply }
+import server/scenarios
 import server/test_db
 import ./access { test_clerk }
-import ./approvals { approve_bill, approved }
+import ./testing/calls { approve_bill, approved, rejected, reported, summary }
 import ./testing/drafts { Draft, actual, draft, estimate, in_2026, january_estimate, notice }
 import ./testing/server { add_depot, add_metered_depot, at_headquarters, fake_keys, hire, manager }
 
@@ -81,24 +81,8 @@ test "a bill is entered once, even by two clerks at once, unless the copy cancel
   })
 }
 
-pub fn rejected(id: Int) -> Int {
-  expect manager().post("/bills/{id}/reject", "").status() == 204
-  id
-}
-
-// The status, and for a refusal its code and the ids in its message.
-pub fn summary(reply: Reply) -> Text {
-  if reply.status() == 201 { return "201" }
-  ids = reply.text_at("error").words().filter(word => word.to_int() is not none)
-  "{reply.status()} {reply.text_at("code")} {ids.join(" ")}".trim()
-}
-
 fn number_100(amount: Amount) -> Draft {
   Draft { ..draft("02-03", [actual("01-01", "01-31", amount)]), number: "100" }
-}
-
-fn building_owes() -> Text {
-  manager().get("/buildings/1/report").json_at("balance.left_to_pay")
 }
 
 test "a canceled bill that was rejected is only entered again if the clerk confirms it" {
@@ -110,9 +94,9 @@ test "a canceled bill that was rejected is only entered again if the clerk confi
     expect manager().get("/bills").int_at("items.size") == 2
 
     expect approve_bill(number_100(500).send("confirm_canceled=true").int_at("id")).status() == 200
-    expect building_owes() == "500.00"
+    expect reported("balance.left_to_pay") == "500.00"
     _ = approved(notice("02-21", [3]))
-    expect building_owes() == "0.00"
+    expect reported("balance.left_to_pay") == "0.00"
   })
 }
 
@@ -134,7 +118,7 @@ test "a cancellation has to name the entry that took the place of a mistyped one
     expect summary(notice("02-20", [1]).send()) == "400 cannot_cancel 2"
     expect summary(notice("02-20", [1]).send("confirm_canceled=true")) == "400 cannot_cancel 2"
     _ = approved(notice("02-20", each([2], [1, 2])))
-    expect building_owes() == "0.00"
+    expect reported("balance.left_to_pay") == "0.00"
     expect summary(Draft { ..number_100(5), cancels: [1] }.send()) == "409 already_entered 2"
   })
 }
@@ -143,7 +127,7 @@ test "a rejected bill that wasn't entered again can still be canceled" {
   at_headquarters(() => {
     rebill = Draft { ..draft("02-20", [actual("01-01", "01-31", 500)]), number: "101" }
     _ = approved(Draft { ..rebill, cancels: [rejected(number_100(900).enter())] })
-    expect building_owes() == "500.00"
+    expect reported("balance.left_to_pay") == "500.00"
   })
 }
 
@@ -307,7 +291,7 @@ test "a credit note may have a smaller credit or no lines, or be confirmed" {
     )
 
     expect summary(note.send(flags)) == "201" and approve_bill(2).status() == 200
-    expect manager().get("/buildings/1/report").json_at("balance.owed") == owed
+    expect reported("balance.owed") == owed
   })
 }
 

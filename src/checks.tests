@@ -1,6 +1,6 @@
 import keys
 import server/scenarios { Reply }
-import ./readings { enter_reading }
+import ./testing/calls { enter_reading }
 import ./testing/drafts { Draft, actual, draft }
 import ./testing/server { add_annex, at_headquarters, fake_keys, main_meter, manager }
 import ./values { Kind }

@@ -6,8 +6,7 @@ import server/scenarios
 import server/test_db
 import ./bills
 import ./main
-import ./payments { pay }
-import ./settlements { Check, parts_in }
+import ./testing/calls { Check, parts_in, pay, reject_bill }
 import ./testing/drafts { february_estimate, january_estimate, notice }
 import ./testing/server {
   add_depot, add_metered_depot, at_headquarters, fake_keys, hire, is_refused, manager,
@@ -58,11 +57,7 @@ test "a bill is entered as pending, adds up, and cancels only its own utility's 
 
 test "a line is only added to a pending bill of its meter's building" {
   at_headquarters(() => {
-    _ = (
-      january_estimate().enter(),
-      february_estimate().enter(),
-      manager().post("/bills/2/reject", ""),
-    )
+    _ = (january_estimate().enter(), february_estimate().enter(), reject_bill(2))
     _ = add_metered_depot()
     for (bill_id, meter_id, is_wrong) in [(1, 2, true), (2, 1, true), (1, 1, false)] {
       expect is_wrong == is_refused([

@@ -2,11 +2,11 @@
 import keys
 import tasks
 import server/scenarios
-import ./approvals { approve_bill, approved }
-import ./bills { Charge, summary }
-import ./payables { open_bills, payables }
-import ./payments { pay }
-import ./settlements { Check, bounce, parts_in }
+import ./bills { Charge }
+import ./testing/calls {
+  Check, approve_bill, approved, bounce, open_bills, parts_in, pay, payables, reject_bill, reported,
+  summary,
+}
 import ./testing/drafts {
   Draft, actual, draft, estimate, february_actual, january_estimate, notice,
 }
@@ -24,8 +24,6 @@ fn debited(bill: Draft) -> Int {
   expect pay(id, bill.total, "debit").status() == 201
   id
 }
-
-fn reported(name: Str) -> Text { manager().get("/buildings/1/report").json_at(name) }
 
 test "a debit on a pending bill reaches its replacement once an approved bill cancels it" {
   at_headquarters(() => {
@@ -72,9 +70,9 @@ test "a debit on a pending bill that's mistyped goes to its copy" {
 test "a debit that's taken back is no longer carried, and its bill can be rejected" {
   at_headquarters(() => {
     _ = approved(Draft { ..bill_r(), cancels: [debited(january_estimate(500))] })
-    expect manager().post("/bills/1/reject", "").text_at("code") == "has_payments"
+    expect reject_bill(1).text_at("code") == "has_payments"
     expect pay(1, -500, "taken back").status() == 201 and open_bills() == ["2: 620.00"]
-    expect manager().post("/bills/1/reject", "").status() == 204 and open_bills() == ["2: 620.00"]
+    expect reject_bill(1).status() == 204 and open_bills() == ["2: 620.00"]
   })
 }
 

@@ -6,9 +6,8 @@ import server/db
 import server/scenarios
 import server/test_db
 import ./access { test_clerk }
-import ./approvals { approve_bill, approved }
 import ./bills { Charge }
-import ./payments { left_to_pay, pay }
+import ./testing/calls { approve_bill, approved, left_to_pay, pay, reject_bill }
 import ./testing/drafts {
   Draft, actual, correction, draft, estimate, every_short_line, february_estimate, january_estimate,
   notice,
@@ -137,7 +136,7 @@ test "a bill for another meter or kind, or one that's rejected, gets nothing" {
     add_annex()
     line = actual("01-01", "02-28", 70)
     _ = approved(draft("03-11", [Charge { ..line, meter_id: 2 }, Charge { ..line, kind: :tax }]))
-    _ = manager().post("/bills/{both_months("03-12", 900).enter()}/reject", "")
+    _ = reject_bill(both_months("03-12", 900).enter())
     expect left_to_pay([3, 4]) == ["-1000.00", "140.00"]
   })
 }
@@ -180,7 +179,7 @@ test "a bill that replaced an estimate before its cancellation keeps its share, 
 }
 
 // The report's open bills, as "id: left to pay". Each has to match that bill's own balance.
-fn open_bills() -> List<Text> {
+fn open_in_report() -> List<Text> {
   report = manager().get("/buildings/1/report")
   List.filled_by(report.int_at("open_bills.size"), i => {
     id = report.int_at("open_bills.{i}.bill_id")
@@ -193,10 +192,10 @@ test "a corrected rebill gets the money that sits on the notice" {
   at_headquarters(() => {
     _ = paid(january_estimate(500))
     _ = (approved(draft("02-19", [actual("01-01", "01-31", 45)])), approved(notice("02-20", [1])))
-    expect open_bills() == ["3: -455.00"]
+    expect open_in_report() == ["3: -455.00"]
 
     _ = approved(correction("03-01", [actual("01-01", "01-31", 520)]))
-    expect open_bills() == ["4: 20.00"]
+    expect open_in_report() == ["4: 20.00"]
     expect carried(4, "in") == `[{"bill_id":2,"amount":45.00},{"bill_id":3,"amount":455.00}]`
     expect carried(3, "out") == `[{"bill_id":4,"amount":455.00}]`
   })
@@ -235,18 +234,20 @@ fn with_corrected_months(scene: fn()) {
 test "one month's credit pays the other months of a bill that was split, in order of issue" {
   with_corrected_months(() => {
     expect carried(6, "out") == `[{"bill_id":7,"amount":60.00},{"bill_id":8,"amount":40.00}]`
-    expect open_bills() == ["8: 40.00"]
+    expect open_in_report() == ["8: 40.00"]
   })
 }
 
 test "a later payment or refund changes where a credit goes" {
   with_corrected_months(() => {
     expect pay(7, 60).status() == 201
-    expect carried(6, "out") == `[{"bill_id":8,"amount":80.00}]` and open_bills() == ["6: -20.00"]
+    expect carried(6, "out") == `[{"bill_id":8,"amount":80.00}]`
+      and open_in_report() == ["6: -20.00"]
     expect manager().get("/bills/7/payments").json_at("items.0.amount") == "60.00"
 
     expect pay(6, -90, "refund").status() == 201
-    expect carried(6, "out") == `[{"bill_id":8,"amount":10.00}]` and open_bills() == ["8: 70.00"]
+    expect carried(6, "out") == `[{"bill_id":8,"amount":10.00}]`
+      and open_in_report() == ["8: 70.00"]
   })
 }
 
@@ -260,7 +261,7 @@ test "the money on a bill that isn't canceled goes first to the replacement that
     for id in order { expect approve_bill(id).status() == 200 }
 
     expect carried(1, "out") == "[\{\"bill_id\":{order[0]},\"amount\":500.00}]"
-    expect open_bills().join(" ") == open and carried(3, "out") == passed_back
+    expect open_in_report().join(" ") == open and carried(3, "out") == passed_back
   })
 }
 
@@ -269,13 +270,13 @@ test "a credit doesn't pay a bill of another family, even if a pending or reject
     _ = paid(january_estimate(500))
     _ = approved(Draft { ..draft("02-19", [actual("01-01", "01-31", 200)]), cancels: [1] })
     _ = approved(draft("03-03", [actual("02-01", "02-28", 420)]))
-    expect open_bills() == ["2: -300.00", "3: 420.00"]
+    expect open_in_report() == ["2: -300.00", "3: 420.00"]
 
     both = notice("03-10", [2, 3]).enter()
-    expect open_bills() == ["2: -300.00", "3: 420.00"]
-    expect manager().post("/bills/{both}/reject", "").status() == 204
+    expect open_in_report() == ["2: -300.00", "3: 420.00"]
+    expect reject_bill(both).status() == 204
     _ = approved(notice("03-11", [both]))
-    expect open_bills() == ["2: -300.00", "3: 420.00"]
+    expect open_in_report() == ["2: -300.00", "3: 420.00"]
   })
 }
 

@@ -5,10 +5,10 @@ import keys
 import random
 import server/scenarios { Reply, kill, start }
 import server/test_db
-import ./approvals { approve_bill }
-import ./bills { Charge, summary }
-import ./payments { pay }
-import ./settlements { Check, bounce, parts_in }
+import ./bills { Charge }
+import ./testing/calls {
+  Check, approve_bill, bounce, parts_in, pay, payables, preview_bill, reject_bill, summary,
+}
 import ./testing/drafts { Draft, in_2026 }
 import ./testing/server { add_annex, at_headquarters, fake_keys, main_meter, manager }
 import ./values { Kind, Money }
@@ -144,13 +144,13 @@ fn approve(edit model: List<Known>, at: Int) {
   is_allowed = model[at].state == :pending
     and Item.all.all(item => all_days.all(day => times_approved(tried, item, day) <= 1))
 
-  preview = manager().get("/bills/{at + 1}/preview")
-  if model[at].state == :pending { expect preview.json_at("can_approve") == "{is_allowed}" }
+  previewed = preview_bill(at + 1)
+  if model[at].state == :pending { expect previewed.json_at("can_approve") == "{is_allowed}" }
   reply = approve_bill(at + 1)
   expect reply.status() == if is_allowed { 200 } else { 409 }
   if not is_allowed { return }
 
-  for shown in [preview, reply] {
+  for shown in [previewed, reply] {
     dropped =
       List.filled_by(shown.int_at("superseded.size"), i => shown.int_at("superseded.{i}.line_id"))
     expect dropped.sorted() == only_superseded_in(tried, model)
@@ -476,7 +476,7 @@ test "the server agrees with a plain model" (papers: [Paper; 4], actions: Action
         :enter(paper) => enter(edit model, paper)
         :approve(pick) => if not model.is_empty() { approve(edit model, pick % model.size) }
         :reject(pick) => if edit model.get(pick) is some(bill) {
-          status = manager().post("/bills/{pick + 1}/reject", "").status()
+          status = reject_bill(pick + 1).status()
           expect status == if bill.state == :pending and bill.paid == 0 { 204 } else { 409 }
           if status == 204 { bill.state = :rejected }
         }
@@ -507,10 +507,10 @@ fn debit_some(edit model: List<Known>, edit rng: random.Rng) {
   for at in in_order(model, :pending) {
     cents = rng.below(250) - 50
     if cents == 0 or rng.below(2) == 0 { continue }
-    before = manager().get("/bills/{at + 1}/preview").body
+    before = preview_bill(at + 1).body
     expect pay(at + 1, Money.units(cents), "debit").status() == 201
     model[at].paid += cents
-    expect manager().get("/bills/{at + 1}/preview").body
+    expect preview_bill(at + 1).body
       == before.replace(`"paid":0.00`, "\"paid\":{Money.units(cents)}")
   }
 }
@@ -519,11 +519,11 @@ fn debit_some(edit model: List<Known>, edit rng: random.Rng) {
 fn reject_the_rest(edit model: List<Known>) {
   for at in in_order(model, :pending) {
     if model[at].paid != 0 {
-      expect manager().post("/bills/{at + 1}/reject", "").text_at("code") == "has_payments"
+      expect reject_bill(at + 1).text_at("code") == "has_payments"
       expect pay(at + 1, Money.units(-model[at].paid), "taken back").status() == 201
     }
 
-    expect manager().post("/bills/{at + 1}/reject", "").status() == 204
+    expect reject_bill(at + 1).status() == 204
     model[at].paid = 0
     model[at].state = :rejected
   }
@@ -668,7 +668,7 @@ fn undo(edit model: List<Known>, edit done: List<Settled>, pick: Int) {
 }
 
 fn compare_payables(model: [Known]) {
-  shown = manager().get("/buildings/1/payables")
+  shown = payables()
   var listed = 0
   for is_rival in [false, true] {
     left = left_with(model, is_rival)

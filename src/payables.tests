@@ -1,48 +1,13 @@
 import keys
-import server/scenarios { Reply }
-import ./approvals { approved }
-import ./bills { Charge }
-import ./payments { pay }
-import ./testing/drafts { Draft, actual, april, draft, estimate, may }
-import ./testing/server { add_annex, add_depot, at_headquarters, fake_keys, hire, manager }
+import server/scenarios
+import ./testing/calls {
+  approved, open_bills, overpay_rival, pay, payables, reject_bill, reported, with_usual_start,
+}
+import ./testing/drafts { actual, april, draft, may }
+import ./testing/server { add_depot, at_headquarters, fake_keys, hire, manager }
 
 with scenarios
 with Keys, keys.KeyChecks = fake_keys()
-
-// Bill 1 is an estimate that was paid. Its rebill, 2, holds a credit of 300.00, and 3 is April's.
-pub fn with_usual_start(scene: fn()) {
-  at_headquarters(() => {
-    _ = pay(approved(draft("04-03", [estimate("01-01", "03-31", 1500)])), 1500)
-    _ = approved(Draft { ..draft("04-10", [actual("01-01", "03-31", 1200)]), cancels: [1] })
-    _ = approved(april())
-    scene()
-  })
-}
-
-// Gives utility 2 a bill for another meter, which holds a credit of 90.00.
-pub fn overpay_rival() -> Int {
-  add_annex()
-  line = Charge { ..actual("01-01", "01-31", 10), meter_id: 2 }
-  id = approved(Draft { ..draft("02-03", [line]), utility_id: 2 })
-  expect pay(id, 100).status() == 201
-  id
-}
-
-pub fn payables() -> Reply { manager().get("/buildings/1/payables") }
-
-// Each open bill's id, and what's left to pay on it.
-pub fn open_bills() -> List<Text> {
-  shown = payables()
-  var found = List<Text>()
-  for at in 0..shown.int_at("utilities.size") {
-    for i in 0..shown.int_at("utilities.{at}.open_bills.size") {
-      bill = "utilities.{at}.open_bills.{i}"
-      found.push("{shown.int_at("{bill}.bill_id")}: {shown.json_at("{bill}.left_to_pay")}")
-    }
-  }
-
-  found
-}
 
 fn sums(at: Int) -> List<Text> {
   shown = payables()
@@ -54,9 +19,9 @@ test "a utility is owed its open bills, less its credits" {
     expect sums(0) == ["420.00", "300.00", "120.00"]
     expect open_bills() == ["2: -300.00", "3: 420.00"]
 
-    reported = manager().get("/buildings/1/report").json_at("open_bills.0")
+    in_report = reported("open_bills.0")
     expect payables().json_at("utilities.0.open_bills.0")
-      == reported.trim_suffix("}") + `,"number":"No. 04-10","issued_on":"2026-04-10","held_by":[]}`
+      == in_report.trim_suffix("}") + `,"number":"No. 04-10","issued_on":"2026-04-10","held_by":[]}`
   })
 }
 
@@ -84,7 +49,7 @@ test "a utility is only listed while it has an open or a pending bill in that bu
     add_depot()
     expect manager().get("/buildings/2/payables").json_at("utilities") == "[]"
 
-    _ = manager().post("/bills/2/reject", "")
+    _ = reject_bill(2)
     expect hire("cal", "clerk").get("/buildings/1/payables").json_at("utilities") == "[]"
   })
 }

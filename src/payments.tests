@@ -1,10 +1,11 @@
 import keys
 import tasks
-import server/scenarios { Reply }
-import ./approvals { approve_bill, approved }
-import ./bills { Charge, rejected }
-import ./payables { open_bills }
-import ./settlements { Check, parts_in }
+import server/scenarios
+import ./bills { Charge }
+import ./testing/calls {
+  Check, approve_bill, approved, left_to_pay, open_bills, parts_in, pay, payment, preview_bill,
+  reject_bill, rejected, reported,
+}
 import ./testing/drafts {
   Draft, actual, correction, draft, estimate, february_actual, february_estimate, january_estimate,
   notice, quarter,
@@ -14,18 +15,6 @@ import ./values { Money }
 
 with scenarios
 with Keys, keys.KeyChecks = fake_keys()
-
-fn payment(amount: Money, reference: Str) -> Text {
-  "\{\"amount\":{amount},\"paid_on\":\"2026-12-31\",\"reference\":\"{reference}\"}"
-}
-
-pub fn pay(bill_id: Int, amount: Money, reference: Str = "check 1") -> Reply {
-  manager().post("/bills/{bill_id}/payments", payment(amount, reference))
-}
-
-pub fn left_to_pay(ids: [Int]) -> List<Text> {
-  ids.map(id => manager().get("/bills/{id}/balance").json_at("left_to_pay"))
-}
 
 test "payments on canceled bills move to their replacement, to the cent" {
   at_headquarters(() => {
@@ -147,20 +136,18 @@ test "the database itself keeps every payment as it was made" {
 fn bill_a() -> Draft { draft("02-03", [actual("01-01", "01-31", 420)]) }
 
 fn status_of(id: Int) -> Text { manager().get("/bills/{id}").text_at("bill.status") }
-fn previewed(id: Int, name: Str) -> Text { manager().get("/bills/{id}/preview").json_at(name) }
-fn reported(name: Str) -> Text { manager().get("/buildings/1/report").json_at(name) }
 
 test "a direct debit is recorded while its bill is pending, and pays it on approval" {
   at_headquarters(() => {
     (cal, a) = (hire("cal", "clerk"), bill_a().enter())
-    expect previewed(a, "paid") == "0.00"
+    expect preview_bill(a).json_at("paid") == "0.00"
     debit = cal.post("/bills/{a}/payments", payment(420, "debit 1"))
     expect debit.status() == 201
     expect debit.body
       == `{"id":1,"bill_id":1,"amount":420.00,"paid_on":"2026-12-31","reference":"debit 1","entered_by":2}`
     expect cal.get("/bills/{a}/payments").json_at("items") == "[{debit.body}]"
-    expect status_of(a) == "pending" and previewed(a, "can_approve") == "true"
-    expect previewed(a, "paid") == "420.00"
+    expect status_of(a) == "pending" and preview_bill(a).json_at("can_approve") == "true"
+    expect preview_bill(a).json_at("paid") == "420.00"
     expect cal.get("/bills/{a}/balance").text_at("code") == "not_approved"
 
     expect approve_bill(a).status() == 200
@@ -178,7 +165,7 @@ test "a pending bill takes several payments and refunds, and their references st
     }
 
     expect pay(a, 300, "debit 1").text_at("code") == "already_entered"
-    expect previewed(a, "paid") == "400.00"
+    expect preview_bill(a).json_at("paid") == "400.00"
     expect approve_bill(a).status() == 200 and open_bills() == ["1: 20.00"]
     expect pay(a, 20, "debit 1").text_at("code") == "already_entered"
   })
@@ -189,7 +176,7 @@ test "a pending rebill's payment joins what's carried to it" {
     e = approved(january_estimate(500))
     _ = pay(e, 500)
     r = Draft { ..draft("02-19", [actual("01-01", "01-31", 620)]), cancels: [e] }.enter()
-    expect pay(r, 120).status() == 201 and previewed(r, "paid") == "120.00"
+    expect pay(r, 120).status() == 201 and preview_bill(r).json_at("paid") == "120.00"
 
     expect approve_bill(r).status() == 200 and reported("open_bills") == "[]"
     shown = manager().get("/bills/{r}/balance")
@@ -256,8 +243,6 @@ test "a payment counts whether it comes just before or just after its bill's app
   })
 }
 
-fn reject_bill(id: Int) -> Reply { manager().post("/bills/{id}/reject", "") }
-
 test "a bill is only rejected once its payments have been taken back" {
   at_headquarters(() => {
     (a, amount) = (bill_a().enter(), each(Money(420), Money(0.01), Money(-50)))
@@ -317,11 +302,10 @@ test "payments change nothing in a preview but `paid`, which may be over a billi
   at_headquarters(() => {
     _ = approved(bill_a())
     clashing = draft("03-03", [actual("01-31", "02-28", 90)]).enter()
-    before = manager().get("/bills/{clashing}/preview").body
+    before = preview_bill(clashing).body
     for reference in ["a", "b"] { _ = pay(clashing, 1_000_000_000, reference) }
-    expect manager().get("/bills/{clashing}/preview").body
-      == before.replace(`"paid":0.00`, `"paid":2000000000.00`)
-    expect previewed(clashing, "paid") == "2000000000.00"
+    expect preview_bill(clashing).body == before.replace(`"paid":0.00`, `"paid":2000000000.00`)
+    expect preview_bill(clashing).json_at("paid") == "2000000000.00"
     expect approve_bill(clashing).text_at("code") == "billed_twice"
   })
 }

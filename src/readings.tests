@@ -1,16 +1,13 @@
 import keys
 import tasks
 import server/scenarios { Reply }
+import ./testing/calls { enter_reading }
 import ./testing/server {
   add_annex, add_headquarters, fake_keys, hire, main_meter, manager, with_server,
 }
 
 with scenarios
 with Keys, keys.KeyChecks = fake_keys()
-
-pub fn enter_reading(day: Str, value: Int) -> Reply {
-  manager().put("/meters/1/readings/{day}", "\{\"value\":{value}}")
-}
 
 fn replace_device(day: Str, final_value: Int) -> Reply {
   device = `{"serial":"B2","digits":4,"multiplier":10,"start":3}`

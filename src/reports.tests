@@ -1,8 +1,7 @@
 import keys
 import server/scenarios { Reply }
-import ./approvals { approved }
 import ./bills { Charge }
-import ./payments { pay }
+import ./testing/calls { approved, pay, reject_bill }
 import ./testing/drafts {
   Draft, actual, draft, february_estimate, january_estimate, notice, quarter,
 }
@@ -51,7 +50,7 @@ test "a pending bill can bill a day twice, but a pending rebill doesn't" {
     expect first_quarter().json_at("billed_twice.0.bill_ids") == "[3,4]"
     expect first_quarter().json_at("pending_bills") == "[2,3,4]"
 
-    _ = manager().post("/bills/{april}/reject", "")
+    _ = reject_bill(april)
     expect periods(first_quarter(), "billed_twice") == []
   })
 }
@@ -121,7 +120,7 @@ test "a report has all of its own building's bills and meters, and none of anoth
 test "a meter's history has its lines in order of day, with what became of each" {
   at_headquarters(() => {
     _ = (approved(february_estimate()), approved(quarter()))
-    _ = manager().post("/bills/{january_estimate().enter()}/reject", "")
+    _ = reject_bill(january_estimate().enter())
     shown = manager().get("/meters/1/history")
     expect shown.int_at("items.size") == 2 and shown.json_at("items.0.stands") == "true"
     expect shown.int_at("items.1.superseded_by") == 2

@@ -1,37 +1,17 @@
 import keys
 import tasks
-import server/scenarios { Reply }
-import ./approvals { approve_bill, approved }
+import server/scenarios
 import ./bills { Charge }
-import ./payables { open_bills, overpay_rival, payables, with_usual_start }
-import ./payments { pay }
-import ./testing/drafts {
-  Draft, actual, april, correction, draft, in_2026, january_estimate, may, notice,
+import ./testing/calls {
+  Check, approve_bill, approved, bounce, bounce_body, open_bills, overpay_rival, parts_in, pay,
+  payables, with_usual_start,
 }
+import ./testing/drafts { Draft, actual, april, correction, draft, january_estimate, may, notice }
 import ./testing/server { add_metered_depot, at_headquarters, fake_keys, hire, is_refused, manager }
 import ./values { Money }
 
 with scenarios
 with Keys, keys.KeyChecks = fake_keys()
-
-pub data Check is Json {
-  utility_id: Int = 1,
-  amount: Money,
-  paid_on: Day = in_2026("12-30"),
-  reference: Text = "check 7",
-  bills: List<Int>? = none,
-}
-
-pub fn Check.send(self, building_id: Int = 1) -> Reply {
-  manager().post("/buildings/{building_id}/settlements", json.encode(self))
-}
-
-// Each part's bill and amount.
-pub fn parts_in(reply: Reply) -> List<Text> {
-  List.filled_by(reply.int_at("parts.size"), at => {
-    "{reply.int_at("parts.{at}.bill_id")}: {reply.json_at("parts.{at}.amount")}"
-  })
-}
 
 fn Check.parts(self) -> List<Text> {
   reply = @send()
@@ -313,10 +293,6 @@ test "the database itself has parts add up, on their utility's approved bills fo
   })
 }
 
-const bounced: Str = `{"reversed_on":"2026-12-31"}`
-
-pub fn bounce(id: Int) -> Reply { manager().post("/settlements/{id}/reverse", bounced) }
-
 test "a reversal opens the bills again, and frees the reference" {
   with_usual_start(() => {
     (cal, check) = (hire("cal", "clerk"), Check { amount: 120 })
@@ -324,7 +300,7 @@ test "a reversal opens the bills again, and frees the reference" {
     expect check.refusal() == "409 already_entered"
     expect pay(3, 120, "check 7").text_at("code") == "already_entered"
 
-    reversed = cal.post("/settlements/1/reverse", bounced)
+    reversed = cal.post("/settlements/1/reverse", bounce_body)
     expect reversed.status() == 200 and cal.get("/settlements/1").body == reversed.body
     expect reversed.body
       == first.body.replace(`"parts"`, `"reversed_on":"2026-12-31","reversed_by":2,"parts"`)
@@ -385,7 +361,7 @@ test "a reversal needs a settlement, and a date that a payment could have" {
     expect bounce(1).status() == 404
     _ = Check { amount: 120 }.send()
     for (day, status) in [("2027-03-03", 400), ("1989-12-31", 400), ("1990-01-01", 200)] {
-      body = bounced.replace("2026-12-31", day)
+      body = bounce_body.replace("2026-12-31", day)
       expect manager().post("/settlements/1/reverse", body).status() == status
     }
   })
@@ -414,7 +390,7 @@ test "facilities staff are refused all five routes" {
     }
 
     expect fay.post("/buildings/1/settlements", body).status() == 403
-    expect fay.post("/settlements/1/reverse", bounced).status() == 403
+    expect fay.post("/settlements/1/reverse", bounce_body).status() == 403
   })
 }
 

@@ -2,11 +2,10 @@
 import keys
 import tasks
 import server/scenarios { Reply }
-import ./approvals { approve_bill, approved }
-import ./bills { Charge, rejected }
-import ./payables { open_bills }
-import ./payments { left_to_pay, pay }
-import ./settlements { Check, parts_in }
+import ./bills { Charge }
+import ./testing/calls {
+  Check, approve_bill, approved, left_to_pay, open_bills, parts_in, pay, preview_bill, rejected,
+}
 import ./testing/drafts {
   Draft, actual, correction, draft, february_actual, january_estimate, notice,
 }
@@ -16,7 +15,6 @@ with scenarios
 with Keys, keys.KeyChecks = fake_keys()
 
 fn report() -> Reply { manager().get("/buildings/1/report?through=2026-02-28") }
-fn preview(id: Int) -> Reply { manager().get("/bills/{id}/preview") }
 
 // February's bill, with January's days.
 fn mistyped() -> Draft { draft("03-03", [actual("01-01", "01-31", 380)]) }
@@ -25,7 +23,7 @@ fn copy_of(id: Int) -> Draft { Draft { ..february_actual(), cancels: [id] } }
 
 // Approves a bill, and returns the lines that this restored, which its preview has to foresee.
 fn restored_by(id: Int) -> Text {
-  foreseen = preview(id).json_at("restored")
+  foreseen = preview_bill(id).json_at("restored")
   expect approve_bill(id).json_at("restored") == foreseen
   foreseen
 }
@@ -61,8 +59,8 @@ test "a copy is refused if a line that it brings back would bill a day twice" {
     id = again.enter()
     expect report().json_at("billed_twice")
       == `[{"meter_id":1,"kind":"supply",` + january + `,"bill_ids":[1,3]}]`
-    expect preview(id).json_at("can_approve") == "false"
-    expect preview(id).json_at("billed_twice")
+    expect preview_bill(id).json_at("can_approve") == "false"
+    expect preview_bill(id).json_at("billed_twice")
       == `[{"line_id":3,"other_bill_id":1,"other_line_id":1,` + january + "}]"
     expect approve_bill(id).text_at("code") == "billed_twice"
     expect report().json_at("balance.owed") == "405.00" and fate(1) == "corrected by 2"
@@ -78,8 +76,8 @@ test "two lines that come back for one day stop the copy, until one of them is c
     _ = (approved(january_estimate(500)), approved(mistyped()))
     _ = approved(Draft { ..january_estimate(500), number: "again" })
     id = copy_of(2).enter()
-    expect preview(id).int_at("billed_twice.size") == 1
-      and preview(id).json_at("restored") == "[1,3]"
+    expect preview_bill(id).int_at("billed_twice.size") == 1
+      and preview_bill(id).json_at("restored") == "[1,3]"
     expect approve_bill(id).text_at("code") == "billed_twice"
 
     _ = approved(notice("03-10", [3]))
