@@ -295,6 +295,20 @@ test "a credit note may have a smaller credit or no lines, or be confirmed" {
   })
 }
 
+test "the copy of a bill with a large credit has to be confirmed" {
+  at_headquarters(() => {
+    _ = approved(draft("02-03", [actual("01-01", "01-31", 500), reversal(-300)]))
+    again = Draft {
+      ..draft("02-03", [actual("01-01", "01-31", 520), reversal(-300)]),
+      cancels: [1],
+    }
+
+    expect summary(again.send()) == "409 credited_twice"
+    expect summary(again.send("confirm_credit=true")) == "201"
+    expect approve_bill(2).status() == 200 and reported("balance.owed") == "220.00"
+  })
+}
+
 test "a credit is the last thing to be refused, and each flag lifts only its own refusal" {
   at_headquarters(() => {
     _ = approved(number_100(500))

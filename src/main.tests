@@ -1,6 +1,6 @@
 import keys
 import server/scenarios { anonymous, becomes_true, set_peer }
-import ./testing/server { fake_keys, hire, manager, with_server }
+import ./testing/server { fake_keys, hire, manager, with_server, with_token }
 
 with scenarios
 with Keys, keys.KeyChecks = fake_keys()
@@ -21,6 +21,15 @@ test "the manager shuts out someone who has left" {
     expect manager().get("/accounts").json_at("items.1") == `{"id":2,"name":"ann","role":"clerk"}`
     expect manager().delete("/accounts/2/token").status() == 204
     expect ann.get("/buildings").status() == 401
+  })
+}
+
+test "a token for the admin's account works beside ADMIN_TOKEN, and is revoked without it" {
+  with_server(() => {
+    issued = with_token("issued", manager().post("/accounts/1/token", "").text_at("token"))
+    expect issued.get("/accounts").status() == 200 and manager().get("/accounts").status() == 200
+    expect manager().delete("/accounts/1/token").status() == 204
+    expect issued.get("/accounts").status() == 401 and manager().get("/accounts").status() == 200
   })
 }
 

@@ -9,8 +9,9 @@ import ./testing/server {
 with scenarios
 with Keys, keys.KeyChecks = fake_keys()
 
-fn replace_device(day: Str, final_value: Int) -> Reply {
-  device = `{"serial":"B2","digits":4,"multiplier":10,"start":3}`
+const smaller_dial: Str = `{"serial":"B2","digits":4,"multiplier":10,"start":3}`
+
+fn replace_device(day: Str, final_value: Int, device: Str = smaller_dial) -> Reply {
   body = "\{\"final_value\":{final_value},\"new_device\":{device}}"
   manager().put("/meters/1/replacements/{day}", body)
 }
@@ -73,6 +74,35 @@ test "a replacement isn't lost by accident" {
     expect manager().delete("/meters/1/readings/2026-02-01").status() == 204
     expect manager().delete("/meters/1/readings/2026-02-01").status() == 404
     expect used() == [6_200, 100]
+  })
+}
+
+// Puts in another dial of five digits, which starts at 0.
+fn replace_with_same_dial(day: Str, final_value: Int) -> Reply {
+  replace_device(day, final_value, `{"serial":"B2","digits":5,"start":0}`)
+}
+
+test "a replacement whose final value goes backward is refused until it's confirmed" {
+  with_server(() => {
+    add_headquarters()
+    expect replace_with_same_dial("2026-02-01", 98_000).text_at("code") == "doubtful_rollover"
+    expect replace_with_same_dial("2026-02-01?confirm_rollover=true", 98_000).status() == 204
+    expect enter_reading("2026-03-01", 40).status() == 204
+    expect used() == [99_000, 40]
+  })
+}
+
+test "a replacement is removed if the rollover that this leaves is confirmed" {
+  with_server(() => {
+    add_headquarters()
+    expect manager().put("/meters/1", main_meter.replace("99000", "0")).status() == 200
+    _ = (enter_reading("2026-02-01", 5_000), replace_with_same_dial("2026-02-10", 5_100))
+    _ = enter_reading("2026-03-01", 13)
+
+    path = "/meters/1/readings/2026-02-10"
+    expect manager().delete(path).text_at("code") == "doubtful_rollover"
+    expect manager().delete("{path}?confirm_rollover=true").status() == 204
+    expect used() == [5_000, 95_013]
   })
 }
 

@@ -1,7 +1,7 @@
 import keys
 import server/scenarios { Reply }
 import ./bills { Charge }
-import ./testing/calls { approved, pay, reject_bill }
+import ./testing/calls { approved, pay, reject_bill, reported }
 import ./testing/drafts {
   Draft, actual, draft, february_estimate, january_estimate, notice, quarter,
 }
@@ -128,6 +128,24 @@ test "a meter's history has its lines in order of day, with what became of each"
   })
 }
 
+test "a meter's history comes a page at a time, and has pending lines too" {
+  at_headquarters(() => {
+    _ = draft("04-03", [actual("03-01", "03-31", 90)]).enter()
+    _ = (approved(january_estimate()), approved(draft("02-19", [actual("01-01", "01-31", 110)])))
+
+    path = "/meters/1/history?limit=1"
+    var pages: List<Reply> = [manager().get(path)]
+    for at in 0..2 {
+      pages.push(manager().get("{path}&after={pages[at].text_at("next")}"))
+    }
+
+    expect pages.all(page => page.int_at("items.size") == 1) and not pages[2].contains(`"next":"`)
+    expect pages.map(page => page.int_at("items.0.bill_id")) == [2, 3, 1]
+    expect pages.map(page => page.json_at("items.0.stands")) == ["false", "true", "false"]
+    expect pages[2].text_at("items.0.bill_status") == "pending"
+  })
+}
+
 test "a payment on a pending bill counts at once, for its own building and utility" {
   at_headquarters(() => {
     add_depot()
@@ -143,5 +161,17 @@ test "a payment on a pending bill counts at once, for its own building and utili
         + `{"utility_id":2,"balance":{"owed":0.00,"paid":7.00,"left_to_pay":-7.00}}]`
     expect shown.int_at("open_bills.size") == 1 and shown.json_at("pending_bills") == "[2,3]"
     expect manager().get("/buildings/2/report").json_at("balance.paid") == "0.00"
+  })
+}
+
+test "utilities with only pending bills come in order of id, unless their payments add up to zero" {
+  at_headquarters(() => {
+    _ = pay(Draft { ..january_estimate(), utility_id: 2 }.enter(), 7)
+    _ = pay(february_estimate().enter(), 30)
+    expect [0, 1].map(at => reported("by_utility.{at}.utility_id")) == ["1", "2"]
+
+    _ = pay(quarter().enter(), -30)
+    expect reported("by_utility")
+      == `[{"utility_id":2,"balance":{"owed":0.00,"paid":7.00,"left_to_pay":-7.00}}]`
   })
 }

@@ -5,11 +5,13 @@ import server/scenarios { Reply }
 import ./bills { Charge }
 import ./testing/calls {
   Check, approve_bill, approved, left_to_pay, open_bills, parts_in, pay, preview_bill, rejected,
+  reported,
 }
 import ./testing/drafts {
   Draft, actual, correction, draft, february_actual, january_estimate, notice,
 }
 import ./testing/server { add_annex, at_headquarters, fake_keys, is_refused, manager }
+import ./values { Amount }
 
 with scenarios
 with Keys, keys.KeyChecks = fake_keys()
@@ -68,6 +70,47 @@ test "a copy is refused if a line that it brings back would bill a day twice" {
     _ = rejected(id)
     expect restored_by(Draft { ..again, is_correction: true }.enter()) == "[]"
     expect report().json_at("balance.owed") == "450.00" and fate(1) == "corrected by 4"
+  })
+}
+
+fn on_annex(amount: Amount) -> Charge { Charge { ..actual("01-01", "01-31", amount), meter_id: 2 } }
+
+// Lines 1 and 2 are on two meters. Bill 3 corrects both, and its pending copy, 4, only has the
+// second.
+fn with_slip_on_two_meters(scene: fn()) {
+  at_headquarters(() => {
+    add_annex()
+    _ = (approved(january_estimate(500)), approved(draft("02-04", [on_annex(300)])))
+    _ = approved(correction("03-03", [actual("01-01", "01-31", 450), on_annex(280)]))
+    _ = Draft { ..draft("03-03", [on_annex(290)]), cancels: [3] }.enter()
+    scene()
+  })
+}
+
+test "a clash on one meter keeps a copy from bringing back another meter's line" {
+  with_slip_on_two_meters(() => {
+    shown = preview_bill(4)
+    expect shown.json_at("restored") == "[1,2]" and shown.int_at("billed_twice.size") == 1
+    expect shown.int_at("billed_twice.0.line_id") == 5
+    expect shown.int_at("billed_twice.0.other_line_id") == 2
+
+    expect approve_bill(4).text_at("code") == "billed_twice"
+    expect fate(1) == "corrected by 3" and reported("balance.owed") == "730.00"
+  })
+}
+
+test "a line that passes from a mistyped bill to its copy is neither restored nor superseded" {
+  with_slip_on_two_meters(() => {
+    _ = rejected(4)
+    reply = approve_bill(Draft { ..correction("03-03", [on_annex(290)]), cancels: [3] }.enter())
+    expect reply.json_at("restored") == "[1]"
+    expect reply.json_at("superseded")
+      == `[{"line_id":3,"by_bill_id":5,"reason":"canceled"},`
+        + `{"line_id":4,"by_bill_id":5,"reason":"canceled"}]`
+
+    listed = manager().get("/meters/2/history")
+    expect listed.int_at("items.0.id") == 2 and listed.text_at("items.0.reason") == "corrected"
+    expect listed.int_at("items.0.superseded_by") == 5 and reported("balance.owed") == "790.00"
   })
 }
 
