@@ -31,18 +31,24 @@ def sql(statement):
     subprocess.run(["psql", "-q", os.environ["DATABASE_URL"], "-c", statement], check=True)
 
 
+def insert_bills(building, source, number, issued_on, cancels="'{}'", total=0):
+    """The SQL that enters a pending bill from utility 1 for each row of `source`. The arguments are SQL too."""
+    return f"""
+        insert into bill (building_id, utility_id, number, issued_on, is_correction, cancels, total, entered_by)
+        select {building}, 1, {number}, {issued_on}, false, {cancels}, {total}, 1 from {source}"""
+
+
 def add_billed_meters(meters, months):
     """Adds a building where each meter has its own bill every month through 2025, approved and paid."""
     building = call("POST", "/buildings", dict(name=f"{meters} meters"))["id"]
     first_day, own = f"date '2026-01-01' - interval '{months} months'", f"building_id = {building}"
+    each_month = f"generate_series(1, {months}) n, meter where {own} order by n, meter.id"
     sql(f"""
         insert into meter (building_id, name, unit, charges, first_day, serial, digits, multiplier, start)
         select {building}, n, 'kWh', '{{supply,delivery,tax}}', {first_day}, 's', 5, 1, 0
         from generate_series(1, {meters}) n;
 
-        insert into bill (building_id, utility_id, number, issued_on, is_correction, cancels, total, entered_by)
-        select {building}, 1, meter.id, {first_day} + n * interval '1 month', false, '{{}}', 30, 1
-        from generate_series(1, {months}) n, meter where {own} order by n, meter.id;
+        {insert_bills(building, each_month, "meter.id", f"{first_day} + n * interval '1 month'", total=30)};
 
         insert into line (bill_id, meter_id, kind, first_day, last_day, is_estimated, amount)
         select id, number::bigint, kind, issued_on - interval '1 month', issued_on - 1, false, 10

@@ -3,7 +3,7 @@
 import datetime
 from concurrent.futures import ThreadPoolExecutor
 from decimal import Decimal
-from harness import best_time, call, running_server, sql, timed
+from harness import best_time, call, insert_bills, running_server, sql, timed
 
 KINDS = ["supply", "delivery", "demand", "service", "tax"]
 METERS, MONTHS = 100, 120  # Each month's bill has the most lines allowed.
@@ -55,8 +55,7 @@ def ten_years_of_estimates_and_one_rebill():
 
     # A backlog of cancellations mustn't be compared with every line.
     usual = best_time("GET", report)
-    sql("""insert into bill (building_id, utility_id, number, issued_on, is_correction, cancels, total, entered_by)
-           select 1, 1, 'notice ' || n, '2026-01-01', false, '{1}', 0, 1 from generate_series(1, 4000) n""")
+    sql(insert_bills(1, "generate_series(1, 4000) n", "'notice ' || n", "'2026-01-01'", cancels="array[1]"))
     assert len(timed("report with 4,000 pending cancellations", "GET", report)["unbilled"]) == 500
     assert best_time("GET", report) < 8 * usual
     sql("update bill set status = 'rejected', decided_by = 1 where status = 'pending'")
@@ -144,8 +143,7 @@ def one_family_of_12_000_bills():
     first = approve("F", [line], building_id=building)
 
     # Half of the notices hold a credit of 2.00, and the others have 3.00 left to pay.
-    sql(f"""insert into bill (building_id, utility_id, number, issued_on, is_correction, cancels, total, entered_by)
-            select {building}, 1, n, '2026-01-02', false, '{{{first}}}', 0, 1 from generate_series(1, 12000) n""")
+    sql(insert_bills(building, "generate_series(1, 12000) n", "n", "'2026-01-02'", cancels=f"array[{first}]"))
     sql(f"""update bill set status = 'approved', decided_by = 1 where id > {first};
             update line set stands = false, superseded_by = {first + 1}, reason = 'canceled' where bill_id = {first};
             insert into payment (bill_id, amount, paid_on, reference, entered_by)
@@ -161,8 +159,7 @@ def one_settlement_of_12_000_bills():
     own = f"building_id = {building}"
 
     # Half of the bills hold a credit of 2.00, and the others have 3.00 left to pay.
-    sql(f"""insert into bill (building_id, utility_id, number, issued_on, is_correction, cancels, total, entered_by)
-            select {building}, 1, n, '2026-01-02', false, '{{}}', 0, 1 from generate_series(1, 12000) n""")
+    sql(insert_bills(building, "generate_series(1, 12000) n", "n", "'2026-01-02'"))
     sql(f"""insert into payment (bill_id, amount, paid_on, reference, entered_by)
             select id, 2 - id % 2 * 5, '2026-01-02', 'r', 1 from bill where {own}""")
     shown = timed("report with 12,000 pending bills paid", "GET", f"/buildings/{building}/report")
@@ -192,9 +189,7 @@ def five_hundred_bills_entered_again_and_again():
     last = first + 11_999
 
     # Each has 24 entries, of which only the last isn't rejected.
-    columns = "building_id, utility_id, number, issued_on, is_correction, cancels, total, entered_by"
-    sql(f"""insert into bill ({columns})
-            select {building}, 1, n % 500, '2026-01-01', false, '{{}}', 0, 1 from generate_series(0, 11999) n""")
+    sql(insert_bills(building, "generate_series(0, 11999) n", "n % 500", "'2026-01-01'"))
     sql(f"update bill set status = 'rejected', decided_by = 1 where id between {first} and {last - 500}")
 
     notice = dict(building_id=building, utility_id=1, number="N", issued_on="2026-01-02", total=0, lines=[])
@@ -203,8 +198,7 @@ def five_hundred_bills_entered_again_and_again():
     assert refused["code"] == "cannot_cancel" and refused["error"].endswith(f"bill {current[0]}")
     id = timed("cancel the current ones", "POST", "/bills", dict(notice, cancels=current))["id"]
 
-    sql(f"""insert into bill ({columns})
-            select {building}, 1, 'N' || n, '2026-01-02', false, array{current}, 0, 1 from generate_series(1, 1000) n""")
+    sql(insert_bills(building, "generate_series(1, 1000) n", "'N' || n", "'2026-01-02'", cancels=f"array{current}"))
     call("POST", f"/bills/{current[-1]}/reject")
     again = dict(notice, number="499", issued_on="2026-01-01", cancels=current[:1])
     refused = timed("enter a bill that 1,000 others cancel", "POST", "/bills", again, expect=(409,))

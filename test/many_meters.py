@@ -1,7 +1,7 @@
 #!/usr/bin/env python3
 """Checks that no route's time grows faster than the bills, where each meter has bills of its own."""
 import timeit
-from harness import add_billed_meters, call, running_server, sql
+from harness import add_billed_meters, call, insert_bills, running_server, sql
 
 FEW, MANY = 250, 2000
 
@@ -10,20 +10,14 @@ def add_troubled_building(meters):
     """Gives each meter a canceled bill, a mistyped one, a pending copy and a pending debit."""
     building = add_billed_meters(meters, months=6)
     own = f"building_id = {building}"
-    columns = "building_id, utility_id, number, issued_on, is_correction, cancels, total, entered_by"
+
+    def cancel_bills(dated, issued_on):
+        sql(insert_bills(building, f"bill where {own} and issued_on in ({dated})", "number", issued_on, "array[id]"))
+
+    cancel_bills("'2025-08-01', '2025-09-01'", "issued_on")
+    cancel_bills("'2025-10-01'", "'2026-02-01'")
+    cancel_bills("'2025-11-01'", "'2026-02-02'")
     sql(f"""
-        insert into bill ({columns})
-        select {building}, 1, number, issued_on, false, array[id], 0, 1
-        from bill where {own} and issued_on in ('2025-08-01', '2025-09-01');
-
-        insert into bill ({columns})
-        select {building}, 1, number, '2026-02-01', false, array[id], 0, 1
-        from bill where {own} and issued_on = '2025-10-01';
-
-        insert into bill ({columns})
-        select {building}, 1, number, '2026-02-02', false, array[id], 0, 1
-        from bill where {own} and issued_on = '2025-11-01';
-
         insert into payment (bill_id, amount, paid_on, reference, entered_by)
         select id, 1, issued_on, 'debit', 1 from bill where {own} and issued_on = '2026-02-02'""")
     sql(f"""
