@@ -70,10 +70,12 @@ test "a late estimate is superseded by a bill that has since been partly correct
   })
 }
 
-test "an estimate that a mistyped bill superseded can be entered again, once that's put right" {
+test "an estimate that came back by itself is charged once, if a clerk also enters a copy of it" {
   at_headquarters(() => {
     _ = (approved(january_estimate()), approved(draft("03-03", [actual("01-01", "02-28", 90)])))
     _ = approved(Draft { ..draft("03-03", [actual("02-01", "02-28", 90)]), cancels: [2] })
+    expect bills_that_stand() == ["1", "3"]
+
     again = Draft { ..january_estimate(), cancels: [1] }.enter()
     expect manager().get("/buildings/1/report?through=2026-02-28").json_at("unbilled") == "[]"
     expect approve_bill(again).status() == 200 and bills_that_stand() == ["3", "4"]

@@ -2,7 +2,8 @@
 // the bill that it was made on, and this works out afresh where the money now counts.
 import ./values { Money }
 
-// An approved bill, in a list that has each bill before its replacements.
+// A bill whose payments are carried: an approved one, or a paid pending one that an approved bill
+// cancels. It's in a list that has each bill before its replacements.
 pub data Debt {
   total: Money,
   owed: Money?,  // The sum of its lines that stand, or none if no line does.
@@ -12,13 +13,13 @@ pub data Debt {
 
 pub data Move { from: Size, to: Size, amount: Money }
 
-// `held` has what counts as paid on each bill.
-pub data Settlement { held: List<Money>, moves: List<Move> }
+// `counted` has what counts as paid on each bill.
+pub data Outcome { counted: List<Money>, moves: List<Move> }
 
 // What a bill that has a replacement passes on. While any of its lines stand, it pays those first.
-fn Debt.surplus(self, held: Money) -> Money {
-  owed = @owed else return held
-  max(held - max(owed, 0), 0)
+fn Debt.surplus(self, counted: Money) -> Money {
+  owed = @owed else return counted
+  max(counted - max(owed, 0), 0)
 }
 
 pub spec fn net_carried(moves: [Move], at: Int) -> Money {
@@ -40,10 +41,10 @@ spec fn carried(moves: [Move], from: Int, to: Int) -> Money {
   moves.sum(move => if move.from == from and move.to == to { move.amount } else { 0 })
 }
 
-spec fn is_cleared(debt: Debt, held: Money) -> Bool {
+spec fn is_cleared(debt: Debt, counted: Money) -> Bool {
   debt.replacements.is_empty() or match debt.owed {
-    none => held == 0
-    some(owed) => held <= max(owed, 0)
+    none => counted == 0
+    some(owed) => counted <= max(owed, 0)
   }
 }
 
@@ -80,7 +81,7 @@ pub fn in_order(take positions: List<Size>) -> List<Size> {
   positions
 }
 
-pub fn settle(debts: [Debt]) -> Settlement {
+pub fn pass_on(debts: [Debt]) -> Outcome {
   require every at, debt in debts {
     every to in debt.replacements { at < to < debts.size }
   }
@@ -88,14 +89,14 @@ pub fn settle(debts: [Debt]) -> Settlement {
   proved require every debt in debts { is_ascending(debt.replacements) }
 
   // Not a cent is lost or made up.
-  claim result.held.size == debts.size and result.held.sum() == debts.sum(debt => debt.paid)
+  claim result.counted.size == debts.size and result.counted.sum() == debts.sum(debt => debt.paid)
 
   // A canceled bill keeps nothing, and one that's partly superseded no more than it still charges.
-  claim every at, debt in debts { is_cleared(debt, result.held[at]) }
+  claim every at, debt in debts { is_cleared(debt, result.counted[at]) }
 
   // Nor does it pass on money that its own lines need.
   claim every at, debt in debts {
-    result.held[at] == keeps(debt, debt.paid + carried_in(result.moves, at, at))
+    result.counted[at] == keeps(debt, debt.paid + carried_in(result.moves, at, at))
   }
 
   claim every from, debt in debts {
@@ -107,29 +108,32 @@ pub fn settle(debts: [Debt]) -> Settlement {
     move.from < debts.size and debts[move.from].replacements.has(move.to)
   }
 
-  claim every at, debt in debts { result.held[at] == debt.paid + net_carried(result.moves, at) }
+  claim every at, debt in debts {
+    result.counted[at] == debt.paid + net_carried(result.moves, at)
+  }
 
-  var held = debts.map(debt => debt.paid), moves = List<Move>()
+  var counted = debts.map(debt => debt.paid), moves = List<Move>()
   for from, debt in debts {
     // Money only moves forward, so a bill that has been cleared stays so.
-    invariant held.size == debts.size and every at in 0..from { is_cleared(debts[at], held[at]) }
+    invariant counted.size == debts.size
+      and every at in 0..from { is_cleared(debts[at], counted[at]) }
     invariant every move in moves { move.from < from and move.from < move.to }
     invariant every at in from..debts.size {
-      held[at] == debts[at].paid + carried_in(moves, at, from)
+      counted[at] == debts[at].paid + carried_in(moves, at, from)
     }
 
     invariant every at in 0..from {
-      held[at] == keeps(debts[at], debts[at].paid + carried_in(moves, at, at))
+      counted[at] == keeps(debts[at], debts[at].paid + carried_in(moves, at, at))
     }
 
     invariant every at in 0..from {
       every to in debts[at].replacements { has_share(debts, moves, at, to) }
     }
 
-    spec received = held[from]
+    spec received = counted[from]
     for rank, to in debt.replacements {
-      invariant every at in 0..debts.size { held[at] == debts[at].paid + net_carried(moves, at) }
-      invariant rank < debt.replacements.size or is_cleared(debt, held[from])
+      invariant every at in 0..debts.size { counted[at] == debts[at].paid + net_carried(moves, at) }
+      invariant rank < debt.replacements.size or is_cleared(debt, counted[from])
       invariant every move in moves {
         move.from < move.to
           and (move.from < from
@@ -138,14 +142,14 @@ pub fn settle(debts: [Debt]) -> Settlement {
 
       invariant received == debt.paid + carried_in(moves, from, from)
       invariant every at in from + 1..debts.size {
-        held[at] == debts[at].paid + carried_in(moves, at, from + 1)
+        counted[at] == debts[at].paid + carried_in(moves, at, from + 1)
       }
 
-      invariant held[from] == received - carried_out(moves, from, debts.size)
-      invariant keeps(debt, held[from]) == keeps(debt, received)
-      invariant rank < debt.replacements.size or held[from] == keeps(debt, received)
+      invariant counted[from] == received - carried_out(moves, from, debts.size)
+      invariant keeps(debt, counted[from]) == keeps(debt, received)
+      invariant rank < debt.replacements.size or counted[from] == keeps(debt, received)
       invariant every at in 0..from {
-        held[at] == keeps(debts[at], debts[at].paid + carried_in(moves, at, at))
+        counted[at] == keeps(debts[at], debts[at].paid + carried_in(moves, at, at))
       }
 
       invariant every at in 0..from {
@@ -159,16 +163,16 @@ pub fn settle(debts: [Debt]) -> Settlement {
       prove carried(moves, from, to) == 0
 
       // If there are several, each is paid up to its total, and the last takes what's left.
-      surplus = debt.surplus(held[from])
+      surplus = debt.surplus(counted[from])
       is_last = rank == debt.replacements.size - 1
-      amount = if is_last { surplus } else { max(min(surplus, debts[to].total - held[to]), 0) }
+      amount = if is_last { surplus } else { max(min(surplus, debts[to].total - counted[to]), 0) }
       if amount != 0 {
-        held[from] -= amount
-        held[to] += amount
+        counted[from] -= amount
+        counted[to] += amount
         moves.push(Move { from, to, amount })
       }
     }
   }
 
-  Settlement { held, moves }
+  Outcome { counted, moves }
 }

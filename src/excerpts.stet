@@ -46,8 +46,8 @@ fn involved(cancelers: [List<Size>], lines_at: Map<Size, List<Placed>>) -> List<
     result.has(to) == (lines_at.has(to) or any at, _ in lines_at { cancelers[at].has(to) })
   }
 
-  holders = lines_at.keys()
-  carry.in_order(holders.flat_map(at => cancelers[at]) + holders)
+  charging = lines_at.keys()
+  carry.in_order(charging.flat_map(at => cancelers[at]) + charging)
 }
 
 fn lines_of(lines_at: Map<Size, List<Placed>>, at: Size) -> List<Line> {

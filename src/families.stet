@@ -55,9 +55,9 @@ fn of_all(debts: [Debt]) -> List<Size> {
 }
 
 // `left` has what's then left to pay on each bill.
-pub data Settled { left: List<Money>, moves: List<Move> }
+pub data Shared { left: List<Money>, moves: List<Move> }
 
-// Whether a bill is no further from settled than it was, and hasn't gone past that.
+// Whether a bill is no further from zero than it was, and hasn't gone past that.
 spec fn is_nearer(left: Money, due: Money) -> Bool { min(due, 0) <= left <= max(due, 0) }
 
 // Whether a credit paid a bill of its family, with no earlier credit or debt there left waiting.
@@ -85,7 +85,7 @@ spec fn are_in_order(moves: [Move], family: [Size]) -> Bool {
 }
 
 // `due` has what's left to pay on each bill, which is negative for a credit.
-fn share_credits(due: [Money], family: [Size]) -> Settled {
+fn share_credits(due: [Money], family: [Size]) -> Shared {
   proved require family.size == due.size and every first in family { first < due.size }
 
   // The moves account for every change.
@@ -98,7 +98,9 @@ fn share_credits(due: [Money], family: [Size]) -> Settled {
 
   // No family is left with both a credit and something to pay.
   claim every a, asking in result.left {
-    every b, holding in result.left { not (family[a] == family[b] and asking > 0 and holding < 0) }
+    every b, in_credit in result.left {
+      not (family[a] == family[b] and asking > 0 and in_credit < 0)
+    }
   }
 
   // Each family's bills that have something left to pay, with the earliest on top.
@@ -133,15 +135,15 @@ fn share_credits(due: [Money], family: [Size]) -> Settled {
     }
   }
 
-  Settled { left, moves }
+  Shared { left, moves }
 }
 
-fn left_after(debts: [Debt], carried: carry.Settlement) -> List<Money> {
-  proved require carried.held.size == debts.size
+fn left_after(debts: [Debt], carried: carry.Outcome) -> List<Money> {
+  proved require carried.counted.size == debts.size
   claim result.size == debts.size
-    and every at, debt in debts { result[at] == (debt.owed else 0) - carried.held[at] }
+    and every at, debt in debts { result[at] == (debt.owed else 0) - carried.counted[at] }
 
-  List.filled_by(debts.size, at => (debts[at].owed else 0) - carried.held[at])
+  List.filled_by(debts.size, at => (debts[at].owed else 0) - carried.counted[at])
 }
 
 spec fn unpaid(debt: Debt) -> Money { (debt.owed else 0) - debt.paid }
@@ -156,13 +158,13 @@ spec fn family_gain(debts: [Debt], left: [Money], member: Int) -> Money {
 }
 
 // Carries the payments, and then shares the credits that are left.
-pub fn settle(debts: [Debt]) -> Settled {
+pub fn carry_and_share(debts: [Debt]) -> Shared {
   proved require every at, debt in debts {
     carry.is_ascending(debt.replacements) and every to in debt.replacements { at < to < debts.size }
   }
 
   claim {
-    first = carry.settle(debts)
+    first = carry.pass_on(debts)
     second = share_credits(left_after(debts, first), of_all(debts))
     result.left == second.left and result.moves == first.moves + second.moves
   }
@@ -173,7 +175,9 @@ pub fn settle(debts: [Debt]) -> Settled {
 
   // No bill has something left to pay while another in its family holds a credit.
   claim every a, asking in result.left {
-    every b, holding in result.left { not (are_kin(debts, a, b) and asking > 0 and holding < 0) }
+    every b, in_credit in result.left {
+      not (are_kin(debts, a, b) and asking > 0 and in_credit < 0)
+    }
   }
 
   // Money never leaves a family.
@@ -185,19 +189,19 @@ pub fn settle(debts: [Debt]) -> Settled {
     if debt.owed is none and not debt.replacements.is_empty() { result.left[at] == 0 }
   }
 
-  (carried, family) = (carry.settle(debts), of_all(debts))
+  (carried, family) = (carry.pass_on(debts), of_all(debts))
   shared = share_credits(left_after(debts, carried), family)
   prove every move in carried.moves { are_kin(debts, move.from, move.to) }
   prove every move in shared.moves { are_kin(debts, move.from, move.to) }
-  settled = Settled { left: shared.left, moves: carried.moves + shared.moves }
-  prove every move in settled.moves { are_kin(debts, move.from, move.to) }
+  whole = Shared { left: shared.left, moves: carried.moves + shared.moves }
+  prove every move in whole.moves { are_kin(debts, move.from, move.to) }
   prove every at, debt in debts {
-    settled.left[at] == unpaid(debt) - net_carried(settled.moves, at)
+    whole.left[at] == unpaid(debt) - net_carried(whole.moves, at)
   }
 
-  prove every member in 0..debts.size { family_gain(debts, settled.left, member) == 0 } by {
-    moves_cancel_out(settled.moves, family, family[member])
+  prove every member in 0..debts.size { family_gain(debts, whole.left, member) == 0 } by {
+    moves_cancel_out(whole.moves, family, family[member])
   }
 
-  settled
+  whole
 }

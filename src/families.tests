@@ -20,9 +20,9 @@ test "credits pay in order of issue, and what remains stays on the last" {
 }
 
 test "a bill's own negative lines are a credit too" {
-  expect settle([bill(100, 0, [1]), bill(-30, 0)]).left == [70, 0]
+  expect carry_and_share([bill(100, 0, [1]), bill(-30, 0)]).left == [70, 0]
 }
 
 test "nothing moves in a family that has only credits, or only something to pay" {
-  expect share_credits([-1, 2, -3, 4], [0, 1, 0, 1]).moves == [] and settle([]).moves == []
+  expect share_credits([-1, 2, -3, 4], [0, 1, 0, 1]).moves == [] and carry_and_share([]).moves == []
 }

@@ -196,14 +196,14 @@ fn work_out(sums: [Sums], lines: [Line], mistyped: Set<Int>) -> List<Balance> {
   }
 
   claim every at, it in result {
-    it.left_to_pay == families.settle(as_debts(sums, lines, mistyped)).left[at]
+    it.left_to_pay == families.carry_and_share(as_debts(sums, lines, mistyped)).left[at]
   }
 
   // No bill has something left to pay while another in its family holds a credit.
   claim every a, asking in result {
-    every b, holding in result {
+    every b, in_credit in result {
       if families.are_kin(as_debts(sums, lines, mistyped), a, b) {
-        not (asking.left_to_pay > 0 and holding.left_to_pay < 0)
+        not (asking.left_to_pay > 0 and in_credit.left_to_pay < 0)
       }
     }
   }
@@ -223,7 +223,7 @@ fn work_out(sums: [Sums], lines: [Line], mistyped: Set<Int>) -> List<Balance> {
   }
 
   debts = as_debts(sums, lines, mistyped)
-  settled = families.settle(debts)
+  shared = families.carry_and_share(debts)
   spec utilities = sums.map(it => it.bill.utility_id)
   prove families.keeps_together(debts, utilities)
   var found = sums.map(it => Balance {
@@ -234,13 +234,13 @@ fn work_out(sums: [Sums], lines: [Line], mistyped: Set<Int>) -> List<Balance> {
     left_to_pay: (it.owed else 0) - it.paid,
   })
 
-  for done, move in settled.moves {
+  for done, move in shared.moves {
     invariant found.size == sums.size and every at, it in sums {
       found[at].bill_id == it.bill.id.value
         and found[at].utility_id == it.bill.utility_id
         and found[at].owed == (it.owed else 0)
         and found[at].paid_directly == it.paid
-        and found[at].left_to_pay == unpaid(it) - carry.net_carried(settled.moves[..done], at)
+        and found[at].left_to_pay == unpaid(it) - carry.net_carried(shared.moves[..done], at)
     }
 
     invariant every it in found {
@@ -260,7 +260,7 @@ fn work_out(sums: [Sums], lines: [Line], mistyped: Set<Int>) -> List<Balance> {
     found[move.to].left_to_pay -= move.amount
   }
 
-  prove every at, it in found { it.left_to_pay == settled.left[at] }
+  prove every at, it in found { it.left_to_pay == shared.left[at] }
   found
 }
 

@@ -27,7 +27,7 @@ import ./utilities
 // Transactions are read committed, so in every route these calls have to follow a lock.
 claim before access.editable_readings(_) inside db.change { meters.lock returned _ }
 claim before access.editable_payments(_) inside db.change { buildings.lock returned _ }
-claim before payments.holding(_, _) inside db.change { buildings.lock returned _ }
+claim before payments.using_reference(_, _) inside db.change { buildings.lock returned _ }
 claim before approvals.decide(_, _, _, _) inside db.change { buildings.lock returned _ }
 
 fn add_routes(edit router: http.Router<Text>) {

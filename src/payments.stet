@@ -66,7 +66,7 @@ pub fn total(clerk: Clerk, edit tx: Tx, bill_id: Int) -> Money {
 }
 
 // The payments that keep a reference from being used again. A reversed settlement's don't.
-pub fn holding(clerk: Clerk, reference: Str) -> sql.Rows<Payments> {
+pub fn using_reference(clerk: Clerk, reference: Str) -> sql.Rows<Payments> {
   access.payments(clerk).where("""
     reference = {reference} and not exists (
       select 1 from {access.settlements(clerk)}
@@ -83,7 +83,7 @@ fn record(clerk: Clerk, edit tx: Tx, id: Int, new: NewPayment) -> Created<Paymen
   error.check(not values.is_future(new.paid_on), "paid_on hasn't come yet")
   lock_payable(clerk, edit tx, id)
 
-  if tx.one<Int>("select id from {holding(clerk, new.reference)} where bill_id = {id}")
+  if tx.one<Int>("select id from {using_reference(clerk, new.reference)} where bill_id = {id}")
       is not none {
     fail error.conflict("this bill has a payment with that reference", code: "already_entered")
   }

@@ -73,7 +73,7 @@ data NewSettlement is Json {
 fn NewSettlement.is_reference_used(self, clerk: Clerk, edit tx: Tx, building_id: Int) -> Bool {
   found = tx.one<Int>("""
     select payment.id
-    from {payments.holding(clerk, @reference)} join {access.bills(clerk)} on bill.id = payment.bill_id
+    from {payments.using_reference(clerk, @reference)} join {access.bills(clerk)} on bill.id = payment.bill_id
     where building_id = {building_id} and utility_id = {@utility_id} limit 1
     """)
   found is not none

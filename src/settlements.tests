@@ -327,7 +327,7 @@ test "a reversal opens the bills again, and frees the reference" {
   })
 }
 
-test "a single payment may take a reversed settlement's reference, and then holds it" {
+test "a single payment may take a reversed settlement's reference, and then keeps it in use" {
   with_usual_start(() => {
     _ = (Check { amount: 120 }.send(), bounce(1))
     expect pay(3, 120, "check 7").status() == 201

@@ -2,8 +2,9 @@
 // doesn't load.
 part of history
 
-// Any two approvals can change places and leave the same lines standing, so every order of the same
-// bills gives one history. This is only here to be proved.
+// Two approvals can change places and leave the same lines standing, unless one of them makes a
+// bill mistyped, since no bill's `is_mistyped` changes here. outlook.only_the_papers_count covers
+// that case. This is only here to be proved.
 pub fn order_makes_no_difference(history: [Filed], a: Bill, b: Bill) -> ProofOnly<Bool> {
   claim result
 
