@@ -1,5 +1,6 @@
 // Carries payments from superseded bills onto their replacements. A payment stays on record against
 // the bill that it was made on, and this works out afresh where the money now counts.
+import ./ordering { is_ascending }
 import ./values { Money }
 
 // A bill whose payments are carried: an approved one, or a paid pending one that an approved bill
@@ -64,21 +65,6 @@ spec fn has_share(debts: [Debt], moves: [Move], from: Int, to: Int) -> Bool {
   room = debts[to].total - debts[to].paid - carried_in(moves, to, from)
   is_last = every other in debts[from].replacements { other <= to }
   carried(moves, from, to) == if is_last { left } else { max(min(left, room), 0) }
-}
-
-pub spec fn is_ascending(positions: [Size]) -> Bool {
-  every j in 0..positions.size {
-    every i in 0..j { positions[i] < positions[j] }
-  }
-}
-
-pub fn in_order(take positions: List<Size>) -> List<Size> {
-  claim is_ascending(result)
-  claim every at: Size { result.has(at) == (old positions).has(at) }
-
-  positions.sort()
-  positions.dedup()
-  positions
 }
 
 pub fn pass_on(debts: [Debt]) -> Outcome {

@@ -1,37 +1,6 @@
 // Finds the heirs of all the canceled bills, one meter and kind at a time.
 part of replacements
 
-// A line, and the position of its bill.
-pub data Placed { at: Size, line: Line }
-
-pub spec fn is_placed(papers: [Bill], it: Placed) -> Bool {
-  it.at < papers.size and papers[it.at].lines.has(it.line)
-}
-
-fn place_lines(papers: [Bill]) -> List<Placed> {
-  claim every it: Placed { result.has(it) == is_placed(papers, it) }
-
-  var placed = List<Placed>()
-  for at, bill in papers {
-    invariant every it: Placed { placed.has(it) == (it.at < at and is_placed(papers, it)) }
-
-    placed.append(bill.lines.map(line => Placed { at, line }))
-  }
-
-  placed
-}
-
-// What a line charges for.
-pub data Item { meter_id: Int, kind: Kind }
-
-pub spec fn is_for(line: Line, item: Item) -> Bool {
-  line.meter_id == item.meter_id and line.kind == item.kind
-}
-
-pub fn lines_by_item(papers: [Bill]) -> Map<Item, List<Placed>> {
-  place_lines(papers).group_by(it => Item { meter_id: it.line.meter_id, kind: it.line.kind })
-}
-
 spec fn are_lines_for(papers: [Bill], item: Item, own: [Placed]) -> Bool {
   every it: Placed {
     own.has(it) == (is_placed(papers, it) and is_for(it.line, item))
@@ -41,13 +10,13 @@ spec fn are_lines_for(papers: [Bill], item: Item, own: [Placed]) -> Bool {
 // The bills that have these lines, and those that cancel them.
 fn involved(cancelers: [List<Size>], lines_at: Map<Size, List<Placed>>) -> List<Size> {
   proved require every at, _ in lines_at { at < cancelers.size }
-  claim carry.is_ascending(result)
+  claim is_ascending(result)
   claim every to: Size {
     result.has(to) == (lines_at.has(to) or any at, _ in lines_at { cancelers[at].has(to) })
   }
 
   charging = lines_at.keys()
-  carry.in_order(charging.flat_map(at => cancelers[at]) + charging)
+  in_order(charging.flat_map(at => cancelers[at]) + charging)
 }
 
 fn lines_of(lines_at: Map<Size, List<Placed>>, at: Size) -> List<Line> {
@@ -149,21 +118,21 @@ fn find_heirs(papers: [Bill], cancelers: [List<Size>]) -> List<List<Size>> {
     }
   }
 
-  by_item = lines_by_item(papers)
-  items = by_item.keys()
-  prove every item in items { are_lines_for(papers, item, by_item[item]) }
+  by_item = items.group_lines(papers)
+  charged = by_item.keys()
+  prove every item in charged { are_lines_for(papers, item, by_item[item]) }
   prove every at, bill in papers {
     every line in bill.lines {
       is_placed(papers, Placed { at, line })
-        and items.has(Item { meter_id: line.meter_id, kind: line.kind })
+        and charged.has(Item { meter_id: line.meter_id, kind: line.kind })
     }
   }
 
   var found = List.filled(papers.size, List<Size>())
-  for done, item in items {
+  for done, item in charged {
     invariant found.size == papers.size and every at, heirs in found {
       every to: Size {
-        heirs.has(to) == any i in 0..done { inherits(papers, items[i], at, to) }
+        heirs.has(to) == any i in 0..done { inherits(papers, charged[i], at, to) }
       }
     }
 

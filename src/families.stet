@@ -6,6 +6,7 @@ part proofs/families
 
 import graph { UnionFind }
 import ./carry { Debt, Move, net_carried }
+import ./ordering { is_ascending }
 import ./values { Money }
 
 // Whether each bill is in the same group as its replacements.
@@ -160,7 +161,7 @@ spec fn family_gain(debts: [Debt], left: [Money], member: Int) -> Money {
 // Carries the payments, and then shares the credits that are left.
 pub fn carry_and_share(debts: [Debt]) -> Shared {
   proved require every at, debt in debts {
-    carry.is_ascending(debt.replacements) and every to in debt.replacements { at < to < debts.size }
+    is_ascending(debt.replacements) and every to in debt.replacements { at < to < debts.size }
   }
 
   claim {

@@ -1,9 +1,9 @@
 // A debit on a pending bill may be for the same charge as an open bill, so it holds that bill.
 //
 // `paid` has the paid pending bills whose payments aren't carried, in order of issue.
-import ./carry
 import ./history { Bill, Line, share_a_day }
-import ./replacements { Item, Placed }
+import ./items { Item, Placed, is_for, is_placed }
+import ./ordering { in_order, is_ascending }
 
 // The rule in NOTES.md.
 spec fn holds(pending: Bill, bill: Bill) -> Bool {
@@ -30,7 +30,7 @@ spec fn is_index_of(index: Index, paid: [Bill]) -> Bool {
   (every item: Item {
     every it: Placed {
       has_line(index.lines, item, it)
-        == (replacements.is_placed(paid, it) and replacements.is_for(it.line, item))
+        == (is_placed(paid, it) and is_for(it.line, item))
     }
   })
     and every id: Int {
@@ -58,7 +58,7 @@ fn Index.new(paid: [Bill]) -> Index {
     }
   }
 
-  Index { lines: replacements.lines_by_item(paid), cancelers }
+  Index { lines: items.group_lines(paid), cancelers }
 }
 
 fn charging_on(_paid: [Bill], index: Index, line: Line) -> List<Size> {
@@ -82,7 +82,7 @@ fn charging_on(_paid: [Bill], index: Index, line: Line) -> List<Size> {
 // The positions of the bills that hold this one.
 fn holders(paid: [Bill], index: Index, bill: Bill) -> List<Size> {
   proved require is_index_of(index, paid)
-  claim carry.is_ascending(result)
+  claim is_ascending(result)
   claim every at: Size { result.has(at) == (at < paid.size and holds(paid[at], bill)) }
 
   var found: List<Size> = index.cancelers.get(bill.id) else []
@@ -96,7 +96,7 @@ fn holders(paid: [Bill], index: Index, bill: Bill) -> List<Size> {
     found.append(charging_on(paid, index, line))
   }
 
-  carry.in_order(found.filter(at => paid[at].utility_id == bill.utility_id))
+  in_order(found.filter(at => paid[at].utility_id == bill.utility_id))
 }
 
 // For each of the open bills, the ids of those that hold it, in order of issue.

@@ -8,6 +8,7 @@ import ./carry { Debt }
 import ./families
 import ./history
 import ./holds
+import ./ordering { is_ascending }
 import ./replacements
 import ./values { Money }
 
@@ -118,7 +119,7 @@ fn as_debts(sums: [Sums], lines: [Line], mistyped: Set<Int>) -> List<Debt> {
   }
 
   claim every at, debt in result {
-    carry.is_ascending(debt.replacements) and every to: Size {
+    is_ascending(debt.replacements) and every to: Size {
       debt.replacements.has(to)
         == replacements.replaces(as_papers(sums, lines, mistyped), sums[at].superseded_by, at, to)
     }

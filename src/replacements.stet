@@ -6,10 +6,10 @@
 // nothing. A bill is named by its position there.
 part excerpts, proofs/replacements
 
-import ./carry
 import ./days { Span, includes, lists }
 import ./history { Bill, Line, bills_for, is_same_paper, share_a_day, takes_over }
-import ./values { Kind }
+import ./items { Item, Placed, is_for, is_placed }
+import ./ordering { in_order, is_ascending }
 
 // Whether the bill charges for this day of the line's meter and kind.
 spec fn charges(bill: Bill, line: Line, day: Int) -> Bool {
@@ -293,7 +293,7 @@ pub fn of_all(papers: [Bill], superseded_by: [List<Int>]) -> List<List<Size>> {
   require every at in 1..papers.size { papers[at].is_later_than(papers[at - 1]) }
   claim result.size == papers.size
   claim every at, own in result {
-    carry.is_ascending(own)
+    is_ascending(own)
       and every to: Size { own.has(to) == replaces(papers, superseded_by[at], at, to) }
   }
 
@@ -307,7 +307,7 @@ pub fn of_all(papers: [Bill], superseded_by: [List<Int>]) -> List<List<Size>> {
   var found = List<List<Size>>()
   for at, ids in superseded_by {
     invariant found.size == at and every i, own in found {
-      carry.is_ascending(own)
+      is_ascending(own)
         and every to: Size { own.has(to) == replaces(papers, superseded_by[i], i, to) }
     }
 
@@ -321,7 +321,7 @@ pub fn of_all(papers: [Bill], superseded_by: [List<Int>]) -> List<List<Size>> {
 
     prove cancelers[at].is_empty() == not is_canceled(papers, at)
     prove every to: Size { own.has(to) == replaces(papers, ids, at, to) }
-    found.push(carry.in_order(own))
+    found.push(in_order(own))
   }
 
   found

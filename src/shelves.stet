@@ -2,8 +2,8 @@
 import server/db { Tx }
 import ./access { Clerk }
 import ./bills { Bill, Line, Slips }
-import ./carry
 import ./history { Filed }
+import ./ordering { in_order, is_ascending }
 import ./outlook
 
 // Whether it's the bill with that id, or cancels it.
@@ -43,7 +43,7 @@ pub fn Shelf.new(take bills: List<Bill>) -> Shelf {
 }
 
 fn Shelf.places(self, lines: [Line]) -> List<Size> {
-  claim carry.is_ascending(result)
+  claim is_ascending(result)
   claim every at: Size {
     result.has(at) == any line in lines { lists(@bearing, line.bill_id, at) }
   }
@@ -58,7 +58,7 @@ fn Shelf.places(self, lines: [Line]) -> List<Size> {
     if @bearing.get(id) is some(own) { places.extend(own) }
   }
 
-  carry.in_order(places)
+  in_order(places)
 }
 
 // The bills that have these lines, and those that cancel them, in the shelf's order. No other can

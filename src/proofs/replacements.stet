@@ -50,7 +50,7 @@ pub proof fn lines_on_canceled_days_are_enough(
 
 // `few` has the bills at these `places`, in order, each with some of its lines.
 spec fn is_excerpt(few: [Bill], places: [Size], papers: [Bill]) -> Bool {
-  few.size == places.size and carry.is_ascending(places) and every rank, at in places {
+  few.size == places.size and is_ascending(places) and every rank, at in places {
     at < papers.size
       and is_same_paper(few[rank], papers[at])
       and every line in few[rank].lines { papers[at].lines.has(line) }
@@ -82,7 +82,7 @@ spec fn is_cut_to(kept: Bill, bill: Bill, item: Item) -> Bool {
 // It has the bills that charge for the item and those that cancel them, each cut to that item.
 spec fn is_excerpt_for(few: [Bill], places: [Size], papers: [Bill], item: Item) -> Bool {
   few.size == places.size
-    and carry.is_ascending(places)
+    and is_ascending(places)
     and (every rank, at in places { at < papers.size and is_cut_to(few[rank], papers[at], item) })
     and every at, bill in papers {
       every line in bill.lines {
