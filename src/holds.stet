@@ -1,6 +1,7 @@
 // A debit on a pending bill may be for the same charge as an open bill, so it holds that bill.
 //
 // `paid` has the paid pending bills whose payments aren't carried, in order of issue.
+import ./cancellations
 import ./history { Bill, Line, share_a_day }
 import ./items { Item, Placed, is_for, is_placed }
 import ./ordering { in_order, is_ascending }
@@ -16,14 +17,10 @@ spec fn charges_on(pending: Bill, line: Line) -> Bool {
 }
 
 // The paid bills' lines by meter and kind, and the positions of those that cancel each bill.
-data Index { lines: Map<Item, List<Placed>>, cancelers: Map<Int, List<Size>> }
+data Index { lines: Map<Item, List<Placed>>, cancelers: cancellations.Index }
 
 spec fn has_line(lines: Map<Item, List<Placed>>, item: Item, it: Placed) -> Bool {
   lines.get(item) is some(own) and own.has(it)
-}
-
-spec fn has_canceler(cancelers: Map<Int, List<Size>>, id: Int, at: Size) -> Bool {
-  cancelers.get(id) is some(own) and own.has(at)
 }
 
 spec fn is_index_of(index: Index, paid: [Bill]) -> Bool {
@@ -35,7 +32,7 @@ spec fn is_index_of(index: Index, paid: [Bill]) -> Bool {
   })
     and every id: Int {
       every at: Size {
-        has_canceler(index.cancelers, id, at) == (at < paid.size and paid[at].cancels.has(id))
+        index.cancelers.lists(id, at) == (at < paid.size and paid[at].cancels.has(id))
       }
     }
 }
@@ -43,21 +40,7 @@ spec fn is_index_of(index: Index, paid: [Bill]) -> Bool {
 fn Index.new(paid: [Bill]) -> Index {
   claim is_index_of(result, paid)
 
-  var cancelers = Map<Int, List<Size>>()
-  for at, bill in paid {
-    for done, id in bill.cancels {
-      invariant every other: Int {
-        every i: Size {
-          has_canceler(cancelers, other, i)
-            == ((i < at and paid[i].cancels.has(other))
-              or (i == at and bill.cancels[..done].has(other)))
-        }
-      }
-
-      cancelers.get_or_insert(id, []).push(at)
-    }
-  }
-
+  cancelers = cancellations.Index(paid.map(bill => bill.cancels))
   Index { lines: items.group_lines(paid), cancelers }
 }
 
@@ -85,11 +68,11 @@ fn holders(paid: [Bill], index: Index, bill: Bill) -> List<Size> {
   claim is_ascending(result)
   claim every at: Size { result.has(at) == (at < paid.size and holds(paid[at], bill)) }
 
-  var found: List<Size> = index.cancelers.get(bill.id) else []
+  var found = copy index.cancelers.naming(bill.id)
   for done, line in bill.lines {
     invariant every at: Size {
       found.has(at)
-        == (has_canceler(index.cancelers, bill.id, at)
+        == (index.cancelers.lists(bill.id, at)
           or (at < paid.size and any i in 0..done { charges_on(paid[at], bill.lines[i]) }))
     }
 

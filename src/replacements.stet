@@ -6,6 +6,7 @@
 // nothing. A bill is named by its position there.
 part excerpts, proofs/replacements
 
+import ./cancellations
 import ./days { Span, includes, lists }
 import ./history { Bill, Line, bills_for, is_same_paper, share_a_day, takes_over }
 import ./items { Item, Placed, is_for, is_placed }
@@ -256,26 +257,11 @@ fn can_replace(papers: [Bill], at: Size, to: Size) -> Bool {
 fn find_cancelers(papers: [Bill]) -> List<List<Size>> {
   claim are_cancelers(papers, result)
 
-  positions = positions_by_id(papers)
-  var cancelers = List.filled(papers.size, List<Size>())
-  for to, bill in papers {
-    for done, id in bill.cancels {
-      invariant cancelers.size == papers.size and every at, own in cancelers {
-        every other: Size {
-          own.has(other)
-            == ((other < to and cancels(papers, at, other))
-              or (other == to
-                and follows(papers, at, to)
-                and bill.cancels[..done].has(papers[at].id)))
-        }
-      }
-
-      // The canceled bill may not be among the papers.
-      if positions.get(id) is some(at) and can_replace(papers, at, to) { cancelers[at].push(to) }
-    }
-  }
-
-  cancelers
+  index = cancellations.Index(papers.map(bill => bill.cancels))
+  List.filled_by(
+    papers.size,
+    at => index.naming(papers[at].id).filter(to => can_replace(papers, at, to)),
+  )
 }
 
 // The rule in NOTES.md. `superseded_by` has the ids that the bill's saved lines name.

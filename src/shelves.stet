@@ -2,6 +2,7 @@
 import server/db { Tx }
 import ./access { Clerk }
 import ./bills { Bill, Line, Slips }
+import ./cancellations
 import ./history { Filed }
 import ./ordering { in_order, is_ascending }
 import ./outlook
@@ -9,53 +10,35 @@ import ./outlook
 // Whether it's the bill with that id, or cancels it.
 spec fn bears_on(bill: Bill, id: Int) -> Bool { bill.id.value == id or bill.cancels.has(id) }
 
-spec fn lists(bearing: Map<Int, List<Size>>, id: Int, at: Size) -> Bool {
-  bearing.get(id) is some(own) and own.has(at)
-}
-
 // `bearing` has, for a bill's id, the positions of the bills that bear on it.
-pub type Shelf { pub readonly bills: List<Bill>, bearing: Map<Int, List<Size>> }
+pub type Shelf { pub readonly bills: List<Bill>, bearing: cancellations.Index }
   claim every id: Int {
     every at: Size {
-      lists(@bearing, id, at) == (at < @bills.size and bears_on(@bills[at], id))
+      @bearing.lists(id, at) == (at < @bills.size and bears_on(@bills[at], id))
     }
   }
 
 pub fn Shelf.new(take bills: List<Bill>) -> Shelf {
   claim result.bills == old bills
 
-  var bearing = Map<Int, List<Size>>()
-  for at, bill in bills {
-    ids = bill.cancels + [bill.id.value]
-    for done, id in ids {
-      invariant every other: Int {
-        every i: Size {
-          lists(bearing, other, i)
-            == ((i < at and bears_on(bills[i], other)) or (i == at and ids[..done].has(other)))
-        }
-      }
-
-      bearing.get_or_insert(id, []).push(at)
-    }
-  }
-
+  bearing = cancellations.Index(bills.map(bill => bill.cancels + [bill.id.value]))
   Shelf { bills, bearing }
 }
 
 fn Shelf.places(self, lines: [Line]) -> List<Size> {
   claim is_ascending(result)
   claim every at: Size {
-    result.has(at) == any line in lines { lists(@bearing, line.bill_id, at) }
+    result.has(at) == any line in lines { @bearing.lists(line.bill_id, at) }
   }
 
   ids = Set.of(lines.map(line => line.bill_id)).keys()
   var places = List<Size>()
   for done, id in ids {
     invariant every at: Size {
-      places.has(at) == any i in 0..done { lists(@bearing, ids[i], at) }
+      places.has(at) == any i in 0..done { @bearing.lists(ids[i], at) }
     }
 
-    if @bearing.get(id) is some(own) { places.extend(own) }
+    places.extend(@bearing.naming(id))
   }
 
   in_order(places)
