@@ -5,12 +5,13 @@ import server/db { Tx }
 import server/http
 import server/verbs { Verbs }
 import ./access { Clerk, Manager }
-import ./bills { Bill, Line, Slips, Status }
+import ./bills { Bill, Line, Status }
 import ./buildings
 import ./days { Period }
+import ./filing
 import ./history { Release, Superseded }
 import ./payments
-import ./shelves { Shelf }
+import ./slips { Slips }
 import ./values { Money }
 
 pub fn add_routes(edit router: http.Router<Text>) {
@@ -43,64 +44,26 @@ fn related_bills(clerk: Clerk, edit tx: Tx, bill: Bill) -> List<Bill> {
     """)
 }
 
-// What becomes of the lines that this bill releases, by putting a mistyped one right. They may be
-// all of a building's, so each meter is worked out alone.
-fn try_releasing(clerk: Clerk, edit tx: Tx, bill: Bill, slips: Slips) -> Release {
-  (lines, fresh) = (access.lines(clerk), slips.fresh.keys())
-  meter_ids = tx.all<Int>("""
-    select distinct meter_id from {lines}
-    where superseded_by = any({fresh})
-      and meter_id in (select meter_id from {lines} where bill_id = any({fresh}))
-    order by meter_id
-    """)
-  var all = Release {}
-  if meter_ids.is_empty() { return all }
+// What an approval would do with the bill's own lines, and with those that it releases.
+data Trial { outcome: history.Outcome, release: Release }
 
-  shelf = Shelf(tx.all<Bill>("""
-    select * from {access.bills(clerk)}
-    where building_id = {bill.building_id} and (status = 'approved' or id = {bill.id})
-    order by issued_on, id
-    """))
-  for meter_id in meter_ids {
-    (fitted, released) = shelf.foresee(clerk, edit tx, meter_id, slips)
-    Release { restored, taken_over, clashes } = history.release(fitted, released)
-    all.restored.extend(restored)
-    all.taken_over.extend(taken_over)
-    all.clashes.extend(clashes)
-  }
-
-  all
-}
-
-// What an approval would do. `taken_over` has the released lines that stay superseded.
-data Trial {
-  superseded: List<Superseded>,
-  restored: List<Int>,
-  taken_over: List<Superseded>,
-  clashes: List<history.Clash>,
-}
+fn Trial.clashes(self) -> List<history.Clash> { @outcome.clashes + @release.clashes }
 
 fn try_approving(clerk: Clerk, edit tx: Tx, bill: Bill) -> Trial {
-  claim if succeeds and result.clashes.is_empty() {
+  claim if succeeds and result.clashes().is_empty() {
     (any history.approve(_, _) returned outcome { outcome.clashes.is_empty() })
-      and any try_releasing(_, _, _, _) returned release { release.clashes.is_empty() }
+      and any Slips.try_releasing(_, _, _, _) returned release { release.clashes.is_empty() }
   }
 
   related = related_bills(clerk, edit tx, bill)
-  slips = bills.foresee_slips(clerk, edit tx, bill.building_id, [copy bill])
+  mistyped = slips.load(clerk, edit tx, bill.building_id, [copy bill])
   ids = related.map(it => it.id.value) + [bill.id.value]
   their_lines =
     tx.all<Line>("select * from {access.lines(clerk)} where bill_id = any({ids}) order by id")
-  var approved = bills.as_history(related + [copy bill], their_lines, slips.mistyped)
+  var approved = filing.as_history(related + [copy bill], their_lines, mistyped)
   new = approved.pop() else panic("the bill was put last")
   outcome = history.approve(edit approved, new.paper)
-  release = try_releasing(clerk, edit tx, bill, slips)
-  Trial {
-    superseded: outcome.superseded,
-    restored: release.restored.sorted(),
-    taken_over: release.taken_over,
-    clashes: outcome.clashes + release.clashes,
-  }
+  Trial { outcome, release: mistyped.try_releasing(clerk, edit tx, bill) }
 }
 
 fn find_pending(clerk: Clerk, edit tx: Tx, id: Int) -> Bill {
@@ -137,17 +100,21 @@ data Preview is Json {
 }
 
 fn preview(clerk: Clerk, edit tx: Tx, id: Int) -> Preview {
-  Trial { superseded, restored, clashes, .. } =
-    try_approving(clerk, edit tx, find_pending(clerk, edit tx, id))
-  billed_twice = clashes.map(clash => Clash {
+  trial = try_approving(clerk, edit tx, find_pending(clerk, edit tx, id))
+  billed_twice = trial.clashes().map(clash => Clash {
     line_id: clash.line_id,
     other_bill_id: clash.other_bill_id,
     other_line_id: clash.other_line_id,
     period: clash.days.period(),
   })
 
-  paid = payments.total(clerk, edit tx, id)
-  Preview { can_approve: clashes.is_empty(), superseded, restored, billed_twice, paid }
+  Preview {
+    can_approve: billed_twice.is_empty(),
+    superseded: trial.outcome.superseded,
+    restored: trial.release.restored,
+    billed_twice,
+    paid: payments.total(clerk, edit tx, id),
+  }
 }
 
 data Approved is Json { superseded: List<Superseded>, restored: List<Int> }
@@ -156,18 +123,20 @@ fn approve(manager: Manager, edit tx: Tx, id: Int) -> Approved {
   // A bill is only approved if it had no clashes, once its building was locked.
   claim before try_approving(_, _, _) { lock_pending(id: id) returned _ }
   claim before decide(_, _, _, _) {
-    any try_approving(_, _, _) returned trial { trial.clashes.is_empty() }
+    any try_approving(_, _, _) returned trial { trial.clashes().is_empty() }
   }
 
   clerk = access.as_clerk(manager)
-  Trial { superseded, restored, taken_over, clashes } =
-    try_approving(clerk, edit tx, lock_pending(clerk, edit tx, id))
-  if clashes.first() is some(clash) {
+  tried = try_approving(clerk, edit tx, lock_pending(clerk, edit tx, id))
+  if tried.clashes().first() is some(clash) {
     fail error.conflict(
       "line {clash.line_id} charges for days that are approved on bill {clash.other_bill_id}",
       code: "billed_twice",
     )
   }
+
+  superseded = tried.outcome.superseded
+  Release { restored, taken_over, .. } = tried.release
 
   // The old lines have to go first, since the database never lets two stand on one day.
   lines = access.lines(clerk)

@@ -4,20 +4,17 @@ import server/scenarios
 import server/test_db
 import ./access { test_clerk }
 import ./bills { Charge }
-import ./testing/calls { approve_bill, approved, preview_bill, reject_bill, reported }
+import ./testing/calls {
+  approve_bill, approved, bills_that_stand, preview_bill, reject_bill, reported,
+}
 import ./testing/drafts {
-  Draft, actual, correction, draft, estimate, every_short_line, february_estimate, in_2026,
-  january_estimate, notice, quarter,
+  Draft, actual, correction, draft, estimate, every_short_line, february_estimate, january_estimate,
+  notice, quarter,
 }
 import ./testing/server { add_annex, at_headquarters, fake_keys, hire, is_refused, manager }
 
 with scenarios
 with Keys, keys.KeyChecks = fake_keys()
-
-fn bills_that_stand() -> List<Text> {
-  test_db.rows("select distinct bill_id from line where stands order by 1")
-    .filter_map(row => row[0])
-}
 
 test "one actual bill takes the place of several estimates" {
   at_headquarters(() => {
@@ -67,37 +64,6 @@ test "a late estimate is superseded by a bill that has since been partly correct
     expect reported("billed_twice") == "[]"
     expect approve_bill(late).json_at("superseded")
       == `[{"line_id":4,"by_bill_id":1,"reason":"estimate_replaced"}]`
-  })
-}
-
-test "an estimate that came back by itself is charged once, if a clerk also enters a copy of it" {
-  at_headquarters(() => {
-    _ = (approved(january_estimate()), approved(draft("03-03", [actual("01-01", "02-28", 90)])))
-    _ = approved(Draft { ..draft("03-03", [actual("02-01", "02-28", 90)]), cancels: [2] })
-    expect bills_that_stand() == ["1", "3"]
-
-    again = Draft { ..january_estimate(), cancels: [1] }.enter()
-    expect manager().get("/buildings/1/report?through=2026-02-28").json_at("unbilled") == "[]"
-    expect approve_bill(again).status() == 200 and bills_that_stand() == ["3", "4"]
-  })
-}
-
-test "a bill is only mistyped if what cancels it has its number and date" {
-  at_headquarters(() => {
-    _ = (january_estimate().enter(), quarter().enter())
-    notice = Draft { ..quarter(), lines: [], total: 0, cancels: [2] }
-    (canceling, order, is_mistyped) = each(
-      (notice, [2, 3, 1], true),
-      (notice, [3, 2, 1], true),
-      (notice, [3, 1, 2], true),
-      (notice, [2, 1, 3], true),
-      (Draft { ..notice, number: "other" }, [2, 3, 1], false),
-      (Draft { ..notice, issued_on: in_2026("04-04") }, [2, 3, 1], false),
-    )
-
-    _ = canceling.enter()
-    for id in order { expect approve_bill(id).status() == 200 }
-    expect bills_that_stand() == if is_mistyped { ["1"] } else { [] }
   })
 }
 
@@ -160,9 +126,10 @@ fn check_related(clerk: Clerk, edit tx: Tx, id: Int) {
     .filter(bill => bill.status == :approved)
     .sorted_by(bill => (bill.issued_on, bill.id.value))
   bill = bills.find(clerk, edit tx, id)
-  new = bills.as_history([copy bill], lines, Set())[0].paper
+  mistyped = slips.load(clerk, edit tx, bill.building_id)
+  new = filing.as_history([copy bill], lines, mistyped)[0].paper
   expect related_bills(clerk, edit tx, bill).map(it => it.id.value)
-    == bills.as_history(all, lines, Set())
+    == filing.as_history(all, lines, mistyped)
       .filter(it => it.is_related_to(new))
       .map(it => it.paper.id)
 }

@@ -69,91 +69,6 @@ pub data Line is Json, Row {
   reason: history.Reason?,
 }
 
-spec fn is_paper_of(paper: history.Bill, bill: Bill) -> Bool {
-  paper.id == bill.id.value
-    and paper.utility_id == bill.utility_id
-    and paper.issued == bill.issued_on.day_number()
-    and paper.is_correction == bill.is_correction
-    and paper.is_pending == (bill.status != :approved)
-    and paper.cancels == bill.cancels
-}
-
-fn Line.as_entry(self) -> history.Line {
-  claim result.id == @id and result.meter_id == @charge.meter_id and result.kind == @charge.kind
-  claim result.days.first == @charge.first_day.day_number()
-    and result.days.last == @charge.last_day.day_number()
-  claim result.is_estimated == @charge.is_estimated
-
-  Charge { meter_id, kind, is_estimated, .. } = @charge
-  history.Line { id: @id, meter_id, kind, days: @charge.days(), is_estimated }
-}
-
-// Each bill as it was entered, with those of its lines that haven't been superseded.
-pub fn as_history(bills: [Bill], lines: [Line], mistyped: Set<Int>) -> List<history.Filed> {
-  claim result.size == bills.size
-    and every at, paper in as_entered(bills, lines, mistyped) { result[at].paper == paper }
-  claim every at, bill in bills {
-    every entry: history.Line {
-      result[at].standing.has(entry) == any line in lines {
-        line.bill_id == bill.id.value and line.superseded_by is none and line.as_entry() == entry
-      }
-    }
-  }
-
-  claim every at, bill in bills {
-    result[at].standing.size
-      == lines.count(line => line.bill_id == bill.id.value and line.superseded_by is none)
-  }
-
-  papers = as_entered(bills, lines, mistyped)
-  kept = as_entered(bills, lines.filter(line => line.superseded_by is none), mistyped)
-  List.filled_by(bills.size, at => history.Filed { paper: papers[at], standing: kept[at].lines })
-}
-
-// Pairs each bill with those of the lines that are its own.
-pub fn as_entered(bills: [Bill], lines: [Line], mistyped: Set<Int>) -> List<history.Bill> {
-  claim result.size == bills.size and every at, bill in bills { is_paper_of(result[at], bill) }
-  claim every paper in result { paper.is_mistyped == mistyped.has(paper.id) }
-  claim every at, bill in bills {
-    every entry: history.Line {
-      result[at].lines.has(entry)
-        == any line in lines { line.bill_id == bill.id.value and line.as_entry() == entry }
-    }
-  }
-
-  // A line that was listed twice would look like a day billed twice.
-  claim every at, bill in bills {
-    result[at].lines.size == lines.count(line => line.bill_id == bill.id.value)
-  }
-
-  var by_bill = Map<Int, List<history.Line>>()
-  for done, line in lines {
-    invariant every id: Int {
-      every entry: history.Line {
-        (by_bill.get(id) is some(own) and own.has(entry))
-          == any i in 0..done { lines[i].bill_id == id and lines[i].as_entry() == entry }
-      }
-    }
-
-    invariant every id: Int {
-      (by_bill.get(id)?.size else 0) == lines[..done].count(it => it.bill_id == id)
-    }
-
-    by_bill.get_or_insert(line.bill_id, []).push(line.as_entry())
-  }
-
-  bills.map(bill => history.Bill {
-    id: bill.id.value,
-    utility_id: bill.utility_id,
-    issued: bill.issued_on.day_number(),
-    is_correction: bill.is_correction,
-    is_mistyped: mistyped.has(bill.id.value),
-    is_pending: bill.status != :approved,
-    cancels: bill.cancels,
-    lines: by_bill.get(bill.id.value) else [],
-  })
-}
-
 pub fn find(clerk: Clerk, edit tx: Tx, id: Int) -> Bill {
   error.found(tx.find<Bill>(access.bills(clerk), id))
 }
@@ -162,37 +77,8 @@ pub fn lines_of(clerk: Clerk, edit tx: Tx, id: Int) -> List<Line> {
   tx.all<Line>("select * from {access.lines(clerk)} where bill_id = {id} order by id")
 }
 
-// The bills that these cancel, and have the number and date of.
-fn put_right_by(clerk: Clerk, edit tx: Tx, copies: access.Table<Bills>) -> Set<Int> {
-  Set.of(tx.all<Int>("""
-    select unnest(array(
-      select was.id from {access.bills(clerk)} was
-      where was.id = any(again.cancels)
-        and was.number = again.number and was.issued_on = again.issued_on))
-    from {copies} again where cardinality(again.cancels) > 0
-    """))
-}
-
-// The bills that an approved copy has put right, whether or not they're approved themselves.
-pub fn mistyped(clerk: Clerk, edit tx: Tx, building_id: Int) -> Set<Int> {
-  approved = access.bills(clerk).where("building_id = {building_id} and status = 'approved'")
-  put_right_by(clerk, edit tx, approved)
-}
-
-// The bills that will be mistyped once some pending ones are approved. `fresh` has those that
-// aren't yet.
-pub data Slips { mistyped: Set<Int>, fresh: Set<Int> }
-
-pub fn foresee_slips(clerk: Clerk, edit tx: Tx, building_id: Int, pending: [Bill]) -> Slips {
-  known = mistyped(clerk, edit tx, building_id)
-  ids = pending.filter(bill => not bill.cancels.is_empty()).map(bill => bill.id.value)
-  found = put_right_by(clerk, edit tx, access.bills(clerk).where("id = any({ids})"))
-  Slips { mistyped: known.union(found), fresh: found.difference(known) }
-}
-
-// Whether those approvals take away what superseded this line. A cancellation is never taken away.
-pub fn Slips.releases(self, line: Line) -> Bool {
-  line.superseded_by is some(id) and @fresh.has(id) and line.reason != :canceled
+pub fn lines_on_meter(clerk: Clerk, edit tx: Tx, meter_id: Int) -> List<Line> {
+  tx.all<Line>("select * from {access.lines(clerk)} where meter_id = {meter_id} order by id")
 }
 
 data Filter is http.Query { building_id: Int? = none, status: Status? = none }

@@ -6,10 +6,12 @@ import ./access { Clerk }
 import ./bills { Bill, Line }
 import ./carry { Debt }
 import ./families
+import ./filing
 import ./history
 import ./holds
 import ./ordering { is_ascending }
 import ./replacements
+import ./slips { Slips }
 import ./values { Money }
 
 // Money that came from another bill, or went to it.
@@ -96,11 +98,11 @@ fn lines_on_canceled_days(clerk: Clerk, edit tx: Tx, sums: [Sums]) -> List<Line>
 }
 
 // A mistyped bill's lines count for nothing.
-fn as_papers(sums: [Sums], lines: [Line], mistyped: Set<Int>) -> List<history.Bill> {
+fn as_papers(sums: [Sums], lines: [Line], mistyped: Slips) -> List<history.Bill> {
   claim every paper in result { paper.lines.is_empty() or not mistyped.has(paper.id) }
 
   charged = lines.filter(line => not mistyped.has(line.bill_id))
-  bills.as_entered(sums.map(it => it.bill), charged, mistyped)
+  filing.as_entered(sums.map(it => it.bill), charged, mistyped)
 }
 
 spec fn can_replace(sums: [Sums], at: Int, to: Int) -> Bool {
@@ -113,7 +115,7 @@ spec fn is_canceled_by(sums: [Sums], at: Int, to: Int) -> Bool {
   can_replace(sums, at, to) and sums[to].bill.cancels.has(sums[at].bill.id.value)
 }
 
-fn as_debts(sums: [Sums], lines: [Line], mistyped: Set<Int>) -> List<Debt> {
+fn as_debts(sums: [Sums], lines: [Line], mistyped: Slips) -> List<Debt> {
   claim result.size == sums.size and every at, it in sums {
     result[at].total == it.bill.total and result[at].owed == it.owed and result[at].paid == it.paid
   }
@@ -179,7 +181,7 @@ fn as_debts(sums: [Sums], lines: [Line], mistyped: Set<Int>) -> List<Debt> {
 
 spec fn unpaid(it: Sums) -> Money { (it.owed else 0) - it.paid }
 
-fn work_out(sums: [Sums], lines: [Line], mistyped: Set<Int>) -> List<Balance> {
+fn work_out(sums: [Sums], lines: [Line], mistyped: Slips) -> List<Balance> {
   claim result.size == sums.size and every at, it in sums {
     result[at].bill_id == it.bill.id.value
       and result[at].utility_id == it.bill.utility_id
@@ -266,10 +268,10 @@ fn work_out(sums: [Sums], lines: [Line], mistyped: Set<Int>) -> List<Balance> {
 }
 
 // A pending bill isn't listed. If its payments are carried, nothing is left on it.
-fn balances_of(clerk: Clerk, edit tx: Tx, building_id: Int, sums: [Sums]) -> List<Balance> {
+fn balances_of(clerk: Clerk, edit tx: Tx, sums: [Sums], mistyped: Slips) -> List<Balance> {
   lines = lines_on_canceled_days(clerk, edit tx, sums)
   pending = Set.of(sums.filter(it => it.bill.status == :pending).map(it => it.bill.id.value))
-  var found = work_out(sums, lines, bills.mistyped(clerk, edit tx, building_id))
+  var found = work_out(sums, lines, mistyped)
   found.retain(it => not pending.has(it.bill_id))
   found
 }
@@ -277,7 +279,7 @@ fn balances_of(clerk: Clerk, edit tx: Tx, building_id: Int, sums: [Sums]) -> Lis
 pub fn balances(clerk: Clerk, edit tx: Tx, building_id: Int) -> List<Balance> {
   var sums = load(clerk, edit tx, building_id)
   _ = set_aside(edit sums)
-  balances_of(clerk, edit tx, building_id, sums)
+  balances_of(clerk, edit tx, sums, slips.load(clerk, edit tx, building_id))
 }
 
 // `held_by` has, for an open bill's id, the pending bills that hold it. One that's missing has
@@ -287,17 +289,18 @@ pub data Books { balances: List<Balance>, held_by: Map<Int, List<Int>> }
 pub fn with_holds(clerk: Clerk, edit tx: Tx, building_id: Int) -> Books {
   var sums = load(clerk, edit tx, building_id)
   waiting = set_aside(edit sums).map(it => it.bill)
-  found = balances_of(clerk, edit tx, building_id, sums)
+  mistyped = slips.load(clerk, edit tx, building_id)
+  found = balances_of(clerk, edit tx, sums, mistyped)
   if waiting.is_empty() { return Books { balances: found, held_by: Map() } }
 
   open_ids = Set.of(found.filter(it => it.left_to_pay != 0).map(it => it.bill_id))
   open = sums.filter(it => open_ids.has(it.bill.id.value)).map(it => it.bill)
   ids = open_ids.keys() + waiting.map(it => it.id.value)
   lines = tx.all<Line>("select * from {access.lines(clerk)} where bill_id = any({ids})")
-
-  // A mistyped bill is never open, and a pending one that's mistyped has its payments carried.
-  holders =
-    holds.of_all(bills.as_entered(open, lines, Set()), bills.as_entered(waiting, lines, Set()))
+  holders = holds.of_all(
+    filing.as_entered(open, lines, mistyped),
+    filing.as_entered(waiting, lines, mistyped),
+  )
   var held_by = Map<Int, List<Int>>()
   for at, bill in open { held_by[bill.id.value] = holders[at] }
   Books { balances: found, held_by }

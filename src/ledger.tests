@@ -288,7 +288,7 @@ fn corrected_away(number: Int, line: Charge) {
 fn check_loaded_lines(clerk: Clerk, edit tx: Tx) {
   sums = load(clerk, edit tx, 1)
   all = tx.all<Line>("select * from {access.lines(clerk)}")
-  papers = as_papers(sums, all, Set())
+  papers = as_papers(sums, all, slips.load(clerk, edit tx, 1))
   needed = papers.flat_map(
     paper => paper.lines.filter(line => replacements.is_on_canceled_day(papers, line))
   )

@@ -14,6 +14,7 @@ import ./ledger { Balance }
 import ./meters { Meter }
 import ./outlook
 import ./shelves { Shelf }
+import ./slips
 import ./values { Day, Kind, Money, Paging }
 
 pub fn add_routes(edit router: http.Router<Text>) {
@@ -125,15 +126,14 @@ fn report(manager: Manager, edit tx: Tx, id: Int, asked: Asked) -> Report {
     where building_id = {id} and status <> 'rejected' order by issued_on, id
     """))
   pending = shelf.bills.filter(bill => bill.status == :pending)
-  slips = bills.foresee_slips(clerk, edit tx, id, pending)
+  mistyped = slips.load(clerk, edit tx, id, pending)
 
   // outlook.stet proves that each meter can be worked out alone.
   var unbilled = List<Gap>(), billed_twice = List<Overlap>()
   for meter in tx.all<Meter>(
     "select * from {access.meters()} where building_id = {id} order by id"
   ) {
-    (foreseen, released) = shelf.foresee(clerk, edit tx, meter.id.value, slips)
-    fitted = history.restore(foreseen, released)
+    fitted = mistyped.foresee(shelf, bills.lines_on_meter(clerk, edit tx, meter.id.value))
     unbilled.append(gaps(meter, fitted, through))
     billed_twice.append(overlaps(meter, fitted))
   }

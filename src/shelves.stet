@@ -1,11 +1,11 @@
 // Keeps a building's bills so that one meter's can be picked without going through the rest.
-import server/db { Tx }
-import ./access { Clerk }
-import ./bills { Bill, Line, Slips }
+import ./bills { Bill, Line }
 import ./cancellations
+import ./filing
 import ./history { Filed }
 import ./ordering { in_order, is_ascending }
 import ./outlook
+import ./slips { Slips }
 
 // Whether it's the bill with that id, or cancels it.
 spec fn bears_on(bill: Bill, id: Int) -> Bool { bill.id.value == id or bill.cancels.has(id) }
@@ -54,21 +54,11 @@ fn Shelf.pick(self, lines: [Line]) -> List<Bill> {
   @places(lines).map(at => @bills[at])
 }
 
-// A meter's history once the shelf's pending bills are fitted in, and the lines that they release.
-pub fn Shelf.foresee(
-  self,
-  clerk: Clerk,
-  edit tx: Tx,
-  meter_id: Int,
-  slips: Slips,
-) -> (List<Filed>, Set<Int>) {
-  lines =
-    tx.all<Line>("select * from {access.lines(clerk)} where meter_id = {meter_id} order by id")
+// The history of the meter that has these lines, once the shelf's pending bills are fitted in.
+pub fn Shelf.fit(self, lines: [Line], slips: Slips) -> List<Filed> {
   own = @pick(lines)
-  fitted = outlook.as_if_approved(
-    bills.as_history(own.filter(bill => bill.status == :approved), lines, slips.mistyped),
-    bills.as_entered(own.filter(bill => bill.status == :pending), lines, slips.mistyped),
+  outlook.as_if_approved(
+    filing.as_history(own.filter(bill => bill.status == :approved), lines, slips),
+    filing.as_entered(own.filter(bill => bill.status == :pending), lines, slips),
   )
-
-  (fitted, Set.of(lines.filter(line => slips.releases(line)).map(line => line.id)))
 }

@@ -4,11 +4,11 @@ import tasks
 import server/scenarios { Reply }
 import ./bills { Charge }
 import ./testing/calls {
-  Check, approve_bill, approved, left_to_pay, open_bills, parts_in, pay, preview_bill, rejected,
-  reported,
+  Check, approve_bill, approved, bills_that_stand, left_to_pay, open_bills, parts_in, pay,
+  preview_bill, rejected, reported,
 }
 import ./testing/drafts {
-  Draft, actual, correction, draft, february_actual, january_estimate, notice,
+  Draft, actual, correction, draft, february_actual, in_2026, january_estimate, notice, quarter,
 }
 import ./testing/server { add_annex, at_headquarters, fake_keys, is_refused, manager }
 import ./values { Amount }
@@ -173,6 +173,37 @@ test "a mistyped bill, its copy and the estimate leave the same lines if they're
     statuses = simulate(only: [], () => tasks.map(ids, id => approve_bill(id).status()))
     expect statuses == [200, 200, 200]
     expect ids.map(id => fate(id)) == ["stands", "canceled by 3", "stands"]
+  })
+}
+
+test "an estimate that came back by itself is charged once, if a clerk also enters a copy of it" {
+  at_headquarters(() => {
+    _ = (approved(january_estimate()), approved(draft("03-03", [actual("01-01", "02-28", 90)])))
+    _ = approved(Draft { ..draft("03-03", [actual("02-01", "02-28", 90)]), cancels: [2] })
+    expect bills_that_stand() == ["1", "3"]
+
+    again = Draft { ..january_estimate(), cancels: [1] }.enter()
+    expect manager().get("/buildings/1/report?through=2026-02-28").json_at("unbilled") == "[]"
+    expect approve_bill(again).status() == 200 and bills_that_stand() == ["3", "4"]
+  })
+}
+
+test "a bill is only mistyped if what cancels it has its number and date" {
+  at_headquarters(() => {
+    _ = (january_estimate().enter(), quarter().enter())
+    again = Draft { ..quarter(), lines: [], total: 0, cancels: [2] }
+    (canceling, order, is_mistyped) = each(
+      (again, [2, 3, 1], true),
+      (again, [3, 2, 1], true),
+      (again, [3, 1, 2], true),
+      (again, [2, 1, 3], true),
+      (Draft { ..again, number: "other" }, [2, 3, 1], false),
+      (Draft { ..again, issued_on: in_2026("04-04") }, [2, 3, 1], false),
+    )
+
+    _ = canceling.enter()
+    for id in order { expect approve_bill(id).status() == 200 }
+    expect bills_that_stand() == if is_mistyped { ["1"] } else { [] }
   })
 }
 

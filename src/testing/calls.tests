@@ -2,6 +2,7 @@
 // building 1.
 import json { Json }
 import server/scenarios { Reply }
+import server/test_db
 import ../bills { Charge }
 import ../values { Day, Money }
 import ./drafts { Draft, actual, april, draft, estimate, in_2026 }
@@ -34,6 +35,11 @@ pub fn approved(bill: Draft) -> Int {
 pub fn rejected(id: Int) -> Int {
   expect reject_bill(id).status() == 204
   id
+}
+
+pub fn bills_that_stand() -> List<Text> {
+  test_db.rows("select distinct bill_id from line where stands order by 1")
+    .filter_map(row => row[0])
 }
 
 // ## Paying
