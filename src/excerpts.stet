@@ -66,9 +66,9 @@ fn excerpt(
   (few, places)
 }
 
-// Whether the bill is canceled, and `to` is the heir of one of its lines for this item.
+// Whether `to` is the heir of one of the bill's lines for this item.
 spec fn inherits(papers: [Bill], item: Item, at: Int, to: Int) -> Bool {
-  is_canceled(papers, at)
+  has_heirs(papers, at)
     and any line in papers[at].lines { is_for(line, item) and is_heir(papers, at, to, line) }
 }
 
@@ -98,7 +98,7 @@ fn add_heirs(
     }
 
     prove cancelers[from].is_empty() == not is_canceled(papers, from)
-    if cancelers[from].is_empty() { continue }
+    if cancelers[from].is_empty() or papers[from].is_mistyped { continue }
     ranks = of_canceled(few, rank)
     more = ranks.map(i => places[i])
     proof same_heirs_for_item(few, places, papers, item, rank, ranks, more)
@@ -106,14 +106,14 @@ fn add_heirs(
   }
 }
 
-// Each bill's heirs, if it's canceled. Each meter and kind is worked out alone, which saves
+// Each bill's heirs, if it has any. Each meter and kind is worked out alone, which saves
 // comparing every line with every other.
 fn find_heirs(papers: [Bill], cancelers: [List<Size>]) -> List<List<Size>> {
   proved require are_cancelers(papers, cancelers)
   claim result.size == papers.size and every at, heirs in result {
     every to: Size {
       heirs.has(to)
-        == (is_canceled(papers, at)
+        == (has_heirs(papers, at)
           and any line in papers[at].lines { is_heir(papers, at, to, line) })
     }
   }

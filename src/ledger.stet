@@ -97,12 +97,8 @@ fn lines_on_canceled_days(clerk: Clerk, edit tx: Tx, sums: [Sums]) -> List<Line>
     """)
 }
 
-// A mistyped bill's lines count for nothing.
 fn as_papers(sums: [Sums], lines: [Line], mistyped: Slips) -> List<history.Bill> {
-  claim every paper in result { paper.lines.is_empty() or not mistyped.has(paper.id) }
-
-  charged = lines.filter(line => not mistyped.has(line.bill_id))
-  filing.as_entered(sums.map(it => it.bill), charged, mistyped)
+  filing.as_entered(sums.map(it => it.bill), lines, mistyped)
 }
 
 spec fn can_replace(sums: [Sums], at: Int, to: Int) -> Bool {

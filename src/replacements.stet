@@ -2,8 +2,8 @@
 // papers say, so the order in which they were approved makes no difference.
 //
 // `papers` has bills in order of issue, each with the lines that it was entered with, whether or
-// not they still stand. A mistyped bill has none. A pending one can be replaced, but replaces
-// nothing. A bill is named by its position there.
+// not they still stand. A mistyped bill's count for nothing. A pending one can be replaced, but
+// replaces nothing. A bill is named by its position there.
 part excerpts, proofs/replacements
 
 import ./cancellations
@@ -14,7 +14,8 @@ import ./ordering { in_order, is_ascending }
 
 // Whether the bill charges for this day of the line's meter and kind.
 spec fn charges(bill: Bill, line: Line, day: Int) -> Bool {
-  any again in bill.lines { bills_for(again, line.meter_id, line.kind, day) }
+  not bill.is_mistyped
+    and any again in bill.lines { bills_for(again, line.meter_id, line.kind, day) }
 }
 
 // Whether `to` is an approved bill that's later than `at`, from the same utility.
@@ -74,6 +75,11 @@ pub spec fn is_canceled(papers: [Bill], at: Int) -> Bool {
   any to in 0..papers.size { cancels(papers, at, to) }
 }
 
+// Whether the bill's lines have a say in where its money goes.
+spec fn has_heirs(papers: [Bill], at: Int) -> Bool {
+  is_canceled(papers, at) and not papers[at].is_mistyped
+}
+
 // `later` is in order, and has every bill that could matter to this line.
 spec fn has_all(papers: [Bill], later: [Size], at: Int, line: Line) -> Bool {
   (every to in later { follows(papers, at, to) })
@@ -102,7 +108,8 @@ fn candidates(papers: [Bill], at: Size) -> List<Size> {
   var found = List<Size>()
   for to in at + 1..papers.size {
     other = papers[to]
-    is_near = other.lines.any(line => line.days.first <= last and first <= line.days.last)
+    is_near = not other.is_mistyped
+      and other.lines.any(line => line.days.first <= last and first <= line.days.last)
     if can_replace(papers, at, to) and (is_near or other.cancels.has(was.id)) { found.push(to) }
   }
 
@@ -112,7 +119,10 @@ fn candidates(papers: [Bill], at: Size) -> List<Size> {
 fn charges_any(bill: Bill, line: Line, open: [Span]) -> Bool {
   claim result == any day: Int { lists(open, day) and charges(bill, line, day) }
 
-  bill.lines.any(again => line.is_same_charge(again) and open.any(it => it.overlaps(again.days)))
+  not bill.is_mistyped
+    and bill.lines.any(
+      again => line.is_same_charge(again) and open.any(it => it.overlaps(again.days))
+    )
 }
 
 // Those of a line's `open` days that this bill doesn't charge for again.
@@ -125,6 +135,7 @@ fn leaves_open(bill: Bill, line: Line, take open: List<Span>) -> List<Span> {
     lists(result, day) == (lists(old open, day) and not charges(bill, line, day))
   }
 
+  if bill.is_mistyped { return open }
   for again in bill.lines {
     if line.clashes_with(again) { open = days.without(open, again.days) }
   }
@@ -267,7 +278,8 @@ fn find_cancelers(papers: [Bill]) -> List<List<Size>> {
 // The rule in NOTES.md. `superseded_by` has the ids that the bill's saved lines name.
 pub spec fn replaces(papers: [Bill], superseded_by: [Int], at: Int, to: Int) -> Bool {
   if is_canceled(papers, at) {
-    cancels(papers, at, to) or any line in papers[at].lines { is_heir(papers, at, to, line) }
+    cancels(papers, at, to)
+      or (has_heirs(papers, at) and any line in papers[at].lines { is_heir(papers, at, to, line) })
   } else {
     follows(papers, at, to) and superseded_by.has(papers[to].id)
   }

@@ -44,3 +44,15 @@ test "a bill that names an earlier one of another utility, or a later one, doesn
   rival = Bill { ..bill(1, [line(1, 31)], [0]), utility_id: 2 }
   expect of_all([bill(0, [line(1, 31)], [2]), rival, bill(2, [])], [[1], [], [0]]) == [[], [], []]
 }
+
+test "a mistyped bill's lines neither take a canceled bill's money nor steer its own" {
+  slip = Bill { ..bill(2, [line(1, 31)]), is_mistyped: true }
+  papers = [
+    bill(0, [line(1, 31)]),
+    bill(1, [], [0]),
+    slip,
+    bill(3, [], [2]),
+    bill(4, [line(1, 31)]),
+  ]
+  expect of_all(papers, [[1], [], [3], [], []]) == [[1, 4], [], [3], [], []]
+}

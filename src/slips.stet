@@ -3,7 +3,7 @@
 // This module finds them, and filing.stet marks their papers `is_mistyped`. That flag is all that a
 // decision sees:
 // - In history.stet, such a bill's lines supersede nothing.
-// - In ledger.stet, they're left out when payments are carried.
+// - In replacements.stet, they send no payment anywhere, and attract none.
 //
 // The lines that it had superseded are released as its copy is approved. This module picks them
 // out, and restoring.stet decides which of them stand again.

@@ -201,10 +201,11 @@ proof fn same_rebills(few: [Bill], places: [Size], papers: [Bill], rank: Int, li
   }
 }
 
-// A canceled bill is only replaced by one that doesn't cancel it if both have lines.
+// A canceled bill is only replaced by one that doesn't cancel it if both have lines that count.
 pub proof fn heirs_have_lines(papers: [Bill], superseded_by: [Int], at: Int, to: Int) {
   require is_canceled(papers, at), not cancels(papers, at, to)
   require replaces(papers, superseded_by, at, to)
   claim follows(papers, at, to)
   claim not papers[at].lines.is_empty() and not papers[to].lines.is_empty()
+  claim not papers[at].is_mistyped and not papers[to].is_mistyped
 }
