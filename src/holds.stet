@@ -6,6 +6,9 @@ import ./history { Bill, Line, share_a_day }
 import ./items { Item, Placed, is_for, is_placed }
 import ./ordering { in_order, is_ascending }
 
+// For a bill's id, the pending bills that hold it. One that's missing has none.
+pub type Holds = Map<Int, List<Int>>
+
 // The rule in NOTES.md.
 spec fn holds(pending: Bill, bill: Bill) -> Bool {
   pending.utility_id == bill.utility_id

@@ -14,6 +14,7 @@ import ./testing/drafts {
 }
 import ./testing/server { add_annex, at_headquarters, fake_keys, manager }
 import ./values { Amount, Money }
+import ./replacements
 
 with scenarios
 with Keys, keys.KeyChecks = fake_keys()
@@ -286,9 +287,9 @@ fn corrected_away(number: Int, line: Charge) {
 }
 
 fn check_loaded_lines(clerk: Clerk, edit tx: Tx) {
-  sums = load(clerk, edit tx, 1)
+  sums = load_sums(clerk, edit tx, 1)
   all = tx.all<Line>("select * from {access.lines(clerk)}")
-  papers = as_papers(sums, all, slips.load(clerk, edit tx, 1))
+  papers = balances.as_papers(sums, all, slips.load(clerk, edit tx, 1))
   needed = papers.flat_map(
     paper => paper.lines.filter(line => replacements.is_on_canceled_day(papers, line))
   )

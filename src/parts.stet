@@ -4,7 +4,8 @@
 // each, which is negative for a credit.
 import json { Json }
 import sql { Row }
-import ./ledger { Balance }
+import ./balances { Balance }
+import ./holds { Holds }
 import ./values { Money }
 
 spec fn sum_above_zero(amounts: [Money]) -> Money {
@@ -108,9 +109,6 @@ fn Request.has_wrong_bill(self, balances: [Balance]) -> Bool {
   own = Set.of(balances.filter(bill => bill.utility_id == @utility_id).map(bill => bill.bill_id))
   any at, id in ids { ids[..at].has(id) or not own.has(id) }
 }
-
-// For a bill's id, the pending bills that hold it.
-pub type Holds = Map<Int, List<Int>>
 
 spec fn is_held_by(held_by: Holds, bill_id: Int, by: Int) -> Bool {
   held_by.get(bill_id) is some(ids) and ids.has(by)
@@ -218,7 +216,7 @@ pub fn split(balances: [Balance], request: Request) -> List<Part> {
     }
   }
 
-  // No family has both a credit and something to pay (ledger.work_out), so none goes past zero.
+  // No family has both a credit and something to pay (balances.work_out), so none goes past zero.
   claim every family: Set<Int> { stays_within(result, balances, family) }
 
   shares = share_out(request.due(balances), request.amount)

@@ -5,9 +5,11 @@ import server/db { Tx }
 import server/http
 import server/verbs { Verbs }
 import ./access { Clerk }
+import ./balances { Balance }
 import ./bills { Bill }
 import ./buildings
-import ./ledger { Balance, Books }
+import ./holds { Holds }
+import ./ledger
 import ./parts
 import ./values { Day, Money }
 
@@ -29,12 +31,7 @@ data Payable is Json {
 data Payables is Json { utilities: List<Payable> }
 
 // `own` has the utility's bills in order of issue, and `open` the balance of each that's open.
-fn payable(
-  utility_id: Int,
-  own: [Bill],
-  open: Map<Int, Balance>,
-  held_by: Map<Int, List<Int>>,
-) -> Payable {
+fn payable(utility_id: Int, own: [Bill], open: Map<Int, Balance>, held_by: Holds) -> Payable {
   open_bills = own.filter_map(bill => OpenBill {
     balance: Flat(try open.get(bill.id.value)),
     number: bill.number,
@@ -56,8 +53,9 @@ fn payable(
 
 fn list(clerk: Clerk, edit tx: Tx, id: Int) -> Payables {
   _ = buildings.find(edit tx, id)
-  Books { balances, held_by } = ledger.with_holds(clerk, edit tx, id)
-  open = balances.filter(it => it.left_to_pay != 0)
+  books = ledger.load(clerk, edit tx, id)
+  held_by = books.load_holds(clerk, edit tx)
+  open = books.balances.filter(it => it.left_to_pay != 0)
   listed = tx.all<Bill>("""
     select * from {access.bills(clerk)}
     where building_id = {id} and (status = 'pending' or id = any({open.map(it => it.bill_id)}))

@@ -9,9 +9,10 @@ import server/row
 import server/row_ids { Id }
 import server/verbs { Verbs }
 import ./access { Clerk, Payments }
+import ./balances { Balance }
 import ./bills { Bill }
 import ./buildings
-import ./ledger { Balance }
+import ./ledger
 import ./values { Amount, Day, Money, Name, Paging }
 
 pub fn add_routes(edit router: http.Router<Text>) {
@@ -96,6 +97,6 @@ fn record(clerk: Clerk, edit tx: Tx, id: Int, new: NewPayment) -> Created<Paymen
 
 fn balance(clerk: Clerk, edit tx: Tx, id: Int) -> Balance {
   bill = find_approved(clerk, edit tx, id)
-  ledger.balances(clerk, edit tx, bill.building_id).first_where(it => it.bill_id == id)
+  ledger.load(clerk, edit tx, bill.building_id).balances.first_where(it => it.bill_id == id)
     else panic("the ledger has every approved bill")
 }

@@ -6,11 +6,13 @@ import server/db { Page, Tx }
 import server/http
 import server/verbs { Verbs }
 import ./access { Clerk, Manager }
+import ./balances { Balance }
 import ./bills { Bill }
 import ./buildings { Building }
 import ./days { Period }
+import ./debits { Advance }
 import ./history
-import ./ledger { Balance }
+import ./ledger
 import ./meters { Meter }
 import ./outlook
 import ./shelves { Shelf }
@@ -71,18 +73,6 @@ fn overlaps(meter: Meter, fitted: [history.Filed]) -> List<Overlap> {
   })
 }
 
-// What a utility was paid on bills that aren't approved, and so have no balance of their own.
-data Advance is Row { utility_id: Int, paid: Money }
-
-fn load_advances(clerk: Clerk, edit tx: Tx, building_id: Int) -> List<Advance> {
-  tx.all<Advance>("""
-    select utility_id, sum(amount) as paid
-    from {access.payments(clerk)} join {access.bills(clerk)} on bill.id = payment.bill_id
-    where building_id = {building_id} and status <> 'approved'
-    group by utility_id having sum(amount) <> 0 order by utility_id
-    """)
-}
-
 data Totals is Json { owed: Money, paid: Money, left_to_pay: Money }
 
 fn add_up(balances: [Balance], advances: [Advance]) -> Totals {
@@ -138,13 +128,13 @@ fn report(manager: Manager, edit tx: Tx, id: Int, asked: Asked) -> Report {
     billed_twice.append(overlaps(meter, fitted))
   }
 
-  balances = ledger.balances(clerk, edit tx, id)
-  advances = load_advances(clerk, edit tx, id)
+  books = ledger.load(clerk, edit tx, id)
+  advances = books.advances()
   Report {
     building,
-    balance: add_up(balances, advances),
-    by_utility: add_up_by_utility(balances, advances),
-    open_bills: balances.filter(it => it.left_to_pay != 0),
+    balance: add_up(books.balances, advances),
+    by_utility: add_up_by_utility(books.balances, advances),
+    open_bills: books.balances.filter(it => it.left_to_pay != 0),
     pending_bills: pending.map(bill => bill.id.value),
     unbilled,
     billed_twice,

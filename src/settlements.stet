@@ -11,7 +11,7 @@ import server/row_ids { Id }
 import server/verbs { Verbs }
 import ./access { Clerk, Settlements }
 import ./buildings
-import ./ledger { Books }
+import ./ledger { Ledger }
 import ./parts { Part }
 import ./payments
 import ./utilities
@@ -110,10 +110,11 @@ data NewPart is Row {
 
 fn settle(clerk: Clerk, edit tx: Tx, id: Int, new: NewSettlement) -> Created<WholeSettlement> {
   // It's only saved if nothing spoke against it, once the building was locked.
-  claim before ledger.with_holds(_, _, building_id) {
+  claim before ledger.load(_, _, building_id) {
     building_id == id and buildings.lock(id: id) returned _
   }
 
+  claim before Ledger.load_holds(_, _, _) { buildings.lock(id: id) returned _ }
   claim before NewSettlement.is_reference_used(_, _, _, _) { buildings.lock(id: id) returned _ }
   claim if succeeds {
     any parts.refusal(_, _, _, _) returned refusal { refusal is none }
@@ -123,10 +124,11 @@ fn settle(clerk: Clerk, edit tx: Tx, id: Int, new: NewSettlement) -> Created<Who
   buildings.lock(clerk, edit tx, id)
   _ = utilities.find(clerk, edit tx, new.utility_id)
 
-  Books { balances, held_by } = ledger.with_holds(clerk, edit tx, id)
+  books = ledger.load(clerk, edit tx, id)
+  held_by = books.load_holds(clerk, edit tx)
   request = parts.Request { utility_id: new.utility_id, amount: new.amount, bills: new.bills }
   is_used = new.is_reference_used(clerk, edit tx, id)
-  if parts.refusal(balances, request, is_used, held_by) is some(why) { fail as_error(why) }
+  if parts.refusal(books.balances, request, is_used, held_by) is some(why) { fail as_error(why) }
 
   settlement = row.required(tx.execute_one<Settlement>("""
     insert into {access.settlements(clerk)}
@@ -136,7 +138,7 @@ fn settle(clerk: Clerk, edit tx: Tx, id: Int, new: NewSettlement) -> Created<Who
     """))
   _ = tx.insert_all(
     access.editable_payments(clerk),
-    parts.split(balances, request).map(part => NewPart {
+    parts.split(books.balances, request).map(part => NewPart {
       settlement_id: settlement.id.value,
       part,
       paid_on: new.paid_on,
