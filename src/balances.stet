@@ -1,17 +1,16 @@
 // Works out what's left to pay on each bill of a building. replacements.stet says where each bill's
 // payments go, and families.stet moves them.
 //
-// `sums` has the bills whose payments are carried, in order of issue. That puts each before any that
-// can replace it.
+// `sums` has the bills whose payments are carried, in order of issue. That puts each before any
+// that can replace it.
 import json { Json }
 import sql { Row }
 import ./bills { Bill, Line }
 import ./carry { Debt }
 import ./families
 import ./filing
-import ./history
 import ./ordering { is_ascending }
-import ./replacements
+import ./replacements { Paper }
 import ./slips { Slips }
 import ./values { Money }
 
@@ -31,8 +30,19 @@ pub data Balance is Json {
 // A bill, with what its lines and payments come to. `owed` is none if no line stands.
 pub data Sums is Row { bill: Bill, owed: Money?, paid: Money, superseded_by: List<Int> }
 
-pub fn as_papers(sums: [Sums], lines: [Line], mistyped: Slips) -> List<history.Bill> {
-  filing.as_entered(sums.map(it => it.bill), lines, mistyped)
+pub fn as_papers(sums: [Sums], lines: [Line], mistyped: Slips) -> List<Paper> {
+  claim result.size == sums.size and every at, it in sums {
+    result[at].bill == filing.as_entered(sums.map(each => each.bill), lines, mistyped)[at]
+      and result[at].is_approved == (it.bill.status == :approved)
+  }
+
+  var papers = List<Paper>()
+  papers.reserve(sums.size)
+  for at, bill in take filing.as_entered(sums.map(it => it.bill), lines, mistyped) {
+    papers.push(Paper { bill, is_approved: sums[at].bill.status == :approved })
+  }
+
+  papers
 }
 
 spec fn can_replace(sums: [Sums], at: Int, to: Int) -> Bool {
@@ -96,7 +106,7 @@ fn as_debts(sums: [Sums], lines: [Line], mistyped: Slips) -> List<Debt> {
   prove every at, own in found {
     every to in own {
       if replacements.is_canceled(papers, at) and not replacements.cancels(papers, at, to) {
-        not (mistyped.has(papers[at].id) or mistyped.has(papers[to].id))
+        not (mistyped.has(papers[at].bill.id) or mistyped.has(papers[to].bill.id))
       }
     }
   } by {

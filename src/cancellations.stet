@@ -10,7 +10,9 @@ pub spec fn Index.lists(self, id: Int, at: Size) -> Bool {
 // `named` has the ids that each bill names, such as its `cancels`.
 pub fn Index.new(named: [List<Int>]) -> Index {
   claim every id: Int {
-    every at: Size { result.lists(id, at) == (at < named.size and named[at].has(id)) }
+    every at: Size {
+      result.lists(id, at) == (at < named.size and named[at].has(id))
+    }
   }
 
   var index = Index { by_id: Map() }

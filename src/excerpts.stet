@@ -1,7 +1,11 @@
 // Finds the heirs of all the canceled bills, one meter and kind at a time.
 part of replacements
 
-spec fn are_lines_for(papers: [Bill], item: Item, own: [Placed]) -> Bool {
+spec fn is_placed(papers: [Paper], it: Placed) -> Bool {
+  it.at < papers.size and papers[it.at].bill.lines.has(it.line)
+}
+
+spec fn are_lines_for(papers: [Paper], item: Item, own: [Placed]) -> Bool {
   every it: Placed {
     own.has(it) == (is_placed(papers, it) and is_for(it.line, item))
   }
@@ -30,11 +34,11 @@ fn lines_of(lines_at: Map<Size, List<Placed>>, at: Size) -> List<Line> {
 
 // The bills that charge for an item or cancel one that does, with no other lines, and their places.
 fn excerpt(
-  papers: [Bill],
+  papers: [Paper],
   cancelers: [List<Size>],
   _item: Item,
   own: [Placed],
-) -> (List<Bill>, List<Size>) {
+) -> (List<Paper>, List<Size>) {
   proved require are_cancelers(papers, cancelers) and are_lines_for(papers, _item, own)
   claim is_excerpt_for(result.0, result.1, papers, _item)
 
@@ -48,17 +52,17 @@ fn excerpt(
 
   places = involved(cancelers, lines_at)
   prove every at in places { at < papers.size }
-  var few = List<Bill>()
+  var few = List<Paper>()
   for done, at in places {
     invariant few.size == done
       and every rank, kept in few { is_cut_to(kept, papers[places[rank]], _item) }
 
     lines = lines_of(lines_at, at)
-    few.push(Bill { ..papers[at], lines })
+    few.push(Paper { ..papers[at], bill: Bill { ..papers[at].bill, lines } })
   }
 
-  prove every at, bill in papers {
-    every line in bill.lines {
+  prove every at, paper in papers {
+    every line in paper.bill.lines {
       if is_for(line, _item) { own.has(Placed { at, line }) and lines_at.has(at) }
     }
   }
@@ -67,14 +71,14 @@ fn excerpt(
 }
 
 // Whether `to` is the heir of one of the bill's lines for this item.
-spec fn inherits(papers: [Bill], item: Item, at: Int, to: Int) -> Bool {
+spec fn inherits(papers: [Paper], item: Item, at: Int, to: Int) -> Bool {
   has_heirs(papers, at)
-    and any line in papers[at].lines { is_for(line, item) and is_heir(papers, at, to, line) }
+    and any line in papers[at].bill.lines { is_for(line, item) and is_heir(papers, at, to, line) }
 }
 
 fn add_heirs(
   edit found: List<List<Size>>,
-  papers: [Bill],
+  papers: [Paper],
   cancelers: [List<Size>],
   item: Item,
   own: [Placed],
@@ -98,7 +102,7 @@ fn add_heirs(
     }
 
     prove cancelers[from].is_empty() == not is_canceled(papers, from)
-    if cancelers[from].is_empty() or papers[from].is_mistyped { continue }
+    if cancelers[from].is_empty() or papers[from].bill.is_mistyped { continue }
     ranks = of_canceled(few, rank)
     more = ranks.map(i => places[i])
     proof same_heirs_for_item(few, places, papers, item, rank, ranks, more)
@@ -108,21 +112,21 @@ fn add_heirs(
 
 // Each bill's heirs, if it has any. Each meter and kind is worked out alone, which saves
 // comparing every line with every other.
-fn find_heirs(papers: [Bill], cancelers: [List<Size>]) -> List<List<Size>> {
+fn find_heirs(papers: [Paper], cancelers: [List<Size>]) -> List<List<Size>> {
   proved require are_cancelers(papers, cancelers)
   claim result.size == papers.size and every at, heirs in result {
     every to: Size {
       heirs.has(to)
         == (has_heirs(papers, at)
-          and any line in papers[at].lines { is_heir(papers, at, to, line) })
+          and any line in papers[at].bill.lines { is_heir(papers, at, to, line) })
     }
   }
 
-  by_item = items.group_lines(papers)
+  by_item = items.group_lines(papers.map(paper => paper.bill.lines[..]))
   charged = by_item.keys()
   prove every item in charged { are_lines_for(papers, item, by_item[item]) }
-  prove every at, bill in papers {
-    every line in bill.lines {
+  prove every at, paper in papers {
+    every line in paper.bill.lines {
       is_placed(papers, Placed { at, line })
         and charged.has(Item { meter_id: line.meter_id, kind: line.kind })
     }

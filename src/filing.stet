@@ -8,12 +8,13 @@ spec fn is_paper_of(paper: history.Bill, bill: Bill) -> Bool {
     and paper.utility_id == bill.utility_id
     and paper.issued == bill.issued_on.day_number()
     and paper.is_correction == bill.is_correction
-    and paper.is_pending == (bill.status != :approved)
     and paper.cancels == bill.cancels
 }
 
 fn as_entry(line: Line) -> history.Line {
-  claim result.id == line.id and result.meter_id == line.charge.meter_id and result.kind == line.charge.kind
+  claim result.id == line.id
+    and result.meter_id == line.charge.meter_id
+    and result.kind == line.charge.kind
   claim result.days.first == line.charge.first_day.day_number()
     and result.days.last == line.charge.last_day.day_number()
   claim result.is_estimated == line.charge.is_estimated
@@ -82,7 +83,6 @@ pub fn as_entered(bills: [Bill], lines: [Line], slips: Slips) -> List<history.Bi
     issued: bill.issued_on.day_number(),
     is_correction: bill.is_correction,
     is_mistyped: slips.has(bill.id.value),
-    is_pending: bill.status != :approved,
     cancels: bill.cancels,
     lines: by_bill.get(bill.id.value) else [],
   })

@@ -18,7 +18,6 @@ pub data Bill {
   issued: DayNumber,
   is_correction: Bool,
   is_mistyped: Bool = false,  // The utility never sent what its lines say.
-  is_pending: Bool = false,   // Only replacements.stet asks. A history takes any bill as approved.
   cancels: List<Int>,
   lines: List<Line>,
 }
@@ -103,7 +102,6 @@ pub spec fn is_same_paper(a: Bill, b: Bill) -> Bool {
     and a.issued == b.issued
     and a.is_correction == b.is_correction
     and a.is_mistyped == b.is_mistyped
-    and a.is_pending == b.is_pending
     and a.cancels == b.cancels
 }
 

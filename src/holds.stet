@@ -3,7 +3,7 @@
 // `paid` has the paid pending bills whose payments aren't carried, in order of issue.
 import ./cancellations
 import ./history { Bill, Line, share_a_day }
-import ./items { Item, Placed, is_for, is_placed }
+import ./items { Item, Placed, is_for }
 import ./ordering { in_order, is_ascending }
 
 // For a bill's id, the pending bills that hold it. One that's missing has none.
@@ -30,7 +30,7 @@ spec fn is_index_of(index: Index, paid: [Bill]) -> Bool {
   (every item: Item {
     every it: Placed {
       has_line(index.lines, item, it)
-        == (is_placed(paid, it) and is_for(it.line, item))
+        == (it.at < paid.size and paid[it.at].lines.has(it.line) and is_for(it.line, item))
     }
   })
     and every id: Int {
@@ -44,7 +44,7 @@ fn Index.new(paid: [Bill]) -> Index {
   claim is_index_of(result, paid)
 
   cancelers = cancellations.Index(paid.map(bill => bill.cancels))
-  Index { lines: items.group_lines(paid), cancelers }
+  Index { lines: items.group_lines(paid.map(bill => bill.lines[..])), cancelers }
 }
 
 fn charging_on(_paid: [Bill], index: Index, line: Line) -> List<Size> {

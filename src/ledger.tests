@@ -291,7 +291,7 @@ fn check_loaded_lines(clerk: Clerk, edit tx: Tx) {
   all = tx.all<Line>("select * from {access.lines(clerk)}")
   papers = balances.as_papers(sums, all, slips.load(clerk, edit tx, 1))
   needed = papers.flat_map(
-    paper => paper.lines.filter(line => replacements.is_on_canceled_day(papers, line))
+    paper => paper.bill.lines.filter(line => replacements.is_on_canceled_day(papers, line))
   )
   expect lines_on_canceled_days(clerk, edit tx, sums).map(line => line.id).sorted()
     == needed.map(line => line.id).sorted()

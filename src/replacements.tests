@@ -9,8 +9,12 @@ fn bill(id: Int, take lines: List<Line>, take cancels: List<Int> = []) -> Bill {
   Bill { id, utility_id: 1, issued: 100, is_correction: false, cancels, lines }
 }
 
-fn replacing(papers: [Bill], at: Size) -> List<Size> {
-  Set.of(of_canceled(papers, at)).keys().sorted()
+fn as_approved(bills: [Bill]) -> List<Paper> {
+  bills.map(it => Paper { bill: it, is_approved: true })
+}
+
+fn replacing(bills: [Bill], at: Size) -> List<Size> {
+  Set.of(of_canceled(as_approved(bills), at)).keys().sorted()
 }
 
 test "one day that the cancellations leave out is enough, and only its first rebill counts" {
@@ -37,12 +41,13 @@ test "each meter and kind is worked out alone, and a bill's replacements are lis
     bill(3, [line(1, 31)]),
     bill(4, [tax, annex]),
   ]
-  expect of_all(papers, [[], [4, 3], [], [], []]) == [[1, 2, 4], [3, 4], [], [], []]
+  expect of_all(as_approved(papers), [[], [4, 3], [], [], []]) == [[1, 2, 4], [3, 4], [], [], []]
 }
 
 test "a bill that names an earlier one of another utility, or a later one, doesn't replace it" {
   rival = Bill { ..bill(1, [line(1, 31)], [0]), utility_id: 2 }
-  expect of_all([bill(0, [line(1, 31)], [2]), rival, bill(2, [])], [[1], [], [0]]) == [[], [], []]
+  expect of_all(as_approved([bill(0, [line(1, 31)], [2]), rival, bill(2, [])]), [[1], [], [0]])
+    == [[], [], []]
 }
 
 test "a mistyped bill's lines neither take a canceled bill's money nor steer its own" {
@@ -54,5 +59,5 @@ test "a mistyped bill's lines neither take a canceled bill's money nor steer its
     bill(3, [], [2]),
     bill(4, [line(1, 31)]),
   ]
-  expect of_all(papers, [[1], [], [3], [], []]) == [[1, 4], [], [3], [], []]
+  expect of_all(as_approved(papers), [[1], [], [3], [], []]) == [[1, 4], [], [3], [], []]
 }

@@ -6,7 +6,10 @@ import server/test_db
 import ../testing/calls { payables }
 import ../testing/server { manager }
 import ../values { Money }
-import ./rules { Carried, Item, Known, Purse, all_days, as_if_approved, carry_all, carrying, family, holders, in_order, left_with, owed, takes_place, times_approved }
+import ./rules {
+  Carried, Item, Known, Purse, all_days, as_if_approved, carry_all, carrying, family, holders,
+  in_order, left_with, owed, takes_place, times_approved,
+}
 
 fn report_so_far() -> Reply { manager().get("/buildings/1/report?through=2026-01-04") }
 

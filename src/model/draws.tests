@@ -1,6 +1,8 @@
 // Draws bills and settlements that often meet a rule's edge, which generated values seldom do.
 import random
-import ./rules { Item, JanuaryDay, Known, Offer, Paper, Part, Parts, Pick, Picks, in_order, to_pay_and_credit }
+import ./rules {
+  Item, JanuaryDay, Known, Offer, Paper, Part, Parts, Pick, Picks, in_order, to_pay_and_credit,
+}
 import ./steps { enter, enter_copy }
 
 // Enters them in order of issue, most from one utility.

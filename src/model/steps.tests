@@ -1,12 +1,17 @@
 // Each of these does one thing to both the server and the model, and checks the server's reply.
 import json
 import ../bills { Charge }
-import ../testing/calls { Check, approve_bill, bounce, parts_in, pay, preview_bill, reject_bill, summary }
+import ../testing/calls {
+  Check, approve_bill, bounce, parts_in, pay, preview_bill, reject_bill, summary,
+}
 import ../testing/drafts { Draft, in_2026 }
 import ../testing/server { add_annex, at_headquarters, main_meter, manager }
 import ../values { Money }
 import ./comparisons { check_parts }
-import ./rules { Known, Offer, Paper, Part, Parts, Settled, as_known, can_approve, can_enter, can_pay, can_reject, current_entry, force_approval, in_order, is_credited_twice }
+import ./rules {
+  Known, Offer, Paper, Part, Parts, Settled, as_known, can_approve, can_enter, can_pay, can_reject,
+  current_entry, force_approval, in_order, is_credited_twice,
+}
 
 pub fn with_two_meters(scene: fn()) {
   at_headquarters(() => {
