@@ -159,7 +159,8 @@ test "the clerk is told of the cancellation that was entered first, whenever it 
   })
 }
 
-// A plain model of entering, written from NOTES.md. A bill's id is its position plus one.
+// A plain model of entering, written from README.md and NOTES.md. A bill's id is its position plus
+// one.
 data Sent { id: Int, paper: Draft, status: Status = :pending }
 
 fn entries_of(model: [Sent], paper: Draft) -> List<Sent> {

@@ -51,7 +51,7 @@ spec fn bills_again(newer: Bill, line: Line) -> Bool {
   }
 }
 
-// The rule in NOTES.md: whether `newer` supersedes this line of `older`.
+// The rule in README.md: whether `newer` supersedes this line of `older`.
 pub spec fn takes_over(newer: Bill, older: Bill, line: Line) -> Bool {
   newer.utility_id == older.utility_id
     and (newer.issued, newer.id) > (older.issued, older.id)

@@ -9,7 +9,7 @@ import ./ordering { in_order, is_ascending }
 // For a bill's id, the pending bills that hold it. One that's missing has none.
 pub type Holds = Map<Int, List<Int>>
 
-// The rule in NOTES.md.
+// The rule in README.md.
 spec fn holds(pending: Bill, bill: Bill) -> Bool {
   pending.utility_id == bill.utility_id
     and (pending.cancels.has(bill.id) or any line in bill.lines { charges_on(pending, line) })
