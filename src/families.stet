@@ -36,16 +36,12 @@ fn of_all(debts: [Debt]) -> List<Size> {
 
   var joined = UnionFind.new()
   for at, debt in debts {
-    for done, to in debt.replacements {
+    for to in debt.replacements {
       invariant every k in 0..debts.size { are_kin(debts, k, joined.smallest_in_set(k)) }
       invariant every i in 0..at {
         every other in debts[i].replacements {
           joined.smallest_in_set(other) == joined.smallest_in_set(i)
         }
-      }
-
-      invariant every i in 0..done {
-        joined.smallest_in_set(debt.replacements[i]) == joined.smallest_in_set(at)
       }
 
       _ = joined.union(at, to)
@@ -118,6 +114,7 @@ fn share_credits(due: [Money], family: [Size]) -> Shared {
     invariant are_in_order(moves, family)
 
     while left[from] < 0 {
+      // So the top of a family's stack is always its earliest bill with something left to pay.
       invariant are_waiting(waiting, family, left, 0)
       invariant every at in 0..due.size {
         left[at] == due[at] - net_carried(moves, at) and is_nearer(left[at], due[at])

@@ -61,7 +61,6 @@ fn charging_on(_paid: [Bill], index: Index, line: Line) -> List<Size> {
   }
 
   own = index.lines.get(item) else return []
-  prove every it in own { has_line(index.lines, item, it) }
   own.filter(it => line.clashes_with(it.line)).map(it => it.at)
 }
 

@@ -109,6 +109,7 @@ proof fn own_lines_fare_alike(history: [Filed], bill: Bill) {
       prove every line in bill.lines {
         if takes_over(last.paper, bill, line) { are_related(last, bill) }
       } by {
+        // It would have to cancel the bill, or share a day with it.
         superseding_needs_a_shared_day(last.paper, bill, line)
       }
     }
