@@ -134,7 +134,7 @@ The **entries** of one bill are those with the same building, utility, number an
 - A bill can have 500 lines and cancel 500 bills, and a settlement can list 500.
 - A dial can have 9 digits, and a multiplier of up to 100,000.
 - Days go by UTC, and every date is in the years 1990 to 2099. A reading, a bill or a payment can't be dated after tomorrow.
-- A building with 60,000 lines gets its report in about a second, and one with 120,000 bills in two or three. An approval that changes 60,000 lines takes about five.
+- A building with 60,000 lines gets its report in about a second, and one with 120,000 bills in a few. An approval that changes 60,000 lines takes three to seven seconds.
 
 ### Bills that need a clerk's care
 - **A line is never split.** If a new bill covers only some of an estimate's days, those count as billed twice, even if a second bill covers the rest. Enter one of them as canceling the estimate.
